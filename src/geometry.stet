@@ -17,3 +17,12 @@ pub fn Rect.encloses(self, inner: Rect) -> Bool {
 pub fn Rect.center(self) -> Point {
   Point { x: @left + (@right - @left) / 2, y: @bottom + (@top - @bottom) / 2 }
 }
+
+pub fn Rect.grown(self, margin: Int) -> Rect {
+  Rect {
+    left: @left - margin,
+    bottom: @bottom - margin,
+    right: @right + margin,
+    top: @top + margin,
+  }
+}

@@ -1,0 +1,76 @@
+// Everything that the installer has drawn: the wall, what's in it and what hangs on it.
+import json { Json }
+import ./frame { Frame }
+import ./geometry { Point, Rect }
+import ./units { Length, PositiveLength, Units, Weight }
+
+// A frame that weighs more than `weight_limit` needs studs.
+pub data Wall { width: PositiveLength, height: PositiveLength, weight_limit: Weight }
+
+// A stud runs from the floor to the ceiling.
+pub data Stud { center: Length, width: PositiveLength }
+
+// A switch has to stay within reach, but a picture may cover a pipe or a cable.
+pub type AreaKind = switch | hidden
+
+// Something that mustn't be drilled, nor may the wall within `clearance` of it.
+pub data Area {
+  name: Text,
+  kind: AreaKind,
+  left: Length,
+  bottom: Length,
+  width: PositiveLength,
+  height: PositiveLength,
+  clearance: Length,
+}
+
+// `number` stays the same when other pictures are removed, so it can be written on the frame.
+pub data Picture { number: u32, name: Text, frame: Frame, left: Length, bottom: Length }
+
+pub data Plan {
+  units: Units,
+  wall: Wall,
+  studs: List<Stud> = [],
+  areas: List<Area> = [],
+  pictures: List<Picture> = [],
+}
+
+pub Plan is Json { is_saved = true }
+
+// Why a change can't be made, in the installer's words.
+pub data Refusal { message: Text }
+
+pub fn Wall.outline(self) -> Rect { Rect { left: 0, bottom: 0, right: @width, top: @height } }
+
+// A screw on the very edge wouldn't hold, so that doesn't count.
+pub fn Stud.meets(self, hole: Point) -> Bool { 2 * (hole.x - @center).abs() < @width }
+
+pub fn Area.outline(self) -> Rect {
+  Rect { left: @left, bottom: @bottom, right: @left + @width, top: @bottom + @height }
+}
+
+pub fn Area.no_drill(self) -> Rect { @outline().grown(@clearance) }
+
+pub fn Picture.outline(self) -> Rect { @frame.outline(@left, @bottom) }
+
+pub fn Picture.holes(self) -> List<Point> { @frame.holes(@left, @bottom) }
+
+pub fn Picture.title(self) -> Text { "#{@number} {@name}" }
+
+// Refuses a plan that has a frame, an area or a stud off the wall.
+pub fn Plan.check(self) {
+  wall = @wall.outline()
+  if @pictures.first_where(picture => not wall.encloses(picture.outline())) is some(picture) {
+    fail off_wall(picture.title())
+  }
+
+  if @areas.first_where(area => not wall.encloses(area.outline())) is some(area) {
+    fail off_wall(area.name)
+  }
+
+  if @studs.first_where(stud => stud.center > @wall.width) is some(stud) {
+    fail off_wall("The stud at {@units.length(stud.center)}")
+  }
+}
+
+pub fn off_wall(what: Str) -> Refusal { Refusal { message: "{what} would be off the wall." } }

@@ -1,0 +1,22 @@
+import ./samples { bare_wall, picture_at, wall_with }
+
+test "a frame may touch the edges of the wall, but not pass them" {
+  wall_with([picture_at(0, 0), picture_at(3500, 2000)]).check()
+  expect wall_with([each(picture_at(3501, 0), picture_at(0, 2001))]).check() fails Refusal {
+    message: "#1 Rossi family would be off the wall.",
+  }
+}
+
+test "a wall can't be too small for its studs or switches" {
+  var plan = bare_wall()
+  plan.wall.width = 1399
+  expect plan.check() fails Refusal { message: "The stud at 1400 mm would be off the wall." }
+  plan.wall.height = 1199
+  expect plan.check() fails Refusal { message: "Light switch would be off the wall." }
+}
+
+test "a hole meets a stud between its edges" {
+  stud = Stud { center: 1000, width: 38 }
+  expect stud.meets(Point { x: each(982, 1000, 1018), y: 0 })
+  expect not stud.meets(Point { x: each(981, 1019), y: 0 })
+}

@@ -1,0 +1,42 @@
+// Plans and pictures that several modules' tests share.
+import ./frame { Frame, Hardware, Wire }
+import ./plan { Area, Picture, Plan, Stud, Wall }
+import ./units { Length, Weight }
+
+// A wall with studs at 1000 and 1400, and a switch that keeps drills out of the square from
+// (150, 1050) to (350, 1250).
+pub fn bare_wall() -> Plan {
+  Plan {
+    units: :metric,
+    wall: Wall { width: 4000, height: 2400, weight_limit: 10 },
+    studs: [Stud { center: 1000, width: 38 }, Stud { center: 1400, width: 38 }],
+    areas: [
+      Area {
+        name: "Light switch",
+        kind: :switch,
+        left: 200,
+        bottom: 1100,
+        width: 100,
+        height: 100,
+        clearance: 50,
+      },
+    ],
+  }
+}
+
+pub fn wall_with(pictures: [Picture]) -> Plan { Plan { ..bare_wall(), pictures } }
+
+// It rises 120, so its hole is 30 below the top edge.
+pub const one_hook_wire = Hardware.wire(Wire { span: 320, length: 400 })
+
+// A 500 by 400 frame, whose hardware is 150 below its top edge.
+pub fn picture_at(
+  left: Length,
+  bottom: Length,
+  hardware: Hardware = one_hook_wire,
+  weight: Weight = 2,
+  number: u32 = 1,
+) -> Picture {
+  frame = Frame { width: 500, height: 400, weight, hardware, drop: 150, hook_offset: 0 }
+  Picture { number, name: "Rossi family", frame, left, bottom }
+}
