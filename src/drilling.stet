@@ -1,0 +1,86 @@
+// Decides whether each picture may be hung where it's drawn. Every hole that the installer is told
+// to drill comes from `hanging`.
+import ./frame { hangs_at }
+import ./geometry { Point }
+import ./plan { Area, Picture, Plan }
+
+pub type Obstacle = edge_of_wall | area(name: Text)
+
+pub data Hanging {
+  // If one hole is blocked, there are none, since a frame can't hang on half of its hooks.
+  holes: List<Point>,
+  obstacle: Obstacle?,
+  needs_studs: Bool,
+}
+
+pub fn hanging(plan: Plan, picture: Picture) -> Hanging {
+  // No hole is in a no-drill area or off the wall.
+  claim every hole in result.holes { is_safe(plan, hole) }
+
+  // A picture is held back only if it has to be, and then there's a reason to give.
+  claim (result.obstacle is none) == every hole in picture.holes() { is_safe(plan, hole) }
+  claim result.holes.is_empty() == (result.obstacle is not none)
+
+  // The holes put the top edge at its drawn height.
+  claim result.holes.is_empty()
+    or hangs_at(picture.frame, picture.left, picture.outline().top, result.holes)
+
+  // A heavy frame is flagged unless its hooks meet studs, and no other frame is.
+  claim result.needs_studs
+    == (picture.frame.weight > plan.wall.weight_limit
+      and not every hole in picture.holes() { is_in_wood(plan, hole) })
+
+  // Nothing heavy is left on plaster without a flag.
+  claim if picture.frame.weight > plan.wall.weight_limit and not result.needs_studs {
+    every hole in result.holes { is_in_wood(plan, hole) }
+  }
+
+  holes = picture.holes()
+  needs_studs = is_heavy(plan, picture) and not holes.all(hole => meets_stud(plan, hole))
+  for hole in holes {
+    if obstacle_at(plan, hole) is some(obstacle) {
+      return Hanging { holes: [], obstacle, needs_studs }
+    }
+  }
+
+  Hanging { holes, obstacle: none, needs_studs }
+}
+
+pub fn is_heavy(plan: Plan, picture: Picture) -> Bool {
+  picture.frame.weight > plan.wall.weight_limit
+}
+
+pub fn meets_stud(plan: Plan, hole: Point) -> Bool {
+  claim result == is_in_wood(plan, hole)
+
+  plan.studs.any(stud => stud.meets(hole))
+}
+
+pub fn obstacle_at(plan: Plan, hole: Point) -> Obstacle? {
+  claim (result is none) == is_safe(plan, hole)
+
+  if not plan.wall.outline().grown(-1).has(hole) { return :edge_of_wall }
+  area = try plan.areas.first_where(area => area.no_drill().has(hole))
+  :area(area.name)
+}
+
+// The claims' terms, which are written from the measurements and share no helper with the code.
+
+spec fn is_safe(plan: Plan, hole: Point) -> Bool {
+  0 < hole.x < plan.wall.width
+    and 0 < hole.y < plan.wall.height
+    and every area in plan.areas { is_clear_of(area, hole) }
+}
+
+spec fn is_clear_of(area: Area, hole: Point) -> Bool {
+  area.left - hole.x > area.clearance
+    or hole.x - (area.left + area.width) > area.clearance
+    or area.bottom - hole.y > area.clearance
+    or hole.y - (area.bottom + area.height) > area.clearance
+}
+
+spec fn is_in_wood(plan: Plan, hole: Point) -> Bool {
+  any stud in plan.studs {
+    2 * stud.center - stud.width < 2 * hole.x < 2 * stud.center + stud.width
+  }
+}
