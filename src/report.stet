@@ -1,0 +1,81 @@
+// The drilling list, as it's printed.
+import printf
+import ./drilling
+import ./frame { Frame }
+import ./geometry { Point }
+import ./plan { Plan }
+import ./review
+import ./units { Units }
+
+pub fn drilling_list(plan: Plan) -> List<Text> {
+  var lines = heading(plan)
+  for index in 0..plan.pictures.size {
+    lines.push("")
+    lines.append(entry(plan, index))
+  }
+
+  // A name in a file that was edited by hand could otherwise pass for a line of the list.
+  lines.map(line => printf.replace_control_chars(line))
+}
+
+// Whether every picture can be hung safely from the list.
+pub fn is_ready(plan: Plan) -> Bool {
+  plan.pictures.all(picture => {
+    hanging = drilling.hanging(plan, picture)
+    hanging.obstacle is none and not hanging.needs_studs
+  })
+}
+
+fn heading(plan: Plan) -> List<Text> {
+  hangings = plan.pictures.map(picture => drilling.hanging(plan, picture))
+  holes = hangings.sum(hanging => hanging.holes.size)
+  blocked = hangings.count(hanging => hanging.obstacle is not none)
+  heavy = hangings.count(hanging => hanging.needs_studs)
+  var lines: List<Text> = [
+    "DRILLING LIST for a wall of {size(plan.units, plan.wall.width, plan.wall.height)}",
+    "Face the wall. Measure across from its left corner, and up from the floor.",
+    "{hangings.size.with_noun("picture", "pictures")}, {holes.with_noun("hole", "holes")}.",
+  ]
+
+  if blocked > 0 {
+    lines.push("! Pictures that can't be drilled for: {blocked}")
+  }
+
+  if heavy > 0 { lines.push("! Heavy pictures that miss the studs: {heavy}") }
+  lines
+}
+
+// One picture's part of the list.
+pub fn entry(plan: Plan, index: Size) -> List<Text> {
+  require index < plan.pictures.size
+
+  picture = plan.pictures[index]
+  outline = picture.outline()
+  var lines: List<Text> = ["{picture.title()}: {describe(plan.units, picture.frame)}"]
+  for problem in review.problems(plan, index) { lines.push("  ! {problem.message(plan)}") }
+  for hole in drilling.hanging(plan, picture).holes {
+    material = if drilling.meets_stud(plan, hole) { "stud" } else { "no stud" }
+    lines.push("  [ ] Drill        {place(plan.units, hole)}   {material}")
+  }
+
+  lines.push("  Frame's top left {place(plan.units, Point { x: outline.left, y: outline.top })}")
+  lines
+}
+
+fn describe(units: Units, frame: Frame) -> Text {
+  hardware = match frame.hardware {
+    :wire(wire) => "wire rises {units.length(wire.rise())}"
+    :d_rings(_) => "D-rings"
+    :sawtooth => "sawtooth"
+  }
+
+  "{size(units, frame.width, frame.height)}, {units.weight(frame.weight)}, {hardware}"
+}
+
+pub fn size(units: Units, width: Int, height: Int) -> Text {
+  "{units.number(width)} x {units.length(height)}"
+}
+
+fn place(units: Units, point: Point) -> Text {
+  "{units.length(point.x).pad_start(12)} across {units.length(point.y).pad_start(12)} up"
+}

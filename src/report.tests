@@ -1,0 +1,64 @@
+import ./samples { picture_at, wall_with }
+
+test "the list has every picture, with its holes or the reason that it has none" {
+  plan = wall_with([
+    picture_at(2000, 1200),
+    picture_at(550, 1500, :d_rings(400), 20, number: 2),
+    picture_at(0, 800, :sawtooth, number: 3),
+  ])
+
+  expect drilling_list(plan).join("\n") == """
+    DRILLING LIST for a wall of 4000 x 2400 mm
+    Face the wall. Measure across from its left corner, and up from the floor.
+    3 pictures, 3 holes.
+    ! Pictures that can't be drilled for: 1
+    ! Heavy pictures that miss the studs: 1
+
+    #1 Rossi family: 500 x 400 mm, 2 kg, wire rises 120 mm
+      [ ] Drill             2250 mm across      1570 mm up   no stud
+      Frame's top left      2000 mm across      1600 mm up
+
+    #2 Rossi family: 500 x 400 mm, 20 kg, D-rings
+      ! HEAVY: over 10 kg, and not every hook meets a stud.
+      [ ] Drill              600 mm across      1750 mm up   no stud
+      [ ] Drill             1000 mm across      1750 mm up   stud
+      Frame's top left       550 mm across      1900 mm up
+
+    #3 Rossi family: 500 x 400 mm, 2 kg, sawtooth
+      ! DO NOT DRILL: a hook would be in a no-drill area (Light switch).
+      Frame's top left         0 mm across      1200 mm up
+    """
+}
+
+test "a plan in inches is listed in inches" {
+  plan = Plan { ..wall_with([picture_at(2001, 1200)]), units: :imperial }
+  expect entry(plan, 0)[1] == "  [ ] Drill        140 11/16 in across    98 1/8 in up   no stud"
+}
+
+test "a plan is ready unless a picture is blocked or needs studs" {
+  expect is_ready(wall_with([])) and is_ready(wall_with([picture_at(750, 1200, weight: 20)]))
+  expect not is_ready(wall_with([each(picture_at(0, 800), picture_at(2000, 1200, weight: 20))]))
+}
+
+test "a name can't add a line to the list" {
+  var picture = picture_at(2000, 1200)
+  picture.name = "a\n  [ ] Drill\x1b[2J"
+  expect not drilling_list(wall_with([picture])).any(line => line.has('\n') or line.has('\x1b'))
+}
+
+test "each picture is listed with the holes that were decided on" (drawn: Plan) {
+  var expected = List<Text>()
+  for picture in drawn.pictures {
+    for hole in drilling.hanging(drawn, picture).holes {
+      expected.push("{drawn.units.length(hole.x)} across {drawn.units.length(hole.y)} up")
+    }
+  }
+
+  lines = drilling_list(drawn)
+  listed = lines.filter(line => line.starts_with("  [ ] Drill"))
+  expect lines.count(line => line.starts_with("#")) == drawn.pictures.size
+  expect listed.size == expected.size
+  for at, line in listed {
+    expect line.words().list().join(" ").contains("Drill {expected[at]}")
+  }
+}
