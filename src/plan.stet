@@ -37,6 +37,9 @@ pub data Plan {
 
 pub Plan is Json { is_saved = true }
 
+// Something that can be selected, by its position in one of the plan's lists.
+pub type Item = picture(Size) | area(Size) | stud(Size)
+
 // Why a change can't be made, in the installer's words.
 pub data Refusal { message: Text }
 
@@ -56,6 +59,24 @@ pub fn Picture.outline(self) -> Rect { @frame.outline(@left, @bottom) }
 pub fn Picture.holes(self) -> List<Point> { @frame.holes(@left, @bottom) }
 
 pub fn Picture.title(self) -> Text { "#{@number} {@name}" }
+
+pub fn Plan.items(self) -> List<Item> {
+  List.filled_by(@pictures.size, index => Item.picture(index))
+    + List.filled_by(@areas.size, index => Item.area(index))
+    + List.filled_by(@studs.size, index => Item.stud(index))
+}
+
+// A stud is just its center line.
+pub fn Plan.outline(self, item: Item) -> Rect {
+  match item {
+    :picture(index) => @pictures[index].outline()
+    :area(index) => @areas[index].outline()
+    :stud(index) => {
+      x = @studs[index].center
+      Rect { left: x, bottom: 0, right: x, top: @wall.height }
+    }
+  }
+}
 
 // Refuses a plan that has a frame, an area or a stud off the wall.
 pub fn Plan.check(self) {

@@ -1,0 +1,51 @@
+import ./samples { picture_at, wall_with }
+
+fn drawn(plan: Plan, focus: Focus = Focus {}, size: (Int, Int) = (57, 17)) -> Text {
+  var screen = Frame.new(size)
+  draw(edit screen, plan, focus)
+  screen.text()
+}
+
+fn three_pictures() -> Plan {
+  wall_with([
+    picture_at(2500, 1200),
+    picture_at(950, 1500, :d_rings(400), 20, number: 2),
+    picture_at(0, 800, number: 3),
+  ])
+}
+
+test "the wall is drawn to scale" {
+  expect drawn(three_pictures(), Focus { selected: :picture(0) }).lines() == [
+    "      ┌─────────────────────────────────────────────────┐",
+    "      │           ┆    ┆                                │",
+    "      │           ┆    ┆                                │",
+    " 2000 │           ┌─────┐                               │",
+    "      │           ●    ●│                               │",
+    "      │           │     │            ┏━━━━━┓            │",
+    " 1500 │           └2────┘            ┃  ○  ┃            │",
+    "      │           ┆    ┆             ┃     ┃            │",
+    "      ┌──×──┐     ┆    ┆             ┗1━━━━┛            │",
+    " 1000 │     │     ┆    ┆                                │",
+    "      └3!───┘     ┆    ┆                                │",
+    "      │           ┆    ┆                                │",
+    "  500 │           ┆    ┆                                │",
+    "      │           ┆    ┆                                │",
+    "      │           ┆    ┆                                │",
+    "    0 └─────────────────────────────────────────────────┘",
+    "      ╵0          ╵1000        ╵2000       ╵3000",
+  ]
+}
+
+test "zooming in shows the selection, with its name" {
+  zoomed = drawn(three_pictures(), Focus { selected: :picture(1), zoom: 2 })
+  expect zoomed.contains(" 1500              ┗2 Rossi family━━━━━━━━━━┛")
+  expect zoomed.contains("┊┆┊") and not zoomed.contains("3!")
+}
+
+test "a switch is drawn inside its clearance" {
+  expect drawn(wall_with([]), Focus { selected: :area(0), zoom: 2 }).contains("░░░▓▓▓▓▓▓░░")
+}
+
+test "any plan can be drawn at any size" (plan: Plan, zoom: Zoom, columns: u8, rows: u8) {
+  _ = drawn(plan, Focus { selected: plan.items().first(), zoom }, (Int(columns), Int(rows) / 4))
+}
