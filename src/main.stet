@@ -1,4 +1,4 @@
-// picture-wall FILE [--list]
+// picture-wall FILE [--list] [--inches]
 //
 // Arranges pictures on a wall, and prints where to drill for their hooks.
 import cli
@@ -16,7 +16,8 @@ import ./view
 // Arranges pictures on a wall, and keeps the plan in FILE.
 data Options {
   file: cli.File,
-  list: Bool,  // print the drilling list, and don't open the screen
+  list: Bool,    // print the drilling list, and don't open the screen
+  inches: Bool,  // start a new plan in inches and pounds, and not millimetres and kilograms
 }
 
 Options is cli.Cli { file as "FILE" }
@@ -30,9 +31,11 @@ const time_to_stop = 5s
 // Takes over the terminal, runs the view until it ends, and then puts the terminal back.
 fn run_on_screen(edit app: App) -> ui.Ending {
   (ending, received) = terminal.full_screen(time_to_stop, screen => with ScreenIo = screen.io() {
-    ui.run(edit app, (edit draft, edit provider) => with ui.View = edit provider {
-      view.show(edit draft)
-    })
+    ui.run(
+      edit app,
+      ui.Options { uses_mouse: false, uses_alt: false },
+      (edit draft, edit provider) => with ui.View = edit provider { view.show(edit draft) },
+    )
   })
 
   // If a signal stopped the program, it exits by that signal once main has returned.
@@ -51,7 +54,11 @@ fn run(options: Options) -> u8 {
     return print_list(loaded else fail Refusal { message: "there's no such plan" })
   }
 
-  var app = App.new()
+  if options.inches and loaded?.units == :metric {
+    fail Refusal { message: "that plan is in millimetres, and --inches is only for a new one" }
+  }
+
+  var app = App.new(loaded else Plan.new(if options.inches { :imperial } else { :metric }))
   ending = run_on_screen(edit app) catch e {
     fail Refusal { message: "can't use the terminal: {e}" }
   }

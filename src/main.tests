@@ -87,3 +87,10 @@ test "it says so if there's no terminal" with scenarios {
     expect refused.exit_code == 1 and refused.stderr.contains("can't use the terminal")
   })
 }
+
+test "--inches starts a plan in inches, but can't convert one" with scenarios {
+  with_file(one_picture(), () => {
+    expect screen(open_screen("new.json --inches")).contains("Wall 160 x 96 in")
+    expect run_command("wall.json --inches").stderr.contains("is in millimetres")
+  })
+}

@@ -2,7 +2,7 @@
 import json { Json }
 import ./frame { Frame }
 import ./geometry { Point, Rect }
-import ./units { Length, PositiveLength, Units, Weight }
+import ./units { Length, PositiveLength, Units, Weight, ticks_per_inch }
 
 // A frame that weighs more than `weight_limit` needs studs.
 pub data Wall { width: PositiveLength, height: PositiveLength, weight_limit: Weight }
@@ -42,6 +42,16 @@ pub type Item = picture(Size) | area(Size) | stud(Size)
 
 // Why a change can't be made, in the installer's words.
 pub data Refusal { message: Text }
+
+// An empty wall of an ordinary size, for the installer to correct.
+pub fn Plan.new(units: Units) -> Plan {
+  wall = match units {
+    :metric => Wall { width: 4000, height: 2400, weight_limit: 10 }
+    :imperial => Wall { width: 160 * ticks_per_inch, height: 96 * ticks_per_inch, weight_limit: 20 }
+  }
+
+  Plan { units, wall }
+}
 
 pub fn Wall.outline(self) -> Rect { Rect { left: 0, bottom: 0, right: @width, top: @height } }
 

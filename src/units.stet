@@ -15,7 +15,7 @@ pub type SignedLength = Int where -max_length <= it <= max_length
 pub type Hundredths = Decimal(2)
 pub type Weight = Hundredths where 0 <= it <= 1_000_000
 
-const ticks_per_inch = 16
+pub const ticks_per_inch = 16
 
 pub table Units | length_symbol: Str | weight_symbol: Str | length_advice: Str {
   metric        | "mm"               | "kg"               | "whole millimetres, such as 450"
