@@ -1,21 +1,119 @@
 // The state of the interface, and what the installer can do to it. This module knows nothing about
 // keys or the screen.
+import ./arranging
 import ./drawing { Zoom }
-import ./plan { Item, Plan }
+import ./geometry { Point }
+import ./plan { Item, Plan, Refusal }
+
+// How far an arrow key moves something, in ticks.
+table Step | metric: Int | imperial: Int {
+  fine     | 1           | 1
+  small    | 10          | 8
+  medium   | 50          | 32
+  large    | 250         | 192
+}
+
+// What an undo brings back. The selection and the marks are positions in the plan's lists, so they
+// have to go with it.
+type Version { plan: Plan, selected: Item?, marked: List<Size> }
 
 pub type App {
   pub readonly plan: Plan,
   pub readonly selected: Item? = none,
+  // The pictures that are marked to move together.
+  pub readonly marked: List<Size> = [],
   pub readonly zoom: Zoom = 0,
+  // Why the last key did nothing, if it was refused.
+  pub notice: Text = "",
+  step: Step = :medium,
+  past: List<Frozen<Version>> = [],
+  future: List<Frozen<Version>> = [],
+  // A run of nudges to the same things is undone as one.
+  is_nudging: Bool = false,
 }
 
 pub fn App.new(take plan: Plan) -> App { App { selected: plan.items().first(), plan } }
+
+// Every change to the plan goes through here, so one that's refused leaves no trace.
+fn App.change(edit self, is_nudge: Bool = false, apply: fn(edit Plan) fails Refusal) {
+  var draft = copy @plan
+  apply(edit draft)
+  draft.check()
+  if draft == @plan { return }
+
+  if not (is_nudge and @is_nudging) { @past.push(@version()) }
+  (@plan, @future, @is_nudging) = (draft, [], is_nudge)
+}
+
+fn App.version(self) -> Frozen<Version> {
+  Frozen.of(Version { plan: @plan, selected: @selected, marked: @marked })
+}
+
+fn App.restore(edit self, version: Version) {
+  (@plan, @selected, @marked) = (version.plan, version.selected, version.marked)
+  @is_nudging = false
+}
+
+pub fn App.undo(edit self) {
+  version = @past.pop() else fail Refusal { message: "There's nothing to undo." }
+  @future.push(@version())
+  @restore(version)
+}
+
+pub fn App.redo(edit self) {
+  version = @future.pop() else fail Refusal { message: "There's nothing to redo." }
+  @past.push(@version())
+  @restore(version)
+}
+
+fn App.select(edit self, item: Item?) { (@selected, @is_nudging) = (item, false) }
 
 // Steps through the pictures, then the no-drill areas and then the studs.
 pub fn App.select_next(edit self, direction: Int) {
   items = @plan.items()
   at = items.find(@selected else return) else panic("the selection is in the plan")
-  @selected = items[(at + direction).floor_mod(items.size)]
+  @select(items[(at + direction).floor_mod(items.size)])
+}
+
+fn App.selected_picture(self) -> Size {
+  some(:picture(index)) = @selected else fail Refusal { message: "Select a picture first." }
+  index
+}
+
+pub fn App.toggle_mark(edit self) {
+  index = @selected_picture()
+  if @marked.find(index) is some(at) { _ = @marked.remove(at) } else { @marked.push(index) }
+  @is_nudging = false
+}
+
+pub fn App.clear_marks(edit self) { (@marked, @is_nudging) = ([], false) }
+
+// The pictures that a move applies to: the marked ones, or else the selected one. There are none
+// while a stud or an area is selected.
+pub fn App.chosen(self) -> List<Size> {
+  some(:picture(index)) = @selected else return []
+  if @marked.is_empty() { [index] } else { @marked }
+}
+
+pub fn App.nudge(edit self, shift: Point) {
+  item = @selected else return
+  chosen = @chosen()
+  @change(is_nudge: true, (edit draft) => if chosen.is_empty() {
+    arranging.nudge(edit draft, item, shift)
+  } else {
+    arranging.nudge_pictures(edit draft, chosen, shift)
+  })
+}
+
+pub fn App.step_length(self) -> Int {
+  match @plan.units {
+    :metric => @step.metric
+    :imperial => @step.imperial
+  }
+}
+
+pub fn App.change_step(edit self, by: Int) {
+  if Step.all.get(Int(@step) + by) is some(step) { @step = step }
 }
 
 pub fn App.zoom_by(edit self, levels: Int) {

@@ -26,3 +26,13 @@ pub fn Rect.grown(self, margin: Int) -> Rect {
     top: @top + margin,
   }
 }
+
+// The smallest rectangle around both.
+pub fn Rect.joined(self, other: Rect) -> Rect {
+  Rect {
+    left: min(@left, other.left),
+    bottom: min(@bottom, other.bottom),
+    right: max(@right, other.right),
+    top: max(@top, other.top),
+  }
+}

@@ -2,7 +2,9 @@
 import extra/term_ui as ui
 import extra/tui { Style }
 import ./app { App }
+import ./commands { Command, command_for }
 import ./drawing { Focus }
+import ./geometry { Point }
 import ./plan { Item, Plan }
 import ./report
 
@@ -12,13 +14,13 @@ const detail_rows = 6
 // This runs again after every key or timer, so change the state only inside a handler.
 pub fn show(edit app: App) {
   header(app)
-  focus = Focus { selected: app.selected, zoom: app.zoom }
+  focus = Focus { selected: app.selected, marked: app.marked, zoom: app.zoom }
   ui.canvas((edit screen) => drawing.draw(edit screen, app.plan, focus))
   ui.column(height: :fixed(detail_rows), () => {
     if app.selected is some(item) { details(app.plan, item) }
   })
 
-  ui.key_help()
+  status_line(app)
   wall_keys(edit app)
 }
 
@@ -27,6 +29,8 @@ fn header(app: App) {
   ui.row(gap: 3, style: Style { reverse: true }, () => {
     ui.label(" Wall {report.size(plan.units, plan.wall.width, plan.wall.height)}")
     ui.label(plan.pictures.size.with_noun("picture", "pictures"))
+    ui.label("step {plan.units.length(app.step_length())}")
+    if not app.marked.is_empty() { ui.label("{app.marked.size} marked") }
     if app.zoom > 0 { ui.label("zoom x{1 << app.zoom}") }
     ui.spacer()
   })
@@ -62,10 +66,35 @@ fn detail_lines(plan: Plan, item: Item) -> List<Text> {
   }
 }
 
+fn status_line(app: App) {
+  if app.notice.is_empty() {
+    ui.label("Tab select  ←↑↓→ move  Space mark  u undo  q quit", style: Style { dim: true })
+  } else {
+    ui.label(app.notice, style: Style { color: :yellow, bold: true })
+  }
+}
+
 fn wall_keys(edit app: App) {
-  if ui.is_pressed(:tab, help: "select") { app.select_next(1) }
-  if ui.is_pressed(:tab, mods: :shift) { app.select_next(-1) }
-  if ui.is_pressed(:char('+')) or ui.is_pressed(:char('=')) { app.zoom_by(1) }
-  if ui.is_pressed(:char('-')) { app.zoom_by(-1) }
-  if ui.is_pressed(:char('q'), help: "quit") { ui.quit() }
+  ui.on_event(event => {
+    :key(key, mods) = event else return false
+    command = command_for(key, mods) else return false
+    app.notice.clear()
+    perform(edit app, command) catch refusal { app.notice = refusal.message }
+    true
+  })
+}
+
+fn perform(edit app: App, command: Command) {
+  match command {
+    :select(direction) => app.select_next(direction)
+    :step(x, y) => app.nudge(Point { x: x * app.step_length(), y: y * app.step_length() })
+    :tick(x, y) => app.nudge(Point { x, y })
+    :resize_step(by) => app.change_step(by)
+    :zoom(levels) => app.zoom_by(levels)
+    :mark => app.toggle_mark()
+    :clear_marks => app.clear_marks()
+    :undo => app.undo()
+    :redo => app.redo()
+    :quit => ui.quit()
+  }
 }

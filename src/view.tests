@@ -2,6 +2,11 @@
 import ./samples { picture_at, wall_with }
 
 const back_tab = "\x1b[Z"
+const up = "\x1b[A"
+const right = "\x1b[C"
+const left = "\x1b[D"
+const shift_down = "\x1b[1;2B"
+const escape = "\x1b"
 
 type Run { app: App, session: ui.Session, screen: Text = "" }
 
@@ -19,6 +24,10 @@ fn after(keys: Str, plan: Plan = two_pictures()) -> Run {
 
 fn two_pictures() -> Plan {
   wall_with([picture_at(2000, 1200), picture_at(3000, 1000, number: 2)])
+}
+
+fn Run.corners(self) -> List<(Int, Int)> {
+  @app.plan.pictures.map(picture => (Int(picture.left), Int(picture.bottom)))
 }
 
 test "the screen shows the wall, and the holes of the selected picture" {
@@ -42,4 +51,33 @@ test "a screen of any size can be drawn" (columns: u8, rows: u8) {
   var run = after("")
   run.session.resize((Int(columns), Int(rows)))
   run.press("\t")
+}
+
+test "an arrow moves the selection by a step, or with Shift by a tick" {
+  run = after("{right}]{up}[[{left}{shift_down}")
+  expect run.corners() == [(2040, 1449), (3000, 1000)]
+  expect run.screen.contains("2290 mm across      1819 mm up") and run.screen.contains("step 10 mm")
+}
+
+test "marked pictures move together until Esc" {
+  var run = after(" \t {up}")
+  expect run.corners() == [(2000, 1250), (3000, 1050)] and run.screen.contains("2 marked")
+  run.press("{escape}{up}")
+  expect run.corners() == [(2000, 1250), (3000, 1100)]
+}
+
+test "a switch moves by itself, even while pictures are marked" {
+  run = after(" \t\t{right}")
+  expect run.app.plan.areas[0].left == 250 and run.app.plan.pictures == two_pictures().pictures
+}
+
+test "a run of moves is undone as one, and can be redone" {
+  var run = after("{up}{up}\t{up}{right}u")
+  expect run.corners() == [(2000, 1300), (3000, 1000)]
+  run.press("uu")
+  expect run.app.plan == two_pictures() and run.screen.contains("nothing to undo")
+  run.press("rr")
+  expect run.corners() == [(2000, 1300), (3050, 1050)]
+  run.press("u{left}r")
+  expect run.screen.contains("nothing to redo")
 }

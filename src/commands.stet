@@ -1,0 +1,37 @@
+// The keys that work on the wall.
+import extra/tui { Key, Mods }
+
+pub type Command =
+  | select(Int)
+  | step(x: Int, y: Int)
+  | tick(x: Int, y: Int)
+  | resize_step(Int)
+  | zoom(Int)
+  | mark
+  | clear_marks
+  | undo
+  | redo
+  | quit
+
+pub table command_for(key: Key, mods: Mods) -> Command? {
+  :tab                     | :plain => :select(1)
+  :tab                     | :shift => :select(-1)
+  :left                    | :plain => :step(-1, 0)
+  :right                   | :plain => :step(1, 0)
+  :up                      | :plain => :step(0, 1)
+  :down                    | :plain => :step(0, -1)
+  :left                    | :shift => :tick(-1, 0)
+  :right                   | :shift => :tick(1, 0)
+  :up                      | :shift => :tick(0, 1)
+  :down                    | :shift => :tick(0, -1)
+  :char('[')               | :plain => :resize_step(-1)
+  :char(']')               | :plain => :resize_step(1)
+  :char('+') or :char('=') | :plain => :zoom(1)
+  :char('-')               | :plain => :zoom(-1)
+  :char(' ')               | :plain => :mark
+  :escape                  | :plain => :clear_marks
+  :char('u')               | :plain => :undo
+  :char('r')               | :plain => :redo
+  :char('q')               | :plain => :quit
+  _                        | _      => none
+}
