@@ -2,6 +2,7 @@
 // keys or the screen.
 import ./arranging
 import ./drawing { Zoom }
+import ./editors { Editor, Subject }
 import ./geometry { Point }
 import ./plan { Item, Plan, Refusal }
 
@@ -23,6 +24,8 @@ pub type App {
   // The pictures that are marked to move together.
   pub readonly marked: List<Size> = [],
   pub readonly zoom: Zoom = 0,
+  // The form that's open.
+  pub editor: Editor? = none,
   // Why the last key did nothing, if it was refused.
   pub notice: Text = "",
   step: Step = :medium,
@@ -35,7 +38,7 @@ pub type App {
 pub fn App.new(take plan: Plan) -> App { App { selected: plan.items().first(), plan } }
 
 // Every change to the plan goes through here, so one that's refused leaves no trace.
-fn App.change(edit self, is_nudge: Bool = false, apply: fn(edit Plan) fails Refusal) {
+fn App.change<E>(edit self, is_nudge: Bool = false, apply: fn(edit Plan) fails E) {
   var draft = copy @plan
   apply(edit draft)
   draft.check()
@@ -118,4 +121,15 @@ pub fn App.change_step(edit self, by: Int) {
 
 pub fn App.zoom_by(edit self, levels: Int) {
   if Zoom.of(@zoom + levels) is some(zoom) { @zoom = zoom }
+}
+
+pub fn App.open(edit self, subject: Subject) { @editor = Editor(@plan, subject) }
+
+// Applies the open form and closes it. If this fails, the form stays open.
+pub fn App.submit(edit self) {
+  editor = copy (@editor else return)
+  var added: Item? = none
+  @change((edit draft) => added = editor.apply(edit draft))
+  if added is not none { @select(added) }
+  @editor = none
 }

@@ -1,5 +1,6 @@
 // The keys that work on the wall.
 import extra/tui { Key, Mods }
+import ./editors { Subject }
 
 pub type Command =
   | select(Int)
@@ -7,6 +8,7 @@ pub type Command =
   | tick(x: Int, y: Int)
   | resize_step(Int)
   | zoom(Int)
+  | open(Subject)
   | mark
   | clear_marks
   | undo
@@ -30,6 +32,7 @@ pub table command_for(key: Key, mods: Mods) -> Command? {
   :char('-')               | :plain => :zoom(-1)
   :char(' ')               | :plain => :mark
   :escape                  | :plain => :clear_marks
+  :char('W')               | :plain => :open(:wall)
   :char('u')               | :plain => :undo
   :char('r')               | :plain => :redo
   :char('q')               | :plain => :quit

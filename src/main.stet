@@ -3,6 +3,7 @@
 // Arranges pictures on a wall, and prints where to drill for their hooks.
 import cli
 import io
+import json
 import screen_io { ScreenIo }
 import system
 import terminal
@@ -10,7 +11,7 @@ import extra/term_ui as ui
 import ./app { App }
 import ./plan { Plan, Refusal }
 import ./report
-import ./storage
+import ./storage { Saver }
 import ./view
 
 // Arranges pictures on a wall, and keeps the plan in FILE.
@@ -28,19 +29,41 @@ const not_ready: u8 = 3
 // How long the program has to finish after a signal such as SIGTERM.
 const time_to_stop = 5s
 
+const save_interval = 250ms
+
+type State { app: App, saver: Saver, save_error: Text? = none }
+
+// After a failure the installer can go on working, and the save is tried again.
+fn autosave(path: Path, edit state: State) {
+  if state.save_error is some(reason) { view.alarm("NOT SAVED: {reason}") }
+  if not state.saver.is_saved(state.app.plan) and ui.every("save", save_interval) {
+    state.save_error = none
+    state.saver.save(path, state.app.plan) catch refusal { state.save_error = refusal.message }
+  }
+}
+
 // Takes over the terminal, runs the view until it ends, and then puts the terminal back.
-fn run_on_screen(edit app: App) -> ui.Ending {
+fn run_on_screen(path: Path, edit state: State) -> ui.Ending {
+  options = ui.Options { uses_mouse: false, uses_alt: false }
   (ending, received) = terminal.full_screen(time_to_stop, screen => with ScreenIo = screen.io() {
-    ui.run(
-      edit app,
-      ui.Options { uses_mouse: false, uses_alt: false },
-      (edit draft, edit provider) => with ui.View = edit provider { view.show(edit draft) },
-    )
+    ui.run(edit state, options, (edit draft, edit provider) => with ui.View = edit provider {
+      view.show(edit draft.app)
+      autosave(path, edit draft)
+    })
   })
 
   // If a signal stopped the program, it exits by that signal once main has returned.
   if received is some(signal) { Signals.exit_with_signal(signal) }
   ending
+}
+
+// The work isn't lost even if this fails, since the plan is printed.
+fn save_at_exit(path: Path, edit state: State) {
+  if state.saver.is_saved(state.app.plan) { return }
+  state.saver.save(path, state.app.plan) catch refusal {
+    Console.print(json.encode(state.app.plan))
+    fail Refusal { message: "can't save the plan, so it's printed above: {refusal.message}" }
+  }
 }
 
 fn print_list(plan: Plan) -> u8 {
@@ -49,7 +72,8 @@ fn print_list(plan: Plan) -> u8 {
 }
 
 fn run(options: Options) -> u8 {
-  loaded = storage.load(options.file.path())
+  path = options.file.path()
+  loaded = storage.load(path)
   if options.list {
     return print_list(loaded else fail Refusal { message: "there's no such plan" })
   }
@@ -59,10 +83,13 @@ fn run(options: Options) -> u8 {
   }
 
   var app = App.new(loaded else Plan.new(if options.inches { :imperial } else { :metric }))
-  ending = run_on_screen(edit app) catch e {
+  if loaded is none { app.open(:wall) }
+  var state = State { app, saver: Saver.new(loaded) }
+  ending = run_on_screen(path, edit state) catch e {
     fail Refusal { message: "can't use the terminal: {e}" }
   }
 
+  save_at_exit(path, edit state)
   match ending {
     :quit => 0
     :interrupted => 130  // as a shell reports Ctrl-C

@@ -1,8 +1,12 @@
 // These tests run the real main on a simulated machine.
-import json
 import extra/tui
-import server/scenarios { CommandResult, HostProcess, becomes_true, run_command, start_command }
+import server/scenarios {
+  CommandResult, HostProcess, becomes_true, read_file, run_command, start_command,
+}
 import ./samples { picture_at, wall_with }
+
+const up = "\x1b[A"
+const right = "\x1b[C"
 
 fn with_file(contents: Str, scene: fn()) {
   scenarios.run(main, autostart: false, files: [("wall.json", contents)], scene)
@@ -26,6 +30,11 @@ fn open_screen(arguments: Str) -> HostProcess {
   process = start_command(arguments, has_terminal: true)
   press(process, "", "quit")
   process
+}
+
+fn saved_corner() -> (Int, Int) {
+  picture = json.decode<Plan>(read_file("wall.json") else panic("it's gone")).pictures[0]
+  (picture.left, picture.bottom)
 }
 
 test "--list prints the holes" with scenarios {
@@ -92,5 +101,70 @@ test "--inches starts a plan in inches, but can't convert one" with scenarios {
   with_file(one_picture(), () => {
     expect screen(open_screen("new.json --inches")).contains("Wall 160 x 96 in")
     expect run_command("wall.json --inches").stderr.contains("is in millimetres")
+  })
+}
+
+test "the last move is saved however the program ends" with scenarios {
+  with_file(one_picture(), () => {
+    process = open_screen("wall.json")
+    press(process, up, "1620 mm up")
+    match each(0..4) {
+      0 => process.type_text("q")
+      1 => process.type_text("\x03")
+      2 => process.signal(:term)
+      else => process.signal(:hup)
+    }
+
+    expect process.wait_for_exit(1s) is not none and saved_corner() == (2000, 1250)
+  })
+}
+
+test "a move is saved within a moment, without quitting" with scenarios {
+  with_file(one_picture(), () => {
+    press(open_screen("wall.json"), up, "1620 mm up")
+    expect becomes_true(500ms, () => saved_corner() == (2000, 1250))
+  })
+}
+
+test "of two runs that change a plan at once, one saves and the other prints" with scenarios {
+  with_file(one_picture(), () => {
+    (first, second) = (open_screen("wall.json"), open_screen("wall.json"))
+    first.type_text("{up}q")
+    second.type_text("{right}q")
+    expect first.wait_for_exit(5s) is not none and second.wait_for_exit(5s) is not none
+
+    (winner, saved, loser, printed) = if first.exit_code() == 0 {
+      (first, (2000, 1250), second, `"left":2050`)
+    } else {
+      (second, (2050, 1200), first, `"bottom":1250`)
+    }
+
+    expect winner.exit_code() == 0 and saved_corner() == saved
+    expect loser.exit_code() == 1 and loser.terminal_output().contains(printed)
+  })
+}
+
+test "a full disk is shown, and the save is made when there's room" with scenarios {
+  with_file(one_picture(), () => {
+    process = open_screen("wall.json")
+    scenarios.main_host().edit_disk(disk => disk.free_bytes = 0)
+    press(process, up, "NOT SAVED")
+    expect saved_corner() == (2000, 1200)
+    scenarios.main_host().edit_disk(disk => disk.free_bytes = 1 << 20)
+    expect becomes_true(1s, () => not screen(process).contains("NOT SAVED"))
+    expect saved_corner() == (2000, 1250)
+  })
+}
+
+test "whatever fails, the file holds the old plan or the new one" with scenarios {
+  with_file(one_picture(), () => {
+    var exit_code: Int? = none
+    simulate(() => {
+      process = start_command("wall.json", has_terminal: true)
+      process.type_text("{up}q")
+      exit_code = process.wait_for_exit(1m)
+    })
+
+    expect saved_corner() == (2000, 1250) or (exit_code != 0 and saved_corner() == (2000, 1200))
   })
 }

@@ -17,3 +17,40 @@ pub fn load(path: Path) -> Plan? {
   loaded.check()
   loaded
 }
+
+// What this run knows of its file.
+pub type Saver {
+  // The plan that the file is known to hold.
+  saved: Plan?,
+  // What this run last read or wrote, and whatever it has tried to write since, because a save that
+  // fails may still have replaced the file.
+  own_versions: List<Frozen<Plan>>,
+}
+
+pub fn Saver.new(loaded: Plan?) -> Saver {
+  Saver { saved: loaded, own_versions: if loaded is some(plan) { [Frozen.of(plan)] } else { [] } }
+}
+
+pub fn Saver.is_saved(self, plan: Plan) -> Bool { @saved is some(saved) and saved == plan }
+
+// Replaces the file all at once, unless someone else has changed it.
+pub fn Saver.save(edit self, path: Path, plan: Plan) {
+  @saved = none
+  if not @is_own(plan) { @own_versions.push(Frozen.of(plan)) }
+  io.update(path, wait: 1s, contents => {
+    if contents is some(bytes) {
+      held = json.decode_saved<Plan>(bytes) catch _ { fail changed_elsewhere() }
+      if not @is_own(held) { fail changed_elsewhere() }
+    }
+
+    "{json.pretty(json.encode(plan))}\n".into_bytes()
+  }) catch io.Error(e) {
+    fail Refusal { message: "{e}" }
+  }
+
+  self = Saver.new(plan)
+}
+
+fn Saver.is_own(self, plan: Plan) -> Bool { @own_versions.has(Frozen.of(plan)) }
+
+fn changed_elsewhere() -> Refusal { Refusal { message: "another program has changed the file" } }

@@ -4,6 +4,7 @@ import extra/tui { Style }
 import ./app { App }
 import ./commands { Command, command_for }
 import ./drawing { Focus }
+import ./form_view
 import ./geometry { Point }
 import ./plan { Item, Plan }
 import ./report
@@ -21,7 +22,7 @@ pub fn show(edit app: App) {
   })
 
   status_line(app)
-  wall_keys(edit app)
+  if app.editor is none { wall_keys(edit app) } else { form_view.show(edit app) }
 }
 
 fn header(app: App) {
@@ -74,6 +75,10 @@ fn status_line(app: App) {
   }
 }
 
+pub fn alarm(message: Str) {
+  ui.label(message, style: Style { color: :red, reverse: true })
+}
+
 fn wall_keys(edit app: App) {
   ui.on_event(event => {
     :key(key, mods) = event else return false
@@ -91,6 +96,7 @@ fn perform(edit app: App, command: Command) {
     :tick(x, y) => app.nudge(Point { x, y })
     :resize_step(by) => app.change_step(by)
     :zoom(levels) => app.zoom_by(levels)
+    :open(subject) => app.open(subject)
     :mark => app.toggle_mark()
     :clear_marks => app.clear_marks()
     :undo => app.undo()

@@ -3,6 +3,7 @@ import ./samples { picture_at, wall_with }
 
 const back_tab = "\x1b[Z"
 const up = "\x1b[A"
+const down = "\x1b[B"
 const right = "\x1b[C"
 const left = "\x1b[D"
 const shift_down = "\x1b[1;2B"
@@ -80,4 +81,28 @@ test "a run of moves is undone as one, and can be redone" {
   expect run.corners() == [(2000, 1300), (3050, 1050)]
   run.press("u{left}r")
   expect run.screen.contains("nothing to redo")
+}
+
+test "typing in a field replaces its value, unless it's being corrected" {
+  run = after("W5000\t\x7f\x7f50{down}7.5\r")
+  expect run.app.plan.wall == plan.Wall { width: 5000, height: 2450, weight_limit: 7.5 }
+  expect run.app.editor is none
+}
+
+test "a form keeps the wall's keys, and Esc drops what was typed" {
+  run = after("Wq{up}{escape}")
+  expect run.app.plan == two_pictures() and run.app.editor is none and not run.session.has_quit()
+}
+
+test "a bad value is explained, and gets the focus" {
+  var run = after("W\t2.4\t\r")
+  expect run.screen.contains("Height: type whole millimetres, such as 450.")
+  run.press("2500\r")
+  expect run.app.plan.wall.height == 2500
+}
+
+test "the wall can't shrink past a picture" {
+  run = after("W3400\r")
+  expect run.screen.contains("#2 Rossi family would be off the wall.")
+  expect run.app.plan == two_pictures()
 }

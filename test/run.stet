@@ -28,7 +28,9 @@ fn main() {
   :started(child) = exec.start("{program} wall.json", options) else panic("it didn't start")
   terminal = Exec.stream(child, :input) else panic("it has no terminal")
   var screen = tui.Pane.new(80, 24, 0)
-  wait_for(terminal, edit screen, "Wall 4000 x 2400 mm")
+  wait_for(terminal, edit screen, "Weight limit")
+  terminal.add("5000\r".bytes)
+  wait_for(terminal, edit screen, "Wall 5000 x 2400 mm")
   terminal.add("+".bytes)
   wait_for(terminal, edit screen, "zoom x2")
   terminal.add("q".bytes)

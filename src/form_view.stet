@@ -1,0 +1,102 @@
+// The dialog in which a form is filled in.
+import bytes { Bytes, encode_to, try_decode }
+import extra/term_ui as ui
+import extra/tui { Style }
+import ./app { App }
+import ./editors { Editor }
+import ./form { Field, Form, Invalid }
+import ./plan { Refusal }
+
+// The first thing that's typed in a field replaces what it held, as in a spreadsheet.
+type Typing { replaces: Bool = true }
+Typing is Bytes
+
+pub fn show(edit app: App) {
+  edit editor = app.editor else return
+  var is_done = false, is_canceled = false
+  title = editor.title()
+  ui.dialog("form", title, width: :fixed(66), () => {
+    is_done = fields(edit editor) or ui.is_pressed(:enter)
+    is_canceled = ui.is_pressed(:escape)
+    ui.label("Tab next field   Enter done   Esc cancel", style: Style { dim: true })
+  })
+
+  if is_canceled { app.editor = none }
+  if is_done { submit(edit app) }
+}
+
+fn submit(edit app: App) {
+  app.submit() catch e {
+    edit editor = app.editor else panic("a form that's refused stays open")
+    match e {
+      Refusal(refusal) => editor.error = refusal.message
+      Invalid(invalid) => {
+        editor.error = invalid.message
+        ui.focus(invalid.field.name)
+      }
+    }
+  }
+}
+
+// Returns true when Enter is pressed in one of them.
+fn fields(edit editor: Editor) -> Bool {
+  var is_done = false, hint = ""
+  for field in editor.fields() {
+    has_focus = ui.has_focus(field.name)
+    ui.row(gap: 1, () => {
+      style = if has_focus { ui.theme().focus } else { Style {} }
+      ui.label(label(editor.form, field), style: style, width: :fixed(24))
+      if input(edit editor.form, field) { is_done = true }
+    })
+
+    if has_focus {
+      hint = field.hint
+      replace_on_typing(edit editor, field)
+    }
+  }
+
+  ui.separator()
+  ui.column(height: :fixed(2), () => if editor.error.is_empty() {
+    ui.text(hint)
+  } else {
+    ui.text(editor.error, style: ui.theme().error)
+  })
+
+  is_done
+}
+
+fn label(form: Form, field: Field) -> Text {
+  match field.kind {
+    :length => "{field.label} ({form.units.length_symbol})"
+    :weight => "{field.label} ({form.units.weight_symbol})"
+    :words => field.label
+  }
+}
+
+fn input(edit form: Form, field: Field) -> Bool {
+  var text: Text = form.text(field)
+  is_done = ui.text_input(field.name, edit text)
+  form.set(field, text)
+  is_done
+}
+
+fn replace_on_typing(edit editor: Editor, field: Field) {
+  ui.with_state(
+    "typing",
+    field.name,
+    Typing {},
+    try_decode<Typing>,
+    encode_to<Typing>,
+    (edit typing) => {
+      ui.intercept_keys(event => {
+        if typing.replaces and event is :key(:char(_), :plain) | :paste(_) {
+          editor.form.set(field, "")
+        }
+
+        typing.replaces = false
+        editor.error.clear()
+        false
+      })
+    },
+  )
+}
