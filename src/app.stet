@@ -74,8 +74,14 @@ fn App.select(edit self, item: Item?) { (@selected, @is_nudging) = (item, false)
 // Steps through the pictures, then the no-drill areas and then the studs.
 pub fn App.select_next(edit self, direction: Int) {
   items = @plan.items()
-  at = items.find(@selected else return) else panic("the selection is in the plan")
-  @select(items[(at + direction).floor_mod(items.size)])
+  if not items.is_empty() {
+    @select(items[(@selected_position() + direction).floor_mod(items.size)])
+  }
+}
+
+fn App.selected_position(self) -> Size {
+  @plan.items().find_where(item => @selected == item)
+    else panic("something is selected unless the plan is empty")
 }
 
 fn App.selected_picture(self) -> Size {
@@ -124,6 +130,18 @@ pub fn App.zoom_by(edit self, levels: Int) {
 }
 
 pub fn App.open(edit self, subject: Subject) { @editor = Editor(@plan, subject) }
+
+pub fn App.edit_selected(edit self) { @open(:picture(@selected_picture())) }
+
+// Selects whatever comes next.
+pub fn App.remove_selected(edit self) {
+  item = @selected else return
+  at = @selected_position()
+  @change((edit draft) => draft.remove(item))
+  items = @plan.items()
+  @select(items.get(at) else items.last())
+  @clear_marks()
+}
 
 // Applies the open form and closes it. If this fails, the form stays open.
 pub fn App.submit(edit self) {

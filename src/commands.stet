@@ -9,6 +9,8 @@ pub type Command =
   | resize_step(Int)
   | zoom(Int)
   | open(Subject)
+  | edit_selected
+  | remove
   | mark
   | clear_marks
   | undo
@@ -33,6 +35,9 @@ pub table command_for(key: Key, mods: Mods) -> Command? {
   :char(' ')               | :plain => :mark
   :escape                  | :plain => :clear_marks
   :char('W')               | :plain => :open(:wall)
+  :char('p')               | :plain => :open(:picture(none))
+  :enter                   | :plain => :edit_selected
+  :char('x') or :delete    | :plain => :remove
   :char('u')               | :plain => :undo
   :char('r')               | :plain => :redo
   :char('q')               | :plain => :quit

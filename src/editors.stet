@@ -1,8 +1,10 @@
 // What each form asks for, how it's filled in at first, and what it does to the plan.
 import ./form { Field, Form }
+import ./picture_form
 import ./plan { Item, Plan, Wall }
 
-pub type Subject = | wall
+// A position of none is for something new.
+pub type Subject = wall | picture(Size?)
 
 pub data Editor { subject: Subject, form: Form, error: Text = "" }
 
@@ -10,6 +12,8 @@ pub fn Editor.new(plan: Plan, subject: Subject) -> Editor {
   var form = Form(plan.units)
   match subject {
     :wall => fill_wall(edit form, plan.wall)
+    :picture(none) => picture_form.fill_new(edit form, plan)
+    :picture(some(index)) => picture_form.fill(edit form, plan.pictures[index])
   }
 
   Editor { subject, form }
@@ -18,12 +22,15 @@ pub fn Editor.new(plan: Plan, subject: Subject) -> Editor {
 pub fn Editor.title(self) -> Text {
   match @subject {
     :wall => "Wall"
+    :picture(none) => "New picture"
+    :picture(some(_)) => "Picture"
   }
 }
 
 pub fn Editor.fields(self) -> List<Field> {
   match @subject {
     :wall => [:width, :height, :weight_limit]
+    :picture(_) => picture_form.fields(@form)
   }
 }
 
@@ -31,6 +38,12 @@ pub fn Editor.fields(self) -> List<Field> {
 pub fn Editor.apply(self, edit plan: Plan) -> Item? {
   match @subject {
     :wall => plan.wall = read_wall(@form)
+    :picture(none) => {
+      plan.pictures.push(picture_form.read(@form, plan.unused_number()))
+      return :picture(plan.pictures.size - 1)
+    }
+    :picture(some(index)) =>
+      plan.pictures[index] = picture_form.read(@form, plan.pictures[index].number)
   }
 
   none

@@ -1,24 +1,61 @@
 // A form's text as it's typed, and the values that can be read from it.
+import unicode
+import ./geometry { Point }
 import ./units { Length, PositiveLength, SignedLength, Units, Weight, weight_number }
 
-pub type Kind = words | length | weight
+pub type Kind = words | length | weight | choice
 
-pub table Field | label: Str     | kind: Kind | hint: Str {
-  width         | "Width"        | :length    | "From edge to edge."
-  height        | "Height"       | :length    | "From edge to edge."
-  weight_limit  | "Weight limit" | :weight    | "A heavier frame is flagged unless its hooks meet studs."
+pub table Field | label: Str      | kind: Kind | hint: Str {
+  name          | "Name"          | :words     | "What the drilling list calls it."
+  width         | "Width"         | :length    | "From outer edge to outer edge."
+  height        | "Height"        | :length    | "From outer edge to outer edge."
+  across        | "Center across" | :length    | "From the wall's left corner to its center."
+  up            | "Center up"     | :length    | "From the floor to its center."
+  weight_limit  | "Weight limit"  | :weight    | "A heavier frame needs a stud for each hook."
+  weight        | "Weight"        | :weight    | "With its glass and backing."
+  hardware      | "Hangs by"      | :choice    | "Left and Right choose. A keyhole counts as a sawtooth."
+  drop          | "Drop from top" | :length    | drop_hint
+  span          | "Span"          | :length    | "Straight across, between the anchors or the D-rings."
+  wire_length   | "Wire length"   | :length    | "Along the wire, from one anchor to the other."
+  spread        | "Between hooks" | :length    | "0 for one hook, or the distance between two."
+  hook_offset   | "Hook offset"   | :length    | hook_offset_hint
+}
+
+const drop_hint = "From the frame's top edge down to the wire's anchors, or to where the rings or "
+  + "the sawtooth rest on a hook."
+
+const hook_offset_hint = "How far the hook's nail is above the place that the frame hangs from. "
+  + "It's 0 for a bare nail or screw."
+
+// The options of a `:choice` field.
+pub fn Field.choices(self) -> List<Str> {
+  match self {
+    :hardware => HardwareKind.all.map(kind => kind.label)
+    else => []
+  }
+}
+
+pub table HardwareKind | label: Str {
+  wire                 | "wire"
+  d_rings              | "D-rings"
+  sawtooth             | "sawtooth"
 }
 
 pub data Invalid { field: Field, message: Text }
 
-pub type Form { pub readonly units: Units, texts: Map<Field, Text> }
+pub type Form { pub readonly units: Units, texts: Map<Field, Text>, choices: Map<Field, Size> }
 
-pub fn Form.new(units: Units) -> Form { Form { units, texts: Map() } }
+pub fn Form.new(units: Units) -> Form { Form { units, texts: Map(), choices: Map() } }
 
 // A field that hasn't been set is blank.
 pub fn Form.text(self, field: Field) -> Str { @texts.get(field) else "" }
 
 pub fn Form.set(edit self, field: Field, text: Str) { @texts[field] = text }
+
+// A choice starts at its first option.
+pub fn Form.choice(self, field: Field) -> Size { @choices.get(field) else 0 }
+
+pub fn Form.choose(edit self, field: Field, option: Size) { @choices[field] = option }
 
 pub fn Form.set_length(edit self, field: Field, ticks: Int) { @set(field, @units.number(ticks)) }
 
@@ -28,6 +65,12 @@ pub fn Form.set_weight(edit self, field: Field, weight: Weight) {
 
 pub fn invalid(field: Field, complaint: Str) -> Invalid {
   Invalid { field, message: "{field.label}: {complaint}." }
+}
+
+pub fn Form.words(self, field: Field) -> Text {
+  words = unicode.trim(@text(field))
+  if words.is_empty() { fail invalid(field, "it can't be blank") }
+  words
 }
 
 pub fn Form.signed_length(self, field: Field) -> SignedLength {
@@ -45,4 +88,18 @@ pub fn Form.positive_length(self, field: Field) -> PositiveLength {
 pub fn Form.weight(self, field: Field) -> Weight {
   @units.parse_weight(@text(field))
     else fail invalid(field, "type a weight in {@units.weight_symbol}, such as 2.5")
+}
+
+// Reads the center of something of this size, and returns its left and bottom edges.
+pub fn Form.corner(self, width: Length, height: Length) -> (Length, Length) {
+  (@edge(:across, width), @edge(:up, height))
+}
+
+fn Form.edge(self, center: Field, size: Length) -> Length {
+  Length.of(@length(center) - size / 2) else fail invalid(center, "that puts an edge off the wall")
+}
+
+pub fn Form.set_center(edit self, center: Point) {
+  @set_length(:across, center.x)
+  @set_length(:up, center.y)
 }

@@ -69,11 +69,18 @@ fn label(form: Form, field: Field) -> Text {
   match field.kind {
     :length => "{field.label} ({form.units.length_symbol})"
     :weight => "{field.label} ({form.units.weight_symbol})"
-    :words => field.label
+    :words | :choice => field.label
   }
 }
 
 fn input(edit form: Form, field: Field) -> Bool {
+  if field.kind is :choice {
+    var option = form.choice(field)
+    ui.tabs(field.name, field.choices(), edit option)
+    form.choose(field, option)
+    return false
+  }
+
   var text: Text = form.text(field)
   is_done = ui.text_input(field.name, edit text)
   form.set(field, text)

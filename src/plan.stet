@@ -76,6 +76,21 @@ pub fn Plan.items(self) -> List<Item> {
     + List.filled_by(@studs.size, index => Item.stud(index))
 }
 
+pub fn Plan.unused_number(self) -> u32 {
+  used = Set.of(@pictures.map(picture => picture.number))
+  var number: u32 = 1
+  while used.has(number) { number += 1 }
+  number
+}
+
+pub fn Plan.remove(edit self, item: Item) {
+  match item {
+    :picture(index) => _ = @pictures.remove(index)
+    :area(index) => _ = @areas.remove(index)
+    :stud(index) => _ = @studs.remove(index)
+  }
+}
+
 // A stud is just its center line.
 pub fn Plan.outline(self, item: Item) -> Rect {
   match item {

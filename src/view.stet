@@ -69,7 +69,9 @@ fn detail_lines(plan: Plan, item: Item) -> List<Text> {
 
 fn status_line(app: App) {
   if app.notice.is_empty() {
-    ui.label("Tab select  ←↑↓→ move  Space mark  u undo  q quit", style: Style { dim: true })
+    ui.label("Tab select  ←↑↓→ move  p picture  Enter edit  u undo  q quit", style: Style {
+      dim: true,
+    })
   } else {
     ui.label(app.notice, style: Style { color: :yellow, bold: true })
   }
@@ -97,6 +99,8 @@ fn perform(edit app: App, command: Command) {
     :resize_step(by) => app.change_step(by)
     :zoom(levels) => app.zoom_by(levels)
     :open(subject) => app.open(subject)
+    :edit_selected => app.edit_selected()
+    :remove => app.remove_selected()
     :mark => app.toggle_mark()
     :clear_marks => app.clear_marks()
     :undo => app.undo()

@@ -106,3 +106,31 @@ test "the wall can't shrink past a picture" {
   expect run.screen.contains("#2 Rossi family would be off the wall.")
   expect run.app.plan == two_pictures()
 }
+
+test "a picture is entered, and its hole is shown" {
+  run = after("pNguyễn family\t700\t500\t3.5\t\t450\t600\t1000\t\t25\t1350\t1450\r")
+  expect run.screen.contains("#3 Nguyễn family: 700 x 500 mm, 3.5 kg, wire rises 400 mm")
+  expect run.screen.contains("1350 mm across      1675 mm up")
+}
+
+test "choosing D-rings drops the questions about wire" {
+  var run = after("pOkafor\t700\t500\t3\t{right}")
+  expect run.screen.contains("Span") and not run.screen.contains("Wire length")
+  run.press("\t100\t600\t0\r")
+  expect run.app.plan.pictures[2].holes()
+    == [Point { x: 1700, y: 1600 }, Point { x: 2300, y: 1600 }]
+}
+
+test "Enter edits the selected picture, which keeps its center" {
+  run = after("\r\t600\r")
+  expect run.corners() == [(1950, 1200), (3000, 1000)] and run.app.plan.pictures[0].number == 1
+}
+
+test "removing a picture keeps the others' numbers, and can be undone" {
+  var run = after(" x")
+  expect run.screen.contains("#2 Rossi family") and run.app.marked.is_empty()
+  run.press("xxxxx\t{up}")
+  expect run.app.plan.items().is_empty() and run.app.selected is none
+  run.press("uuuuu")
+  expect run.app.plan == two_pictures() and run.app.selected == :picture(0)
+}

@@ -1,0 +1,103 @@
+// The form for a picture's frame, hardware and place.
+import ./form { Field, Form, HardwareKind, invalid }
+import ./frame { Frame, Hardware, Wire }
+import ./geometry { Point }
+import ./plan { Picture, Plan }
+import ./units { Length, PositiveLength, ticks_per_inch }
+
+fn hardware_kind(form: Form) -> HardwareKind { HardwareKind.all[form.choice(:hardware)] }
+
+pub fn fields(form: Form) -> List<Field> {
+  frame: List<Field> = [:name, :width, :height, :weight, :hardware, :drop]
+  hardware: List<Field> = match hardware_kind(form) {
+    :wire => [:span, :wire_length, :spread]
+    :d_rings => [:span]
+    :sawtooth => []
+  }
+
+  frame + hardware + [:hook_offset, :across, :up]
+}
+
+// The measurements start blank, since a guess that was left in would put a hole in the wrong place.
+pub fn fill_new(edit form: Form, plan: Plan) {
+  eye_level = match plan.units {
+    :metric => 1450
+    :imperial => 57 * ticks_per_inch
+  }
+
+  form.set_length(:spread, 0)
+  form.set_center(Point { x: plan.wall.width / 2, y: min(eye_level, plan.wall.height * 2 / 3) })
+}
+
+pub fn fill(edit form: Form, picture: Picture) {
+  frame = picture.frame
+  form.set(:name, picture.name)
+  form.set_length(:width, frame.width)
+  form.set_length(:height, frame.height)
+  form.set_weight(:weight, frame.weight)
+  form.set_length(:drop, frame.drop)
+  form.set_length(:hook_offset, frame.hook_offset)
+  form.set_center(picture.outline().center())
+  kind: HardwareKind = match frame.hardware {
+    :wire(wire) => {
+      form.set_length(:span, wire.span)
+      form.set_length(:wire_length, wire.length)
+      form.set_length(:spread, wire.spread)
+      :wire
+    }
+    :d_rings(span) => {
+      form.set_length(:span, span)
+      :d_rings
+    }
+    :sawtooth => :sawtooth
+  }
+
+  form.choose(:hardware, Int(kind))
+}
+
+pub fn read(form: Form, number: u32) -> Picture {
+  name = form.words(:name)
+  frame = read_frame(form)
+  (left, bottom) = form.corner(frame.width, frame.height)
+  Picture { number, name, frame, left, bottom }
+}
+
+// The fields are read in the order that they're shown, so the first mistake is the one reported.
+fn read_frame(form: Form) -> Frame {
+  width = form.positive_length(:width)
+  height = form.positive_length(:height)
+  weight = form.weight(:weight)
+  drop = form.length(:drop)
+  if drop > height {
+    fail invalid(:drop, "it can't be more than the frame's height")
+  }
+
+  hardware = read_hardware(form, width)
+  Frame { width, height, weight, hardware, drop, hook_offset: form.length(:hook_offset) }
+}
+
+fn read_hardware(form: Form, width: Length) -> Hardware {
+  match hardware_kind(form) {
+    :wire => :wire(read_wire(form, read_span(form, width)))
+    :d_rings => :d_rings(read_span(form, width))
+    :sawtooth => :sawtooth
+  }
+}
+
+fn read_span(form: Form, width: Length) -> PositiveLength {
+  span = form.positive_length(:span)
+  if span > width {
+    fail invalid(:span, "it can't be more than the frame's width")
+  }
+
+  span
+}
+
+fn read_wire(form: Form, span: PositiveLength) -> Wire {
+  length = form.positive_length(:wire_length)
+  if length <= span { fail invalid(:wire_length, "it must be more than the span") }
+
+  spread = form.length(:spread)
+  if spread > span { fail invalid(:spread, "it can't be more than the span") }
+  Wire { span, length, spread }
+}

@@ -1,0 +1,42 @@
+import ./form { Invalid }
+import ./samples { picture_at }
+import ./units { Units }
+
+test "a form that's left alone gives back the same picture" (units: Units, drawn: Picture) {
+  // A form refuses a blank name, and a center that's past the largest wall.
+  picture = Picture { ..drawn, name: "Rossi" }
+  center = picture.outline().center()
+  var form = Form(units)
+  fill(edit form, picture)
+  if max(center.x, center.y) > 1_000_000 {
+    expect read(form, picture.number) fails Invalid { .. }
+  } else {
+    expect read(form, picture.number) == picture
+  }
+}
+
+test "an impossible measurement is refused, by its field" {
+  (field, typed) = each(
+    (Field.name, " "),
+    (Field.width, "0"),
+    (Field.weight, ""),
+    (Field.drop, "401"),
+    (Field.span, "501"),
+    (Field.wire_length, "320"),
+    (Field.spread, "321"),
+    (Field.hook_offset, "-1"),
+    (Field.across, "249"),
+  )
+
+  var form = Form(:metric)
+  fill(edit form, picture_at(2000, 1200))
+  form.set(field, typed)
+  refused: Field? = {
+    _ = read(form, 1)
+    none
+  } catch e {
+    e.field
+  }
+
+  expect refused == field
+}
