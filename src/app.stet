@@ -131,7 +131,7 @@ pub fn App.zoom_by(edit self, levels: Int) {
 
 pub fn App.open(edit self, subject: Subject) { @editor = Editor(@plan, subject) }
 
-pub fn App.edit_selected(edit self) { @open(:picture(@selected_picture())) }
+pub fn App.edit_selected(edit self) { @open(:existing(@selected else return)) }
 
 // Selects whatever comes next.
 pub fn App.remove_selected(edit self) {

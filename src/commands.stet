@@ -35,7 +35,10 @@ pub table command_for(key: Key, mods: Mods) -> Command? {
   :char(' ')               | :plain => :mark
   :escape                  | :plain => :clear_marks
   :char('W')               | :plain => :open(:wall)
-  :char('p')               | :plain => :open(:picture(none))
+  :char('p')               | :plain => :open(:new_picture)
+  :char('s')               | :plain => :open(:new_studs)
+  :char('w')               | :plain => :open(:new_area(:switch))
+  :char('n')               | :plain => :open(:new_area(:hidden))
   :enter                   | :plain => :edit_selected
   :char('x') or :delete    | :plain => :remove
   :char('u')               | :plain => :undo

@@ -1,19 +1,23 @@
 // What each form asks for, how it's filled in at first, and what it does to the plan.
 import ./form { Field, Form }
 import ./picture_form
-import ./plan { Item, Plan, Wall }
+import ./plan { AreaKind, Item, Plan }
+import ./wall_forms
 
-// A position of none is for something new.
-pub type Subject = wall | picture(Size?)
+pub type Subject = wall | new_picture | new_area(AreaKind) | new_studs | existing(Item)
 
 pub data Editor { subject: Subject, form: Form, error: Text = "" }
 
 pub fn Editor.new(plan: Plan, subject: Subject) -> Editor {
   var form = Form(plan.units)
   match subject {
-    :wall => fill_wall(edit form, plan.wall)
-    :picture(none) => picture_form.fill_new(edit form, plan)
-    :picture(some(index)) => picture_form.fill(edit form, plan.pictures[index])
+    :wall => wall_forms.fill_wall(edit form, plan.wall)
+    :new_picture => picture_form.fill_new(edit form, plan)
+    :new_area(kind) => wall_forms.fill_new_area(edit form, plan, kind)
+    :new_studs => form.set_length(:width, wall_forms.usual_stud_width(plan.units))
+    :existing(:picture(index)) => picture_form.fill(edit form, plan.pictures[index])
+    :existing(:area(index)) => wall_forms.fill_area(edit form, plan.areas[index])
+    :existing(:stud(index)) => wall_forms.fill_stud(edit form, plan.studs[index])
   }
 
   Editor { subject, form }
@@ -22,43 +26,49 @@ pub fn Editor.new(plan: Plan, subject: Subject) -> Editor {
 pub fn Editor.title(self) -> Text {
   match @subject {
     :wall => "Wall"
-    :picture(none) => "New picture"
-    :picture(some(_)) => "Picture"
+    :new_picture => "New picture"
+    :new_area(:switch) => "New switch or outlet"
+    :new_area(:hidden) => "New no-drill area"
+    :new_studs => "New studs"
+    :existing(:picture(_)) => "Picture"
+    :existing(:area(_)) => "No-drill area"
+    :existing(:stud(_)) => "Stud"
   }
 }
 
 pub fn Editor.fields(self) -> List<Field> {
   match @subject {
     :wall => [:width, :height, :weight_limit]
-    :picture(_) => picture_form.fields(@form)
+    :new_picture | :existing(:picture(_)) => picture_form.fields(@form)
+    :new_area(_) | :existing(:area(_)) => [:name, :width, :height, :across, :up, :clearance]
+    :new_studs => [:across, :width, :repeat]
+    :existing(:stud(_)) => [:across, :width]
   }
 }
 
 // Returns what to select, if the form has added something.
 pub fn Editor.apply(self, edit plan: Plan) -> Item? {
   match @subject {
-    :wall => plan.wall = read_wall(@form)
-    :picture(none) => {
+    :wall => plan.wall = wall_forms.read_wall(@form)
+    :new_picture => {
       plan.pictures.push(picture_form.read(@form, plan.unused_number()))
       return :picture(plan.pictures.size - 1)
     }
-    :picture(some(index)) =>
+    :new_area(kind) => {
+      plan.areas.push(wall_forms.read_area(@form, kind))
+      return :area(plan.areas.size - 1)
+    }
+    :new_studs => {
+      first = plan.studs.size
+      plan.studs.append(wall_forms.read_studs(@form, plan.wall))
+      return :stud(first)
+    }
+    :existing(:picture(index)) =>
       plan.pictures[index] = picture_form.read(@form, plan.pictures[index].number)
+    :existing(:area(index)) =>
+      plan.areas[index] = wall_forms.read_area(@form, plan.areas[index].kind)
+    :existing(:stud(index)) => plan.studs[index] = wall_forms.read_stud(@form)
   }
 
   none
-}
-
-fn fill_wall(edit form: Form, wall: Wall) {
-  form.set_length(:width, wall.width)
-  form.set_length(:height, wall.height)
-  form.set_weight(:weight_limit, wall.weight_limit)
-}
-
-fn read_wall(form: Form) -> Wall {
-  Wall {
-    width: form.positive_length(:width),
-    height: form.positive_length(:height),
-    weight_limit: form.weight(:weight_limit),
-  }
 }

@@ -12,6 +12,8 @@ pub table Field | label: Str      | kind: Kind | hint: Str {
   across        | "Center across" | :length    | "From the wall's left corner to its center."
   up            | "Center up"     | :length    | "From the floor to its center."
   weight_limit  | "Weight limit"  | :weight    | "A heavier frame needs a stud for each hook."
+  repeat        | "Repeat every"  | :length    | "Center to center, up to the right corner. Blank for one."
+  clearance     | "Clearance"     | :length    | "No drilling within this distance of it."
   weight        | "Weight"        | :weight    | "With its glass and backing."
   hardware      | "Hangs by"      | :choice    | "Left and Right choose. A keyhole counts as a sawtooth."
   drop          | "Drop from top" | :length    | drop_hint

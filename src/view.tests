@@ -134,3 +134,33 @@ test "removing a picture keeps the others' numbers, and can be undone" {
   run.press("uuuuu")
   expect run.app.plan == two_pictures() and run.app.selected == :picture(0)
 }
+
+test "studs are added singly, or in a run to the right corner" {
+  run = after("s200\rs400\t\t1200\r", Plan.new(:metric))
+  expect run.app.plan.studs.map(stud => stud.center) == [200, 400, 1600, 2800, 4000]
+  expect after("s400\t\t16\r").screen.contains("it must be more than a stud's width")
+  expect after("s4001\r").screen.contains("The stud at 4001 mm would be off the wall.")
+}
+
+test "a stud that's corrected can take a heavy frame's flag away" {
+  var run = after("", wall_with([picture_at(1200, 1200, weight: 20)]))
+  expect run.screen.contains("HEAVY")
+  run.press("{back_tab}\r1450\r\t")
+  expect run.screen.contains("1570 mm up   stud") and not run.screen.contains("HEAVY")
+}
+
+test "a pipe that's found later takes away the holes over it" {
+  var run = after("nWater pipe\t20\t2400\t2250\t1200\r")
+  expect run.app.selected == :area(1)
+  run.press("\t\t\t")
+  expect run.screen.contains("no-drill area (Water pipe)") and not run.screen.contains("[ ] Drill")
+  run.press(right)
+  expect run.screen.contains("2300 mm across      1570 mm up")
+}
+
+test "a switch has a usual size, and can be edited" {
+  run = after("w\t\t\t8\t48\r\rOutlet\r", Plan.new(:imperial))
+  expect run.screen.contains("Outlet: 2 3/4 x 4 1/2 in")
+  expect run.screen.contains("Centered 8 in across and 48 in up")
+  expect run.app.plan.areas[0].kind is :switch
+}
