@@ -133,6 +133,8 @@ pub fn App.open(edit self, subject: Subject) { @editor = Editor(@plan, subject) 
 
 pub fn App.edit_selected(edit self) { @open(:existing(@selected else return)) }
 
+pub fn App.edit_caption(edit self) { @open(:caption(@selected_picture())) }
+
 // Selects whatever comes next.
 pub fn App.remove_selected(edit self) {
   item = @selected else return

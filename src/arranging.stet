@@ -30,6 +30,20 @@ spec fn has_moved(before: Picture, after: Picture, shift: Point) -> Bool {
     and after == Picture { ..before, left: after.left, bottom: after.bottom }
 }
 
+// A caption moves just as far as its picture does.
+pub proof fn caption_travels(before: Picture, after: Picture, shift: Point) {
+  require has_moved(before, after, shift)
+
+  claim match (before.caption_outline(), after.caption_outline()) {
+    (none, none) => true
+    (some(was), some(now)) => now.left == was.left + shift.x
+      and now.right == was.right + shift.x
+      and now.bottom == was.bottom + shift.y
+      and now.top == was.top + shift.y
+    else => false
+  }
+}
+
 fn moved(picture: Picture, shift: Point) -> Picture {
   left = Length.of(picture.left + shift.x) else fail off_wall(picture.title())
   bottom = Length.of(picture.bottom + shift.y) else fail off_wall(picture.title())

@@ -10,6 +10,7 @@ pub type Command =
   | zoom(Int)
   | open(Subject)
   | edit_selected
+  | edit_caption
   | remove
   | mark
   | clear_marks
@@ -36,6 +37,7 @@ pub table command_for(key: Key, mods: Mods) -> Command? {
   :escape                  | :plain => :clear_marks
   :char('W')               | :plain => :open(:wall)
   :char('p')               | :plain => :open(:new_picture)
+  :char('c')               | :plain => :edit_caption
   :char('s')               | :plain => :open(:new_studs)
   :char('w')               | :plain => :open(:new_area(:switch))
   :char('n')               | :plain => :open(:new_area(:hidden))

@@ -55,6 +55,13 @@ pub fn draw(edit screen: Frame, plan: Plan, focus: Focus) {
     if area.kind is :switch { fill(edit canvas, view.cells(area.outline()), "▓", style) }
   }
 
+  for index, picture in plan.pictures {
+    if picture.caption_outline() is some(outline) {
+      style = if focus.selected == :picture(index) { highlight } else { Style {} }
+      fill(edit canvas, view.cells(outline), "≡", style)
+    }
+  }
+
   // The selected picture goes on top.
   order = List.filled_by(plan.pictures.size, index => index)
   for index in order.sorted_by(index => focus.selected == :picture(index)) {

@@ -1,10 +1,17 @@
 // What each form asks for, how it's filled in at first, and what it does to the plan.
+import ./caption_form
 import ./form { Field, Form }
 import ./picture_form
-import ./plan { AreaKind, Item, Plan }
+import ./plan { AreaKind, Item, Picture, Plan }
 import ./wall_forms
 
-pub type Subject = wall | new_picture | new_area(AreaKind) | new_studs | existing(Item)
+pub type Subject =
+  | wall
+  | new_picture
+  | new_area(AreaKind)
+  | new_studs
+  | existing(Item)
+  | caption(picture: Size)
 
 pub data Editor { subject: Subject, form: Form, error: Text = "" }
 
@@ -18,6 +25,7 @@ pub fn Editor.new(plan: Plan, subject: Subject) -> Editor {
     :existing(:picture(index)) => picture_form.fill(edit form, plan.pictures[index])
     :existing(:area(index)) => wall_forms.fill_area(edit form, plan.areas[index])
     :existing(:stud(index)) => wall_forms.fill_stud(edit form, plan.studs[index])
+    :caption(index) => caption_form.fill(edit form, plan.pictures[index])
   }
 
   Editor { subject, form }
@@ -33,6 +41,7 @@ pub fn Editor.title(self) -> Text {
     :existing(:picture(_)) => "Picture"
     :existing(:area(_)) => "No-drill area"
     :existing(:stud(_)) => "Stud"
+    :caption(_) => "Caption"
   }
 }
 
@@ -43,6 +52,7 @@ pub fn Editor.fields(self) -> List<Field> {
     :new_area(_) | :existing(:area(_)) => [:name, :width, :height, :across, :up, :clearance]
     :new_studs => [:across, :width, :repeat]
     :existing(:stud(_)) => [:across, :width]
+    :caption(_) => caption_form.fields
   }
 }
 
@@ -63,11 +73,14 @@ pub fn Editor.apply(self, edit plan: Plan) -> Item? {
       plan.studs.append(wall_forms.read_studs(@form, plan.wall))
       return :stud(first)
     }
-    :existing(:picture(index)) =>
-      plan.pictures[index] = picture_form.read(@form, plan.pictures[index].number)
+    :existing(:picture(index)) => {
+      edit picture = plan.pictures[index]
+      picture = Picture { ..picture_form.read(@form, picture.number), caption: picture.caption }
+    }
     :existing(:area(index)) =>
       plan.areas[index] = wall_forms.read_area(@form, plan.areas[index].kind)
     :existing(:stud(index)) => plan.studs[index] = wall_forms.read_stud(@form)
+    :caption(index) => plan.pictures[index].caption = caption_form.read(@form)
   }
 
   none

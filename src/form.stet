@@ -1,5 +1,6 @@
 // A form's text as it's typed, and the values that can be read from it.
 import unicode
+import ./caption { Side }
 import ./geometry { Point }
 import ./units { Length, PositiveLength, SignedLength, Units, Weight, weight_number }
 
@@ -21,6 +22,10 @@ pub table Field | label: Str      | kind: Kind | hint: Str {
   wire_length   | "Wire length"   | :length    | "Along the wire, from one anchor to the other."
   spread        | "Between hooks" | :length    | "0 for one hook, or the distance between two."
   hook_offset   | "Hook offset"   | :length    | hook_offset_hint
+  caption       | "Text"          | :words     | "Ctrl-U clears it. Leave it blank to have no caption."
+  side          | "Side"          | :choice    | "Left and Right choose."
+  gap           | "Gap"           | :length    | "From edge to edge."
+  slide         | "Slide"         | :length    | "From the middle of that side, to the right or up. It may be negative."
 }
 
 const drop_hint = "From the frame's top edge down to the wire's anchors, or to where the rings or "
@@ -33,6 +38,7 @@ const hook_offset_hint = "How far the hook's nail is above the place that the fr
 pub fn Field.choices(self) -> List<Str> {
   match self {
     :hardware => HardwareKind.all.map(kind => kind.label)
+    :side => Side.all.map(side => side.name)
     else => []
   }
 }

@@ -13,6 +13,8 @@ pub fn Rect.encloses(self, inner: Rect) -> Bool {
   @left <= inner.left and inner.right <= @right and @bottom <= inner.bottom and inner.top <= @top
 }
 
+pub fn Rect.top_left(self) -> Point { Point { x: @left, y: @top } }
+
 // If a size is odd, this is half a tick to the left of the true center, or below it.
 pub fn Rect.center(self) -> Point {
   Point { x: @left + (@right - @left) / 2, y: @bottom + (@top - @bottom) / 2 }

@@ -1,5 +1,6 @@
 // Everything that the installer has drawn: the wall, what's in it and what hangs on it.
 import json { Json }
+import ./caption { Caption }
 import ./frame { Frame }
 import ./geometry { Point, Rect }
 import ./units { Length, PositiveLength, Units, Weight, ticks_per_inch }
@@ -25,7 +26,14 @@ pub data Area {
 }
 
 // `number` stays the same when other pictures are removed, so it can be written on the frame.
-pub data Picture { number: u32, name: Text, frame: Frame, left: Length, bottom: Length }
+pub data Picture {
+  number: u32,
+  name: Text,
+  frame: Frame,
+  left: Length,
+  bottom: Length,
+  caption: Caption? = none,
+}
 
 pub data Plan {
   units: Units,
@@ -65,6 +73,8 @@ pub fn Area.outline(self) -> Rect {
 pub fn Area.no_drill(self) -> Rect { @outline().grown(@clearance) }
 
 pub fn Picture.outline(self) -> Rect { @frame.outline(@left, @bottom) }
+
+pub fn Picture.caption_outline(self) -> Rect? { (try @caption).outline(@outline()) }
 
 pub fn Picture.holes(self) -> List<Point> { @frame.holes(@left, @bottom) }
 

@@ -58,7 +58,12 @@ pub fn entry(plan: Plan, index: Size) -> List<Text> {
     lines.push("  [ ] Drill        {place(plan.units, hole)}   {material}")
   }
 
-  lines.push("  Frame's top left {place(plan.units, Point { x: outline.left, y: outline.top })}")
+  lines.push("  Frame's top left {place(plan.units, outline.top_left())}")
+  if picture.caption is some(caption) {
+    corner = caption.outline(outline).top_left()
+    lines.push("  Caption top left {place(plan.units, corner)}   {caption.text}")
+  }
+
   lines
 }
 

@@ -100,6 +100,7 @@ fn perform(edit app: App, command: Command) {
     :zoom(levels) => app.zoom_by(levels)
     :open(subject) => app.open(subject)
     :edit_selected => app.edit_selected()
+    :edit_caption => app.edit_caption()
     :remove => app.remove_selected()
     :mark => app.toggle_mark()
     :clear_marks => app.clear_marks()

@@ -164,3 +164,20 @@ test "a switch has a usual size, and can be edited" {
   expect run.screen.contains("Centered 8 in across and 48 in up")
   expect run.app.plan.areas[0].kind is :switch
 }
+
+test "a caption travels with its picture, and stays through an edit" {
+  var run = after("cNaples, 1911\r")
+  expect run.screen.contains("2175 mm across      1150 mm up   Naples, 1911")
+  expect run.screen.contains("≡")
+  run.press("{right}{up}")
+  expect run.screen.contains("2225 mm across      1200 mm up   Naples, 1911")
+  run.press("\r\t\t500\r")
+  expect run.screen.contains("2225 mm across      1150 mm up   Naples, 1911")
+}
+
+test "a caption can change sides, and a blank one is removed" {
+  var run = after("c\t\t\t{right}\t\t-150\r")
+  expect run.screen.contains("2550 mm across      1300 mm up   Rossi family")
+  run.press("c\x15\r")
+  expect run.app.plan == two_pictures()
+}
