@@ -3,9 +3,9 @@ import ./samples { picture_at }
 import ./units { Units }
 
 test "a form that's left alone gives back the same picture" (units: Units, drawn: Picture) {
-  // A form refuses a blank name, and a center that's past the largest wall. The caption has a
-  // form of its own.
-  picture = Picture { ..drawn, name: "Rossi", caption: none }
+  // A form refuses a blank name, and a center that's past the largest wall. Captions and groups
+  // have forms of their own.
+  picture = Picture { ..drawn, name: "Rossi", caption: none, group: none }
   center = picture.outline().center()
   var form = Form(units)
   fill(edit form, picture)

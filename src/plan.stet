@@ -25,6 +25,16 @@ pub data Area {
   clearance: Length,
 }
 
+pub type Direction = row | column
+
+// The low edges are the bottoms in a row, and the left edges in a column.
+pub type Alignment = centers | low_edges | high_edges
+
+pub data Spacing { direction: Direction, gap: Length, alignment: Alignment }
+
+// The pictures that have the same Group stay evenly spaced, and move as one.
+pub data Group { id: u32, spacing: Spacing }
+
 // `number` stays the same when other pictures are removed, so it can be written on the frame.
 pub data Picture {
   number: u32,
@@ -33,6 +43,7 @@ pub data Picture {
   left: Length,
   bottom: Length,
   caption: Caption? = none,
+  group: Group? = none,
 }
 
 pub data Plan {
@@ -86,8 +97,14 @@ pub fn Plan.items(self) -> List<Item> {
     + List.filled_by(@studs.size, index => Item.stud(index))
 }
 
-pub fn Plan.unused_number(self) -> u32 {
-  used = Set.of(@pictures.map(picture => picture.number))
+pub fn Plan.unused_number(self) -> u32 { first_unused(@pictures.map(picture => picture.number)) }
+
+pub fn Plan.unused_group_id(self) -> u32 {
+  first_unused(@pictures.filter_map(picture => picture.group?.id))
+}
+
+fn first_unused(numbers: [u32]) -> u32 {
+  used = Set.of(numbers)
   var number: u32 = 1
   while used.has(number) { number += 1 }
   number
