@@ -4,6 +4,7 @@ import ./arranging
 import ./drawing { Zoom }
 import ./editors { Editor, Subject }
 import ./geometry { Point }
+import ./groups
 import ./plan { Item, Plan, Refusal }
 
 // How far an arrow key moves something, in ticks.
@@ -97,11 +98,12 @@ pub fn App.toggle_mark(edit self) {
 
 pub fn App.clear_marks(edit self) { (@marked, @is_nudging) = ([], false) }
 
-// The pictures that a move applies to: the marked ones, or else the selected one. There are none
-// while a stud or an area is selected.
+// The pictures that a move applies to: the marked ones, or else the selected one, along with the
+// rest of their groups. There are none while a stud or an area is selected.
 pub fn App.chosen(self) -> List<Size> {
   some(:picture(index)) = @selected else return []
-  if @marked.is_empty() { [index] } else { @marked }
+  pictures: List<Size> = if @marked.is_empty() { [index] } else { @marked }
+  groups.with_their_groups(@plan, pictures)
 }
 
 pub fn App.nudge(edit self, shift: Point) {
@@ -135,11 +137,35 @@ pub fn App.edit_selected(edit self) { @open(:existing(@selected else return)) }
 
 pub fn App.edit_caption(edit self) { @open(:caption(@selected_picture())) }
 
+pub fn App.edit_place(edit self) {
+  _ = @selected_picture()
+  @open(:place(@chosen()))
+}
+
+pub fn App.edit_spacing(edit self) {
+  chosen = @chosen()
+  if chosen.size < 2 {
+    fail Refusal { message: "Mark two or more pictures with Space first." }
+  }
+
+  @open(:spacing(chosen))
+}
+
+pub fn App.ungroup(edit self) {
+  _ = @selected_picture()
+  chosen = @chosen()
+  @change((edit draft) => groups.ungroup(edit draft, chosen))
+}
+
 // Selects whatever comes next.
 pub fn App.remove_selected(edit self) {
   item = @selected else return
   at = @selected_position()
-  @change((edit draft) => draft.remove(item))
+  @change((edit draft) => {
+    if item is :picture(index) { groups.leave_group(edit draft, index) }
+    draft.remove(item)
+  })
+
   items = @plan.items()
   @select(items.get(at) else items.last())
   @clear_marks()
@@ -150,6 +176,16 @@ pub fn App.submit(edit self) {
   editor = copy (@editor else return)
   var added: Item? = none
   @change((edit draft) => added = editor.apply(edit draft))
-  if added is not none { @select(added) }
+  if added is not none {
+    // Marks that were left over would take the arrow keys from what has just been added.
+    @select(added)
+    @clear_marks()
+  }
+
+  if editor.subject is :spacing(members) {
+    @clear_marks()
+    if not members.any(index => @selected == :picture(index)) { @select(:picture(members[0])) }
+  }
+
   @editor = none
 }

@@ -11,6 +11,9 @@ pub type Command =
   | open(Subject)
   | edit_selected
   | edit_caption
+  | edit_place
+  | edit_spacing
+  | ungroup
   | remove
   | mark
   | clear_marks
@@ -38,6 +41,9 @@ pub table command_for(key: Key, mods: Mods) -> Command? {
   :char('W')               | :plain => :open(:wall)
   :char('p')               | :plain => :open(:new_picture)
   :char('c')               | :plain => :edit_caption
+  :char('m')               | :plain => :edit_place
+  :char('g')               | :plain => :edit_spacing
+  :char('G')               | :plain => :ungroup
   :char('s')               | :plain => :open(:new_studs)
   :char('w')               | :plain => :open(:new_area(:switch))
   :char('n')               | :plain => :open(:new_area(:hidden))

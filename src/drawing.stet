@@ -10,7 +10,7 @@ import ./units { Units }
 // Each level doubles the size of the drawing. At 0 the whole wall is in view.
 pub type Zoom = Int where 0 <= it <= 5
 
-pub data Focus { selected: Item? = none, marked: List<Size> = [], zoom: Zoom = 0 }
+pub data Focus { selected: Item? = none, shaded: Set<Size> = Set(), zoom: Zoom = 0 }
 
 // The room for the heights, to the left of the wall.
 const ruler_width = 6
@@ -115,7 +115,7 @@ fn draw_picture(edit canvas: Frame, view: Viewport, plan: Plan, index: Size, foc
   }
 
   cells = view.cells(picture.outline())
-  fill(edit canvas, cells, if focus.marked.has(index) { "·" } else { " " }, highlight)
+  fill(edit canvas, cells, if focus.shaded.has(index) { "·" } else { " " }, highlight)
   draw_box(edit canvas, cells, style, is_heavy: is_selected)
 
   // The number is always shown whole, even if it takes the place of a corner.

@@ -1,6 +1,10 @@
 // What each form asks for, how it's filled in at first, and what it does to the plan.
+import ./arranging
 import ./caption_form
 import ./form { Field, Form }
+import ./geometry { Point }
+import ./group_form
+import ./groups
 import ./picture_form
 import ./plan { AreaKind, Item, Picture, Plan }
 import ./wall_forms
@@ -12,10 +16,12 @@ pub type Subject =
   | new_studs
   | existing(Item)
   | caption(picture: Size)
+  | spacing(pictures: List<Size>)
+  | place(pictures: List<Size>)
 
 pub data Editor { subject: Subject, form: Form, error: Text = "" }
 
-pub fn Editor.new(plan: Plan, subject: Subject) -> Editor {
+pub fn Editor.new(plan: Plan, take subject: Subject) -> Editor {
   var form = Form(plan.units)
   match subject {
     :wall => wall_forms.fill_wall(edit form, plan.wall)
@@ -26,6 +32,8 @@ pub fn Editor.new(plan: Plan, subject: Subject) -> Editor {
     :existing(:area(index)) => wall_forms.fill_area(edit form, plan.areas[index])
     :existing(:stud(index)) => wall_forms.fill_stud(edit form, plan.studs[index])
     :caption(index) => caption_form.fill(edit form, plan.pictures[index])
+    :spacing(chosen) => group_form.fill(edit form, plan, chosen)
+    :place(chosen) => form.set_center(arranging.bounds(plan, chosen).center())
   }
 
   Editor { subject, form }
@@ -42,6 +50,8 @@ pub fn Editor.title(self) -> Text {
     :existing(:area(_)) => "No-drill area"
     :existing(:stud(_)) => "Stud"
     :caption(_) => "Caption"
+    :spacing(chosen) => "Space {chosen.size} pictures evenly"
+    :place(chosen) => "Move {chosen.size.with_noun("picture", "pictures")} to"
   }
 }
 
@@ -53,6 +63,8 @@ pub fn Editor.fields(self) -> List<Field> {
     :new_studs => [:across, :width, :repeat]
     :existing(:stud(_)) => [:across, :width]
     :caption(_) => caption_form.fields
+    :spacing(_) => group_form.fields(@form)
+    :place(_) => [:across, :up]
   }
 }
 
@@ -74,13 +86,20 @@ pub fn Editor.apply(self, edit plan: Plan) -> Item? {
       return :stud(first)
     }
     :existing(:picture(index)) => {
-      edit picture = plan.pictures[index]
-      picture = Picture { ..picture_form.read(@form, picture.number), caption: picture.caption }
+      Picture { number, caption, group, .. } = copy plan.pictures[index]
+      picture = Picture { ..picture_form.read(@form, number), caption, group }
+      groups.replace_picture(edit plan, index, picture)
     }
     :existing(:area(index)) =>
       plan.areas[index] = wall_forms.read_area(@form, plan.areas[index].kind)
     :existing(:stud(index)) => plan.studs[index] = wall_forms.read_stud(@form)
     :caption(index) => plan.pictures[index].caption = caption_form.read(@form)
+    :spacing(chosen) => groups.make_group(edit plan, chosen, group_form.read(@form))
+    :place(chosen) => {
+      center = arranging.bounds(plan, chosen).center()
+      shift = Point { x: @form.length(:across) - center.x, y: @form.length(:up) - center.y }
+      arranging.move_pictures(edit plan, chosen, shift)
+    }
   }
 
   none

@@ -15,7 +15,11 @@ const detail_rows = 6
 // This runs again after every key or timer, so change the state only inside a handler.
 pub fn show(edit app: App) {
   header(app)
-  focus = Focus { selected: app.selected, marked: app.marked, zoom: app.zoom }
+
+  // Whatever would move along with the selection is shaded.
+  chosen = app.chosen()
+  shaded = if chosen.size > 1 { chosen } else { app.marked }
+  focus = Focus { selected: app.selected, shaded: Set.of(shaded), zoom: app.zoom }
   ui.canvas((edit screen) => drawing.draw(edit screen, app.plan, focus))
   ui.column(height: :fixed(detail_rows), () => {
     if app.selected is some(item) { details(app.plan, item) }
@@ -31,7 +35,12 @@ fn header(app: App) {
     ui.label(" Wall {report.size(plan.units, plan.wall.width, plan.wall.height)}")
     ui.label(plan.pictures.size.with_noun("picture", "pictures"))
     ui.label("step {plan.units.length(app.step_length())}")
-    if not app.marked.is_empty() { ui.label("{app.marked.size} marked") }
+    if not app.marked.is_empty() {
+      ui.label("{app.marked.size} marked")
+    } else if app.chosen().size > 1 {
+      ui.label("group of {app.chosen().size}")
+    }
+
     if app.zoom > 0 { ui.label("zoom x{1 << app.zoom}") }
     ui.spacer()
   })
@@ -101,6 +110,9 @@ fn perform(edit app: App, command: Command) {
     :open(subject) => app.open(subject)
     :edit_selected => app.edit_selected()
     :edit_caption => app.edit_caption()
+    :edit_place => app.edit_place()
+    :edit_spacing => app.edit_spacing()
+    :ungroup => app.ungroup()
     :remove => app.remove_selected()
     :mark => app.toggle_mark()
     :clear_marks => app.clear_marks()

@@ -181,3 +181,27 @@ test "a caption can change sides, and a blank one is removed" {
   run.press("c\x15\r")
   expect run.app.plan == two_pictures()
 }
+
+test "marked pictures become a group, which moves as one until it's ungrouped" {
+  var run = after(" \t g60\r")
+  expect run.corners() == [(2220, 1100), (2780, 1100)] and run.screen.contains("group of 2")
+  run.press("{right}\t\t\t\t{up}")
+  expect run.corners() == [(2270, 1150), (2830, 1150)]
+  run.press("G{left}")
+  expect run.corners() == [(2220, 1150), (2830, 1150)]
+}
+
+test "a group can be made a column, and centered on a spot" {
+  run = after(" \t g60\rg\t{right}\rm1200\t1500\r")
+  expect run.corners() == [(950, 1530), (950, 1070)]
+}
+
+test "a group needs two pictures, and can't be placed off the wall" {
+  expect after("g").screen.contains("Mark two or more pictures")
+  run = after(" \t m3500\r")
+  expect run.screen.contains("would be off the wall") and run.app.plan == two_pictures()
+}
+
+test "a group stays even when a frame in it is resized" {
+  expect after(" \t g60\r\r\t700\r").corners() == [(2120, 1100), (2680, 1100)]
+}
