@@ -6,6 +6,7 @@ import ./editors { Editor, Subject }
 import ./geometry { Point }
 import ./groups
 import ./plan { Item, Plan, Refusal }
+import ./stud_search
 
 // How far an arrow key moves something, in ticks.
 table Step | metric: Int | imperial: Int {
@@ -114,6 +115,19 @@ pub fn App.nudge(edit self, shift: Point) {
   } else {
     arranging.nudge_pictures(edit draft, chosen, shift)
   })
+}
+
+// Slides the selected picture onto studs, along with whatever moves with it.
+pub fn App.slide_to_studs(edit self) {
+  index = @selected_picture()
+  chosen = @chosen()
+  if not chosen.has(index) {
+    fail Refusal { message: "Select one of the marked pictures first." }
+  }
+
+  x = stud_search.nearest_shift(@plan, index, chosen)
+    else fail Refusal { message: "No place at this height puts each of its hooks on a stud." }
+  @change((edit draft) => arranging.move_pictures(edit draft, chosen, Point { x, y: 0 }))
 }
 
 pub fn App.step_length(self) -> Int {

@@ -14,6 +14,7 @@ pub type Command =
   | edit_place
   | edit_spacing
   | ungroup
+  | slide_to_studs
   | remove
   | mark
   | clear_marks
@@ -44,6 +45,7 @@ pub table command_for(key: Key, mods: Mods) -> Command? {
   :char('m')               | :plain => :edit_place
   :char('g')               | :plain => :edit_spacing
   :char('G')               | :plain => :ungroup
+  :char('t')               | :plain => :slide_to_studs
   :char('s')               | :plain => :open(:new_studs)
   :char('w')               | :plain => :open(:new_area(:switch))
   :char('n')               | :plain => :open(:new_area(:hidden))

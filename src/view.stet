@@ -113,6 +113,7 @@ fn perform(edit app: App, command: Command) {
     :edit_place => app.edit_place()
     :edit_spacing => app.edit_spacing()
     :ungroup => app.ungroup()
+    :slide_to_studs => app.slide_to_studs()
     :remove => app.remove_selected()
     :mark => app.toggle_mark()
     :clear_marks => app.clear_marks()

@@ -205,3 +205,10 @@ test "a group needs two pictures, and can't be placed off the wall" {
 test "a group stays even when a frame in it is resized" {
   expect after(" \t g60\r\r\t700\r").corners() == [(2120, 1100), (2680, 1100)]
 }
+
+test "t slides a heavy picture onto studs, or says that it can't" {
+  screen = after("t", wall_with([picture_at(2000, 1200, weight: 20)])).screen
+  expect screen.contains("1400 mm across      1570 mm up   stud") and not screen.contains("HEAVY")
+  expect after("t", wall_with([picture_at(2000, 1200, :d_rings(300))])).screen.contains("No place")
+  expect after(" \tt").screen.contains("Select one of the marked pictures")
+}

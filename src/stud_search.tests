@@ -1,0 +1,37 @@
+import ./frame { Hardware }
+import ./samples { picture_at, wall_with }
+
+test "one hook goes to the center of the nearest stud" {
+  expect nearest_shift(wall_with([picture_at(900, 1200)]), 0, [0]) == -150
+  expect nearest_shift(wall_with([picture_at(2000, 1200)]), 0, [0]) == -850
+}
+
+test "two hooks share the difference between their spread and the studs'" {
+  expect nearest_shift(wall_with([picture_at(0, 1500, :d_rings(420))]), 0, [0]) == 950
+  expect nearest_shift(wall_with([picture_at(0, 1500, :d_rings(440))]), 0, [0]) is none
+}
+
+test "a stud is passed over if the rest of the group would leave the wall" {
+  expect nearest_shift(wall_with([picture_at(900, 1200), picture_at(0, 0)]), 0, [0, 1]) == 250
+}
+
+type Place = Int where 0 <= it <= 700
+type Spread = Int where 0 <= it <= 500
+
+test "it finds studs whenever trying every place would" (
+  left: Place,
+  spread: Spread,
+  centers: (Place, Place, Place),
+) {
+  hardware: Hardware = if spread == 0 { :sawtooth } else { :d_rings(spread) }
+  var plan = wall_with([picture_at(left, 900, hardware, 20)])
+  plan.wall.width = 1200
+  plan.studs = [centers.0, centers.1, centers.2].map(center => Stud { center, width: 38 })
+  good = List.filled_by(701, place => place).filter(place => {
+    hanging = drilling.hanging(plan, picture_at(place, 900, hardware, 20))
+    hanging.obstacle is none and not hanging.needs_studs
+  })
+
+  found = nearest_shift(plan, 0, [0])
+  expect if found is some(shift) { good.has(left + shift) } else { good.is_empty() }
+}
