@@ -108,9 +108,13 @@ fn Viewport.cells(self, rect: Rect) -> Cells {
 fn draw_picture(edit canvas: Frame, view: Viewport, plan: Plan, index: Size, focus: Focus) {
   picture = plan.pictures[index]
   is_selected = focus.selected == :picture(index)
-  is_flagged = not review.problems(plan, index).is_empty()
+  worst = review.problems(plan, index).first()
   style = Style {
-    color: if is_flagged { :red } else if is_selected { :cyan } else { :usual },
+    color: match worst {
+      some(:blocked(_) | :needs_studs) => :red
+      some(_) => :magenta
+      none => if is_selected { :cyan } else { :usual }
+    },
     bold: is_selected,
   }
 
@@ -119,7 +123,7 @@ fn draw_picture(edit canvas: Frame, view: Viewport, plan: Plan, index: Size, foc
   draw_box(edit canvas, cells, style, is_heavy: is_selected)
 
   // The number is always shown whole, even if it takes the place of a corner.
-  tag = "{picture.number}{if is_flagged { "!" } else { "" }}"
+  tag = "{picture.number}{if worst is none { "" } else { "!" }}"
   room = cells.right - cells.left - 1
   label = if room >= tag.size + 5 { unicode.truncate("{tag} {picture.name}", room) } else { tag }
   column = if room >= tag.size { cells.left + 1 } else { cells.left }

@@ -13,6 +13,11 @@ pub fn Rect.encloses(self, inner: Rect) -> Bool {
   @left <= inner.left and inner.right <= @right and @bottom <= inner.bottom and inner.top <= @top
 }
 
+// Rectangles that only touch don't overlap.
+pub fn Rect.overlaps(self, other: Rect) -> Bool {
+  @left < other.right and other.left < @right and @bottom < other.top and other.bottom < @top
+}
+
 pub fn Rect.top_left(self) -> Point { Point { x: @left, y: @top } }
 
 // If a size is odd, this is half a tick to the left of the true center, or below it.

@@ -26,6 +26,7 @@ test "the list has every picture, with its holes or the reason that it has none"
 
     #3 Rossi family: 500 x 400 mm, 2 kg, sawtooth
       ! DO NOT DRILL: a hook would be in a no-drill area (Light switch).
+      ! It or its caption covers a switch or outlet (Light switch).
       Frame's top left         0 mm across      1200 mm up
     """
 }

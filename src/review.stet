@@ -1,18 +1,60 @@
 // What the installer should be told about each picture, on the screen and in the drilling list.
 import ./drilling { Obstacle }
-import ./plan { Plan }
+import ./geometry { Rect }
+import ./plan { Picture, Plan }
 
-pub type Problem = blocked(Obstacle) | needs_studs
+pub type Problem =
+  | blocked(Obstacle)
+  | needs_studs
+  | hook_shows
+  | caption_off_wall
+  | covers_switch(name: Text)
+  | overlaps(first: Text, others: Size)
 
 // The most serious come first.
 pub fn problems(plan: Plan, index: Size) -> List<Problem> {
   require index < plan.pictures.size
 
-  hanging = drilling.hanging(plan, plan.pictures[index])
+  picture = plan.pictures[index]
+  hanging = drilling.hanging(plan, picture)
   var found = List<Problem>()
   if hanging.obstacle is some(obstacle) { found.push(:blocked(obstacle)) }
   if hanging.needs_studs { found.push(:needs_studs) }
+  if hanging.holes.any(hole => hole.y > picture.outline().top) { found.push(:hook_shows) }
+  if picture.caption_outline() is some(caption) and not plan.wall.outline().encloses(caption) {
+    found.push(:caption_off_wall)
+  }
+
+  own = footprint(picture)
+  for area in plan.areas {
+    if area.kind is :switch and own.covers(area.outline()) { found.push(:covers_switch(area.name)) }
+  }
+
+  var overlapped = List<Size>()
+  for at, other in plan.pictures {
+    if at != index and own.overlaps(footprint(other)) { overlapped.push(at) }
+  }
+
+  if overlapped.first() is some(first) {
+    found.push(:overlaps(plan.pictures[first].title(), overlapped.size - 1))
+  }
+
   found
+}
+
+// The parts of the wall that a picture takes up.
+type Footprint { frame: Rect, caption: Rect? }
+
+fn footprint(picture: Picture) -> Footprint {
+  Footprint { frame: picture.outline(), caption: picture.caption_outline() }
+}
+
+fn Footprint.covers(self, rect: Rect) -> Bool {
+  @frame.overlaps(rect) or (@caption is some(caption) and caption.overlaps(rect))
+}
+
+fn Footprint.overlaps(self, other: Footprint) -> Bool {
+  @covers(other.frame) or (other.caption is some(caption) and @covers(caption))
 }
 
 pub fn Problem.message(self, plan: Plan) -> Text {
@@ -21,5 +63,10 @@ pub fn Problem.message(self, plan: Plan) -> Text {
     :blocked(:area(name)) => "DO NOT DRILL: a hook would be in a no-drill area ({name})."
     :needs_studs =>
       "HEAVY: over {plan.units.weight(plan.wall.weight_limit)}, and not every hook meets a stud."
+    :hook_shows => "A hook will show above the frame."
+    :caption_off_wall => "Its caption is off the wall."
+    :covers_switch(name) => "It or its caption covers a switch or outlet ({name})."
+    :overlaps(first, 0) => "It or its caption overlaps {first}."
+    :overlaps(first, others) => "It or its caption overlaps {first}, and {others} more."
   }
 }
