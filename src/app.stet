@@ -20,12 +20,17 @@ table Step | metric: Int | imperial: Int {
 // have to go with it.
 type Version { plan: Plan, selected: Item?, marked: List<Size> }
 
+pub type Page = wall | list | help
+
 pub type App {
   pub readonly plan: Plan,
   pub readonly selected: Item? = none,
   // The pictures that are marked to move together.
   pub readonly marked: List<Size> = [],
   pub readonly zoom: Zoom = 0,
+  pub page: Page = :wall,
+  // Whether the drilling list is to be printed once the screen has closed.
+  pub wants_printout: Bool = false,
   // The form that's open.
   pub editor: Editor? = none,
   // Why the last key did nothing, if it was refused.

@@ -1,5 +1,6 @@
 // The keys that work on the wall.
 import extra/tui { Key, Mods }
+import ./app { Page }
 import ./editors { Subject }
 
 pub type Command =
@@ -20,6 +21,7 @@ pub type Command =
   | clear_marks
   | undo
   | redo
+  | show(Page)
   | quit
 
 pub table command_for(key: Key, mods: Mods) -> Command? {
@@ -53,6 +55,31 @@ pub table command_for(key: Key, mods: Mods) -> Command? {
   :char('x') or :delete    | :plain => :remove
   :char('u')               | :plain => :undo
   :char('r')               | :plain => :redo
+  :char('l')               | :plain => :show(:list)
+  :char('?')               | :plain => :show(:help)
   :char('q')               | :plain => :quit
   _                        | _      => none
 }
+
+pub const help = """
+  DRAW                                ARRANGE
+  W      wall size, weight limit      Tab      select the next (Shift: back)
+  s      add studs                    arrows   move by a step (Shift: the least)
+  w      add a switch or outlet       [ ]      smaller or larger steps
+  n      add a no-drill area          m        move to a measured spot
+  p      add a picture                t        slide onto the nearest studs
+  c      caption the picture          Space    mark, to move several (Esc: none)
+  Enter  edit what's selected         g        group the marked, evenly spaced
+  x      remove it                    G        ungroup
+
+  LOOK                                ON THE WALL
+  l      drilling list                ●        a hook in a stud
+  + -    zoom in and out              ○        a hook with no stud
+  u r    undo and redo                ×        a hook that can't be drilled for
+  q      quit                         ┆ ≡      a stud, a caption
+                                      ▓ ░      a switch, a no-drill area
+                                      !        a problem: select it to read why
+
+  Measure across from the wall's left corner, and up from the floor.
+  The plan is saved as you work.
+  """

@@ -91,7 +91,7 @@ fn run(options: Options) -> u8 {
 
   save_at_exit(path, edit state)
   match ending {
-    :quit => 0
+    :quit => if state.app.wants_printout { print_list(state.app.plan) } else { 0 }
     :interrupted => 130  // as a shell reports Ctrl-C
   }
 }

@@ -168,3 +168,13 @@ test "whatever fails, the file holds the old plan or the new one" with scenarios
     expect saved_corner() == (2000, 1250) or (exit_code != 0 and saved_corner() == (2000, 1200))
   })
 }
+
+test "p on the list prints it after the screen has closed" with scenarios {
+  with_file(one_picture(), () => {
+    process = open_screen("wall.json")
+    process.type_text("{up}lp")
+    expect process.wait_for_exit(1s) == 0 and saved_corner() == (2000, 1250)
+    (_, printed) = process.terminal_output().cut_text("\x1b[?1049l")
+    expect printed is some(list) and list.contains("2250 mm across      1620 mm up")
+  })
+}

@@ -12,17 +12,42 @@ import ./report
 // The details take this many rows whatever is selected, so that the drawing keeps its scale.
 const detail_rows = 6
 
+const key_summary = "? help  p picture  Tab select  ←↑↓→ move  Enter edit  l list  u undo  q quit"
+
 // This runs again after every key or timer, so change the state only inside a handler.
 pub fn show(edit app: App) {
   header(app)
+  match app.page {
+    :wall => wall_page(edit app)
+    :list => {
+      text_page(edit app, report.drilling_list(app.plan), "p print and quit  ")
+      if ui.is_pressed(:char('p')) {
+        app.wants_printout = true
+        ui.quit()
+      }
+    }
+    :help => text_page(edit app, commands.help.lines().map(line => "{line}"))
+  }
+}
 
+fn text_page(edit app: App, lines: [Text], own_keys: Str = "") {
+  ui.scroll_list("lines", lines.size, at => ui.text(lines[at], style: line_style(lines[at])))
+  ui.label("{own_keys}↑↓ scroll  Esc back", style: Style { dim: true })
+  if ui.is_pressed(:escape) or ui.is_pressed(:char('q')) { app.page = :wall }
+}
+
+fn wall_page(edit app: App) {
   // Whatever would move along with the selection is shaded.
   chosen = app.chosen()
   shaded = if chosen.size > 1 { chosen } else { app.marked }
   focus = Focus { selected: app.selected, shaded: Set.of(shaded), zoom: app.zoom }
   ui.canvas((edit screen) => drawing.draw(edit screen, app.plan, focus))
   ui.column(height: :fixed(detail_rows), () => {
-    if app.selected is some(item) { details(app.plan, item) }
+    if app.selected is some(item) {
+      details(app.plan, item)
+    } else {
+      ui.text("The wall is bare. Press s to add studs, w for a switch, or p for a picture.")
+    }
   })
 
   status_line(app)
@@ -53,7 +78,7 @@ fn details(plan: Plan, item: Item) {
 }
 
 fn line_style(line: Str) -> Style {
-  Style { color: if line.trim_start().starts_with("!") { :red } else { :usual } }
+  Style { color: if line.starts_with("! ") or line.starts_with("  ! ") { :red } else { :usual } }
 }
 
 fn detail_lines(plan: Plan, item: Item) -> List<Text> {
@@ -78,9 +103,7 @@ fn detail_lines(plan: Plan, item: Item) -> List<Text> {
 
 fn status_line(app: App) {
   if app.notice.is_empty() {
-    ui.label("Tab select  ←↑↓→ move  p picture  Enter edit  u undo  q quit", style: Style {
-      dim: true,
-    })
+    ui.label(key_summary, style: Style { dim: true })
   } else {
     ui.label(app.notice, style: Style { color: :yellow, bold: true })
   }
@@ -119,6 +142,7 @@ fn perform(edit app: App, command: Command) {
     :clear_marks => app.clear_marks()
     :undo => app.undo()
     :redo => app.redo()
+    :show(page) => app.page = page
     :quit => ui.quit()
   }
 }

@@ -212,3 +212,18 @@ test "t slides a heavy picture onto studs, or says that it can't" {
   expect after("t", wall_with([picture_at(2000, 1200, :d_rings(300))])).screen.contains("No place")
   expect after(" \tt").screen.contains("Select one of the marked pictures")
 }
+
+test "the drilling list can be read on the screen, to its end" {
+  plan = wall_with(List.filled_by(7, at => picture_at(at * 500, 1500, number: u32(at + 1))))
+  var run = after("l", plan)
+  expect run.screen.contains("DRILLING LIST") and not run.screen.contains("#7")
+  run.press("\x1b[F")
+  expect run.screen.contains("3250 mm across")
+  run.press("{right}{escape}")
+  expect run.app.page is :wall and run.app.plan == plan
+}
+
+test "the help fits a small terminal" {
+  screen = after("?").screen
+  for line in commands.help.lines() { expect screen.contains(line) }
+}
