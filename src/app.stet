@@ -6,6 +6,7 @@ import ./editors { Editor, Subject }
 import ./geometry { Point }
 import ./groups
 import ./plan { Item, Plan, Refusal }
+import ./review
 import ./stud_search
 
 // How far an arrow key moves something, in ticks.
@@ -84,6 +85,13 @@ pub fn App.select_next(edit self, direction: Int) {
   if not items.is_empty() {
     @select(items[(@selected_position() + direction).floor_mod(items.size)])
   }
+}
+
+pub fn App.select_flagged(edit self) {
+  flagged = review.flagged(@plan)
+  first = flagged.first() else fail Refusal { message: "No picture has a problem." }
+  current = @selected_position()
+  @select(:picture(flagged.first_where(index => index > current) else first))
 }
 
 fn App.selected_position(self) -> Size {
@@ -193,17 +201,15 @@ pub fn App.remove_selected(edit self) {
 // Applies the open form and closes it. If this fails, the form stays open.
 pub fn App.submit(edit self) {
   editor = copy (@editor else return)
-  var added: Item? = none
-  @change((edit draft) => added = editor.apply(edit draft))
-  if added is not none {
-    // Marks that were left over would take the arrow keys from what has just been added.
-    @select(added)
-    @clear_marks()
-  }
+  var next: Item? = none
+  @change((edit draft) => next = editor.apply(edit draft))
+  if next is not none { @select(next) }
 
-  if editor.subject is :spacing(members) {
-    @clear_marks()
-    if not members.any(index => @selected == :picture(index)) { @select(:picture(members[0])) }
+  // Marks that were left over would take the arrow keys from what has just been made.
+  if editor.subject is :new_picture | :spacing(_) { @clear_marks() }
+  if editor.subject is :spacing(members)
+      and not members.any(index => @selected == :picture(index)) {
+    @select(:picture(members[0]))
   }
 
   @editor = none

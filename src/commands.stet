@@ -5,6 +5,7 @@ import ./editors { Subject }
 
 pub type Command =
   | select(Int)
+  | select_flagged
   | step(x: Int, y: Int)
   | tick(x: Int, y: Int)
   | resize_step(Int)
@@ -48,6 +49,8 @@ pub table command_for(key: Key, mods: Mods) -> Command? {
   :char('g')               | :plain => :edit_spacing
   :char('G')               | :plain => :ungroup
   :char('t')               | :plain => :slide_to_studs
+  :char('!')               | :plain => :select_flagged
+  :char('/')               | :plain => :open(:find)
   :char('s')               | :plain => :open(:new_studs)
   :char('w')               | :plain => :open(:new_area(:switch))
   :char('n')               | :plain => :open(:new_area(:hidden))
@@ -76,9 +79,9 @@ pub const help = """
   l      drilling list                ●        a hook in a stud
   + -    zoom in and out              ○        a hook with no stud
   u r    undo and redo                ×        a hook that can't be drilled for
-  q      quit                         ┆ ≡      a stud, a caption
-                                      ▓ ░      a switch, a no-drill area
-                                      !        a problem: select it to read why
+  /      find a picture               ┆ ≡      a stud, a caption
+  !      next picture with a problem  ▓ ░      a switch, a no-drill area
+  q      quit                         !        a problem: select it to read why
 
   Measure across from the wall's left corner, and up from the floor.
   The plan is saved as you work.

@@ -1,7 +1,8 @@
 // What each form asks for, how it's filled in at first, and what it does to the plan.
+import unicode
 import ./arranging
 import ./caption_form
-import ./form { Field, Form }
+import ./form { Field, Form, invalid }
 import ./geometry { Point }
 import ./group_form
 import ./groups
@@ -18,6 +19,7 @@ pub type Subject =
   | caption(picture: Size)
   | spacing(pictures: List<Size>)
   | place(pictures: List<Size>)
+  | find
 
 pub data Editor { subject: Subject, form: Form, error: Text = "" }
 
@@ -34,6 +36,7 @@ pub fn Editor.new(plan: Plan, take subject: Subject) -> Editor {
     :caption(index) => caption_form.fill(edit form, plan.pictures[index])
     :spacing(chosen) => group_form.fill(edit form, plan, chosen)
     :place(chosen) => form.set_center(arranging.bounds(plan, chosen).center())
+    :find => {}
   }
 
   Editor { subject, form }
@@ -52,6 +55,7 @@ pub fn Editor.title(self) -> Text {
     :caption(_) => "Caption"
     :spacing(chosen) => "Space {chosen.size} pictures evenly"
     :place(chosen) => "Move {chosen.size.with_noun("picture", "pictures")} to"
+    :find => "Find a picture"
   }
 }
 
@@ -65,10 +69,11 @@ pub fn Editor.fields(self) -> List<Field> {
     :caption(_) => caption_form.fields
     :spacing(_) => group_form.fields(@form)
     :place(_) => [:across, :up]
+    :find => [:search]
   }
 }
 
-// Returns what to select, if the form has added something.
+// Returns what to select, if the form has added or found something.
 pub fn Editor.apply(self, edit plan: Plan) -> Item? {
   match @subject {
     :wall => plan.wall = wall_forms.read_wall(@form)
@@ -94,6 +99,7 @@ pub fn Editor.apply(self, edit plan: Plan) -> Item? {
       plan.areas[index] = wall_forms.read_area(@form, plan.areas[index].kind)
     :existing(:stud(index)) => plan.studs[index] = wall_forms.read_stud(@form)
     :caption(index) => plan.pictures[index].caption = caption_form.read(@form)
+    :find => return :picture(find_picture(plan, @form.words(:search)))
     :spacing(chosen) => groups.make_group(edit plan, chosen, group_form.read(@form))
     :place(chosen) => {
       center = arranging.bounds(plan, chosen).center()
@@ -103,4 +109,12 @@ pub fn Editor.apply(self, edit plan: Plan) -> Item? {
   }
 
   none
+}
+
+// A number comes before a name, since names often have years in them.
+fn find_picture(plan: Plan, search: Str) -> Size {
+  key = unicode.name_key(search)
+  plan.pictures.find_where(picture => "{picture.number}" == search.trim_prefix("#"))
+    else plan.pictures.find_where(picture => unicode.name_key(picture.name).contains(key))
+    else fail invalid(:search, "no picture matches")
 }

@@ -42,6 +42,16 @@ pub fn problems(plan: Plan, index: Size) -> List<Problem> {
   found
 }
 
+// The pictures that have any problem.
+pub fn flagged(plan: Plan) -> List<Size> {
+  var found = List<Size>()
+  for index in 0..plan.pictures.size {
+    if not problems(plan, index).is_empty() { found.push(index) }
+  }
+
+  found
+}
+
 // The parts of the wall that a picture takes up.
 type Footprint { frame: Rect, caption: Rect? }
 

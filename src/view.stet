@@ -8,6 +8,7 @@ import ./form_view
 import ./geometry { Point }
 import ./plan { Item, Plan }
 import ./report
+import ./review
 
 // The details take this many rows whatever is selected, so that the drawing keeps its scale.
 const detail_rows = 6
@@ -56,9 +57,14 @@ fn wall_page(edit app: App) {
 
 fn header(app: App) {
   plan = app.plan
-  ui.row(gap: 3, style: Style { reverse: true }, () => {
+  ui.row(gap: 2, style: Style { reverse: true }, () => {
     ui.label(" Wall {report.size(plan.units, plan.wall.width, plan.wall.height)}")
     ui.label(plan.pictures.size.with_noun("picture", "pictures"))
+    flagged = review.flagged(plan).size
+    if flagged > 0 {
+      ui.label("{flagged} flagged", style: Style { color: :red, bold: true })
+    }
+
     ui.label("step {plan.units.length(app.step_length())}")
     if not app.marked.is_empty() {
       ui.label("{app.marked.size} marked")
@@ -126,6 +132,7 @@ fn wall_keys(edit app: App) {
 fn perform(edit app: App, command: Command) {
   match command {
     :select(direction) => app.select_next(direction)
+    :select_flagged => app.select_flagged()
     :step(x, y) => app.nudge(Point { x: x * app.step_length(), y: y * app.step_length() })
     :tick(x, y) => app.nudge(Point { x, y })
     :resize_step(by) => app.change_step(by)

@@ -227,3 +227,19 @@ test "the help fits a small terminal" {
   screen = after("?").screen
   for line in commands.help.lines() { expect screen.contains(line) }
 }
+
+test "a picture is found by its number, or by part of its name" {
+  var plan = two_pictures()
+  (plan.pictures[0].name, plan.pictures[1].name) = ("Rossi, 1921", "Nguyễn family")
+  expect after(each("/2\r", "/#2\r", "/NGUYỄN\r"), plan).app.selected == :picture(1)
+  expect after("\t/1921\r", plan).app.selected == :picture(0)
+  expect after("/Okafor\r", plan).screen.contains("no picture matches")
+}
+
+test "the flagged pictures are counted, and ! goes round them" {
+  plan = wall_with([picture_at(0, 800), picture_at(2000, 1200), picture_at(3000, 0, weight: 20)])
+  expect after("", plan).screen.contains("2 flagged")
+  expect after("!", plan).app.selected == :picture(2)
+  expect after("!!", plan).app.selected == :picture(0)
+  expect after("!").screen.contains("No picture has a problem.")
+}
