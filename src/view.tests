@@ -1,4 +1,5 @@
 // A Session runs the view with no terminal.
+import ./plan { Group }
 import ./samples { picture_at, wall_with }
 
 const back_tab = "\x1b[Z"
@@ -242,4 +243,69 @@ test "the flagged pictures are counted, and ! goes round them" {
   expect after("!", plan).app.selected == :picture(2)
   expect after("!!", plan).app.selected == :picture(0)
   expect after("!").screen.contains("No picture has a problem.")
+}
+
+// Each of these leaves no form open, whether or not it's refused.
+const gestures: List<Str> = [
+  "\t",
+  back_tab,
+  " ",
+  " \t \t",
+  up,
+  down,
+  left,
+  right,
+  shift_down,
+  "]]",
+  "t",
+  "G",
+  "x",
+  "u",
+  "r",
+  "!",
+  "g61\r{escape}",
+  "g0\t{right}\t{right}\r{escape}",
+  "g\t\t{right}{right}\r{escape}",
+  "m400\t1100\r{escape}",
+  "c\r{escape}",
+  "\r\t651\t333\r{escape}",
+  "pNew\t301\t451\t30\t\t90\t250\t300\t100\t20\r{escape}",
+  "nPipe\t900\t2400\t2000\t1200\r{escape}",
+  "W3600\r{escape}",
+]
+
+// The gaps between a group's frames.
+fn gaps_in(plan: Plan, group: Group) -> List<Int> {
+  spans = plan.pictures
+    .filter(picture => picture.group == group)
+    .map(picture => {
+      match group.spacing.direction {
+        :row => (Int(picture.left), picture.left + picture.frame.width)
+        :column => (Int(picture.bottom), picture.bottom + picture.frame.height)
+      }
+    })
+    .sorted()
+
+  List.filled_by(spans.size - 1, at => spans[at + 1].0 - spans[at].1)
+}
+
+test "whatever is done, groups stay even and on the wall, and it can all be undone" (
+  choices: List<u8>,
+) {
+  start =
+    wall_with(List.filled_by(4, at => picture_at(at * 900, 900 + at * 70, number: u32(at + 1))))
+  var run = after(" \t g\r", start)
+  for choice in choices.first_items(40) {
+    run.press(gestures[choice % gestures.size])
+    plan = run.app.plan
+    expect plan.check() succeeds
+    expect Set.of(plan.pictures.map(picture => picture.number)).size == plan.pictures.size
+    for group in plan.pictures.filter_map(picture => picture.group) {
+      gaps = gaps_in(plan, group)
+      expect not gaps.is_empty() and gaps.all(gap => gap == group.spacing.gap)
+    }
+  }
+
+  while not run.screen.contains("nothing to undo") { run.press("u") }
+  expect run.app.plan == start
 }

@@ -31,9 +31,10 @@ fn main() {
   wait_for(terminal, edit screen, "Weight limit")
   terminal.add("5000\r".bytes)
   wait_for(terminal, edit screen, "Wall 5000 x 2400 mm")
-  terminal.add("+".bytes)
-  wait_for(terminal, edit screen, "zoom x2")
-  terminal.add("q".bytes)
+  terminal.add("pRossi\t700\t500\t3\t\t150\t600\t630\t\t25\r".bytes)
+  wait_for(terminal, edit screen, "2500 mm across      1671 mm up")
+  terminal.add("lp".bytes)
+  wait_for(terminal, edit screen, "DRILLING LIST")
 
   // Read to the end, since it can't end while the terminal's buffer is full.
   while tasks.limit_waits(10s, () => terminal.next()) is not none {}
