@@ -74,12 +74,12 @@ fn print_list(plan: Plan) -> u8 {
 fn run(options: Options) -> u8 {
   path = options.file.path()
   loaded = storage.load(path)
-  if options.list {
-    return print_list(loaded else fail Refusal { message: "there's no such plan" })
-  }
-
   if options.inches and loaded?.units == :metric {
     fail Refusal { message: "that plan is in millimetres, and --inches is only for a new one" }
+  }
+
+  if options.list {
+    return print_list(loaded else fail Refusal { message: "there's no such plan" })
   }
 
   var app = App.new(loaded else Plan.new(if options.inches { :imperial } else { :metric }))

@@ -100,7 +100,8 @@ test "it says so if there's no terminal" with scenarios {
 test "--inches starts a plan in inches, but can't convert one" with scenarios {
   with_file(one_picture(), () => {
     expect screen(open_screen("new.json --inches")).contains("Wall 160 x 96 in")
-    expect run_command("wall.json --inches").stderr.contains("is in millimetres")
+    expect run_command(each("wall.json --inches", "wall.json --inches --list")).stderr
+      .contains("is in millimetres")
   })
 }
 
