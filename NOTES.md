@@ -13,3 +13,19 @@
 5. The gaps in a group are equal, and moving the group keeps them so.
 6. The list accounts for every picture. One that can't be hung says why.
 7. My plan is never lost or half written.
+
+## Other rules
+- Everything is measured from the left corner, as you face the wall, and from the floor, which is taken to be level.
+- Lengths are whole millimetres or sixteenths of an inch, up to a million of them. A finer one is refused, and not rounded. A plan's units can't be changed.
+- Hardware is centered on its frame. A wire has to be longer than its span, and its two hooks can't be further apart than that.
+- A no-drill area includes its edge and its clearance, even over a stud. It's the hole that has to be outside it, and not the body of the hook.
+- If one of a frame's holes is blocked, neither is listed. A heavy frame that misses the studs keeps its holes, under its flag.
+- The weight limit is for the whole frame, however many hooks it has. A frame that's exactly at the limit isn't flagged.
+- Overlaps, a covered switch, a hook that will show and a caption that's off the wall are warnings. They don't hold back holes or change the exit code.
+- Frames, areas and the centers of studs stay on the wall. An arrow key stops at the edge, and any other change that would pass it is refused.
+- A picture has at most one caption, which is stuck on and has no holes. A group's gaps are between frames, and take no account of captions.
+- Editing a picture in a group moves the others to keep the spacing, and removing one closes the gap. Grouping a member of a group takes in all of that group.
+- While pictures are marked, a move applies to them and their groups, even if another picture is selected.
+- A picture keeps its number. A new one takes the lowest that's free.
+- Undo goes back to the start of the session. A run of arrow keys on the same selection is one step.
+- A file that's damaged, or that another program has changed meanwhile, is never overwritten. If the plan can't be saved the screen says so, and it's printed as JSON on the way out, with exit code 1.
