@@ -16,6 +16,13 @@ pub data Caption {
 }
 
 pub fn Caption.outline(self, frame: Rect) -> Rect {
+  claim if frame.left <= frame.right and frame.bottom <= frame.top {
+    is_beside(self, frame, result)
+  }
+
+  // It's never stuck over its own picture.
+  claim not result.overlaps(frame)
+
   center = frame.center()
   left = match @side {
     :below | :above => center.x - @width / 2 + @slide
@@ -30,6 +37,24 @@ pub fn Caption.outline(self, frame: Rect) -> Rect {
   }
 
   Rect { left, bottom, right: left + @width, top: bottom + @height }
+}
+
+// Says that `place` has the caption's size, and is on its side of the frame, at its gap and slide.
+pub spec fn is_beside(caption: Caption, frame: Rect, place: Rect) -> Bool {
+  // These are twice the distances between the centers, which may be half a tick out.
+  across = (place.left + place.right) - (frame.left + frame.right)
+  up = (place.bottom + place.top) - (frame.bottom + frame.top)
+  (gap, slide) = match caption.side {
+    :below => (frame.bottom - place.top, across)
+    :above => (place.bottom - frame.top, across)
+    :left => (frame.left - place.right, up)
+    :right => (place.left - frame.right, up)
+  }
+
+  place.right - place.left == caption.width
+    and place.top - place.bottom == caption.height
+    and gap == caption.gap
+    and -1 <= slide - 2 * caption.slide <= 1
 }
 
 test "a caption keeps its gap on each side, and slides along it" {

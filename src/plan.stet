@@ -1,6 +1,6 @@
 // Everything that the installer has drawn: the wall, what's in it and what hangs on it.
 import json { Json }
-import ./caption { Caption }
+import ./caption { Caption, is_beside }
 import ./frame { Frame }
 import ./geometry { Point, Rect }
 import ./units { Length, PositiveLength, Units, Weight, ticks_per_inch }
@@ -83,9 +83,23 @@ pub fn Area.outline(self) -> Rect {
 
 pub fn Area.no_drill(self) -> Rect { @outline().grown(@clearance) }
 
-pub fn Picture.outline(self) -> Rect { @frame.outline(@left, @bottom) }
+pub fn Picture.outline(self) -> Rect {
+  claim result.left == @left and result.right == @left + @frame.width
+  claim result.bottom == @bottom and result.top == @bottom + @frame.height
 
-pub fn Picture.caption_outline(self) -> Rect? { (try @caption).outline(@outline()) }
+  @frame.outline(@left, @bottom)
+}
+
+pub fn Picture.caption_outline(self) -> Rect? {
+  // A caption is beside its frame, wherever that is.
+  claim match (@caption, result) {
+    (some(caption), some(place)) => is_beside(caption, @outline(), place)
+    (none, none) => true
+    else => false
+  }
+
+  (try @caption).outline(@outline())
+}
 
 pub fn Picture.holes(self) -> List<Point> { @frame.holes(@left, @bottom) }
 
