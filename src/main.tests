@@ -73,6 +73,22 @@ test "a file that's damaged or impossible is refused" with scenarios {
   })
 }
 
+// Expects the file to be refused for this reason, with or without --list, and to be left as it was.
+fn expect_refused(plan: Plan, reason: Str) {
+  contents = json.encode(plan)
+  with_file(contents, () => {
+    stderr = "picture-wall: that file doesn't hold a valid plan: {reason}\n"
+    expect run_command(each("wall.json", "wall.json --list"))
+      == CommandResult { exit_code: 1, stderr }
+    expect read_file("wall.json") == contents
+  })
+}
+
+test "a file with two pictures of the same number is refused" with scenarios {
+  plan = wall_with([picture_at(2000, 1200), picture_at(3000, 1200)])
+  expect_refused(plan, "Two pictures have the number 1.")
+}
+
 test "q is a success, and Ctrl-C isn't" with scenarios {
   (key, exit_code) = each(("q", 0), ("\x03", 130))
   with_file(one_picture(), () => {

@@ -144,8 +144,10 @@ pub fn Plan.outline(self, item: Item) -> Rect {
   }
 }
 
-// Refuses a plan that has a frame, an area or a stud off the wall.
+// Refuses a plan that has something off the wall, or two pictures with the same number.
 pub fn Plan.check(self) {
+  claim succeeds == is_sound(self)
+
   wall = @wall.outline()
   if @pictures.first_where(picture => not wall.encloses(picture.outline())) is some(picture) {
     fail off_wall(picture.title())
@@ -158,6 +160,50 @@ pub fn Plan.check(self) {
   if @studs.first_where(stud => stud.center > @wall.width) is some(stud) {
     fail off_wall("The stud at {@units.length(stud.center)}")
   }
+
+  if repeated_number(@pictures) is some(number) {
+    fail Refusal { message: "Two pictures have the number {number}." }
+  }
+}
+
+fn repeated_number(pictures: [Picture]) -> u32? {
+  claim (result is none) == has_distinct_numbers(pictures)
+
+  var seen = Set<u32>()
+  for at, picture in pictures {
+    invariant every number: u32 {
+      seen.has(number) == any i in 0..at { pictures[i].number == number }
+    }
+
+    invariant has_distinct_numbers(pictures[..at])
+
+    if seen.has(picture.number) { return picture.number }
+    seen.add(picture.number)
+  }
+
+  none
 }
 
 pub fn off_wall(what: Str) -> Refusal { Refusal { message: "{what} would be off the wall." } }
+
+// The claims' terms, which are written from the measurements and share no helper with the code.
+
+pub spec fn is_sound(plan: Plan) -> Bool {
+  (every picture in plan.pictures { is_on_wall(picture, plan.wall) })
+    and (every area in plan.areas {
+      area.left + area.width <= plan.wall.width and area.bottom + area.height <= plan.wall.height
+    })
+    and (every stud in plan.studs { stud.center <= plan.wall.width })
+    and has_distinct_numbers(plan.pictures)
+}
+
+pub spec fn is_on_wall(picture: Picture, wall: Wall) -> Bool {
+  picture.left + picture.frame.width <= wall.width
+    and picture.bottom + picture.frame.height <= wall.height
+}
+
+pub spec fn has_distinct_numbers(pictures: [Picture]) -> Bool {
+  every j in 0..pictures.size {
+    every i in 0..j { pictures[i].number != pictures[j].number }
+  }
+}

@@ -1,7 +1,7 @@
 import ./samples { bare_wall, picture_at, wall_with }
 
 test "a frame may touch the edges of the wall, but not pass them" {
-  wall_with([picture_at(0, 0), picture_at(3500, 2000)]).check()
+  wall_with([picture_at(0, 0), picture_at(3500, 2000, number: 2)]).check()
   expect wall_with([each(picture_at(3501, 0), picture_at(0, 2001))]).check() fails Refusal {
     message: "#1 Rossi family would be off the wall.",
   }
@@ -19,4 +19,9 @@ test "a hole meets a stud between its edges" {
   stud = Stud { center: 1000, width: 38 }
   expect stud.meets(Point { x: each(982, 1000, 1018), y: 0 })
   expect not stud.meets(Point { x: each(981, 1019), y: 0 })
+}
+
+test "two pictures can't have the same number" {
+  plan = wall_with([7, 2, 7].map(number => picture_at(2000, 1200, number: u32(number))))
+  expect plan.check() fails Refusal { message: "Two pictures have the number 7." }
 }

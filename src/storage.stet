@@ -1,10 +1,12 @@
 // The file that holds a plan.
 import io
 import json
-import ./plan { Plan, Refusal }
+import ./plan { Plan, Refusal, is_sound }
 
 // Returns none if there's no such file yet.
 pub fn load(path: Path) -> Plan? {
+  claim if succeeds and result is some(plan) { is_sound(plan) }
+
   bytes = io.read(path) catch e {
     if e.reason is :missing { return none }
     fail Refusal { message: "can't read the plan: {e}" }
@@ -14,7 +16,10 @@ pub fn load(path: Path) -> Plan? {
     fail Refusal { message: "that file doesn't hold a valid plan: {e}" }
   }
 
-  loaded.check()
+  loaded.check() catch refusal {
+    fail Refusal { message: "that file doesn't hold a valid plan: {refusal.message}" }
+  }
+
   loaded
 }
 
