@@ -28,5 +28,5 @@
 - While pictures are marked, a move applies to them and their groups, even if another picture is selected.
 - A picture keeps its number. A new one takes the lowest that's free.
 - Undo goes back to the start of the session. A run of arrow keys on the same selection is one step.
-- A file is refused as damaged if it has anything off the wall, or two pictures with the same number.
+- A file is refused as damaged if it has anything off the wall, two pictures with the same number, or a group that's unevenly spaced or out of line. It isn't repaired, since that would move or renumber a picture unseen.
 - A file that's damaged, or that another program has changed meanwhile, is never overwritten. If the plan can't be saved the screen says so, and it's printed as JSON on the way out, with exit code 1.

@@ -3,7 +3,7 @@ import extra/tui
 import server/scenarios {
   CommandResult, HostProcess, becomes_true, read_file, run_command, start_command,
 }
-import ./samples { picture_at, wall_with }
+import ./samples { picture_at, row_of_three, wall_with }
 
 const up = "\x1b[A"
 const right = "\x1b[C"
@@ -87,6 +87,16 @@ fn expect_refused(plan: Plan, reason: Str) {
 test "a file with two pictures of the same number is refused" with scenarios {
   plan = wall_with([picture_at(2000, 1200), picture_at(3000, 1200)])
   expect_refused(plan, "Two pictures have the number 1.")
+}
+
+test "a file with an uneven group is refused" with scenarios {
+  var plan = row_of_three()
+  if each(true, false) { plan.pictures[1].left += 1 } else { plan.pictures[1].bottom += 1 }
+  expect_refused(plan, "The group that has #1 Rossi family isn't evenly spaced.")
+}
+
+test "a file with an even group opens" with scenarios {
+  with_file(json.encode(row_of_three()), () => press(open_screen("wall.json"), "", "group of 3"))
 }
 
 test "q is a success, and Ctrl-C isn't" with scenarios {

@@ -1,6 +1,7 @@
 // Everything that the installer has drawn: the wall, what's in it and what hangs on it.
 import json { Json }
 import ./caption { Caption, is_beside }
+import ./evenness { are_even }
 import ./frame { Frame }
 import ./geometry { Point, Rect }
 import ./units { Length, PositiveLength, Units, Weight, ticks_per_inch }
@@ -144,7 +145,7 @@ pub fn Plan.outline(self, item: Item) -> Rect {
   }
 }
 
-// Refuses a plan that has something off the wall, or two pictures with the same number.
+// Refuses a plan that has something off the wall, two pictures with one number or an uneven group.
 pub fn Plan.check(self) {
   claim succeeds == is_sound(self)
 
@@ -163,6 +164,10 @@ pub fn Plan.check(self) {
 
   if repeated_number(@pictures) is some(number) {
     fail Refusal { message: "Two pictures have the number {number}." }
+  }
+
+  if evenness.first_uneven(@pictures) is some(index) {
+    fail Refusal { message: "The group that has {@pictures[index].title()} isn't evenly spaced." }
   }
 }
 
@@ -195,6 +200,7 @@ pub spec fn is_sound(plan: Plan) -> Bool {
     })
     and (every stud in plan.studs { stud.center <= plan.wall.width })
     and has_distinct_numbers(plan.pictures)
+    and are_even(plan.pictures)
 }
 
 pub spec fn is_on_wall(picture: Picture, wall: Wall) -> Bool {

@@ -1,6 +1,6 @@
 // Plans and pictures that several modules' tests share.
 import ./frame { Frame, Hardware, Wire }
-import ./plan { Area, Picture, Plan, Stud, Wall }
+import ./plan { Area, Group, Picture, Plan, Spacing, Stud, Wall }
 import ./units { Length, Weight }
 
 // A wall with studs at 1000 and 1400, and a switch that keeps drills out of the square from
@@ -39,4 +39,12 @@ pub fn picture_at(
 ) -> Picture {
   frame = Frame { width: 500, height: 400, weight, hardware, drop: 150, hook_offset: 0 }
   Picture { number, name: "Rossi family", frame, left, bottom }
+}
+
+// A group whose frames start at 1000, 1600 and 2200.
+pub fn row_of_three() -> Plan {
+  group = Group { id: 1, spacing: Spacing { direction: :row, gap: 100, alignment: :centers } }
+  wall_with(List.filled_by(3, at => {
+    Picture { ..picture_at(1000 + at * 600, 1200, number: u32(at + 1)), group }
+  }))
 }
