@@ -1,11 +1,11 @@
 // The state of the interface, and what the installer can do to it. This module knows nothing about
 // keys or the screen.
-import ./arranging
+import ./arranging { can_move, have_moved }
 import ./drawing { Zoom }
 import ./editors { Editor, Subject }
 import ./geometry { Point }
 import ./groups
-import ./plan { Item, Plan, Refusal }
+import ./plan { Item, Plan, Refusal, is_sound }
 import ./review
 import ./stud_search
 
@@ -20,6 +20,7 @@ table Step | metric: Int | imperial: Int {
 // What an undo brings back. The selection and the marks are positions in the plan's lists, so they
 // have to go with it.
 type Version { plan: Plan, selected: Item?, marked: List<Size> }
+  claim is_sound(@plan)
 
 pub type Page = wall | list | help
 
@@ -42,8 +43,14 @@ pub type App {
   // A run of nudges to the same things is undone as one.
   is_nudging: Bool = false,
 }
+  // Whatever is done or undone, groups are even, numbers are distinct and frames are on the wall.
+  claim is_sound(@plan)
 
-pub fn App.new(take plan: Plan) -> App { App { selected: plan.items().first(), plan } }
+pub fn App.new(take plan: Plan) -> App {
+  proved require is_sound(plan)
+
+  App { selected: plan.items().first(), plan }
+}
 
 // Every change to the plan goes through here, so one that's refused leaves no trace.
 fn App.change<E>(edit self, is_nudge: Bool = false, apply: fn(edit Plan) fails E) {
@@ -121,6 +128,13 @@ pub fn App.chosen(self) -> List<Size> {
 }
 
 pub fn App.nudge(edit self, shift: Point) {
+  // An arrow key is never refused, and the pictures go the whole way if there's room.
+  claim succeeds
+  spec was = old self
+  claim if was.selected is some(:picture(_)) and can_move(was.plan, was.chosen(), shift) {
+    have_moved(was.plan.pictures, @plan.pictures, was.chosen(), shift)
+  }
+
   item = @selected else return
   chosen = @chosen()
   @change(is_nudge: true, (edit draft) => if chosen.is_empty() {

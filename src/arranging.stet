@@ -1,7 +1,8 @@
 // Moves things about on the wall. A function that fails may have done part of its work, so callers
 // work on a copy of the plan.
+import ./evenness { are_even, has_whole_groups }
 import ./geometry { Point, Rect }
-import ./plan { Item, Picture, Plan, off_wall }
+import ./plan { Item, Picture, Plan, Wall, is_sound, off_wall }
 import ./units { Length }
 
 // Moves the pictures at the `chosen` positions in the plan.
@@ -10,17 +11,35 @@ pub fn move_pictures(edit plan: Plan, chosen: [Size], shift: Point) {
   claim identical(plan, Plan { ..old plan, pictures: plan.pictures })
   claim plan.pictures.size == (old plan).pictures.size
   claim if succeeds {
-    every i in 0..plan.pictures.size {
-      if chosen.has(i) {
-        has_moved((old plan).pictures[i], plan.pictures[i], shift)
-      } else {
-        plan.pictures[i] == (old plan).pictures[i]
-      }
-    }
+    have_moved((old plan).pictures, plan.pictures, chosen, shift)
+  }
+
+  // A move that stays on the wall is made, and groups that move whole stay even.
+  claim if can_move(old plan, chosen, shift) { succeeds }
+  claim if succeeds and is_sound(old plan) and has_whole_groups((old plan).pictures, chosen) {
+    are_even(plan.pictures) and is_sound(plan) == can_move(old plan, chosen, shift)
   }
 
   for index in 0..plan.pictures.size {
     if chosen.has(index) { plan.pictures[index] = moved(plan.pictures[index], shift) }
+  }
+}
+
+// Says that the chosen frames would all be on the wall after the move.
+pub spec fn can_move(plan: Plan, chosen: [Size], shift: Point) -> Bool {
+  every i in 0..plan.pictures.size {
+    if chosen.has(i) { has_room(plan.pictures[i], plan.wall, shift.x, shift.y) }
+  }
+}
+
+spec fn has_room(picture: Picture, wall: Wall, x: Int, y: Int) -> Bool {
+  0 <= picture.left + x <= wall.width - picture.frame.width
+    and 0 <= picture.bottom + y <= wall.height - picture.frame.height
+}
+
+pub spec fn have_moved(before: [Picture], after: [Picture], chosen: [Size], shift: Point) -> Bool {
+  after.size == before.size and every i in 0..after.size {
+    if chosen.has(i) { has_moved(before[i], after[i], shift) } else { after[i] == before[i] }
   }
 }
 
@@ -54,6 +73,15 @@ fn moved(picture: Picture, shift: Point) -> Picture {
 pub fn bounds(plan: Plan, chosen: [Size]) -> Rect {
   require not chosen.is_empty()
 
+  claim every i in chosen {
+    i < plan.pictures.size and result.encloses(plan.pictures[i].outline())
+  }
+
+  claim any i in chosen { plan.pictures[i].left == result.left }
+  claim any i in chosen { plan.pictures[i].bottom == result.bottom }
+  claim any i in chosen { plan.pictures[i].outline().right == result.right }
+  claim any i in chosen { plan.pictures[i].outline().top == result.top }
+
   var around = plan.pictures[chosen[0]].outline()
   for index in chosen { around = around.joined(plan.pictures[index].outline()) }
   around
@@ -63,11 +91,22 @@ pub fn bounds(plan: Plan, chosen: [Size]) -> Rect {
 pub fn nudge_pictures(edit plan: Plan, chosen: [Size], shift: Point) {
   require not chosen.is_empty()
 
+  // It's never refused, and goes the whole way if there's room.
+  claim if is_sound(old plan) and has_whole_groups((old plan).pictures, chosen) {
+    succeeds and is_sound(plan)
+  }
+
+  claim if can_move(old plan, chosen, shift) {
+    succeeds and have_moved((old plan).pictures, plan.pictures, chosen, shift)
+  }
+
   move_pictures(edit plan, chosen, within_wall(plan, bounds(plan, chosen), shift))
 }
 
 // Moves one thing, as far as the edge of the wall.
 pub fn nudge(edit plan: Plan, item: Item, shift: Point) {
+  claim if is_sound(old plan) and item is not :picture(_) { succeeds and is_sound(plan) }
+
   allowed = within_wall(plan, plan.outline(item), shift)
   match item {
     :picture(index) => move_pictures(edit plan, [index], allowed)

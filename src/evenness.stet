@@ -62,6 +62,17 @@ pub spec fn are_even(pictures: [Picture]) -> Bool {
   every i in 0..pictures.size { is_in_place(pictures, i) }
 }
 
+// Says that each group has all of its members among `chosen`, or none of them.
+pub spec fn has_whole_groups(pictures: [Picture], chosen: [Size]) -> Bool {
+  every i in 0..pictures.size {
+    every j in 0..pictures.size {
+      if pictures[i].group is not none and pictures[i].group == pictures[j].group {
+        chosen.has(i) == chosen.has(j)
+      }
+    }
+  }
+}
+
 // No other member of its group is out of line with it, or closer than the gap. And unless it's the
 // last, one of them starts exactly the gap after it.
 pub spec fn is_in_place(pictures: [Picture], i: Int) -> Bool {

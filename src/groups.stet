@@ -1,6 +1,7 @@
 // Rows and columns of evenly spaced pictures. A function that fails may have done part of its work,
 // so callers work on a copy of the plan.
 import ./arranging
+import ./evenness { has_whole_groups }
 import ./geometry { Rect }
 import ./plan { Alignment, Direction, Group, Picture, Plan, Refusal, Spacing, off_wall }
 import ./units { Length }
@@ -30,6 +31,11 @@ fn Extent.line(self, alignment: Alignment) -> Int {
 
 // Returns these pictures along with the rest of their groups, each once.
 pub fn with_their_groups(plan: Plan, pictures: [Size]) -> List<Size> {
+  claim every i in 0..plan.pictures.size { result.has(i) == goes_with(plan, pictures, i) }
+  claim has_whole_groups(plan.pictures, result)
+  claim every i in result { i < plan.pictures.size }
+  claim has_no_repeats(result)
+
   given = Set.of(pictures)
   groups = Set.of(pictures.filter_map(index => plan.pictures[index].group))
   var found = List<Size>()
@@ -40,6 +46,19 @@ pub fn with_their_groups(plan: Plan, pictures: [Size]) -> List<Size> {
   }
 
   found
+}
+
+// Says that the picture at `index` is one of `given`, or is in a group with one of them.
+pub spec fn goes_with(plan: Plan, given: [Size], index: Size) -> Bool {
+  group = plan.pictures.get(index)?.group
+  given.has(index)
+    or (group is not none and any i in given { plan.pictures.get(i)?.group == group })
+}
+
+pub spec fn has_no_repeats(positions: [Size]) -> Bool {
+  every j in 0..positions.size {
+    every i in 0..j { positions[i] != positions[j] }
+  }
 }
 
 // Makes the chosen pictures a group, in the order that they're drawn in and about where they are.
