@@ -1,10 +1,17 @@
 // Rows and columns of evenly spaced pictures. A function that fails may have done part of its work,
 // so callers work on a copy of the plan.
+part group_terms, proofs/groups
+
 import ./arranging
-import ./evenness { has_whole_groups }
+import ./evenness {
+  are_even, are_in_line, gap_between, has_whole_groups, is_in_place, size_of, start_of, turned,
+}
 import ./geometry { Rect }
-import ./plan { Alignment, Direction, Group, Picture, Plan, Refusal, Spacing, off_wall }
-import ./units { Length }
+import ./plan {
+  Alignment, Direction, Group, Picture, Plan, Refusal, Spacing, Wall, fits_its_wall, is_sound,
+  off_wall,
+}
+import ./units { Length, max_length }
 
 // Where something starts and how long it is, in one direction.
 type Extent { low: Int, size: Int }
@@ -48,22 +55,33 @@ pub fn with_their_groups(plan: Plan, pictures: [Size]) -> List<Size> {
   found
 }
 
-// Says that the picture at `index` is one of `given`, or is in a group with one of them.
-pub spec fn goes_with(plan: Plan, given: [Size], index: Size) -> Bool {
-  group = plan.pictures.get(index)?.group
-  given.has(index)
-    or (group is not none and any i in given { plan.pictures.get(i)?.group == group })
-}
-
-pub spec fn has_no_repeats(positions: [Size]) -> Bool {
-  every j in 0..positions.size {
-    every i in 0..j { positions[i] != positions[j] }
-  }
-}
-
-// Makes the chosen pictures a group, in the order that they're drawn in and about where they are.
+// Makes one group of the chosen pictures and the rest of their groups, in the order that they're
+// drawn in and about where they are.
 pub fn make_group(edit plan: Plan, chosen: [Size], spacing: Spacing) {
   require not chosen.is_empty()
+  spec members = with_their_groups(old plan, chosen)
+
+  // They become one group with this spacing, and nothing else changes.
+  claim if succeeds { is_regrouped(old plan, plan, members, spacing) }
+
+  // It's refused only if the wall is too short. Otherwise every group is even, and on the wall.
+  claim if is_sound(old plan) {
+    succeeds == is_long_enough(old plan, members, spacing) and (fails or is_sound(plan))
+  }
+
+  space_evenly(edit plan, with_their_groups(plan, chosen), spacing)
+}
+
+fn space_evenly(edit plan: Plan, chosen: [Size], spacing: Spacing) {
+  require not chosen.is_empty()
+  proved require has_no_repeats(chosen)
+  spec was = (old plan).pictures
+  claim if succeeds { is_regrouped(old plan, plan, chosen, spacing) }
+  claim if fits_its_wall(old plan) {
+    succeeds == is_long_enough(old plan, chosen, spacing) and (fails or fits_its_wall(plan))
+  }
+
+  claim if succeeds and is_even_without(was, chosen) { are_even(plan.pictures) }
 
   around = arranging.bounds(plan, chosen)
   length = length_with_gaps(plan, chosen, spacing) - spacing.gap
@@ -74,15 +92,31 @@ pub fn make_group(edit plan: Plan, chosen: [Size], spacing: Spacing) {
 
   start = (along(around, spacing.direction).line(:centers) - length / 2).clamp(0, room)
   line = crosswise(around, spacing.direction).line(spacing.alignment)
-  line_up(edit plan, in_order(plan, chosen, spacing.direction), spacing, start, line)
+  order = in_order(plan, chosen, spacing.direction)
+  prove span_of(was, order, spacing) == span_of(was, chosen, spacing)
+  proof spans_grow(was, order, spacing)
+  line_up(edit plan, order, spacing, start, line)
+  prove if fits_its_wall(old plan) { fits_its_wall(plan) }
+  set_group(edit plan, chosen, Group { id: plan.unused_group_id(), spacing })
+  prove is_run(plan.pictures, order, spacing)
+  prove if is_even_without(was, chosen) { are_even(plan.pictures) } by {
+    others_stay_even(was, plan.pictures, chosen)
+    run_is_even(plan.pictures, order, spacing)
+  }
+}
 
-  group = Group { id: plan.unused_group_id(), spacing }
+fn set_group(edit plan: Plan, chosen: [Size], group: Group?) {
+  spec was = (old plan).pictures
+  claim identical(plan, Plan { ..old plan, pictures: plan.pictures })
+  claim plan.pictures.size == was.size
+  claim every i in 0..was.size {
+    plan.pictures[i] == if chosen.has(i) { Picture { ..was[i], group } } else { was[i] }
+  }
+
   for index in chosen { plan.pictures[index].group = group }
 }
 
-pub fn ungroup(edit plan: Plan, chosen: [Size]) {
-  for index in chosen { plan.pictures[index].group = none }
-}
+pub fn ungroup(edit plan: Plan, chosen: [Size]) { set_group(edit plan, chosen, none) }
 
 // Puts `picture` in place of the one at `index`, and spaces the rest of its group around it.
 pub fn replace_picture(edit plan: Plan, index: Size, take picture: Picture) {
@@ -105,12 +139,26 @@ pub fn leave_group(edit plan: Plan, index: Size) {
   spacing = plan.pictures[index].group?.spacing else return
   others = with_their_groups(plan, [index]).filter(other => other != index)
   plan.pictures[index].group = none
-  if others.size < 2 { ungroup(edit plan, others) } else { make_group(edit plan, others, spacing) }
+  if others.size < 2 {
+    ungroup(edit plan, others)
+  } else {
+    space_evenly(edit plan, others, spacing)
+  }
 }
 
 // A row runs to the right and a column upward. Ties are settled in reading order, so that a row
 // that's turned into a column has its first picture on top.
 fn in_order(plan: Plan, chosen: [Size], direction: Direction) -> List<Size> {
+  proved require has_no_repeats(chosen)
+  claim is_permutation(result, chosen) and has_no_repeats(result)
+  claim every i: Size { result.has(i) == chosen.has(i) }
+  claim every b in 0..result.size {
+    every a in 0..b {
+      middle_of(plan.pictures, result[a], direction)
+        <= middle_of(plan.pictures, result[b], direction)
+    }
+  }
+
   chosen.sorted_by(index => {
     center = plan.pictures[index].outline().center()
     if direction is :row {
@@ -122,56 +170,67 @@ fn in_order(plan: Plan, chosen: [Size], direction: Direction) -> List<Size> {
 }
 
 fn length_with_gaps(plan: Plan, members: [Size], spacing: Spacing) -> Int {
+  proved require every i in members { i < plan.pictures.size }
+  claim result == span_of(plan.pictures, members, spacing)
+
   members.sum(index => along(plan.pictures[index].outline(), spacing.direction).size + spacing.gap)
 }
 
 // Places the pictures one after another from `start`, with their edges or centers on `line`.
 fn line_up(edit plan: Plan, order: [Size], spacing: Spacing, start: Int, line: Int) {
-  placed = lined_up(order.map(index => plan.pictures[index]), spacing, start, line)
-  for at, picture in take placed { plan.pictures[order[at]] = picture }
-}
-
-fn lined_up(pictures: [Picture], spacing: Spacing, start: Int, line: Int) -> List<Picture> {
-  // Each picture is the same gap from the one before it, and in line with it.
+  proved require has_no_repeats(order)
+  proved require every i in order { i < plan.pictures.size }
+  spec was = (old plan).pictures
+  claim identical(plan, Plan { ..old plan, pictures: plan.pictures })
+  claim plan.pictures.size == was.size
+  claim every i in 0..was.size { order.has(i) or plan.pictures[i] == was[i] }
   claim if succeeds {
-    every i in 1..result.size { follows(result[i - 1], result[i], spacing) }
-  }
-
-  // Only their places change.
-  claim if succeeds {
-    result.size == pictures.size and every i in 0..result.size {
-      result[i] == Picture { ..pictures[i], left: result[i].left, bottom: result[i].bottom }
+    every at in 0..order.size {
+      is_placed(
+        was[order[at]],
+        plan.pictures[order[at]],
+        spacing,
+        start + span_of(was, order[..at], spacing),
+        line,
+      )
     }
   }
 
-  var placed = List<Picture>(), next = start
-  for picture in pictures {
-    size = crosswise(picture.outline(), spacing.direction).size
-    side = line - Extent { low: 0, size }.line(spacing.alignment)
-    (x, y) = if spacing.direction is :row { (next, side) } else { (side, next) }
-    left = Length.of(x) else fail off_wall(picture.title())
-    bottom = Length.of(y) else fail off_wall(picture.title())
-    placed.push(Picture { ..picture, left, bottom })
-    next += along(picture.outline(), spacing.direction).size + spacing.gap
+  claim if succeeds { is_run(plan.pictures, order, spacing) }
+  claim succeeds == every at in 0..order.size {
+    can_place(was[order[at]], spacing, start + span_of(was, order[..at], spacing), line)
   }
 
-  placed
+  proof spans_grow(was, order, spacing)
+  var next = start
+  for at, index in order {
+    invariant identical(plan, Plan { ..old plan, pictures: plan.pictures })
+    invariant plan.pictures.size == was.size
+    invariant next == start + span_of(was, order[..at], spacing)
+    invariant every i in 0..was.size { order[..at].has(i) or plan.pictures[i] == was[i] }
+    invariant every k in 0..at {
+      is_placed(
+        was[order[k]],
+        plan.pictures[order[k]],
+        spacing,
+        start + span_of(was, order[..k], spacing),
+        line,
+      )
+    }
+
+    plan.pictures[index] = placed(plan.pictures[index], spacing, next, line)
+    next += along(plan.pictures[index].outline(), spacing.direction).size + spacing.gap
+  }
 }
 
-spec fn follows(a: Picture, b: Picture, spacing: Spacing) -> Bool {
-  match spacing.direction {
-    :row => b.left - (a.left + a.frame.width) == spacing.gap
-      and is_in_line(a.bottom, a.frame.height, b.bottom, b.frame.height, spacing.alignment)
-    :column => b.bottom - (a.bottom + a.frame.height) == spacing.gap
-      and is_in_line(a.left, a.frame.width, b.left, b.frame.width, spacing.alignment)
-  }
-}
+fn placed(picture: Picture, spacing: Spacing, start: Int, line: Int) -> Picture {
+  claim succeeds == can_place(picture, spacing, start, line)
+  claim if succeeds { is_placed(picture, result, spacing, start, line) }
 
-// Centers may be half a tick apart, if one size is odd.
-spec fn is_in_line(a: Int, a_size: Int, b: Int, b_size: Int, alignment: Alignment) -> Bool {
-  match alignment {
-    :centers => -1 <= (2 * a + a_size) - (2 * b + b_size) <= 1
-    :low_edges => a == b
-    :high_edges => a + a_size == b + b_size
-  }
+  size = crosswise(picture.outline(), spacing.direction).size
+  side = line - Extent { low: 0, size }.line(spacing.alignment)
+  (x, y) = if spacing.direction is :row { (start, side) } else { (side, start) }
+  left = Length.of(x) else fail off_wall(picture.title())
+  bottom = Length.of(y) else fail off_wall(picture.title())
+  Picture { ..picture, left, bottom }
 }

@@ -61,3 +61,11 @@ test "two groups with the same spacing stay apart" {
   make_group(edit plan, [2, 3], row)
   expect with_their_groups(plan, [3]) == [2, 3]
 }
+
+test "grouping one member of a group takes in the rest" {
+  var plan = wall_with(List.filled_by(3, at => picture_at(at * 1000, 1000)))
+  make_group(edit plan, [0, 1], row)
+  make_group(edit plan, [1, 2], row)
+  expect with_their_groups(plan, [2]) == [0, 1, 2]
+  expect corners(plan) == [(500, 1000), (1100, 1000), (1700, 1000)]
+}

@@ -115,10 +115,14 @@ pub fn Plan.items(self) -> List<Item> {
 pub fn Plan.unused_number(self) -> u32 { first_unused(@pictures.map(picture => picture.number)) }
 
 pub fn Plan.unused_group_id(self) -> u32 {
+  claim every picture in @pictures { picture.group?.id != result }
+
   first_unused(@pictures.filter_map(picture => picture.group?.id))
 }
 
 fn first_unused(numbers: [u32]) -> u32 {
+  claim not numbers.has(result)
+
   used = Set.of(numbers)
   var number: u32 = 1
   while used.has(number) { number += 1 }
@@ -194,13 +198,15 @@ pub fn off_wall(what: Str) -> Refusal { Refusal { message: "{what} would be off 
 // The claims' terms, which are written from the measurements and share no helper with the code.
 
 pub spec fn is_sound(plan: Plan) -> Bool {
+  fits_its_wall(plan) and has_distinct_numbers(plan.pictures) and are_even(plan.pictures)
+}
+
+pub spec fn fits_its_wall(plan: Plan) -> Bool {
   (every picture in plan.pictures { is_on_wall(picture, plan.wall) })
     and (every area in plan.areas {
       area.left + area.width <= plan.wall.width and area.bottom + area.height <= plan.wall.height
     })
     and (every stud in plan.studs { stud.center <= plan.wall.width })
-    and has_distinct_numbers(plan.pictures)
-    and are_even(plan.pictures)
 }
 
 pub spec fn is_on_wall(picture: Picture, wall: Wall) -> Bool {
