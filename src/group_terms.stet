@@ -54,6 +54,14 @@ spec fn middle_of(pictures: [Picture], i: Int, direction: Direction) -> Int {
   start_of(picture, direction) + size_of(picture, direction) / 2
 }
 
+spec fn is_by_middles(pictures: [Picture], order: [Size], direction: Direction) -> Bool {
+  every b in 0..order.size {
+    every a in 0..b {
+      middle_of(pictures, order[a], direction) <= middle_of(pictures, order[b], direction)
+    }
+  }
+}
+
 spec fn is_long_enough(plan: Plan, members: [Size], spacing: Spacing) -> Bool {
   span_of(plan.pictures, members, spacing) - spacing.gap <= length_of(plan.wall, spacing.direction)
 }
@@ -125,4 +133,54 @@ spec fn stands_apart(pictures: [Picture], members: [Size]) -> Bool {
       }
     }
   }
+}
+
+// Says that the picture at `index` is now `edited`, and that the rest of its group has made room.
+spec fn is_respaced(before: Plan, after: Plan, index: Size, edited: Picture) -> Bool {
+  (was, now) = (before.pictures, after.pictures)
+  identical(after, Plan { ..before, pictures: after.pictures })
+    and index < was.size
+    and now.size == was.size
+    and now[index] == edited
+    and every i in 0..now.size {
+      i == index
+        or if edited.group is some(group) and was[i].group == group {
+          start = respaced_start(was[i], was[index], edited, group.spacing.direction)
+          is_placed(was[i], now[i], group.spacing, start, line_of(edited, group.spacing))
+        } else {
+          now[i] == was[i]
+        }
+    }
+}
+
+// Says that `edited`, and the rest of its group once they had made room, would be on the wall.
+spec fn can_respace(plan: Plan, index: Size, edited: Picture) -> Bool {
+  was = plan.pictures
+  index < was.size and is_on_wall(edited, plan.wall) and every i in 0..was.size {
+    if i != index and edited.group is some(group) and was[i].group == group {
+      (direction, across) = (group.spacing.direction, turned(group.spacing.direction))
+      start = respaced_start(was[i], was[index], edited, direction)
+      side = side_of(was[i], group.spacing, line_of(edited, group.spacing))
+      0 <= start <= length_of(plan.wall, direction) - size_of(was[i], direction)
+        and 0 <= side <= length_of(plan.wall, across) - size_of(was[i], across)
+    }
+  }
+}
+
+// When a picture is edited, the members before it go as far as its start did, and the members after
+// it as far as its end.
+spec fn respaced_start(
+  member: Picture,
+  was: Picture,
+  edited: Picture,
+  direction: Direction,
+) -> Int {
+  start = start_of(member, direction)
+  shift = start_of(edited, direction) - start_of(was, direction)
+  growth = size_of(edited, direction) - size_of(was, direction)
+  if start > start_of(was, direction) { start + shift + growth } else { start + shift }
+}
+
+spec fn line_of(picture: Picture, spacing: Spacing) -> Int {
+  start_of(picture, turned(spacing.direction)) - side_of(picture, spacing, 0)
 }

@@ -4,12 +4,13 @@ part group_terms, proofs/groups
 
 import ./arranging
 import ./evenness {
-  are_even, are_in_line, gap_between, has_whole_groups, is_in_place, size_of, start_of, turned,
+  are_even, are_in_line, comes_after, comes_next, gap_between, has_whole_groups, is_in_place,
+  size_of, start_of, turned,
 }
 import ./geometry { Rect }
 import ./plan {
-  Alignment, Direction, Group, Picture, Plan, Refusal, Spacing, Wall, fits_its_wall, is_sound,
-  off_wall,
+  Alignment, Direction, Group, Picture, Plan, Refusal, Spacing, Wall, fits_its_wall, is_on_wall,
+  is_sound, off_wall,
 }
 import ./units { Length, max_length }
 
@@ -119,7 +120,22 @@ fn set_group(edit plan: Plan, chosen: [Size], group: Group?) {
 pub fn ungroup(edit plan: Plan, chosen: [Size]) { set_group(edit plan, chosen, none) }
 
 // Puts `picture` in place of the one at `index`, and spaces the rest of its group around it.
-pub fn replace_picture(edit plan: Plan, index: Size, take picture: Picture) {
+pub fn replace_picture(edit plan: Plan, index: Size, picture: Picture) {
+  require index < plan.pictures.size
+  spec was = (old plan).pictures
+  spec is_edit =
+    is_sound(old plan) and picture.group == was[index].group and picture.number == was[index].number
+
+  // The picture is just as it was entered, its group makes room for it, and every group is even.
+  claim if is_edit and succeeds {
+    is_respaced(old plan, plan, index, picture) and are_even(plan.pictures)
+  }
+
+  // It's refused, here or by the plan's check, only if a frame would be off the wall.
+  claim if is_edit {
+    (succeeds and is_sound(plan)) == can_respace(old plan, index, picture)
+  }
+
   spacing = picture.group?.spacing else {
     plan.pictures[index] = picture
     return
@@ -127,11 +143,27 @@ pub fn replace_picture(edit plan: Plan, index: Size, take picture: Picture) {
 
   order = in_order(plan, with_their_groups(plan, [index]), spacing.direction)
   at = order.find(index) else panic("a picture is in its own group")
+  prove if is_edit { is_run(was, order, spacing) } by { even_is_run(was, order, spacing) }
+  prove if is_edit { are_at_spans(was, order, spacing) } by { run_is_at_spans(was, order, spacing) }
   outline = picture.outline()
   plan.pictures[index] = picture
   start = along(outline, spacing.direction).low - length_with_gaps(plan, order[..at], spacing)
   line = crosswise(outline, spacing.direction).line(spacing.alignment)
+  spec edited = plan.pictures
+  prove if is_edit {
+    every k in 0..order.size {
+      start + span_of(edited, order[..k], spacing)
+        == respaced_start(was[order[k]], was[index], picture, spacing.direction)
+    }
+  } by {
+    spans_shift(was, edited, order, at, spacing)
+  }
+
   line_up(edit plan, order, spacing, start, line)
+  prove if is_edit { are_even(plan.pictures) } by {
+    others_stay_even(was, plan.pictures, order)
+    run_is_even(plan.pictures, order, spacing)
+  }
 }
 
 // Takes a picture out of its group, whose other members close the gap.
@@ -152,12 +184,7 @@ fn in_order(plan: Plan, chosen: [Size], direction: Direction) -> List<Size> {
   proved require has_no_repeats(chosen)
   claim is_permutation(result, chosen) and has_no_repeats(result)
   claim every i: Size { result.has(i) == chosen.has(i) }
-  claim every b in 0..result.size {
-    every a in 0..b {
-      middle_of(plan.pictures, result[a], direction)
-        <= middle_of(plan.pictures, result[b], direction)
-    }
-  }
+  claim is_by_middles(plan.pictures, result, direction)
 
   chosen.sorted_by(index => {
     center = plan.pictures[index].outline().center()

@@ -69,3 +69,11 @@ test "grouping one member of a group takes in the rest" {
   expect with_their_groups(plan, [2]) == [0, 1, 2]
   expect corners(plan) == [(500, 1000), (1100, 1000), (1700, 1000)]
 }
+
+test "a frame can be widened until its neighbor reaches the corner" {
+  var plan = grouped(row), wider = copy plan.pictures[2]
+  (wider.left, wider.frame.width) = (600, 1600)
+  replace_picture(edit plan, 2, wider)
+  expect corners(plan) == [(2300, 1100), (0, 1200), (600, 1200)]
+  expect replace_picture(edit plan, 2, Picture { ..wider, left: 599 }) fails Refusal { .. }
+}

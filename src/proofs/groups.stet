@@ -32,3 +32,56 @@ proof fn run_is_even(pictures: [Picture], order: [Size], spacing: Spacing) {
 
   claim every i in order { is_in_place(pictures, i) }
 }
+
+// In a group that's even, the order of the middles is the order of the run.
+proof fn even_is_run(pictures: [Picture], order: [Size], spacing: Spacing) {
+  require are_even(pictures), has_no_repeats(order), has_whole_groups(pictures, order)
+  require every i in order { i < pictures.size }
+  require every i in order {
+    pictures[i].group?.spacing == spacing and pictures[i].group == pictures[order[0]].group
+  }
+
+  require is_by_middles(pictures, order, spacing.direction)
+  claim is_run(pictures, order, spacing)
+
+  prove every b in 0..order.size {
+    every a in 0..b {
+      are_in_line(pictures[order[a]], pictures[order[b]], spacing)
+        and gap_between(pictures[order[a]], pictures[order[b]], spacing.direction) >= spacing.gap
+    }
+  }
+
+  prove every b in 1..order.size {
+    gap_between(pictures[order[b - 1]], pictures[order[b]], spacing.direction) == spacing.gap
+  } by {
+    prove comes_after(pictures[order[b - 1]], pictures[order[b]])
+    prove every j in 0..pictures.size {
+      if comes_next(pictures[order[b - 1]], pictures[j]) { j == order[b] }
+    } by {
+      prove order.has(j)
+    }
+  }
+}
+
+spec fn are_at_spans(pictures: [Picture], order: [Size], spacing: Spacing) -> Bool {
+  (every i in order { i < pictures.size }) and every k in 0..order.size {
+    start_of(pictures[order[k]], spacing.direction)
+      == start_of(pictures[order[0]], spacing.direction) + span_of(pictures, order[..k], spacing)
+  }
+}
+
+proof fn run_is_at_spans(pictures: [Picture], order: [Size], spacing: Spacing) {
+  require is_run(pictures, order, spacing)
+  claim are_at_spans(pictures, order, spacing)
+}
+
+// Resizing one picture shifts the places of those that come after it.
+proof fn spans_shift(was: [Picture], now: [Picture], order: [Size], at: Size, spacing: Spacing) {
+  require has_no_repeats(order), at < order.size, now.size == was.size
+  require every i in 0..was.size { i == order[at] or now[i] == was[i] }
+  claim every k in 0..=order.size {
+    growth = room_for(now, order[at], spacing) - room_for(was, order[at], spacing)
+    span_of(now, order[..k], spacing)
+      == span_of(was, order[..k], spacing) + if k > at { growth } else { 0 }
+  }
+}
