@@ -193,6 +193,8 @@ pub fn App.edit_spacing(edit self) {
 }
 
 pub fn App.ungroup(edit self) {
+  claim succeeds == (old @selected is some(:picture(_)))
+
   _ = @selected_picture()
   chosen = @chosen()
   @change((edit draft) => groups.ungroup(edit draft, chosen))
@@ -200,6 +202,10 @@ pub fn App.ungroup(edit self) {
 
 // Selects whatever comes next.
 pub fn App.remove_selected(edit self) {
+  // It's never refused, even for a member of a group.
+  claim succeeds
+  claim if old @selected is some(:picture(_)) { @plan.pictures.size == old @plan.pictures.size - 1 }
+
   item = @selected else return
   at = @selected_position()
   @change((edit draft) => {

@@ -184,3 +184,31 @@ spec fn respaced_start(
 spec fn line_of(picture: Picture, spacing: Spacing) -> Int {
   start_of(picture, turned(spacing.direction)) - side_of(picture, spacing, 0)
 }
+
+// Says that the picture at `index` is in no group, and that the rest of the one that it was in are
+// still a group, unless just one is left.
+spec fn has_left(before: Plan, after: Plan, index: Size) -> Bool {
+  (was, now) = (before.pictures, after.pictures)
+  identical(after, Plan { ..before, pictures: after.pictures })
+    and index < was.size
+    and now.size == was.size
+    and now[index] == Picture { ..was[index], group: none }
+    and every i in 0..now.size {
+      i == index
+        or if stays_behind(was, index, i) {
+          now[i]
+              == Picture { ..was[i], left: now[i].left, bottom: now[i].bottom, group: now[i].group }
+            and every j in 0..now.size {
+              if j != i and stays_behind(was, index, j) {
+                now[i].group == now[j].group and now[i].group?.spacing == was[i].group?.spacing
+              }
+            }
+        } else {
+          now[i] == was[i]
+        }
+    }
+}
+
+spec fn stays_behind(pictures: [Picture], leaving: Int, i: Int) -> Bool {
+  i != leaving and pictures.get(leaving)?.group is some(group) and pictures.get(i)?.group == group
+}

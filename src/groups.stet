@@ -117,7 +117,19 @@ fn set_group(edit plan: Plan, chosen: [Size], group: Group?) {
   for index in chosen { plan.pictures[index].group = group }
 }
 
-pub fn ungroup(edit plan: Plan, chosen: [Size]) { set_group(edit plan, chosen, none) }
+pub fn ungroup(edit plan: Plan, chosen: [Size]) {
+  spec was = (old plan).pictures
+  claim identical(plan, Plan { ..old plan, pictures: plan.pictures })
+  claim plan.pictures.size == was.size
+  claim every i in 0..was.size {
+    plan.pictures[i] == if chosen.has(i) { Picture { ..was[i], group: none } } else { was[i] }
+  }
+
+  // The groups that are left stay even.
+  claim if is_even_without(was, chosen) { are_even(plan.pictures) }
+
+  set_group(edit plan, chosen, none)
+}
 
 // Puts `picture` in place of the one at `index`, and spaces the rest of its group around it.
 pub fn replace_picture(edit plan: Plan, index: Size, picture: Picture) {
@@ -168,9 +180,30 @@ pub fn replace_picture(edit plan: Plan, index: Size, picture: Picture) {
 
 // Takes a picture out of its group, whose other members close the gap.
 pub fn leave_group(edit plan: Plan, index: Size) {
+  require index < plan.pictures.size
+
+  // It's never refused, and every group is even afterward.
+  claim if is_sound(old plan) {
+    succeeds and is_sound(plan) and has_left(old plan, plan, index)
+  }
+
+  spec was = plan.pictures
+  spec was_sound = is_sound(plan)
   spacing = plan.pictures[index].group?.spacing else return
-  others = with_their_groups(plan, [index]).filter(other => other != index)
+  members = with_their_groups(plan, [index])
+  others = members.filter(other => other != index)
+  prove has_no_repeats(others)
+  prove every i: Size { others.has(i) == (members.has(i) and i != index) }
+  prove if was_sound { is_long_enough(plan, members, spacing) } by {
+    even_group_fits(plan, members, spacing)
+  }
+
   plan.pictures[index].group = none
+  prove span_of(plan.pictures, others, spacing) <= span_of(was, members, spacing)
+  prove if was_sound { is_even_without(plan.pictures, others) } by {
+    others_stay_even(was, plan.pictures, members)
+  }
+
   if others.size < 2 {
     ungroup(edit plan, others)
   } else {

@@ -130,6 +130,11 @@ fn first_unused(numbers: [u32]) -> u32 {
 }
 
 pub fn Plan.remove(edit self, item: Item) {
+  // A picture has to leave its group first.
+  claim if is_sound(old self) {
+    is_sound(self) or (item is :picture(index) and (old @pictures).get(index)?.group is not none)
+  }
+
   match item {
     :picture(index) => _ = @pictures.remove(index)
     :area(index) => _ = @areas.remove(index)

@@ -85,3 +85,28 @@ proof fn spans_shift(was: [Picture], now: [Picture], order: [Size], at: Size, sp
       == span_of(was, order[..k], spacing) + if k > at { growth } else { 0 }
   }
 }
+
+// A group that's even and on the wall is no longer than the wall.
+proof fn even_group_fits(plan: Plan, members: [Size], spacing: Spacing) {
+  require is_sound(plan), has_no_repeats(members), has_whole_groups(plan.pictures, members)
+  require every i in members { i < plan.pictures.size }
+  require members.size > 0
+  require every i in members {
+    plan.pictures[i].group?.spacing == spacing
+      and plan.pictures[i].group == plan.pictures[members[0]].group
+  }
+
+  claim is_long_enough(plan, members, spacing)
+
+  order = members.sorted_by(i => middle_of(plan.pictures, i, spacing.direction))
+  prove is_permutation(order, members)
+  prove has_no_repeats(order)
+  prove every i: Size { order.has(i) == members.has(i) }
+  even_is_run(plan.pictures, order, spacing)
+  run_is_at_spans(plan.pictures, order, spacing)
+  last = order.size - 1
+  prove span_of(plan.pictures, order, spacing) == span_of(plan.pictures, members, spacing)
+  prove span_of(plan.pictures, order, spacing)
+    == span_of(plan.pictures, order[..last], spacing)
+      + room_for(plan.pictures, order[last], spacing)
+}
