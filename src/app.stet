@@ -2,6 +2,7 @@
 // keys or the screen.
 import ./arranging { can_move, have_moved }
 import ./drawing { Zoom }
+import ./drilling { is_in_wood, is_safe }
 import ./editors { Editor, Subject }
 import ./geometry { Point }
 import ./groups
@@ -146,6 +147,18 @@ pub fn App.nudge(edit self, shift: Point) {
 
 // Slides the selected picture onto studs, along with whatever moves with it.
 pub fn App.slide_to_studs(edit self) {
+  // Afterward, each of its hooks is in a stud, and outside every no-drill area.
+  claim if succeeds {
+    @selected is some(:picture(index))
+      and index < @plan.pictures.size
+      and every hole in @plan.pictures[index].holes() {
+        is_in_wood(@plan, hole) and is_safe(@plan, hole)
+      }
+  }
+
+  // A place that's found is never refused.
+  claim if stud_search.nearest_shift returned some(_) { succeeds }
+
   index = @selected_picture()
   chosen = @chosen()
   if not chosen.has(index) {

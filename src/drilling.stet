@@ -2,7 +2,7 @@
 // to drill comes from `hanging`.
 import ./frame { hangs_at }
 import ./geometry { Point }
-import ./plan { Area, Picture, Plan }
+import ./plan { Area, Picture, Plan, Stud }
 
 pub type Obstacle = edge_of_wall | area(name: Text)
 
@@ -66,21 +66,25 @@ pub fn obstacle_at(plan: Plan, hole: Point) -> Obstacle? {
 
 // The claims' terms, which are written from the measurements and share no helper with the code.
 
-spec fn is_safe(plan: Plan, hole: Point) -> Bool {
-  0 < hole.x < plan.wall.width
-    and 0 < hole.y < plan.wall.height
-    and every area in plan.areas { is_clear_of(area, hole) }
+pub spec fn is_safe(plan: Plan, hole: Point) -> Bool { is_safe_at(plan, hole.x, hole.y) }
+
+pub spec fn is_safe_at(plan: Plan, x: Int, y: Int) -> Bool {
+  0 < x < plan.wall.width
+    and 0 < y < plan.wall.height
+    and every area in plan.areas { is_clear_of(area, x, y) }
 }
 
-spec fn is_clear_of(area: Area, hole: Point) -> Bool {
-  area.left - hole.x > area.clearance
-    or hole.x - (area.left + area.width) > area.clearance
-    or area.bottom - hole.y > area.clearance
-    or hole.y - (area.bottom + area.height) > area.clearance
+spec fn is_clear_of(area: Area, x: Int, y: Int) -> Bool {
+  area.left - x > area.clearance
+    or x - (area.left + area.width) > area.clearance
+    or area.bottom - y > area.clearance
+    or y - (area.bottom + area.height) > area.clearance
 }
 
-spec fn is_in_wood(plan: Plan, hole: Point) -> Bool {
-  any stud in plan.studs {
-    2 * stud.center - stud.width < 2 * hole.x < 2 * stud.center + stud.width
-  }
+pub spec fn is_in_wood(plan: Plan, hole: Point) -> Bool {
+  any stud in plan.studs { is_in_stud(stud, hole.x) }
+}
+
+pub spec fn is_in_stud(stud: Stud, x: Int) -> Bool {
+  2 * stud.center - stud.width < 2 * x < 2 * stud.center + stud.width
 }

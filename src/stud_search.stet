@@ -1,8 +1,9 @@
 // Finds how far to slide a picture so that its hooks meet studs.
 import ./arranging
-import ./drilling
+import ./drilling { is_in_stud, is_safe_at }
 import ./geometry { Point }
 import ./plan { Plan, Stud }
+import ./units { SignedLength, max_length }
 
 // The sideways shifts from `low` to `high`, which are none if `low` is greater.
 type Shifts { low: Int, high: Int }
@@ -12,6 +13,10 @@ fn Shifts.shared_with(self, other: Shifts) -> Shifts {
 }
 
 fn shifts_onto(stud: Stud, hole: Point) -> Shifts {
+  claim every x: SignedLength {
+    (result.low <= x <= result.high) == is_in_stud(stud, hole.x + x)
+  }
+
   reach = (stud.width - 1) / 2
   Shifts { low: stud.center - reach - hole.x, high: stud.center + reach - hole.x }
 }
@@ -19,12 +24,53 @@ fn shifts_onto(stud: Stud, hole: Point) -> Shifts {
 // Returns the shift to the nearest studs that can take every hook of the picture at `index`, with
 // the hooks as far from the studs' edges as they can be. All of `moving` has to stay on the wall.
 pub fn nearest_shift(plan: Plan, index: Size, moving: [Size]) -> Int? {
+  require index < plan.pictures.size
+  spec hooks = plan.pictures[index].holes()
+
+  // The shift leaves each hook in a stud and clear of no-drill areas, and the frames on the wall.
+  claim if result is some(x) {
+    -max_length <= x <= max_length and takes_hooks(plan, hooks, x) and stay_on_wall(plan, moving, x)
+  }
+
+  // It's none only if no shift would.
+  claim if result is none {
+    every x: SignedLength {
+      not (takes_hooks(plan, hooks, x) and stay_on_wall(plan, moving, x))
+    }
+  }
+
   holes = plan.pictures[index].holes()
   around = arranging.bounds(plan, moving)
   on_wall = Shifts { low: -around.left, high: plan.wall.width - around.right }
+  prove every x: SignedLength {
+    (on_wall.low <= x <= on_wall.high) == stay_on_wall(plan, moving, x)
+  }
+
+  prove -max_length <= on_wall.low and on_wall.high <= max_length
+  prove 1 <= holes.size <= 2
   var candidates = List<Int>()
-  for first in plan.studs {
-    for last in plan.studs {
+  for i, first in plan.studs {
+    invariant every x in candidates {
+      on_wall.low <= x <= on_wall.high and takes_hooks(plan, holes, x)
+    }
+
+    invariant if candidates.is_empty() {
+      every a in 0..i {
+        every last in plan.studs { is_ruled_out(plan, holes, plan.studs[a], last, on_wall) }
+      }
+    }
+
+    for j, last in plan.studs {
+      invariant every x in candidates {
+        on_wall.low <= x <= on_wall.high and takes_hooks(plan, holes, x)
+      }
+
+      invariant if candidates.is_empty() {
+        (every a in 0..i {
+          every stud in plan.studs { is_ruled_out(plan, holes, plan.studs[a], stud, on_wall) }
+        }) and every b in 0..j { is_ruled_out(plan, holes, first, plan.studs[b], on_wall) }
+      }
+
       on_studs = shifts_onto(first, holes[0]).shared_with(shifts_onto(last, holes[holes.size - 1]))
       if best_of(plan, holes, on_studs, on_wall) is some(shift) { candidates.push(shift) }
     }
@@ -35,6 +81,13 @@ pub fn nearest_shift(plan: Plan, index: Size, moving: [Size]) -> Int? {
 
 // The shift nearest the middle of `on_studs` that's on the wall and clear of no-drill areas.
 fn best_of(plan: Plan, holes: [Point], on_studs: Shifts, on_wall: Shifts) -> Int? {
+  spec low = max(on_studs.low, on_wall.low)
+  spec high = min(on_studs.high, on_wall.high)
+  claim if result is some(x) { low <= x <= high and are_clear(plan, holes, x) }
+  claim if result is none {
+    every x in low..=high { not are_clear(plan, holes, x) }
+  }
+
   allowed = on_studs.shared_with(on_wall)
   middle = (on_studs.low + on_studs.high).floor_div(2)
   var best: Int? = none
@@ -46,4 +99,32 @@ fn best_of(plan: Plan, holes: [Point], on_studs: Shifts, on_wall: Shifts) -> Int
   }
 
   best
+}
+
+// The claims' terms.
+
+spec fn takes_hooks(plan: Plan, holes: [Point], x: Int) -> Bool {
+  are_clear(plan, holes, x) and every hole in holes {
+    any stud in plan.studs { is_in_stud(stud, hole.x + x) }
+  }
+}
+
+spec fn are_clear(plan: Plan, holes: [Point], x: Int) -> Bool {
+  every hole in holes { is_safe_at(plan, hole.x + x, hole.y) }
+}
+
+spec fn stay_on_wall(plan: Plan, moving: [Size], x: Int) -> Bool {
+  every i in moving {
+    plan.pictures.get(i) is some(picture)
+      and 0 <= picture.left + x <= plan.wall.width - picture.frame.width
+  }
+}
+
+// Says that no shift puts the first and last hooks in these two studs, clear of no-drill areas.
+spec fn is_ruled_out(plan: Plan, holes: [Point], first: Stud, last: Stud, shifts: Shifts) -> Bool {
+  holes.size > 0 and every x in shifts.low..=shifts.high {
+    not (is_in_stud(first, holes[0].x + x)
+      and is_in_stud(last, holes[holes.size - 1].x + x)
+      and are_clear(plan, holes, x))
+  }
 }
