@@ -21,6 +21,11 @@ pub fn hanging(plan: Plan, picture: Picture) -> Hanging {
   claim (result.obstacle is none) == every hole in picture.holes() { is_safe(plan, hole) }
   claim result.holes.is_empty() == (result.obstacle is not none)
 
+  // The reason is true of one of its hooks.
+  claim if result.obstacle is some(obstacle) {
+    any hole in picture.holes() { is_in_the_way(plan, obstacle, hole) }
+  }
+
   // The holes put the top edge at its drawn height.
   claim result.holes.is_empty()
     or hangs_at(picture.frame, picture.left, picture.outline().top, result.holes)
@@ -58,6 +63,7 @@ pub fn meets_stud(plan: Plan, hole: Point) -> Bool {
 
 pub fn obstacle_at(plan: Plan, hole: Point) -> Obstacle? {
   claim (result is none) == is_safe(plan, hole)
+  claim if result is some(obstacle) { is_in_the_way(plan, obstacle, hole) }
 
   if not plan.wall.outline().grown(-1).has(hole) { return :edge_of_wall }
   area = try plan.areas.first_where(area => area.no_drill().has(hole))
@@ -72,6 +78,15 @@ pub spec fn is_safe_at(plan: Plan, x: Int, y: Int) -> Bool {
   0 < x < plan.wall.width
     and 0 < y < plan.wall.height
     and every area in plan.areas { is_clear_of(area, x, y) }
+}
+
+spec fn is_in_the_way(plan: Plan, obstacle: Obstacle, hole: Point) -> Bool {
+  match obstacle {
+    :edge_of_wall => not (0 < hole.x < plan.wall.width and 0 < hole.y < plan.wall.height)
+    :area(name) => any area in plan.areas {
+      area.name == name and not is_clear_of(area, hole.x, hole.y)
+    }
+  }
 }
 
 spec fn is_clear_of(area: Area, x: Int, y: Int) -> Bool {

@@ -1,6 +1,6 @@
 // The drilling list, as it's printed.
 import printf
-import ./drilling
+import ./drilling { is_in_wood, is_safe }
 import ./frame { Frame }
 import ./geometry { Point }
 import ./plan { Plan }
@@ -20,6 +20,8 @@ pub fn drilling_list(plan: Plan) -> List<Text> {
 
 // Whether every picture can be hung safely from the list.
 pub fn is_ready(plan: Plan) -> Bool {
+  claim result == can_all_be_hung(plan)
+
   plan.pictures.all(picture => {
     hanging = drilling.hanging(plan, picture)
     hanging.obstacle is none and not hanging.needs_studs
@@ -83,4 +85,15 @@ pub fn size(units: Units, width: Int, height: Int) -> Text {
 
 fn place(units: Units, point: Point) -> Text {
   "{units.length(point.x).pad_start(12)} across {units.length(point.y).pad_start(12)} up"
+}
+
+// The claims' terms.
+
+pub spec fn can_all_be_hung(plan: Plan) -> Bool {
+  every picture in plan.pictures {
+    every hole in picture.holes() {
+      is_safe(plan, hole)
+        and (picture.frame.weight <= plan.wall.weight_limit or is_in_wood(plan, hole))
+    }
+  }
 }

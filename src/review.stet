@@ -14,6 +14,14 @@ pub type Problem =
 // The most serious come first.
 pub fn problems(plan: Plan, index: Size) -> List<Problem> {
   require index < plan.pictures.size
+  spec decided = drilling.hanging(plan, plan.pictures[index])
+
+  // It passes on the reason for having no holes and the heavy flag, and invents neither.
+  claim every obstacle: Obstacle {
+    result.has(:blocked(obstacle)) == (decided.obstacle == obstacle)
+  }
+
+  claim result.has(:needs_studs) == decided.needs_studs
 
   picture = plan.pictures[index]
   hanging = drilling.hanging(plan, picture)
