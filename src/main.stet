@@ -69,6 +69,7 @@ fn save_at_exit(path: Path, edit state: State) {
 fn print_list(plan: Plan) -> u8 {
   // The exit code is 0 exactly when every picture can be hung safely.
   claim result == if report.can_all_be_hung(plan) { 0 } else { 3 }
+  claim io.printed() == report.drilling_list(plan).flat_map(line => "{line}\n".bytes)
 
   for line in report.drilling_list(plan) { Console.print(line) }
   if report.is_ready(plan) { 0 } else { not_ready }

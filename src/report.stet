@@ -8,8 +8,26 @@ import ./review
 import ./units { Units }
 
 pub fn drilling_list(plan: Plan) -> List<Text> {
+  // No line of any picture's entry is left out.
+  claim every i in 0..plan.pictures.size {
+    every line in entry(plan, i) { result.has(printf.replace_control_chars(line)) }
+  }
+
+  // It has nothing else but the heading and blank lines.
+  claim every printed in result {
+    any line: Text {
+      printed == printf.replace_control_chars(line) and belongs(plan, line)
+    }
+  }
+
   var lines = heading(plan)
   for index in 0..plan.pictures.size {
+    invariant every i in 0..index {
+      every line in entry(plan, i) { lines.has(line) }
+    }
+
+    invariant every line in lines { belongs(plan, line) }
+
     lines.push("")
     lines.append(entry(plan, index))
   }
@@ -50,16 +68,29 @@ fn heading(plan: Plan) -> List<Text> {
 // One picture's part of the list.
 pub fn entry(plan: Plan, index: Size) -> List<Text> {
   require index < plan.pictures.size
+  spec shown = plan.pictures[index]
+  spec holes = drilling.hanging(plan, shown).holes
+  spec problems = review.problems(plan, index)
+
+  // Under its title it has a line for each problem, each hole, the frame and any caption.
+  claim result.size == 2 + problems.size + holes.size + if shown.caption is none { 0 } else { 1 }
+  claim every i in 0..problems.size { result[1 + i] == "  ! {problems[i].message(plan)}" }
+  claim every i in 0..holes.size { result[1 + problems.size + i] == drill_line(plan, holes[i]) }
+  claim {
+    corner = Point { x: shown.left, y: shown.bottom + shown.frame.height }
+    result[1 + problems.size + holes.size] == "  Frame's top left {place(plan.units, corner)}"
+  }
+
+  claim if shown.caption is some(caption) and shown.caption_outline() is some(rect) {
+    corner = Point { x: rect.left, y: rect.top }
+    result.last() == "  Caption top left {place(plan.units, corner)}   {caption.text}"
+  }
 
   picture = plan.pictures[index]
   outline = picture.outline()
   var lines: List<Text> = ["{picture.title()}: {describe(plan.units, picture.frame)}"]
   for problem in review.problems(plan, index) { lines.push("  ! {problem.message(plan)}") }
-  for hole in drilling.hanging(plan, picture).holes {
-    material = if drilling.meets_stud(plan, hole) { "stud" } else { "no stud" }
-    lines.push("  [ ] Drill        {place(plan.units, hole)}   {material}")
-  }
-
+  for hole in drilling.hanging(plan, picture).holes { lines.push(drill_line(plan, hole)) }
   lines.push("  Frame's top left {place(plan.units, outline.top_left())}")
   if picture.caption is some(caption) {
     corner = caption.outline(outline).top_left()
@@ -67,6 +98,17 @@ pub fn entry(plan: Plan, index: Size) -> List<Text> {
   }
 
   lines
+}
+
+fn drill_line(plan: Plan, hole: Point) -> Text {
+  claim if is_in_wood(plan, hole) {
+    result == "  [ ] Drill        {place(plan.units, hole)}   stud"
+  }
+
+  claim is_in_wood(plan, hole) or result == "  [ ] Drill        {place(plan.units, hole)}   no stud"
+
+  material = if drilling.meets_stud(plan, hole) { "stud" } else { "no stud" }
+  "  [ ] Drill        {place(plan.units, hole)}   {material}"
 }
 
 fn describe(units: Units, frame: Frame) -> Text {
@@ -96,4 +138,10 @@ pub spec fn can_all_be_hung(plan: Plan) -> Bool {
         and (picture.frame.weight <= plan.wall.weight_limit or is_in_wood(plan, hole))
     }
   }
+}
+
+spec fn belongs(plan: Plan, line: Str) -> Bool {
+  line == ""
+    or heading(plan).has(line)
+    or any i in 0..plan.pictures.size { entry(plan, i).has(line) }
 }
