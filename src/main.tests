@@ -3,6 +3,7 @@ import extra/tui
 import server/scenarios {
   CommandResult, HostProcess, becomes_true, read_file, run_command, start_command,
 }
+import ./list_model { crowded_wall, expected_printout, unpadded }
 import ./samples { picture_at, row_of_three, wall_with }
 
 const up = "\x1b[A"
@@ -48,6 +49,15 @@ test "--list exits with 3 if a picture isn't safe to hang" with scenarios {
   with_file(json.encode(wall_with([picture_at(0, 800)])), () => {
     printed = run_command("wall.json --list")
     expect printed.exit_code == 3 and printed.stdout.contains("DO NOT DRILL")
+  })
+}
+
+test "--list prints what a slow model does, with its exit code" (seed: u64) with scenarios {
+  plan = crowded_wall(seed)
+  with_file(json.encode(plan), () => {
+    (printed, expected) = (run_command("wall.json --list"), expected_printout(plan))
+    expect unpadded(printed.stdout.lines()) == expected.lines
+    expect printed.exit_code == expected.exit_code and printed.stderr == ""
   })
 }
 
@@ -203,5 +213,13 @@ test "p on the list prints it after the screen has closed" with scenarios {
     expect process.wait_for_exit(1s) == 0 and saved_corner() == (2000, 1250)
     (_, printed) = process.terminal_output().cut_text("\x1b[?1049l")
     expect printed is some(list) and list.contains("2250 mm across      1620 mm up")
+  })
+}
+
+test "p on the list exits with 3 if a picture is heavy and misses the studs" with scenarios {
+  with_file(json.encode(wall_with([picture_at(2000, 1200, weight: 20)])), () => {
+    process = open_screen("wall.json")
+    process.type_text("lp")
+    expect process.wait_for_exit(1s) == 3
   })
 }

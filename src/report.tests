@@ -1,3 +1,4 @@
+import ./list_model { crowded_wall, expected_printout, unpadded }
 import ./samples { picture_at, wall_with }
 
 test "the list has every picture, with its holes or the reason that it has none" {
@@ -62,4 +63,37 @@ test "each picture is listed with the holes that were decided on" (drawn: Plan) 
   for at, line in listed {
     expect line.words().list().join(" ").contains("Drill {expected[at]}")
   }
+}
+
+// Returns the lines that were compared.
+fn compare_with_model(plan: Plan) -> List<Text> {
+  expected = expected_printout(plan)
+  expect unpadded(drilling_list(plan).join("\n").lines()) == expected.lines
+  expect is_ready(plan) == (expected.exit_code == 0)
+  expected.lines
+}
+
+test "the whole list agrees with a slow model" (seed: u64) {
+  _ = compare_with_model(crowded_wall(seed))
+}
+
+test "the model's walls reach every kind of line, many times" {
+  var lines = List<Text>()
+  for seed in 0..500 { lines.append(compare_with_model(crowded_wall(u64(seed)))) }
+
+  kinds = [
+    "would be off the wall",
+    "in a no-drill area",
+    "HEAVY",
+    "up stud",
+    "up no stud",
+    "will show",
+    "caption is off",
+    "covers a switch",
+    "more.",
+    "Caption top left -",
+    "/16 in",
+  ]
+
+  for kind in kinds { expect lines.count(line => line.contains(kind)) >= 10 }
 }

@@ -1,0 +1,226 @@
+// Random walls, and a slow model of their drilling lists. The model is written from the rules, and
+// calls none of the program's code.
+import random
+import ./caption { Caption, Side }
+import ./frame { Frame, Hardware, Wire }
+import ./plan { Area, Picture, Plan, Stud, Wall }
+import ./units { Units, Weight }
+
+const weights: List<Weight> = [0.5, 9.99, 10, 10.01, 25]
+
+// It's tiny and crowded, so that hooks often land on the edges of studs, areas and the wall.
+pub fn crowded_wall(seed: u64) -> Plan {
+  var rng = random.new(seed)
+  wall = Wall { width: 60, height: 40, weight_limit: 10 }
+  var plan = Plan { units: Units.all[rng.below(2)], wall }
+  for _ in 0..rng.below(7) {
+    plan.studs.push(Stud { center: rng.below(61), width: 1 + rng.below(12) })
+  }
+
+  for at in 0..rng.below(4) {
+    plan.areas.push(Area {
+      name: "Area {at}",
+      kind: if rng.below(2) == 0 { :switch } else { :hidden },
+      left: rng.below(46),
+      bottom: rng.below(26),
+      width: 1 + rng.below(15),
+      height: 1 + rng.below(15),
+      clearance: rng.below(4),
+    })
+  }
+
+  for at in 0..rng.below(5) {
+    plan.pictures.push(random_picture(edit rng, u32(9 - 2 * at)))
+  }
+
+  plan
+}
+
+fn random_picture(edit rng: random.Rng, number: u32) -> Picture {
+  (width, height) = (1 + rng.below(20), 1 + rng.below(15))
+  span = 1 + rng.below(width)
+  hardware: Hardware = match rng.below(4) {
+    0 => :sawtooth
+    1 => :d_rings(span)
+    2 => :wire(Wire { span, length: span + 1 + rng.below(12) })
+    else => :wire(Wire { span, length: span + 1 + rng.below(12), spread: 1 + rng.below(span) })
+  }
+
+  (weight, drop) = (weights[rng.below(weights.size)], rng.below(height + 1))
+  caption = Caption {
+    text: "Ellis Island {number}",
+    width: 1 + rng.below(9),
+    height: 1 + rng.below(4),
+    side: Side.all[rng.below(4)],
+    gap: rng.below(4),
+    slide: rng.below(9) - 4,
+  }
+
+  Picture {
+    number,
+    name: "Family {number}",
+    frame: Frame { width, height, weight, hardware, drop, hook_offset: rng.below(4) },
+    left: rng.below(61 - width),
+    bottom: rng.below(41 - height),
+    caption: if rng.below(2) == 0 { caption } else { none },
+  }
+}
+
+// The model doesn't pad its columns.
+pub fn unpadded(lines: [Str]) -> List<Text> { lines.map(line => line.words().list().join(" ")) }
+
+pub data Printout { lines: List<Text>, exit_code: Int }
+
+pub fn expected_printout(plan: Plan) -> Printout {
+  var entries = List<Text>()
+  for picture in plan.pictures { entries.append([""] + expected_entry(plan, picture)) }
+
+  holes = entries.count(line => line.starts_with("[ ] Drill"))
+  blocked = entries.count(line => line.starts_with("! DO NOT DRILL"))
+  heavy = entries.count(line => line.starts_with("! HEAVY"))
+  var lines: List<Text> = [
+    "DRILLING LIST for a wall of {number(plan, plan.wall.width)} x {length(plan, plan.wall.height)}",
+    "Face the wall. Measure across from its left corner, and up from the floor.",
+    "{plan.pictures.size.with_noun("picture", "pictures")}, {holes.with_noun("hole", "holes")}.",
+  ]
+
+  if blocked > 0 {
+    lines.push("! Pictures that can't be drilled for: {blocked}")
+  }
+
+  if heavy > 0 { lines.push("! Heavy pictures that miss the studs: {heavy}") }
+  Printout { lines: lines + entries, exit_code: if blocked + heavy > 0 { 3 } else { 0 } }
+}
+
+fn expected_entry(plan: Plan, picture: Picture) -> List<Text> {
+  frame = picture.frame
+  (hardware, apart, rise) = match frame.hardware {
+    :wire(wire) => ("wire rises {length(plan, rise_of(wire))}", Int(wire.spread), rise_of(wire))
+    :d_rings(span) => ("D-rings", Int(span), 0)
+    :sawtooth => ("sawtooth", 0, 0)
+  }
+
+  top = picture.bottom + frame.height
+  y = top - frame.drop + rise + frame.hook_offset
+  first = (2 * picture.left + frame.width - apart) / 2
+  hooks: List<Int> = if apart == 0 { [first] } else { [first, first + apart] }
+
+  size = "{number(plan, frame.width)} x {length(plan, frame.height)}"
+  title = "#{picture.number} {picture.name}: {size}, {weight(plan, frame.weight)}, {hardware}"
+  var lines: List<Text> = [title]
+  reasons = hooks.filter_map(x => reason_not_to_drill(plan, x, y))
+  if reasons.first() is some(reason) { lines.push("! DO NOT DRILL: a hook would be {reason}.") }
+  if frame.weight > plan.wall.weight_limit and hooks.any(x => not is_stud(plan, x)) {
+    limit = weight(plan, plan.wall.weight_limit)
+    lines.push("! HEAVY: over {limit}, and not every hook meets a stud.")
+  }
+
+  if reasons.is_empty() and y > top { lines.push("! A hook will show above the frame.") }
+  lines.append(warnings(plan, picture))
+  if reasons.is_empty() {
+    for x in hooks {
+      lines.push("[ ] Drill {spot(plan, x, y)} {if is_stud(plan, x) { "stud" } else { "no stud" }}")
+    }
+  }
+
+  lines.push("Frame's top left {spot(plan, picture.left, top)}")
+  if picture.caption is some(caption) {
+    (left, bottom) = caption_corner(picture, caption)
+    lines.push("Caption top left {spot(plan, left, bottom + caption.height)} {caption.text}")
+  }
+
+  lines
+}
+
+// Lowers the frame a tick at a time, while the wire would reach half a tick further.
+fn rise_of(wire: Wire) -> Int {
+  run = F64(wire.span - wire.spread) / 2.0
+  leg = F64(wire.length - wire.spread) / 2.0
+  var rise = 0
+  while (F64(rise) + 0.5).powi(2) + run * run <= leg * leg { rise += 1 }
+  rise
+}
+
+fn is_stud(plan: Plan, x: Int) -> Bool {
+  plan.studs.any(stud => F64(x - stud.center).abs() < F64(stud.width) / 2.0)
+}
+
+fn reason_not_to_drill(plan: Plan, x: Int, y: Int) -> Text? {
+  if x <= 0 or x >= plan.wall.width or y <= 0 or y >= plan.wall.height { return "off the wall" }
+  for area in plan.areas {
+    across = max(area.left - x, x - area.left - area.width)
+    up = max(area.bottom - y, y - area.bottom - area.height)
+    if max(across, up) <= area.clearance { return "in a no-drill area ({area.name})" }
+  }
+
+  none
+}
+
+fn caption_corner(picture: Picture, caption: Caption) -> (Int, Int) {
+  frame = picture.frame
+  x = picture.left + frame.width / 2 - caption.width / 2 + caption.slide
+  y = picture.bottom + frame.height / 2 - caption.height / 2 + caption.slide
+  match caption.side {
+    :below => (x, picture.bottom - caption.gap - caption.height)
+    :above => (x, picture.bottom + frame.height + caption.gap)
+    :left => (picture.left - caption.gap - caption.width, y)
+    :right => (picture.left + frame.width + caption.gap, y)
+  }
+}
+
+fn warnings(plan: Plan, picture: Picture) -> List<Text> {
+  var lines = List<Text>()
+  own = Set.of(squares_under(picture))
+  if own.any(((x, y)) => not (0 <= x < plan.wall.width and 0 <= y < plan.wall.height)) {
+    lines.push("! Its caption is off the wall.")
+  }
+
+  for area in plan.areas.filter(area => area.kind is :switch) {
+    if squares(area.left, area.bottom, area.width, area.height).any(square => own.has(square)) {
+      lines.push("! It or its caption covers a switch or outlet ({area.name}).")
+    }
+  }
+
+  overlapped = plan.pictures.filter(other => {
+    other.number != picture.number and squares_under(other).any(square => own.has(square))
+  })
+
+  if overlapped.first() is some(other) {
+    more = if overlapped.size > 1 { ", and {overlapped.size - 1} more" } else { "" }
+    lines.push("! It or its caption overlaps #{other.number} {other.name}{more}.")
+  }
+
+  lines
+}
+
+fn squares_under(picture: Picture) -> List<(Int, Int)> {
+  frame = squares(picture.left, picture.bottom, picture.frame.width, picture.frame.height)
+  caption = picture.caption else return frame
+  (left, bottom) = caption_corner(picture, caption)
+  frame + squares(left, bottom, caption.width, caption.height)
+}
+
+// The squares of one tick that a rectangle covers.
+fn squares(left: Int, bottom: Int, width: Int, height: Int) -> List<(Int, Int)> {
+  List.filled_by(width * height, at => (left + at % width, bottom + at / width))
+}
+
+fn spot(plan: Plan, x: Int, y: Int) -> Text { "{length(plan, x)} across {length(plan, y)} up" }
+
+const sixteenths = "1/16 1/8 3/16 1/4 5/16 3/8 7/16 1/2 9/16 5/8 11/16 3/4 13/16 7/8 15/16"
+
+fn number(plan: Plan, ticks: Int) -> Text {
+  if plan.units is :metric { return "{ticks}" }
+  if ticks < 0 { return "-{number(plan, -ticks)}" }
+  if ticks % 16 == 0 { return "{ticks / 16}" }
+  fraction = sixteenths.words().list()[ticks % 16 - 1]
+  if ticks < 16 { "{fraction}" } else { "{ticks / 16} {fraction}" }
+}
+
+fn length(plan: Plan, ticks: Int) -> Text {
+  "{number(plan, ticks)} {if plan.units is :metric { "mm" } else { "in" }}"
+}
+
+fn weight(plan: Plan, amount: Weight) -> Text {
+  "{amount.text().without_trailing_zeros()} {if plan.units is :metric { "kg" } else { "lb" }}"
+}
