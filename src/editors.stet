@@ -2,12 +2,13 @@
 import unicode
 import ./arranging
 import ./caption_form
+import ./evenness { are_even, has_whole_groups }
 import ./form { Field, Form, invalid }
 import ./geometry { Point }
 import ./group_form
 import ./groups
 import ./picture_form
-import ./plan { AreaKind, Item, Picture, Plan }
+import ./plan { AreaKind, Item, Picture, Plan, has_distinct_numbers, is_sound }
 import ./wall_forms
 
 pub type Subject =
@@ -75,6 +76,22 @@ pub fn Editor.fields(self) -> List<Field> {
 
 // Returns what to select, if the form has added or found something.
 pub fn Editor.apply(self, edit plan: Plan) -> Item? {
+  spec was = (old plan).pictures
+
+  // No form but a caption's own loses or changes a caption, and none renumbers a picture.
+  claim if succeeds and is_sound(old plan) {
+    plan.pictures.size >= was.size and every i in 0..was.size {
+      plan.pictures[i].number == was[i].number
+        and (plan.pictures[i].caption == was[i].caption or @subject == :caption(i))
+    }
+  }
+
+  // No form makes a group uneven or repeats a number, so the plan's check doesn't refuse it for
+  // that.
+  claim if succeeds and is_sound(old plan) and moves_whole_groups(@subject, was) {
+    are_even(plan.pictures) and has_distinct_numbers(plan.pictures)
+  }
+
   match @subject {
     :wall => plan.wall = wall_forms.read_wall(@form)
     :new_picture => {
@@ -109,6 +126,10 @@ pub fn Editor.apply(self, edit plan: Plan) -> Item? {
   }
 
   none
+}
+
+spec fn moves_whole_groups(subject: Subject, pictures: [Picture]) -> Bool {
+  if subject is :place(chosen) { has_whole_groups(pictures, chosen) } else { true }
 }
 
 // A number comes before a name, since names often have years in them.

@@ -112,7 +112,11 @@ pub fn Plan.items(self) -> List<Item> {
     + List.filled_by(@studs.size, index => Item.stud(index))
 }
 
-pub fn Plan.unused_number(self) -> u32 { first_unused(@pictures.map(picture => picture.number)) }
+pub fn Plan.unused_number(self) -> u32 {
+  claim every picture in @pictures { picture.number != result }
+
+  first_unused(@pictures.map(picture => picture.number))
+}
 
 pub fn Plan.unused_group_id(self) -> u32 {
   claim every picture in @pictures { picture.group?.id != result }
