@@ -14,6 +14,9 @@ import ./report
 import ./storage { Saver }
 import ./view
 
+// The only way to change a file is to replace it whole.
+claim never uses files except [files.read, io.update]
+
 // Arranges pictures on a wall, and keeps the plan in FILE.
 data Options {
   file: cli.File,
@@ -76,6 +79,9 @@ fn print_list(plan: Plan) -> u8 {
 }
 
 fn run(options: Options) -> u8 {
+  // Nothing is saved over a file that was refused, or by --list.
+  claim before Saver.save(_, _, _) { storage.load returned _ and not options.list }
+
   path = options.file.path()
   loaded = storage.load(path)
   if options.inches and loaded?.units == :metric {

@@ -40,6 +40,13 @@ pub fn Saver.is_saved(self, plan: Plan) -> Bool { @saved is some(saved) and save
 
 // Replaces the file all at once, unless someone else has changed it.
 pub fn Saver.save(edit self, path: Path, plan: Plan) {
+  // It never writes a plan that `load` would refuse as unsound.
+  proved require is_sound(plan)
+
+  // A plan counts as saved only once it has been written, so a save that fails is tried again.
+  claim @is_saved(plan) == succeeds
+  claim if succeeds { io.update returned _ }
+
   @saved = none
   if not @is_own(plan) { @own_versions.push(Frozen.of(plan)) }
   io.update(path, wait: 1s, contents => {
