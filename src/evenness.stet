@@ -8,8 +8,6 @@ pub fn first_uneven(pictures: [Picture]) -> Size? {
   claim if result is some(index) { index < pictures.size }
 
   for index in 0..pictures.size {
-    invariant every i in 0..index { is_in_place(pictures, i) }
-
     if not keeps_its_place(pictures, index) { return index }
   }
 

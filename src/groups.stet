@@ -264,19 +264,8 @@ fn line_up(edit plan: Plan, order: [Size], spacing: Spacing, start: Int, line: I
   proof spans_grow(was, order, spacing)
   var next = start
   for at, index in order {
-    invariant identical(plan, Plan { ..old plan, pictures: plan.pictures })
-    invariant plan.pictures.size == was.size
     invariant next == start + span_of(was, order[..at], spacing)
     invariant every i in 0..was.size { order[..at].has(i) or plan.pictures[i] == was[i] }
-    invariant every k in 0..at {
-      is_placed(
-        was[order[k]],
-        plan.pictures[order[k]],
-        spacing,
-        start + span_of(was, order[..k], spacing),
-        line,
-      )
-    }
 
     plan.pictures[index] = placed(plan.pictures[index], spacing, next, line)
     next += along(plan.pictures[index].outline(), spacing.direction).size + spacing.gap

@@ -193,8 +193,6 @@ fn repeated_number(pictures: [Picture]) -> u32? {
       seen.has(number) == any i in 0..at { pictures[i].number == number }
     }
 
-    invariant has_distinct_numbers(pictures[..at])
-
     if seen.has(picture.number) { return picture.number }
     seen.add(picture.number)
   }

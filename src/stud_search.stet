@@ -42,12 +42,12 @@ pub fn nearest_shift(plan: Plan, index: Size, moving: [Size]) -> Int? {
   holes = plan.pictures[index].holes()
   around = arranging.bounds(plan, moving)
   on_wall = Shifts { low: -around.left, high: plan.wall.width - around.right }
+
+  // The frames are on the wall just when the rectangle around them is.
   prove every x: SignedLength {
     (on_wall.low <= x <= on_wall.high) == stay_on_wall(plan, moving, x)
   }
 
-  prove -max_length <= on_wall.low and on_wall.high <= max_length
-  prove 1 <= holes.size <= 2
   var candidates = List<Int>()
   for i, first in plan.studs {
     invariant every x in candidates {
@@ -61,10 +61,6 @@ pub fn nearest_shift(plan: Plan, index: Size, moving: [Size]) -> Int? {
     }
 
     for j, last in plan.studs {
-      invariant every x in candidates {
-        on_wall.low <= x <= on_wall.high and takes_hooks(plan, holes, x)
-      }
-
       invariant if candidates.is_empty() {
         (every a in 0..i {
           every stud in plan.studs { is_ruled_out(plan, holes, plan.studs[a], stud, on_wall) }

@@ -54,7 +54,6 @@ proof fn even_is_run(pictures: [Picture], order: [Size], spacing: Spacing) {
   prove every b in 1..order.size {
     gap_between(pictures[order[b - 1]], pictures[order[b]], spacing.direction) == spacing.gap
   } by {
-    prove comes_after(pictures[order[b - 1]], pictures[order[b]])
     prove every j in 0..pictures.size {
       if comes_next(pictures[order[b - 1]], pictures[j]) { j == order[b] }
     } by {
@@ -105,7 +104,6 @@ proof fn even_group_fits(plan: Plan, members: [Size], spacing: Spacing) {
   even_is_run(plan.pictures, order, spacing)
   run_is_at_spans(plan.pictures, order, spacing)
   last = order.size - 1
-  prove span_of(plan.pictures, order, spacing) == span_of(plan.pictures, members, spacing)
   prove span_of(plan.pictures, order, spacing)
     == span_of(plan.pictures, order[..last], spacing)
       + room_for(plan.pictures, order[last], spacing)
