@@ -4,13 +4,14 @@
 - **Should weight stretch the wire?** The spec says to allow for "wire and weight", but only gives a rule for studs. For now the wire doesn't stretch, and weight only decides whether a frame needs studs.
 - **Should a move into a no-drill area be refused?** For now the picture may be drawn there, so that it can be moved across, and so that a pipe that's found later can be entered. It gets no holes until it's clear.
 - **How far inside a stud must a hook be?** For now, anywhere between its edges, but not on one.
+- **Should a file with an uneven group or a repeated number be repaired?** For now it's refused with the reason, and has to be corrected by hand, since a repair would move or renumber a picture unseen.
 
 ## Rules that must always hold
 1. If I drill where the list says, each frame's top edge ends up at the height that I drew.
 2. I'm never told to drill in a no-drill area, or off the wall.
 3. A frame above the weight limit is flagged unless every one of its hooks meets a stud.
 4. A caption goes wherever its picture goes.
-5. The gaps in a group are equal, and moving the group keeps them so.
+5. A group's gaps are equal and its frames are in line, and moving, editing or removing a member keeps them so.
 6. The list accounts for every picture. One that can't be hung says why.
 7. My plan is never lost or half written.
 
@@ -25,8 +26,9 @@
 - Frames, areas and the centers of studs stay on the wall. An arrow key stops at the edge, and any other change that would pass it is refused.
 - A picture has at most one caption, which is stuck on and has no holes. A group's gaps are between frames, and take no account of captions.
 - Editing a picture in a group moves the others to keep the spacing, and removing one closes the gap. Grouping a member of a group takes in all of that group.
+- Sliding to studs looks only at the selected picture's hooks. Pictures that move with it may end up flagged.
 - While pictures are marked, a move applies to them and their groups, even if another picture is selected.
 - A picture keeps its number. A new one takes the lowest that's free.
 - Undo goes back to the start of the session. A run of arrow keys on the same selection is one step.
-- A file is refused as damaged if it has anything off the wall, two pictures with the same number, or a group that's unevenly spaced or out of line. It isn't repaired, since that would move or renumber a picture unseen.
+- A file is refused as damaged if it has anything off the wall, two pictures with the same number, or a group that's unevenly spaced or out of line.
 - A file that's damaged, or that another program has changed meanwhile, is never overwritten. If the plan can't be saved the screen says so, and it's printed as JSON on the way out, with exit code 1.

@@ -40,11 +40,32 @@ Tab selects, and the arrows move. To make an evenly spaced row or column, mark i
 Measure the wire with care. If it's nearly straight, a small error in its length is a large one in its rise.
 
 ## What's proved
+These hold of any call that finishes. That the program never crashes is only tested.
+
+**Holes**
 - A frame hung from the holes that are worked out for it is level, and within half a millimetre (or 1/32 in) of where it's drawn, given the measurements entered.
-- No such hole is in a no-drill area, within its clearance or off the wall. A picture gets no holes only if one of them would be, and then there's a reason.
+- No such hole is in a no-drill area, within its clearance or off the wall. A picture gets no holes only if one of them would be, and then the reason is true of one of its hooks.
 - A frame is flagged as heavy exactly when it's above the limit and one of its hooks misses the studs.
-- A move that's made shifts all of its pictures by the same amount and changes nothing else, and each caption goes just as far as its picture.
-- Pictures that are laid out in a row or a column have equal gaps, and are in line. Choosing their order, and laying a group out again after an edit, are only tested.
+- Sliding to studs leaves each of that picture's hooks in a stud and outside every no-drill area. The search finds such a place whenever there's one at that height. That it's the nearest is only tested.
+
+**The list**
+- Each picture's entry has a line for each of those holes, marked "stud" or "no stud" correctly, for its heavy flag and its reason for having no holes, and for the corners of its frame and caption.
+- Every line of every entry is printed, and nothing else but the heading and blank lines. The order of the entries and their lines in the printout, the heading, the wording of flags and how a length is written are only tested.
+- Printing the list gives the code 0 if every picture can be hung safely, and 3 if not. That the program exits with it is only tested.
+
+**Captions**
+- A caption is on its side of the frame, at its gap and, to half a millimetre (or 1/32 in), its slide. It goes just as far as its picture does, and no form changes it but its own.
+
+**Moves and groups**
+- A move shifts all of its pictures by the same amount and changes nothing else, and one that stays on the wall is made. An arrow key is never refused, and takes pictures the whole step if there's room. That it otherwise stops right at the edge is only tested, and so is the spot that `m` moves to.
+- Moving a whole group, grouping, editing a member, removing one and ungrouping each leave every group with equal gaps, and in line.
+- Grouping keeps the pictures in the order of their centers, and is refused only if the wall is too short. An edit to a member is refused by its group only if a frame would be off the wall. Removing a picture is never refused. Where a new row or column is put is only tested.
+
+**Saving**
+- A file is only written by replacing it whole, and never by `--list` or after it has been refused. A plan counts as saved only once that has succeeded.
+
+## What's checked as it runs
+When a file is opened, and at every change, the plan is checked: frames, areas and studs are on the wall, no two pictures have the same number, and every group is evenly spaced and in line. A file or a change that fails is refused. It's proved that this check refuses just those plans, and that every plan that's shown, brought back by undo or saved would pass it.
 
 ## What's only tested
-Reading what's typed, turning those holes and flags into the printed list and the drawing, choosing which pictures a key moves, finding studs, the other warnings, undo, and saving, including crashes, a full disk and two runs at once. That frames stay on the wall is checked at every change, and when a file is opened.
+Reading what's typed, which key does what, the drawing, the other warnings, that undo brings back the right plan, and the rest of saving: reading back what was written, crashes, a full disk and two runs at once. The whole printed list and its exit code are compared with a slow model, on random crowded walls in both units.
