@@ -33,6 +33,12 @@ fn open_screen(arguments: Str) -> HostProcess {
   process
 }
 
+// What it printed after the screen had closed.
+fn printout(process: HostProcess) -> Text {
+  (_, printed) = process.terminal_output().cut_text("\x1b[?1049l")
+  printed else panic("the screen is still open")
+}
+
 fn saved_corner() -> (Int, Int) {
   picture = json.decode<Plan>(read_file("wall.json") else panic("it's gone")).pictures[0]
   (picture.left, picture.bottom)
@@ -211,8 +217,7 @@ test "p on the list prints it after the screen has closed" with scenarios {
     process = open_screen("wall.json")
     process.type_text("{up}lp")
     expect process.wait_for_exit(1s) == 0 and saved_corner() == (2000, 1250)
-    (_, printed) = process.terminal_output().cut_text("\x1b[?1049l")
-    expect printed is some(list) and list.contains("2250 mm across      1620 mm up")
+    expect printout(process).contains("2250 mm across      1620 mm up")
   })
 }
 
@@ -221,5 +226,19 @@ test "p on the list exits with 3 if a picture is heavy and misses the studs" wit
     process = open_screen("wall.json")
     process.type_text("lp")
     expect process.wait_for_exit(1s) == 3
+  })
+}
+
+test "p doesn't print a hole over a pipe that another run has entered meanwhile" with scenarios {
+  with_file(one_picture(), () => {
+    (stale, other) = (open_screen("wall.json"), open_screen("wall.json"))
+    other.type_text("nWater pipe\t20\t2400\t2250\t1200\rq")
+    expect other.wait_for_exit(1s) == 0
+    contents = read_file("wall.json")
+
+    stale.type_text("lp")
+    expect stale.wait_for_exit(1s) == 1 and read_file("wall.json") == contents
+    expect printout(stale).contains("another program has changed the file")
+    expect not printout(stale).contains("Drill")
   })
 }
