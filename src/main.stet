@@ -82,6 +82,9 @@ fn run(options: Options) -> u8 {
   // Nothing is saved over a file that was refused, or by --list.
   claim before Saver.save(_, _, _) { storage.load returned _ and not options.list }
 
+  // A list is only printed for the plan that the file held when it was last read.
+  claim before print_list(listed) { last storage.load returned some(held) and held == listed }
+
   path = options.file.path()
   loaded = storage.load(path)
   if options.inches and loaded?.units == :metric {
