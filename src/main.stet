@@ -103,10 +103,15 @@ fn run(options: Options) -> u8 {
   }
 
   save_at_exit(path, edit state)
-  match ending {
-    :quit => if state.app.wants_printout { print_list(state.app.plan) } else { 0 }
-    :interrupted => 130  // as a shell reports Ctrl-C
+  if ending is :interrupted { return 130 }  // as a shell reports Ctrl-C
+  if not state.app.wants_printout { return 0 }
+
+  // A run that had nothing to save hasn't looked at the file since it started.
+  if storage.load(path) != state.app.plan {
+    fail Refusal { message: "another program has changed the file, so the list isn't printed" }
   }
+
+  print_list(state.app.plan)
 }
 
 fn main() -> u8 {

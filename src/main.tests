@@ -242,3 +242,17 @@ test "p doesn't print a hole over a pipe that another run has entered meanwhile"
     expect not printout(stale).contains("Drill")
   })
 }
+
+test "p prints nothing if the file has been damaged or removed meanwhile" with scenarios {
+  with_file(one_picture(), () => {
+    process = open_screen("wall.json")
+    if each(true, false) {
+      scenarios.write_file("wall.json", "shopping list")
+    } else {
+      scenarios.main_host().edit_disk(disk => _ = disk.files.swap_remove("wall.json"))
+    }
+
+    process.type_text("lp")
+    expect process.wait_for_exit(1s) == 1 and not printout(process).contains("Drill")
+  })
+}
