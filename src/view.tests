@@ -193,6 +193,11 @@ test "marked pictures become a group, which moves as one until it's ungrouped" {
   expect run.corners() == [(2220, 1150), (2830, 1150)]
 }
 
+test "marked pictures can be grouped after Tab has gone on past the last of them" {
+  run = after(" \t \tg60\r")
+  expect run.corners() == [(2220, 1100), (2780, 1100)] and run.screen.contains("group of 2")
+}
+
 test "a group can be made a column, and centered on a spot" {
   run = after(" \t g60\rg\t{right}\rm1200\t1500\r")
   expect run.corners() == [(950, 1530), (950, 1070)]
