@@ -25,6 +25,8 @@ pub type Subject =
 pub data Editor { subject: Subject, form: Form, error: Text = "" }
 
 pub fn Editor.new(plan: Plan, take subject: Subject) -> Editor {
+  claim result.subject == subject
+
   var form = Form(plan.units)
   match subject {
     :wall => wall_forms.fill_wall(edit form, plan.wall)
