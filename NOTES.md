@@ -27,7 +27,7 @@
 - A picture has at most one caption, which is stuck on and has no holes. A group's gaps are between frames, and take no account of captions.
 - Editing a picture in a group moves the others to keep the spacing, and removing one closes the gap. Grouping a member of a group takes in all of that group.
 - Sliding to studs looks only at the selected picture's hooks. Pictures that move with it may end up flagged.
-- While pictures are marked, a move applies to them and their groups, even if another picture is selected.
+- While pictures are marked, a move applies to them and their groups, even if another picture is selected. If a stud or an area is selected, the arrows move that instead. `g` groups the marked pictures whatever is selected.
 - A picture keeps its number. A new one takes the lowest that's free.
 - Undo goes back to the start of the session. A run of arrow keys on the same selection is one step.
 - A file is refused as damaged if it has anything off the wall, two pictures with the same number, or a group that's unevenly spaced or out of line.

@@ -199,17 +199,12 @@ pub fn App.edit_place(edit self) {
 pub fn App.edit_spacing(edit self) {
   // Any two marked pictures can be grouped, whatever is selected, and no marked one is left out.
   spec marks = (old @marked).filter(index => index < old @plan.pictures.size)
-  claim if any a in marks {
-    any b in marks { a != b }
-  } {
-    succeeds
-  }
-
+  claim if marks.any(a => marks.any(b => a != b)) { succeeds }
   claim if succeeds {
     @editor?.subject is some(:spacing(members)) and every index in marks { members.has(index) }
   }
 
-  chosen = @chosen()
+  chosen = if @marked.is_empty() { @chosen() } else { groups.with_their_groups(@plan, @marked) }
   if chosen.size < 2 {
     fail Refusal { message: "Mark two or more pictures with Space first." }
   }
