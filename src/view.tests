@@ -103,6 +103,13 @@ test "a bad value is explained, and gets the focus" {
   expect run.app.plan.wall.height == 2500
 }
 
+test "a short terminal still shows why a picture was refused" {
+  var run = after("")
+  run.session.resize((80, 14))
+  run.press("pRossi\t700\t500\t12\t\t150\t600\t630\t\t25\t3900\r")
+  expect run.screen.contains("#3 Rossi would be off the wall.")
+}
+
 test "the wall can't shrink past a picture" {
   run = after("W3400\r")
   expect run.screen.contains("#2 Rossi family would be off the wall.")
