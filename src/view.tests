@@ -110,6 +110,53 @@ test "a short terminal still shows why a picture was refused" {
   expect run.screen.contains("#3 Rossi would be off the wall.")
 }
 
+type Columns = Int where 40 <= it <= 200
+type Rows = Int where 12 <= it <= 60
+type NameWords = Int where 1 <= it <= 20
+
+// What's inside the dialog's border, as one line, so that it doesn't matter where text was wrapped.
+fn Run.dialog_text(self) -> Text {
+  rows = @screen.lines().map(line => line.char_list())
+  top = rows.find_where(row => row.has('╭')) else panic("there's no dialog")
+  first = rows[top].find('╭') else panic("it has a left corner")
+  last = rows[top].find('╮') else panic("it has a right corner")
+  var text = ""
+  for row in rows[top + 1..] {
+    if row.has('╰') { break }
+    for char in row[first + 1..last] { text.push_char(char) }
+  }
+
+  text.words().list().join(" ")
+}
+
+test "a refused form shows the whole reason, and the field that has the focus" (
+  columns: Columns,
+  rows: Rows,
+  name_words: NameWords,
+) {
+  (keys, focused) = each(
+    ("p\r", "Name"),
+    ("\r\t\t\t\t\t\t\t1\t\t\r", "Wire length"),
+    ("\r{back_tab}2399\r", "Center up"),
+    ("c{back_tab}x\r", "Slide"),
+    ("m3999\r", "Center across"),
+    (" \t g4000\r", "Gap"),
+    ("W2000\r", "Width"),
+    ("w\r", "Center across"),
+    ("s1\t\t1\r", "Repeat every"),
+    ("/Okafor\r", "Number or name"),
+  )
+
+  var plan = two_pictures()
+  plan.pictures[0].name = "Rossi ".repeat(name_words).trim()
+  var run = after("", plan)
+  run.session.resize((columns, rows))
+  run.press(keys)
+  reason = run.app.editor?.error else panic("the form wasn't refused")
+  expect not reason.is_empty() and run.dialog_text().contains(reason)
+  expect run.dialog_text().contains("{focused} ")
+}
+
 test "the wall can't shrink past a picture" {
   run = after("W3400\r")
   expect run.screen.contains("#2 Rossi family would be off the wall.")
