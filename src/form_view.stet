@@ -41,26 +41,33 @@ fn submit(edit app: App) {
 // Returns true when Enter is pressed in one of them.
 fn fields(edit editor: Editor) -> Bool {
   var is_done = false, hint = ""
-  for field in editor.fields() {
-    has_focus = ui.has_focus(field.name)
-    ui.row(gap: 1, () => {
-      style = if has_focus { ui.theme().focus } else { Style {} }
-      ui.label(label(editor.form, field), style: style, width: :fixed(24))
-      if input(edit editor.form, field) { is_done = true }
-    })
 
-    if has_focus {
-      hint = field.hint
-      replace_on_typing(edit editor, field)
-    }
-  }
+  // In a short terminal only the fields scroll, so a hint or an error is always in view.
+  ui.scroll(
+    "fields",
+    takes_focus: false,
+    height: :fit,
+    () => for field in editor.fields() {
+      has_focus = ui.has_focus(field.name)
+      ui.row(gap: 1, () => {
+        style = if has_focus { ui.theme().focus } else { Style {} }
+        ui.label(label(editor.form, field), style: style, width: :fixed(24))
+        if input(edit editor.form, field) { is_done = true }
+      })
+
+      if has_focus {
+        hint = field.hint
+        replace_on_typing(edit editor, field)
+      }
+    },
+  )
 
   ui.separator()
-  ui.column(height: :fixed(2), () => if editor.error.is_empty() {
-    ui.text(hint)
+  if editor.error.is_empty() {
+    ui.column(height: :fixed(2), () => ui.text(hint))
   } else {
     ui.text(editor.error, style: ui.theme().error)
-  })
+  }
 
   is_done
 }
