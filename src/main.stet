@@ -14,8 +14,9 @@ import ./report
 import ./storage { Saver }
 import ./view
 
-// The only way to change a file is to replace it whole.
+// The only way to change a file is to replace it whole, and only the Saver does that.
 claim never uses files except [files.read, io.update]
+claim never uses files except [files.read, Saver.save]
 
 // Arranges pictures on a wall, and keeps the plan in FILE.
 data Options {
