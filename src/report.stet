@@ -72,6 +72,9 @@ pub fn entry(plan: Plan, index: Size) -> List<Text> {
   spec holes = drilling.hanging(plan, shown).holes
   spec problems = review.problems(plan, index)
 
+  // It's headed by that picture's number and name.
+  claim result[0].starts_with("#{shown.number} {shown.name}: ")
+
   // Under its title it has a line for each problem, each hole, the frame and any caption.
   claim result.size == 2 + problems.size + holes.size + if shown.caption is none { 0 } else { 1 }
   claim every i in 0..problems.size { result[1 + i] == "  ! {problems[i].message(plan)}" }
