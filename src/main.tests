@@ -67,6 +67,22 @@ test "--list prints what a slow model does, with its exit code" (seed: u64) with
   })
 }
 
+// The built program saved this. It has every part of the format, for the tests of damaged input.
+const saved_hall: [u8] = embed "golden/hall.json"
+
+test "a plan that was really saved is listed" with scenarios {
+  with_file(saved_hall.utf8_lossy(), () => {
+    printed = run_command("wall.json --list")
+    expect printed.exit_code == 0 and printed.stdout.contains("1150 mm up   Naples, 1911")
+    expect printed.stdout.lines().filter(line => line.contains("[ ] Drill")) == [
+      "  [ ] Drill             1000 mm across      1671 mm up   stud",
+      "  [ ] Drill             1850 mm across      1540 mm up   no stud",
+      "  [ ] Drill             2150 mm across      1540 mm up   no stud",
+      "  [ ] Drill             2400 mm across      1580 mm up   no stud",
+    ]
+  })
+}
+
 test "--list needs a plan" with scenarios {
   with_file("", () => {
     expect run_command("other.json --list")
