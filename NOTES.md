@@ -3,8 +3,14 @@
 ## Open questions
 - **Should weight stretch the wire?** The spec says to allow for "wire and weight", but only gives a rule for studs. For now the wire doesn't stretch, and weight only decides whether a frame needs studs.
 - **Should a move into a no-drill area be refused?** For now the picture may be drawn there, so that it can be moved across, and so that a pipe that's found later can be entered. It gets no holes until it's clear.
-- **How far inside a stud must a hook be?** For now, anywhere between its edges, but not on one.
+- **How far inside a stud must a hook be?** For now, anywhere between its edges, but not on one. So a 40 kg frame passes with its hole 1 mm from a stud's edge. Likewise a new no-drill area has no clearance unless one is typed, so a hole can be 1 mm from a pipe.
 - **Should a file with an uneven group or a repeated number be repaired?** For now it's refused with the reason, and has to be corrected by hand, since a repair would move or renumber a picture unseen.
+- **Should a plan that can't be saved go to a second file?** For now it's printed on the way out, so it's lost if the terminal is closed while the screen says NOT SAVED. That's the one known exception to rule 7.
+- **Should the screen notice at once when another run changes the file?** For now it notices at the next change or printout. Until then it shows the old holes, even over a pipe that the other run has entered.
+- **Should `t` look after the rest of a group, and make the least move?** For now it can take a heavy neighbor off its stud, which is then flagged. It also aims for a stud's middle, so a hook that's already near the edge of a wide backing board can jump to another stud.
+- **Should the arrows move a selected stud while pictures are marked?** For now they do. Tab goes on from the last picture to the areas and studs, so one can be moved by mistake.
+- **Should overlapping frames make `--list` exit with 3?** For now they're only a warning in each entry, even if two frames are in the very same place.
+- **Should likely slips in typing be refused?** For now `11/2` is read as 5 1/2 inches and not 1 1/2, a stud can be entered twice, and typing in a field that's just been refused adds to its text if Enter was pressed in that field (16, then 400, gives 16400).
 
 ## Rules that must always hold
 1. If I drill where the list says, each frame's top edge ends up at the height that I drew.
@@ -25,9 +31,10 @@
 - Overlaps, a covered switch, a hook that will show and a caption that's off the wall are warnings. They don't hold back holes or change the exit code.
 - Frames, areas and the centers of studs stay on the wall. An arrow key stops at the edge, and any other change that would pass it is refused.
 - A picture has at most one caption, which is stuck on and has no holes. A group's gaps are between frames, and take no account of captions.
-- Editing a picture in a group moves the others to keep the spacing, and removing one closes the gap. Grouping a member of a group takes in all of that group.
-- Sliding to studs looks only at the selected picture's hooks. Pictures that move with it may end up flagged.
+- A frame that's resized keeps its center. Editing a picture in a group moves the others to keep the spacing, and removing one closes the gap. Grouping a member of a group takes in all of that group.
+- Sliding to studs looks only at the selected picture's hooks, and goes to the nearest place that has them as near the middles of their studs as they can be. Pictures that move with it may end up flagged.
 - While pictures are marked, a move applies to them and their groups, even if another picture is selected. If a stud or an area is selected, the arrows move that instead. `g` groups the marked pictures whatever is selected.
+- The details under the drawing have six rows, and end in … if there's more, which may be a hole. The list has it all.
 - A picture keeps its number. A new one takes the lowest that's free.
 - Undo goes back to the start of the session. A run of arrow keys on the same selection is one step.
 - A file is refused as damaged if it has anything off the wall, two pictures with the same number, or a group that's unevenly spaced or out of line.

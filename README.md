@@ -46,20 +46,21 @@ These hold of any call that finishes. That the program never crashes is only tes
 - A frame hung from the holes that are worked out for it is level, and within half a millimetre (or 1/32 in) of where it's drawn, given the measurements entered.
 - No such hole is in a no-drill area, within its clearance or off the wall. A picture gets no holes only if one of them would be, and then the reason is true of one of its hooks.
 - A frame is flagged as heavy exactly when it's above the limit and one of its hooks misses the studs.
-- Sliding to studs leaves each of that picture's hooks in a stud and outside every no-drill area. The search finds such a place whenever there's one at that height. That it's the nearest is only tested.
+- Sliding to studs leaves each of that picture's hooks in a stud and outside every no-drill area. The search finds such a place whenever there's one at that height that keeps the moving frames on the wall. Which place it picks is only tested.
 
 **The list**
-- Each picture's entry has a line for each of those holes, marked "stud" or "no stud" correctly, for its heavy flag and its reason for having no holes, and for the corners of its frame and caption.
-- Every line of every entry is printed, and nothing else but the heading and blank lines. The order of the entries and their lines in the printout, the heading, the wording of flags and how a length is written are only tested.
-- Printing the list gives the code 0 if every picture can be hung safely, and 3 if not. That the program exits with it is only tested.
+- Each picture's entry is headed by its number and name. It has a line for each of those holes, marked "stud" or "no stud" correctly, for its heavy flag and its reason for having no holes, and for the corners of its frame and caption.
+- Every line of every entry is printed, and nothing else but the heading and blank lines. The order of the entries and their lines in the printout, the heading, the wording of flags, and how a place is written, including which number is across and which is up, are only tested.
+- Printing the list gives the code 0 if every picture has its holes and none is flagged as heavy, and 3 if not. That the program exits with it is only tested.
+- A list is only printed for the plan that the file held when it was last read. That `p` reads it again first is only tested.
 
 **Captions**
 - A caption is on its side of the frame, at its gap and, to half a millimetre (or 1/32 in), its slide. It goes just as far as its picture does, and no form changes it but its own.
 
 **Moves and groups**
-- A move shifts all of its pictures by the same amount and changes nothing else, and one that stays on the wall is made. An arrow key is never refused, and takes pictures the whole step if there's room. That it otherwise stops right at the edge is only tested, and so is the spot that `m` moves to.
+- A move shifts all of its pictures by the same amount and changes nothing else, and one that stays on the wall is made. An arrow key is never refused, and takes pictures the whole step if there's room. That it otherwise stops right at the edge is only tested. So are the spot that `m` moves to, and that a move takes the marked pictures.
 - Moving a whole group, grouping, editing a member, removing one and ungrouping each leave every group with equal gaps, and in line.
-- Grouping keeps the pictures in the order of their centers, and is refused only if the wall is too short. An edit to a member is refused by its group only if a frame would be off the wall. Removing a picture is never refused. Where a new row or column is put is only tested.
+- Any two or more marked pictures can be grouped, unless the wall is too short. Grouping keeps them in the order of their centers. An edit to a member is refused by its group only if a frame would be off the wall. Removing a picture is never refused. Where a new row or column is put is only tested.
 
 **Saving**
 - A file is only written by replacing it whole, and never by `--list` or after it has been refused. A plan counts as saved only once that has succeeded.
