@@ -9,8 +9,11 @@ import ./samples { picture_at, row_of_three, wall_with }
 const up = "\x1b[A"
 const right = "\x1b[C"
 
+const rescue_folder = "/home/ana/.picture-wall"
+
 fn with_file(contents: Str, scene: fn()) {
-  scenarios.run(main, autostart: false, files: [("wall.json", contents)], scene)
+  files: List<(Str, [u8])> = [("wall.json", contents), ("/home/ana/.profile", "")]
+  scenarios.run(main, autostart: false, settings: ["HOME=/home/ana"], files: files, scene)
 }
 
 fn one_picture() -> Text { json.encode(wall_with([picture_at(2000, 1200)])) }
@@ -270,5 +273,46 @@ test "p prints nothing if the file has been damaged or removed meanwhile" with s
 
     process.type_text("lp")
     expect process.wait_for_exit(1s) == 1 and not printout(process).contains("Drill")
+  })
+}
+
+// The names of the files in the rescue folder, but for the hidden ones of a save that's under way.
+fn rescue_files() -> List<Text> {
+  scenarios.main_host()
+    .edit_disk(disk => disk.files.keys())
+    .filter_map(path => path.strip_prefix("{rescue_folder}/").map(name => "{name}"))
+    .filter(name => not name.starts_with("."))
+}
+
+const add_okafor = "pOkafor\t400\t300\t2\t{right}{right}\t20\t0\t3000\t1350\r"
+
+// Adds a picture after another program has changed the file, and then closes the terminal. Returns
+// the name of the new rescue file.
+fn lose_a_save() -> Text {
+  scenarios.write_file("wall.json", one_picture())
+  (process, earlier) = (open_screen("wall.json"), rescue_files())
+  renamed = one_picture().replace("Rossi", "Bianchi")
+  scenarios.write_file("wall.json", renamed)
+  press(process, add_okafor, "NOT SAVED")
+  scenarios.wait(2s)
+  shown = screen(process)
+  process.signal(:hup)
+  expect process.wait_for_exit(5s) == 129 and read_file("wall.json") == renamed
+
+  added = rescue_files().filter(name => not earlier.has(name))
+  expect added.size == 1
+  expect shown.contains("NOT SAVED") and shown.contains(".picture-wall/{added[0]}")
+  listed = run_command("{rescue_folder}/{added[0]} --list").stdout
+  expect listed.contains("#1 Rossi family") and listed.contains("#2 Okafor")
+  added[0]
+}
+
+test "work that can't be saved outlasts the terminal, in a new rescue file each run"
+    with scenarios {
+  with_file("", () => {
+    first = "{rescue_folder}/{lose_a_save()}"
+    contents = read_file(first)
+    _ = lose_a_save()
+    expect rescue_files().size == 2 and read_file(first) == contents
   })
 }
