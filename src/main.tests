@@ -316,3 +316,78 @@ test "work that can't be saved outlasts the terminal, in a new rescue file each 
     expect rescue_files().size == 2 and read_file(first) == contents
   })
 }
+
+type Mishap = changed | damaged | denied
+
+fn spoil_file(mishap: Mishap) {
+  match mishap {
+    :changed => scenarios.write_file("wall.json", one_picture().replace("Rossi", "Bianchi"))
+    :damaged => scenarios.write_file("wall.json", "shopping list")
+    :denied => scenarios.main_host().edit_disk(disk => disk.denied = ["wall.json"])
+  }
+}
+
+type Closing = q | print | ctrl_c | end_of_input | term | hup | quit
+
+fn close(process: HostProcess, closing: Closing) {
+  match closing {
+    :q => process.type_text("q")
+    :print => process.type_text("lp")
+    :ctrl_c => process.type_text("\x03")
+    :end_of_input => process.close_input()
+    :term => process.signal(:term)
+    :hup => process.signal(:hup)
+    :quit => process.signal(:quit)
+  }
+
+  expect process.wait_for_exit(5s) is not none
+}
+
+// Whether the plan's own file or a rescue file holds just this plan.
+fn is_kept(plan: Plan) -> Bool {
+  paths = rescue_files().map(name => "{rescue_folder}/{name}") + ["wall.json"]
+  paths.any(path => read_file(path) is some(text) and json.try_decode<Plan>(text) == plan)
+}
+
+fn moved_up(steps: Moves) -> Plan { wall_with([picture_at(2000, 1200 + 50 * steps)]) }
+
+type Moves = Int where 1 <= it <= 3
+type PauseMs = Int where 0 <= it <= 600
+
+test "whatever stops a save, and however and whenever it's closed, the last plan is kept" (
+  mishap: Mishap,
+  closing: Closing,
+  moves: Moves,
+  pause: PauseMs,
+) with scenarios {
+  with_file(one_picture(), () => {
+    process = open_screen("wall.json")
+    spoil_file(mishap)
+    for step in 1..=moves {
+      press(process, up, "{1570 + 50 * step} mm up")
+      scenarios.wait(Duration.from_ms(pause))
+    }
+
+    close(process, closing)
+    expect is_kept(moved_up(moves)) and rescue_files().size == 1
+    expect printout(process).contains("{rescue_folder}/{rescue_files()[0]}")
+    expect printout(process).contains(json.encode(moved_up(moves)))
+    expect process.exit_code() == match closing {
+      :q | :print | :ctrl_c | :end_of_input => 1
+      :term => 143
+      :hup => 129
+      :quit => 131
+    }
+  })
+}
+
+test "each change that can't be saved is kept within two seconds" (mishap: Mishap) with scenarios {
+  with_file(one_picture(), () => {
+    process = open_screen("wall.json")
+    spoil_file(mishap)
+    for step in 1..=3 {
+      process.type_text(up)
+      expect becomes_true(2s, () => is_kept(moved_up(step)))
+    }
+  })
+}
