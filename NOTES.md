@@ -5,7 +5,6 @@
 - **Should a move into a no-drill area be refused?** For now the picture may be drawn there, so that it can be moved across, and so that a pipe that's found later can be entered. It gets no holes until it's clear.
 - **How far inside a stud must a hook be?** For now, anywhere between its edges, but not on one. So a 40 kg frame passes with its hole 1 mm from a stud's edge. Likewise a new no-drill area has no clearance unless one is typed, so a hole can be 1 mm from a pipe.
 - **Should a file with an uneven group or a repeated number be repaired?** For now it's refused with the reason, and has to be corrected by hand, since a repair would move or renumber a picture unseen.
-- **Should a plan that can't be saved go to a second file?** For now it's printed on the way out, so it's lost if the terminal is closed while the screen says NOT SAVED. That's the one known exception to rule 7.
 - **Should the screen notice at once when another run changes the file?** For now it notices at the next change or printout. Until then it shows the old holes, even over a pipe that the other run has entered.
 - **Should `t` look after the rest of a group, and make the least move?** For now it can take a heavy neighbor off its stud, which is then flagged. It also aims for a stud's middle, so a hook that's already near the edge of a wide backing board can jump to another stud.
 - **Should the arrows move a selected stud while pictures are marked?** For now they do. Tab goes on from the last picture to the areas and studs, so one can be moved by mistake.
@@ -19,7 +18,7 @@
 4. A caption goes wherever its picture goes.
 5. A group's gaps are equal and its frames are in line, and moving, editing or removing a member keeps them so.
 6. The list accounts for every picture. One that can't be hung says why.
-7. My plan is never lost or half written.
+7. However the program is closed, my plan is in its file or a rescue file, unless neither can be written. Neither is ever half written.
 
 ## Other rules
 - Everything is measured from the left corner, as you face the wall, and from the floor, which is taken to be level.
@@ -39,4 +38,5 @@
 - Undo goes back to the start of the session. A run of arrow keys on the same selection is one step.
 - A file is refused as damaged if it has anything off the wall, two pictures with the same number, or a group that's unevenly spaced or out of line.
 - A file that's damaged, or that another program has changed meanwhile, is never overwritten. If the plan can't be saved the screen says so, and it's printed as JSON on the way out, with exit code 1 unless a signal ended the run.
+- A rescue file is named for the time that its run started, in UTC, and a random number. It holds the plan as of the last save that failed, so it's left behind if a later one succeeds.
 - `p` prints the list only if the file still holds the plan that's on the screen. Otherwise it says why not, with exit code 1.

@@ -9,6 +9,8 @@ Build it with `stet release`, which writes out/main.
 
 The plan is saved as you work. `--list` exits with 3 if a picture can't be drilled for, or is heavy and misses the studs.
 
+If a save fails, the screen says NOT SAVED, and the whole plan goes to a rescue file in `~/.picture-wall`. The screen and the exit message name it, and it opens as any plan does. Each run has its own, and the program never removes one. If the rescue file can't be written either, as on a full disk, the screen says so. Then the only copy is the JSON that's printed on the way out, so **closing the terminal loses the unsaved work**.
+
 ## A first wall
 In a form, Tab goes to the next field and Enter finishes. On the wall, `?` lists every key.
 
@@ -64,6 +66,7 @@ These hold of any call that finishes. That the program never crashes is only tes
 
 **Saving**
 - A file is only written by replacing it whole, and never by `--list` or after it has been refused. A plan counts as saved only once that has succeeded.
+- A save that fails is followed by an attempt to rescue that same plan, and a plan counts as rescued only once it has been written. That a save is tried in time, and on every way out, is only tested.
 
 ## What's checked as it runs
 When a file is opened, and at every change, the plan is checked: frames, areas and studs are on the wall, no two pictures have the same number, and every group is evenly spaced and in line. A file or a change that fails is refused. It's proved that this check refuses just those plans, and that every plan that's shown, brought back by undo or saved would pass it.

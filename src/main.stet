@@ -11,12 +11,13 @@ import extra/term_ui as ui
 import ./app { App }
 import ./plan { Plan, Refusal }
 import ./report
+import ./rescue { Rescue, Rescued }
 import ./storage { Saver }
 import ./view
 
 // The only way to change a file is to replace it whole, and only the Saver does that.
-claim never uses files except [files.read, io.update]
-claim never uses files except [files.read, Saver.save]
+claim never uses files except [files.read, io.update, io.make_folders]
+claim never uses files except [files.read, Saver.save, io.make_folders]
 
 // Arranges pictures on a wall, and keeps the plan in FILE.
 data Options {
@@ -35,25 +36,59 @@ const time_to_stop = 5s
 
 const save_interval = 250ms
 
-type State { app: App, saver: Saver, save_error: Text? = none }
+type State {
+  app: App,
+  saver: Saver,
+  rescue: Rescue,
+  // Why the last save failed, if it did, and what became of the plan then.
+  save_error: Text? = none,
+  rescued: Rescued? = none,
+}
+
+fn save(path: Path, edit state: State) {
+  // The plan is in its own file, or else a rescue was tried.
+  claim state.saver.is_saved(state.app.plan)
+    or any Rescue.keep(_, kept) returned _ { kept == state.app.plan }
+
+  // A save that succeeds makes no rescue file.
+  claim before Rescue.keep(_, _) { Saver.save failed }
+
+  (state.save_error, state.rescued) = (none, none)
+  state.saver.save(path, state.app.plan) catch refusal {
+    state.save_error = refusal.message
+    state.rescued = state.rescue.keep(state.app.plan)
+  }
+}
 
 // After a failure the installer can go on working, and the save is tried again.
 fn autosave(path: Path, edit state: State) {
   if state.save_error is some(reason) { view.alarm("NOT SAVED: {reason}") }
+  if state.rescued is some(rescued) { view.alarm(rescued.message(is_on_screen: true)) }
   if not state.saver.is_saved(state.app.plan) and ui.every("save", save_interval) {
-    state.save_error = none
-    state.saver.save(path, state.app.plan) catch refusal { state.save_error = refusal.message }
+    save(path, edit state)
   }
+}
+
+fn save_at_exit(path: Path, edit state: State) {
+  if not state.saver.is_saved(state.app.plan) { save(path, edit state) }
 }
 
 // Takes over the terminal, runs the view until it ends, and then puts the terminal back.
 fn run_on_screen(path: Path, edit state: State) -> ui.Ending {
   options = ui.Options { uses_mouse: false, uses_alt: false }
   (ending, received) = terminal.full_screen(time_to_stop, screen => with ScreenIo = screen.io() {
-    ui.run(edit state, options, (edit draft, edit provider) => with ui.View = edit provider {
-      view.show(edit draft.app)
-      autosave(path, edit draft)
-    })
+    ended = ui.run(
+      edit state,
+      options,
+      (edit draft, edit provider) => with ui.View = edit provider {
+        view.show(edit draft.app)
+        autosave(path, edit draft)
+      },
+    )
+
+    // Signals are still caught here, and a terminal that has gone can't get in the way.
+    as_cleanup(() => save_at_exit(path, edit state))
+    ended
   })
 
   // If a signal stopped the program, it exits by that signal once main has returned.
@@ -61,12 +96,12 @@ fn run_on_screen(path: Path, edit state: State) -> ui.Ending {
   ending
 }
 
-// The work isn't lost even if this fails, since the plan is printed.
-fn save_at_exit(path: Path, edit state: State) {
-  if state.saver.is_saved(state.app.plan) { return }
-  state.saver.save(path, state.app.plan) catch refusal {
-    Console.print(json.encode(state.app.plan))
-    fail Refusal { message: "can't save the plan, so it's printed above: {refusal.message}" }
+// Names any rescue file. A plan that couldn't be saved is printed too, and then this fails.
+fn report_unsaved(state: State) {
+  if state.save_error is not none { Console.print(json.encode(state.app.plan)) }
+  if state.rescued is some(rescued) { io.print_error("picture-wall: {rescued.message()}") }
+  if state.save_error is some(reason) {
+    fail Refusal { message: "can't save the plan, so it's printed above: {reason}" }
   }
 }
 
@@ -98,12 +133,12 @@ fn run(options: Options) -> u8 {
 
   var app = App.new(loaded else Plan.new(if options.inches { :imperial } else { :metric }))
   if loaded is none { app.open(:wall) }
-  var state = State { app, saver: Saver.new(loaded) }
+  var state = State { app, saver: Saver.new(loaded), rescue: Rescue.new() }
   ending = run_on_screen(path, edit state) catch e {
     fail Refusal { message: "can't use the terminal: {e}" }
   }
 
-  save_at_exit(path, edit state)
+  report_unsaved(state)
   if ending is :interrupted { return 130 }  // as a shell reports Ctrl-C
   if not state.app.wants_printout { return 0 }
 

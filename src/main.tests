@@ -391,3 +391,63 @@ test "each change that can't be saved is kept within two seconds" (mishap: Misha
     }
   })
 }
+
+test "a run whose saves all succeed makes no rescue folder" (closing: Closing) with scenarios {
+  with_file(one_picture(), () => {
+    (file, keys) = each(("wall.json", up), ("new.json", "\r"))
+    process = open_screen(file)
+    process.type_text(keys)
+    scenarios.wait(1s)
+    close(process, closing)
+    expect not scenarios.main_host().edit_disk(disk => disk.is_folder(rescue_folder))
+  })
+}
+
+test "a rescue that fails is shown and tried again, and its file stays" with scenarios {
+  with_file(one_picture(), () => {
+    process = open_screen("wall.json")
+    scenarios.main_host().edit_disk(disk => disk.denied = ["wall.json", rescue_folder])
+    press(process, up, "The rescue file can't be written either")
+    scenarios.main_host().edit_disk(disk => disk.denied = ["wall.json"])
+    press(process, "", "Rescue file: ~/.picture-wall/")
+    scenarios.main_host().edit_disk(disk => disk.denied = [])
+    expect becomes_true(1s, () => not screen(process).contains("Rescue file"))
+    close(process, :q)
+    expect process.exit_code() == 0 and saved_corner() == (2000, 1250) and rescue_files().size == 1
+  })
+}
+
+test "with no home folder, a plan that can't be saved is still printed" with scenarios {
+  scenarios.run(main, autostart: false, files: [("wall.json", one_picture())], () => {
+    process = open_screen("wall.json")
+    spoil_file(:damaged)
+    press(process, up, "The rescue file can't be written either: HOME isn't set")
+    close(process, :q)
+    expect process.exit_code() == 1 and printout(process).contains(json.encode(moved_up(1)))
+    expect printout(process).contains("HOME isn't set")
+  })
+}
+
+test "two runs that can't save at the same time each have a rescue file" with scenarios {
+  with_file(one_picture(), () => {
+    (first, second) = (open_screen("wall.json"), open_screen("wall.json"))
+    spoil_file(:damaged)
+    first.type_text("{up}q")
+    second.type_text("{up}{up}q")
+    expect first.wait_for_exit(5s) == 1 and second.wait_for_exit(5s) == 1
+    expect is_kept(moved_up(1)) and is_kept(moved_up(2)) and rescue_files().size == 2
+  })
+}
+
+test "whatever fails, a rescue file that's named holds the plan" with scenarios {
+  with_file(one_picture(), () => {
+    process = open_screen("wall.json")
+    spoil_file(:damaged)
+    simulate(() => {
+      process.type_text("{up}q")
+      _ = process.wait_for_exit(1m)
+    })
+
+    expect is_kept(moved_up(1)) or not process.terminal_output().contains("Rescue file")
+  })
+}
