@@ -4,7 +4,7 @@ import server/scenarios {
   CommandResult, HostProcess, becomes_true, read_file, run_command, start_command,
 }
 import ./list_model { crowded_wall, expected_printout, unpadded }
-import ./samples { picture_at, row_of_three, wall_with }
+import ./samples { hooked_at, picture_at, row_of_three, studded_wall, wall_with }
 
 const up = "\x1b[A"
 const right = "\x1b[C"
@@ -59,6 +59,36 @@ test "--list exits with 3 if a picture isn't safe to hang" with scenarios {
     printed = run_command("wall.json --list")
     expect printed.exit_code == 3 and printed.stdout.contains("DO NOT DRILL")
   })
+}
+
+fn expect_listed(plan: Plan, hole: Str, is_flagged: Bool) {
+  with_file(json.encode(plan), () => {
+    printed = run_command("wall.json --list")
+    expect unpadded(printed.stdout.lines()).has("[ ] Drill {hole}")
+    expect printed.stdout.contains("HEAVY") == is_flagged
+    expect printed.exit_code == if is_flagged { 3 } else { 0 }
+  })
+}
+
+test "a hook meets a stud only 10 mm or more inside it" with scenarios {
+  (across, material) = each(
+    (991, "stud"),
+    (1009, "stud"),
+    (990, "stud edge"),
+    (1010, "stud edge"),
+    (1018, "stud edge"),
+    (1019, "no stud"),
+  )
+
+  is_heavy = each(true, false)
+  plan = studded_wall([(1000, 38)], [hooked_at(across, if is_heavy { 40 } else { 2 })])
+  expect_listed(plan, "{across} mm across 1480 mm up {material}", is_heavy and material != "stud")
+}
+
+test "in inches, a hook meets a stud only 3/8 or more inside it" with scenarios {
+  (sixteenths, across, material) = each((262, "16 3/8", "stud"), (263, "16 7/16", "stud edge"))
+  plan = Plan { ..studded_wall([(256, 24)], [hooked_at(sixteenths, 40)]), units: :imperial }
+  expect_listed(plan, "{across} in across 92 1/2 in up {material}", material != "stud")
 }
 
 test "--list prints what a slow model does, with its exit code" (seed: u64) with scenarios {

@@ -41,6 +41,21 @@ pub fn picture_at(
   Picture { number, name: "Rossi family", frame, left, bottom }
 }
 
+// A 400 by 300 frame on a sawtooth, whose hole is this far across and 1480 up.
+pub fn hooked_at(across: Length, weight: Weight = 2, number: u32 = 1) -> Picture {
+  frame = Frame { width: 400, height: 300, weight, hardware: :sawtooth, drop: 20, hook_offset: 0 }
+  Picture { number, name: "Rossi family", frame, left: across - 200, bottom: 1200 }
+}
+
+// A wall with no switch, and with studs of these centers and widths.
+pub fn studded_wall(studs: [(Int, Int)], pictures: [Picture]) -> Plan {
+  Plan {
+    ..wall_with(pictures),
+    studs: studs.map(((center, width)) => Stud { center, width }),
+    areas: [],
+  }
+}
+
 // A group whose frames start at 1000, 1600 and 2200.
 pub fn row_of_three() -> Plan {
   group = Group { id: 1, spacing: Spacing { direction: :row, gap: 100, alignment: :centers } }

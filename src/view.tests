@@ -1,7 +1,7 @@
 // A Session runs the view with no terminal.
 import random
 import ./plan { Group }
-import ./samples { picture_at, wall_with }
+import ./samples { hooked_at, picture_at, studded_wall, wall_with }
 
 const back_tab = "\x1b[Z"
 const up = "\x1b[A"
@@ -272,6 +272,24 @@ test "t slides a heavy picture onto studs, or says that it can't" {
   expect screen.contains("1400 mm across      1570 mm up   stud") and not screen.contains("HEAVY")
   expect after("t", wall_with([picture_at(2000, 1200, :d_rings(300))])).screen.contains("No place")
   expect after(" \tt").screen.contains("Select one of the marked pictures")
+}
+
+test "t keeps both hooks 10 mm inside their studs, or is refused" {
+  plan = wall_with([picture_at(1000, 1200, :d_rings(418), 15)])
+  run = after("t", plan)
+  expect run.corners() == [(950, 1200)] and not run.screen.contains("HEAVY")
+  for across in [991, 1409] {
+    expect run.screen.contains(" {across} mm across      1450 mm up   stud\n")
+  }
+
+  too_wide = wall_with([picture_at(1000, 1200, :d_rings(419), 15)])
+  refused = after("t", too_wide)
+  expect refused.screen.contains("No place") and refused.app.plan == too_wide
+}
+
+test "a hook at a stud's edge isn't drawn as one in a stud" {
+  (across, mark) = each((1009, "●"), (1010, "○"))
+  expect after("", studded_wall([(1000, 38)], [hooked_at(across)])).screen.contains(mark)
 }
 
 test "the drilling list can be read on the screen, to its end" {
