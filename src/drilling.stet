@@ -3,6 +3,7 @@
 import ./frame { hangs_at }
 import ./geometry { Point }
 import ./plan { Area, Picture, Plan, Stud }
+import ./units { Units }
 
 pub type Obstacle = edge_of_wall | area(name: Text)
 
@@ -97,9 +98,17 @@ spec fn is_clear_of(area: Area, x: Int, y: Int) -> Bool {
 }
 
 pub spec fn is_in_wood(plan: Plan, hole: Point) -> Bool {
-  any stud in plan.studs { is_in_stud(stud, hole.x) }
+  any stud in plan.studs { is_in_stud(plan.units, stud, hole.x) }
 }
 
-pub spec fn is_in_stud(stud: Stud, x: Int) -> Bool {
-  2 * stud.center - stud.width < 2 * x < 2 * stud.center + stud.width
+// Says that there's at least 10 mm, or 3/8 in, of the stud on each side.
+pub spec fn is_in_stud(units: Units, stud: Stud, x: Int) -> Bool {
+  wood = if units is :metric { 10 } else { 6 }
+  2 * (x - wood) >= 2 * stud.center - stud.width and 2 * (x + wood) <= 2 * stud.center + stud.width
+}
+
+pub spec fn is_between_stud_edges(plan: Plan, hole: Point) -> Bool {
+  any stud in plan.studs {
+    2 * stud.center - stud.width < 2 * hole.x < 2 * stud.center + stud.width
+  }
 }

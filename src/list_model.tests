@@ -14,7 +14,7 @@ pub fn crowded_wall(seed: u64) -> Plan {
   wall = Wall { width: 60, height: 40, weight_limit: 10 }
   var plan = Plan { units: Units.all[rng.below(2)], wall }
   for _ in 0..rng.below(7) {
-    plan.studs.push(Stud { center: rng.below(61), width: 1 + rng.below(12) })
+    plan.studs.push(Stud { center: rng.below(61), width: 1 + rng.below(32) })
   }
 
   for at in 0..rng.below(4) {
@@ -110,7 +110,7 @@ fn expected_entry(plan: Plan, picture: Picture) -> List<Text> {
   var lines: List<Text> = [title]
   reasons = hooks.filter_map(x => reason_not_to_drill(plan, x, y))
   if reasons.first() is some(reason) { lines.push("! DO NOT DRILL: a hook would be {reason}.") }
-  if frame.weight > plan.wall.weight_limit and hooks.any(x => not is_stud(plan, x)) {
+  if frame.weight > plan.wall.weight_limit and hooks.any(x => material(plan, x) != "stud") {
     limit = weight(plan, plan.wall.weight_limit)
     lines.push("! HEAVY: over {limit}, and not every hook meets a stud.")
   }
@@ -119,7 +119,7 @@ fn expected_entry(plan: Plan, picture: Picture) -> List<Text> {
   lines.append(warnings(plan, picture))
   if reasons.is_empty() {
     for x in hooks {
-      lines.push("[ ] Drill {spot(plan, x, y)} {if is_stud(plan, x) { "stud" } else { "no stud" }}")
+      lines.push("[ ] Drill {spot(plan, x, y)} {material(plan, x)}")
     }
   }
 
@@ -141,8 +141,11 @@ fn rise_of(wire: Wire) -> Int {
   rise
 }
 
-fn is_stud(plan: Plan, x: Int) -> Bool {
-  plan.studs.any(stud => F64(x - stud.center).abs() < F64(stud.width) / 2.0)
+fn material(plan: Plan, x: Int) -> Str {
+  depths = plan.studs.map(stud => F64(stud.width) / 2.0 - F64(x - stud.center).abs())
+  enough = if plan.units is :metric { 10.0 } else { 16.0 * 3.0 / 8.0 }
+  if depths.any(depth => depth >= enough) { return "stud" }
+  if depths.any(depth => depth > 0.0) { "stud edge" } else { "no stud" }
 }
 
 fn reason_not_to_drill(plan: Plan, x: Int, y: Int) -> Text? {

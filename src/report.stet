@@ -1,6 +1,6 @@
 // The drilling list, as it's printed.
 import printf
-import ./drilling { is_in_wood, is_safe }
+import ./drilling { is_between_stud_edges, is_in_wood, is_safe }
 import ./frame { Frame }
 import ./geometry { Point }
 import ./plan { Plan }
@@ -106,9 +106,11 @@ pub fn entry(plan: Plan, index: Size) -> List<Text> {
 fn drill_line(plan: Plan, hole: Point) -> Text {
   claim if is_in_wood(plan, hole) {
     result == "  [ ] Drill        {place(plan.units, hole)}   stud"
+  } else if is_between_stud_edges(plan, hole) {
+    result == "  [ ] Drill        {place(plan.units, hole)}   stud edge"
+  } else {
+    result == "  [ ] Drill        {place(plan.units, hole)}   no stud"
   }
-
-  claim is_in_wood(plan, hole) or result == "  [ ] Drill        {place(plan.units, hole)}   no stud"
 
   material = if drilling.meets_stud(plan, hole) { "stud" } else { "no stud" }
   "  [ ] Drill        {place(plan.units, hole)}   {material}"

@@ -85,7 +85,7 @@ test "the model's walls reach every kind of line, many times" {
     "would be off the wall",
     "in a no-drill area",
     "HEAVY",
-    "up stud",
+    "up stud edge",
     "up no stud",
     "will show",
     "caption is off",
@@ -96,4 +96,5 @@ test "the model's walls reach every kind of line, many times" {
   ]
 
   for kind in kinds { expect lines.count(line => line.contains(kind)) >= 10 }
+  expect lines.count(line => line.ends_with("up stud")) >= 10
 }

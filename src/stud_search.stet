@@ -3,7 +3,7 @@ import ./arranging
 import ./drilling { is_in_stud, is_safe_at }
 import ./geometry { Point }
 import ./plan { Plan, Stud }
-import ./units { SignedLength, max_length }
+import ./units { SignedLength, Units, max_length }
 
 // The sideways shifts from `low` to `high`, which are none if `low` is greater.
 type Shifts { low: Int, high: Int }
@@ -12,9 +12,9 @@ fn Shifts.shared_with(self, other: Shifts) -> Shifts {
   Shifts { low: max(@low, other.low), high: min(@high, other.high) }
 }
 
-fn shifts_onto(stud: Stud, hole: Point) -> Shifts {
+fn shifts_onto(units: Units, stud: Stud, hole: Point) -> Shifts {
   claim every x: SignedLength {
-    (result.low <= x <= result.high) == is_in_stud(stud, hole.x + x)
+    (result.low <= x <= result.high) == is_in_stud(units, stud, hole.x + x)
   }
 
   reach = (stud.width - 1) / 2
@@ -67,7 +67,8 @@ pub fn nearest_shift(plan: Plan, index: Size, moving: [Size]) -> Int? {
         }) and every b in 0..j { is_ruled_out(plan, holes, first, plan.studs[b], on_wall) }
       }
 
-      on_studs = shifts_onto(first, holes[0]).shared_with(shifts_onto(last, holes[holes.size - 1]))
+      on_studs = shifts_onto(plan.units, first, holes[0])
+        .shared_with(shifts_onto(plan.units, last, holes[holes.size - 1]))
       if best_of(plan, holes, on_studs, on_wall) is some(shift) { candidates.push(shift) }
     }
   }
@@ -101,7 +102,7 @@ fn best_of(plan: Plan, holes: [Point], on_studs: Shifts, on_wall: Shifts) -> Int
 
 spec fn takes_hooks(plan: Plan, holes: [Point], x: Int) -> Bool {
   are_clear(plan, holes, x) and every hole in holes {
-    any stud in plan.studs { is_in_stud(stud, hole.x + x) }
+    any stud in plan.studs { is_in_stud(plan.units, stud, hole.x + x) }
   }
 }
 
@@ -119,8 +120,8 @@ spec fn stay_on_wall(plan: Plan, moving: [Size], x: Int) -> Bool {
 // Says that no shift puts the first and last hooks in these two studs, clear of no-drill areas.
 spec fn is_ruled_out(plan: Plan, holes: [Point], first: Stud, last: Stud, shifts: Shifts) -> Bool {
   holes.size > 0 and every x in shifts.low..=shifts.high {
-    not (is_in_stud(first, holes[0].x + x)
-      and is_in_stud(last, holes[holes.size - 1].x + x)
+    not (is_in_stud(plan.units, first, holes[0].x + x)
+      and is_in_stud(plan.units, last, holes[holes.size - 1].x + x)
       and are_clear(plan, holes, x))
   }
 }

@@ -77,7 +77,7 @@ for picture, entry in zip(pictures, entries):
     assert abs(top_edge(frame, holes) - picture["bottom"] - frame["height"]) <= 0.5, entry
     for x, _ in holes:
         assert not any(pipe["left"] - 50 <= x <= pipe["left"] + 250 for pipe in pipes), entry
-    on_studs = all(any(abs(x - stud["center"]) < 19 for stud in studs) for x, _ in holes)
+    on_studs = all(any(abs(x - stud["center"]) <= 19 - 10 for stud in studs) for x, _ in holes)
     assert ("HEAVY" in entry) == (frame["weight"] > LIMIT and not on_studs), entry
 
 assert 800 < hung < 1000, hung
