@@ -3,7 +3,6 @@
 ## Open questions
 - **Should weight stretch the wire?** The spec says to allow for "wire and weight", but only gives a rule for studs. For now the wire doesn't stretch, and weight only decides whether a frame needs studs.
 - **Should a move into a no-drill area be refused?** For now the picture may be drawn there, so that it can be moved across, and so that a pipe that's found later can be entered. It gets no holes until it's clear.
-- **How far inside a stud must a hook be?** For now, anywhere between its edges, but not on one. So a 40 kg frame passes with its hole 1 mm from a stud's edge. Likewise a new no-drill area has no clearance unless one is typed, so a hole can be 1 mm from a pipe.
 - **Should a file with an uneven group or a repeated number be repaired?** For now it's refused with the reason, and has to be corrected by hand, since a repair would move or renumber a picture unseen.
 - **Should the screen notice at once when another run changes the file?** For now it notices at the next change or printout. Until then it shows the old holes, even over a pipe that the other run has entered.
 - **Should `t` look after the rest of a group, and make the least move?** For now it can take a heavy neighbor off its stud, which is then flagged. It also aims for a stud's middle, so a hook that's already near the edge of a wide backing board can jump to another stud.
@@ -14,7 +13,7 @@
 ## Rules that must always hold
 1. If I drill where the list says, each frame's top edge ends up at the height that I drew.
 2. I'm never told to drill in a no-drill area, or off the wall.
-3. A frame above the weight limit is flagged unless every one of its hooks meets a stud.
+3. A frame above the weight limit is flagged unless every hook is at least 10 mm (3/8 in) inside a stud.
 4. A caption goes wherever its picture goes.
 5. A group's gaps are equal and its frames are in line, and moving, editing or removing a member keeps them so.
 6. The list accounts for every picture. One that can't be hung says why.
@@ -26,6 +25,7 @@
 - Hardware is centered on its frame. A wire has to be longer than its span, and its two hooks can't be further apart than that.
 - A no-drill area includes its edge and its clearance, even over a stud. It's the hole that has to be outside it, and not the body of the hook.
 - If one of a frame's holes is blocked, neither is listed. A heavy frame that misses the studs keeps its holes, under its flag.
+- One stud has to give a hook its margin on both sides, so two that touch don't count as a wider one, and one under 20 mm (3/4 in) wide takes no hook.
 - The weight limit is for the whole frame, however many hooks it has. A frame that's exactly at the limit isn't flagged.
 - Overlaps, a covered switch, a hook that will show and a caption that's off the wall are warnings. They don't hold back holes or change the exit code.
 - Frames, areas and the centers of studs stay on the wall. An arrow key stops at the edge, and any other change that would pass it is refused.

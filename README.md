@@ -7,7 +7,7 @@ Build it with `stet release`, which writes out/main.
     out/main foyer.json --inches    # start one in inches and pounds
     out/main hall.json --list       # print the drilling list
 
-The plan is saved as you work. `--list` exits with 3 if a picture can't be drilled for, or is heavy and misses the studs.
+The plan is saved as you work. `--list` exits with 3 if a picture can't be drilled for, or is heavy and misses the studs. A hook meets a stud only if it's at least 10 mm (3/8 in) inside both of its edges. A hole that's nearer to an edge is listed as "stud edge".
 
 If a save fails, the screen says NOT SAVED, and the whole plan goes to a rescue file in `~/.picture-wall`. The screen and the exit message name it, and it opens as any plan does. Each run has its own, and the program never removes one. If the rescue file can't be written either, as on a full disk, the screen says so. Then the only copy is the JSON that's printed on the way out, so **closing the terminal loses the unsaved work**.
 
@@ -47,11 +47,11 @@ These hold of any call that finishes. That the program never crashes is only tes
 **Holes**
 - A frame hung from the holes that are worked out for it is level, and within half a millimetre (or 1/32 in) of where it's drawn, given the measurements entered.
 - No such hole is in a no-drill area, within its clearance or off the wall. A picture gets no holes only if one of them would be, and then the reason is true of one of its hooks.
-- A frame is flagged as heavy exactly when it's above the limit and one of its hooks misses the studs.
-- Sliding to studs leaves each of that picture's hooks in a stud and outside every no-drill area. The search finds such a place whenever there's one at that height that keeps the moving frames on the wall. Which place it picks is only tested.
+- A frame is flagged as heavy exactly when it's above the limit and one of its hooks isn't at least 10 mm (3/8 in) inside a stud.
+- Sliding to studs leaves each of that picture's hooks that far inside a stud and outside every no-drill area. The search finds such a place whenever there's one at that height that keeps the moving frames on the wall. Which place it picks is only tested.
 
 **The list**
-- Each picture's entry is headed by its number and name. It has a line for each of those holes, marked "stud" or "no stud" correctly, for its heavy flag and its reason for having no holes, and for the corners of its frame and caption.
+- Each picture's entry is headed by its number and name. It has a line for each of those holes, marked "stud", "stud edge" or "no stud" correctly, for its heavy flag and its reason for having no holes, and for the corners of its frame and caption.
 - Every line of every entry is printed, and nothing else but the heading and blank lines. The order of the entries and their lines in the printout, the heading, the wording of flags, and how a place is written, including which number is across and which is up, are only tested.
 - Printing the list gives the code 0 if every picture has its holes and none is flagged as heavy, and 3 if not. That the program exits with it is only tested.
 - A list is only printed for the plan that the file held when it was last read. That `p` reads it again first is only tested.

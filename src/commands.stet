@@ -77,7 +77,7 @@ pub const help = """
 
   LOOK                                ON THE WALL
   l      drilling list                ●        a hook in a stud
-  + -    zoom in and out              ○        a hook with no stud
+  + -    zoom in and out              ○        a hook in no stud, or at an edge
   u r    undo and redo                ×        a hook that can't be drilled for
   /      find a picture               ┆ ≡      a stud, a caption
   !      next picture with a problem  ▓ ░      a switch, a no-drill area

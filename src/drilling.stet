@@ -59,7 +59,7 @@ pub fn is_heavy(plan: Plan, picture: Picture) -> Bool {
 pub fn meets_stud(plan: Plan, hole: Point) -> Bool {
   claim result == is_in_wood(plan, hole)
 
-  plan.studs.any(stud => stud.meets(hole))
+  plan.studs.any(stud => stud.meets(plan.units, hole))
 }
 
 pub fn obstacle_at(plan: Plan, hole: Point) -> Obstacle? {

@@ -75,8 +75,21 @@ pub fn Plan.new(units: Units) -> Plan {
 
 pub fn Wall.outline(self) -> Rect { Rect { left: 0, bottom: 0, right: @width, top: @height } }
 
-// A screw on the very edge wouldn't hold, so that doesn't count.
-pub fn Stud.meets(self, hole: Point) -> Bool { 2 * (hole.x - @center).abs() < @width }
+// A screw that's any nearer to a stud's edge would break out.
+table stud_margin(units: Units) -> Length {
+  :metric   => 10
+  :imperial => 6
+}
+
+// How far from its center a hook may be. It's negative if the stud is too narrow for one.
+pub fn Stud.reach(self, units: Units) -> Int { @width / 2 - stud_margin(units) }
+
+pub fn Stud.meets(self, units: Units, hole: Point) -> Bool {
+  (hole.x - @center).abs() <= @reach(units)
+}
+
+// Whether the hole is strictly between its edges, however near to one.
+pub fn Stud.spans(self, hole: Point) -> Bool { 2 * (hole.x - @center).abs() < @width }
 
 pub fn Area.outline(self) -> Rect {
   Rect { left: @left, bottom: @bottom, right: @left + @width, top: @bottom + @height }

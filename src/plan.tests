@@ -15,10 +15,16 @@ test "a wall can't be too small for its studs or switches" {
   expect plan.check() fails Refusal { message: "Light switch would be off the wall." }
 }
 
-test "a hole meets a stud between its edges" {
+test "a stud meets a hook only if there's room for its margins" {
+  middle = Point { x: 1000, y: 0 }
+  expect Stud { center: 1000, width: 20 }.meets(:metric, middle)
+  expect not Stud { center: 1000, width: 19 }.meets(:metric, middle)
+}
+
+test "a stud spans the holes between its edges" {
   stud = Stud { center: 1000, width: 38 }
-  expect stud.meets(Point { x: each(982, 1000, 1018), y: 0 })
-  expect not stud.meets(Point { x: each(981, 1019), y: 0 })
+  expect stud.spans(Point { x: each(982, 1000, 1018), y: 0 })
+  expect not stud.spans(Point { x: each(981, 1019), y: 0 })
 }
 
 test "two pictures can't have the same number" {

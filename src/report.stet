@@ -112,7 +112,14 @@ fn drill_line(plan: Plan, hole: Point) -> Text {
     result == "  [ ] Drill        {place(plan.units, hole)}   no stud"
   }
 
-  material = if drilling.meets_stud(plan, hole) { "stud" } else { "no stud" }
+  material = if drilling.meets_stud(plan, hole) {
+    "stud"
+  } else if plan.studs.any(stud => stud.spans(hole)) {
+    "stud edge"
+  } else {
+    "no stud"
+  }
+
   "  [ ] Drill        {place(plan.units, hole)}   {material}"
 }
 

@@ -17,7 +17,7 @@ fn shifts_onto(units: Units, stud: Stud, hole: Point) -> Shifts {
     (result.low <= x <= result.high) == is_in_stud(units, stud, hole.x + x)
   }
 
-  reach = (stud.width - 1) / 2
+  reach = stud.reach(units)
   Shifts { low: stud.center - reach - hole.x, high: stud.center + reach - hole.x }
 }
 

@@ -7,8 +7,8 @@ test "one hook goes to the center of the nearest stud" {
 }
 
 test "two hooks share the difference between their spread and the studs'" {
-  expect nearest_shift(wall_with([picture_at(0, 1500, :d_rings(420))]), 0, [0]) == 950
-  expect nearest_shift(wall_with([picture_at(0, 1500, :d_rings(440))]), 0, [0]) is none
+  expect nearest_shift(wall_with([picture_at(0, 1500, :d_rings(410))]), 0, [0]) == 950
+  expect nearest_shift(wall_with([picture_at(0, 1500, :d_rings(each(420, 440)))]), 0, [0]) is none
 }
 
 test "a stud is passed over if the rest of the group would leave the wall" {
