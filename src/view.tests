@@ -74,6 +74,21 @@ test "a switch moves by itself, even while pictures are marked" {
   expect run.app.plan.areas[0].left == 250 and run.app.plan.pictures == two_pictures().pictures
 }
 
+test "the arrows move the marked pictures after Tab has gone on to a stud" {
+  plan = studded_wall([(1000, 38)], [hooked_at(500), hooked_at(1500, 40, number: 2)])
+  var run = after(" \t \t{right.repeat(10)}", plan)
+  expect run.app.plan.studs[0].center == 1000
+  list = report.drilling_list(run.app.plan).join("\n")
+  expect list.contains("1000 mm across      1480 mm up   stud\n")
+  expect list.contains(
+    "meets a stud.\n  [ ] Drill             2000 mm across      1480 mm up   no stud"
+  )
+
+  run.press(escape)
+  run.press(right)
+  expect run.app.plan.studs[0].center == 1050
+}
+
 test "a run of moves is undone as one, and can be redone" {
   var run = after("{up}{up}\t{up}{right}u")
   expect run.corners() == [(2000, 1300), (3000, 1000)]
