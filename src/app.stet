@@ -136,6 +136,16 @@ pub fn App.nudge(edit self, shift: Point) {
     have_moved(was.plan.pictures, @plan.pictures, was.chosen(), shift)
   }
 
+  // While pictures are marked, it moves them and their groups, and never a stud or an area.
+  claim if not was.marked.is_empty() {
+    moving = groups.with_their_groups(was.plan, was.marked)
+    @plan.studs == was.plan.studs
+      and @plan.areas == was.plan.areas
+      and if can_move(was.plan, moving, shift) {
+        have_moved(was.plan.pictures, @plan.pictures, moving, shift)
+      }
+  }
+
   item = @selected else return
   chosen = @chosen()
   @change(is_nudge: true, (edit draft) => if chosen.is_empty() {
