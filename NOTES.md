@@ -6,7 +6,6 @@
 - **Should a file with an uneven group or a repeated number be repaired?** For now it's refused with the reason, and has to be corrected by hand, since a repair would move or renumber a picture unseen.
 - **Should the screen notice at once when another run changes the file?** For now it notices at the next change or printout. Until then it shows the old holes, even over a pipe that the other run has entered.
 - **Should `t` look after the rest of a group, and make the least move?** For now it can take a heavy neighbor off its stud, which is then flagged. It also aims for a stud's middle, so a hook that's already near the edge of a wide backing board can jump to another stud.
-- **Should the arrows move a selected stud while pictures are marked?** For now they do. Tab goes on from the last picture to the areas and studs, so one can be moved by mistake.
 - **Should overlapping frames make `--list` exit with 3?** For now they're only a warning in each entry, even if two frames are in the very same place.
 - **Should likely slips in typing be refused?** For now `11/2` is read as 5 1/2 inches and not 1 1/2, a stud can be entered twice, and typing in a field that's just been refused adds to its text if Enter was pressed in that field (16, then 400, gives 16400).
 
@@ -18,6 +17,7 @@
 5. A group's gaps are equal and its frames are in line, and moving, editing or removing a member keeps them so.
 6. The list accounts for every picture. One that can't be hung says why.
 7. However the program is closed, my plan is in its file or a rescue file, unless neither can be written. Neither is ever half written.
+8. While pictures are marked, no arrow key moves a stud or a no-drill area.
 
 ## Other rules
 - Everything is measured from the left corner, as you face the wall, and from the floor, which is taken to be level.
@@ -32,7 +32,7 @@
 - A picture has at most one caption, which is stuck on and has no holes. A group's gaps are between frames, and take no account of captions.
 - A frame that's resized keeps its center. Editing a picture in a group moves the others to keep the spacing, and removing one closes the gap. Grouping a member of a group takes in all of that group.
 - Sliding to studs looks only at the selected picture's hooks, and goes to the nearest place that has them as near the middles of their studs as they can be. Pictures that move with it may end up flagged.
-- While pictures are marked, a move applies to them and their groups, even if another picture is selected. If a stud or an area is selected, the arrows move that instead. `g` groups the marked pictures whatever is selected.
+- While pictures are marked, the arrows and `g` apply to them and their groups, whatever is selected. So does `m`, but it needs a picture to be selected.
 - The details under the drawing have six rows, and end in … if there's more, which may be a hole. The list has it all.
 - A picture keeps its number. A new one takes the lowest that's free.
 - Undo goes back to the start of the session. A run of arrow keys on the same selection is one step.

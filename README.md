@@ -60,7 +60,8 @@ These hold of any call that finishes. That the program never crashes is only tes
 - A caption is on its side of the frame, at its gap and, to half a millimetre (or 1/32 in), its slide. It goes just as far as its picture does, and no form changes it but its own.
 
 **Moves and groups**
-- A move shifts all of its pictures by the same amount and changes nothing else, and one that stays on the wall is made. An arrow key is never refused, and takes pictures the whole step if there's room. That it otherwise stops right at the edge is only tested. So are the spot that `m` moves to, and that a move takes the marked pictures.
+- A move shifts all of its pictures by the same amount and changes nothing else, and one that stays on the wall is made. An arrow key is never refused, and takes pictures the whole step if there's room. That it otherwise stops right at the edge is only tested. So are the spot that `m` moves to, and that `m` and `t` take the marked pictures.
+- While pictures are marked, an arrow key moves them and their groups, whatever is selected, and never a stud or a no-drill area.
 - Moving a whole group, grouping, editing a member, removing one and ungrouping each leave every group with equal gaps, and in line.
 - Any two or more marked pictures can be grouped, unless the wall is too short. Grouping keeps them in the order of their centers. An edit to a member is refused by its group only if a frame would be off the wall. Removing a picture is never refused. Where a new row or column is put is only tested.
 

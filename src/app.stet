@@ -120,12 +120,12 @@ pub fn App.toggle_mark(edit self) {
 
 pub fn App.clear_marks(edit self) { (@marked, @is_nudging) = ([], false) }
 
-// The pictures that a move applies to: the marked ones, or else the selected one, along with the
-// rest of their groups. There are none while a stud or an area is selected.
+// The pictures that a move applies to: the marked ones whatever is selected, or else the selected
+// one, along with the rest of their groups.
 pub fn App.chosen(self) -> List<Size> {
+  if not @marked.is_empty() { return groups.with_their_groups(@plan, @marked) }
   some(:picture(index)) = @selected else return []
-  pictures: List<Size> = if @marked.is_empty() { [index] } else { @marked }
-  groups.with_their_groups(@plan, pictures)
+  groups.with_their_groups(@plan, [index])
 }
 
 pub fn App.nudge(edit self, shift: Point) {
@@ -146,13 +146,12 @@ pub fn App.nudge(edit self, shift: Point) {
       }
   }
 
-  item = @selected else return
   chosen = @chosen()
-  @change(is_nudge: true, (edit draft) => if chosen.is_empty() {
-    arranging.nudge(edit draft, item, shift)
-  } else {
-    arranging.nudge_pictures(edit draft, chosen, shift)
-  })
+  if not chosen.is_empty() {
+    @change(is_nudge: true, (edit draft) => arranging.nudge_pictures(edit draft, chosen, shift))
+  } else if @marked.is_empty() and @selected is some(item) {
+    @change(is_nudge: true, (edit draft) => arranging.nudge(edit draft, item, shift))
+  }
 }
 
 // Slides the selected picture onto studs, along with whatever moves with it.
@@ -214,7 +213,7 @@ pub fn App.edit_spacing(edit self) {
     @editor?.subject is some(:spacing(members)) and every index in marks { members.has(index) }
   }
 
-  chosen = if @marked.is_empty() { @chosen() } else { groups.with_their_groups(@plan, @marked) }
+  chosen = @chosen()
   if chosen.size < 2 {
     fail Refusal { message: "Mark two or more pictures with Space first." }
   }

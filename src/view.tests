@@ -1,7 +1,7 @@
 // A Session runs the view with no terminal.
 import random
 import ./plan { Group }
-import ./samples { hooked_at, picture_at, studded_wall, wall_with }
+import ./samples { hooked_at, picture_at, row_of_three, studded_wall, wall_with }
 
 const back_tab = "\x1b[Z"
 const up = "\x1b[A"
@@ -69,9 +69,16 @@ test "marked pictures move together until Esc" {
   expect run.corners() == [(2000, 1250), (3000, 1100)]
 }
 
-test "a switch moves by itself, even while pictures are marked" {
-  run = after(" \t\t{right}")
+test "a switch moves by itself, if no picture is marked" {
+  run = after("\t\t{right}")
   expect run.app.plan.areas[0].left == 250 and run.app.plan.pictures == two_pictures().pictures
+}
+
+test "a marked picture takes its group along, whatever is selected" {
+  (arrow, x, y) = each((right, 50, 0), (shift_down, 0, -1))
+  run = after(" {"\t".repeat(each(0..6))}{arrow}", row_of_three())
+  expect run.corners() == [1000, 1600, 2200].map(start => (start + x, 1200 + y))
+  expect run.app.plan.studs == row_of_three().studs and run.app.plan.areas == row_of_three().areas
 }
 
 test "the arrows move the marked pictures after Tab has gone on to a stud" {
