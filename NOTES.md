@@ -23,6 +23,7 @@
 - Everything is measured from the left corner, as you face the wall, and from the floor, which is taken to be level.
 - Lengths are whole millimetres or sixteenths of an inch, up to a million of them. A finer one is refused, and not rounded. A plan's units can't be changed.
 - Hardware is centered on its frame. A wire has to be longer than its span, and its two hooks can't be further apart than that.
+- A new no-drill area's clearance starts at 50 mm (2 in), and may be changed, even to 0.
 - A no-drill area includes its edge and its clearance, even over a stud. It's the hole that has to be outside it, and not the body of the hook.
 - If one of a frame's holes is blocked, neither is listed. A heavy frame that misses the studs keeps its holes, under its flag.
 - One stud has to give a hook its margin on both sides, so two that touch don't count as a wider one, and one under 20 mm (3/4 in) wide takes no hook.

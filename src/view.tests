@@ -233,7 +233,16 @@ test "a pipe that's found later takes away the holes over it" {
   run.press("\t\t\t")
   expect run.screen.contains("no-drill area (Water pipe)") and not run.screen.contains("[ ] Drill")
   run.press(right)
-  expect run.screen.contains("2300 mm across      1570 mm up")
+  expect not run.screen.contains("[ ] Drill")
+  run.press(right)
+  expect run.screen.contains("2350 mm across      1570 mm up")
+}
+
+test "a new area's clearance starts at 50 mm or 2 in, and can be changed" {
+  (start, offered) = each((Plan.new(:metric), "50 mm"), (Plan.new(:imperial), "2 in"))
+  keys = "{each("n", "w")}Pipe\t2\t20\t100\t50"
+  expect after("{keys}\r", start).screen.contains("within {offered} of it")
+  expect after("{keys}\t0\r", start).app.plan.areas[0].clearance == 0
 }
 
 test "a switch has a usual size, and can be edited" {

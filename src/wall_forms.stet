@@ -49,21 +49,23 @@ pub fn read_studs(form: Form, wall: Wall) -> List<Stud> {
   studs
 }
 
-// A switch starts with the size of an ordinary plate, and room for the box behind it.
-pub fn fill_new_area(edit form: Form, plan: Plan, kind: AreaKind) {
-  match kind {
-    :switch => {
-      (width, height, clearance) = match plan.units {
-        :metric => (86, 86, 50)
-        :imperial => (44, 72, 32)
-      }
+table usual_clearance(units: Units) -> Length {
+  :metric   => 50
+  :imperial => 32
+}
 
-      form.set(:name, "Switch")
-      form.set_length(:width, width)
-      form.set_length(:height, height)
-      form.set_length(:clearance, clearance)
+// A switch starts with the size of an ordinary plate.
+pub fn fill_new_area(edit form: Form, plan: Plan, kind: AreaKind) {
+  form.set_length(:clearance, usual_clearance(plan.units))
+  if kind is :switch {
+    (width, height) = match plan.units {
+      :metric => (86, 86)
+      :imperial => (44, 72)
     }
-    :hidden => form.set_length(:clearance, 0)
+
+    form.set(:name, "Switch")
+    form.set_length(:width, width)
+    form.set_length(:height, height)
   }
 }
 
