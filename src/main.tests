@@ -481,3 +481,17 @@ test "whatever fails, a rescue file that's named holds the plan" with scenarios 
     expect is_kept(moved_up(1)) or not process.terminal_output().contains("Rescue file")
   })
 }
+
+const stale_warning = "Another program has changed or removed the file. Holes may be out of date."
+
+test "the screen warns by itself when another run enters a pipe" with scenarios {
+  with_file(one_picture(), () => {
+    (first, second) = (open_screen("wall.json"), open_screen("wall.json"))
+    second.type_text("nPipe\t20\t2400\t2000\t1200\r")
+    expect becomes_true(1s, () => read_file("wall.json") != one_picture())
+    expect json.decode<Plan>(read_file("wall.json") else "").areas[1].clearance == 50
+    expect becomes_true(2s, () => screen(first).contains(stale_warning))
+    scenarios.wait(2s)
+    expect not second.terminal_output().contains("out of date")
+  })
+}
