@@ -347,13 +347,17 @@ test "work that can't be saved outlasts the terminal, in a new rescue file each 
   })
 }
 
-type Mishap = changed | damaged | denied
+type Mishap = changed | damaged | denied | removed
+
+// A file that's been removed is just saved again.
+type Blockage = Mishap where it != :removed
 
 fn spoil_file(mishap: Mishap) {
   match mishap {
     :changed => scenarios.write_file("wall.json", one_picture().replace("Rossi", "Bianchi"))
     :damaged => scenarios.write_file("wall.json", "shopping list")
     :denied => scenarios.main_host().edit_disk(disk => disk.denied = ["wall.json"])
+    :removed => scenarios.remove_file("wall.json")
   }
 }
 
@@ -385,7 +389,7 @@ type Moves = Int where 1 <= it <= 3
 type PauseMs = Int where 0 <= it <= 600
 
 test "whatever stops a save, and however and whenever it's closed, the last plan is kept" (
-  mishap: Mishap,
+  mishap: Blockage,
   closing: Closing,
   moves: Moves,
   pause: PauseMs,
@@ -411,7 +415,8 @@ test "whatever stops a save, and however and whenever it's closed, the last plan
   })
 }
 
-test "each change that can't be saved is kept within two seconds" (mishap: Mishap) with scenarios {
+test "each change that can't be saved is kept within two seconds" (mishap: Blockage)
+    with scenarios {
   with_file(one_picture(), () => {
     process = open_screen("wall.json")
     spoil_file(mishap)
@@ -493,5 +498,51 @@ test "the screen warns by itself when another run enters a pipe" with scenarios 
     expect becomes_true(2s, () => screen(first).contains(stale_warning))
     scenarios.wait(2s)
     expect not second.terminal_output().contains("out of date")
+  })
+}
+
+test "whatever happens to the file, every page warns in time, until it's put back" (
+  mishap: Mishap,
+  pause: PauseMs,
+) with scenarios {
+  keys = each("", up, "l", "?", "p")
+  with_file(one_picture(), () => {
+    process = open_screen("wall.json")
+    process.type_text(keys)
+    scenarios.wait(1s + Duration.from_ms(pause))
+    (contents, shown) = (read_file("wall.json") else panic("it's gone"), screen(process))
+    expect not process.terminal_output().contains("out of date")
+
+    spoil_file(mishap)
+    spoiled = read_file("wall.json")
+    expect becomes_true(2s, () => screen(process).contains(stale_warning))
+    expect read_file("wall.json") == spoiled
+
+    // Nothing was reloaded, so the screen is then just as it was.
+    scenarios.main_host().edit_disk(disk => disk.denied = [])
+    scenarios.write_file("wall.json", contents)
+    expect becomes_true(2s, () => screen(process) == shown)
+  })
+}
+
+test "the warning shows beside a failed save's, even under the tallest form" with scenarios {
+  with_file(one_picture(), () => {
+    process = open_screen("wall.json")
+    spoil_file(:changed)
+    press(process, "{up}p", "NOT SAVED")
+    press(process, "", stale_warning)
+    expect screen(process).contains("NOT SAVED: another program has changed the file")
+    expect screen(process).contains("Rescue file: ~/.picture-wall/{rescue_files()[0]}")
+  })
+}
+
+test "a new plan's file is only missed once it has been saved" with scenarios {
+  with_file("", () => {
+    (unsaved, saved) = (open_screen("nowhere/new.json"), open_screen("new.json"))
+    scenarios.wait(2s)
+    expect screen(unsaved).contains("NOT SAVED")
+    for process in [unsaved, saved] { expect not process.terminal_output().contains("out of date") }
+    scenarios.remove_file("new.json")
+    press(saved, "", stale_warning)
   })
 }
