@@ -4,7 +4,6 @@
 - **Should weight stretch the wire?** The spec says to allow for "wire and weight", but only gives a rule for studs. For now the wire doesn't stretch, and weight only decides whether a frame needs studs.
 - **Should a move into a no-drill area be refused?** For now the picture may be drawn there, so that it can be moved across, and so that a pipe that's found later can be entered. It gets no holes until it's clear.
 - **Should a file with an uneven group or a repeated number be repaired?** For now it's refused with the reason, and has to be corrected by hand, since a repair would move or renumber a picture unseen.
-- **Should the screen notice at once when another run changes the file?** For now it notices at the next change or printout. Until then it shows the old holes, even over a pipe that the other run has entered.
 - **Should `t` look after the rest of a group, and make the least move?** For now it can take a heavy neighbor off its stud, which is then flagged. It also aims for a stud's middle, so a hook that's already near the edge of a wide backing board can jump to another stud.
 - **Should overlapping frames make `--list` exit with 3?** For now they're only a warning in each entry, even if two frames are in the very same place.
 - **Should likely slips in typing be refused?** For now `11/2` is read as 5 1/2 inches and not 1 1/2, a stud can be entered twice, and typing in a field that's just been refused adds to its text if Enter was pressed in that field (16, then 400, gives 16400).
@@ -40,4 +39,6 @@
 - A file is refused as damaged if it has anything off the wall, two pictures with the same number, or a group that's unevenly spaced or out of line.
 - A file that's damaged, or that another program has changed meanwhile, is never overwritten. If the plan can't be saved the screen says so, and it's printed as JSON on the way out, with exit code 1 unless a signal ended the run.
 - A rescue file is named for the time that its run started, in UTC, and a random number. It holds the plan as of the last save that failed, so it's left behind if a later one succeeds.
+- The screen warns for as long as the file is missing, can't be read or holds a plan that this run didn't read or write. The same plan laid out differently is no change. The next change that's made on the screen saves a missing file again.
+- In a terminal of under 24 rows, an open form can cover the warnings about the file.
 - `p` prints the list only if the file still holds the plan that's on the screen. Otherwise it says why not, with exit code 1.

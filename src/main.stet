@@ -35,6 +35,7 @@ const not_ready: u8 = 3
 const time_to_stop = 5s
 
 const save_interval = 250ms
+const watch_interval = 500ms
 
 type State {
   app: App,
@@ -43,6 +44,7 @@ type State {
   // Why the last save failed, if it did, and what became of the plan then.
   save_error: Text? = none,
   rescued: Rescued? = none,
+  is_out_of_date: Bool = false,
 }
 
 fn save(path: Path, edit state: State) {
@@ -63,10 +65,18 @@ fn save(path: Path, edit state: State) {
 // After a failure the installer can go on working, and the save is tried again.
 fn autosave(path: Path, edit state: State) {
   if state.save_error is some(reason) { view.alarm("NOT SAVED: {reason}") }
-  if state.rescued is some(rescued) { view.alarm(rescued.message(is_on_screen: true)) }
+  if state.rescued is some(rescued) { view.wrapped_alarm(rescued.message(is_on_screen: true)) }
   if not state.saver.is_saved(state.app.plan) and ui.every("save", save_interval) {
     save(path, edit state)
   }
+}
+
+fn watch_file(path: Path, edit state: State) {
+  if state.is_out_of_date {
+    view.wrapped_alarm("Another program has changed or removed the file. Holes may be out of date.")
+  }
+
+  if ui.every("watch", watch_interval) { state.is_out_of_date = state.saver.is_out_of_date(path) }
 }
 
 fn save_at_exit(path: Path, edit state: State) {
@@ -83,6 +93,7 @@ fn run_on_screen(path: Path, edit state: State) -> ui.Ending {
       (edit draft, edit provider) => with ui.View = edit provider {
         view.show(edit draft.app)
         autosave(path, edit draft)
+        watch_file(path, edit draft)
       },
     )
 
@@ -142,7 +153,7 @@ fn run(options: Options) -> u8 {
   if ending is :interrupted { return 130 }  // as a shell reports Ctrl-C
   if not state.app.wants_printout { return 0 }
 
-  // A run that had nothing to save hasn't looked at the file since it started.
+  // The file may have changed since the screen last looked.
   if storage.load(path) != state.app.plan {
     fail Refusal { message: "another program has changed the file, so the list isn't printed" }
   }

@@ -18,8 +18,8 @@ fn with_file(contents: Str, scene: fn()) {
 
 fn one_picture() -> Text { json.encode(wall_with([picture_at(2000, 1200)])) }
 
-fn screen(process: HostProcess) -> Text {
-  var pane = tui.Pane.new(80, 24, 0)
+fn screen(process: HostProcess, columns: Int = 80) -> Text {
+  var pane = tui.Pane.new(columns, 24, 0)
   _ = pane.push(process.terminal_output().bytes)
   pane.frame(0).text()
 }
@@ -533,6 +533,18 @@ test "the warning shows beside a failed save's, even under the tallest form" wit
     press(process, "", stale_warning)
     expect screen(process).contains("NOT SAVED: another program has changed the file")
     expect screen(process).contains("Rescue file: ~/.picture-wall/{rescue_files()[0]}")
+  })
+}
+
+test "a narrow terminal shows the whole warning, and the rescue file's name" with scenarios {
+  with_file(one_picture(), () => {
+    process = open_screen("wall.json")
+    process.resize(50, 24)
+    spoil_file(:changed)
+    process.type_text(up)
+    scenarios.wait(2s)
+    shown = screen(process, 50).words().list().join(" ")
+    expect shown.contains(stale_warning) and shown.contains(rescue_files()[0])
   })
 }
 

@@ -30,13 +30,25 @@ pub type Saver {
   // What this run last read or wrote, and whatever it has tried to write since, because a save that
   // fails may still have replaced the file.
   own_versions: List<Frozen<Plan>>,
+  // A new plan has no file until it's first saved.
+  has_had_file: Bool,
 }
 
 pub fn Saver.new(loaded: Plan?) -> Saver {
-  Saver { saved: loaded, own_versions: if loaded is some(plan) { [Frozen.of(plan)] } else { [] } }
+  Saver {
+    saved: loaded,
+    own_versions: if loaded is some(plan) { [Frozen.of(plan)] } else { [] },
+    has_had_file: loaded is not none,
+  }
 }
 
 pub fn Saver.is_saved(self, plan: Plan) -> Bool { @saved is some(saved) and saved == plan }
+
+// Whether something else has changed or removed the file. If it can't be read, that may be so.
+pub fn Saver.is_out_of_date(self, path: Path) -> Bool {
+  bytes = io.read(path) catch e { return @has_had_file or e.reason is not :missing }
+  not @is_own_file(bytes)
+}
 
 // Replaces the file all at once, unless someone else has changed it.
 pub fn Saver.save(edit self, path: Path, plan: Plan) {
@@ -50,9 +62,8 @@ pub fn Saver.save(edit self, path: Path, plan: Plan) {
   @saved = none
   if not @is_own(plan) { @own_versions.push(Frozen.of(plan)) }
   io.update(path, wait: 1s, contents => {
-    if contents is some(bytes) {
-      held = json.decode_saved<Plan>(bytes) catch _ { fail changed_elsewhere() }
-      if not @is_own(held) { fail changed_elsewhere() }
+    if contents is some(bytes) and not @is_own_file(bytes) {
+      fail Refusal { message: "another program has changed the file" }
     }
 
     "{json.pretty(json.encode(plan))}\n".into_bytes()
@@ -65,4 +76,7 @@ pub fn Saver.save(edit self, path: Path, plan: Plan) {
 
 fn Saver.is_own(self, plan: Plan) -> Bool { @own_versions.has(Frozen.of(plan)) }
 
-fn changed_elsewhere() -> Refusal { Refusal { message: "another program has changed the file" } }
+fn Saver.is_own_file(self, bytes: [u8]) -> Bool {
+  held = json.decode_saved<Plan>(bytes) catch _ { return false }
+  @is_own(held)
+}

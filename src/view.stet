@@ -115,9 +115,12 @@ fn status_line(app: App) {
   }
 }
 
-pub fn alarm(message: Str) {
-  ui.label(message, style: Style { color: :red, reverse: true })
-}
+const alarm_style = Style { color: :red, reverse: true }
+
+pub fn alarm(message: Str) { ui.label(message, style: alarm_style) }
+
+// For one whose end matters too, in a narrow terminal.
+pub fn wrapped_alarm(message: Str) { ui.text(message, style: alarm_style) }
 
 fn wall_keys(edit app: App) {
   ui.on_event(event => {
