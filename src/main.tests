@@ -558,3 +558,15 @@ test "a new plan's file is only missed once it has been saved" with scenarios {
     press(saved, "", stale_warning)
   })
 }
+
+test "a saved plan isn't lost when its file is removed before the program is closed"
+    with scenarios {
+  with_file(one_picture(), () => {
+    process = open_screen("wall.json")
+    process.type_text(up)
+    expect becomes_true(1s, () => saved_corner() == (2000, 1250))
+    spoil_file(:removed)
+    close(process, :hup)
+    expect is_kept(moved_up(1))
+  })
+}
