@@ -570,3 +570,43 @@ test "a saved plan isn't lost when its file is removed before the program is clo
     expect is_kept(moved_up(1))
   })
 }
+
+test "whatever happens to the file after the last save, closing keeps the plan" (
+  mishap: Mishap,
+  closing: Closing,
+  has_moved: Bool,
+) with scenarios {
+  with_file(one_picture(), () => {
+    process = open_screen("wall.json")
+    if has_moved { process.type_text(up) }
+    scenarios.wait(1s)
+    plan = json.decode<Plan>(read_file("wall.json") else panic("it's gone"))
+    spoil_file(mishap)
+    spoiled = read_file("wall.json")
+    close(process, closing)
+    expect read_file("wall.json") == spoiled and not printout(process).contains(json.encode(plan))
+    if closing is :q { expect process.exit_code() == 0 }
+
+    // A run that only looked at a plan needn't keep it once the file has a newer version.
+    if mishap is :changed and not has_moved {
+      expect rescue_files().is_empty()
+    } else {
+      expect is_kept(plan) and printout(process).contains("{rescue_folder}/{rescue_files()[0]}")
+    }
+  })
+}
+
+test "a rescue file that's been removed or changed isn't trusted, or overwritten" (closing: Closing)
+    with scenarios {
+  with_file(one_picture(), () => {
+    process = open_screen("wall.json")
+    spoil_file(:damaged)
+    press(process, up, "Rescue file")
+    path = "{rescue_folder}/{rescue_files()[0]}"
+    is_changed = each(true, false)
+    if is_changed { scenarios.write_file(path, one_picture()) } else { scenarios.remove_file(path) }
+    close(process, closing)
+    expect is_kept(moved_up(1))
+    expect if is_changed { read_file(path) == one_picture() } else { read_file(path) is not none }
+  })
+}
