@@ -1,6 +1,7 @@
 # Notes
 
 ## Open questions
+- **Should a run whose saves all succeeded ever make a rescue file?** The ticket's first case says no, but rule 7 needs one if the file is removed or overwritten after the last save. For now the rule wins: on the way out the plan is rescued and its file is named, with the usual exit code and no JSON. The exception is a run that changed nothing, if the file holds another valid plan. That's taken for a newer version.
 - **Should weight stretch the wire?** The spec says to allow for "wire and weight", but only gives a rule for studs. For now the wire doesn't stretch, and weight only decides whether a frame needs studs.
 - **Should a move into a no-drill area be refused?** For now the picture may be drawn there, so that it can be moved across, and so that a pipe that's found later can be entered. It gets no holes until it's clear.
 - **Should a file with an uneven group or a repeated number be repaired?** For now it's refused with the reason, and has to be corrected by hand, since a repair would move or renumber a picture unseen.
@@ -38,7 +39,7 @@
 - Undo goes back to the start of the session. A run of arrow keys on the same selection is one step.
 - A file is refused as damaged if it has anything off the wall, two pictures with the same number, or a group that's unevenly spaced or out of line.
 - A file that's damaged, or that another program has changed meanwhile, is never overwritten. If the plan can't be saved the screen says so, and it's printed as JSON on the way out, with exit code 1 unless a signal ended the run.
-- A rescue file is named for the time that its run started, in UTC, and a random number. It holds the plan as of the last save that failed, so it's left behind if a later one succeeds.
+- A rescue file is named for the time that its run started, in UTC, and a random number. It holds the plan as of the last save that failed, so it's left behind if a later one succeeds. If something else changes it meanwhile, the run leaves it alone and starts another.
 - The screen warns for as long as the file is missing, can't be read or holds a plan that this run didn't read or write. The same plan laid out differently is no change. The next change that's made on the screen saves a missing file again.
 - In a terminal of under 24 rows, an open form can cover the warnings about the file.
 - `p` prints the list only if the file still holds the plan that's on the screen. Otherwise it says why not, with exit code 1.

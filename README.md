@@ -11,7 +11,7 @@ The plan is saved as you work. `--list` exits with 3 if a picture can't be drill
 
 If a save fails, the screen says NOT SAVED, and the whole plan goes to a rescue file in `~/.picture-wall`. The screen and the exit message name it, and it opens as any plan does. Each run has its own, and the program never removes one. If the rescue file can't be written either, as on a full disk, the screen says so. Then the only copy is the JSON that's printed on the way out, so **closing the terminal loses the unsaved work**.
 
-If something else changes or removes the file, the screen says within two seconds that its holes may be out of date. Nothing is reloaded or merged, so quit and open the plan again.
+If something else changes or removes the file, the screen says within two seconds that its holes may be out of date. Nothing is reloaded or merged, so quit and open the plan again. The plan on the screen then goes to a rescue file, unless you haven't changed it and the file has a newer version.
 
 ## A first wall
 In a form, Tab goes to the next field and Enter finishes. On the wall, `?` lists every key.

@@ -41,8 +41,9 @@ type State {
   app: App,
   saver: Saver,
   rescue: Rescue,
-  // Why the last save failed, if it did, and what became of the plan then.
+  // Why the last save failed, if it did.
   save_error: Text? = none,
+  // What became of a plan that isn't in its own file.
   rescued: Rescued? = none,
   is_out_of_date: Bool = false,
 }
@@ -52,7 +53,7 @@ fn save(path: Path, edit state: State) {
   claim state.saver.is_saved(state.app.plan)
     or any Rescue.keep(_, kept) returned _ { kept == state.app.plan }
 
-  // A save that succeeds makes no rescue file.
+  // Only a save that has failed leads to a rescue here.
   claim before Rescue.keep(_, _) { Saver.save failed }
 
   (state.save_error, state.rescued) = (none, none)
@@ -79,12 +80,23 @@ fn watch_file(path: Path, edit state: State) {
   if ui.every("watch", watch_interval) { state.is_out_of_date = state.saver.is_out_of_date(path) }
 }
 
-fn save_at_exit(path: Path, edit state: State) {
-  if not state.saver.is_saved(state.app.plan) { save(path, edit state) }
+// `opened` is what the file held when the run started.
+fn save_at_exit(path: Path, opened: Plan?, edit state: State) {
+  if not state.saver.is_saved(state.app.plan) {
+    save(path, edit state)
+  } else if state.saver.is_out_of_date(path) and not is_superseded(path, opened, state.app.plan) {
+    state.rescued = state.rescue.keep(state.app.plan)
+  }
+}
+
+// A plan that this run hasn't changed needs no rescue if its file has a newer version.
+fn is_superseded(path: Path, opened: Plan?, plan: Plan) -> Bool {
+  held = storage.load(path) catch _ { return false }
+  held is not none and opened == plan
 }
 
 // Takes over the terminal, runs the view until it ends, and then puts the terminal back.
-fn run_on_screen(path: Path, edit state: State) -> ui.Ending {
+fn run_on_screen(path: Path, opened: Plan?, edit state: State) -> ui.Ending {
   options = ui.Options { uses_mouse: false, uses_alt: false }
   (ending, received) = terminal.full_screen(time_to_stop, screen => with ScreenIo = screen.io() {
     ended = ui.run(
@@ -98,7 +110,7 @@ fn run_on_screen(path: Path, edit state: State) -> ui.Ending {
     )
 
     // Signals are still caught here, and a terminal that has gone can't get in the way.
-    as_cleanup(() => save_at_exit(path, edit state))
+    as_cleanup(() => save_at_exit(path, opened, edit state))
     ended
   })
 
@@ -145,7 +157,7 @@ fn run(options: Options) -> u8 {
   var app = App.new(loaded else Plan.new(if options.inches { :imperial } else { :metric }))
   if loaded is none { app.open(:wall) }
   var state = State { app, saver: Saver.new(loaded), rescue: Rescue.new() }
-  ending = run_on_screen(path, edit state) catch e {
+  ending = run_on_screen(path, loaded, edit state) catch e {
     fail Refusal { message: "can't use the terminal: {e}" }
   }
 

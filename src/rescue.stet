@@ -34,8 +34,13 @@ fn Rescue.write(edit self, plan: Plan) -> Path {
   proved require is_sound(plan)
 
   folder = rescue_folder()
+  found = @saver.look_at("{folder}/{@name}")
+
+  // The installer may have opened the file in another run, and be working on it there.
+  if found is :other { self = Rescue.new() }
+
   path: Path = "{folder}/{@name}"
-  if not @saver.is_saved(plan) {
+  if found is not :own or not @saver.is_saved(plan) {
     io.make_folders(folder) catch e { fail Refusal { message: "{e}" } }
     @saver.save(path, plan)
   }

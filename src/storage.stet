@@ -44,10 +44,23 @@ pub fn Saver.new(loaded: Plan?) -> Saver {
 
 pub fn Saver.is_saved(self, plan: Plan) -> Bool { @saved is some(saved) and saved == plan }
 
+pub type Contents = own | other | missing | unreadable
+
+pub fn Saver.look_at(self, path: Path) -> Contents {
+  bytes = io.read(path) catch e {
+    return if e.reason is :missing { :missing } else { :unreadable }
+  }
+
+  if @is_own_file(bytes) { :own } else { :other }
+}
+
 // Whether something else has changed or removed the file. If it can't be read, that may be so.
 pub fn Saver.is_out_of_date(self, path: Path) -> Bool {
-  bytes = io.read(path) catch e { return @has_had_file or e.reason is not :missing }
-  not @is_own_file(bytes)
+  match @look_at(path) {
+    :own => false
+    :missing => @has_had_file
+    :other | :unreadable => true
+  }
 }
 
 // Replaces the file all at once, unless someone else has changed it.
