@@ -125,6 +125,22 @@ test "a bad value is explained, and gets the focus" {
   expect run.app.plan.wall.height == 2500
 }
 
+fn after_drop(typed: Str) -> Run {
+  after("pRossi\t16\t12\t2\t{right}{right}\t{typed}\t0\r", Plan.new(:imperial))
+}
+
+test "a fraction whose top isn't less than its bottom is refused, with advice" {
+  run = after_drop(each("11/2", "13/8", "16/16", "1 3/2"))
+  expect run.app.editor is not none and run.app.plan.pictures.is_empty()
+  expect run.dialog_text().contains("A fraction's top must be less than its bottom")
+  expect run.dialog_text().contains("1 1/2")
+}
+
+test "a whole number and a fraction are read apart only if they're typed apart" {
+  (typed, sixteenths) = each(("1 1/2", 24), ("1-1/2", 24), ("1.5", 24), ("11/16", 11))
+  expect after_drop(typed).app.plan.pictures[0].frame.drop == sixteenths
+}
+
 test "a short terminal still shows why a picture was refused" {
   var run = after("")
   run.session.resize((80, 14))
