@@ -38,3 +38,17 @@ test "no typing makes a parser panic" (units: Units, typed: Text) {
   _ = units.parse_length(typed)
   _ = units.parse_weight(typed)
 }
+
+type Inches = Int where 0 <= it <= 64
+
+test "a fraction is read only if it's less than an inch, and on the tape" (whole: Inches?) {
+  (prefix, inches) = if whole is some(n) { ("{n}{each(" ", "-")}", Int(n)) } else { ("", 0) }
+  for bottom in 0..=32 {
+    for top in 0..=64 {
+      marks = List.filled_by(16, mark => mark)
+      mark = marks.first_where(mark => bottom > 0 and mark * bottom == top * 16)
+      expect Units.imperial.parse_length("{prefix}{top}/{bottom}")
+        == mark.map(sixteenths => 16 * inches + sixteenths)
+    }
+  }
+}
