@@ -90,8 +90,13 @@ pub fn Form.words(self, field: Field) -> Text {
 }
 
 pub fn Form.signed_length(self, field: Field) -> SignedLength {
-  @units.parse_length(@text(field)) else fail invalid(field, "type {@units.length_advice}")
+  typed = @text(field)
+  more = if @units is :imperial and typed.has('/') { fraction_advice } else { "" }
+  @units.parse_length(typed) else fail invalid(field, "type {@units.length_advice}{more}")
 }
+
+const fraction_advice =
+  ". A fraction's top must be less than its bottom, so write one and a half " + "as 1 1/2"
 
 pub fn Form.length(self, field: Field) -> Length {
   Length.of(@signed_length(field)) else fail invalid(field, "it can't be negative")

@@ -56,7 +56,10 @@ fn parse_inches(text: Str) -> Int? {
     else => return none
   }
 
-  whole * ticks_per_inch + try exact_ticks(numerator, try parse_whole(denominator))
+  // 11/2 is more likely to be a slip for 1 1/2 than to mean 5 1/2.
+  bottom = try parse_whole(denominator)
+  if numerator >= bottom { return none }
+  whole * ticks_per_inch + try exact_ticks(numerator, bottom)
 }
 
 type DecimalInches = Decimal(4)
