@@ -125,6 +125,14 @@ test "a bad value is explained, and gets the focus" {
   expect run.app.plan.wall.height == 2500
 }
 
+test "typing after a refusal replaces the value that was refused" {
+  var run = after("s200\t\t16\r", Plan.new(:metric))
+  expect run.screen.contains("it must be more than a stud's width")
+  run.press("400\r")
+  expect run.app.plan.studs.map(stud => Int(stud.center))
+    == List.filled_by(10, at => 200 + 400 * at)
+}
+
 fn after_drop(typed: Str) -> Run {
   after("pRossi\t16\t12\t2\t{right}{right}\t{typed}\t0\r", Plan.new(:imperial))
 }
