@@ -175,24 +175,26 @@ fn Run.dialog_text(self) -> Text {
   text.words().list().join(" ")
 }
 
+// Keys that get each form refused, and the label of the field that then has the focus.
+const refusals: List<(Str, Str)> = [
+  ("p\r", "Name"),
+  ("\r\t\t\t\t\t\t\t1\t\t\r", "Wire length"),
+  ("\r{back_tab}2399\r", "Center up"),
+  ("c{back_tab}x\r", "Slide"),
+  ("m3999\r", "Center across"),
+  (" \t g4000\r", "Gap"),
+  ("W2000\r", "Width"),
+  ("w\r", "Center across"),
+  ("s1\t\t1\r", "Repeat every"),
+  ("/Okafor\r", "Number or name"),
+]
+
 test "a refused form shows the whole reason, and the field that has the focus" (
   columns: Columns,
   rows: Rows,
   name_words: NameWords,
 ) {
-  (keys, focused) = each(
-    ("p\r", "Name"),
-    ("\r\t\t\t\t\t\t\t1\t\t\r", "Wire length"),
-    ("\r{back_tab}2399\r", "Center up"),
-    ("c{back_tab}x\r", "Slide"),
-    ("m3999\r", "Center across"),
-    (" \t g4000\r", "Gap"),
-    ("W2000\r", "Width"),
-    ("w\r", "Center across"),
-    ("s1\t\t1\r", "Repeat every"),
-    ("/Okafor\r", "Number or name"),
-  )
-
+  (keys, focused) = each(refusals)
   var plan = two_pictures()
   plan.pictures[0].name = "Rossi ".repeat(name_words).trim()
   var run = after("", plan)
@@ -201,6 +203,22 @@ test "a refused form shows the whole reason, and the field that has the focus" (
   reason = run.app.editor?.error else panic("the form wasn't refused")
   expect not reason.is_empty() and run.dialog_text().contains(reason)
   expect run.dialog_text().contains("{focused} ")
+}
+
+test "after any refusal the first thing typed replaces the field's text, unless it's corrected" {
+  (keys, focused) = each(refusals)
+  var run = after("{keys}{each("", "\r")}")
+  refused = copy (run.app.editor else panic("the form wasn't refused"))
+  field = refused.fields().first_where(field => field.label == focused) else panic("it's shown")
+  was = refused.form.text(field)
+  (typed, expected) = each(
+    ("75", "75"),
+    ("\x1b[200~7\x1b[201~5", "75"),
+    ("\x7f5", "{was.first_bytes(max(was.size - 1, 0))}5"),
+  )
+
+  run.press(typed)
+  expect run.app.editor is some(editor) and editor.form.text(field) == expected
 }
 
 test "the wall can't shrink past a picture" {
