@@ -7,7 +7,6 @@
 - **Should a file with an uneven group or a repeated number be repaired?** For now it's refused with the reason, and has to be corrected by hand, since a repair would move or renumber a picture unseen.
 - **Should `t` look after the rest of a group, and make the least move?** For now it can take a heavy neighbor off its stud, which is then flagged. It also aims for a stud's middle, so a hook that's already near the edge of a wide backing board can jump to another stud.
 - **Should overlapping frames make `--list` exit with 3?** For now they're only a warning in each entry, even if two frames are in the very same place.
-- **Should likely slips in typing be refused?** For now `11/2` is read as 5 1/2 inches and not 1 1/2, a stud can be entered twice, and typing in a field that's just been refused adds to its text if Enter was pressed in that field (16, then 400, gives 16400).
 
 ## Rules that must always hold
 1. If I drill where the list says, each frame's top edge ends up at the height that I drew.
@@ -22,6 +21,7 @@
 ## Other rules
 - Everything is measured from the left corner, as you face the wall, and from the floor, which is taken to be level.
 - Lengths are whole millimetres or sixteenths of an inch, up to a million of them. A finer one is refused, and not rounded. A plan's units can't be changed.
+- The first thing that's typed in a field replaces its text, on entering it and after any refusal. Backspace or a cursor key starts a correction instead.
 - Hardware is centered on its frame. A wire has to be longer than its span, and its two hooks can't be further apart than that.
 - A new no-drill area's clearance starts at 50 mm (2 in), and may be changed, even to 0.
 - A no-drill area includes its edge and its clearance, even over a stud. It's the hole that has to be outside it, and not the body of the hook.

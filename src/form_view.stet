@@ -7,7 +7,8 @@ import ./editors { Editor }
 import ./form { Field, Form, Invalid }
 import ./plan { Refusal }
 
-// The first thing that's typed in a field replaces what it held, as in a spreadsheet.
+// The first thing that's typed in a field replaces what it held, as in a spreadsheet. So does the
+// first after a refusal.
 type Typing { replaces: Bool = true }
 Typing is Bytes
 
@@ -103,9 +104,8 @@ fn replace_on_typing(edit editor: Editor, field: Field) {
     encode_to<Typing>,
     (edit typing) => {
       ui.intercept_keys(event => {
-        if typing.replaces and event is :key(:char(_), :plain) | :paste(_) {
-          editor.form.set(field, "")
-        }
+        replaces = typing.replaces or not editor.error.is_empty()
+        if replaces and event is :key(:char(_), :plain) | :paste(_) { editor.form.set(field, "") }
 
         typing.replaces = false
         editor.error.clear()
