@@ -2,6 +2,7 @@
 import random
 import ./plan { Group }
 import ./samples { hooked_at, picture_at, row_of_three, studded_wall, wall_with }
+import ./units { Length }
 
 const back_tab = "\x1b[Z"
 const up = "\x1b[A"
@@ -358,6 +359,24 @@ test "t keeps both hooks 10 mm inside their studs, or is refused" {
   too_wide = wall_with([picture_at(1000, 1200, :d_rings(419), 15)])
   refused = after("t", too_wide)
   expect refused.screen.contains("No place") and refused.app.plan == too_wide
+}
+
+fn on_backing_board(across: Length) -> Plan {
+  studded_wall([(1300, 600), (1800, 38)], [hooked_at(across, 40)])
+}
+
+test "t leaves a hook on a good backing board, with nothing to undo" {
+  var run = after("t", on_backing_board(1580))
+  expect run.app.plan == on_backing_board(1580) and run.screen.contains("already on studs")
+  run.press("u")
+  expect run.screen.contains("nothing to undo")
+}
+
+test "t takes a hook off a backing board's edge" {
+  var run = after("", on_backing_board(1595))
+  expect run.screen.contains("stud edge")
+  run.press("t")
+  expect run.app.plan == on_backing_board(1800)
 }
 
 test "a hook at a stud's edge isn't drawn as one in a stud" {
