@@ -165,6 +165,16 @@ pub fn App.slide_to_studs(edit self) {
       }
   }
 
+  // A picture whose hooks were already like that is refused, and nothing moves or is left to undo.
+  spec was = old self
+  claim if was.selected is some(:picture(index)) and index < was.plan.pictures.size {
+    is_well_hung = every hole in was.plan.pictures[index].holes() {
+      is_in_wood(was.plan, hole) and is_safe(was.plan, hole)
+    }
+
+    if is_well_hung { fails and identical(self, was) }
+  }
+
   // A place that's found is never refused.
   claim if stud_search.nearest_shift returned some(_) { succeeds }
 
