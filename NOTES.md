@@ -5,7 +5,6 @@
 - **Should weight stretch the wire?** The spec says to allow for "wire and weight", but only gives a rule for studs. For now the wire doesn't stretch, and weight only decides whether a frame needs studs.
 - **Should a move into a no-drill area be refused?** For now the picture may be drawn there, so that it can be moved across, and so that a pipe that's found later can be entered. It gets no holes until it's clear.
 - **Should a file with an uneven group or a repeated number be repaired?** For now it's refused with the reason, and has to be corrected by hand, since a repair would move or renumber a picture unseen.
-- **Should `t` look after the rest of a group, and make the least move?** For now it can take a heavy neighbor off its stud, which is then flagged. It also aims for a stud's middle, so a hook that's already near the edge of a wide backing board can jump to another stud.
 - **Should overlapping frames make `--list` exit with 3?** For now they're only a warning in each entry, even if two frames are in the very same place.
 
 ## Rules that must always hold
@@ -32,7 +31,7 @@
 - Frames, areas and the centers of studs stay on the wall. An arrow key stops at the edge, and any other change that would pass it is refused.
 - A picture has at most one caption, which is stuck on and has no holes. A group's gaps are between frames, and take no account of captions.
 - A frame that's resized keeps its center. Editing a picture in a group moves the others to keep the spacing, and removing one closes the gap. Grouping a member of a group takes in all of that group.
-- Sliding to studs looks only at the selected picture's hooks, and goes to the nearest place that has them as near the middles of their studs as they can be. Pictures that move with it may end up flagged.
+- Sliding to studs looks only at the selected picture's hooks. If they all meet studs already, and can be drilled for, it moves nothing and says so. Otherwise it goes to the nearest place that has them as near the middles of their studs as they can be. It may take a neighbor off its stud, which is then flagged.
 - While pictures are marked, the arrows and `g` apply to them and their groups, whatever is selected. So does `m`, but it needs a picture to be selected.
 - The details under the drawing have six rows, and end in … if there's more, which may be a hole. The list has it all.
 - A picture keeps its number. A new one takes the lowest that's free.

@@ -52,7 +52,7 @@ These hold of any call that finishes. That the program never crashes is only tes
 - A frame hung from the holes that are worked out for it is level, and within half a millimetre (or 1/32 in) of where it's drawn, given the measurements entered.
 - No such hole is in a no-drill area, within its clearance or off the wall. A picture gets no holes only if one of them would be, and then the reason is true of one of its hooks.
 - A frame is flagged as heavy exactly when it's above the limit and one of its hooks isn't at least 10 mm (3/8 in) inside a stud.
-- Sliding to studs leaves each of that picture's hooks that far inside a stud and outside every no-drill area. The search finds such a place whenever there's one at that height that keeps the moving frames on the wall. Which place it picks is only tested.
+- Sliding to studs leaves each of that picture's hooks that far inside a stud and outside every no-drill area. The search finds such a place whenever there's one at that height that keeps the moving frames on the wall. Which place it picks is only tested. If the hooks are like that already, nothing changes.
 
 **The list**
 - Each picture's entry is headed by its number and name. It has a line for each of those holes, marked "stud", "stud edge" or "no stud" correctly, for its heavy flag and its reason for having no holes, and for the corners of its frame and caption.

@@ -166,19 +166,28 @@ pub fn App.slide_to_studs(edit self) {
   }
 
   // A picture whose hooks were already like that is refused, and nothing moves or is left to undo.
+  // Any other that may move gets a search.
   spec was = old self
   claim if was.selected is some(:picture(index)) and index < was.plan.pictures.size {
     is_well_hung = every hole in was.plan.pictures[index].holes() {
       is_in_wood(was.plan, hole) and is_safe(was.plan, hole)
     }
 
-    if is_well_hung { fails and identical(self, was) }
+    if is_well_hung {
+      fails and identical(self, was)
+    } else if was.chosen().has(index) {
+      stud_search.nearest_shift called
+    }
   }
 
   // A place that's found is never refused.
   claim if stud_search.nearest_shift returned some(_) { succeeds }
 
   index = @selected_picture()
+  if drilling.is_on_studs(@plan, @plan.pictures[index]) {
+    fail Refusal { message: "It's already on studs, so nothing has moved." }
+  }
+
   chosen = @chosen()
   if not chosen.has(index) {
     fail Refusal { message: "Select one of the marked pictures first." }

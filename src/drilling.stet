@@ -56,6 +56,13 @@ pub fn is_heavy(plan: Plan, picture: Picture) -> Bool {
   picture.frame.weight > plan.wall.weight_limit
 }
 
+// Whether each hook meets a stud, and can be drilled for.
+pub fn is_on_studs(plan: Plan, picture: Picture) -> Bool {
+  claim result == every hole in picture.holes() { is_in_wood(plan, hole) and is_safe(plan, hole) }
+
+  picture.holes().all(hole => meets_stud(plan, hole) and obstacle_at(plan, hole) is none)
+}
+
 pub fn meets_stud(plan: Plan, hole: Point) -> Bool {
   claim result == is_in_wood(plan, hole)
 

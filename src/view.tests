@@ -372,6 +372,13 @@ test "t leaves a hook on a good backing board, with nothing to undo" {
   expect run.screen.contains("nothing to undo")
 }
 
+test "t still moves a hook that's in a stud, but in a no-drill area" {
+  run = after("t", studded_wall([(1000, 38), (1400, 38)], [hooked_at(1000)]))
+  expect run.screen.contains("already on studs")
+  piped = after("nPipe\t20\t2400\t1000\t1200\r/1\rt", run.app.plan)
+  expect piped.app.plan.pictures == [hooked_at(1400)]
+}
+
 test "t takes a hook off a backing board's edge" {
   var run = after("", on_backing_board(1595))
   expect run.screen.contains("stud edge")
