@@ -2,10 +2,6 @@
 
 ## Open questions
 - **Should a run whose saves all succeeded ever make a rescue file?** The ticket's first case says no, but rule 7 needs one if the file is removed or overwritten after the last save. For now the rule wins: on the way out the plan is rescued and its file is named, with the usual exit code and no JSON. The exception is a run that changed nothing, if the file holds another valid plan. That's taken for a newer version.
-- **Should weight stretch the wire?** The spec says to allow for "wire and weight", but only gives a rule for studs. For now the wire doesn't stretch, and weight only decides whether a frame needs studs.
-- **Should a move into a no-drill area be refused?** For now the picture may be drawn there, so that it can be moved across, and so that a pipe that's found later can be entered. It gets no holes until it's clear.
-- **Should a file with an uneven group or a repeated number be repaired?** For now it's refused with the reason, and has to be corrected by hand, since a repair would move or renumber a picture unseen.
-- **Should overlapping frames make `--list` exit with 3?** For now they're only a warning in each entry, even if two frames are in the very same place.
 
 ## Rules that must always hold
 1. If I drill where the list says, each frame's top edge ends up at the height that I drew.
@@ -22,12 +18,15 @@
 - Lengths are whole millimetres or sixteenths of an inch, up to a million of them. A finer one is refused, and not rounded. A plan's units can't be changed.
 - The first thing that's typed in a field replaces its text, on entering it and after any refusal. Backspace or a cursor key starts a correction instead.
 - Hardware is centered on its frame. A wire has to be longer than its span, and its two hooks can't be further apart than that.
+- The wire doesn't stretch. Weight only decides whether studs are needed.
 - A new no-drill area's clearance starts at 50 mm (2 in), and may be changed, even to 0.
 - A no-drill area includes its edge and its clearance, even over a stud. It's the hole that has to be outside it, and not the body of the hook.
+- A picture may be drawn over a no-drill area, and has no holes while a hook is in it.
 - If one of a frame's holes is blocked, neither is listed. A heavy frame that misses the studs keeps its holes, under its flag.
 - One stud has to give a hook its margin on both sides, so two that touch don't count as a wider one, and one under 20 mm (3/4 in) wide takes no hook.
 - The weight limit is for the whole frame, however many hooks it has. A frame that's exactly at the limit isn't flagged.
 - Overlaps, a covered switch, a hook that will show and a caption that's off the wall are warnings. They don't hold back holes or change the exit code.
+- A stud may be entered twice.
 - Frames, areas and the centers of studs stay on the wall. An arrow key stops at the edge, and any other change that would pass it is refused.
 - A picture has at most one caption, which is stuck on and has no holes. A group's gaps are between frames, and take no account of captions.
 - A frame that's resized keeps its center. Editing a picture in a group moves the others to keep the spacing, and removing one closes the gap. Grouping a member of a group takes in all of that group.
@@ -36,8 +35,8 @@
 - The details under the drawing have six rows, and end in … if there's more, which may be a hole. The list has it all.
 - A picture keeps its number. A new one takes the lowest that's free.
 - Undo goes back to the start of the session. A run of arrow keys on the same selection is one step.
-- A file is refused as damaged if it has anything off the wall, two pictures with the same number, or a group that's unevenly spaced or out of line.
-- A file that's damaged, or that another program has changed meanwhile, is never overwritten. If the plan can't be saved the screen says so, and it's printed as JSON on the way out, with exit code 1 unless a signal ended the run.
+- A file is refused as damaged if it has anything off the wall, two pictures with the same number, or a group that's unevenly spaced or out of line. It isn't repaired.
+- A file that's damaged, or that another program has changed meanwhile, is never overwritten. If the plan can't be saved it's rescued, and also printed as JSON on the way out, with exit code 1 unless a signal ended the run.
 - A rescue file is named for the time that its run started, in UTC, and a random number. It holds the plan as of the last save that failed, so it's left behind if a later one succeeds. If something else changes it meanwhile, the run leaves it alone and starts another.
 - The screen warns for as long as the file is missing, can't be read or holds a plan that this run didn't read or write. The same plan laid out differently is no change. The next change that's made on the screen saves a missing file again.
 - In a terminal of under 24 rows, an open form can cover the warnings about the file.

@@ -77,4 +77,4 @@ These hold of any call that finishes. That the program never crashes is only tes
 When a file is opened, and at every change, the plan is checked: frames, areas and studs are on the wall, no two pictures have the same number, and every group is evenly spaced and in line. A file or a change that fails is refused. It's proved that this check refuses just those plans, and that every plan that's shown, brought back by undo or saved would pass it.
 
 ## What's only tested
-Reading what's typed, which key does what, the drawing, the other warnings, that undo brings back the right plan, and the rest of saving: reading back what was written, crashes, a full disk and two runs at once. The whole printed list and its exit code are compared with a slow model, on random crowded walls in both units.
+Reading what's typed, which key does what, the drawing, the other warnings, that undo brings back the right plan, and the rest of saving: reading back what was written, crashes, a full disk, two runs at once, the rescue file's name, rescuing a plan whose file was lost after its last save, and the warning that the file has changed. The whole printed list and its exit code are compared with a slow model, on random crowded walls in both units.
