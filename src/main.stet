@@ -19,6 +19,9 @@ import ./view
 claim never uses files except [files.read, io.update, io.make_folders]
 claim never uses files except [files.read, Saver.save, io.make_folders]
 
+// No save goes round the one that rescues the plan if it fails.
+claim never uses Saver.save except [save, Rescue.keep]
+
 // Arranges pictures on a wall, and keeps the plan in FILE.
 data Options {
   file: cli.File,
@@ -84,15 +87,16 @@ fn watch_file(path: Path, edit state: State) {
 fn save_at_exit(path: Path, opened: Plan?, edit state: State) {
   if not state.saver.is_saved(state.app.plan) {
     save(path, edit state)
-  } else if state.saver.is_out_of_date(path) and not is_superseded(path, opened, state.app.plan) {
+  } else if state.saver.is_out_of_date(path) and not is_superseded(path, opened, state) {
     state.rescued = state.rescue.keep(state.app.plan)
   }
 }
 
 // A plan that this run hasn't changed needs no rescue if its file has a newer version.
-fn is_superseded(path: Path, opened: Plan?, plan: Plan) -> Bool {
+fn is_superseded(path: Path, opened: Plan?, state: State) -> Bool {
+  if opened != state.app.plan or state.saver.look_at(path) is not :other { return false }
   held = storage.load(path) catch _ { return false }
-  held is not none and opened == plan
+  held is not none
 }
 
 // Takes over the terminal, runs the view until it ends, and then puts the terminal back.

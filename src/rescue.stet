@@ -24,7 +24,9 @@ pub fn Rescue.keep(edit self, plan: Plan) -> Rescued {
   proved require is_sound(plan)
 
   // A plan counts as rescued only once it has been written.
-  claim if result is :kept(_, _) { @saver.is_saved(plan) }
+  claim if result is :kept(_, _) {
+    @saver.is_saved(plan) and ((old @saver).is_saved(plan) or Saver.save returned _)
+  }
 
   path = @write(plan) catch refusal { return :failed(refusal.message) }
   :kept(@name, path.display())

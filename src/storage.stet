@@ -47,10 +47,11 @@ pub fn Saver.is_saved(self, plan: Plan) -> Bool { @saved is some(saved) and save
 pub type Contents = own | other | missing | unreadable
 
 pub fn Saver.look_at(self, path: Path) -> Contents {
-  bytes = io.read(path) catch e {
-    return if e.reason is :missing { :missing } else { :unreadable }
-  }
+  stat = (io.stat(path) catch _ { return :unreadable }) else return :missing
 
+  // Reading a named pipe would freeze the screen.
+  if stat.kind is not :file { return :unreadable }
+  bytes = io.read(path) catch _ { return :unreadable }
   if @is_own_file(bytes) { :own } else { :other }
 }
 

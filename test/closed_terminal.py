@@ -4,6 +4,7 @@ import os
 import pty
 import select
 import subprocess
+import time
 
 PROGRAM = os.environ["PROGRAM"]
 RESCUE_FOLDER = os.path.abspath("home/.picture-wall")
@@ -20,8 +21,18 @@ def wait_for(terminal, text):
         shown += os.read(terminal, 65536)
 
 
-def add_okafor_and_close(file, last_shown):
-    """Another program overwrites the file once the plan is open."""
+def overwrite(file):
+    with open(file, "w") as plan:
+        plan.write("shopping list")
+
+
+def make_pipe(file):
+    os.remove(file)
+    os.mkfifo(file)
+    time.sleep(1)  # The screen looks at it meanwhile, and mustn't wait for a writer.
+
+
+def add_okafor_and_close(file, spoil, last_shown):
     with open(file, "w") as plan:
         plan.write('{"units": "metric", "wall": {"width": 4000, "height": 2400, "weight_limit": 10}}')
     child, terminal = pty.fork()
@@ -29,8 +40,7 @@ def add_okafor_and_close(file, last_shown):
         os.execv(PROGRAM, [PROGRAM, file])
 
     wait_for(terminal, b"quit")
-    with open(file, "w") as plan:
-        plan.write("shopping list")
+    spoil(file)
     os.write(terminal, ADD_OKAFOR)
     wait_for(terminal, last_shown)
     os.close(terminal)
@@ -38,11 +48,12 @@ def add_okafor_and_close(file, last_shown):
 
 
 # The first is closed before any save has been tried.
-add_okafor_and_close("early.json", b"[ ]")
-add_okafor_and_close("late.json", b".picture-wall/")
+add_okafor_and_close("early.json", overwrite, b"[ ]")
+add_okafor_and_close("late.json", overwrite, b".picture-wall/")
+add_okafor_and_close("pipe.json", make_pipe, b".picture-wall/")
 
 names = os.listdir(RESCUE_FOLDER)
-assert len(names) == 2, names
+assert len(names) == 3, names
 for name in names:
     command = [PROGRAM, os.path.join(RESCUE_FOLDER, name), "--list"]
     run = subprocess.run(command, capture_output=True, text=True, timeout=20)
