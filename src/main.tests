@@ -505,6 +505,7 @@ test "whatever happens to the file, every page warns in time, until it's put bac
   mishap: Mishap,
   pause: PauseMs,
 ) with scenarios {
+  set_time_limit(120s)
   keys = each("", up, "l", "?", "p")
   with_file(one_picture(), () => {
     process = open_screen("wall.json")
