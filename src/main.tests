@@ -478,8 +478,13 @@ test "whatever fails, a rescue file that's named holds the plan" with scenarios 
   with_file(one_picture(), () => {
     process = open_screen("wall.json")
     spoil_file(:damaged)
+
+    // A signal could otherwise come before the move. No save is due yet.
+    process.type_text(up)
+    scenarios.wait(50ms)
+    expect screen(process).contains("1620 mm up") and rescue_files().is_empty()
     simulate(() => {
-      process.type_text("{up}q")
+      process.type_text("q")
       _ = process.wait_for_exit(1m)
     })
 
