@@ -1,23 +1,30 @@
 # Notes
 
 ## Open questions
-- **Should a run whose saves all succeeded ever make a rescue file?** The ticket's first case says no, but rule 7 needs one if the file is removed or overwritten after the last save. For now the rule wins: on the way out the plan is rescued and its file is named, with the usual exit code and no JSON. The exception is a run that changed nothing, if the file holds another valid plan. That's taken for a newer version.
+None.
 
 ## Rules that must always hold
-1. If I drill where the list says, each frame's top edge ends up at the height that I drew.
+1. If I drill where the list says, each frame's top edge ends up at the height that I drew. A frame on a cleat that's fixed as the list says hangs level, at that height.
 2. I'm never told to drill in a no-drill area, or off the wall.
-3. A frame above the weight limit is flagged unless every hook is at least 10 mm (3/8 in) inside a stud.
+3. A frame above the weight limit is flagged unless every hook or screw is at least 10 mm (3/8 in) inside a stud.
 4. A caption goes wherever its picture goes.
 5. A group's gaps are equal and its frames are in line, and moving, editing or removing a member keeps them so.
 6. The list accounts for every picture. One that can't be hung says why.
 7. However the program is closed, my plan is in its file or a rescue file, unless neither can be written. Neither is ever half written.
 8. While pictures are marked, no arrow key moves a stud or a no-drill area.
+9. A cleat that has holes has a screw on each side, and none within 20 mm (3/4 in) of its ends or in a no-drill area.
 
 ## Other rules
 - Everything is measured from the left corner, as you face the wall, and from the floor, which is taken to be level.
 - Lengths are whole millimetres or sixteenths of an inch, up to a million of them. A finer one is refused, and not rounded. A plan's units can't be changed.
 - The first thing that's typed in a field replaces its text, on entering it and after any refusal. Backspace or a cursor key starts a correction instead.
 - Hardware is centered on its frame. A wire has to be longer than its span, and its two hooks can't be further apart than that.
+- A cleat is from 100 mm (4 in) long to as wide as its frame, and is centered on it, rounding to the left. Its screws are more than 0 below its top, and above the frame's bottom edge. It has no hook offset. Anything else is refused, in a form or a file.
+- A cleat's screws are all at one height, and follow every change to the picture, the studs and the no-drill areas. A spot is usable if it's at least 20 mm (3/4 in) from both ends of the bar, outside every no-drill area, and not "stud edge".
+- Each unbroken run of usable spots that meet studs gets a screw at its middle, rounding to the left. If its first and last spots are 100 mm (4 in) or more apart, it gets one at each of those instead.
+- A cleat's sides begin 20 mm (3/4 in) left and right of the frame's center, as its form shows it, which for an odd width is rounded to the left. A side with no screw yet gets one at its outermost usable spot.
+- If a side has no usable spot, the picture has no holes. It gives the side (the left, if both), and names the first no-drill area that was entered of those over that side's spots, if any.
+- A heavy frame on a cleat is flagged unless it has screws and they all meet studs. Under the flag is the shortest longer cleat, no wider than the frame, that would clear it there, or a line to say that none would.
 - The wire doesn't stretch. Weight only decides whether studs are needed.
 - A new no-drill area's clearance starts at 50 mm (2 in), and may be changed, even to 0.
 - A no-drill area includes its edge and its clearance, even over a stud. It's the hole that has to be outside it, and not the body of the hook.
@@ -31,12 +38,14 @@
 - A picture has at most one caption, which is stuck on and has no holes. A group's gaps are between frames, and take no account of captions.
 - A frame that's resized keeps its center. Editing a picture in a group moves the others to keep the spacing, and removing one closes the gap. Grouping a member of a group takes in all of that group.
 - Sliding to studs looks only at the selected picture's hooks. If they all meet studs already, and can be drilled for, it moves nothing and says so. Otherwise it goes to the nearest place that has them as near the middles of their studs as they can be. It may take a neighbor off its stud, which is then flagged.
+- A picture on a cleat slides the least distance at which it has screws and they all meet studs, to the left on a tie. It too says so if that's true already, or if there's no such place.
 - While pictures are marked, the arrows and `g` apply to them and their groups, whatever is selected. So does `m`, but it needs a picture to be selected.
 - The details under the drawing have six rows, and end in … if there's more, which may be a hole. The list has it all.
 - A picture keeps its number. A new one takes the lowest that's free.
 - Undo goes back to the start of the session. A run of arrow keys on the same selection is one step.
 - A file is refused as damaged if it has anything off the wall, two pictures with the same number, or a group that's unevenly spaced or out of line. It isn't repaired.
 - A file that's damaged, or that another program has changed meanwhile, is never overwritten. If the plan can't be saved it's rescued, and also printed as JSON on the way out, with exit code 1 unless a signal ended the run.
+- If the file is removed or overwritten after the last save, the plan is rescued on the way out and that file is named, with the usual exit code and no JSON. The exception is a run that changed nothing, if the file holds another valid plan. That's taken for a newer version.
 - A rescue file is named for the time that its run started, in UTC, and a random number. It holds the plan as of the last save that failed, so it's left behind if a later one succeeds. If something else changes it meanwhile, the run leaves it alone and starts another.
 - The screen warns for as long as the file is missing, can't be read or holds a plan that this run didn't read or write. The same plan laid out differently is no change. The next change that's made on the screen saves a missing file again.
 - In a terminal of under 24 rows, an open form can cover the warnings about the file.
