@@ -40,6 +40,7 @@ None.
 - Sliding to studs looks only at the selected picture's hooks. If they all meet studs already, and can be drilled for, it moves nothing and says so. Otherwise it goes to the nearest place that has them as near the middles of their studs as they can be. It may take a neighbor off its stud, which is then flagged.
 - A picture on a cleat slides the least distance at which it has screws and they all meet studs, to the left on a tie. It too says so if that's true already, or if there's no such place.
 - While pictures are marked, the arrows and `g` apply to them and their groups, whatever is selected. So does `m`, but it needs a picture to be selected.
+- If the header is too long for the terminal, its parts close up. Then they're left out from the left, starting with the wall's size.
 - The details under the drawing have six rows, and end in … if there's more, which may be a hole. The list has it all.
 - A picture keeps its number. A new one takes the lowest that's free.
 - Undo goes back to the start of the session. A run of arrow keys on the same selection is one step.

@@ -55,26 +55,48 @@ fn wall_page(edit app: App) {
   if app.editor is none { wall_keys(edit app) } else { form_view.show(edit app) }
 }
 
+// In a narrow terminal its parts close up, and then the first ones give way.
 fn header(app: App) {
-  plan = app.plan
-  ui.row(gap: 2, style: Style { reverse: true }, () => {
-    ui.label(" Wall {report.size(plan.units, plan.wall.width, plan.wall.height)}")
-    ui.label(plan.pictures.size.with_noun("picture", "pictures"))
-    flagged = review.flagged(plan).size
-    if flagged > 0 {
-      ui.label("{flagged} flagged", style: Style { color: :red, bold: true })
-    }
-
-    ui.label("step {plan.units.length(app.step_length())}")
-    if not app.marked.is_empty() {
-      ui.label("{app.marked.size} marked")
-    } else if app.chosen().size > 1 {
-      ui.label("group of {app.chosen().size}")
-    }
-
-    if app.zoom > 0 { ui.label("zoom x{1 << app.zoom}") }
-    ui.spacer()
+  parts = header_parts(app)
+  ui.with_size(height: :fixed(1), (columns, _) => {
+    gap = if header_width(parts, 2) <= columns { 2 } else { 1 }
+    var first = 0
+    while first < parts.size - 1 and header_width(parts[first..], gap) > columns { first += 1 }
+    ui.row(gap: gap, style: Style { reverse: true }, () => {
+      for at, part in parts[first..] {
+        ui.label(if at == 0 { " {part.text}" } else { part.text }, style: part.style)
+      }
+    })
   })
+}
+
+type HeaderPart { text: Text, style: Style = Style {} }
+
+fn header_width(parts: [HeaderPart], gap: Size) -> Int {
+  1 + parts.sum(part => part.text.size) + gap * (parts.size - 1)
+}
+
+fn header_parts(app: App) -> List<HeaderPart> {
+  plan = app.plan
+  var parts: List<HeaderPart> = [
+    HeaderPart { text: "Wall {report.size(plan.units, plan.wall.width, plan.wall.height)}" },
+    HeaderPart { text: plan.pictures.size.with_noun("picture", "pictures") },
+  ]
+
+  flagged = review.flagged(plan).size
+  if flagged > 0 {
+    parts.push(HeaderPart { text: "{flagged} flagged", style: Style { color: :red, bold: true } })
+  }
+
+  parts.push(HeaderPart { text: "step {plan.units.length(app.step_length())}" })
+  if not app.marked.is_empty() {
+    parts.push(HeaderPart { text: "{app.marked.size} marked" })
+  } else if app.chosen().size > 1 {
+    parts.push(HeaderPart { text: "group of {app.chosen().size}" })
+  }
+
+  if app.zoom > 0 { parts.push(HeaderPart { text: "zoom x{1 << app.zoom}" }) }
+  parts
 }
 
 fn details(plan: Plan, item: Item) {

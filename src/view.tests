@@ -51,6 +51,25 @@ test "zoom stops at both ends" {
   expect after("--+").screen.contains("zoom x2") and after("+".repeat(9)).app.zoom == 5
 }
 
+fn header_of(plan: Plan, keys: Str) -> Text { after(keys, plan).screen.lines()[0] }
+
+test "at 80 columns the header shows the zoom, and cuts nothing short" {
+  var plan = wall_with(List.filled_by(12, at => {
+    picture_at(at * 500, 1200, weight: 20, number: u32(at + 1))
+  }))
+
+  (plan.wall.width, plan.studs) = (12_000, [])
+  grouped = "{" \t".repeat(12)}g\r+++++"
+  expect header_of(plan, "+")
+    == " Wall 12000 x 2400 mm  12 pictures  12 flagged  step 50 mm  zoom x2"
+  expect header_of(plan, "{grouped}]")
+    == " Wall 12000 x 2400 mm 12 pictures 12 flagged step 250 mm group of 12 zoom x32"
+
+  (plan.units, plan.wall.width, plan.wall.height) = (:imperial, 12_015, 2415)
+  expect header_of(plan, "{grouped}[[")
+    == " 12 pictures 12 flagged step 1/16 in group of 12 zoom x32"
+}
+
 test "a screen of any size can be drawn" (columns: u8, rows: u8) {
   var run = after("")
   run.session.resize((Int(columns), Int(rows)))
