@@ -64,7 +64,7 @@ pub fn Editor.title(self) -> Text {
 
 pub fn Editor.fields(self) -> List<Field> {
   match @subject {
-    :wall => [:width, :height, :weight_limit]
+    :wall => [:wall_width, :wall_height, :weight_limit]
     :new_picture | :existing(:picture(_)) => picture_form.fields(@form)
     :new_area(_) | :existing(:area(_)) => [:name, :width, :height, :across, :up, :clearance]
     :new_studs => [:across, :width, :repeat]

@@ -11,6 +11,8 @@ pub table Field    | label: Str       | kind: Kind | hint: Str {
   name             | "Name"           | :words     | "What the drilling list calls it."
   width            | "Width"          | :length    | "From outer edge to outer edge."
   height           | "Height"         | :length    | "From outer edge to outer edge."
+  wall_width       | "Width"          | :length    | "From the left corner to the right corner."
+  wall_height      | "Height"         | :length    | "From the floor to the ceiling."
   across           | "Center across"  | :length    | "From the wall's left corner to its center."
   up               | "Center up"      | :length    | "From the floor to its center."
   weight_limit     | "Weight limit"   | :weight    | "A heavier frame needs a stud for each hook."

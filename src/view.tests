@@ -133,6 +133,12 @@ test "typing in a field replaces its value, unless it's being corrected" {
   expect run.app.editor is none
 }
 
+test "the hints for the wall's size speak of the room, and a frame's of its edges" {
+  expect after("W").dialog_text().contains("From the left corner to the right corner.")
+  expect after("W\t").dialog_text().contains("From the floor to the ceiling.")
+  expect after("p\t").dialog_text().contains("From outer edge to outer edge.")
+}
+
 test "a form keeps the wall's keys, and Esc drops what was typed" {
   run = after("Wq{up}{escape}")
   expect run.app.plan == two_pictures() and run.app.editor is none and not run.session.has_quit()

@@ -4,15 +4,15 @@ import ./plan { Area, AreaKind, Plan, Stud, Wall }
 import ./units { Length, Units }
 
 pub fn fill_wall(edit form: Form, wall: Wall) {
-  form.set_length(:width, wall.width)
-  form.set_length(:height, wall.height)
+  form.set_length(:wall_width, wall.width)
+  form.set_length(:wall_height, wall.height)
   form.set_weight(:weight_limit, wall.weight_limit)
 }
 
 pub fn read_wall(form: Form) -> Wall {
   Wall {
-    width: form.positive_length(:width),
-    height: form.positive_length(:height),
+    width: form.positive_length(:wall_width),
+    height: form.positive_length(:wall_height),
     weight_limit: form.weight(:weight_limit),
   }
 }
