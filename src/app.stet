@@ -160,7 +160,7 @@ pub fn App.slide_to_studs(edit self) {
   claim if succeeds {
     @selected is some(:picture(index))
       and index < @plan.pictures.size
-      and every hole in @plan.pictures[index].holes() {
+      and every hole in @plan.pictures[index].hooks() {
         is_in_wood(@plan, hole) and is_safe(@plan, hole)
       }
   }
@@ -169,7 +169,7 @@ pub fn App.slide_to_studs(edit self) {
   // Any other that may move gets a search.
   spec was = old self
   claim if was.selected is some(:picture(index)) and index < was.plan.pictures.size {
-    is_well_hung = every hole in was.plan.pictures[index].holes() {
+    is_well_hung = every hole in was.plan.pictures[index].hooks() {
       is_in_wood(was.plan, hole) and is_safe(was.plan, hole)
     }
 

@@ -132,7 +132,7 @@ fn draw_picture(edit canvas: Frame, view: Viewport, plan: Plan, index: Size, foc
 }
 
 fn draw_hooks(edit canvas: Frame, view: Viewport, plan: Plan, picture: Picture) {
-  for hole in picture.holes() {
+  for hole in picture.hooks() {
     (mark, style) = if drilling.obstacle_at(plan, hole) is not none {
       ("×", Style { color: :red, bold: true })
     } else if drilling.meets_stud(plan, hole) {

@@ -19,12 +19,12 @@ pub fn hanging(plan: Plan, picture: Picture) -> Hanging {
   claim every hole in result.holes { is_safe(plan, hole) }
 
   // A picture is held back only if it has to be, and then there's a reason to give.
-  claim (result.obstacle is none) == every hole in picture.holes() { is_safe(plan, hole) }
+  claim (result.obstacle is none) == every hole in picture.hooks() { is_safe(plan, hole) }
   claim result.holes.is_empty() == (result.obstacle is not none)
 
   // The reason is true of one of its hooks.
   claim if result.obstacle is some(obstacle) {
-    any hole in picture.holes() { is_in_the_way(plan, obstacle, hole) }
+    any hole in picture.hooks() { is_in_the_way(plan, obstacle, hole) }
   }
 
   // The holes put the top edge at its drawn height.
@@ -34,14 +34,14 @@ pub fn hanging(plan: Plan, picture: Picture) -> Hanging {
   // A heavy frame is flagged unless its hooks meet studs, and no other frame is.
   claim result.needs_studs
     == (picture.frame.weight > plan.wall.weight_limit
-      and not every hole in picture.holes() { is_in_wood(plan, hole) })
+      and not every hole in picture.hooks() { is_in_wood(plan, hole) })
 
   // Nothing heavy is left on plaster without a flag.
   claim if picture.frame.weight > plan.wall.weight_limit and not result.needs_studs {
     every hole in result.holes { is_in_wood(plan, hole) }
   }
 
-  holes = picture.holes()
+  holes = picture.hooks()
   needs_studs = is_heavy(plan, picture) and not holes.all(hole => meets_stud(plan, hole))
   for hole in holes {
     if obstacle_at(plan, hole) is some(obstacle) {
@@ -58,9 +58,9 @@ pub fn is_heavy(plan: Plan, picture: Picture) -> Bool {
 
 // Whether each hook meets a stud, and can be drilled for.
 pub fn is_on_studs(plan: Plan, picture: Picture) -> Bool {
-  claim result == every hole in picture.holes() { is_in_wood(plan, hole) and is_safe(plan, hole) }
+  claim result == every hole in picture.hooks() { is_in_wood(plan, hole) and is_safe(plan, hole) }
 
-  picture.holes().all(hole => meets_stud(plan, hole) and obstacle_at(plan, hole) is none)
+  picture.hooks().all(hole => meets_stud(plan, hole) and obstacle_at(plan, hole) is none)
 }
 
 pub fn meets_stud(plan: Plan, hole: Point) -> Bool {

@@ -73,7 +73,7 @@ pub fn Frame.outline(self, left: Int, bottom: Int) -> Rect {
 }
 
 // Where to drill, from left to right, for the frame to hang with its bottom left corner there.
-pub fn Frame.holes(self, left: Length, bottom: Length) -> List<Point> {
+pub fn Frame.hooks(self, left: Length, bottom: Length) -> List<Point> {
   claim hangs_at(self, left, bottom + @height, result)
 
   rise = if @hardware is :wire(wire) { wire.rise() } else { 0 }

@@ -5,13 +5,13 @@ fn frame_with(hardware: Hardware) -> Frame {
 test "a wire on one hook makes two right triangles" {
   wire = Wire { span: 600, length: 1000 }
   expect wire.rise() == 400
-  expect frame_with(:wire(wire)).holes(1000, 1200) == [Point { x: 1350, y: 1675 }]
+  expect frame_with(:wire(wire)).hooks(1000, 1200) == [Point { x: 1350, y: 1675 }]
 }
 
 test "a second hook lowers the wire" {
   wire = Wire { span: 600, length: 700, spread: 300 }
   expect Wire { ..wire, spread: 0 }.rise() == 180 and wire.rise() == 132
-  expect frame_with(:wire(wire)).holes(1000, 1200)
+  expect frame_with(:wire(wire)).hooks(1000, 1200)
     == [Point { x: 1200, y: 1407 }, Point { x: 1500, y: 1407 }]
 }
 
@@ -20,9 +20,9 @@ test "hooks right above the anchors leave the wire's ends upright" {
 }
 
 test "D-rings and a sawtooth don't rise" {
-  expect frame_with(:d_rings(600)).holes(1000, 1200)
+  expect frame_with(:d_rings(600)).hooks(1000, 1200)
     == [Point { x: 1050, y: 1275 }, Point { x: 1650, y: 1275 }]
-  expect frame_with(:sawtooth).holes(1000, 1200) == [Point { x: 1350, y: 1275 }]
+  expect frame_with(:sawtooth).hooks(1000, 1200) == [Point { x: 1350, y: 1275 }]
 }
 
 test "the longest wire doesn't overflow" {

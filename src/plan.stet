@@ -115,7 +115,7 @@ pub fn Picture.caption_outline(self) -> Rect? {
   (try @caption).outline(@outline())
 }
 
-pub fn Picture.holes(self) -> List<Point> { @frame.holes(@left, @bottom) }
+pub fn Picture.hooks(self) -> List<Point> { @frame.hooks(@left, @bottom) }
 
 pub fn Picture.title(self) -> Text { "#{@number} {@name}" }
 

@@ -145,7 +145,7 @@ fn place(units: Units, point: Point) -> Text {
 
 pub spec fn can_all_be_hung(plan: Plan) -> Bool {
   every picture in plan.pictures {
-    every hole in picture.holes() {
+    every hole in picture.hooks() {
       is_safe(plan, hole)
         and (picture.frame.weight <= plan.wall.weight_limit or is_in_wood(plan, hole))
     }

@@ -25,7 +25,7 @@ fn shifts_onto(units: Units, stud: Stud, hole: Point) -> Shifts {
 // the hooks as far from the studs' edges as they can be. All of `moving` has to stay on the wall.
 pub fn nearest_shift(plan: Plan, index: Size, moving: [Size]) -> Int? {
   require index < plan.pictures.size
-  spec hooks = plan.pictures[index].holes()
+  spec hooks = plan.pictures[index].hooks()
 
   // The shift leaves each hook in a stud and clear of no-drill areas, and the frames on the wall.
   claim if result is some(x) {
@@ -39,7 +39,7 @@ pub fn nearest_shift(plan: Plan, index: Size, moving: [Size]) -> Int? {
     }
   }
 
-  holes = plan.pictures[index].holes()
+  holes = plan.pictures[index].hooks()
   around = arranging.bounds(plan, moving)
   on_wall = Shifts { low: -around.left, high: plan.wall.width - around.right }
 

@@ -263,7 +263,7 @@ test "choosing D-rings drops the questions about wire" {
   var run = after("pOkafor\t700\t500\t3\t{right}")
   expect run.screen.contains("Span") and not run.screen.contains("Wire length")
   run.press("\t100\t600\t0\r")
-  expect run.app.plan.pictures[2].holes()
+  expect run.app.plan.pictures[2].hooks()
     == [Point { x: 1700, y: 1600 }, Point { x: 2300, y: 1600 }]
 }
 
