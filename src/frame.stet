@@ -29,6 +29,10 @@ pub data Frame {
 
 pub Frame is Json
 
+// Where a cleat's bar is on the wall. `center` is its frame's, and `screws_up` is the height of its
+// screws.
+pub data Bar { left: Int, right: Int, top: Int, center: Int, screws_up: Int }
+
 pub fn Hardware.span(self) -> Length {
   match self {
     :wire(wire) => wire.span

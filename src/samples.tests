@@ -1,7 +1,7 @@
 // Plans and pictures that several modules' tests share.
 import ./frame { Frame, Hardware, Wire }
 import ./plan { Area, Group, Picture, Plan, Spacing, Stud, Wall }
-import ./units { Length, Weight }
+import ./units { Length, PositiveLength, Weight }
 
 // A wall with studs at 1000 and 1400, and a switch that keeps drills out of the square from
 // (150, 1050) to (350, 1250).
@@ -62,4 +62,15 @@ pub fn row_of_three() -> Plan {
   wall_with(List.filled_by(3, at => {
     Picture { ..picture_at(1000 + at * 600, 1200, number: u32(at + 1)), group }
   }))
+}
+
+// The ticket's wall for cleats, which has studs at 200 and every 400 after it.
+pub fn framed_wall(pictures: [Picture] = []) -> Plan {
+  studded_wall(List.filled_by(10, at => (200 + 400 * at, 38)), pictures)
+}
+
+// A no-drill area from the floor to the ceiling, with a clearance of 50.
+pub fn upright(name: Str, center: Length, width: PositiveLength) -> Area {
+  left = center - width / 2
+  Area { name, kind: :hidden, left, bottom: 0, width, height: 2400, clearance: 50 }
 }

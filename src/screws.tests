@@ -1,0 +1,64 @@
+import ./samples { framed_wall, studded_wall, upright }
+
+fn bar_at(center: Int, length: Int = 600) -> Bar {
+  left = center - length.ceil_div(2)
+  Bar { left, right: left + length, top: 1590, center, screws_up: 1575 }
+}
+
+fn screws_at(across: [Int]) -> Fixing { :screws(across.map(x => Point { x, y: 1575 })) }
+
+test "each stud that the bar crosses gets a screw, in the middle of what's usable" {
+  expect fixing(framed_wall(), bar_at(each(1200, 1250))) == screws_at([1000, 1400])
+  expect fixing(framed_wall(), bar_at(1285)) == screws_at([1007, 1400])
+  expect fixing(framed_wall(), bar_at(1286)) == screws_at([1007, 1400])
+  expect fixing(framed_wall(), bar_at(1400, 900)) == screws_at([1000, 1400, 1800])
+}
+
+test "a side with no screw gets one as far out as it can, but not at a stud's edge" {
+  expect fixing(framed_wall(), bar_at(1400)) == screws_at([1120, 1400, 1680])
+  expect fixing(framed_wall(), bar_at(1300)) == screws_at([1020, 1400])
+  expect fixing(framed_wall(), bar_at(1300, 620)) == screws_at([1019, 1400])
+  expect fixing(framed_wall(), bar_at(1300, 621)) == screws_at([1009, 1400])
+}
+
+test "a side begins 20 mm from the center" {
+  expect fixing(framed_wall(), bar_at(1420)) == screws_at([1400, 1700])
+  expect fixing(framed_wall(), bar_at(1419)) == screws_at([1139, 1400, 1699])
+  expect fixing(framed_wall(), bar_at(1380)) == screws_at([1100, 1400])
+  expect fixing(framed_wall(), bar_at(1381)) == screws_at([1101, 1400, 1661])
+}
+
+test "wood whose ends are 100 mm apart gets a screw at each" {
+  expect fixing(studded_wall([(1000, 120)], []), bar_at(1200)) == screws_at([950, 1050, 1480])
+  expect fixing(studded_wall([(1000, 119)], []), bar_at(1200)) == screws_at([1000, 1480])
+}
+
+test "studs that overlap are one run" {
+  var plan = framed_wall()
+  plan.studs.push(Stud { center: 1000, width: 38 })
+  expect fixing(plan, bar_at(1200)) == screws_at([1000, 1400])
+  plan.studs.push(Stud { center: 1200, width: 800 })
+  expect fixing(plan, bar_at(1200)) == screws_at([920, 1480])
+}
+
+test "the screws keep out of no-drill areas, at their own height only" {
+  (center, left) = each((940, 1005), (1000, 920))
+  var plan = Plan { ..framed_wall(), areas: [upright("Pipe", center, 20)] }
+  plan.areas[0].height = 1525
+  expect fixing(plan, bar_at(1200)) == screws_at([left, 1400])
+  plan.areas[0].height = 1524
+  expect fixing(plan, bar_at(1200)) == screws_at([1000, 1400])
+}
+
+test "a side with no usable spot is given, the left first, with an area that's over it" {
+  areas = [upright("Duct", 1350, 300), upright("Panel", 1050, 300)]
+  expect fixing(Plan { ..framed_wall(), areas }, bar_at(1200))
+    == :blocked(NoSpot { side: :left, area: "Duct" })
+  expect fixing(Plan { ..framed_wall(), areas: [upright("Pipe", 500, 20), areas[0]] }, bar_at(1200))
+    == :blocked(NoSpot { side: :right, area: "Duct" })
+}
+
+test "a side can be all on a stud's edge" {
+  expect fixing(studded_wall([(1225, 19)], []), bar_at(1200, 100))
+    == :blocked(NoSpot { side: :right, area: none })
+}
