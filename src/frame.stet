@@ -33,6 +33,10 @@ pub Frame is Json
 // screws.
 pub data Bar { left: Int, right: Int, top: Int, center: Int, screws_up: Int }
 
+pub fn Bar.shifted(self, x: Int) -> Bar {
+  Bar { ..self, left: @left + x, right: @right + x, center: @center + x }
+}
+
 pub fn Hardware.span(self) -> Length {
   match self {
     :wire(wire) => wire.span

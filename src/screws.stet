@@ -51,6 +51,18 @@ fn no_spot(plan: Plan, bar: Bar, side: Side) -> NoSpot {
   NoSpot { side, area: area?.name }
 }
 
+// The least of `shifts` that leaves the bar with screws that all meet studs, to the left on a tie.
+pub fn least_shift(plan: Plan, bar: Bar, shifts: Run) -> Int? {
+  swept = Run { first: bar.left + shifts.first, last: bar.right + shifts.last }
+  strip = Strip.new(plan, bar.screws_up, swept)
+  for distance in 0..=max(-shifts.first, shifts.last) {
+    if shifts.has(-distance) and strip.holds(bar.shifted(-distance)) { return -distance }
+    if shifts.has(distance) and strip.holds(bar.shifted(distance)) { return distance }
+  }
+
+  none
+}
+
 // The spots that are far enough from the bar's ends.
 fn spots(units: Units, bar: Bar) -> Run {
   Run { first: bar.left + margin(units), last: bar.right - margin(units) }
@@ -119,4 +131,12 @@ fn Strip.outer_screw(self, bar: Bar, side: Side) -> Int? {
   }
 
   if in_wood is some(x) and on_side.has(x) { x } else { outermost }
+}
+
+// Whether the bar has screws, and they all meet studs. Any between the outer two always do.
+fn Strip.holds(self, bar: Bar) -> Bool { @holds_side(bar, :left) and @holds_side(bar, :right) }
+
+fn Strip.holds_side(self, bar: Bar, side: Side) -> Bool {
+  x = @outer_screw(bar, side) else return false
+  first_within(@wood, Run { first: x, last: x }) is not none
 }

@@ -62,3 +62,23 @@ test "a side can be all on a stud's edge" {
   expect fixing(studded_wall([(1225, 19)], []), bar_at(1200, 100))
     == :blocked(NoSpot { side: :right, area: none })
 }
+
+const either_way = Run { first: -800, last: 800 }
+
+test "a bar slides the least distance that puts its screws in studs, to the left on a tie" {
+  expect least_shift(framed_wall(), bar_at(1400), either_way) == -111
+  expect least_shift(framed_wall(), bar_at(1401), either_way) == 110
+  expect least_shift(framed_wall(), bar_at(1200), either_way) == 0
+}
+
+test "a bar slides only as far as it may, and round a no-drill area" {
+  expect least_shift(framed_wall(), bar_at(1400), Run { first: -110, last: 111 }) == 111
+  expect least_shift(framed_wall(), bar_at(1400), Run { first: -110, last: 110 }) is none
+  plan = Plan { ..framed_wall(), areas: [upright("Panel", 1050, 300)] }
+  expect least_shift(plan, bar_at(1200), either_way) == 311
+}
+
+test "no slide helps a bar that's too short to cross two studs" {
+  expect least_shift(framed_wall(), bar_at(1400, 421), either_way) is none
+  expect least_shift(framed_wall(), bar_at(1400, 422), either_way) == -200
+}
