@@ -1,11 +1,12 @@
 // Decides whether each picture may be hung where it's drawn. Every hole that the installer is told
 // to drill comes from `hanging`.
-import ./frame { hangs_at }
+import ./frame { Bar, hangs_at }
 import ./geometry { Point }
 import ./plan { Area, Picture, Plan, Stud }
+import ./screws { NoSpot }
 import ./units { Units }
 
-pub type Obstacle = edge_of_wall | area(name: Text)
+pub type Obstacle = edge_of_wall | area(name: Text) | no_spot(NoSpot)
 
 pub data Hanging {
   // If one hole is blocked, there are none, since a frame can't hang on half of its hooks.
@@ -41,6 +42,24 @@ pub fn hanging(plan: Plan, picture: Picture) -> Hanging {
     every hole in result.holes { is_in_wood(plan, hole) }
   }
 
+  if picture.bar() is some(bar) { on_cleat(plan, picture, bar) } else { on_hooks(plan, picture) }
+}
+
+fn on_cleat(plan: Plan, picture: Picture, bar: Bar) -> Hanging {
+  match screws.fixing(plan, bar) {
+    :screws(holes) => {
+      needs_studs = is_heavy(plan, picture) and not holes.all(hole => meets_stud(plan, hole))
+      Hanging { holes, obstacle: none, needs_studs }
+    }
+    :blocked(no_spot) => Hanging {
+      holes: [],
+      obstacle: :no_spot(no_spot),
+      needs_studs: is_heavy(plan, picture),
+    }
+  }
+}
+
+fn on_hooks(plan: Plan, picture: Picture) -> Hanging {
   holes = picture.hooks()
   needs_studs = is_heavy(plan, picture) and not holes.all(hole => meets_stud(plan, hole))
   for hole in holes {
@@ -94,6 +113,7 @@ spec fn is_in_the_way(plan: Plan, obstacle: Obstacle, hole: Point) -> Bool {
     :area(name) => any area in plan.areas {
       area.name == name and not is_clear_of(area, hole.x, hole.y)
     }
+    :no_spot(_) => false
   }
 }
 

@@ -1,5 +1,5 @@
 import ./frame { Wire }
-import ./samples { bare_wall, picture_at }
+import ./samples { bare_wall, cleated_at, framed_wall, picture_at, upright }
 
 test "a light frame can hang anywhere that's clear" {
   expect hanging(bare_wall(), picture_at(2000, 1200))
@@ -39,4 +39,16 @@ test "a stud doesn't make a no-drill area safe" {
 test "a long wire can put the hook through the ceiling" {
   picture = picture_at(2000, 2000, :wire(Wire { span: 320, length: 600 }))
   expect hanging(bare_wall(), picture).obstacle == :edge_of_wall
+}
+
+test "a heavy frame on a cleat is flagged unless it has screws and they all meet studs" {
+  holes: List<Point> = [Point { x: 1000, y: 1575 }, Point { x: 1400, y: 1575 }]
+  expect hanging(framed_wall(), cleated_at(1200))
+    == Hanging { holes, obstacle: none, needs_studs: false }
+  expect hanging(framed_wall(), cleated_at(each(1300, 1400))).needs_studs
+  expect not hanging(framed_wall(), cleated_at(1400, weight: 10)).needs_studs
+
+  blocked =
+    hanging(Plan { ..framed_wall(), areas: [upright("Panel", 1050, 300)] }, cleated_at(1200))
+  expect blocked.holes.is_empty() and blocked.obstacle is not none and blocked.needs_studs
 }

@@ -7,36 +7,38 @@ import ./units { Length, PositiveLength, SignedLength, Units, Weight, weight_num
 
 pub type Kind = words | length | weight | choice
 
-pub table Field    | label: Str       | kind: Kind | hint: Str {
-  name             | "Name"           | :words     | "What the drilling list calls it."
-  width            | "Width"          | :length    | "From outer edge to outer edge."
-  height           | "Height"         | :length    | "From outer edge to outer edge."
-  wall_width       | "Width"          | :length    | "From the left corner to the right corner."
-  wall_height      | "Height"         | :length    | "From the floor to the ceiling."
-  across           | "Center across"  | :length    | "From the wall's left corner to its center."
-  up               | "Center up"      | :length    | "From the floor to its center."
-  weight_limit     | "Weight limit"   | :weight    | "A heavier frame needs a stud for each hook."
-  repeat           | "Repeat every"   | :length    | "Center to center, up to the right corner. Blank for one."
-  clearance        | "Clearance"      | :length    | "No drilling within this distance of it."
-  weight           | "Weight"         | :weight    | "With its glass and backing."
-  hardware         | "Hangs by"       | :choice    | "Left and Right choose. A keyhole counts as a sawtooth."
-  drop             | "Drop from top"  | :length    | drop_hint
-  span             | "Span"           | :length    | "Straight across, between the anchors or the D-rings."
-  wire_length      | "Wire length"    | :length    | "Along the wire, from one anchor to the other."
-  spread           | "Between hooks"  | :length    | "0 for one hook, or the distance between two."
-  hook_offset      | "Hook offset"    | :length    | hook_offset_hint
-  caption          | "Text"           | :words     | "Ctrl-U clears it. Leave it blank to have no caption."
-  side             | "Side"           | :choice    | "Left and Right choose."
-  gap              | "Gap"            | :length    | "From edge to edge."
-  slide            | "Slide"          | :length    | "From the middle of that side, to the right or up. It may be negative."
-  search           | "Number or name" | :words     | "Any part of the name will do."
-  direction        | "Arrange in a"   | :choice    | "Left and Right choose."
-  row_alignment    | "Line up their"  | :choice    | "Left and Right choose."
-  column_alignment | "Line up their"  | :choice    | "Left and Right choose."
+pub table Field    | label: Str         | kind: Kind | hint: Str {
+  name             | "Name"             | :words     | "What the drilling list calls it."
+  width            | "Width"            | :length    | "From outer edge to outer edge."
+  height           | "Height"           | :length    | "From outer edge to outer edge."
+  wall_width       | "Width"            | :length    | "From the left corner to the right corner."
+  wall_height      | "Height"           | :length    | "From the floor to the ceiling."
+  across           | "Center across"    | :length    | "From the wall's left corner to its center."
+  up               | "Center up"        | :length    | "From the floor to its center."
+  weight_limit     | "Weight limit"     | :weight    | "A heavier frame needs a stud for each hook or screw."
+  repeat           | "Repeat every"     | :length    | "Center to center, up to the right corner. Blank for one."
+  clearance        | "Clearance"        | :length    | "No drilling within this distance of it."
+  weight           | "Weight"           | :weight    | "With its glass and backing."
+  hardware         | "Hangs by"         | :choice    | "Left and Right choose. A keyhole counts as a sawtooth."
+  drop             | "Drop from top"    | :length    | drop_hint
+  span             | "Span"             | :length    | "Straight across, between the anchors or the D-rings."
+  wire_length      | "Wire length"      | :length    | "Along the wire, from one anchor to the other."
+  spread           | "Between hooks"    | :length    | "0 for one hook, or the distance between two."
+  hook_offset      | "Hook offset"      | :length    | hook_offset_hint
+  cleat_length     | "Cleat length"     | :length    | "The bar on the wall, from end to end."
+  screws_below     | "Screws below top" | :length    | "From the bar's top edge down to its screws."
+  caption          | "Text"             | :words     | "Ctrl-U clears it. Leave it blank to have no caption."
+  side             | "Side"             | :choice    | "Left and Right choose."
+  gap              | "Gap"              | :length    | "From edge to edge."
+  slide            | "Slide"            | :length    | "From the middle of that side, to the right or up. It may be negative."
+  search           | "Number or name"   | :words     | "Any part of the name will do."
+  direction        | "Arrange in a"     | :choice    | "Left and Right choose."
+  row_alignment    | "Line up their"    | :choice    | "Left and Right choose."
+  column_alignment | "Line up their"    | :choice    | "Left and Right choose."
 }
 
-const drop_hint = "From the frame's top edge down to the wire's anchors, or to where the rings or "
-  + "the sawtooth rest on a hook."
+const drop_hint = "From the frame's top down to the wire's anchors, to where rings or a sawtooth "
+  + "rest, or to the top of a cleat's wall bar."
 
 const hook_offset_hint = "How far the hook's nail is above the place that the frame hangs from. "
   + "It's 0 for a bare nail or screw."
@@ -57,6 +59,7 @@ pub table HardwareKind | label: Str {
   wire                 | "wire"
   d_rings              | "D-rings"
   sawtooth             | "sawtooth"
+  cleat                | "cleat"
 }
 
 pub data Invalid { field: Field, message: Text }

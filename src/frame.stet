@@ -1,7 +1,7 @@
 // A frame, its hanging hardware, and where that puts its holes.
 import json { Json }
 import ./geometry { Point, Rect }
-import ./units { Length, PositiveLength, Weight }
+import ./units { Length, PositiveLength, Units, Weight }
 
 // A wire between two anchors on the back of the frame, over one hook or two.
 pub data Wire {
@@ -10,22 +10,38 @@ pub data Wire {
   spread: Length = 0,      // from one hook to the other, or 0 for a single hook
 } where span < length and spread <= span, "a wire must be longer than its span, and cover its hooks"
 
+// A level bar behind the frame, which is screwed to whichever studs it crosses.
+pub data Cleat {
+  length: PositiveLength,
+  screws_below: PositiveLength,  // from the bar's top edge down to its screws
+}
+
+pub table shortest_cleat(units: Units) -> Length {
+  :metric   => 100
+  :imperial => 64
+}
+
 // All hardware is centered on the frame.
 pub type Hardware =
   | wire(Wire)
   | d_rings(span: PositiveLength)
   | sawtooth  // or anything else that hangs from one fixed point, such as a keyhole
+  | cleat(Cleat)
 
 pub data Frame {
   width: PositiveLength,
   height: PositiveLength,
   weight: Weight,
   hardware: Hardware,
-  // From the top edge down to the wire's anchors, or to where the rings or the sawtooth bear.
+  // From the top edge down to the wire's anchors, to where the rings or the sawtooth bear, or to
+  // the top of the cleat's bar on the wall.
   drop: Length,
   // How far a hook's nail or screw is above the place where the wire or ring rests on it.
   hook_offset: Length,
-} where drop <= height and hardware.span() <= width, "the hardware must be on the frame"
+}
+  where drop <= height and hardware.span() <= width, "the hardware must be on the frame",
+    hardware is not :cleat(cleat) or (drop + cleat.screws_below < height and hook_offset == 0),
+    "a cleat's screws must be above the frame's bottom edge, and it has no hook offset"
 
 pub Frame is Json
 
@@ -42,16 +58,22 @@ pub fn Hardware.span(self) -> Length {
     :wire(wire) => wire.span
     :d_rings(span) => span
     :sawtooth => 0
+    :cleat(cleat) => cleat.length
   }
 }
 
-// The distance between the hooks, which is 0 if there's only one.
+// The distance between the hooks, which is 0 unless there are two.
 pub fn Hardware.spread(self) -> Length {
   match self {
     :wire(wire) => wire.spread
     :d_rings(span) => span
-    :sawtooth => 0
+    :sawtooth | :cleat(_) => 0
   }
+}
+
+// What goes in each of its holes.
+pub fn Hardware.fastener(self) -> Str {
+  if self is :cleat(_) { "screw" } else { "hook" }
 }
 
 // How far above its anchors the taut wire rests on its hooks, to the nearest tick.
@@ -80,10 +102,29 @@ pub fn Frame.outline(self, left: Int, bottom: Int) -> Rect {
   Rect { left, bottom, right: left + @width, top: bottom + @height }
 }
 
-// Where to drill, from left to right, for the frame to hang with its bottom left corner there.
-pub fn Frame.hooks(self, left: Length, bottom: Length) -> List<Point> {
-  claim hangs_at(self, left, bottom + @height, result)
+// Where this cleat's bar goes, for the frame to hang with its bottom left corner there.
+pub fn Frame.bar(self, cleat: Cleat, left: Length, bottom: Length) -> Bar {
+  start = left + (@width - cleat.length) / 2
+  top = bottom + @height - @drop
+  Bar {
+    left: start,
+    right: start + cleat.length,
+    top,
+    center: @outline(left, bottom).center().x,
+    screws_up: top - cleat.screws_below,
+  }
+}
 
+// Where to drill for hooks, from left to right, for the frame to hang with its bottom left corner
+// there. A cleat has none. Its screws depend on the wall, and are placed in screws.stet.
+pub fn Frame.hooks(self, left: Length, bottom: Length) -> List<Point> {
+  claim if @hardware is :cleat(_) {
+    result.is_empty()
+  } else {
+    hangs_at(self, left, bottom + @height, result)
+  }
+
+  if @hardware is :cleat(_) { return [] }
   rise = if @hardware is :wire(wire) { wire.rise() } else { 0 }
   y = bottom + @height - @drop + rise + @hook_offset
   spread = @hardware.spread()
@@ -106,5 +147,6 @@ pub spec fn hangs_at(frame: Frame, left: Int, top: Int, holes: [Point]) -> Bool 
       :wire(wire) => apart == wire.spread and is_taut(wire, apart, climb)
       :d_rings(span) => apart == span and climb == 0
       :sawtooth => apart == 0 and climb == 0
+      :cleat(_) => false
     }
 }

@@ -98,6 +98,7 @@ fn expected_entry(plan: Plan, picture: Picture) -> List<Text> {
     :wire(wire) => ("wire rises {length(plan, rise_of(wire))}", Int(wire.spread), rise_of(wire))
     :d_rings(span) => ("D-rings", Int(span), 0)
     :sawtooth => ("sawtooth", 0, 0)
+    :cleat(_) => panic("the model's walls have no cleats")
   }
 
   top = picture.bottom + frame.height

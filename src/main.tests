@@ -4,7 +4,9 @@ import server/scenarios {
   CommandResult, HostProcess, becomes_true, read_file, run_command, start_command,
 }
 import ./list_model { crowded_wall, expected_printout, unpadded }
-import ./samples { hooked_at, picture_at, row_of_three, studded_wall, wall_with }
+import ./samples {
+  cleated_at, framed_wall, hooked_at, picture_at, row_of_three, studded_wall, wall_with,
+}
 
 const up = "\x1b[A"
 const right = "\x1b[C"
@@ -133,6 +135,21 @@ test "a file that's damaged or impossible is refused" with scenarios {
   )
 
   with_file(one_picture().replace(good, bad), () => {
+    refused = run_command(each("wall.json", "wall.json --list"))
+    expect refused.exit_code == 1 and refused.stdout == "" and refused.stderr.contains(message)
+  })
+}
+
+test "a file with an impossible cleat is refused" with scenarios {
+  (good, bad, message) = each(
+    (`"length":600`, `"length":99`, "The cleat of #1 Rossi family is under 100 mm."),
+    (`"length":600`, `"length":701`, "the hardware must be on the frame"),
+    (`"screws_below":15`, `"screws_below":0`, "screws_below"),
+    (`"screws_below":15`, `"screws_below":440`, "above the frame's bottom edge"),
+    (`"hook_offset":0`, `"hook_offset":1`, "it has no hook offset"),
+  )
+
+  with_file(json.encode(framed_wall([cleated_at(1200)])).replace(good, bad), () => {
     refused = run_command(each("wall.json", "wall.json --list"))
     expect refused.exit_code == 1 and refused.stdout == "" and refused.stderr.contains(message)
   })

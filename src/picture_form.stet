@@ -1,6 +1,6 @@
 // The form for a picture's frame, hardware and place.
 import ./form { Field, Form, HardwareKind, invalid }
-import ./frame { Frame, Hardware, Wire }
+import ./frame { Cleat, Frame, Hardware, Wire, shortest_cleat }
 import ./geometry { Point }
 import ./plan { Picture, Plan }
 import ./units { Length, PositiveLength, ticks_per_inch }
@@ -10,12 +10,13 @@ fn hardware_kind(form: Form) -> HardwareKind { HardwareKind.all[form.choice(:har
 pub fn fields(form: Form) -> List<Field> {
   frame: List<Field> = [:name, :width, :height, :weight, :hardware, :drop]
   hardware: List<Field> = match hardware_kind(form) {
-    :wire => [:span, :wire_length, :spread]
-    :d_rings => [:span]
-    :sawtooth => []
+    :wire => [:span, :wire_length, :spread, :hook_offset]
+    :d_rings => [:span, :hook_offset]
+    :sawtooth => [:hook_offset]
+    :cleat => [:cleat_length, :screws_below]
   }
 
-  frame + hardware + [:hook_offset, :across, :up]
+  frame + hardware + [:across, :up]
 }
 
 // The measurements start blank, since a guess that was left in would put a hole in the wrong place.
@@ -36,7 +37,7 @@ pub fn fill(edit form: Form, picture: Picture) {
   form.set_length(:height, frame.height)
   form.set_weight(:weight, frame.weight)
   form.set_length(:drop, frame.drop)
-  form.set_length(:hook_offset, frame.hook_offset)
+  if frame.hardware is not :cleat(_) { form.set_length(:hook_offset, frame.hook_offset) }
   form.set_center(picture.outline().center())
   kind: HardwareKind = match frame.hardware {
     :wire(wire) => {
@@ -50,6 +51,11 @@ pub fn fill(edit form: Form, picture: Picture) {
       :d_rings
     }
     :sawtooth => :sawtooth
+    :cleat(cleat) => {
+      form.set_length(:cleat_length, cleat.length)
+      form.set_length(:screws_below, cleat.screws_below)
+      :cleat
+    }
   }
 
   form.choose(:hardware, Int(kind))
@@ -72,15 +78,18 @@ fn read_frame(form: Form) -> Frame {
     fail invalid(:drop, "it can't be more than the frame's height")
   }
 
-  hardware = read_hardware(form, width)
-  Frame { width, height, weight, hardware, drop, hook_offset: form.length(:hook_offset) }
+  hardware = read_hardware(form, width, height - drop)
+  hook_offset = if hardware is :cleat(_) { 0 } else { form.length(:hook_offset) }
+  Frame { width, height, weight, hardware, drop, hook_offset }
 }
 
-fn read_hardware(form: Form, width: Length) -> Hardware {
+// `depth` is how much of the frame is below the drop.
+fn read_hardware(form: Form, width: Length, depth: Length) -> Hardware {
   match hardware_kind(form) {
     :wire => :wire(read_wire(form, read_span(form, width)))
     :d_rings => :d_rings(read_span(form, width))
     :sawtooth => :sawtooth
+    :cleat => :cleat(read_cleat(form, width, depth))
   }
 }
 
@@ -100,4 +109,22 @@ fn read_wire(form: Form, span: PositiveLength) -> Wire {
   spread = form.length(:spread)
   if spread > span { fail invalid(:spread, "it can't be more than the span") }
   Wire { span, length, spread }
+}
+
+fn read_cleat(form: Form, width: Length, depth: Length) -> Cleat {
+  (length, shortest) = (form.signed_length(:cleat_length), shortest_cleat(form.units))
+  if length < shortest {
+    fail invalid(:cleat_length, "it must be at least {form.units.length(shortest)}")
+  }
+
+  if length > width {
+    fail invalid(:cleat_length, "it can't be more than the frame's width")
+  }
+
+  screws_below = form.positive_length(:screws_below)
+  if screws_below >= depth {
+    fail invalid(:screws_below, "added to the drop, it must be less than the frame's height")
+  }
+
+  Cleat { length, screws_below }
 }

@@ -3,13 +3,15 @@ import ./samples { picture_at }
 import ./units { Units }
 
 test "a form that's left alone gives back the same picture" (units: Units, drawn: Picture) {
-  // A form refuses a blank name, and a center that's past the largest wall. Captions and groups
-  // have forms of their own.
+  // A form refuses a blank name, a center that's past the largest wall and a cleat that's too short
+  // for its units. Captions and groups have forms of their own.
   picture = Picture { ..drawn, name: "Rossi", caption: none, group: none }
   center = picture.outline().center()
   var form = Form(units)
   fill(edit form, picture)
-  if max(center.x, center.y) > 1_000_000 {
+  shortest = if units is :metric { 100 } else { 4 * 16 }
+  is_too_short = picture.frame.hardware is :cleat(cleat) and cleat.length < shortest
+  if max(center.x, center.y) > 1_000_000 or is_too_short {
     expect read(form, picture.number) fails Invalid { .. }
   } else {
     expect read(form, picture.number) == picture

@@ -2,7 +2,7 @@
 import json { Json }
 import ./caption { Caption, is_beside }
 import ./evenness { are_even }
-import ./frame { Frame }
+import ./frame { Bar, Frame, shortest_cleat }
 import ./geometry { Point, Rect }
 import ./units { Length, PositiveLength, Units, Weight, ticks_per_inch }
 
@@ -117,6 +117,12 @@ pub fn Picture.caption_outline(self) -> Rect? {
 
 pub fn Picture.hooks(self) -> List<Point> { @frame.hooks(@left, @bottom) }
 
+// It's none unless the picture hangs by a cleat.
+pub fn Picture.bar(self) -> Bar? {
+  :cleat(cleat) = @frame.hardware else return none
+  @frame.bar(cleat, @left, @bottom)
+}
+
 pub fn Picture.title(self) -> Text { "#{@number} {@name}" }
 
 pub fn Plan.items(self) -> List<Item> {
@@ -171,7 +177,8 @@ pub fn Plan.outline(self, item: Item) -> Rect {
   }
 }
 
-// Refuses a plan that has something off the wall, two pictures with one number or an uneven group.
+// Refuses a plan that has something off the wall, too short a cleat, two pictures with one number
+// or an uneven group.
 pub fn Plan.check(self) {
   claim succeeds == is_sound(self)
 
@@ -186,6 +193,13 @@ pub fn Plan.check(self) {
 
   if @studs.first_where(stud => stud.center > @wall.width) is some(stud) {
     fail off_wall("The stud at {@units.length(stud.center)}")
+  }
+
+  shortest = shortest_cleat(@units)
+  for picture in @pictures {
+    if picture.frame.hardware is :cleat(cleat) and cleat.length < shortest {
+      fail Refusal { message: "The cleat of {picture.title()} is under {@units.length(shortest)}." }
+    }
   }
 
   if repeated_number(@pictures) is some(number) {

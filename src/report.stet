@@ -77,7 +77,7 @@ pub fn entry(plan: Plan, index: Size) -> List<Text> {
 
   // Under its title it has a line for each problem, each hole, the frame and any caption.
   claim result.size == 2 + problems.size + holes.size + if shown.caption is none { 0 } else { 1 }
-  claim every i in 0..problems.size { result[1 + i] == "  ! {problems[i].message(plan)}" }
+  claim every i in 0..problems.size { result[1 + i] == "  ! {problems[i].message(plan, shown)}" }
   claim every i in 0..holes.size { result[1 + problems.size + i] == drill_line(plan, holes[i]) }
   claim {
     corner = Point { x: shown.left, y: shown.bottom + shown.frame.height }
@@ -92,7 +92,7 @@ pub fn entry(plan: Plan, index: Size) -> List<Text> {
   picture = plan.pictures[index]
   outline = picture.outline()
   var lines: List<Text> = ["{picture.title()}: {describe(plan.units, picture.frame)}"]
-  for problem in review.problems(plan, index) { lines.push("  ! {problem.message(plan)}") }
+  for problem in review.problems(plan, index) { lines.push("  ! {problem.message(plan, picture)}") }
   for hole in drilling.hanging(plan, picture).holes { lines.push(drill_line(plan, hole)) }
   lines.push("  Frame's top left {place(plan.units, outline.top_left())}")
   if picture.caption is some(caption) {
@@ -128,6 +128,7 @@ fn describe(units: Units, frame: Frame) -> Text {
     :wire(wire) => "wire rises {units.length(wire.rise())}"
     :d_rings(_) => "D-rings"
     :sawtooth => "sawtooth"
+    :cleat(cleat) => "cleat {units.length(cleat.length)}"
   }
 
   "{size(units, frame.width, frame.height)}, {units.weight(frame.weight)}, {hardware}"

@@ -2,6 +2,7 @@
 import ./drilling { Obstacle }
 import ./geometry { Rect }
 import ./plan { Picture, Plan }
+import ./screws { NoSpot }
 
 pub type Problem =
   | blocked(Obstacle)
@@ -75,12 +76,18 @@ fn Footprint.overlaps(self, other: Footprint) -> Bool {
   @covers(other.frame) or (other.caption is some(caption) and @covers(caption))
 }
 
-pub fn Problem.message(self, plan: Plan) -> Text {
+pub fn Problem.message(self, plan: Plan, picture: Picture) -> Text {
   match self {
     :blocked(:edge_of_wall) => "DO NOT DRILL: a hook would be off the wall."
     :blocked(:area(name)) => "DO NOT DRILL: a hook would be in a no-drill area ({name})."
-    :needs_studs =>
-      "HEAVY: over {plan.units.weight(plan.wall.weight_limit)}, and not every hook meets a stud."
+    :blocked(:no_spot(NoSpot { side, area: some(name) })) =>
+      "DO NOT DRILL: no screw fits the cleat's {side.name} side ({name} is in the way)."
+    :blocked(:no_spot(NoSpot { side, area: none })) =>
+      "DO NOT DRILL: the cleat's {side.name} side is all on studs' edges."
+    :needs_studs => {
+      limit = plan.units.weight(plan.wall.weight_limit)
+      "HEAVY: over {limit}, and not every {picture.frame.hardware.fastener()} meets a stud."
+    }
     :hook_shows => "A hook will show above the frame."
     :caption_off_wall => "Its caption is off the wall."
     :covers_switch(name) => "It or its caption covers a switch or outlet ({name})."

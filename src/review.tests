@@ -10,7 +10,7 @@ fn captioned(take picture: Picture) -> Picture {
 test "frames may touch, but not overlap" {
   expect problems(wall_with([picture_at(2000, 1200), picture_at(2500, 1200)]), 0).is_empty()
   plan = wall_with([picture_at(2000, 1200), picture_at(2499, 1200), picture_at(2000, 1599)])
-  expect problems(plan, 0).map(problem => problem.message(plan))
+  expect problems(plan, 0).map(problem => problem.message(plan, plan.pictures[0]))
     == ["It or its caption overlaps #1 Rossi family, and 1 more."]
 }
 

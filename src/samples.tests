@@ -1,5 +1,5 @@
 // Plans and pictures that several modules' tests share.
-import ./frame { Frame, Hardware, Wire }
+import ./frame { Cleat, Frame, Hardware, Wire }
 import ./plan { Area, Group, Picture, Plan, Spacing, Stud, Wall }
 import ./units { Length, PositiveLength, Weight }
 
@@ -73,4 +73,11 @@ pub fn framed_wall(pictures: [Picture] = []) -> Plan {
 pub fn upright(name: Str, center: Length, width: PositiveLength) -> Area {
   left = center - width / 2
   Area { name, kind: :hidden, left, bottom: 0, width, height: 2400, clearance: 50 }
+}
+
+// The ticket's 700 by 500 frame on a cleat, whose screws are 1575 up.
+pub fn cleated_at(center: Length, length: PositiveLength = 600, weight: Weight = 25) -> Picture {
+  hardware = Hardware.cleat(Cleat { length, screws_below: 15 })
+  frame = Frame { width: 700, height: 500, weight, hardware, drop: 60, hook_offset: 0 }
+  Picture { number: 1, name: "Rossi family", frame, left: center - 350, bottom: 1150 }
 }

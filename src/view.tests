@@ -1,7 +1,9 @@
 // A Session runs the view with no terminal.
 import random
 import ./plan { Group }
-import ./samples { hooked_at, picture_at, row_of_three, studded_wall, wall_with }
+import ./samples {
+  cleated_at, framed_wall, hooked_at, picture_at, row_of_three, studded_wall, wall_with,
+}
 import ./units { Length }
 
 const back_tab = "\x1b[Z"
@@ -265,6 +267,56 @@ test "choosing D-rings drops the questions about wire" {
   run.press("\t100\t600\t0\r")
   expect run.app.plan.pictures[2].hooks()
     == [Point { x: 1700, y: 1600 }, Point { x: 2300, y: 1600 }]
+}
+
+fn after_cleat(length: Str, screws_below: Str) -> Run {
+  keys =
+    "pRossi family\t700\t500\t25\t{right.repeat(3)}\t60\t{length}\t{screws_below}\t1200\t1400\r"
+  after(keys, framed_wall())
+}
+
+test "a cleat is the last choice, and asks for its own measurements" {
+  form = after("p\t\t\t\t{right.repeat(3)}\t").dialog_text()
+  expect form.contains(
+    "sawtooth cleat Drop from top (mm) Cleat length (mm) Screws below top (mm) Center"
+  )
+  expect form.contains("the top of a cleat's wall bar.") and not form.contains("Hook offset")
+  expect after_cleat("600", "15").app.plan == framed_wall([cleated_at(1200)])
+}
+
+test "a cleat at the ends of its limits is taken" {
+  (length, screws_below) = each(("100", "15"), ("700", "15"), ("600", "1"), ("600", "439"))
+  expect after_cleat(length, screws_below).app.plan.pictures.size == 1
+}
+
+test "a cleat past its limits is refused with the reason, and the form stays open" {
+  (length, screws_below, reason) = each(
+    ("99", "15", "Cleat length: it must be at least 100 mm."),
+    ("701", "15", "Cleat length: it can't be more than the frame's width."),
+    ("600", "0", "Screws below top: it must be more than 0."),
+    ("600", "440", "Screws below top: added to the drop, it must be less than the frame's height."),
+  )
+
+  run = after_cleat(length, screws_below)
+  expect run.dialog_text().contains(reason) and run.app.plan == framed_wall()
+}
+
+test "a frame can't be made too narrow or too short for its cleat" {
+  (keys, reason) = each(("\r\t599\r", "the frame's width"), ("\r\t\t75\r", "the frame's height"))
+  run = after(keys, framed_wall([cleated_at(1200)]))
+  expect run.dialog_text().contains(reason) and run.app.plan == framed_wall([cleated_at(1200)])
+}
+
+test "in inches, the shortest cleat is 4" {
+  run = after("pRossi\t30\t20\t50\t{right.repeat(3)}\t2\t3 15/16\t1/2\r", Plan.new(:imperial))
+  expect run.dialog_text().contains("Cleat length: it must be at least 4 in.")
+  expect after("pRossi\t30\t20\t50\t{right.repeat(3)}\t2\t4\t1/2\r", Plan.new(:imperial)).screen
+    .contains("cleat 4 in")
+}
+
+test "a frame that leaves its cleat has to be given a hook offset" {
+  run = after("\r\t\t\t\t{left}\r", framed_wall([cleated_at(1200)]))
+  expect run.dialog_text().contains("Hook offset: type whole millimetres")
 }
 
 test "Enter edits the selected picture, which keeps its center" {
