@@ -193,8 +193,11 @@ pub fn App.slide_to_studs(edit self) {
     fail Refusal { message: "Select one of the marked pictures first." }
   }
 
-  x = stud_search.nearest_shift(@plan, index, chosen)
-    else fail Refusal { message: "No place at this height puts each of its hooks on a stud." }
+  x = stud_search.nearest_shift(@plan, index, chosen) else {
+    fastener = @plan.pictures[index].frame.hardware.fastener()
+    fail Refusal { message: "No place at this height puts each of its {fastener}s on a stud." }
+  }
+
   @change((edit draft) => arranging.move_pictures(edit draft, chosen, Point { x, y: 0 }))
 }
 

@@ -75,11 +75,12 @@ pub fn is_heavy(plan: Plan, picture: Picture) -> Bool {
   picture.frame.weight > plan.wall.weight_limit
 }
 
-// Whether each hook meets a stud, and can be drilled for.
+// Whether it can be drilled for, and each hook or screw meets a stud.
 pub fn is_on_studs(plan: Plan, picture: Picture) -> Bool {
   claim result == every hole in picture.hooks() { is_in_wood(plan, hole) and is_safe(plan, hole) }
 
-  picture.hooks().all(hole => meets_stud(plan, hole) and obstacle_at(plan, hole) is none)
+  holes = hanging(plan, picture).holes
+  not holes.is_empty() and holes.all(hole => meets_stud(plan, hole))
 }
 
 pub fn meets_stud(plan: Plan, hole: Point) -> Bool {

@@ -1,8 +1,10 @@
-// Finds how far to slide a picture so that its hooks meet studs.
+// Finds how far to slide a picture so that its hooks or screws meet studs.
 import ./arranging
 import ./drilling { is_in_stud, is_safe_at }
 import ./geometry { Point }
 import ./plan { Plan, Stud }
+import ./runs { Run }
+import ./screws
 import ./units { SignedLength, Units, max_length }
 
 // The sideways shifts from `low` to `high`, which are none if `low` is greater.
@@ -22,7 +24,8 @@ fn shifts_onto(units: Units, stud: Stud, hole: Point) -> Shifts {
 }
 
 // Returns the shift to the nearest studs that can take every hook of the picture at `index`, with
-// the hooks as far from the studs' edges as they can be. All of `moving` has to stay on the wall.
+// the hooks as far from the studs' edges as they can be. For a cleat it's the least shift that will
+// do. All of `moving` has to stay on the wall.
 pub fn nearest_shift(plan: Plan, index: Size, moving: [Size]) -> Int? {
   require index < plan.pictures.size
   spec hooks = plan.pictures[index].hooks()
@@ -46,6 +49,10 @@ pub fn nearest_shift(plan: Plan, index: Size, moving: [Size]) -> Int? {
   // The frames are on the wall just when the rectangle around them is.
   prove every x: SignedLength {
     (on_wall.low <= x <= on_wall.high) == stay_on_wall(plan, moving, x)
+  }
+
+  if plan.pictures[index].bar() is some(bar) {
+    return screws.least_shift(plan, bar, Run { first: on_wall.low, last: on_wall.high })
   }
 
   var candidates = List<Int>()

@@ -2,9 +2,9 @@
 import random
 import ./plan { Group }
 import ./samples {
-  cleated_at, framed_wall, hooked_at, picture_at, row_of_three, studded_wall, wall_with,
+  cleated_at, framed_wall, hooked_at, picture_at, row_of_three, studded_wall, upright, wall_with,
 }
-import ./units { Length }
+import ./units { Length, Weight }
 
 const back_tab = "\x1b[Z"
 const up = "\x1b[A"
@@ -461,6 +461,36 @@ test "t takes a hook off a backing board's edge" {
   expect run.screen.contains("stud edge")
   run.press("t")
   expect run.app.plan == on_backing_board(1800)
+}
+
+test "t leaves a cleat whose screws all meet studs, with nothing to undo" {
+  var run = after("t", framed_wall([cleated_at(1200)]))
+  expect run.app.plan == framed_wall([cleated_at(1200)]) and run.screen.contains("already on studs")
+  run.press("u")
+  expect run.screen.contains("nothing to undo")
+}
+
+test "t slides a cleat the least distance, to the left on a tie, however light it is" {
+  weight: Weight = each(25, 5)
+  run = after("t", framed_wall([cleated_at(1400, weight: weight)]))
+  expect run.app.plan == framed_wall([cleated_at(1289, weight: weight)])
+  expect run.screen.contains("1009 mm across") and run.screen.contains("1400 mm across")
+}
+
+test "t slides a cleat clear of a no-drill area" {
+  plan = Plan { ..framed_wall([cleated_at(1200)]), areas: [upright("Panel", 1050, 300)] }
+  expect after("t", plan).app.plan.pictures == [cleated_at(1511)]
+}
+
+test "t takes the marked pictures along with a cleat, and keeps them on the wall" {
+  plan = framed_wall([cleated_at(1400), picture_at(110, 0, number: 2)])
+  expect after("\t {back_tab} t", plan).corners() == [(1161, 1150), (221, 0)]
+}
+
+test "t is refused for a cleat on a wall with no studs" {
+  plan = studded_wall([], [cleated_at(1200)])
+  run = after("t", plan)
+  expect run.app.plan == plan and run.screen.contains("puts each of its screws on a stud")
 }
 
 test "a hook at a stud's edge isn't drawn as one in a stud" {
