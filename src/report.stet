@@ -1,7 +1,7 @@
 // The drilling list, as it's printed.
 import printf
 import ./drilling { is_between_stud_edges, is_in_wood, is_safe }
-import ./frame { Frame }
+import ./frame { Bar, Frame }
 import ./geometry { Point }
 import ./plan { Plan }
 import ./review
@@ -93,7 +93,15 @@ pub fn entry(plan: Plan, index: Size) -> List<Text> {
   outline = picture.outline()
   var lines: List<Text> = ["{picture.title()}: {describe(plan.units, picture.frame)}"]
   for problem in review.problems(plan, index) { lines.push("  ! {problem.message(plan, picture)}") }
-  for hole in drilling.hanging(plan, picture).holes { lines.push(drill_line(plan, hole)) }
+  bar = picture.bar()
+  for hole in drilling.hanging(plan, picture).holes {
+    lines.push("{drill_line(plan, hole)}{along(plan.units, bar, hole)}")
+  }
+
+  if bar is some(Bar { left, top, .. }) {
+    lines.push("  Cleat's top left {place(plan.units, Point { x: left, y: top })}")
+  }
+
   lines.push("  Frame's top left {place(plan.units, outline.top_left())}")
   if picture.caption is some(caption) {
     corner = caption.outline(outline).top_left()
@@ -121,6 +129,11 @@ fn drill_line(plan: Plan, hole: Point) -> Text {
   }
 
   "  [ ] Drill        {place(plan.units, hole)}   {material}"
+}
+
+// Where a screw is on its bar, which can then be drilled on the bench.
+fn along(units: Units, bar: Bar?, hole: Point) -> Text {
+  if bar is some(Bar { left, .. }) { ", {units.length(hole.x - left)} along" } else { "" }
 }
 
 fn describe(units: Units, frame: Frame) -> Text {

@@ -1,5 +1,5 @@
 import ./list_model { crowded_wall, expected_printout, unpadded }
-import ./samples { picture_at, wall_with }
+import ./samples { cleated_at, framed_wall, picture_at, wall_with }
 
 test "the list has every picture, with its holes or the reason that it has none" {
   plan = wall_with([
@@ -29,6 +29,18 @@ test "the list has every picture, with its holes or the reason that it has none"
       ! DO NOT DRILL: a hook would be in a no-drill area (Light switch).
       ! It or its caption covers a switch or outlet (Light switch).
       Frame's top left         0 mm across      1200 mm up
+    """
+}
+
+test "a cleat's screws are listed with their places along the bar, and then its corner" {
+  expect drilling_list(framed_wall([cleated_at(1200)]))[2..].join("\n") == """
+    1 picture, 2 holes.
+
+    #1 Rossi family: 700 x 500 mm, 25 kg, cleat 600 mm
+      [ ] Drill             1000 mm across      1575 mm up   stud, 100 mm along
+      [ ] Drill             1400 mm across      1575 mm up   stud, 500 mm along
+      Cleat's top left       900 mm across      1590 mm up
+      Frame's top left       850 mm across      1650 mm up
     """
 }
 
