@@ -1,5 +1,6 @@
 // What the installer should be told about each picture, on the screen and in the drilling list.
 import ./drilling { Obstacle }
+import ./frame { Cleat }
 import ./geometry { Rect }
 import ./plan { Picture, Plan }
 import ./screws { NoSpot }
@@ -7,6 +8,8 @@ import ./screws { NoSpot }
 pub type Problem =
   | blocked(Obstacle)
   | needs_studs
+  // Says what length would do. That takes a search, so it's left until the message is wanted.
+  | cleat_advice(Cleat)
   | hook_shows
   | caption_off_wall
   | covers_switch(name: Text)
@@ -28,7 +31,11 @@ pub fn problems(plan: Plan, index: Size) -> List<Problem> {
   hanging = drilling.hanging(plan, picture)
   var found = List<Problem>()
   if hanging.obstacle is some(obstacle) { found.push(:blocked(obstacle)) }
-  if hanging.needs_studs { found.push(:needs_studs) }
+  if hanging.needs_studs {
+    found.push(:needs_studs)
+    if picture.frame.hardware is :cleat(cleat) { found.push(:cleat_advice(cleat)) }
+  }
+
   if hanging.holes.any(hole => hole.y > picture.outline().top) { found.push(:hook_shows) }
   if picture.caption_outline() is some(caption) and not plan.wall.outline().encloses(caption) {
     found.push(:caption_off_wall)
@@ -87,6 +94,11 @@ pub fn Problem.message(self, plan: Plan, picture: Picture) -> Text {
     :needs_studs => {
       limit = plan.units.weight(plan.wall.weight_limit)
       "HEAVY: over {limit}, and not every {picture.frame.hardware.fastener()} meets a stud."
+    }
+    :cleat_advice(cleat) => match screws.shortest_longer(plan, picture, cleat) {
+      some(length) =>
+        "The shortest cleat that would clear that here is {plan.units.length(length)}."
+      none => "No longer cleat that fits the frame would clear that here."
     }
     :hook_shows => "A hook will show above the frame."
     :caption_off_wall => "Its caption is off the wall."

@@ -1,6 +1,6 @@
 import ./caption { Caption }
 import ./frame { Wire }
-import ./samples { picture_at, wall_with }
+import ./samples { cleated_at, framed_wall, picture_at, studded_wall, upright, wall_with }
 
 fn captioned(take picture: Picture) -> Picture {
   caption = Caption { text: "1911", width: 100, height: 60, side: :below, gap: 30, slide: 0 }
@@ -35,4 +35,31 @@ test "a frame may cover a pipe, if its hooks miss it" {
 test "a slack wire lifts its hook into view" {
   slack = picture_at(2000, 1200, :wire(Wire { span: 320, length: 440 }))
   expect problems(wall_with([slack]), 0) == [:hook_shows]
+}
+
+fn messages(plan: Plan) -> List<Text> {
+  problems(plan, 0).map(problem => problem.message(plan, plan.pictures[0]))
+}
+
+const heavy = "HEAVY: over 10 kg, and not every screw meets a stud."
+const no_cleat = "No longer cleat that fits the frame would clear that here."
+
+test "under a cleat's heavy flag is the shortest one that would clear it" {
+  (center, shortest) = each((1300, 621), (1339, 699), (1061, 700))
+  expect messages(framed_wall([cleated_at(center)]))
+    == [heavy, "The shortest cleat that would clear that here is {shortest} mm."]
+  expect messages(framed_wall([cleated_at(center, shortest)])).is_empty()
+}
+
+test "no cleat is offered that's wider than its frame, or for a light frame" {
+  expect messages(framed_wall([cleated_at(each(1340, 1400), each(600, 700))])) == [heavy, no_cleat]
+  expect messages(framed_wall([cleated_at(1300, weight: 5)])).is_empty()
+}
+
+test "a cleat with no holes gives the side, and what's in the way" {
+  plan = Plan { ..framed_wall([cleated_at(1200)]), areas: [upright("Panel", 1050, 300)] }
+  expect messages(plan)
+    == ["DO NOT DRILL: no screw fits the cleat's left side (Panel is in the way).", heavy, no_cleat]
+  expect messages(studded_wall([(1225, 19)], [cleated_at(1200, 100, 5)]))
+    == ["DO NOT DRILL: the cleat's right side is all on studs' edges."]
 }

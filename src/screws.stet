@@ -1,7 +1,7 @@
 // Places the screws that hold a cleat's bar to the wall.
-import ./frame { Bar }
+import ./frame { Bar, Cleat }
 import ./geometry { Point }
-import ./plan { Plan, Stud }
+import ./plan { Picture, Plan, Stud }
 import ./runs { Run, first_within, last_within, uncovered }
 import ./units { Length, Units }
 
@@ -58,6 +58,19 @@ pub fn least_shift(plan: Plan, bar: Bar, shifts: Run) -> Int? {
   for distance in 0..=max(-shifts.first, shifts.last) {
     if shifts.has(-distance) and strip.holds(bar.shifted(-distance)) { return -distance }
     if shifts.has(distance) and strip.holds(bar.shifted(distance)) { return distance }
+  }
+
+  none
+}
+
+// The shortest cleat that's longer than this one, fits the frame, and has screws that all meet
+// studs. One that's longer still needn't have, so each length is tried.
+pub fn shortest_longer(plan: Plan, picture: Picture, cleat: Cleat) -> Int? {
+  Picture { frame, left, bottom, .. } = picture
+  behind = Run { first: left, last: left + frame.width }
+  strip = Strip.new(plan, frame.bar(cleat, left, bottom).screws_up, behind)
+  for length in cleat.length + 1..=frame.width {
+    if strip.holds(frame.bar(Cleat { ..cleat, length }, left, bottom)) { return length }
   }
 
   none
