@@ -76,13 +76,15 @@ pub const help = """
   x      remove it                    G        ungroup
 
   LOOK                                ON THE WALL
-  l      drilling list                ●        a hook in a stud
-  + -    zoom in and out              ○        a hook in no stud, or at an edge
-  u r    undo and redo                ×        a hook that can't be drilled for
-  /      find a picture               ┆ ≡      a stud, a caption
+  l      drilling list                ●        a hook or screw in a stud
+  + -    zoom in and out              ○        one in no stud, or at an edge
+  u r    undo and redo                ×        one that can't be drilled for
+  /      find a picture               ┆ ≡ ═    a stud, a caption, a cleat
   !      next picture with a problem  ▓ ░      a switch, a no-drill area
   q      quit                         !        a problem: select it to read why
 
+  A cleat is a level bar behind a frame. It gets a screw in each stud that it
+  crosses, and at least one on each side. Use one for a heavy frame.
   Measure across from the wall's left corner, and up from the floor.
   The plan is saved as you work.
   """

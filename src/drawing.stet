@@ -2,9 +2,11 @@
 import unicode
 import extra/tui { Frame, Style }
 import ./drilling
+import ./frame { Bar }
 import ./geometry { Point, Rect }
 import ./plan { Item, Picture, Plan }
 import ./review
+import ./screws { NoSpot }
 import ./units { Units }
 
 // Each level doubles the size of the drawing. At 0 the whole wall is in view.
@@ -17,6 +19,7 @@ const ruler_width = 6
 
 const faint = Style { dim: true }
 const highlight = Style { color: :cyan, bold: true }
+const forbidden = Style { color: :red, bold: true }
 
 // Which part of the wall is shown. A cell is about twice as tall as it's wide, so a row covers
 // twice as many ticks as a column. `origin` is the bottom left corner of the bottom left cell.
@@ -127,14 +130,26 @@ fn draw_picture(edit canvas: Frame, view: Viewport, plan: Plan, index: Size, foc
   room = cells.right - cells.left - 1
   label = if room >= tag.size + 5 { unicode.truncate("{tag} {picture.name}", room) } else { tag }
   column = if room >= tag.size { cells.left + 1 } else { cells.left }
-  draw_hooks(edit canvas, view, plan, picture)
+  draw_holes(edit canvas, view, plan, picture.hooks())
+  if picture.bar() is some(bar) { draw_cleat(edit canvas, view, plan, bar, style) }
   canvas.put(column, cells.bottom, label, Style { ..style, reverse: is_selected })
 }
 
-fn draw_hooks(edit canvas: Frame, view: Viewport, plan: Plan, picture: Picture) {
-  for hole in picture.hooks() {
+// The bar is drawn from its top edge down to its screws.
+fn draw_cleat(edit canvas: Frame, view: Viewport, plan: Plan, bar: Bar, style: Style) {
+  cells = view.cells(Rect { left: bar.left, bottom: bar.screws_up, right: bar.right, top: bar.top })
+  fill(edit canvas, cells, "═", style)
+  match screws.fixing(plan, bar) {
+    :screws(holes) => draw_holes(edit canvas, view, plan, holes)
+    :blocked(NoSpot { side, .. }) =>
+      canvas.put(if side is :left { cells.left } else { cells.right }, cells.bottom, "×", forbidden)
+  }
+}
+
+fn draw_holes(edit canvas: Frame, view: Viewport, plan: Plan, holes: [Point]) {
+  for hole in holes {
     (mark, style) = if drilling.obstacle_at(plan, hole) is not none {
-      ("×", Style { color: :red, bold: true })
+      ("×", forbidden)
     } else if drilling.meets_stud(plan, hole) {
       ("●", Style { color: :green })
     } else {

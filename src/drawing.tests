@@ -1,4 +1,4 @@
-import ./samples { picture_at, wall_with }
+import ./samples { cleated_at, framed_wall, picture_at, upright, wall_with }
 
 fn drawn(plan: Plan, focus: Focus = Focus {}, size: (Int, Int) = (57, 17)) -> Text {
   var screen = Frame.new(size)
@@ -40,6 +40,18 @@ test "zooming in shows the selection, with its name" {
   zoomed = drawn(three_pictures(), Focus { selected: :picture(1), zoom: 2 })
   expect zoomed.contains(" 1500              ┗2 Rossi family━━━━━━━━━━┛")
   expect zoomed.contains("┊┆┊") and not zoomed.contains("3!")
+}
+
+test "a cleat's bar is drawn, with its screws" {
+  zoomed = drawn(framed_wall([cleated_at(1400)]), Focus { selected: :picture(0), zoom: 2 })
+  expect zoomed.contains("┃ ═○═════════════●═════════════○═  ┃")
+  expect drawn(framed_wall([cleated_at(1200)])).contains("═●════●═")
+}
+
+test "a cleat with no holes is crossed out on the side that has no spot" {
+  (center, bar) = each((1050, "×═══════"), (1350, "═══════×"))
+  screen = drawn(Plan { ..framed_wall([cleated_at(1200)]), areas: [upright("Panel", center, 300)] })
+  expect screen.contains(bar) and not screen.contains("●")
 }
 
 test "a switch is drawn inside its clearance" {
