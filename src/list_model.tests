@@ -2,7 +2,7 @@
 // calls none of the program's code.
 import random
 import ./caption { Caption, Side }
-import ./frame { Frame, Hardware, Wire }
+import ./frame { Cleat, Frame, Hardware, Wire }
 import ./plan { Area, Picture, Plan, Stud, Wall }
 import ./units { Units, Weight }
 
@@ -66,6 +66,49 @@ fn random_picture(edit rng: random.Rng, number: u32) -> Picture {
   }
 }
 
+// A long, low wall for cleats. Its studs are often narrow or overlapping, and some are boards.
+pub fn cleated_wall(seed: u64) -> Plan {
+  var rng = random.new(seed)
+  wall = Wall { width: 300, height: 12, weight_limit: 10 }
+  var plan = Plan { units: Units.all[rng.below(2)], wall }
+  widest = [20, 40, 160][rng.below(3)]
+  for _ in 0..rng.below(20) {
+    width = 1 + rng.below(if rng.below(4) == 0 { widest } else { min(widest, 40) })
+    plan.studs.push(Stud { center: rng.below(301), width })
+  }
+
+  for at in 0..rng.below(4) {
+    plan.areas.push(Area {
+      name: "Area {at}",
+      kind: :hidden,
+      left: rng.below(251),
+      bottom: rng.below(7),
+      width: 1 + rng.below(50),
+      height: 1 + rng.below(6),
+      clearance: rng.below(4),
+    })
+  }
+
+  for at in 0..1 + rng.below(2) {
+    length = in_ticks(plan, 100, 4.0) + rng.below([3, 80][rng.below(2)])
+    (width, height) = (length + rng.below(50), 2 + rng.below(6))
+    screws_below = 1 + rng.below(height - 1)
+    frame = Frame {
+      width,
+      height,
+      weight: weights[rng.below(weights.size)],
+      hardware: :cleat(Cleat { length, screws_below }),
+      drop: rng.below(height - screws_below),
+      hook_offset: 0,
+    }
+
+    (left, bottom) = (rng.below(301 - width), rng.below(13 - height))
+    plan.pictures.push(Picture { number: u32(at + 1), name: "Family", frame, left, bottom })
+  }
+
+  plan
+}
+
 // The model doesn't pad its columns.
 pub fn unpadded(lines: [Str]) -> List<Text> { lines.map(line => line.words().list().join(" ")) }
 
@@ -94,43 +137,139 @@ pub fn expected_printout(plan: Plan) -> Printout {
 
 fn expected_entry(plan: Plan, picture: Picture) -> List<Text> {
   frame = picture.frame
-  (hardware, apart, rise) = match frame.hardware {
-    :wire(wire) => ("wire rises {length(plan, rise_of(wire))}", Int(wire.spread), rise_of(wire))
-    :d_rings(span) => ("D-rings", Int(span), 0)
-    :sawtooth => ("sawtooth", 0, 0)
-    :cleat(_) => panic("the model's walls have no cleats")
+  fixed = match frame.hardware {
+    :wire(wire) => on_hooks(
+      plan,
+      picture,
+      "wire rises {length(plan, rise_of(wire))}",
+      wire.spread,
+      rise_of(wire),
+    )
+    :d_rings(span) => on_hooks(plan, picture, "D-rings", span, 0)
+    :sawtooth => on_hooks(plan, picture, "sawtooth", 0, 0)
+    :cleat(cleat) => on_cleat(plan, picture, cleat)
   }
-
-  top = picture.bottom + frame.height
-  y = top - frame.drop + rise + frame.hook_offset
-  first = (2 * picture.left + frame.width - apart) / 2
-  hooks: List<Int> = if apart == 0 { [first] } else { [first, first + apart] }
 
   size = "{number(plan, frame.width)} x {length(plan, frame.height)}"
-  title = "#{picture.number} {picture.name}: {size}, {weight(plan, frame.weight)}, {hardware}"
-  var lines: List<Text> = [title]
-  reasons = hooks.filter_map(x => reason_not_to_drill(plan, x, y))
-  if reasons.first() is some(reason) { lines.push("! DO NOT DRILL: a hook would be {reason}.") }
-  if frame.weight > plan.wall.weight_limit and hooks.any(x => material(plan, x) != "stud") {
-    limit = weight(plan, plan.wall.weight_limit)
-    lines.push("! HEAVY: over {limit}, and not every hook meets a stud.")
-  }
-
-  if reasons.is_empty() and y > top { lines.push("! A hook will show above the frame.") }
-  lines.append(warnings(plan, picture))
-  if reasons.is_empty() {
-    for x in hooks {
-      lines.push("[ ] Drill {spot(plan, x, y)} {material(plan, x)}")
-    }
-  }
-
-  lines.push("Frame's top left {spot(plan, picture.left, top)}")
+  title = "#{picture.number} {picture.name}: {size}, {weight(plan, frame.weight)}, {fixed.hardware}"
+  var lines = [title] + fixed.flags + warnings(plan, picture) + fixed.places
+  lines.push("Frame's top left {spot(plan, picture.left, picture.bottom + frame.height)}")
   if picture.caption is some(caption) {
     (left, bottom) = caption_corner(picture, caption)
     lines.push("Caption top left {spot(plan, left, bottom + caption.height)} {caption.text}")
   }
 
   lines
+}
+
+// The parts of an entry that depend on its hardware.
+type Fixed { hardware: Text, flags: List<Text>, places: List<Text> }
+
+fn on_hooks(plan: Plan, picture: Picture, hardware: Str, apart: Int, rise: Int) -> Fixed {
+  frame = picture.frame
+  top = picture.bottom + frame.height
+  y = top - frame.drop + rise + frame.hook_offset
+  first = (2 * picture.left + frame.width - apart) / 2
+  hooks: List<Int> = if apart == 0 { [first] } else { [first, first + apart] }
+
+  var flags = List<Text>(), places = List<Text>()
+  reasons = hooks.filter_map(x => reason_not_to_drill(plan, x, y))
+  if reasons.first() is some(reason) { flags.push("! DO NOT DRILL: a hook would be {reason}.") }
+  if frame.weight > plan.wall.weight_limit and hooks.any(x => material(plan, x) != "stud") {
+    limit = weight(plan, plan.wall.weight_limit)
+    flags.push("! HEAVY: over {limit}, and not every hook meets a stud.")
+  }
+
+  if reasons.is_empty() and y > top { flags.push("! A hook will show above the frame.") }
+  if reasons.is_empty() {
+    for x in hooks {
+      places.push("[ ] Drill {spot(plan, x, y)} {material(plan, x)}")
+    }
+  }
+
+  Fixed { hardware, flags, places }
+}
+
+fn on_cleat(plan: Plan, picture: Picture, cleat: Cleat) -> Fixed {
+  frame = picture.frame
+  (start, top) = (bar_start(picture, cleat), picture.bottom + frame.height - frame.drop)
+  var flags = List<Text>(), places = List<Text>()
+  match screws_for(plan, picture, cleat) {
+    :at(screws) => for x in screws {
+      along = "{material(plan, x)}, {length(plan, x - start)} along"
+      places.push("[ ] Drill {spot(plan, x, top - cleat.screws_below)} {along}")
+    }
+    :nowhere(reason) => flags.push("! DO NOT DRILL: {reason}.")
+  }
+
+  if frame.weight > plan.wall.weight_limit and not is_screwed_to_studs(plan, picture, cleat) {
+    limit = weight(plan, plan.wall.weight_limit)
+    flags.push("! HEAVY: over {limit}, and not every screw meets a stud.")
+    longer = List
+      .filled_by(frame.width - cleat.length, at => cleat.length + 1 + at)
+      .first_where(longer => is_screwed_to_studs(plan, picture, Cleat { ..cleat, length: longer }))
+    flags.push(match longer {
+      some(enough) => "! The shortest cleat that would clear that here is {length(plan, enough)}."
+      none => "! No longer cleat that fits the frame would clear that here."
+    })
+  }
+
+  places.push("Cleat's top left {spot(plan, start, top)}")
+  Fixed { hardware: "cleat {length(plan, cleat.length)}", flags, places }
+}
+
+fn bar_start(picture: Picture, cleat: Cleat) -> Int {
+  (2 * picture.left + picture.frame.width - cleat.length) / 2
+}
+
+pub fn is_screwed_to_studs(plan: Plan, picture: Picture, cleat: Cleat) -> Bool {
+  screws_for(plan, picture, cleat) is :at(screws) and screws.all(x => material(plan, x) == "stud")
+}
+
+type Screws = at(List<Int>) | nowhere(reason: Text)
+
+// Goes along the bar a tick at a time.
+fn screws_for(plan: Plan, picture: Picture, cleat: Cleat) -> Screws {
+  (frame, inset) = (picture.frame, in_ticks(plan, 20, 0.75))
+  y = picture.bottom + frame.height - frame.drop - cleat.screws_below
+  spots = List.filled_by(cleat.length - 2 * inset + 1, at => bar_start(picture, cleat) + inset + at)
+  usable = spots.filter(x => {
+    reason_not_to_drill(plan, x, y) is none and material(plan, x) != "stud edge"
+  })
+
+  var screws = List<Int>()
+  wood = Set.of(usable.filter(x => material(plan, x) == "stud"))
+  for first in usable.filter(x => wood.has(x) and not wood.has(x - 1)) {
+    var last = first
+    while wood.has(last + 1) { last += 1 }
+    if last - first >= in_ticks(plan, 100, 4.0) {
+      screws.append([first, last])
+    } else {
+      screws.push((first + last) / 2)
+    }
+  }
+
+  center = picture.left + frame.width / 2
+  for (side, outward) in [("left", -1), ("right", 1)] {
+    on_side = spots.filter(x => (x - center) * outward >= inset)
+    outermost = usable.filter(x => on_side.has(x)).max_by(x => x * outward) else {
+      area = plan.areas.first_where(area => on_side.any(x => is_in_area(area, x, y)))
+        else return :nowhere("the cleat's {side} side is all on studs' edges")
+      return :nowhere("no screw fits the cleat's {side} side ({area.name} is in the way)")
+    }
+
+    if not screws.any(x => on_side.has(x)) { screws.push(outermost) }
+  }
+
+  :at(screws.sorted())
+}
+
+fn in_ticks(plan: Plan, millimetres: Int, inches: F64) -> Int {
+  if plan.units is :metric {
+    millimetres
+  } else {
+    (inches * 16.0).to_int() else panic("it's small")
+  }
 }
 
 // Lowers the frame a tick at a time, while the wire would reach half a tick further.
@@ -151,13 +290,14 @@ fn material(plan: Plan, x: Int) -> Str {
 
 fn reason_not_to_drill(plan: Plan, x: Int, y: Int) -> Text? {
   if x <= 0 or x >= plan.wall.width or y <= 0 or y >= plan.wall.height { return "off the wall" }
-  for area in plan.areas {
-    across = max(area.left - x, x - area.left - area.width)
-    up = max(area.bottom - y, y - area.bottom - area.height)
-    if max(across, up) <= area.clearance { return "in a no-drill area ({area.name})" }
-  }
+  area = try plan.areas.first_where(area => is_in_area(area, x, y))
+  "in a no-drill area ({area.name})"
+}
 
-  none
+fn is_in_area(area: Area, x: Int, y: Int) -> Bool {
+  across = max(area.left - x, x - area.left - area.width)
+  up = max(area.bottom - y, y - area.bottom - area.height)
+  max(across, up) <= area.clearance
 }
 
 fn caption_corner(picture: Picture, caption: Caption) -> (Int, Int) {

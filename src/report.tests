@@ -1,4 +1,4 @@
-import ./list_model { crowded_wall, expected_printout, unpadded }
+import ./list_model { cleated_wall, crowded_wall, expected_printout, unpadded }
 import ./samples { cleated_at, framed_wall, picture_at, wall_with }
 
 test "the list has every picture, with its holes or the reason that it has none" {
@@ -89,6 +89,8 @@ test "the whole list agrees with a slow model" (seed: u64) {
   _ = compare_with_model(crowded_wall(seed))
 }
 
+test "so does a list of cleats" (seed: u64) { _ = compare_with_model(cleated_wall(seed)) }
+
 test "the model's walls reach every kind of line, many times" {
   var lines = List<Text>()
   for seed in 0..500 { lines.append(compare_with_model(crowded_wall(u64(seed)))) }
@@ -109,4 +111,23 @@ test "the model's walls reach every kind of line, many times" {
 
   for kind in kinds { expect lines.count(line => line.contains(kind)) >= 10 }
   expect lines.count(line => line.ends_with("up stud")) >= 10
+}
+
+test "the model's cleats reach every kind of line, many times" {
+  var lines = List<Text>()
+  for seed in 0..2000 { lines.append(compare_with_model(cleated_wall(u64(seed)))) }
+
+  kinds = [
+    "left side (Area",
+    "right side (Area",
+    "left side is all on",
+    "right side is all on",
+    "The shortest cleat",
+    "No longer cleat",
+    "up stud, 20 mm along",
+    "up no stud, 3/4 in along",
+    "/16 in along",
+  ]
+
+  for kind in kinds { expect lines.count(line => line.contains(kind)) >= 10 }
 }

@@ -1,4 +1,6 @@
 import ./frame { Hardware }
+import ./list_model { cleated_wall, is_screwed_to_studs }
+import ./plan { Picture }
 import ./samples { picture_at, wall_with }
 
 test "one hook goes to the center of the nearest stud" {
@@ -34,4 +36,20 @@ test "it finds studs whenever trying every place would" (
 
   found = nearest_shift(plan, 0, [0])
   expect if found is some(shift) { good.has(left + shift) } else { good.is_empty() }
+}
+
+test "a cleat slides to the nearest place that a slow model would take" (seed: u64) {
+  plan = cleated_wall(seed)
+  picture = plan.pictures[0]
+  :cleat(cleat) = picture.frame.hardware else panic("they all hang by cleats")
+  moving = List.filled_by(plan.pictures.size, index => Size(index))
+  nearest = List
+    .filled_by(601, at => at - 300)
+    .filter(x => plan.pictures.all(other => 0 <= other.left + x <= 300 - other.frame.width))
+    .sorted_by(x => (x.abs(), x))
+    .first_where(
+      x => is_screwed_to_studs(plan, Picture { ..picture, left: picture.left + x }, cleat)
+    )
+
+  expect nearest_shift(plan, 0, moving) == nearest
 }
