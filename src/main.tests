@@ -3,9 +3,12 @@ import extra/tui
 import server/scenarios {
   CommandResult, HostProcess, becomes_true, read_file, run_command, start_command,
 }
+import ./caption { Caption }
+import ./frame { Cleat }
+import ./plan { Group, Spacing, Stud }
 import ./list_model { crowded_wall, expected_printout, unpadded }
 import ./samples {
-  cleated_at, framed_wall, hooked_at, picture_at, row_of_three, studded_wall, wall_with,
+  cleated_at, framed_wall, hooked_at, picture_at, row_of_three, studded_wall, upright, wall_with,
 }
 
 const up = "\x1b[A"
@@ -91,6 +94,94 @@ test "in inches, a hook meets a stud only 3/8 or more inside it" with scenarios 
   (sixteenths, across, material) = each((262, "16 3/8", "stud"), (263, "16 7/16", "stud edge"))
   plan = Plan { ..studded_wall([(256, 24)], [hooked_at(sixteenths, 40)]), units: :imperial }
   expect_listed(plan, "{across} in across 92 1/2 in up {material}", material != "stud")
+}
+
+// Expects the first picture's screws to be these, and returns the whole list.
+fn listed_cleat(plan: Plan, screws: [(Int, Str)], exit_code: Int) -> Text {
+  var list = ""
+  with_file(json.encode(plan), () => {
+    printed = run_command("wall.json --list")
+    expect unpadded(printed.stdout.lines()).filter(line => line.starts_with("[ ] Drill"))
+      == screws.map(((across, rest)) => "[ ] Drill {across} mm across 1575 mm up {rest} mm along")
+    expect printed.stdout.contains("1 picture, {screws.size} holes.")
+    expect printed.exit_code == exit_code and printed.stdout.contains("HEAVY") == (exit_code == 3)
+    list = printed.stdout
+  })
+
+  list
+}
+
+fn expect_screws(plan: Plan, screws: [(Int, Str)], exit_code: Int) {
+  _ = listed_cleat(plan, screws, exit_code)
+}
+
+test "a cleat is screwed to the studs that it crosses" with scenarios {
+  expect_screws(framed_wall([cleated_at(1200)]), [(1000, "stud, 100"), (1400, "stud, 500")], 0)
+}
+
+test "a cleat's screws follow its picture" with scenarios {
+  (center, first, along, second_along) = each((1250, 1000, 50, 450), (1285, 1007, 22, 415))
+  expect_screws(
+    framed_wall([cleated_at(center)]),
+    [(first, "stud, {along}"), (1400, "stud, {second_along}")],
+    0,
+  )
+}
+
+test "a long cleat crosses three studs" with scenarios {
+  var wide = cleated_at(1400)
+  (wide.frame.width, wide.left) = (1000, 900)
+  wide.frame.hardware = :cleat(Cleat { length: 900, screws_below: 15 })
+  expect_screws(
+    framed_wall([wide]),
+    [(1000, "stud, 50"), (1400, "stud, 450"), (1800, "stud, 850")],
+    0,
+  )
+}
+
+test "a cleat on one stud has the same holes, flagged or not" with scenarios {
+  is_heavy = each(true, false)
+  plan = framed_wall([cleated_at(1400, weight: if is_heavy { 25 } else { 5 })])
+  screws = [(1120, "no stud, 20"), (1400, "stud, 300"), (1680, "no stud, 580")]
+  expect listed_cleat(plan, screws, if is_heavy { 3 } else { 0 }).contains("No longer cleat")
+    == is_heavy
+}
+
+test "the cleat that's advised clears the flag, and one that's 1 mm shorter doesn't"
+    with scenarios {
+  (length, first, along, exit_code) = each(
+    (600, (1020, "no stud, 20"), 400, 3),
+    (620, (1019, "no stud, 29"), 410, 3),
+    (621, (1009, "stud, 20"), 411, 0),
+  )
+
+  list = listed_cleat(
+    framed_wall([cleated_at(1300, length)]),
+    [first, (1400, "stud, {along}")],
+    exit_code,
+  )
+  expect list.contains("would clear that here is 621 mm.") == (length < 621)
+}
+
+test "a pipe moves a cleat's screw" with scenarios {
+  (center, first, exit_code) = each((940, (1005, "stud, 105"), 0), (1000, (920, "no stud, 20"), 3))
+  plan = Plan { ..framed_wall([cleated_at(1200)]), areas: [upright("Pipe", center, 20)] }
+  expect_screws(plan, [first, (1400, "stud, 500")], exit_code)
+}
+
+test "a panel over one side of a cleat takes away all of its holes" with scenarios {
+  plan = Plan { ..framed_wall([cleated_at(1200)]), areas: [upright("Panel", 1050, 300)] }
+  expect listed_cleat(plan, [], 3)
+    .contains("DO NOT DRILL: no screw fits the cleat's left side (Panel")
+}
+
+test "a cleat is screwed at its ends to a backing board, or to a wall with no studs"
+    with scenarios {
+  var plan = framed_wall([cleated_at(1200)])
+  plan.studs.push(Stud { center: 1200, width: 800 })
+  (material, exit_code) = each(("stud", 0), ("no stud", 3))
+  if material == "no stud" { plan.studs.clear() }
+  expect_screws(plan, [(920, "{material}, 20"), (1480, "{material}, 580")], exit_code)
 }
 
 test "--list prints what a slow model does, with its exit code" (seed: u64) with scenarios {
@@ -632,4 +723,45 @@ test "a rescue file that's been removed or changed isn't trusted, or overwritten
     expect is_kept(moved_up(1))
     expect if is_changed { read_file(path) == one_picture() } else { read_file(path) is not none }
   })
+}
+
+test "a row of heavy frames goes onto cleats without moving, and is saved that way" with scenarios {
+  var plan = framed_wall(List.filled_by(3, at => cleated_at(1200 + 780 * at)))
+  for at in 0..3 {
+    edit picture = plan.pictures[at]
+    (picture.number, picture.frame.hardware) = (u32(at + 1), :sawtooth)
+    picture.caption = Caption {
+      text: "1911",
+      width: 150,
+      height: 100,
+      side: :below,
+      gap: 50,
+      slide: 0,
+    }
+
+    picture.group = Group {
+      id: 1,
+      spacing: Spacing { direction: :row, gap: 80, alignment: :centers },
+    }
+  }
+
+  with_file(json.encode(plan), () => {
+    before = run_command("wall.json --list").stdout
+    expect before.count("HEAVY") == 3
+    process = open_screen("wall.json")
+    process.type_text("{"\r\t\t\t\t{right}\t\t600\t15\r\t".repeat(3)}lp")
+    expect process.wait_for_exit(1s) == 0
+
+    list = run_command("wall.json --list").stdout
+    expect not list.contains("!") and printout(process).replace("\r", "").ends_with(list)
+    expect lines_with(list, "[ ] Drill").map(line => line.words().get(3) else "")
+      == ["1000", "1400", "1800", "2200", "2600", "3000"]
+    for corner in ["Frame's top left", "Caption top left"] {
+      expect lines_with(list, corner) == lines_with(before, corner)
+    }
+  })
+}
+
+fn lines_with(list: Str, part: Str) -> List<Str> {
+  list.lines().filter(line => line.contains(part))
 }

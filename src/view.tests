@@ -1,5 +1,6 @@
 // A Session runs the view with no terminal.
 import random
+import ./list_model { unpadded }
 import ./plan { Group }
 import ./samples {
   cleated_at, framed_wall, hooked_at, picture_at, row_of_three, studded_wall, upright, wall_with,
@@ -485,6 +486,29 @@ test "t slides a cleat clear of a no-drill area" {
 test "t takes the marked pictures along with a cleat, and keeps them on the wall" {
   plan = framed_wall([cleated_at(1400), picture_at(110, 0, number: 2)])
   expect after("\t {back_tab} t", plan).corners() == [(1161, 1150), (221, 0)]
+}
+
+fn Run.lists(self, line: Str) -> Bool {
+  unpadded(report.drilling_list(@app.plan).join("\n").lines()).has(line)
+}
+
+test "a cleat in inches is placed, advised on and slid" {
+  var run = after("W144\t96\t20\rs16\t\t16\r", Plan.new(:imperial))
+  run.press("pRossi\t30\t20\t50\t{right.repeat(3)}\t2\t24\t1/2\t40\t57\r")
+  expect run.lists("Cleat's top left 28 in across 65 in up")
+  expect run.lists("[ ] Drill 32 in across 64 1/2 in up stud, 4 in along")
+  expect run.lists("[ ] Drill 48 in across 64 1/2 in up stud, 20 in along")
+
+  run.press("m44\r")
+  expect run.lists("[ ] Drill 32 3/4 in across 64 1/2 in up no stud, 3/4 in along")
+  expect run.lists("[ ] Drill 48 in across 64 1/2 in up stud, 16 in along")
+  expect run.screen.contains("would clear that here is 24 11/16 in.")
+
+  run.press("t")
+  expect run.app.plan.pictures[0].outline().center().x == 43 * 16 + 10
+  expect run.lists("[ ] Drill 32 3/8 in across 64 1/2 in up stud, 3/4 in along")
+  expect run.lists("[ ] Drill 48 in across 64 1/2 in up stud, 16 3/8 in along")
+  expect run.lists("1 picture, 2 holes.") and not run.screen.contains("HEAVY")
 }
 
 test "t is refused for a cleat on a wall with no studs" {
