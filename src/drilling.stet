@@ -118,15 +118,17 @@ spec fn is_in_the_way(plan: Plan, obstacle: Obstacle, hole: Point) -> Bool {
   }
 }
 
-spec fn is_clear_of(area: Area, x: Int, y: Int) -> Bool {
+pub spec fn is_clear_of(area: Area, x: Int, y: Int) -> Bool {
   area.left - x > area.clearance
     or x - (area.left + area.width) > area.clearance
     or area.bottom - y > area.clearance
     or y - (area.bottom + area.height) > area.clearance
 }
 
-pub spec fn is_in_wood(plan: Plan, hole: Point) -> Bool {
-  any stud in plan.studs { is_in_stud(plan.units, stud, hole.x) }
+pub spec fn is_in_wood(plan: Plan, hole: Point) -> Bool { is_wood_at(plan, hole.x) }
+
+pub spec fn is_wood_at(plan: Plan, x: Int) -> Bool {
+  any stud in plan.studs { is_in_stud(plan.units, stud, x) }
 }
 
 // Says that there's at least 10 mm, or 3/8 in, of the stud on each side.
@@ -135,8 +137,8 @@ pub spec fn is_in_stud(units: Units, stud: Stud, x: Int) -> Bool {
   2 * (x - wood) >= 2 * stud.center - stud.width and 2 * (x + wood) <= 2 * stud.center + stud.width
 }
 
-pub spec fn is_between_stud_edges(plan: Plan, hole: Point) -> Bool {
+pub spec fn is_between_edges_at(plan: Plan, x: Int) -> Bool {
   any stud in plan.studs {
-    2 * stud.center - stud.width < 2 * hole.x < 2 * stud.center + stud.width
+    2 * stud.center - stud.width < 2 * x < 2 * stud.center + stud.width
   }
 }

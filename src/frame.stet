@@ -48,6 +48,7 @@ pub Frame is Json
 // Where a cleat's bar is on the wall. `center` is its frame's, and `screws_up` is the height of its
 // screws.
 pub data Bar { left: Int, right: Int, top: Int, center: Int, screws_up: Int }
+  where left <= center <= right
 
 pub fn Bar.shifted(self, x: Int) -> Bar {
   Bar { ..self, left: @left + x, right: @right + x, center: @center + x }

@@ -1,6 +1,6 @@
 // The drilling list, as it's printed.
 import printf
-import ./drilling { is_between_stud_edges, is_in_wood, is_safe }
+import ./drilling { is_between_edges_at, is_in_wood, is_safe }
 import ./frame { Bar, Frame }
 import ./geometry { Point }
 import ./plan { Plan }
@@ -114,7 +114,7 @@ pub fn entry(plan: Plan, index: Size) -> List<Text> {
 fn drill_line(plan: Plan, hole: Point) -> Text {
   claim if is_in_wood(plan, hole) {
     result == "  [ ] Drill        {place(plan.units, hole)}   stud"
-  } else if is_between_stud_edges(plan, hole) {
+  } else if is_between_edges_at(plan, hole.x) {
     result == "  [ ] Drill        {place(plan.units, hole)}   stud edge"
   } else {
     result == "  [ ] Drill        {place(plan.units, hole)}   no stud"

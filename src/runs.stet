@@ -84,3 +84,11 @@ pub spec fn is_unbroken(runs: [Run], within: Run, run: Run) -> Bool {
     and (run.first == within.first or not is_in(runs, run.first - 1))
     and (run.last == within.last or not is_in(runs, run.last + 1))
 }
+
+// Each of the runs is as long as it can be.
+pub proof fn is_whole_run(runs: [Run], at: Size) {
+  require are_apart(runs), at < runs.size
+
+  claim every x in runs[at].first..=runs[at].last { is_in(runs, x) }
+  claim not is_in(runs, runs[at].first - 1) and not is_in(runs, runs[at].last + 1)
+}
