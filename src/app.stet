@@ -2,7 +2,7 @@
 // keys or the screen.
 import ./arranging { can_move, have_moved }
 import ./drawing { Zoom }
-import ./drilling { is_in_wood, is_safe }
+import ./drilling { can_be_drilled, is_borne_by_studs }
 import ./editors { Editor, Subject }
 import ./geometry { Point }
 import ./groups
@@ -156,24 +156,20 @@ pub fn App.nudge(edit self, shift: Point) {
 
 // Slides the selected picture onto studs, along with whatever moves with it.
 pub fn App.slide_to_studs(edit self) {
-  // Afterward, each of its hooks is in a stud, and outside every no-drill area.
+  // Afterward, it can be drilled for, and each of its hooks or screws is in a stud.
   claim if succeeds {
     @selected is some(:picture(index))
       and index < @plan.pictures.size
-      and every hole in @plan.pictures[index].hooks() {
-        is_in_wood(@plan, hole) and is_safe(@plan, hole)
-      }
+      and can_be_drilled(@plan, @plan.pictures[index])
+      and is_borne_by_studs(@plan, @plan.pictures[index])
   }
 
-  // A picture whose hooks were already like that is refused, and nothing moves or is left to undo.
+  // A picture that was already like that is refused, and nothing moves or is left to undo.
   // Any other that may move gets a search.
   spec was = old self
   claim if was.selected is some(:picture(index)) and index < was.plan.pictures.size {
-    is_well_hung = every hole in was.plan.pictures[index].hooks() {
-      is_in_wood(was.plan, hole) and is_safe(was.plan, hole)
-    }
-
-    if is_well_hung {
+    picture = was.plan.pictures[index]
+    if can_be_drilled(was.plan, picture) and is_borne_by_studs(was.plan, picture) {
       fails and identical(self, was)
     } else if was.chosen().has(index) {
       stud_search.nearest_shift called
@@ -199,6 +195,7 @@ pub fn App.slide_to_studs(edit self) {
   }
 
   @change((edit draft) => arranging.move_pictures(edit draft, chosen, Point { x, y: 0 }))
+  proof stud_search.suits_once_moved(was.plan, @plan, index, x)
 }
 
 pub fn App.step_length(self) -> Int {

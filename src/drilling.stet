@@ -3,7 +3,7 @@
 import ./frame { Bar, hangs_at }
 import ./geometry { Point }
 import ./plan { Area, Picture, Plan, Stud }
-import ./screws { NoSpot }
+import ./screws { NoSpot, are_screws_of, has_screws, is_held, is_on_bar, is_on_side, is_true_of }
 import ./units { Units }
 
 pub type Obstacle = edge_of_wall | area(name: Text) | no_spot(NoSpot)
@@ -20,22 +20,35 @@ pub fn hanging(plan: Plan, picture: Picture) -> Hanging {
   claim every hole in result.holes { is_safe(plan, hole) }
 
   // A picture is held back only if it has to be, and then there's a reason to give.
-  claim (result.obstacle is none) == every hole in picture.hooks() { is_safe(plan, hole) }
+  claim (result.obstacle is none) == can_be_drilled(plan, picture)
   claim result.holes.is_empty() == (result.obstacle is not none)
 
-  // The reason is true of one of its hooks.
+  // The reason is true of one of its hooks, or of that side of its cleat.
   claim if result.obstacle is some(obstacle) {
-    any hole in picture.hooks() { is_in_the_way(plan, obstacle, hole) }
+    match picture.bar() {
+      some(bar) => obstacle is :no_spot(reason) and is_true_of(plan, bar, reason)
+      none => any hole in picture.hooks() { is_in_the_way(plan, obstacle, hole) }
+    }
   }
 
   // The holes put the top edge at its drawn height.
-  claim result.holes.is_empty()
-    or hangs_at(picture.frame, picture.left, picture.outline().top, result.holes)
+  claim result.holes.is_empty() or match picture.bar() {
+    some(bar) => are_screws_of(plan, bar, result.holes)
+    none => hangs_at(picture.frame, picture.left, picture.outline().top, result.holes)
+  }
 
-  // A heavy frame is flagged unless its hooks meet studs, and no other frame is.
+  // A cleat's screws are level, on both sides of the frame's center and away from the bar's ends.
+  claim if picture.bar() is some(bar) and not result.holes.is_empty() {
+    is_on_side(plan.units, bar, :left, result.holes[0].x)
+      and is_on_side(plan.units, bar, :right, result.holes[result.holes.size - 1].x)
+      and every hole in result.holes {
+        hole.y == bar.screws_up and is_on_bar(plan.units, bar, hole.x)
+      }
+  }
+
+  // A heavy frame is flagged unless its hooks or screws meet studs, and no other frame is.
   claim result.needs_studs
-    == (picture.frame.weight > plan.wall.weight_limit
-      and not every hole in picture.hooks() { is_in_wood(plan, hole) })
+    == (picture.frame.weight > plan.wall.weight_limit and not is_borne_by_studs(plan, picture))
 
   // Nothing heavy is left on plaster without a flag.
   claim if picture.frame.weight > plan.wall.weight_limit and not result.needs_studs {
@@ -77,10 +90,13 @@ pub fn is_heavy(plan: Plan, picture: Picture) -> Bool {
 
 // Whether it can be drilled for, and each hook or screw meets a stud.
 pub fn is_on_studs(plan: Plan, picture: Picture) -> Bool {
-  claim result == every hole in picture.hooks() { is_in_wood(plan, hole) and is_safe(plan, hole) }
+  claim result == (can_be_drilled(plan, picture) and is_borne_by_studs(plan, picture))
 
-  holes = hanging(plan, picture).holes
-  not holes.is_empty() and holes.all(hole => meets_stud(plan, hole))
+  if picture.bar() is some(bar) {
+    return screws.fixing(plan, bar) is :screws(holes) and holes.all(hole => meets_stud(plan, hole))
+  }
+
+  picture.hooks().all(hole => meets_stud(plan, hole) and obstacle_at(plan, hole) is none)
 }
 
 pub fn meets_stud(plan: Plan, hole: Point) -> Bool {
@@ -99,6 +115,20 @@ pub fn obstacle_at(plan: Plan, hole: Point) -> Obstacle? {
 }
 
 // The claims' terms, which are written from the measurements and share no helper with the code.
+
+pub spec fn can_be_drilled(plan: Plan, picture: Picture) -> Bool {
+  match picture.bar() {
+    some(bar) => has_screws(plan, bar)
+    none => every hole in picture.hooks() { is_safe(plan, hole) }
+  }
+}
+
+pub spec fn is_borne_by_studs(plan: Plan, picture: Picture) -> Bool {
+  match picture.bar() {
+    some(bar) => is_held(plan, bar)
+    none => every hole in picture.hooks() { is_in_wood(plan, hole) }
+  }
+}
 
 pub spec fn is_safe(plan: Plan, hole: Point) -> Bool { is_safe_at(plan, hole.x, hole.y) }
 

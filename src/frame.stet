@@ -105,6 +105,8 @@ pub fn Frame.outline(self, left: Int, bottom: Int) -> Rect {
 
 // Where this cleat's bar goes, for the frame to hang with its bottom left corner there.
 pub fn Frame.bar(self, cleat: Cleat, left: Length, bottom: Length) -> Bar {
+  claim if cleat.length <= @width { hangs_on(self, cleat, left, bottom + @height, result) }
+
   start = left + (@width - cleat.length) / 2
   top = bottom + @height - @drop
   Bar {
@@ -150,4 +152,15 @@ pub spec fn hangs_at(frame: Frame, left: Int, top: Int, holes: [Point]) -> Bool 
       :sawtooth => apart == 0 and climb == 0
       :cleat(_) => false
     }
+}
+
+// Says that a frame on this bar has its left and top edges at these places, with the bar centered
+// to within half a tick, and with its screws where the cleat has them. It works from the bar back
+// to the frame.
+pub spec fn hangs_on(frame: Frame, cleat: Cleat, left: Int, top: Int, bar: Bar) -> Bool {
+  bar.right - bar.left == cleat.length
+    and 0 <= (2 * left + frame.width) - (bar.left + bar.right) <= 1
+    and 0 <= (2 * left + frame.width) - 2 * bar.center <= 1
+    and bar.top + frame.drop == top
+    and bar.screws_up + cleat.screws_below == bar.top
 }

@@ -9,8 +9,8 @@ import ./evenness {
 }
 import ./geometry { Rect }
 import ./plan {
-  Alignment, Direction, Group, Picture, Plan, Refusal, Spacing, Wall, fits_its_wall, is_on_wall,
-  is_sound, off_wall,
+  Alignment, Direction, Group, Picture, Plan, Refusal, Spacing, Wall, fits_its_wall,
+  has_no_short_cleat, is_on_wall, is_sound, off_wall,
 }
 import ./units { Length, max_length }
 
@@ -143,9 +143,11 @@ pub fn replace_picture(edit plan: Plan, index: Size, picture: Picture) {
     is_respaced(old plan, plan, index, picture) and are_even(plan.pictures)
   }
 
-  // It's refused, here or by the plan's check, only if a frame would be off the wall.
+  // It's refused, here or by the plan's check, only if a frame would be off the wall or its cleat
+  // is too short.
   claim if is_edit {
-    (succeeds and is_sound(plan)) == can_respace(old plan, index, picture)
+    (succeeds and is_sound(plan))
+      == (can_respace(old plan, index, picture) and has_no_short_cleat(picture, (old plan).units))
   }
 
   spacing = picture.group?.spacing else {

@@ -2,7 +2,7 @@
 import json { Json }
 import ./caption { Caption, is_beside }
 import ./evenness { are_even }
-import ./frame { Bar, Frame, shortest_cleat }
+import ./frame { Bar, Frame, hangs_on, shortest_cleat }
 import ./geometry { Point, Rect }
 import ./units { Length, PositiveLength, Units, Weight, ticks_per_inch }
 
@@ -119,6 +119,12 @@ pub fn Picture.hooks(self) -> List<Point> { @frame.hooks(@left, @bottom) }
 
 // It's none unless the picture hangs by a cleat.
 pub fn Picture.bar(self) -> Bar? {
+  claim match (@frame.hardware, result) {
+    (:cleat(cleat), some(bar)) => hangs_on(@frame, cleat, @left, @bottom + @frame.height, bar)
+    (:cleat(_), none) => false
+    (_, bar) => bar is none
+  }
+
   :cleat(cleat) = @frame.hardware else return none
   @frame.bar(cleat, @left, @bottom)
 }
@@ -232,7 +238,15 @@ pub fn off_wall(what: Str) -> Refusal { Refusal { message: "{what} would be off 
 // The claims' terms, which are written from the measurements and share no helper with the code.
 
 pub spec fn is_sound(plan: Plan) -> Bool {
-  fits_its_wall(plan) and has_distinct_numbers(plan.pictures) and are_even(plan.pictures)
+  fits_its_wall(plan)
+    and (every picture in plan.pictures { has_no_short_cleat(picture, plan.units) })
+    and has_distinct_numbers(plan.pictures)
+    and are_even(plan.pictures)
+}
+
+pub spec fn has_no_short_cleat(picture: Picture, units: Units) -> Bool {
+  shortest = if units is :metric { 100 } else { 64 }
+  picture.frame.hardware is not :cleat(cleat) or cleat.length >= shortest
 }
 
 pub spec fn fits_its_wall(plan: Plan) -> Bool {

@@ -1,6 +1,6 @@
 // The drilling list, as it's printed.
 import printf
-import ./drilling { is_between_edges_at, is_in_wood, is_safe }
+import ./drilling { can_be_drilled, is_between_edges_at, is_borne_by_studs, is_in_wood }
 import ./frame { Bar, Frame }
 import ./geometry { Point }
 import ./plan { Plan }
@@ -75,13 +75,24 @@ pub fn entry(plan: Plan, index: Size) -> List<Text> {
   // It's headed by that picture's number and name.
   claim result[0].starts_with("#{shown.number} {shown.name}: ")
 
-  // Under its title it has a line for each problem, each hole, the frame and any caption.
-  claim result.size == 2 + problems.size + holes.size + if shown.caption is none { 0 } else { 1 }
+  // Under its title it has a line for each problem, each hole, any cleat, the frame and any
+  // caption.
+  spec after_holes = 1 + problems.size + holes.size
+  spec at_frame = after_holes + if shown.bar() is none { 0 } else { 1 }
+  claim result.size == at_frame + if shown.caption is none { 1 } else { 2 }
   claim every i in 0..problems.size { result[1 + i] == "  ! {problems[i].message(plan, shown)}" }
-  claim every i in 0..holes.size { result[1 + problems.size + i] == drill_line(plan, holes[i]) }
+  claim every i in 0..holes.size {
+    result[1 + problems.size + i] == hole_line(plan, shown.bar(), holes[i])
+  }
+
+  claim if shown.bar() is some(fixed) {
+    corner = Point { x: fixed.left, y: shown.bottom + shown.frame.height - shown.frame.drop }
+    result[after_holes] == "  Cleat's top left {place(plan.units, corner)}"
+  }
+
   claim {
     corner = Point { x: shown.left, y: shown.bottom + shown.frame.height }
-    result[1 + problems.size + holes.size] == "  Frame's top left {place(plan.units, corner)}"
+    result[at_frame] == "  Frame's top left {place(plan.units, corner)}"
   }
 
   claim if shown.caption is some(caption) and shown.caption_outline() is some(rect) {
@@ -94,10 +105,7 @@ pub fn entry(plan: Plan, index: Size) -> List<Text> {
   var lines: List<Text> = ["{picture.title()}: {describe(plan.units, picture.frame)}"]
   for problem in review.problems(plan, index) { lines.push("  ! {problem.message(plan, picture)}") }
   bar = picture.bar()
-  for hole in drilling.hanging(plan, picture).holes {
-    lines.push("{drill_line(plan, hole)}{along(plan.units, bar, hole)}")
-  }
-
+  lines.append(drilling.hanging(plan, picture).holes.map(hole => hole_line(plan, bar, hole)))
   if bar is some(Bar { left, top, .. }) {
     lines.push("  Cleat's top left {place(plan.units, Point { x: left, y: top })}")
   }
@@ -109,6 +117,20 @@ pub fn entry(plan: Plan, index: Size) -> List<Text> {
   }
 
   lines
+}
+
+// A screw's line says where it is on its bar, which can then be drilled on the bench.
+fn hole_line(plan: Plan, bar: Bar?, hole: Point) -> Text {
+  claim if bar is some(fixed) {
+    result == "{drill_line(plan, hole)}, {plan.units.length(hole.x - fixed.left)} along"
+  } else {
+    result == drill_line(plan, hole)
+  }
+
+  match bar {
+    some(Bar { left, .. }) => "{drill_line(plan, hole)}, {plan.units.length(hole.x - left)} along"
+    none => drill_line(plan, hole)
+  }
 }
 
 fn drill_line(plan: Plan, hole: Point) -> Text {
@@ -129,11 +151,6 @@ fn drill_line(plan: Plan, hole: Point) -> Text {
   }
 
   "  [ ] Drill        {place(plan.units, hole)}   {material}"
-}
-
-// Where a screw is on its bar, which can then be drilled on the bench.
-fn along(units: Units, bar: Bar?, hole: Point) -> Text {
-  if bar is some(Bar { left, .. }) { ", {units.length(hole.x - left)} along" } else { "" }
 }
 
 fn describe(units: Units, frame: Frame) -> Text {
@@ -159,10 +176,8 @@ fn place(units: Units, point: Point) -> Text {
 
 pub spec fn can_all_be_hung(plan: Plan) -> Bool {
   every picture in plan.pictures {
-    every hole in picture.hooks() {
-      is_safe(plan, hole)
-        and (picture.frame.weight <= plan.wall.weight_limit or is_in_wood(plan, hole))
-    }
+    can_be_drilled(plan, picture)
+      and (picture.frame.weight <= plan.wall.weight_limit or is_borne_by_studs(plan, picture))
   }
 }
 

@@ -27,6 +27,12 @@ pub fn problems(plan: Plan, index: Size) -> List<Problem> {
 
   claim result.has(:needs_studs) == decided.needs_studs
 
+  // A cleat gets advice just when it has that flag.
+  claim every cleat: Cleat {
+    result.has(:cleat_advice(cleat))
+      == (decided.needs_studs and plan.pictures[index].frame.hardware == :cleat(cleat))
+  }
+
   picture = plan.pictures[index]
   hanging = drilling.hanging(plan, picture)
   var found = List<Problem>()

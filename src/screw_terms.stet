@@ -64,10 +64,19 @@ spec fn is_side_screw(plan: Plan, bar: Bar, side: Side, x: Int) -> Bool {
   }
 }
 
-pub spec fn is_screw(plan: Plan, bar: Bar, x: Int) -> Bool {
+spec fn is_screw(plan: Plan, bar: Bar, x: Int) -> Bool {
   is_stud_screw(plan, bar, x)
     or is_side_screw(plan, bar, :left, x)
     or is_side_screw(plan, bar, :right, x)
+}
+
+// Says that the holes are just the screws that the rules give, once each and from left to right.
+pub spec fn are_screws_of(plan: Plan, bar: Bar, holes: [Point]) -> Bool {
+  (every x: Int {
+    is_screw(plan, bar, x) == any hole in holes { hole.x == x }
+  })
+    and (every hole in holes { hole.y == bar.screws_up })
+    and every i in 1..holes.size { holes[i - 1].x < holes[i].x }
 }
 
 spec fn has_spot(plan: Plan, bar: Bar, side: Side) -> Bool {

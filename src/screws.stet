@@ -32,12 +32,7 @@ pub fn fixing(plan: Plan, bar: Bar) -> Fixing {
   claim (result is :screws(_)) == has_screws(plan, bar)
   claim if result is :blocked(reason) { is_true_of(plan, bar, reason) }
 
-  // The screws are just those that the rules give, once each and from left to right.
-  claim if result is :screws(holes) {
-    (every x: Int {
-      is_screw(plan, bar, x) == any hole in holes { hole.x == x }
-    }) and every i in 1..holes.size { holes[i - 1].x < holes[i].x }
-  }
+  claim if result is :screws(holes) { are_screws_of(plan, bar, holes) }
 
   // They're level, on both sides, away from the ends and safe to drill.
   claim if result is :screws(holes) {

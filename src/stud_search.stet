@@ -1,10 +1,10 @@
 // Finds how far to slide a picture so that its hooks or screws meet studs.
 import ./arranging
-import ./drilling { is_in_stud, is_safe_at }
+import ./drilling { can_be_drilled, is_borne_by_studs, is_in_stud, is_safe_at }
 import ./geometry { Point }
-import ./plan { Plan, Stud }
+import ./plan { Picture, Plan, Stud }
 import ./runs { Run }
-import ./screws
+import ./screws { is_held, pictures_dont_matter }
 import ./units { SignedLength, Units, max_length }
 
 // The sideways shifts from `low` to `high`, which are none if `low` is greater.
@@ -28,17 +28,25 @@ fn shifts_onto(units: Units, stud: Stud, hole: Point) -> Shifts {
 // do. All of `moving` has to stay on the wall.
 pub fn nearest_shift(plan: Plan, index: Size, moving: [Size]) -> Int? {
   require index < plan.pictures.size
-  spec hooks = plan.pictures[index].hooks()
+  spec slid = plan.pictures[index]
 
-  // The shift leaves each hook in a stud and clear of no-drill areas, and the frames on the wall.
+  // The shift leaves each hook or screw in a stud and clear of no-drill areas, and the frames on
+  // the wall.
   claim if result is some(x) {
-    -max_length <= x <= max_length and takes_hooks(plan, hooks, x) and stay_on_wall(plan, moving, x)
+    -max_length <= x <= max_length and suits(plan, slid, x) and stay_on_wall(plan, moving, x)
   }
 
   // It's none only if no shift would.
   claim if result is none {
+    every x: SignedLength { not (suits(plan, slid, x) and stay_on_wall(plan, moving, x)) }
+  }
+
+  // For a cleat no other shift is less, or as little and to the left.
+  claim if slid.bar() is not none and result is some(least) {
     every x: SignedLength {
-      not (takes_hooks(plan, hooks, x) and stay_on_wall(plan, moving, x))
+      if suits(plan, slid, x) and stay_on_wall(plan, moving, x) {
+        least.abs() < x.abs() or least == x or least == -x.abs()
+      }
     }
   }
 
@@ -105,7 +113,33 @@ fn best_of(plan: Plan, holes: [Point], on_studs: Shifts, on_wall: Shifts) -> Int
   best
 }
 
+// A picture that's moved by a shift that suits it ends up on studs.
+pub proof fn suits_once_moved(was: Plan, now: Plan, index: Size, x: SignedLength) {
+  require was.units == now.units,
+    was.wall == now.wall,
+    was.studs == now.studs,
+    was.areas == now.areas
+  require index < was.pictures.size, index < now.pictures.size, suits(was, was.pictures[index], x)
+  require now.pictures[index].frame == was.pictures[index].frame
+  require now.pictures[index].bottom == was.pictures[index].bottom
+  require now.pictures[index].left == was.pictures[index].left + x
+
+  claim can_be_drilled(now, now.pictures[index]) and is_borne_by_studs(now, now.pictures[index])
+
+  if was.pictures[index].bar() is some(bar) {
+    prove now.pictures[index].bar() == bar.shifted(x)
+    pictures_dont_matter(was, now, bar.shifted(x))
+  }
+}
+
 // The claims' terms.
+
+spec fn suits(plan: Plan, picture: Picture, x: SignedLength) -> Bool {
+  match picture.bar() {
+    some(bar) => is_held(plan, bar.shifted(x))
+    none => takes_hooks(plan, picture.hooks(), x)
+  }
+}
 
 spec fn takes_hooks(plan: Plan, holes: [Point], x: Int) -> Bool {
   are_clear(plan, holes, x) and every hole in holes {

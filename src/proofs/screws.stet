@@ -15,3 +15,15 @@ proof fn screws_of_run(plan: Plan, bar: Bar, first: Int, last: Int) {
     is_stud_screw(plan, bar, x) == is_screw_of_run(plan.units, first, last, x)
   }
 }
+
+// Moving pictures doesn't change what holds a bar.
+pub proof fn pictures_dont_matter(a: Plan, b: Plan, bar: Bar) {
+  require a.units == b.units, a.wall == b.wall, a.studs == b.studs, a.areas == b.areas
+
+  claim is_held(a, bar) == is_held(b, bar)
+
+  prove every x: Int { is_wood_at(a, x) == is_wood_at(b, x) }
+  prove every x: Int { is_usable(a, bar, x) == is_usable(b, bar, x) }
+  prove every x: Int { is_stud_screw(a, bar, x) == is_stud_screw(b, bar, x) }
+  prove every x: Int { is_screw(a, bar, x) == is_screw(b, bar, x) }
+}
