@@ -193,8 +193,15 @@ test "--list prints what a slow model does, with its exit code" (seed: u64) with
   })
 }
 
-// The built program saved this. It has every part of the format, for the tests of damaged input.
+// The built program saved these, the first before there were cleats. They have every part of the
+// format, for the tests of damaged input.
 const saved_hall: [u8] = embed "golden/hall.json"
+const saved_cleat: [u8] = embed "golden/cleat.json"
+
+test "a cleat that was really saved is read back" {
+  expect json.decode_saved<Plan>(saved_cleat)
+    == studded_wall([(1000, 38), (1400, 38)], [cleated_at(1200)])
+}
 
 test "a plan that was really saved is listed" with scenarios {
   with_file(saved_hall.utf8_lossy(), () => {
