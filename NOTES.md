@@ -1,7 +1,7 @@
 # Notes
 
 ## Open questions
-None.
+- **Should two of a cleat's screws keep some distance apart?** The rules give none, so there's none for now. It takes odd studs or areas to matter. For example, if a screw in a stud is 19 mm left of the frame's center and a no-drill area covers all but the first spot of the left side, that side's screw is 1 mm from it.
 
 ## Rules that must always hold
 1. If I drill where the list says, each frame's top edge ends up at the height that I drew. A frame on a cleat that's fixed as the list says hangs level, at that height.
@@ -24,11 +24,12 @@ None.
 - Each unbroken run of usable spots that meet studs gets a screw at its middle, rounding to the left. If its first and last spots are 100 mm (4 in) or more apart, it gets one at each of those instead.
 - A cleat's sides begin 20 mm (3/4 in) left and right of the frame's center, as its form shows it, which for an odd width is rounded to the left. A side with no screw yet gets one at its outermost usable spot.
 - If a side has no usable spot, the picture has no holes. It gives the side (the left, if both), and names the first no-drill area that was entered of those over that side's spots, if any.
+- A cleat with no holes still has its "Cleat's top left" line, and is drawn with × at the end of the side that has no spot.
 - A heavy frame on a cleat is flagged unless it has screws and they all meet studs. Under the flag is the shortest longer cleat, no wider than the frame, that would clear it there, or a line to say that none would.
 - The wire doesn't stretch. Weight only decides whether studs are needed.
 - A new no-drill area's clearance starts at 50 mm (2 in), and may be changed, even to 0.
 - A no-drill area includes its edge and its clearance, even over a stud. It's the hole that has to be outside it, and not the body of the hook.
-- A picture may be drawn over a no-drill area, and has no holes while a hook is in it.
+- A picture may be drawn over a no-drill area, and has no holes while a hook is in it. A cleat's bar may cross one.
 - If one of a frame's holes is blocked, neither is listed. A heavy frame that misses the studs keeps its holes, under its flag.
 - One stud has to give a hook its margin on both sides, so two that touch don't count as a wider one, and one under 20 mm (3/4 in) wide takes no hook.
 - The weight limit is for the whole frame, however many hooks it has. A frame that's exactly at the limit isn't flagged.
@@ -37,11 +38,11 @@ None.
 - Frames, areas and the centers of studs stay on the wall. An arrow key stops at the edge, and any other change that would pass it is refused.
 - A picture has at most one caption, which is stuck on and has no holes. A group's gaps are between frames, and take no account of captions.
 - A frame that's resized keeps its center. Editing a picture in a group moves the others to keep the spacing, and removing one closes the gap. Grouping a member of a group takes in all of that group.
-- Sliding to studs looks only at the selected picture's hooks. If they all meet studs already, and can be drilled for, it moves nothing and says so. Otherwise it goes to the nearest place that has them as near the middles of their studs as they can be. It may take a neighbor off its stud, which is then flagged.
+- Sliding to studs looks only at the selected picture's hooks or screws. If its hooks all meet studs already, and can be drilled for, it moves nothing and says so. Otherwise it goes to the nearest place that has them as near the middles of their studs as they can be. It may take a neighbor off its stud, which is then flagged.
 - A picture on a cleat slides the least distance at which it has screws and they all meet studs, to the left on a tie. It too says so if that's true already, or if there's no such place.
 - While pictures are marked, the arrows and `g` apply to them and their groups, whatever is selected. So does `m`, but it needs a picture to be selected.
 - If the header is too long for the terminal, its parts close up. Then they're left out from the left, starting with the wall's size.
-- The details under the drawing have six rows, and end in … if there's more, which may be a hole. The list has it all.
+- The details under the drawing have six rows, and end in … if there's more, which may be a hole. At 80 columns a screw's line in inches can lose its last word. The list has it all.
 - A picture keeps its number. A new one takes the lowest that's free.
 - Undo goes back to the start of the session. A run of arrow keys on the same selection is one step.
 - A file is refused as damaged if it has anything off the wall, two pictures with the same number, or a group that's unevenly spaced or out of line. It isn't repaired.

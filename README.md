@@ -1,5 +1,5 @@
 # Picture Wall Hanging
-Arrange framed pictures and captions on a wall, in a terminal, and get the spot for every hook. It works out how far each wire rises when it's taut, flags heavy frames that miss the studs, and never lists a hole in a no-drill area.
+Arrange framed pictures and captions on a wall, in a terminal, and get the spot for every hook. It works out how far each wire rises when it's taut, places the screws for a cleat, flags heavy frames that miss the studs, and never lists a hole in a no-drill area.
 
 Build it with `stet release`, which writes out/main.
 
@@ -7,7 +7,7 @@ Build it with `stet release`, which writes out/main.
     out/main foyer.json --inches    # start one in inches and pounds
     out/main hall.json --list       # print the drilling list
 
-The plan is saved as you work. `--list` exits with 3 if a picture can't be drilled for, or is heavy and misses the studs. A hook meets a stud only if it's at least 10 mm (3/8 in) inside both of its edges. A hole that's nearer to an edge is listed as "stud edge".
+The plan is saved as you work. `--list` exits with 3 if a picture can't be drilled for, or is heavy and misses the studs. A hook or a screw meets a stud only if it's at least 10 mm (3/8 in) inside both of its edges. A hole that's nearer to an edge is listed as "stud edge".
 
 If a save fails, the screen says NOT SAVED, and the whole plan goes to a rescue file in `~/.picture-wall`. The screen and the exit message name it, and it opens as any plan does. Each run has its own, and the program never removes one. If the rescue file can't be written either, as on a full disk, the screen says so. Then the only copy is the JSON that's printed on the way out, so **closing the terminal loses the unsaved work**.
 
@@ -45,17 +45,48 @@ Measure the wire with care. If it's nearly straight, a small error in its length
 
 In inches, write one and a half as `1 1/2`, `1-1/2` or `1.5`. A fraction whose top isn't less than its bottom, such as `11/2`, is refused. `11/16` is always eleven sixteenths.
 
+## Hanging on a cleat
+A heavy frame's hooks seldom meet studs where it's drawn. A cleat is a level bar behind the frame, screwed to whichever studs it crosses. Choose it under "Hangs by". To measure one, lay the frame face down, and push the wall's bar into the frame's half, as it will be on the wall.
+```
+   ┌───────────────────────┐  ┬
+   │                       │  drop               from the frame's top to the wall bar's top edge
+   │   ╔═══════════════╗   │  ┼
+   │   ║               ║   │  screws below top   from there to the centers of the screws
+   │   ║ o           o ║   │  ┴
+   │   ╚═══════════════╝   │
+   │   ├─ cleat length ┤   │                     from 100 mm (4 in) to the frame's width
+   └───────────────────────┘
+```
+Each stud gets a screw, and a backing board gets two. They stay 20 mm (3/4 in) from the bar's ends, out of no-drill areas and off the edges of studs. A side of the bar that has no stud gets a screw as far out as it can, and if it has no spot for one, the list says DO NOT DRILL. NOTES.md has the exact rules.
+
+```
+#1 Rossi family: 700 x 500 mm, 25 kg, cleat 600 mm
+  [ ] Drill             1000 mm across      1575 mm up   stud, 100 mm along
+  [ ] Drill             1400 mm across      1575 mm up   stud, 500 mm along
+  Cleat's top left       900 mm across      1590 mm up
+  Frame's top left       850 mm across      1650 mm up
+```
+"Along" is from the bar's left end, as you face the wall, so the bar can be drilled on the bench. A heavy frame is flagged unless it has screws and they all meet studs. The flag then gives the shortest longer cleat that would do, if there is one. Or press `t`, which slides it the least distance that would.
+
 ## What's proved
 These hold of any call that finishes. That the program never crashes is only tested.
 
-**Holes**
-- A frame hung from the holes that are worked out for it is level, and within half a millimetre (or 1/32 in) of where it's drawn, given the measurements entered.
+**Hooks**
+- A frame hung from the holes that are worked out for its hooks is level, and within half a millimetre (or 1/32 in) of where it's drawn, given the measurements entered.
 - No such hole is in a no-drill area, within its clearance or off the wall. A picture gets no holes only if one of them would be, and then the reason is true of one of its hooks.
 - A frame is flagged as heavy exactly when it's above the limit and one of its hooks isn't at least 10 mm (3/8 in) inside a stud.
 - Sliding to studs leaves each of that picture's hooks that far inside a stud and outside every no-drill area. The search finds such a place whenever there's one at that height that keeps the moving frames on the wall. Which place it picks is only tested. If the hooks are like that already, nothing changes.
 
+**Cleats**
+- The bar is centered on its frame, to half a millimetre (or 1/32 in), and at the height that puts the frame's top edge where it's drawn. Its screws are level, and the entered distance below its top.
+- It gets just the screws that the rules give, from left to right. There's one on each side, and none within 20 mm (3/4 in) of its ends, at a stud's edge, in a no-drill area or off the wall.
+- It gets no holes only if a side has no usable spot. The reason gives that side, the left if both, and names an area that's over it if there is one.
+- A frame is flagged as heavy exactly when it's above the limit, and has no screws or one that isn't at least 10 mm (3/8 in) inside a stud.
+- The search for a longer cleat finds the shortest that fits the frame and would clear the flag, whenever there is one. That the flag's next line reports it is only tested.
+- Sliding to studs leaves it with screws that all meet studs, and changes nothing if that's so already. The search finds the least such distance that keeps the moving frames on the wall, to the left on a tie, whenever there is one.
+
 **The list**
-- Each picture's entry is headed by its number and name. It has a line for each of those holes, marked "stud", "stud edge" or "no stud" correctly, for its heavy flag and its reason for having no holes, and for the corners of its frame and caption.
+- Each picture's entry is headed by its number and name. It has a line for each of those holes, marked "stud", "stud edge" or "no stud" correctly and with a screw's distance along its bar, for its heavy flag and its reason for having no holes, and for the corners of its cleat, frame and caption.
 - Every line of every entry is printed, and nothing else but the heading and blank lines. The order of the entries and their lines in the printout, the heading, the wording of flags, and how a place is written, including which number is across and which is up, are only tested.
 - Printing the list gives the code 0 if every picture has its holes and none is flagged as heavy, and 3 if not. That the program exits with it is only tested.
 - A list is only printed for the plan that the file held when it was last read. That `p` reads it again first is only tested.
@@ -74,7 +105,7 @@ These hold of any call that finishes. That the program never crashes is only tes
 - A save that fails is followed by an attempt to rescue that same plan, and a plan counts as rescued only once it has been written. That a save is tried in time, and on every way out, is only tested.
 
 ## What's checked as it runs
-When a file is opened, and at every change, the plan is checked: frames, areas and studs are on the wall, no two pictures have the same number, and every group is evenly spaced and in line. A file or a change that fails is refused. It's proved that this check refuses just those plans, and that every plan that's shown, brought back by undo or saved would pass it.
+When a file is opened, and at every change, the plan is checked: frames, areas and studs are on the wall, no cleat is under 100 mm (4 in), no two pictures have the same number, and every group is evenly spaced and in line. A file or a change that fails is refused. It's proved that this check refuses just those plans, and that every plan that's shown, brought back by undo or saved would pass it. A cleat's other limits are checked whenever its frame is made or read.
 
 ## What's only tested
-Reading what's typed, which key does what, the drawing, the other warnings, that undo brings back the right plan, and the rest of saving: reading back what was written, crashes, a full disk, two runs at once, the rescue file's name, rescuing a plan whose file was lost after its last save, and the warning that the file has changed. The whole printed list and its exit code are compared with a slow model, on random crowded walls in both units.
+Reading what's typed, which key does what, the drawing, the other warnings, that undo brings back the right plan, and the rest of saving: reading back what was written, crashes, a full disk, two runs at once, the rescue file's name, rescuing a plan whose file was lost after its last save, and the warning that the file has changed. The whole printed list and its exit code are compared with a slow model, on random crowded walls in both units, with hooks and with cleats.
