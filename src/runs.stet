@@ -17,7 +17,6 @@ pub fn uncovered(within: Run, covers: [Run]) -> List<Run> {
 
   near = covers.filter(cover => max(cover.first, within.first) <= min(cover.last, within.last))
   in_order = near.sorted_by(cover => cover.first)
-  prove every x in within.first..=within.last { is_in(in_order, x) == is_in(covers, x) }
 
   var gaps = List<Run>(), next = within.first
   for at, cover in in_order {
@@ -83,12 +82,4 @@ pub spec fn is_unbroken(runs: [Run], within: Run, run: Run) -> Bool {
     and (every x in run.first..=run.last { is_in(runs, x) })
     and (run.first == within.first or not is_in(runs, run.first - 1))
     and (run.last == within.last or not is_in(runs, run.last + 1))
-}
-
-// Each of the runs is as long as it can be.
-pub proof fn is_whole_run(runs: [Run], at: Size) {
-  require are_apart(runs), at < runs.size
-
-  claim every x in runs[at].first..=runs[at].last { is_in(runs, x) }
-  claim not is_in(runs, runs[at].first - 1) and not is_in(runs, runs[at].last + 1)
 }

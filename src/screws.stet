@@ -5,7 +5,7 @@ import ./drilling { is_between_edges_at, is_clear_of, is_in_stud, is_safe_at, is
 import ./frame { Bar, Cleat }
 import ./geometry { Point }
 import ./plan { Area, Picture, Plan, Stud }
-import ./runs { Run, are_apart, first_within, is_in, is_whole_run, last_within, uncovered }
+import ./runs { Run, are_apart, first_within, is_in, last_within, uncovered }
 import ./units { Length, Units }
 
 pub type Side = left | right
@@ -47,7 +47,6 @@ pub fn fixing(plan: Plan, bar: Bar) -> Fixing {
   right = strip.outer_screw(plan, bar, :right) else return :blocked(no_spot(plan, bar, :right))
   between = strip.stud_screws(plan, bar).filter(x => left < x < right)
   across = [left] + between + [right]
-  proof stud_screws_are_in_wood(plan, bar)
   prove every x: Int { across.has(x) == is_screw(plan, bar, x) }
   prove every x in across { is_usable(plan, bar, x) }
   prove every i in 1..across.size { across[i - 1] < across[i] }
@@ -193,7 +192,6 @@ fn Strip.outer_screw(self, plan: Plan, bar: Bar, side: Side) -> Int? {
   on_side = side_spots(plan.units, bar, side)
   proof stud_screws_are_in_wood(plan, bar)
   if @outer_stud_screw(plan, bar, side) is some(x) and on_side.has(x) { return x }
-  prove every x in on_side.first..=on_side.last { not is_stud_screw(plan, bar, x) }
   match side {
     :left => first_within(@usable, on_side)?.first
     :right => last_within(@usable, on_side)?.last
@@ -210,7 +208,6 @@ fn Strip.outer_stud_screw(self, plan: Plan, bar: Bar, side: Side) -> Int? {
   }
 
   on_bar = spots(plan.units, bar)
-  proof stud_screws_are_in_wood(plan, bar)
   run = try if side is :left { first_within(@wood, on_bar) } else { last_within(@wood, on_bar) }
   proof screws_of_run(plan, bar, run.first, run.last)
   Run { first, last } = screws_in(plan.units, run)
@@ -243,11 +240,6 @@ fn Strip.stud_screws(self, plan: Plan, bar: Bar) -> List<Int> {
       }
     }
 
-    invariant every j in 0..across.size {
-      every i in 0..j { across[i] < across[j] }
-    }
-
-    proof is_whole_run(@wood, at)
     proof screws_of_run(plan, bar, run.first, run.last)
     Run { first, last } = screws_in(plan.units, run)
     across.push(first)
@@ -263,7 +255,6 @@ fn Strip.holds(self, plan: Plan, bar: Bar) -> Bool {
 
   claim result == is_held(plan, bar)
 
-  proof stud_screws_are_in_wood(plan, bar)
   left = @outer_screw(plan, bar, :left) else return false
   right = @outer_screw(plan, bar, :right) else return false
   @has_wood_at(left) and @has_wood_at(right)

@@ -25,5 +25,4 @@ pub proof fn pictures_dont_matter(a: Plan, b: Plan, bar: Bar) {
   prove every x: Int { is_wood_at(a, x) == is_wood_at(b, x) }
   prove every x: Int { is_usable(a, bar, x) == is_usable(b, bar, x) }
   prove every x: Int { is_stud_screw(a, bar, x) == is_stud_screw(b, bar, x) }
-  prove every x: Int { is_screw(a, bar, x) == is_screw(b, bar, x) }
 }
