@@ -1,18 +1,20 @@
 # Notes
 
 ## Open questions
-- **Should two of a cleat's screws keep some distance apart?** The rules give none, so there's none for now. It takes odd studs or areas to matter. For example, if a screw in a stud is 19 mm left of the frame's center and a no-drill area covers all but the first spot of the left side, that side's screw is 1 mm from it.
+- **What should happen when a caption's screw would be in a no-drill area, or off the wall?** The ticket lists a caption's screws with no exception, but rule 2 forbids those. So for now neither screw is listed, the entry says DO NOT DRILL for the caption, and `--list` exits with 3. The frame keeps its holes, since the caption can be moved or stuck on without moving it.
+- **Should a caption's screws be listed while its frame can't be drilled for?** For now they aren't. Such a picture has always had no holes, and moving it would leave two stray ones.
 
 ## Rules that must always hold
 1. If I drill where the list says, each frame's top edge ends up at the height that I drew. A frame on a cleat that's fixed as the list says hangs level, at that height.
 2. I'm never told to drill in a no-drill area, or off the wall.
-3. A frame above the weight limit is flagged unless every hook or screw is at least 10 mm (3/8 in) inside a stud.
-4. A caption goes wherever its picture goes.
+3. A frame above the weight limit is flagged unless every hook or screw that bears it is at least 10 mm (3/8 in) inside a stud.
+4. A caption and its screws go wherever its picture goes.
 5. A group's gaps are equal and its frames are in line, and moving, editing or removing a member keeps them so.
 6. The list accounts for every picture. One that can't be hung says why.
 7. However the program is closed, my plan is in its file or a rescue file, unless neither can be written. Neither is ever half written.
 8. While pictures are marked, no arrow key moves a stud or a no-drill area.
 9. A cleat that has holes has a screw on each side, and none within 20 mm (3/4 in) of its ends or in a no-drill area.
+10. A caption that's screwed on as the list says is level, and just where it's drawn.
 
 ## Other rules
 - Everything is measured from the left corner, as you face the wall, and from the floor, which is taken to be level.
@@ -23,6 +25,7 @@
 - A cleat's screws are all at one height, and follow every change to the picture, the studs and the no-drill areas. A spot is usable if it's at least 20 mm (3/4 in) from both ends of the bar, outside every no-drill area, and not "stud edge".
 - Each unbroken run of usable spots that meet studs gets a screw at its middle, rounding to the left. If its first and last spots are 100 mm (4 in) or more apart, it gets one at each of those instead.
 - A cleat's sides begin 20 mm (3/4 in) left and right of the frame's center, as its form shows it, which for an odd width is rounded to the left. A side with no screw yet gets one at its outermost usable spot.
+- There's no least distance between a cleat's screws.
 - If a side has no usable spot, the picture has no holes. It gives the side (the left, if both), and names the first no-drill area that was entered of those over that side's spots, if any.
 - A cleat with no holes still has its "Cleat's top left" line, and is drawn with × at the end of the side that has no spot.
 - A heavy frame on a cleat is flagged unless it has screws and they all meet studs. Under the flag is the shortest longer cleat, no wider than the frame, that would clear it there, or a line to say that none would.
@@ -33,12 +36,15 @@
 - If one of a frame's holes is blocked, neither is listed. A heavy frame that misses the studs keeps its holes, under its flag.
 - One stud has to give a hook its margin on both sides, so two that touch don't count as a wider one, and one under 20 mm (3/4 in) wide takes no hook.
 - The weight limit is for the whole frame, however many hooks it has. A frame that's exactly at the limit isn't flagged.
-- Overlaps, a covered switch, a hook that will show and a caption that's off the wall are warnings. They don't hold back holes or change the exit code.
+- Overlaps, a covered switch, a hook that will show and a caption that's off the wall are warnings. They don't hold back holes or change the exit code, though a caption's screw that's off the wall does.
 - A stud may be entered twice.
 - Frames, areas and the centers of studs stay on the wall. An arrow key stops at the edge, and any other change that would pass it is refused.
-- A picture has at most one caption, which is stuck on and has no holes. A group's gaps are between frames, and take no account of captions.
+- A picture has at most one caption, which is stuck on unless it's given screws. A group's gaps are between frames, and take no account of captions.
+- A caption's two screws are the same distance in from its left and right edges, which is more than 0 and less than half its width. Anything else is refused, in a form or a file. They're half its height below its top edge, with that half rounded down.
+- A caption's screws play no part in the heavy flag, the place that `t` picks or the warning that a hook will show. So `t` may take one into a no-drill area, which is then flagged.
+- If one of a caption's screws is blocked, neither is listed, and the reason is the left one's if both are. The heading counts such captions apart from pictures.
 - A frame that's resized keeps its center. Editing a picture in a group moves the others to keep the spacing, and removing one closes the gap. Grouping a member of a group takes in all of that group.
-- Sliding to studs looks only at the selected picture's hooks or screws. If its hooks all meet studs already, and can be drilled for, it moves nothing and says so. Otherwise it goes to the nearest place that has them as near the middles of their studs as they can be. It may take a neighbor off its stud, which is then flagged.
+- Sliding to studs looks only at the selected frame's hooks or screws. If its hooks all meet studs already, and can be drilled for, it moves nothing and says so. Otherwise it goes to the nearest place that has them as near the middles of their studs as they can be. It may take a neighbor off its stud, which is then flagged.
 - A picture on a cleat slides the least distance at which it has screws and they all meet studs, to the left on a tie. It too says so if that's true already, or if there's no such place.
 - While pictures are marked, the arrows and `g` apply to them and their groups, whatever is selected. So does `m`, but it needs a picture to be selected.
 - If the header is too long for the terminal, its parts close up. Then they're left out from the left, starting with the wall's size.
