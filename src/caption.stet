@@ -1,6 +1,6 @@
 // A picture's caption. It has no position of its own, only a place beside its frame, so it can't
-// be left behind. It's stuck on, and needs no holes.
-import ./geometry { Rect }
+// be left behind. It's stuck on, or has a screw near each end.
+import ./geometry { Point, Rect }
 import ./units { Length, PositiveLength, SignedLength }
 
 pub type Side = below | right | left | above
@@ -13,7 +13,11 @@ pub data Caption {
   gap: Length,
   // How far it is from the middle of that side, to the right or upward.
   slide: SignedLength,
+  // From each end to the center of its screw. It's none if the caption is stuck on.
+  screws_from_ends: PositiveLength? = none,
 }
+  where screws_from_ends is not some(inset) or 2 * inset < width,
+    "a caption's screws must be less than half its width from its ends"
 
 pub fn Caption.outline(self, frame: Rect) -> Rect {
   claim if frame.left <= frame.right and frame.bottom <= frame.top {
@@ -37,6 +41,29 @@ pub fn Caption.outline(self, frame: Rect) -> Rect {
   }
 
   Rect { left, bottom, right: left + @width, top: bottom + @height }
+}
+
+// Where its screws go, from left to right.
+pub fn Caption.screws(self, frame: Rect) -> List<Point> {
+  claim result.is_empty() == (@screws_from_ends is none)
+  claim result.is_empty() or is_screwed_at(self, @outline(frame), result)
+
+  inset = @screws_from_ends else return []
+  place = @outline(frame)
+  y = place.top - @height / 2
+  [Point { x: place.left + inset, y }, Point { x: place.right - inset, y }]
+}
+
+// Says that a caption that's screwed to these holes is level, and covers just `place`. It works
+// from the holes back to the caption.
+pub spec fn is_screwed_at(caption: Caption, place: Rect, holes: [Point]) -> Bool {
+  inset = caption.screws_from_ends else return false
+  holes.size == 2
+    and holes[0].y == holes[1].y
+    and holes[0].x < holes[1].x
+    and holes[0].x - inset == place.left
+    and holes[1].x + inset == place.right
+    and 0 <= caption.height - 2 * (place.top - holes[0].y) <= 1
 }
 
 // Says that `place` has the caption's size, and is on its side of the frame, at its gap and slide.
@@ -68,4 +95,12 @@ test "a caption keeps its gap on each side, and slides along it" {
 
   caption = Caption { text: "1911", width: 100, height: 60, side, gap: 30, slide: 10 }
   expect caption.outline(frame) == Rect { left, bottom, right: left + 100, top: bottom + 60 }
+}
+
+test "an odd height leaves the screws nearer the top, and an odd width lets them be a tick apart" {
+  frame = Rect { left: 1000, bottom: 1250, right: 1400, top: 1550 }
+  stuck = Caption { text: "1911", width: 151, height: 101, side: :below, gap: 50, slide: 0 }
+  expect stuck.screws(frame).is_empty()
+  expect Caption { ..stuck, screws_from_ends: 75 }.screws(frame)
+    == [Point { x: 1200, y: 1150 }, Point { x: 1201, y: 1150 }]
 }

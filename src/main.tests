@@ -8,7 +8,8 @@ import ./frame { Cleat }
 import ./plan { Group, Spacing, Stud }
 import ./list_model { crowded_wall, expected_printout, unpadded }
 import ./samples {
-  cleated_at, framed_wall, hooked_at, picture_at, row_of_three, studded_wall, upright, wall_with,
+  cleated_at, framed_wall, hooked_at, picture_at, plaqued_at, row_of_three, studded_wall, upright,
+  wall_with,
 }
 
 const up = "\x1b[A"
@@ -248,6 +249,20 @@ test "a file with an impossible cleat is refused" with scenarios {
   )
 
   with_file(json.encode(framed_wall([cleated_at(1200)])).replace(good, bad), () => {
+    refused = run_command(each("wall.json", "wall.json --list"))
+    expect refused.exit_code == 1 and refused.stdout == "" and refused.stderr.contains(message)
+  })
+}
+
+test "a file with impossible screws in a caption is refused" with scenarios {
+  (good, bad, message) = each(
+    (`"screws_from_ends":15`, `"screws_from_ends":0`, "screws_from_ends"),
+    (`"screws_from_ends":15`, `"screws_from_ends":-15`, "screws_from_ends"),
+    (`"screws_from_ends":15`, `"screws_from_ends":75`, "less than half its width"),
+    (`"width":150`, `"width":30`, "less than half its width"),
+  )
+
+  with_file(json.encode(framed_wall([plaqued_at(1200)])).replace(good, bad), () => {
     refused = run_command(each("wall.json", "wall.json --list"))
     expect refused.exit_code == 1 and refused.stdout == "" and refused.stderr.contains(message)
   })

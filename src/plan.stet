@@ -115,6 +115,10 @@ pub fn Picture.caption_outline(self) -> Rect? {
   (try @caption).outline(@outline())
 }
 
+pub fn Picture.caption_screws(self) -> List<Point> {
+  if @caption is some(caption) { caption.screws(@outline()) } else { [] }
+}
+
 pub fn Picture.hooks(self) -> List<Point> { @frame.hooks(@left, @bottom) }
 
 // It's none unless the picture hangs by a cleat.

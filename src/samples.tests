@@ -1,4 +1,5 @@
 // Plans and pictures that several modules' tests share.
+import ./caption { Caption, Side }
 import ./frame { Cleat, Frame, Hardware, Wire }
 import ./plan { Area, Group, Picture, Plan, Spacing, Stud, Wall }
 import ./units { Length, PositiveLength, Weight }
@@ -80,4 +81,14 @@ pub fn cleated_at(center: Length, length: PositiveLength = 600, weight: Weight =
   hardware = Hardware.cleat(Cleat { length, screws_below: 15 })
   frame = Frame { width: 700, height: 500, weight, hardware, drop: 60, hook_offset: 0 }
   Picture { number: 1, name: "Rossi family", frame, left: center - 350, bottom: 1150 }
+}
+
+// A 150 by 100 caption, whose screws are 15 from its ends.
+pub fn plaque(side: Side = :below) -> Caption {
+  Caption { text: "1911", width: 150, height: 100, side, gap: 50, slide: 0, screws_from_ends: 15 }
+}
+
+// The ticket's 400 by 300 frame with a plaque. Its hook is 1530 up, and screws below it are 1150.
+pub fn plaqued_at(center: Length, weight: Weight = 2, caption: Caption = plaque()) -> Picture {
+  Picture { ..hooked_at(center, weight), bottom: 1250, caption }
 }
