@@ -114,7 +114,7 @@ fn draw_picture(edit canvas: Frame, view: Viewport, plan: Plan, index: Size, foc
   worst = review.problems(plan, index).first()
   style = Style {
     color: match worst {
-      some(:blocked(_) | :needs_studs) => :red
+      some(:blocked(_) | :caption_blocked(_) | :needs_studs) => :red
       some(_) => :magenta
       none => if is_selected { :cyan } else { :usual }
     },

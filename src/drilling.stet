@@ -1,5 +1,6 @@
 // Decides whether each picture may be hung where it's drawn. Every hole that the installer is told
-// to drill comes from `hanging`.
+// to drill comes from `hanging` or `caption_holes`.
+import ./caption { is_screwed_at }
 import ./frame { Bar, hangs_at }
 import ./geometry { Point }
 import ./plan { Area, Picture, Plan, Stud }
@@ -84,6 +85,44 @@ fn on_hooks(plan: Plan, picture: Picture) -> Hanging {
   Hanging { holes, obstacle: none, needs_studs }
 }
 
+// Where to drill for the picture's caption. These screws bear none of the frame's weight, so they
+// have no part in its Hanging.
+pub fn caption_holes(plan: Plan, picture: Picture) -> List<Point> {
+  // No hole is in a no-drill area or off the wall.
+  claim every hole in result { is_safe(plan, hole) }
+
+  // A caption with screws is held back only if it or its frame has to be.
+  claim (not result.is_empty())
+    == (picture.caption?.screws_from_ends is not none
+      and can_drill_for_caption(plan, picture)
+      and can_be_drilled(plan, picture))
+
+  // The holes put it level, and just where it's drawn.
+  claim result.is_empty() or match (picture.caption, picture.caption_outline()) {
+    (some(caption), some(place)) => is_screwed_at(caption, place, result)
+    else => false
+  }
+
+  holes = picture.caption_screws()
+  if holes.is_empty() or caption_obstacle(plan, picture) is not none { return [] }
+
+  // A frame that's blocked has to move, and would leave its caption's holes behind.
+  if hanging(plan, picture).obstacle is none { holes } else { [] }
+}
+
+pub fn caption_obstacle(plan: Plan, picture: Picture) -> Obstacle? {
+  claim (result is none) == can_drill_for_caption(plan, picture)
+  claim if result is some(obstacle) {
+    any hole in picture.caption_screws() { is_in_the_way(plan, obstacle, hole) }
+  }
+
+  for hole in picture.caption_screws() {
+    if obstacle_at(plan, hole) is some(obstacle) { return obstacle }
+  }
+
+  none
+}
+
 pub fn is_heavy(plan: Plan, picture: Picture) -> Bool {
   picture.frame.weight > plan.wall.weight_limit
 }
@@ -121,6 +160,10 @@ pub spec fn can_be_drilled(plan: Plan, picture: Picture) -> Bool {
     some(bar) => has_screws(plan, bar)
     none => every hole in picture.hooks() { is_safe(plan, hole) }
   }
+}
+
+pub spec fn can_drill_for_caption(plan: Plan, picture: Picture) -> Bool {
+  every hole in picture.caption_screws() { is_safe(plan, hole) }
 }
 
 pub spec fn is_borne_by_studs(plan: Plan, picture: Picture) -> Bool {

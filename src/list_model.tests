@@ -47,22 +47,28 @@ fn random_picture(edit rng: random.Rng, number: u32) -> Picture {
   }
 
   (weight, drop) = (weights[rng.below(weights.size)], rng.below(height + 1))
-  caption = Caption {
-    text: "Ellis Island {number}",
-    width: 1 + rng.below(9),
-    height: 1 + rng.below(4),
-    side: Side.all[rng.below(4)],
-    gap: rng.below(4),
-    slide: rng.below(9) - 4,
-  }
-
   Picture {
     number,
     name: "Family {number}",
     frame: Frame { width, height, weight, hardware, drop, hook_offset: rng.below(4) },
     left: rng.below(61 - width),
     bottom: rng.below(41 - height),
-    caption: if rng.below(2) == 0 { caption } else { none },
+    caption: random_caption(edit rng, number),
+  }
+}
+
+fn random_caption(edit rng: random.Rng, number: u32) -> Caption? {
+  if rng.below(3) == 0 { return none }
+  width = 1 + rng.below(9)
+  has_screws = width > 2 and rng.below(3) > 0
+  Caption {
+    text: "Ellis Island {number}",
+    width,
+    height: 1 + rng.below(4),
+    side: Side.all[rng.below(4)],
+    gap: rng.below(4),
+    slide: rng.below(9) - 4,
+    screws_from_ends: if has_screws { 1 + rng.below((width - 1) / 2) } else { none },
   }
 }
 
@@ -103,7 +109,15 @@ pub fn cleated_wall(seed: u64) -> Plan {
     }
 
     (left, bottom) = (rng.below(301 - width), rng.below(13 - height))
-    plan.pictures.push(Picture { number: u32(at + 1), name: "Family", frame, left, bottom })
+    caption = random_caption(edit rng, u32(at + 1))
+    plan.pictures.push(Picture {
+      number: u32(at + 1),
+      name: "Family",
+      frame,
+      left,
+      bottom,
+      caption,
+    })
   }
 
   plan
@@ -119,7 +133,8 @@ pub fn expected_printout(plan: Plan) -> Printout {
   for picture in plan.pictures { entries.append([""] + expected_entry(plan, picture)) }
 
   holes = entries.count(line => line.starts_with("[ ] Drill"))
-  blocked = entries.count(line => line.starts_with("! DO NOT DRILL"))
+  blocked = entries.count(line => line.starts_with("! DO NOT DRILL:"))
+  captions = entries.count(line => line.starts_with("! DO NOT DRILL for the caption:"))
   heavy = entries.count(line => line.starts_with("! HEAVY"))
   var lines: List<Text> = [
     "DRILLING LIST for a wall of {number(plan, plan.wall.width)} x {length(plan, plan.wall.height)}",
@@ -131,8 +146,12 @@ pub fn expected_printout(plan: Plan) -> Printout {
     lines.push("! Pictures that can't be drilled for: {blocked}")
   }
 
+  if captions > 0 {
+    lines.push("! Captions that can't be drilled for: {captions}")
+  }
+
   if heavy > 0 { lines.push("! Heavy pictures that miss the studs: {heavy}") }
-  Printout { lines: lines + entries, exit_code: if blocked + heavy > 0 { 3 } else { 0 } }
+  Printout { lines: lines + entries, exit_code: if blocked + captions + heavy > 0 { 3 } else { 0 } }
 }
 
 fn expected_entry(plan: Plan, picture: Picture) -> List<Text> {
@@ -152,11 +171,24 @@ fn expected_entry(plan: Plan, picture: Picture) -> List<Text> {
 
   size = "{number(plan, frame.width)} x {length(plan, frame.height)}"
   title = "#{picture.number} {picture.name}: {size}, {weight(plan, frame.weight)}, {fixed.hardware}"
-  var lines = [title] + fixed.flags + warnings(plan, picture) + fixed.places
+  var stops = fixed.flags.filter(flag => flag.starts_with("! DO NOT DRILL"))
+  other_flags = fixed.flags.filter(flag => not flag.starts_with("! DO NOT DRILL"))
+  screws = caption_screws(picture)
+  if screws.filter_map(((x, y)) => reason_not_to_drill(plan, x, y)).first() is some(reason) {
+    stops.push("! DO NOT DRILL for the caption: a screw is {reason}.")
+  }
+
+  var lines = [title] + stops + other_flags + warnings(plan, picture) + fixed.places
   lines.push("Frame's top left {spot(plan, picture.left, picture.bottom + frame.height)}")
   if picture.caption is some(caption) {
     (left, bottom) = caption_corner(picture, caption)
     lines.push("Caption top left {spot(plan, left, bottom + caption.height)} {caption.text}")
+  }
+
+  if stops.is_empty() {
+    for (x, y) in screws {
+      lines.push("[ ] Drill {spot(plan, x, y)} {material(plan, x)}, caption")
+    }
   }
 
   lines
@@ -310,6 +342,14 @@ fn caption_corner(picture: Picture, caption: Caption) -> (Int, Int) {
     :left => (picture.left - caption.gap - caption.width, y)
     :right => (picture.left + frame.width + caption.gap, y)
   }
+}
+
+fn caption_screws(picture: Picture) -> List<(Int, Int)> {
+  caption = picture.caption else return []
+  from_ends = caption.screws_from_ends else return []
+  (left, bottom) = caption_corner(picture, caption)
+  y = bottom + caption.height.ceil_div(2)
+  [(left + from_ends, y), (left + caption.width - from_ends, y)]
 }
 
 fn warnings(plan: Plan, picture: Picture) -> List<Text> {

@@ -1,6 +1,8 @@
 // The drilling list, as it's printed.
 import printf
-import ./drilling { can_be_drilled, is_between_edges_at, is_borne_by_studs, is_in_wood }
+import ./drilling {
+  can_be_drilled, can_drill_for_caption, is_between_edges_at, is_borne_by_studs, is_in_wood,
+}
 import ./frame { Bar, Frame }
 import ./geometry { Point }
 import ./plan { Plan }
@@ -42,14 +44,18 @@ pub fn is_ready(plan: Plan) -> Bool {
 
   plan.pictures.all(picture => {
     hanging = drilling.hanging(plan, picture)
-    hanging.obstacle is none and not hanging.needs_studs
+    hanging.obstacle is none
+      and not hanging.needs_studs
+      and drilling.caption_obstacle(plan, picture) is none
   })
 }
 
 fn heading(plan: Plan) -> List<Text> {
   hangings = plan.pictures.map(picture => drilling.hanging(plan, picture))
   holes = hangings.sum(hanging => hanging.holes.size)
+    + plan.pictures.sum(picture => drilling.caption_holes(plan, picture).size)
   blocked = hangings.count(hanging => hanging.obstacle is not none)
+  captions = plan.pictures.count(picture => drilling.caption_obstacle(plan, picture) is not none)
   heavy = hangings.count(hanging => hanging.needs_studs)
   var lines: List<Text> = [
     "DRILLING LIST for a wall of {size(plan.units, plan.wall.width, plan.wall.height)}",
@@ -61,6 +67,10 @@ fn heading(plan: Plan) -> List<Text> {
     lines.push("! Pictures that can't be drilled for: {blocked}")
   }
 
+  if captions > 0 {
+    lines.push("! Captions that can't be drilled for: {captions}")
+  }
+
   if heavy > 0 { lines.push("! Heavy pictures that miss the studs: {heavy}") }
   lines
 }
@@ -70,16 +80,17 @@ pub fn entry(plan: Plan, index: Size) -> List<Text> {
   require index < plan.pictures.size
   spec shown = plan.pictures[index]
   spec holes = drilling.hanging(plan, shown).holes
+  spec caption_holes = drilling.caption_holes(plan, shown)
   spec problems = review.problems(plan, index)
 
   // It's headed by that picture's number and name.
   claim result[0].starts_with("#{shown.number} {shown.name}: ")
 
-  // Under its title it has a line for each problem, each hole, any cleat, the frame and any
-  // caption.
+  // Under its title it has a line for each problem, each hole, any cleat, the frame, any
+  // caption and each of the caption's holes.
   spec after_holes = 1 + problems.size + holes.size
   spec at_frame = after_holes + if shown.bar() is none { 0 } else { 1 }
-  claim result.size == at_frame + if shown.caption is none { 1 } else { 2 }
+  claim result.size == at_frame + if shown.caption is none { 1 } else { 2 + caption_holes.size }
   claim every i in 0..problems.size { result[1 + i] == "  ! {problems[i].message(plan, shown)}" }
   claim every i in 0..holes.size {
     result[1 + problems.size + i] == hole_line(plan, shown.bar(), holes[i])
@@ -97,7 +108,11 @@ pub fn entry(plan: Plan, index: Size) -> List<Text> {
 
   claim if shown.caption is some(caption) and shown.caption_outline() is some(rect) {
     corner = Point { x: rect.left, y: rect.top }
-    result.last() == "  Caption top left {place(plan.units, corner)}   {caption.text}"
+    result[at_frame + 1] == "  Caption top left {place(plan.units, corner)}   {caption.text}"
+  }
+
+  claim every i in 0..caption_holes.size {
+    result[at_frame + 2 + i] == "{drill_line(plan, caption_holes[i])}, caption"
   }
 
   picture = plan.pictures[index]
@@ -114,6 +129,9 @@ pub fn entry(plan: Plan, index: Size) -> List<Text> {
   if picture.caption is some(caption) {
     corner = caption.outline(outline).top_left()
     lines.push("  Caption top left {place(plan.units, corner)}   {caption.text}")
+    for hole in drilling.caption_holes(plan, picture) {
+      lines.push("{drill_line(plan, hole)}, caption")
+    }
   }
 
   lines
@@ -177,6 +195,7 @@ fn place(units: Units, point: Point) -> Text {
 pub spec fn can_all_be_hung(plan: Plan) -> Bool {
   every picture in plan.pictures {
     can_be_drilled(plan, picture)
+      and can_drill_for_caption(plan, picture)
       and (picture.frame.weight <= plan.wall.weight_limit or is_borne_by_studs(plan, picture))
   }
 }

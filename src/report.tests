@@ -1,5 +1,6 @@
 import ./list_model { cleated_wall, crowded_wall, expected_printout, unpadded }
-import ./samples { cleated_at, framed_wall, picture_at, wall_with }
+import ./plan { Picture }
+import ./samples { cleated_at, framed_wall, picture_at, plaqued_at, upright, wall_with }
 
 test "the list has every picture, with its holes or the reason that it has none" {
   plan = wall_with([
@@ -44,6 +45,54 @@ test "a cleat's screws are listed with their places along the bar, and then its 
     """
 }
 
+test "a caption's screws are listed after its corner, and count as holes" {
+  expect drilling_list(framed_wall([plaqued_at(1060)]))[2..].join("\n") == """
+    1 picture, 3 holes.
+
+    #1 Rossi family: 400 x 300 mm, 2 kg, sawtooth
+      [ ] Drill             1060 mm across      1530 mm up   no stud
+      Frame's top left       860 mm across      1550 mm up
+      Caption top left       985 mm across      1200 mm up   1911
+      [ ] Drill             1000 mm across      1150 mm up   stud, caption
+      [ ] Drill             1120 mm across      1150 mm up   no stud, caption
+    """
+}
+
+test "a pipe behind either of a caption's screws takes away both, but not the frame's hole" {
+  plan = Plan { ..framed_wall([plaqued_at(1200)]), areas: [upright("Pipe", each(1080, 1320), 20)] }
+  expect not is_ready(plan) and drilling_list(plan)[2..].join("\n") == """
+    1 picture, 1 hole.
+    ! Captions that can't be drilled for: 1
+
+    #1 Rossi family: 400 x 300 mm, 2 kg, sawtooth
+      ! DO NOT DRILL for the caption: a screw is in a no-drill area (Pipe).
+      [ ] Drill             1200 mm across      1530 mm up   no stud
+      Frame's top left      1000 mm across      1550 mm up
+      Caption top left      1125 mm across      1200 mm up   1911
+    """
+}
+
+test "a caption may cross a no-drill area, if its screws miss it" {
+  plan = Plan { ..framed_wall([plaqued_at(1200)]), areas: [upright("Pipe", each(1079, 1321), 20)] }
+  expect is_ready(plan) and drilling_list(plan)[2] == "1 picture, 3 holes."
+}
+
+test "a caption that's partly off the wall keeps its holes, until a screw is off it too" {
+  (bottom, holes, is_blocked) = each((101, "3 holes", false), (100, "1 hole", true))
+  plan = framed_wall([Picture { ..plaqued_at(1200), bottom }])
+  list = drilling_list(plan)
+  expect list[2] == "1 picture, {holes}." and list.has("  ! Its caption is off the wall.")
+  expect list.has("  ! DO NOT DRILL for the caption: a screw is off the wall.") == is_blocked
+  expect is_ready(plan) != is_blocked
+}
+
+test "a frame that can't be drilled for gets no holes for its caption either" {
+  plan = Plan { ..framed_wall([plaqued_at(1200)]), areas: [upright("Cable", 1200, 2)] }
+  expect drilling_list(plan)[2..5]
+    == ["1 picture, 0 holes.", "! Pictures that can't be drilled for: 1", ""]
+  expect not drilling_list(plan).any(line => line.contains("[ ] Drill"))
+}
+
 test "a plan in inches is listed in inches" {
   plan = Plan { ..wall_with([picture_at(2001, 1200)]), units: :imperial }
   expect entry(plan, 0)[1] == "  [ ] Drill        140 11/16 in across    98 1/8 in up   no stud"
@@ -63,7 +112,7 @@ test "a name can't add a line to the list" {
 test "each picture is listed with the holes that were decided on" (drawn: Plan) {
   var expected = List<Text>()
   for picture in drawn.pictures {
-    for hole in drilling.hanging(drawn, picture).holes {
+    for hole in drilling.hanging(drawn, picture).holes + drilling.caption_holes(drawn, picture) {
       expected.push("{drawn.units.length(hole.x)} across {drawn.units.length(hole.y)} up")
     }
   }
@@ -107,6 +156,11 @@ test "the model's walls reach every kind of line, many times" {
     "more.",
     "Caption top left -",
     "/16 in",
+    "up stud, caption",
+    "up stud edge, caption",
+    "up no stud, caption",
+    "caption: a screw is off the wall",
+    "caption: a screw is in a no-drill area",
   ]
 
   for kind in kinds { expect lines.count(line => line.contains(kind)) >= 10 }
@@ -127,6 +181,8 @@ test "the model's cleats reach every kind of line, many times" {
     "up stud, 20 mm along",
     "up no stud, 3/4 in along",
     "/16 in along",
+    "up no stud, caption",
+    "for the caption",
   ]
 
   for kind in kinds { expect lines.count(line => line.contains(kind)) >= 10 }

@@ -7,6 +7,7 @@ import ./screws { NoSpot }
 
 pub type Problem =
   | blocked(Obstacle)
+  | caption_blocked(Obstacle)
   | needs_studs
   // Says what length would do. That takes a search, so it's left until the message is wanted.
   | cleat_advice(Cleat)
@@ -27,6 +28,12 @@ pub fn problems(plan: Plan, index: Size) -> List<Problem> {
 
   claim result.has(:needs_studs) == decided.needs_studs
 
+  // It does the same for a caption's reason.
+  claim every obstacle: Obstacle {
+    result.has(:caption_blocked(obstacle))
+      == (drilling.caption_obstacle(plan, plan.pictures[index]) == obstacle)
+  }
+
   // A cleat gets advice just when it has that flag.
   claim every cleat: Cleat {
     result.has(:cleat_advice(cleat))
@@ -37,6 +44,10 @@ pub fn problems(plan: Plan, index: Size) -> List<Problem> {
   hanging = drilling.hanging(plan, picture)
   var found = List<Problem>()
   if hanging.obstacle is some(obstacle) { found.push(:blocked(obstacle)) }
+  if drilling.caption_obstacle(plan, picture) is some(obstacle) {
+    found.push(:caption_blocked(obstacle))
+  }
+
   if hanging.needs_studs {
     found.push(:needs_studs)
     if picture.frame.hardware is :cleat(cleat) { found.push(:cleat_advice(cleat)) }
@@ -97,6 +108,10 @@ pub fn Problem.message(self, plan: Plan, picture: Picture) -> Text {
       "DO NOT DRILL: no screw fits the cleat's {side.name} side ({name} is in the way)."
     :blocked(:no_spot(NoSpot { side, area: none })) =>
       "DO NOT DRILL: the cleat's {side.name} side is all on studs' edges."
+    :caption_blocked(:edge_of_wall) => "DO NOT DRILL for the caption: a screw is off the wall."
+    :caption_blocked(:area(name)) =>
+      "DO NOT DRILL for the caption: a screw is in a no-drill area ({name})."
+    :caption_blocked(:no_spot(_)) => panic("only a cleat looks for a spot")
     :needs_studs => {
       limit = plan.units.weight(plan.wall.weight_limit)
       "HEAVY: over {limit}, and not every {picture.frame.hardware.fastener()} meets a stud."
