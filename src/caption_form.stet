@@ -1,9 +1,15 @@
 // The form for a picture's caption.
 import ./caption { Caption, Side }
-import ./form { Field, Form }
+import ./form { Field, FixedBy, Form, invalid }
 import ./plan { Picture }
+import ./units { PositiveLength }
 
-pub const fields: List<Field> = [:caption, :width, :height, :side, :gap, :slide]
+fn has_screws(form: Form) -> Bool { FixedBy.all[form.choice(:fixed_by)] is :screws }
+
+pub fn fields(form: Form) -> List<Field> {
+  shown: List<Field> = [:caption, :width, :height, :side, :gap, :slide, :fixed_by]
+  if has_screws(form) { shown + [:screws_from_ends] } else { shown }
+}
 
 pub fn fill(edit form: Form, picture: Picture) {
   (width, height, gap) = match form.units {
@@ -20,16 +26,32 @@ pub fn fill(edit form: Form, picture: Picture) {
   form.choose(:side, Int(caption.side))
   form.set_length(:gap, caption.gap)
   form.set_length(:slide, caption.slide)
+  if caption.screws_from_ends is some(inset) {
+    form.choose(:fixed_by, Int(FixedBy.screws))
+    form.set_length(:screws_from_ends, inset)
+  }
 }
 
 pub fn read(form: Form) -> Caption? {
   if form.text(:caption).is_blank() { return none }
+  text = form.words(:caption)
+  width = form.positive_length(:width)
   Caption {
-    text: form.words(:caption),
-    width: form.positive_length(:width),
+    text,
+    width,
     height: form.positive_length(:height),
     side: Side.all[form.choice(:side)],
     gap: form.length(:gap),
     slide: form.signed_length(:slide),
+    screws_from_ends: if has_screws(form) { read_inset(form, width) } else { none },
   }
+}
+
+fn read_inset(form: Form, width: PositiveLength) -> PositiveLength {
+  inset = form.positive_length(:screws_from_ends)
+  if 2 * inset >= width {
+    fail invalid(:screws_from_ends, "it must be less than half the caption's width")
+  }
+
+  inset
 }

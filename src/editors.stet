@@ -69,7 +69,7 @@ pub fn Editor.fields(self) -> List<Field> {
     :new_area(_) | :existing(:area(_)) => [:name, :width, :height, :across, :up, :clearance]
     :new_studs => [:across, :width, :repeat]
     :existing(:stud(_)) => [:across, :width]
-    :caption(_) => caption_form.fields
+    :caption(_) => caption_form.fields(@form)
     :spacing(_) => group_form.fields(@form)
     :place(_) => [:across, :up]
     :find => [:search]

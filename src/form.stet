@@ -31,6 +31,8 @@ pub table Field    | label: Str         | kind: Kind | hint: Str {
   side             | "Side"             | :choice    | "Left and Right choose."
   gap              | "Gap"              | :length    | "From edge to edge."
   slide            | "Slide"            | :length    | "From the middle of that side, to the right or up. It may be negative."
+  fixed_by         | "Fixed by"         | :choice    | "Left and Right choose."
+  screws_from_ends | "Screws from ends" | :length    | "From each end of the caption to the center of its screw."
   search           | "Number or name"   | :words     | "Any part of the name will do."
   direction        | "Arrange in a"     | :choice    | "Left and Right choose."
   row_alignment    | "Line up their"    | :choice    | "Left and Right choose."
@@ -48,6 +50,7 @@ pub fn Field.choices(self) -> List<Str> {
   match self {
     :hardware => HardwareKind.all.map(kind => kind.label)
     :side => Side.all.map(side => side.name)
+    :fixed_by => FixedBy.all.map(fixed_by => fixed_by.name)
     :direction => Direction.all.map(direction => direction.name)
     :row_alignment => ["centers", "bottoms", "tops"]
     :column_alignment => ["centers", "left edges", "right edges"]
@@ -61,6 +64,8 @@ pub table HardwareKind | label: Str {
   sawtooth             | "sawtooth"
   cleat                | "cleat"
 }
+
+pub type FixedBy = adhesive | screws
 
 pub data Invalid { field: Field, message: Text }
 
