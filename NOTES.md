@@ -49,6 +49,7 @@
 - While pictures are marked, the arrows and `g` apply to them and their groups, whatever is selected. So does `m`, but it needs a picture to be selected.
 - If the header is too long for the terminal, its parts close up. Then they're left out from the left, starting with the wall's size.
 - The details under the drawing have six rows, and end in … if there's more, which may be a hole. At 80 columns a screw's line in inches can lose its last word. The list has it all.
+- A caption's screws are drawn as hooks are, even if they aren't listed. If one is drawn on its frame's bottom edge, the frame's label is just its number, in the corner.
 - A picture keeps its number. A new one takes the lowest that's free.
 - Undo goes back to the start of the session. A run of arrow keys on the same selection is one step.
 - A file is refused as damaged if it has anything off the wall, two pictures with the same number, or a group that's unevenly spaced or out of line. It isn't repaired.

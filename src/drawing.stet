@@ -125,12 +125,18 @@ fn draw_picture(edit canvas: Frame, view: Viewport, plan: Plan, index: Size, foc
   fill(edit canvas, cells, if focus.shaded.has(index) { "·" } else { " " }, highlight)
   draw_box(edit canvas, cells, style, is_heavy: is_selected)
 
+  // A caption's screws often share a row with the frame's bottom edge, where its label goes.
+  caption_screws = picture.caption_screws()
+  is_crowded = caption_screws.any(screw => {
+    view.row(screw.y) == cells.bottom and cells.left < view.column(screw.x) < cells.right
+  })
+
   // The number is always shown whole, even if it takes the place of a corner.
   tag = "{picture.number}{if worst is none { "" } else { "!" }}"
-  room = cells.right - cells.left - 1
+  room = if is_crowded { 0 } else { cells.right - cells.left - 1 }
   label = if room >= tag.size + 5 { unicode.truncate("{tag} {picture.name}", room) } else { tag }
   column = if room >= tag.size { cells.left + 1 } else { cells.left }
-  draw_holes(edit canvas, view, plan, picture.hooks())
+  draw_holes(edit canvas, view, plan, picture.hooks() + caption_screws)
   if picture.bar() is some(bar) { draw_cleat(edit canvas, view, plan, bar, style) }
   canvas.put(column, cells.bottom, label, Style { ..style, reverse: is_selected })
 }

@@ -1,4 +1,4 @@
-import ./samples { cleated_at, framed_wall, picture_at, upright, wall_with }
+import ./samples { cleated_at, framed_wall, picture_at, plaqued_at, upright, wall_with }
 
 fn drawn(plan: Plan, focus: Focus = Focus {}, size: (Int, Int) = (57, 17)) -> Text {
   var screen = Frame.new(size)
@@ -52,6 +52,17 @@ test "a cleat with no holes is crossed out on the side that has no spot" {
   (center, bar) = each((1050, "×═══════"), (1350, "═══════×"))
   screen = drawn(Plan { ..framed_wall([cleated_at(1200)]), areas: [upright("Panel", center, 300)] })
   expect screen.contains(bar) and not screen.contains("●")
+}
+
+test "a caption's screws are drawn as hooks are" {
+  (pipe, caption) = each((2000, "●≡≡≡≡≡○"), (1170, "●≡≡≡≡≡×"))
+  plan = Plan { ..framed_wall([plaqued_at(1060)]), areas: [upright("Pipe", pipe, 20)] }
+  expect drawn(plan, Focus { selected: :picture(0), zoom: 2 }, (57, 24)).contains(caption)
+}
+
+test "a frame's label makes way for its caption's screws" {
+  (center, edge) = each((1400, "1─○─○┘"), (1060, "1!●○─┘"))
+  expect drawn(framed_wall([plaqued_at(center, 25)]), size: (80, 16)).contains(edge)
 }
 
 test "a switch is drawn inside its clearance" {
