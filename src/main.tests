@@ -3,13 +3,13 @@ import extra/tui
 import server/scenarios {
   CommandResult, HostProcess, becomes_true, read_file, run_command, start_command,
 }
-import ./caption { Caption }
+import ./caption { Caption, Side }
 import ./frame { Cleat }
 import ./plan { Group, Spacing, Stud }
 import ./list_model { crowded_wall, expected_printout, unpadded }
 import ./samples {
-  cleated_at, framed_wall, hooked_at, picture_at, plaqued_at, row_of_three, studded_wall, upright,
-  wall_with,
+  cleated_at, framed_wall, hooked_at, picture_at, plaque, plaqued_at, row_of_three, studded_wall,
+  upright, wall_with,
 }
 
 const up = "\x1b[A"
@@ -185,6 +185,93 @@ test "a cleat is screwed at its ends to a backing board, or to a wall with no st
   expect_screws(plan, [(920, "{material}, 20"), (1480, "{material}, 580")], exit_code)
 }
 
+// Expects the file to be listed with one hook, and with these screws for its caption.
+fn expect_caption_screws(screws: [(Int, Str)], height: Int) {
+  printed = run_command("wall.json --list")
+  lines = unpadded(printed.stdout.lines())
+  expect lines[lines.size - 3].starts_with("Caption top left")
+  expect lines.last_items(2) == screws.map(((across, material)) => {
+    "[ ] Drill {across} mm across {height} mm up {material}, caption"
+  })
+
+  expect lines.has("1 picture, 3 holes.") and printed.exit_code == 0
+  expect not printed.stdout.contains("!")
+}
+
+test "a caption's screws are half its height below its top, rounded down" with scenarios {
+  caption = Caption { ..plaque(), height: each(100, 101) }
+  with_file(json.encode(framed_wall([plaqued_at(1200, caption: caption)])), () => {
+    expect_caption_screws([(1140, "no stud"), (1260, "no stud")], 1150)
+    lines = unpadded(run_command("wall.json --list").stdout.lines())
+    expect lines.has("[ ] Drill 1200 mm across 1530 mm up no stud")
+    expect lines.has("Caption top left 1125 mm across 1200 mm up 1911")
+  })
+}
+
+// Opens the file, types the keys and quits.
+fn edit_file(keys: Str) {
+  process = open_screen("wall.json")
+  process.type_text("{keys}q")
+  expect process.wait_for_exit(1s) == 0
+}
+
+test "a caption's screws follow its picture" with scenarios {
+  (center, first, second) = each((1060, (1000, "stud"), 1120), (1075, (1015, "stud edge"), 1135))
+  with_file(json.encode(framed_wall([plaqued_at(1200)])), () => {
+    edit_file("m{center}\r")
+    expect_caption_screws([first, (second, "no stud")], 1150)
+  })
+}
+
+test "a caption's screws follow its side, and aren't hooks that show" with scenarios {
+  (side, first, second, height) =
+    each((Side.right, 1465, 1585, 1400), (Side.above, 1140, 1260, 1650))
+  with_file(json.encode(framed_wall([plaqued_at(1200, caption: plaque(side))])), () => {
+    expect_caption_screws([(first, "no stud"), (second, "no stud")], height)
+  })
+}
+
+test "a heavy frame's caption needs no studs" with scenarios {
+  with_file(json.encode(framed_wall([plaqued_at(1400, 25)])), () => {
+    expect_caption_screws([(1340, "no stud"), (1460, "no stud")], 1150)
+    press(open_screen("wall.json"), "t", "already on studs")
+  })
+}
+
+test "a caption's screw in a stud doesn't clear the heavy flag, or stop t" with scenarios {
+  with_file(json.encode(framed_wall([plaqued_at(1060, 25)])), () => {
+    printed = run_command("wall.json --list")
+    expect printed.exit_code == 3 and printed.stdout.contains("HEAVY")
+    edit_file("t")
+    expect saved_corner() == (800, 1250)
+    expect_caption_screws([(940, "no stud"), (1060, "no stud")], 1150)
+  })
+}
+
+test "t takes no account of a pipe behind a caption's screw, but the list does" with scenarios {
+  plan = Plan { ..framed_wall([plaqued_at(1060, 25)]), areas: [upright("Pipe", 880, 20)] }
+  with_file(json.encode(plan), () => {
+    edit_file("t")
+    printed = run_command("wall.json --list")
+    expect saved_corner() == (800, 1250) and printed.exit_code == 3
+    expect printed.stdout.contains("DO NOT DRILL for the caption")
+    expect printed.stdout.count("[ ] Drill") == 1
+  })
+}
+
+test "a caption's screws are the same after quitting and opening the plan again" with scenarios {
+  var plan = framed_wall([plaqued_at(1200)])
+  plan.pictures[0].caption = none
+  with_file(json.encode(plan), () => {
+    process = open_screen("wall.json")
+    process.type_text("c1911\t150\t100\t\t50\t0\t{right}\t15\rlp")
+    expect process.wait_for_exit(1s) == 0
+    expect printout(process).replace("\r", "").ends_with(run_command("wall.json --list").stdout)
+    expect_caption_screws([(1140, "no stud"), (1260, "no stud")], 1150)
+    press(open_screen("wall.json"), "", "1260 mm across      1150 mm up   no stud, caption")
+  })
+}
+
 test "--list prints what a slow model does, with its exit code" (seed: u64) with scenarios {
   plan = crowded_wall(seed)
   with_file(json.encode(plan), () => {
@@ -198,6 +285,11 @@ test "--list prints what a slow model does, with its exit code" (seed: u64) with
 // format, for the tests of damaged input.
 const saved_hall: [u8] = embed "golden/hall.json"
 const saved_cleat: [u8] = embed "golden/cleat.json"
+const saved_plaque: [u8] = embed "golden/plaque.json"
+
+test "a caption with screws that was really saved is read back" {
+  expect json.decode_saved<Plan>(saved_plaque) == studded_wall([], [plaqued_at(1200)])
+}
 
 test "a cleat that was really saved is read back" {
   expect json.decode_saved<Plan>(saved_cleat)

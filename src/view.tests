@@ -689,7 +689,8 @@ fn expect_even_groups(plan: Plan) {
   }
 }
 
-// A frame that has kept its size and its caption has that caption in the same place beside it.
+// A frame that has kept its size and its caption has that caption, and any screws, in the same
+// place beside it.
 fn expect_captions_to_travel(before: Plan, now: Plan) {
   for was in before.pictures {
     picture = now.pictures.first_where(picture => picture.number == was.number) else continue
@@ -698,6 +699,9 @@ fn expect_captions_to_travel(before: Plan, now: Plan) {
     if picture.frame == was.frame and picture.caption_outline() is some(to) {
       expect to.left - from.left == picture.left - was.left
       expect to.bottom - from.bottom == picture.bottom - was.bottom
+      expect picture.caption_screws() == was.caption_screws().map(screw => {
+        Point { x: screw.x + picture.left - was.left, y: screw.y + picture.bottom - was.bottom }
+      })
     }
   }
 }
@@ -705,7 +709,8 @@ fn expect_captions_to_travel(before: Plan, now: Plan) {
 fn edit_at_random(choices: [u8]) {
   start =
     wall_with(List.filled_by(4, at => picture_at(at * 900, 900 + at * 70, number: u32(at + 1))))
-  var run = after("c\r \t g\r", start)
+  var run = after("c{back_tab}{right}\t15\r \tc\r g\r", start)
+  expect run.app.plan.pictures.map(picture => picture.caption_screws().size) == [2, 0, 0, 0]
   for choice in choices {
     (before, gesture) = (copy run.app.plan, gestures[choice % gestures.size])
     run.press(gesture.trim_suffix(escape))
