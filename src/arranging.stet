@@ -49,7 +49,7 @@ spec fn has_moved(before: Picture, after: Picture, shift: Point) -> Bool {
     and after == Picture { ..before, left: after.left, bottom: after.bottom }
 }
 
-// A caption moves just as far as its picture does.
+// A caption and its screws move just as far as its picture does.
 pub proof fn caption_travels(before: Picture, after: Picture, shift: Point) {
   require has_moved(before, after, shift)
 
@@ -60,6 +60,13 @@ pub proof fn caption_travels(before: Picture, after: Picture, shift: Point) {
       and now.bottom == was.bottom + shift.y
       and now.top == was.top + shift.y
     else => false
+  }
+
+  claim {
+    (was, now) = (before.caption_screws(), after.caption_screws())
+    now.size == was.size and every i in 0..now.size {
+      now[i].x == was[i].x + shift.x and now[i].y == was[i].y + shift.y
+    }
   }
 }
 

@@ -48,6 +48,11 @@ pub fn Caption.screws(self, frame: Rect) -> List<Point> {
   claim result.is_empty() == (@screws_from_ends is none)
   claim result.is_empty() or is_screwed_at(self, @outline(frame), result)
 
+  // No screw goes through its own picture, or misses the caption's ends.
+  claim every screw in result {
+    not frame.grown(-1).has(screw) and @outline(frame).left < screw.x < @outline(frame).right
+  }
+
   inset = @screws_from_ends else return []
   place = @outline(frame)
   y = place.top - @height / 2

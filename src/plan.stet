@@ -1,6 +1,6 @@
 // Everything that the installer has drawn: the wall, what's in it and what hangs on it.
 import json { Json }
-import ./caption { Caption, is_beside }
+import ./caption { Caption, is_beside, is_screwed_at }
 import ./evenness { are_even }
 import ./frame { Bar, Frame, hangs_on, shortest_cleat }
 import ./geometry { Point, Rect }
@@ -116,6 +116,13 @@ pub fn Picture.caption_outline(self) -> Rect? {
 }
 
 pub fn Picture.caption_screws(self) -> List<Point> {
+  claim result.is_empty() == (@caption?.screws_from_ends is none)
+  claim if not result.is_empty() {
+    @caption is some(caption)
+      and @caption_outline() is some(place)
+      and is_screwed_at(caption, place, result)
+  }
+
   if @caption is some(caption) { caption.screws(@outline()) } else { [] }
 }
 
