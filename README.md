@@ -1,5 +1,5 @@
 # Picture Wall Hanging
-Arrange framed pictures and captions on a wall, in a terminal, and get the spot for every hook. It works out how far each wire rises when it's taut, places the screws for a cleat, flags heavy frames that miss the studs, and never lists a hole in a no-drill area.
+Arrange framed pictures and captions on a wall, in a terminal, and get the spot for every hook. It works out how far each wire rises when it's taut, places the screws for a cleat or a caption, flags heavy frames that miss the studs, and never lists a hole in a no-drill area.
 
 Build it with `stet release`, which writes out/main.
 
@@ -7,7 +7,7 @@ Build it with `stet release`, which writes out/main.
     out/main foyer.json --inches    # start one in inches and pounds
     out/main hall.json --list       # print the drilling list
 
-The plan is saved as you work. `--list` exits with 3 if a picture can't be drilled for, or is heavy and misses the studs. A hook or a screw meets a stud only if it's at least 10 mm (3/8 in) inside both of its edges. A hole that's nearer to an edge is listed as "stud edge".
+The plan is saved as you work. `--list` exits with 3 if a picture or its caption can't be drilled for, or a picture is heavy and misses the studs. A hook or a screw meets a stud only if it's at least 10 mm (3/8 in) inside both of its edges. A hole that's nearer to an edge is listed as "stud edge".
 
 If a save fails, the screen says NOT SAVED, and the whole plan goes to a rescue file in `~/.picture-wall`. The screen and the exit message name it, and it opens as any plan does. Each run has its own, and the program never removes one. If the rescue file can't be written either, as on a full disk, the screen says so. Then the only copy is the JSON that's printed on the way out, so **closing the terminal loses the unsaved work**.
 
@@ -57,7 +57,7 @@ A heavy frame's hooks seldom meet studs where it's drawn. A cleat is a level bar
    │   ├─ cleat length ┤   │                     from 100 mm (4 in) to the frame's width
    └───────────────────────┘
 ```
-Each stud gets a screw, and a backing board gets two. They stay 20 mm (3/4 in) from the bar's ends, out of no-drill areas and off the edges of studs. A side of the bar that has no stud gets a screw as far out as it can, and if it has no spot for one, the list says DO NOT DRILL. NOTES.md has the exact rules.
+Each stud gets a screw, and a backing board gets two. They stay 20 mm (3/4 in) from the bar's ends, out of no-drill areas and off the edges of studs. A side of the bar that has no stud gets a screw as far out as it can, and if it has no spot for one, the list says DO NOT DRILL. There's no least distance between screws, so odd studs or no-drill areas can put two as little as 1 mm (1/16 in) apart. NOTES.md has the exact rules.
 
 ```
 #1 Rossi family: 700 x 500 mm, 25 kg, cleat 600 mm
@@ -68,12 +68,30 @@ Each stud gets a screw, and a backing board gets two. They stay 20 mm (3/4 in) f
 ```
 "Along" is from the bar's left end, as you face the wall, so the bar can be drilled on the bench. A heavy frame is flagged unless it has screws and they all meet studs. The flag then gives the shortest longer cleat that would do, if there is one. Or press `t`, which slides it the least distance that would.
 
+## Screwing on a caption
+A caption starts out stuck on. For a plaque with two holes, press `c`, choose "screws" under "Fixed by", and measure from either end to the center of the hole that's nearer to it.
+```
+   ┌───────────────────────┐  ┬
+   │                       │  half its height, rounded down
+   │   o               o   │  ┴
+   │                       │
+   └───────────────────────┘
+   ├───┤               ├───┤     screws from ends: more than 0, and less than half its width
+```
+Check that your plaque's holes are like that, halfway down and equally far from its ends. They're listed after its corner, the left one first.
+```
+  Caption top left       985 mm across      1200 mm up   Naples, 1911
+  [ ] Drill             1000 mm across      1150 mm up   stud, caption
+  [ ] Drill             1120 mm across      1150 mm up   no stud, caption
+```
+They bear none of the frame's weight, so the heavy flag and `t` ignore them. If either is in a no-drill area or off the wall, neither is listed, and the list says DO NOT DRILL for the caption. The frame keeps its holes, so you can slide the caption, change its side or stick it on. If it's the frame that can't be drilled for, its caption has no holes either until that's mended.
+
 ## What's proved
 These hold of any call that finishes. That the program never crashes is only tested.
 
 **Hooks**
 - A frame hung from the holes that are worked out for its hooks is level, and within half a millimetre (or 1/32 in) of where it's drawn, given the measurements entered.
-- No such hole is in a no-drill area, within its clearance or off the wall. A picture gets no holes only if one of them would be, and then the reason is true of one of its hooks.
+- No such hole is in a no-drill area, within its clearance or off the wall. A frame gets no holes only if one of them would be, and then the reason is true of one of its hooks.
 - A frame is flagged as heavy exactly when it's above the limit and one of its hooks isn't at least 10 mm (3/8 in) inside a stud.
 - Sliding to studs leaves each of that picture's hooks that far inside a stud and outside every no-drill area. The search finds such a place whenever there's one at that height that keeps the moving frames on the wall. Which place it picks is only tested. If the hooks are like that already, nothing changes.
 
@@ -86,13 +104,16 @@ These hold of any call that finishes. That the program never crashes is only tes
 - Sliding to studs leaves it with screws that all meet studs, and changes nothing if that's so already. The search finds the least such distance that keeps the moving frames on the wall, to the left on a tie, whenever there is one.
 
 **The list**
-- Each picture's entry is headed by its number and name. It has a line for each of those holes, marked "stud", "stud edge" or "no stud" correctly and with a screw's distance along its bar, for its heavy flag and its reason for having no holes, and for the corners of its cleat, frame and caption.
+- Each picture's entry is headed by its number and name. It has a line for each of those holes, marked "stud", "stud edge" or "no stud" correctly and with a screw's distance along its bar, for its heavy flag and its reason for having no holes, and for the corners of its cleat, frame and caption. A caption's holes follow its corner, marked in the same way and with "caption", and it has a line for the reason if one is blocked.
 - Every line of every entry is printed, and nothing else but the heading and blank lines. The order of the entries and their lines in the printout, the heading, the wording of flags, and how a place is written, including which number is across and which is up, are only tested.
-- Printing the list gives the code 0 if every picture has its holes and none is flagged as heavy, and 3 if not. That the program exits with it is only tested.
+- Printing the list gives the code 0 if every frame and every caption with screws has its holes and no picture is flagged as heavy, and 3 if not. That the program exits with it is only tested.
 - A list is only printed for the plan that the file held when it was last read. That `p` reads it again first is only tested.
 
 **Captions**
 - A caption is on its side of the frame, at its gap and, to half a millimetre (or 1/32 in), its slide. It goes just as far as its picture does, and no form changes it but its own.
+- A caption that's screwed to the holes that are worked out for it is level, and just where it's drawn. Its screws go just as far as its picture does, and never through that picture.
+- No such hole is in a no-drill area, within its clearance or off the wall. A caption with screws gets both holes unless one of them would be, or its frame has none. Then it gets neither, and any reason that's given for the caption is true of one of its screws.
+- Its screws play no part in the heavy flag. That they play none in the place that `t` picks, or in the warning that a hook will show, is only tested.
 
 **Moves and groups**
 - A move shifts all of its pictures by the same amount and changes nothing else, and one that stays on the wall is made. An arrow key is never refused, and takes pictures the whole step if there's room. That it otherwise stops right at the edge is only tested. So are the spot that `m` moves to, and that `m` and `t` take the marked pictures.
@@ -105,7 +126,7 @@ These hold of any call that finishes. That the program never crashes is only tes
 - A save that fails is followed by an attempt to rescue that same plan, and a plan counts as rescued only once it has been written. That a save is tried in time, and on every way out, is only tested.
 
 ## What's checked as it runs
-When a file is opened, and at every change, the plan is checked: frames, areas and studs are on the wall, no cleat is under 100 mm (4 in), no two pictures have the same number, and every group is evenly spaced and in line. A file or a change that fails is refused. It's proved that this check refuses just those plans, and that every plan that's shown, brought back by undo or saved would pass it. A cleat's other limits are checked whenever its frame is made or read.
+When a file is opened, and at every change, the plan is checked: frames, areas and studs are on the wall, no cleat is under 100 mm (4 in), no two pictures have the same number, and every group is evenly spaced and in line. A file or a change that fails is refused. It's proved that this check refuses just those plans, and that every plan that's shown, brought back by undo or saved would pass it. A cleat's other limits are checked whenever its frame is made or read, and the limits on a caption's screws whenever that caption is.
 
 ## What's only tested
-Reading what's typed, which key does what, the drawing, the other warnings, that undo brings back the right plan, and the rest of saving: reading back what was written, crashes, a full disk, two runs at once, the rescue file's name, rescuing a plan whose file was lost after its last save, and the warning that the file has changed. The whole printed list and its exit code are compared with a slow model, on random crowded walls in both units, with hooks and with cleats.
+Reading what's typed, which key does what, the drawing, the other warnings, that undo brings back the right plan, and the rest of saving: reading back what was written, crashes, a full disk, two runs at once, the rescue file's name, rescuing a plan whose file was lost after its last save, and the warning that the file has changed. The whole printed list and its exit code are compared with a slow model, on random crowded walls in both units, with hooks, cleats and both kinds of caption.
