@@ -87,46 +87,48 @@ Check that your plaque's holes are like that, halfway down and equally far from 
 They bear none of the frame's weight, so the heavy flag and `t` ignore them. If either is in a no-drill area or off the wall, neither is listed, and the list says DO NOT DRILL for the caption. The frame keeps its holes, so you can slide the caption, change its side or stick it on. If it's the frame that can't be drilled for, its caption has no holes either until that's mended.
 
 ## What's proved
-These hold of any call that finishes. That the program never crashes is only tested.
+These rules rely on the measurements in the plan, and assume that a wire doesn't stretch. That the program never crashes or hangs is only tested.
 
 **Hooks**
-- A frame hung from the holes that are worked out for its hooks is level, and within half a millimetre (or 1/32 in) of where it's drawn, given the measurements entered.
+- A frame hung from the holes that are worked out for its hooks is level, and within half a millimetre (or 1/32 in) of where it's drawn.
 - No such hole is in a no-drill area, within its clearance or off the wall. A frame gets no holes only if one of them would be, and then the reason is true of one of its hooks.
 - A frame is flagged as heavy exactly when it's above the limit and one of its hooks isn't at least 10 mm (3/8 in) inside a stud.
-- Sliding to studs leaves each of that picture's hooks that far inside a stud and outside every no-drill area. The search finds such a place whenever there's one at that height that keeps the moving frames on the wall. Which place it picks is only tested. If the hooks are like that already, nothing changes.
+- Sliding to studs (`t`) leaves each of that picture's hooks that far inside a stud and outside every no-drill area. The search finds such a place whenever there's one at that height that keeps the moving frames on the wall. Which place it picks is only tested. If the hooks are like that already, nothing changes.
 
 **Cleats**
 - The bar is centered on its frame, to half a millimetre (or 1/32 in), and at the height that puts the frame's top edge where it's drawn. Its screws are level, and the entered distance below its top.
-- It gets just the screws that the rules give, from left to right. There's one on each side, and none within 20 mm (3/4 in) of its ends, at a stud's edge, in a no-drill area or off the wall.
-- It gets no holes only if a side has no usable spot. The reason gives that side, the left if both, and names an area that's over it if there is one.
+- It gets just the screws that the rules in NOTES.md give, from left to right. There's one on each side, and none within 20 mm (3/4 in) of its ends, at a stud's edge, in a no-drill area or off the wall.
+- It gets no holes only if one side has no spot where a screw may go. The reason gives that side, the left if both, and names an area that's over it if there is one.
 - A frame is flagged as heavy exactly when it's above the limit, and has no screws or one that isn't at least 10 mm (3/8 in) inside a stud.
 - The search for a longer cleat finds the shortest that fits the frame and would clear the flag, whenever there is one. That the flag's next line reports it is only tested.
 - Sliding to studs leaves it with screws that all meet studs, and changes nothing if that's so already. The search finds the least such distance that keeps the moving frames on the wall, to the left on a tie, whenever there is one.
 
 **The list**
-- Each picture's entry is headed by its number and name. It has a line for each of those holes, marked "stud", "stud edge" or "no stud" correctly and with a screw's distance along its bar, for its heavy flag and its reason for having no holes, and for the corners of its cleat, frame and caption. A caption's holes follow its corner, marked in the same way and with "caption", and it has a line for the reason if one is blocked.
-- Every line of every entry is printed, and nothing else but the heading and blank lines. The order of the entries and their lines in the printout, the heading, the wording of flags, and how a place is written, including which number is across and which is up, are only tested.
+- Each picture's entry is headed by its number and name, and gives the corners of its cleat, frame and caption. It has a line for any heavy flag, and for any reason that the frame or its caption can't be drilled for.
+- The entry has one line for each hole, correctly marked "stud", "stud edge" or "no stud". A cleat's screws give their distance along the bar. A caption's follow its corner, and say "caption".
+- Each of an entry's lines is somewhere in the printout, which has nothing else but the heading and blank lines. That each is printed just once, in order and under its own picture, is only tested. So are the heading, the wording of flags, and how a place is written, including which number is across and which is up.
 - Printing the list gives the code 0 if every frame and every caption with screws has its holes and no picture is flagged as heavy, and 3 if not. That the program exits with it is only tested.
 - A list is only printed for the plan that the file held when it was last read. That `p` reads it again first is only tested.
 
 **Captions**
-- A caption is on its side of the frame, at its gap and, to half a millimetre (or 1/32 in), its slide. It goes just as far as its picture does, and no form changes it but its own.
-- A caption that's screwed to the holes that are worked out for it is level, and just where it's drawn. Its screws go just as far as its picture does, and never through that picture.
-- No such hole is in a no-drill area, within its clearance or off the wall. A caption with screws gets both holes unless one of them would be, or its frame has none. Then it gets neither, and any reason that's given for the caption is true of one of its screws.
+- A caption is on the side of the frame that you chose, and at the gap that you entered. Its place along that side is right to half a millimetre (or 1/32 in). It moves just as far as its picture does, and only the caption's own form changes its text or measurements.
+- A caption that's screwed to the holes that are worked out for it is level, and just where it's drawn, if its own holes are as "Screwing on a caption" shows. Its screws move just as far as its picture does, and never go through that picture. They can be behind another one, which only gets a warning.
+- No hole for a caption is in a no-drill area, within its clearance or off the wall. If one would be, or the frame has no holes, the caption gets neither. Otherwise it gets both. Any reason that's given for the caption is true of one of its screws.
 - Its screws play no part in the heavy flag. That they play none in the place that `t` picks, or in the warning that a hook will show, is only tested.
 
 **Moves and groups**
-- A move shifts all of its pictures by the same amount and changes nothing else, and one that stays on the wall is made. An arrow key is never refused, and takes pictures the whole step if there's room. That it otherwise stops right at the edge is only tested. So are the spot that `m` moves to, and that `m` and `t` take the marked pictures.
+- A move shifts all of its pictures by the same amount and changes nothing else, and one that stays on the wall is made. An arrow key is never refused, and takes pictures the whole step if there's room. That it otherwise stops right at the edge is only tested. So are the spot that `m` moves to, that `m` and `t` take the marked pictures, and that the arrows take the selected picture when none is marked.
 - While pictures are marked, an arrow key moves them and their groups, whatever is selected, and never a stud or a no-drill area.
 - Moving a whole group, grouping, editing a member, removing one and ungrouping each leave every group with equal gaps, and in line.
 - Any two or more marked pictures can be grouped, unless the wall is too short. Grouping keeps them in the order of their centers. An edit to a member is refused by its group only if a frame would be off the wall. Removing a picture is never refused. Where a new row or column is put is only tested.
 
 **Saving**
-- A file is only written by replacing it whole, and never by `--list` or after it has been refused. A plan counts as saved only once that has succeeded.
-- A save that fails is followed by an attempt to rescue that same plan, and a plan counts as rescued only once it has been written. That a save is tried in time, and on every way out, is only tested.
+- A file is only written by replacing it whole. Nothing is written by `--list`, or by a run that refuses to open its file.
+- A plan counts as saved only once the write has succeeded. It's only tested that the file then holds that plan, and that another program's changes are never overwritten.
+- A save that fails is followed by an attempt to rescue that same plan, and a plan counts as rescued only once writing the rescue file has succeeded. That a save is tried in time, and on every way out, is only tested.
 
 ## What's checked as it runs
-When a file is opened, and at every change, the plan is checked: frames, areas and studs are on the wall, no cleat is under 100 mm (4 in), no two pictures have the same number, and every group is evenly spaced and in line. A file or a change that fails is refused. It's proved that this check refuses just those plans, and that every plan that's shown, brought back by undo or saved would pass it. A cleat's other limits are checked whenever its frame is made or read, and the limits on a caption's screws whenever that caption is.
+When a file is opened, and at every change, the plan is checked: frames, areas and the centers of studs are on the wall, no cleat is under 100 mm (4 in), no two pictures have the same number, and every group is evenly spaced and in line. A file or a change that fails is refused. It's proved that this check refuses just those plans, and that every plan that's shown, brought back by undo or saved would pass it. A cleat's other limits are checked whenever its frame is made or read, and the limits on a caption's screws whenever that caption is.
 
 ## What's only tested
 Reading what's typed, which key does what, the drawing, the other warnings, that undo brings back the right plan, and the rest of saving: reading back what was written, crashes, a full disk, two runs at once, the rescue file's name, rescuing a plan whose file was lost after its last save, and the warning that the file has changed. The whole printed list and its exit code are compared with a slow model, on random crowded walls in both units, with hooks, cleats and both kinds of caption.
