@@ -30,3 +30,36 @@ The first four follow the ticket or NOTES.md, but could cost a hole or a plaque.
 - Saving through a link and a dangling link, into a missing folder, from two runs at once, and to a file that was cut short meanwhile. The plan was always in its file or a rescue file, as it was after Ctrl-C, SIGTERM, SIGHUP, SIGINT, SIGQUIT and closing the terminal.
 - 1,000 heavy pictures with screwed captions on a 1 km wall. `--list` took 0.1 s, and so did a key, roughly.
 - Not tried: files that the user may not write (I ran as root), and a full disk.
+
+## 2027-01-09: a second look, at editing, keys and denied files
+I found one bug, in the keys. I found no wrong hole for the measurements that a plan holds, and no panic. The program hasn't changed since the review above, so its findings stand.
+
+Unless it says otherwise, each case has the ticket's wall and studs, and its frame with no caption.
+
+### Bugs
+1. **An Alt key throws the open form away, and what's typed next is run as commands. That can remove a picture for good.**
+   - Input: with "Rossi family" selected, press Enter to edit it. In "Name", press Alt-Backspace, which deletes a word in a shell, and type `Max Marquez`.
+   - Right answer: the form stays open, and the text goes into the name, as it does after Ctrl-W. Only Esc is said to cancel a form, and the installer pressed no key to remove a picture or to quit.
+   - What it did: the form closed with no message. The `x` removed the picture, and the `q` saved and quit with exit code 0. The file then lists "0 pictures, 0 holes". There's no rescue file, and undo ended with the run. The form can be seen to close, so it takes someone who isn't watching the screen.
+   - Alt-B (back a word) also closes the form, and loses a new picture's measurements. Alt-Left, sent as Esc and then Left as some terminals do, closes it and moves the picture 50 mm. On the wall, Alt-X removes the picture.
+
+### For the owner to decide
+None of these breaks a rule in NOTES.md, but the first five could cost a hole or some work.
+- **Changing "Hangs by" keeps the old drop, though it now measures something else.** Take README's Rossi frame, on a wire with drop 150, and choose "cleat". The cleat's own fields are blank and have to be filled in, but the 150 is taken as the drop to the bar. If the real one is 60, the screws are listed 90 mm too low. Should it be blank, as it is for a new picture?
+- **The seam of a doubled stud is listed as "no stud".** With studs 38 wide at 1181 and 1219, a hook at 1199 or 1201 is "stud edge", but at 1200 it's "no stud", with 38 mm of wood on each side. A cleat's screw can be put in such a seam. It can also be put exactly on a single stud's edge: a 410 mm cleat on a 500 mm frame centered at 1200 gets "no stud" screws at 1019 and 1381, where a plaster anchor would meet wood.
+- **Correcting one frame's height can move the holes of its whole row.** In a row of three that's lined up by bottoms, changing the first from 300 to 400 high lowers the other two hooks from 1530 to 1480, with no message. That matters if they've been drilled.
+- **`G` ungroups the marked pictures, and not the selected one.** With two groups, mark a picture in the first, select one in the second and press `G`. The first is ungrouped, with no message. `x` does the opposite, and removes the selected one. NOTES.md names neither among the keys that follow the marks.
+- **Two gaps that the documents name do lose the plan.** If another wall's plan is copied over the file of a run that has changed nothing, `q` exits with 0, no message and no rescue file. And if neither the file nor the rescue file can be written, closing the terminal loses the change, though the screen does say that neither was written.
+- **A low frame's name can hide its own hook in the drawing.** At 80 by 24, a 900 by 150 mm frame centered 1050 up is one row high, and its label covers the ● or ×. The details have it, and so does the drawing after one `+`.
+- **`/` needs a name's exact accents, and finds only the first match.** `Nguyen` doesn't find Nguyễn, nor `Jose` José, nor `O'Brien` O’Brien. Searching for `Rossi` again never reaches a second Rossi.
+- **The list isn't always in the order of the numbers.** Remove #2 of three and add a picture, and it runs #1, #3, #2.
+
+### What I tried
+- 1,000 random sessions of up to 80 actions on the built program, against a separate model of editing: selecting, marks, arrows, step sizes, `m`, `g`, `G`, resizing, removing, `t` for hooks, undo and redo. The saved plan agreed every time. The model's rounding and the placing of new rows follow the code, and it left out ties for `t`.
+- 1,000 random sessions of typing, pasting, cursor keys, Tab and canceling in the name field, against a model. All agreed.
+- 500 random plans in both units, listed by the build from before captions had screws and by today's release. The lists and exit codes were the same. The old build refuses a plan with screws.
+- A read-only file, a read-only folder, a file made unreadable, a folder renamed and a link repointed during a run. Each plan was rescued, and nothing was overwritten. A write that failed partway, by a limit on file size, left the old file whole. I didn't try a disk that was really full.
+- File modes, which are kept, and a hard link, whose other name keeps the old plan. Long and non-UTF-8 file names, a byte-order mark with CRLF, fractions in a file's lengths, a plan read from a pipe, and `--list` to a full or closed output.
+- Ctrl-Z with a change unsaved, and then `fg`, `kill` or closing the terminal. The change was saved each time.
+- Terminals from 30 to 80 columns, with long and wide names. At 40 the choices of "Hangs by" are all "…", and at 30 no field's value shows.
+- `t` on a 1 km wall, which was instant, and grouping 300 pictures, moving them 100 times and undoing, which took a second in all.
