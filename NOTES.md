@@ -1,8 +1,7 @@
 # Notes
 
 ## Open questions
-- **What should happen when a caption's screw would be in a no-drill area, or off the wall?** The ticket lists a caption's screws with no exception, but rule 2 forbids those. So for now neither screw is listed, the entry says DO NOT DRILL for the caption, and `--list` exits with 3. The frame keeps its holes, since the caption can be moved or stuck on without moving it.
-- **Should a caption's screws be listed while its frame can't be drilled for?** For now they aren't. Such a picture has always had no holes, and moving it would leave two stray ones.
+None.
 
 ## Rules that must always hold
 1. If I drill where the list says, each frame's top edge ends up at the height that I drew. A frame on a cleat that's fixed as the list says hangs level, at that height.
@@ -42,7 +41,8 @@
 - A picture has at most one caption, which is stuck on unless it's given screws. A group's gaps are between frames, and take no account of captions.
 - A caption's two screws are the same distance in from its left and right edges, which is more than 0 and less than half its width. Anything else is refused, in a form or a file. They're half its height below its top edge, with that half rounded down.
 - A caption's screws play no part in the heavy flag, the place that `t` picks or the warning that a hook will show. So `t` may take one into a no-drill area, which is then flagged.
-- If one of a caption's screws is blocked, neither is listed, and the reason is the left one's if both are. The heading counts such captions apart from pictures.
+- A caption's screw in a no-drill area or off the wall holds back both of its screws, with exit code 3. The frame keeps its holes. The reason is the left screw's if both are blocked, and the heading counts such captions apart from pictures.
+- A caption's screws aren't listed while its frame can't be drilled for.
 - A frame that's resized keeps its center. Editing a picture in a group moves the others to keep the spacing, and removing one closes the gap. Grouping a member of a group takes in all of that group.
 - Sliding to studs looks only at the selected frame's hooks or screws. If its hooks all meet studs already, and can be drilled for, it moves nothing and says so. Otherwise it goes to the nearest place that has them as near the middles of their studs as they can be. It may take a neighbor off its stud, which is then flagged.
 - A picture on a cleat slides the least distance at which it has screws and they all meet studs, to the left on a tie. It too says so if that's true already, or if there's no such place.
