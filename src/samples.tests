@@ -88,7 +88,12 @@ pub fn plaque(side: Side = :below) -> Caption {
   Caption { text: "1911", width: 150, height: 100, side, gap: 50, slide: 0, screws_from_ends: 15 }
 }
 
-// The ticket's 400 by 300 frame with a plaque. Its hook is 1530 up, and screws below it are 1150.
+// The ticket's 400 by 300 frame, which is centered 1400 up. Its hook is 1530 up.
+pub fn rossi_at(center: Length, number: u32 = 1) -> Picture {
+  Picture { ..hooked_at(center, number: number), bottom: 1250 }
+}
+
+// That frame with a plaque. Screws below it are 1150 up.
 pub fn plaqued_at(center: Length, weight: Weight = 2, caption: Caption = plaque()) -> Picture {
   Picture { ..hooked_at(center, weight), bottom: 1250, caption }
 }

@@ -4,8 +4,8 @@ import ./caption { Caption }
 import ./list_model { unpadded }
 import ./plan { Group }
 import ./samples {
-  cleated_at, framed_wall, hooked_at, picture_at, plaque, plaqued_at, row_of_three, studded_wall,
-  upright, wall_with,
+  cleated_at, framed_wall, hooked_at, picture_at, plaque, plaqued_at, rossi_at, row_of_three,
+  studded_wall, upright, wall_with,
 }
 import ./units { Length, Weight }
 
@@ -251,6 +251,27 @@ test "after any refusal the first thing typed replaces the field's text, unless 
 
   run.press(typed)
   expect run.app.editor is some(editor) and editor.form.text(field) == expected
+}
+
+fn rossi_alone() -> Plan { framed_wall([rossi_at(1200)]) }
+
+// Ctrl-S, Ctrl-L, Insert and F2.
+const stray_keys: List<Str> = ["\x13", "\x0c", "\x1b[2~", "\x1bOQ"]
+
+test "after a stray key, typing still replaces a drop" {
+  run = after("\r\t\t\t\t\t{each(stray_keys)}5\r", rossi_alone())
+  expect run.app.plan.pictures[0].frame.drop == 5
+  expect run.lists("[ ] Drill 1200 mm across 1545 mm up no stud")
+}
+
+test "after Backspace or End, typing corrects a drop" {
+  (key, drop) = each(("\x7f", 25), ("\x1b[F", 205))
+  expect after("\r\t\t\t\t\t{key}5\r", rossi_alone()).app.plan.pictures[0].frame.drop == drop
+}
+
+test "after a stray key, typing still replaces a width that was refused" {
+  run = after("c\tX\r{each(stray_keys)}200\r", rossi_alone())
+  expect run.app.plan.pictures[0].caption?.width == 200
 }
 
 test "the wall can't shrink past a picture" {
