@@ -1,7 +1,7 @@
 // The dialog in which a form is filled in.
 import bytes { Bytes, encode_to, try_decode }
 import extra/term_ui as ui
-import extra/tui { Style }
+import extra/tui { Event, Key, Mods, Style }
 import ./app { App }
 import ./editors { Editor }
 import ./form { Field, Form, Invalid }
@@ -104,13 +104,42 @@ fn replace_on_typing(edit editor: Editor, field: Field) {
     encode_to<Typing>,
     (edit typing) => {
       ui.intercept_keys(event => {
-        replaces = typing.replaces or not editor.error.is_empty()
-        if replaces and event is :key(:char(_), :plain) | :paste(_) { editor.form.set(field, "") }
-
-        typing.replaces = false
+        if not editor.error.is_empty() { typing.replaces = true }
         editor.error.clear()
+
+        action = action_in(field, event)
+        if typing.replaces and action is :types { editor.form.set(field, "") }
+        if action is not :other { typing.replaces = false }
         false
       })
     },
   )
+}
+
+// What an event does to a field's text. One that `:corrects` edits the text that's there, or moves
+// the cursor in it.
+type Action = types | corrects | other
+
+fn action_in(field: Field, event: Event) -> Action {
+  if field.kind is :choice { return :other }
+  match event {
+    :key(key, mods) => key_action(key, mods)
+    :paste(_) => :types
+    else => :other
+  }
+}
+
+// These are the keys that a `ui.text_input` of one row takes.
+table key_action(key: Key, mods: Mods) -> Action {
+  :char(_)                           | :plain                            => :types
+  :char(' ')                         | :shift                            => :types
+  :home or :end or :delete           | :plain                            => :corrects
+  :left or :right                    | :plain or :ctrl or :alt           => :corrects
+  :backspace                         | :plain or :shift or :ctrl or :alt => :corrects
+  :char('a' | 'b' | 'e' | 'f')       | :ctrl                             => :corrects
+  :char('h' | 'k' | 'u' | 'w' | 'y') | :ctrl                             => :corrects
+  :char('b' | 'd' | 'f')             | :alt                              => :corrects
+  :char('_' | '/' | '?')             | :ctrl                             => :corrects
+  :char('_')                         | :ctrl_alt                         => :corrects
+  _                                  | _                                 => :other
 }
