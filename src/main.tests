@@ -8,8 +8,8 @@ import ./frame { Cleat }
 import ./plan { Group, Spacing, Stud }
 import ./list_model { crowded_wall, expected_printout, unpadded }
 import ./samples {
-  cleated_at, framed_wall, hooked_at, picture_at, plaque, plaqued_at, row_of_three, studded_wall,
-  upright, wall_with,
+  cleated_at, framed_wall, hooked_at, picture_at, plaque, plaqued_at, rossi_at, row_of_three,
+  studded_wall, upright, wall_with,
 }
 
 const up = "\x1b[A"
@@ -392,6 +392,37 @@ test "q is a success, and Ctrl-C isn't" with scenarios {
     process = open_screen("wall.json")
     process.type_text(key)
     expect process.wait_for_exit(1s) == exit_code
+  })
+}
+
+const escape = "\x1b"
+
+fn rossi_alone() -> Text { json.encode(framed_wall([rossi_at(1200)])) }
+
+test "Alt-Backspace in a name doesn't lose the picture" with scenarios {
+  with_file(rossi_alone(), () => {
+    process = open_screen("wall.json")
+    press(process, "\r{escape}\x7fMax Marquez\r", "#1 Rossi Max Marquez: 400 x 300 mm")
+    expect process.wait_for_exit(1s) is none and saved_corner() == (1000, 1250)
+  })
+}
+
+test "Alt-B and Alt-Left leave a form open, and Esc by itself cancels it" with scenarios {
+  with_file(rossi_alone(), () => {
+    process = open_screen("wall.json")
+    press(process, "\rMarquez{escape}{each("b", "{escape}[D")}Max ", "Max Marquez")
+    expect screen(process).contains("Esc cancel")
+    process.type_text(escape)
+    expect process.wait_for_exit(1s) is none and not screen(process).contains("Esc cancel")
+    expect read_file("wall.json") == rossi_alone()
+  })
+}
+
+test "on the wall, Alt-X and Alt-Q do nothing" with scenarios {
+  with_file(rossi_alone(), () => {
+    process = open_screen("wall.json")
+    process.type_text("{escape}{each("x", "q")}")
+    expect process.wait_for_exit(1s) is none and read_file("wall.json") == rossi_alone()
   })
 }
 
