@@ -353,6 +353,16 @@ test "a key that leaves the focus where it is doesn't end a correction" {
   }
 }
 
+test "an Alt key that isn't for editing leaves a refused form just as it is" {
+  for event in every_key() {
+    if event is not :key(_, mods) or not mods.has_alt or is_for_editing(event) { continue }
+    var run = after("c\tX\r")
+    (shown, editor) = (copy run.screen, copy run.app.editor)
+    run.send(event)
+    expect run.screen == shown and run.app.editor == editor
+  }
+}
+
 test "the wall can't shrink past a picture" {
   run = after("W3400\r")
   expect run.screen.contains("#2 Rossi family would be off the wall.")
