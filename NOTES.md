@@ -14,6 +14,7 @@ None.
 8. While pictures are marked, no arrow key moves a stud or a no-drill area.
 9. A cleat that has holes has a screw on each side, and none within 20 mm (3/4 in) of its ends or in a no-drill area.
 10. A caption that's screwed on as the list says is level, and just where it's drawn.
+11. An open form closes only by Enter, Esc or the program's end, and nothing that's typed in it runs as a command.
 
 ## Other rules
 - Everything is measured from the left corner, as you face the wall, and from the floor, which is taken to be level.

@@ -14,7 +14,9 @@ If a save fails, the screen says NOT SAVED, and the whole plan goes to a rescue 
 If something else changes or removes the file, the screen says within two seconds that its holes may be out of date. Nothing is reloaded or merged, so quit and open the plan again. The plan on the screen then goes to a rescue file, unless you haven't changed it and the file has a newer version.
 
 ## A first wall
-In a form, Tab goes to the next field and Enter finishes. On the wall, `?` lists every key.
+In a form, Tab goes to the next field, Enter finishes and Esc cancels. On the wall, `?` lists every key.
+
+An Alt key may edit a field's text or move its cursor, as Alt-Backspace and Alt-B do, and otherwise does nothing. A terminal sends Alt as an Esc before the key, so **Esc that's followed within 50 ms by another key counts as Alt**. Alt-Esc looks just like Esc pressed twice, and counts as that. Alt with a key that the program has no name for, such as the keypad's 5 without Num Lock, can count as Esc too.
 
 1. A new plan asks for the wall's size and weight limit. Press Enter to keep 4000 by 2400 mm and 10 kg.
 2. Press `s` for studs: the first at 200, 38 wide, repeated every 400. `w` adds a switch, and `n` any other no-drill area.

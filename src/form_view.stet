@@ -104,10 +104,11 @@ fn replace_on_typing(edit editor: Editor, field: Field) {
     encode_to<Typing>,
     (edit typing) => {
       ui.intercept_keys(event => {
+        action = action_in(field, event)
+        if action is :other and event is :key(_, mods) and mods.has_alt { return true }
+
         if not editor.error.is_empty() { typing.replaces = true }
         editor.error.clear()
-
-        action = action_in(field, event)
         if typing.replaces and action is :types { editor.form.set(field, "") }
         if action is not :other { typing.replaces = false }
         false

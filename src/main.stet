@@ -101,7 +101,7 @@ fn is_superseded(path: Path, opened: Plan?, state: State) -> Bool {
 
 // Takes over the terminal, runs the view until it ends, and then puts the terminal back.
 fn run_on_screen(path: Path, opened: Plan?, edit state: State) -> ui.Ending {
-  options = ui.Options { uses_mouse: false, uses_alt: false }
+  options = ui.Options { uses_mouse: false }
   (ending, received) = terminal.full_screen(time_to_stop, screen => with ScreenIo = screen.io() {
     ended = ui.run(
       edit state,

@@ -22,7 +22,7 @@ const escape = "\x1b"
 type Run { app: App, session: ui.Session, screen: Text = "" }
 
 fn Run.press(edit self, keys: Str) {
-  @session.send_keys(keys, uses_alt: false)
+  @session.send_keys(keys)
   @screen =
     @session.render((edit provider) => with ui.View = edit provider { show(edit @app) }).text()
 }
@@ -92,7 +92,8 @@ test "an arrow moves the selection by a step, or with Shift by a tick" {
 test "marked pictures move together until Esc" {
   var run = after(" \t {up}")
   expect run.corners() == [(2000, 1250), (3000, 1050)] and run.screen.contains("2 marked")
-  run.press("{escape}{up}")
+  run.press(escape)
+  run.press(up)
   expect run.corners() == [(2000, 1250), (3000, 1100)]
 }
 
