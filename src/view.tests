@@ -3,6 +3,7 @@ import random
 import extra/tui { Event, Key, Mods }
 import ./caption { Caption }
 import ./form { Field }
+import ./frame { Wire }
 import ./list_model { unpadded }
 import ./plan { Group }
 import ./samples {
@@ -432,6 +433,39 @@ test "in inches, the shortest cleat is 4" {
 test "a frame that leaves its cleat has to be given a hook offset" {
   run = after("\r\t\t\t\t{left}\r", framed_wall([cleated_at(1200)]))
   expect run.dialog_text().contains("Hook offset: type whole millimetres")
+}
+
+// The ticket's 700 by 500 frame on a wire, whose hook is 1621 up.
+fn wired_rossi() -> Plan {
+  var picture = cleated_at(1200, weight: 2)
+  picture.frame.hardware = :wire(Wire { span: 600, length: 630 })
+  (picture.frame.drop, picture.frame.hook_offset) = (150, 25)
+  framed_wall([picture])
+}
+
+const to_hangs_by = "\r\t\t\t\t"
+
+test "a wire's drop isn't taken for a cleat's" {
+  var run = after("{to_hangs_by}{right.repeat(3)}", wired_rossi())
+  expect run.dialog_text().contains("Drop from top (mm) Cleat length")
+  run.press("\t\t600\t15\r")
+  expect run.dialog_text().contains("Drop from top: type") and run.app.plan == wired_rossi()
+  run.press("60\r")
+  expect run.app.plan == framed_wall([cleated_at(1200, weight: 2)])
+  expect run.lists("[ ] Drill 1000 mm across 1575 mm up stud, 100 mm along")
+  expect run.lists("[ ] Drill 1400 mm across 1575 mm up stud, 500 mm along")
+}
+
+test "D-rings start with none of a wire's measurements" {
+  expect after("{to_hangs_by}{right}", wired_rossi())
+    .dialog_text()
+    .contains("Drop from top (mm) Span (mm) Hook offset (mm) Center across (mm) 1200")
+}
+
+test "going back to a wire brings back its own drop" {
+  run = after("{to_hangs_by}{right.repeat(3)}\t60{back_tab}{left.repeat(3)}\r", wired_rossi())
+  expect run.app.editor is none and run.app.plan == wired_rossi()
+  expect run.lists("[ ] Drill 1200 mm across 1621 mm up no stud")
 }
 
 test "Enter edits the selected picture, which keeps its center" {
