@@ -3,7 +3,7 @@ import random
 import extra/tui { Event, Key, Mods }
 import ./caption { Caption }
 import ./form { Field }
-import ./frame { Wire }
+import ./frame { Cleat, Hardware, Wire }
 import ./list_model { unpadded }
 import ./plan { Group }
 import ./samples {
@@ -466,6 +466,58 @@ test "going back to a wire brings back its own drop" {
   run = after("{to_hangs_by}{right.repeat(3)}\t60{back_tab}{left.repeat(3)}\r", wired_rossi())
   expect run.app.editor is none and run.app.plan == wired_rossi()
   expect run.lists("[ ] Drill 1200 mm across 1621 mm up no stud")
+}
+
+const each_hardware: List<Hardware> = [
+  :wire(Wire { span: 320, length: 400, spread: 100 }),
+  :d_rings(300),
+  :sawtooth,
+  :cleat(Cleat { length: 450, screws_below: 15 }),
+]
+
+const of_the_picture: List<Field> = [:name, :width, :height, :weight, :across, :up]
+
+fn Run.texts(self) -> List<(Field, Text)> {
+  editor = @app.editor else panic("a form is open")
+  editor.fields()
+    .filter(field => field is not :hardware)
+    .map(field => (field, "{editor.form.text(field)}"))
+}
+
+fn Run.tab_to(edit self, field: Field) {
+  while @session.focused_name() != field.name { @press("\t") }
+}
+
+// Each step chooses some hardware, and then types in one of the fields.
+test "a measurement is only shown for the hardware that it was entered for" (
+  start: u8,
+  is_new: Bool,
+  steps: List<(u8, u8)>,
+) {
+  plan = wall_with([picture_at(2000, 1200, each_hardware[start % 4])])
+  var run = after(if is_new { "p" } else { "\r" }, plan)
+  var chosen = if is_new { 0 } else { Int(start % 4) }
+  var own = List.filled(4, Map.of_pairs([(Field.spread, Text("0"))]))
+  own[chosen] = Map.of_pairs(run.texts())
+  var common = Map.of_pairs(run.texts().filter(((field, _)) => of_the_picture.has(field)))
+  for at, (hardware, pick) in steps.first_items(8) {
+    run.tab_to(:hardware)
+    while chosen != hardware % 4 {
+      (arrow, step) = if chosen < hardware % 4 { (right, 1) } else { (left, -1) }
+      run.press(arrow)
+      chosen += step
+    }
+
+    texts = run.texts()
+    for (field, text) in texts {
+      expect text == (common.get(field) else own[chosen].get(field) else "")
+    }
+
+    (field, typed) = (texts[pick % texts.size].0, "{901 + at}")
+    run.tab_to(field)
+    run.press(typed)
+    if common.has(field) { common[field] = typed } else { own[chosen][field] = typed }
+  }
 }
 
 test "Enter edits the selected picture, which keeps its center" {
