@@ -20,6 +20,7 @@ None.
 - Everything is measured from the left corner, as you face the wall, and from the floor, which is taken to be level.
 - Lengths are whole millimetres or sixteenths of an inch, up to a million of them. A finer one is refused, and not rounded. A plan's units can't be changed.
 - The first thing that's typed in a field replaces its text, on entering it and after any refusal. Only a key that's for editing the text or moving the cursor in it starts a correction instead, even if it has nothing to do, as End hasn't at first.
+- Each choice under "Hangs by" has its own drop, span, hook offset and other measurements. They start as a new picture's do, which is blank but for 0 between hooks, and are kept until the form closes. The name, size, weight and center are shared.
 - Hardware is centered on its frame. A wire has to be longer than its span, and its two hooks can't be further apart than that.
 - A cleat is from 100 mm (4 in) long to as wide as its frame, and is centered on it, rounding to the left. Its screws are more than 0 below its top, and above the frame's bottom edge. It has no hook offset. Anything else is refused, in a form or a file.
 - A cleat's screws are all at one height, and follow every change to the picture, the studs and the no-drill areas. A spot is usable if it's at least 20 mm (3/4 in) from both ends of the bar, outside every no-drill area, and not "stud edge".

@@ -43,6 +43,8 @@ Tab selects, and the arrows move. To make an evenly spaced row or column, mark i
    │      ├── span ─┤      │        x  the wire's anchors, or where the D-rings rest on hooks
    └───────────────────────┘
 ```
+Each choice under "Hangs by" has its own measurements, so if you change it, measure again.
+
 Measure the wire with care. If it's nearly straight, a small error in its length is a large one in its rise.
 
 In inches, write one and a half as `1 1/2`, `1-1/2` or `1.5`. A fraction whose top isn't less than its bottom, such as `11/2`, is refused. `11/16` is always eleven sixteenths.

@@ -69,19 +69,36 @@ pub type FixedBy = adhesive | screws
 
 pub data Invalid { field: Field, message: Text }
 
-pub type Form { pub readonly units: Units, texts: Map<Field, Text>, choices: Map<Field, Size> }
+// Where a field's text is kept. Each kind of hardware has its own measurements, since a drop or a
+// span that was taken for one is wrong for another.
+type Slot { field: Field, hardware: HardwareKind? }
+
+table measures_hardware(field: Field) -> Bool {
+  :drop or :span or :hook_offset => true
+  :wire_length or :spread        => true
+  :cleat_length or :screws_below => true
+  else                           => false
+}
+
+pub type Form { pub readonly units: Units, texts: Map<Slot, Text>, choices: Map<Field, Size> }
 
 pub fn Form.new(units: Units) -> Form { Form { units, texts: Map(), choices: Map() } }
 
-// A field that hasn't been set is blank.
-pub fn Form.text(self, field: Field) -> Str { @texts.get(field) else "" }
+fn Form.slot(self, field: Field) -> Slot {
+  Slot { field, hardware: if measures_hardware(field) { @hardware_kind() } else { none } }
+}
 
-pub fn Form.set(edit self, field: Field, text: Str) { @texts[field] = text }
+// A field that hasn't been set is blank.
+pub fn Form.text(self, field: Field) -> Str { @texts.get(@slot(field)) else "" }
+
+pub fn Form.set(edit self, field: Field, text: Str) { @texts[@slot(field)] = text }
 
 // A choice starts at its first option.
 pub fn Form.choice(self, field: Field) -> Size { @choices.get(field) else 0 }
 
 pub fn Form.choose(edit self, field: Field, option: Size) { @choices[field] = option }
+
+pub fn Form.hardware_kind(self) -> HardwareKind { HardwareKind.all[@choice(:hardware)] }
 
 pub fn Form.set_length(edit self, field: Field, ticks: Int) { @set(field, @units.number(ticks)) }
 

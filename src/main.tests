@@ -950,7 +950,7 @@ test "a row of heavy frames goes onto cleats without moving, and is saved that w
     before = run_command("wall.json --list").stdout
     expect before.count("HEAVY") == 3
     process = open_screen("wall.json")
-    process.type_text("{"\r\t\t\t\t{right}\t\t600\t15\r\t".repeat(3)}lp")
+    process.type_text("{"\r\t\t\t\t{right}\t60\t600\t15\r\t".repeat(3)}lp")
     expect process.wait_for_exit(1s) == 0
 
     list = run_command("wall.json --list").stdout

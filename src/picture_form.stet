@@ -5,11 +5,9 @@ import ./geometry { Point }
 import ./plan { Picture, Plan }
 import ./units { Length, PositiveLength, ticks_per_inch }
 
-fn hardware_kind(form: Form) -> HardwareKind { HardwareKind.all[form.choice(:hardware)] }
-
 pub fn fields(form: Form) -> List<Field> {
   frame: List<Field> = [:name, :width, :height, :weight, :hardware, :drop]
-  hardware: List<Field> = match hardware_kind(form) {
+  hardware: List<Field> = match form.hardware_kind() {
     :wire => [:span, :wire_length, :spread, :hook_offset]
     :d_rings => [:span, :hook_offset]
     :sawtooth => [:hook_offset]
@@ -20,13 +18,19 @@ pub fn fields(form: Form) -> List<Field> {
 }
 
 // The measurements start blank, since a guess that was left in would put a hole in the wrong place.
+// A wire starts on one hook.
+fn start_hardware(edit form: Form) {
+  form.choose(:hardware, Int(HardwareKind.wire))
+  form.set_length(:spread, 0)
+}
+
 pub fn fill_new(edit form: Form, plan: Plan) {
   eye_level = match plan.units {
     :metric => 1450
     :imperial => 57 * ticks_per_inch
   }
 
-  form.set_length(:spread, 0)
+  start_hardware(edit form)
   form.set_center(Point { x: plan.wall.width / 2, y: min(eye_level, plan.wall.height * 2 / 3) })
 }
 
@@ -36,29 +40,33 @@ pub fn fill(edit form: Form, picture: Picture) {
   form.set_length(:width, frame.width)
   form.set_length(:height, frame.height)
   form.set_weight(:weight, frame.weight)
+  form.set_center(picture.outline().center())
+  start_hardware(edit form)
+
+  // The hardware has to be chosen before its measurements are set.
+  form.choose(:hardware, Int(kind_of(frame.hardware)))
   form.set_length(:drop, frame.drop)
   if frame.hardware is not :cleat(_) { form.set_length(:hook_offset, frame.hook_offset) }
-  form.set_center(picture.outline().center())
-  kind: HardwareKind = match frame.hardware {
+  match frame.hardware {
     :wire(wire) => {
       form.set_length(:span, wire.span)
       form.set_length(:wire_length, wire.length)
       form.set_length(:spread, wire.spread)
-      :wire
     }
-    :d_rings(span) => {
-      form.set_length(:span, span)
-      :d_rings
-    }
-    :sawtooth => :sawtooth
+    :d_rings(span) => form.set_length(:span, span)
+    :sawtooth => {}
     :cleat(cleat) => {
       form.set_length(:cleat_length, cleat.length)
       form.set_length(:screws_below, cleat.screws_below)
-      :cleat
     }
   }
+}
 
-  form.choose(:hardware, Int(kind))
+table kind_of(hardware: Hardware) -> HardwareKind {
+  :wire(_)    => :wire
+  :d_rings(_) => :d_rings
+  :sawtooth   => :sawtooth
+  :cleat(_)   => :cleat
 }
 
 pub fn read(form: Form, number: u32) -> Picture {
@@ -85,7 +93,7 @@ fn read_frame(form: Form) -> Frame {
 
 // `depth` is how much of the frame is below the drop.
 fn read_hardware(form: Form, width: Length, depth: Length) -> Hardware {
-  match hardware_kind(form) {
+  match form.hardware_kind() {
     :wire => :wire(read_wire(form, read_span(form, width)))
     :d_rings => :d_rings(read_span(form, width))
     :sawtooth => :sawtooth

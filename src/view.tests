@@ -431,7 +431,7 @@ test "in inches, the shortest cleat is 4" {
 }
 
 test "a frame that leaves its cleat has to be given a hook offset" {
-  run = after("\r\t\t\t\t{left}\r", framed_wall([cleated_at(1200)]))
+  run = after("\r\t\t\t\t{left}\t20\r", framed_wall([cleated_at(1200)]))
   expect run.dialog_text().contains("Hook offset: type whole millimetres")
 }
 
