@@ -5,7 +5,7 @@ import ./caption { Caption }
 import ./form { Field }
 import ./frame { Cleat, Hardware, Wire }
 import ./list_model { unpadded }
-import ./plan { Group }
+import ./plan { Alignment, Group, Picture, Spacing }
 import ./samples {
   cleated_at, framed_wall, hooked_at, picture_at, plaque, plaqued_at, rossi_at, row_of_three,
   studded_wall, upright, wall_with,
@@ -592,7 +592,7 @@ test "a caption can change sides, and a blank one is removed" {
 
 fn after_screws(from_ends: Str) -> Run {
   after("c1911{back_tab}{right}\t{from_ends}\r", framed_wall([
-    plan.Picture { ..plaqued_at(1200), caption: none },
+    Picture { ..plaqued_at(1200), caption: none },
   ]))
 }
 
@@ -680,6 +680,78 @@ test "a group needs two pictures, and can't be placed off the wall" {
 
 test "a group stays even when a frame in it is resized" {
   expect after(" \t g60\r\r\t700\r").corners() == [(2120, 1100), (2680, 1100)]
+}
+
+// The ticket's row, whose frames are centered 700, 1200 and 1700 across.
+fn rossi_row(alignment: Alignment, bottom: Length = 1250) -> Plan {
+  group = Group { id: 1, spacing: Spacing { direction: :row, gap: 100, alignment } }
+  framed_wall(List.filled_by(3, at => Picture {
+    ..rossi_at(700 + 500 * at, u32(at + 1)),
+    bottom,
+    group,
+  }))
+}
+
+// Its left edges are 1000 across.
+fn rossi_column() -> Plan {
+  group = Group { id: 1, spacing: Spacing { direction: :column, gap: 100, alignment: :low_edges } }
+  framed_wall(List.filled_by(2, at => Picture {
+    ..rossi_at(1200, u32(at + 1)),
+    bottom: 1250 - 400 * at,
+    group,
+  }))
+}
+
+fn Run.hooks(self) -> List<(Int, Int)> {
+  @app.plan.pictures.flat_map(picture => picture.hooks()).map(hook => (hook.x, hook.y))
+}
+
+const make_400_high = "\r\t\t400\r"
+
+test "correcting a height in a row leaves the other hooks where they were" {
+  (alignment, first) =
+    each((Alignment.low_edges, 1630), (Alignment.high_edges, 1530), (Alignment.centers, 1580))
+  run = after(make_400_high, rossi_row(alignment))
+  expect run.hooks() == [(700, first), (1200, 1530), (1700, 1530)]
+  expect run.app.editor is none and not run.screen.contains("moved")
+}
+
+test "a frame that's in no group keeps its center when its height is corrected" {
+  expect after(make_400_high, rossi_alone()).hooks() == [(1200, 1580)]
+}
+
+test "an edit that moves other pictures says how many, and is undone whole" {
+  (keys, hooks) = each(
+    ("\r\t\t400{back_tab.repeat(3)}1500\r", [(700, 1680), (1200, 1580), (1700, 1580)]),
+    ("\r\t500\r", [(700, 1530), (1250, 1530), (1750, 1530)]),
+  )
+
+  var run = after(keys, rossi_row(:low_edges))
+  expect run.hooks() == hooks and run.screen.contains("2 other pictures moved.")
+  run.press("u")
+  expect run.app.plan == rossi_row(:low_edges) and not run.screen.contains("moved")
+}
+
+test "a frame grows from its row's line, even next to the floor" {
+  expect after(make_400_high, rossi_row(:low_edges, 20)).hooks()
+    == [(700, 400), (1200, 300), (1700, 300)]
+}
+
+test "a frame that would grow off the wall from its row's line is refused" {
+  plan = each(rossi_row(:low_edges, 2050), rossi_row(:high_edges, 99), rossi_row(:centers, 49))
+  run = after(make_400_high, plan)
+  expect run.app.plan == plan
+    and run.dialog_text().contains("#1 Rossi family would be off the wall.")
+}
+
+test "correcting a width in a column leaves the other hook where it was" {
+  expect after("\r\t500\r", rossi_column()).hooks() == [(1250, 1530), (1200, 1130)]
+}
+
+test "a column follows a center that's typed" {
+  run = after("\r\t500{back_tab.repeat(3)}1300\r", rossi_column())
+  expect run.hooks() == [(1300, 1530), (1250, 1130)]
+    and run.screen.contains("1 other picture moved.")
 }
 
 test "t slides a heavy picture onto studs, or says that it can't" {
