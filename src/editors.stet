@@ -2,13 +2,13 @@
 import unicode
 import ./arranging
 import ./caption_form
-import ./evenness { are_even, has_whole_groups }
+import ./evenness { are_even, has_whole_groups, size_of, start_of, turned }
 import ./form { Field, Form, invalid }
 import ./geometry { Point }
 import ./group_form
 import ./groups
 import ./picture_form
-import ./plan { AreaKind, Item, Picture, Plan, has_distinct_numbers, is_sound }
+import ./plan { AreaKind, Direction, Item, Picture, Plan, has_distinct_numbers, is_sound }
 import ./wall_forms
 
 pub type Subject =
@@ -94,6 +94,13 @@ pub fn Editor.apply(self, edit plan: Plan) -> Item? {
     are_even(plan.pictures) and has_distinct_numbers(plan.pictures)
   }
 
+  // Editing a picture only moves the rest of its group, and only as it has to.
+  claim if succeeds and is_sound(old plan) and @subject is :existing(:picture(index)) {
+    index < was.size and plan.pictures.size == was.size and every i in 0..was.size {
+      i == index or is_spared(@form, was[index], plan.pictures[index], was[i], plan.pictures[i])
+    }
+  }
+
   match @subject {
     :wall => plan.wall = wall_forms.read_wall(@form)
     :new_picture => {
@@ -132,6 +139,30 @@ pub fn Editor.apply(self, edit plan: Plan) -> Item? {
 
 spec fn moves_whole_groups(subject: Subject, pictures: [Picture]) -> Bool {
   if subject is :place(chosen) { has_whole_groups(pictures, chosen) } else { true }
+}
+
+// Says that when the form made `was` into `edited`, another picture went from `before` to `after`
+// only for good reason. It leaves their group's line only for a new center across that line, and
+// moves along it only for a new center or size along it.
+spec fn is_spared(
+  form: Form,
+  was: Picture,
+  edited: Picture,
+  before: Picture,
+  after: Picture,
+) -> Bool {
+  group = was.group else return after == before
+  (along, across) = (group.spacing.direction, turned(group.spacing.direction))
+  if before.group != group { return after == before }
+  (if shows_center(form, was, across) { start_of(after, across) == start_of(before, across) })
+    and if shows_center(form, was, along) and size_of(edited, along) == size_of(was, along) {
+      start_of(after, along) == start_of(before, along)
+    }
+}
+
+spec fn shows_center(form: Form, picture: Picture, direction: Direction) -> Bool {
+  form.units.parse_length(form.text(if direction is :row { :across } else { :up })) is some(typed)
+    and typed == start_of(picture, direction) + size_of(picture, direction) / 2
 }
 
 // A number comes before a name, since names often have years in them.
