@@ -15,6 +15,7 @@ None.
 9. A cleat that has holes has a screw on each side, and none within 20 mm (3/4 in) of its ends or in a no-drill area.
 10. A caption that's screwed on as the list says is level, and just where it's drawn.
 11. An open form closes only by Enter, Esc or the program's end, and nothing that's typed in it runs as a command.
+12. Correcting only a frame's height in a row, or its width in a column, moves no other picture.
 
 ## Other rules
 - Everything is measured from the left corner, as you face the wall, and from the floor, which is taken to be level.
@@ -45,7 +46,10 @@ None.
 - A caption's screws play no part in the heavy flag, the place that `t` picks or the warning that a hook will show. So `t` may take one into a no-drill area, which is then flagged.
 - A caption's screw in a no-drill area or off the wall holds back both of its screws, with exit code 3. The frame keeps its holes. The reason is the left screw's if both are blocked, and the heading counts such captions apart from pictures.
 - A caption's screws aren't listed while its frame can't be drilled for.
-- A frame that's resized keeps its center. Editing a picture in a group moves the others to keep the spacing, and removing one closes the gap. Grouping a member of a group takes in all of that group.
+- A frame that's resized keeps its center. In a group it only does so along the line, and the others move to keep the gap. The group keeps its line, and the edit is refused if that would put the frame off the wall.
+- If "Center up" is changed in a row, or "Center across" in a column, the frame goes where it's typed and its group follows. Typing the value that was there already isn't a change.
+- When a picture's form moves others, the screen says how many, until the next command.
+- Removing a member of a group closes the gap. Grouping a member of a group takes in all of that group.
 - Sliding to studs looks only at the selected frame's hooks or screws. If its hooks all meet studs already, and can be drilled for, it moves nothing and says so. Otherwise it goes to the nearest place that has them as near the middles of their studs as they can be. It may take a neighbor off its stud, which is then flagged.
 - A picture on a cleat slides the least distance at which it has screws and they all meet studs, to the left on a tie. It too says so if that's true already, or if there's no such place.
 - While pictures are marked, the arrows and `g` apply to them and their groups, whatever is selected. So does `m`, but it needs a picture to be selected.

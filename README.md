@@ -31,7 +31,7 @@ An Alt key may edit a field's text or move its cursor, as Alt-Backspace and Alt-
   Caption top left      1725 mm across      1150 mm up   Rossi family
 ```
 
-Tab selects, and the arrows move. To make an evenly spaced row or column, mark its pictures with Space and press `g`. It then moves as one, until `G` ungroups it. `u` undoes.
+Tab selects, and the arrows move. To make an evenly spaced row or column, mark its pictures with Space and press `g`. It then moves as one, until `G` ungroups it. If you resize a member, the group keeps its line, unless you also change "Center up" in a row or "Center across" in a column. The screen says how many others an edit has moved. `u` undoes.
 
 ## Measuring a frame
 ```
@@ -124,7 +124,8 @@ These rules rely on the measurements in the plan, and assume that a wire doesn't
 - A move shifts all of its pictures by the same amount and changes nothing else, and one that stays on the wall is made. An arrow key is never refused, and takes pictures the whole step if there's room. That it otherwise stops right at the edge is only tested. So are the spot that `m` moves to, that `m` and `t` take the marked pictures, and that the arrows take the selected picture when none is marked.
 - While pictures are marked, an arrow key moves them and their groups, whatever is selected, and never a stud or a no-drill area.
 - Moving a whole group, grouping, editing a member, removing one and ungrouping each leave every group with equal gaps, and in line.
-- Any two or more marked pictures can be grouped, unless the wall is too short. Grouping keeps them in the order of their centers. An edit to a member is refused by its group only if a frame would be off the wall. Removing a picture is never refused. Where a new row or column is put is only tested.
+- Editing a picture moves no picture outside its group. The others in a row only go up or down if its "Center up" is changed, and only sideways if its width or "Center across" is, and likewise in a column. That the edited frame goes to a center that's typed, and the count of those that moved, are only tested.
+- Any two or more marked pictures can be grouped, unless the wall is too short. Grouping keeps them in the order of their centers. When a member is edited, making room for it is refused only if a frame would be off the wall. Removing a picture is never refused. Where a new row or column is put is only tested.
 
 **Saving**
 - A file is only written by replacing it whole. Nothing is written by `--list`, or by a run that refuses to open its file.

@@ -6,7 +6,7 @@ import ./drilling { can_be_drilled, is_borne_by_studs }
 import ./editors { Editor, Subject }
 import ./geometry { Point }
 import ./groups
-import ./plan { Item, Plan, Refusal, is_sound }
+import ./plan { Item, Picture, Plan, Refusal, is_sound }
 import ./review
 import ./stud_search
 
@@ -36,7 +36,7 @@ pub type App {
   pub wants_printout: Bool = false,
   // The form that's open.
   pub editor: Editor? = none,
-  // Why the last key did nothing, if it was refused.
+  // Why the last key did nothing, if it was refused, or what else an edit moved.
   pub notice: Text = "",
   step: Step = :medium,
   past: List<Frozen<Version>> = [],
@@ -269,9 +269,11 @@ pub fn App.remove_selected(edit self) {
 // Applies the open form and closes it. If this fails, the form stays open.
 pub fn App.submit(edit self) {
   editor = copy (@editor else return)
+  before = copy @plan.pictures
   var next: Item? = none
   @change((edit draft) => next = editor.apply(edit draft))
   if next is not none { @select(next) }
+  if editor.subject is :existing(:picture(index)) { @report_others_moved(before, index) }
 
   // Marks that were left over would take the arrow keys from what has just been made.
   if editor.subject is :new_picture | :spacing(_) { @clear_marks() }
@@ -281,4 +283,16 @@ pub fn App.submit(edit self) {
   }
 
   @editor = none
+}
+
+// Their holes may have been drilled already.
+fn App.report_others_moved(edit self, before: [Picture], edited: Size) {
+  var moved = 0
+  for index, picture in @plan.pictures {
+    if index != edited and picture.outline() != before[index].outline() { moved += 1 }
+  }
+
+  if moved > 0 {
+    @notice = "{moved.with_noun("other picture", "other pictures")} moved."
+  }
 }

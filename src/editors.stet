@@ -117,8 +117,7 @@ pub fn Editor.apply(self, edit plan: Plan) -> Item? {
       return :stud(first)
     }
     :existing(:picture(index)) => {
-      Picture { number, caption, group, .. } = copy plan.pictures[index]
-      picture = Picture { ..picture_form.read(@form, number), caption, group }
+      picture = picture_form.read_edited(@form, plan, index)
       groups.replace_picture(edit plan, index, picture)
     }
     :existing(:area(index)) =>

@@ -143,7 +143,7 @@ pub fn Form.corner(self, width: Length, height: Length) -> (Length, Length) {
   (@edge(:across, width), @edge(:up, height))
 }
 
-fn Form.edge(self, center: Field, size: Length) -> Length {
+pub fn Form.edge(self, center: Field, size: Length) -> Length {
   Length.of(@length(center) - size / 2) else fail invalid(center, "that puts an edge off the wall")
 }
 

@@ -33,8 +33,17 @@ spec fn side_of(picture: Picture, spacing: Spacing, line: Int) -> Int {
   }
 }
 
-spec fn can_place(picture: Picture, spacing: Spacing, start: Int, line: Int) -> Bool {
-  0 <= start <= max_length and 0 <= side_of(picture, spacing, line) <= max_length
+// With no new line, it stays where it is.
+spec fn new_side(picture: Picture, spacing: Spacing, line: Int?) -> Int {
+  if line is some(at) {
+    side_of(picture, spacing, at)
+  } else {
+    start_of(picture, turned(spacing.direction))
+  }
+}
+
+spec fn can_place(picture: Picture, spacing: Spacing, start: Int, line: Int?) -> Bool {
+  0 <= start <= max_length and 0 <= new_side(picture, spacing, line) <= max_length
 }
 
 spec fn is_placed(
@@ -42,11 +51,11 @@ spec fn is_placed(
   after: Picture,
   spacing: Spacing,
   start: Int,
-  line: Int,
+  line: Int?,
 ) -> Bool {
   after == Picture { ..before, left: after.left, bottom: after.bottom }
     and start_of(after, spacing.direction) == start
-    and start_of(after, turned(spacing.direction)) == side_of(before, spacing, line)
+    and start_of(after, turned(spacing.direction)) == new_side(before, spacing, line)
 }
 
 spec fn middle_of(pictures: [Picture], i: Int, direction: Direction) -> Int {
@@ -119,6 +128,12 @@ spec fn is_run(pictures: [Picture], order: [Size], spacing: Spacing) -> Bool {
   }
 }
 
+spec fn are_all_in_line(pictures: [Picture], members: [Size], spacing: Spacing) -> Bool {
+  (every i in members { i < pictures.size }) and every i in members {
+    every j in members { are_in_line(pictures[i], pictures[j], spacing) }
+  }
+}
+
 spec fn is_even_without(pictures: [Picture], members: [Size]) -> Bool {
   has_whole_groups(pictures, members)
     and every i in 0..pictures.size { members.has(i) or is_in_place(pictures, i) }
@@ -146,7 +161,7 @@ spec fn is_respaced(before: Plan, after: Plan, index: Size, edited: Picture) -> 
       i == index
         or if edited.group is some(group) and was[i].group == group {
           start = respaced_start(was[i], was[index], edited, group.spacing.direction)
-          is_placed(was[i], now[i], group.spacing, start, line_of(edited, group.spacing))
+          is_placed(was[i], now[i], group.spacing, start, new_line(was, group, edited))
         } else {
           now[i] == was[i]
         }
@@ -160,7 +175,7 @@ spec fn can_respace(plan: Plan, index: Size, edited: Picture) -> Bool {
     if i != index and edited.group is some(group) and was[i].group == group {
       (direction, across) = (group.spacing.direction, turned(group.spacing.direction))
       start = respaced_start(was[i], was[index], edited, direction)
-      side = side_of(was[i], group.spacing, line_of(edited, group.spacing))
+      side = new_side(was[i], group.spacing, new_line(was, group, edited))
       0 <= start <= length_of(plan.wall, direction) - size_of(was[i], direction)
         and 0 <= side <= length_of(plan.wall, across) - size_of(was[i], across)
     }
@@ -183,6 +198,22 @@ spec fn respaced_start(
 
 spec fn line_of(picture: Picture, spacing: Spacing) -> Int {
   start_of(picture, turned(spacing.direction)) - side_of(picture, spacing, 0)
+}
+
+// Says that `edited` is on the line that one of the group's members was on, and in line with them
+// all.
+spec fn keeps_line(was: [Picture], group: Group, edited: Picture) -> Bool {
+  (any member in was {
+    member.group == group and line_of(member, group.spacing) == line_of(edited, group.spacing)
+  })
+    and every member in was {
+      member.group != group or are_in_line(member, edited, group.spacing)
+    }
+}
+
+// The line that an edit takes its group to, unless it keeps the one that it had.
+spec fn new_line(was: [Picture], group: Group, edited: Picture) -> Int? {
+  if keeps_line(was, group, edited) { none } else { line_of(edited, group.spacing) }
 }
 
 // Says that the picture at `index` is in no group, and that the rest of the one that it was in are

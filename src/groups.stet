@@ -7,6 +7,7 @@ import ./evenness {
   are_even, are_in_line, comes_after, comes_next, gap_between, has_whole_groups, is_in_place,
   size_of, start_of, turned,
 }
+import ./frame { Frame }
 import ./geometry { Rect }
 import ./plan {
   Alignment, Direction, Group, Picture, Plan, Refusal, Spacing, Wall, fits_its_wall,
@@ -131,7 +132,40 @@ pub fn ungroup(edit plan: Plan, chosen: [Size]) {
   set_group(edit plan, chosen, none)
 }
 
-// Puts `picture` in place of the one at `index`, and spaces the rest of its group around it.
+// Where the low edge of the group's member at `index` has to be, if it's given this frame, for the
+// group to keep its line.
+pub fn side_on_line(plan: Plan, index: Size, frame: Frame) -> Int {
+  require index < plan.pictures.size
+
+  claim if are_even(plan.pictures) and plan.pictures[index].group is some(group) {
+    every edited: Picture {
+      if edited.frame == frame {
+        keeps_line(plan.pictures, group, edited)
+          == (start_of(edited, turned(group.spacing.direction)) == result)
+      }
+    }
+  }
+
+  group = plan.pictures[index].group else panic("only a group has a line")
+  Spacing { direction, alignment, .. } = group.spacing
+  size = crosswise(frame.outline(0, 0), direction).size
+  line = crosswise(plan.pictures[index].outline(), direction).line(alignment)
+  side = line - Extent { low: 0, size }.line(alignment)
+  if alignment is not :centers { return side }
+
+  // Centers need only be within half a tick, so a file's may have been rounded the other way.
+  for picture in plan.pictures {
+    if picture.group != group { continue }
+    other = crosswise(picture.outline(), direction)
+    half_ticks = (2 * side + size) - (2 * other.low + other.size)
+    if half_ticks.abs() > 1 { return side - half_ticks.sign() }
+  }
+
+  side
+}
+
+// Puts `picture` in place of the one at `index`, and spaces the rest of its group around it. If it
+// has left their line, they follow it.
 pub fn replace_picture(edit plan: Plan, index: Size, picture: Picture) {
   require index < plan.pictures.size
   spec was = (old plan).pictures
@@ -160,9 +194,11 @@ pub fn replace_picture(edit plan: Plan, index: Size, picture: Picture) {
   prove if is_edit { is_run(was, order, spacing) } by { even_is_run(was, order, spacing) }
   prove if is_edit { are_at_spans(was, order, spacing) } by { run_is_at_spans(was, order, spacing) }
   outline = picture.outline()
+  across = crosswise(outline, spacing.direction)
+  is_on_line = across.low == side_on_line(plan, index, picture.frame)
   plan.pictures[index] = picture
   start = along(outline, spacing.direction).low - length_with_gaps(plan, order[..at], spacing)
-  line = crosswise(outline, spacing.direction).line(spacing.alignment)
+  line: Int? = if is_on_line { none } else { across.line(spacing.alignment) }
   spec edited = plan.pictures
   prove if is_edit {
     every k in 0..order.size {
@@ -238,8 +274,9 @@ fn length_with_gaps(plan: Plan, members: [Size], spacing: Spacing) -> Int {
   members.sum(index => along(plan.pictures[index].outline(), spacing.direction).size + spacing.gap)
 }
 
-// Places the pictures one after another from `start`, with their edges or centers on `line`.
-fn line_up(edit plan: Plan, order: [Size], spacing: Spacing, start: Int, line: Int) {
+// Places the pictures one after another from `start`, with their edges or centers on `line`. If
+// that's none, they only move along.
+fn line_up(edit plan: Plan, order: [Size], spacing: Spacing, start: Int, line: Int?) {
   proved require has_no_repeats(order)
   proved require every i in order { i < plan.pictures.size }
   spec was = (old plan).pictures
@@ -258,7 +295,10 @@ fn line_up(edit plan: Plan, order: [Size], spacing: Spacing, start: Int, line: I
     }
   }
 
-  claim if succeeds { is_run(plan.pictures, order, spacing) }
+  claim if succeeds and (line is not none or are_all_in_line(was, order, spacing)) {
+    is_run(plan.pictures, order, spacing)
+  }
+
   claim succeeds == every at in 0..order.size {
     can_place(was[order[at]], spacing, start + span_of(was, order[..at], spacing), line)
   }
@@ -274,12 +314,12 @@ fn line_up(edit plan: Plan, order: [Size], spacing: Spacing, start: Int, line: I
   }
 }
 
-fn placed(picture: Picture, spacing: Spacing, start: Int, line: Int) -> Picture {
+fn placed(picture: Picture, spacing: Spacing, start: Int, line: Int?) -> Picture {
   claim succeeds == can_place(picture, spacing, start, line)
   claim if succeeds { is_placed(picture, result, spacing, start, line) }
 
-  size = crosswise(picture.outline(), spacing.direction).size
-  side = line - Extent { low: 0, size }.line(spacing.alignment)
+  Extent { low, size } = crosswise(picture.outline(), spacing.direction)
+  side = if line is some(at) { at - Extent { low: 0, size }.line(spacing.alignment) } else { low }
   (x, y) = if spacing.direction is :row { (start, side) } else { (side, start) }
   left = Length.of(x) else fail off_wall(picture.title())
   bottom = Length.of(y) else fail off_wall(picture.title())

@@ -2,7 +2,8 @@
 import ./form { Field, Form, HardwareKind, invalid }
 import ./frame { Cleat, Frame, Hardware, Wire, shortest_cleat }
 import ./geometry { Point }
-import ./plan { Picture, Plan }
+import ./groups
+import ./plan { Picture, Plan, off_wall }
 import ./units { Length, PositiveLength, ticks_per_inch }
 
 pub fn fields(form: Form) -> List<Field> {
@@ -74,6 +75,31 @@ pub fn read(form: Form, number: u32) -> Picture {
   frame = read_frame(form)
   (left, bottom) = form.corner(frame.width, frame.height)
   Picture { number, name, frame, left, bottom }
+}
+
+// Reads an edit to the picture at `index`. In a group it stays on the group's line, unless its
+// center across that line has been changed.
+pub fn read_edited(form: Form, plan: Plan, index: Size) -> Picture {
+  was = plan.pictures[index]
+  resized = Picture { ..was, name: form.words(:name), frame: read_frame(form) }
+  (direction, center) = (was.group?.spacing.direction, was.outline().center())
+  left = if direction == :column and form.length(:across) == center.x {
+    edge_on_line(plan, index, resized)
+  } else {
+    form.edge(:across, resized.frame.width)
+  }
+
+  bottom = if direction == :row and form.length(:up) == center.y {
+    edge_on_line(plan, index, resized)
+  } else {
+    form.edge(:up, resized.frame.height)
+  }
+
+  Picture { ..resized, left, bottom }
+}
+
+fn edge_on_line(plan: Plan, index: Size, resized: Picture) -> Length {
+  Length.of(groups.side_on_line(plan, index, resized.frame)) else fail off_wall(resized.title())
 }
 
 // The fields are read in the order that they're shown, so the first mistake is the one reported.

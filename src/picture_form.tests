@@ -1,5 +1,5 @@
 import ./form { Invalid }
-import ./samples { picture_at }
+import ./samples { picture_at, wall_with }
 import ./units { Units }
 
 test "a form that's left alone gives back the same picture" (units: Units, drawn: Picture) {
@@ -15,6 +15,7 @@ test "a form that's left alone gives back the same picture" (units: Units, drawn
     expect read(form, picture.number) fails Invalid { .. }
   } else {
     expect read(form, picture.number) == picture
+    expect read_edited(form, wall_with([picture]), 0) == picture
   }
 }
 
