@@ -5,7 +5,7 @@ import server/scenarios {
 }
 import ./caption { Caption, Side }
 import ./frame { Cleat }
-import ./plan { Group, Spacing, Stud }
+import ./plan { Group, Picture, Spacing, Stud }
 import ./list_model { crowded_wall, expected_printout, unpadded }
 import ./samples {
   cleated_at, framed_wall, hooked_at, picture_at, plaque, plaqued_at, rossi_at, row_of_three,
@@ -76,14 +76,19 @@ fn expect_listed(plan: Plan, hole: Str, is_flagged: Bool) {
   })
 }
 
-test "a hook meets a stud only 10 mm or more inside it" with scenarios {
+test "a hook meets a stud only 10 mm or more inside it, and is clear of it 10 mm outside"
+    with scenarios {
   (across, material) = each(
     (991, "stud"),
     (1009, "stud"),
     (990, "stud edge"),
     (1010, "stud edge"),
     (1018, "stud edge"),
-    (1019, "no stud"),
+    (1019, "stud edge"),
+    (972, "stud edge"),
+    (1028, "stud edge"),
+    (971, "no stud"),
+    (1029, "no stud"),
   )
 
   is_heavy = each(true, false)
@@ -91,10 +96,51 @@ test "a hook meets a stud only 10 mm or more inside it" with scenarios {
   expect_listed(plan, "{across} mm across 1480 mm up {material}", is_heavy and material != "stud")
 }
 
-test "in inches, a hook meets a stud only 3/8 or more inside it" with scenarios {
-  (sixteenths, across, material) = each((262, "16 3/8", "stud"), (263, "16 7/16", "stud edge"))
+test "in inches, a stud's edge reaches 3/8 inside and outside it" with scenarios {
+  (sixteenths, across, material) = each(
+    (262, "16 3/8", "stud"),
+    (263, "16 7/16", "stud edge"),
+    (268, "16 3/4", "stud edge"),
+    (273, "17 1/16", "stud edge"),
+    (274, "17 1/8", "no stud"),
+  )
   plan = Plan { ..studded_wall([(256, 24)], [hooked_at(sixteenths, 40)]), units: :imperial }
   expect_listed(plan, "{across} in across 92 1/2 in up {material}", material != "stud")
+}
+
+const doubled_stud: List<(Int, Int)> = [(1181, 38), (1219, 38)]
+
+test "the seam of a doubled stud is a stud's edge" with scenarios {
+  plan = studded_wall(doubled_stud, [rossi_at(1200)])
+  expect_listed(plan, "1200 mm across 1530 mm up stud edge", false)
+}
+
+// The ticket's light frame on a cleat, whose screws are 1515 up.
+fn rossi_on_cleat(center: Int, width: Int, length: Int) -> Picture {
+  var picture = rossi_at(center)
+  (picture.left, picture.frame.width) = (center - width / 2, width)
+  picture.frame.hardware = :cleat(Cleat { length, screws_below: 15 })
+  picture
+}
+
+test "a cleat's screws keep 10 mm from a stud, unless they meet it" with scenarios {
+  (length, across, rest) = each(
+    (410, 1029, "no stud, 34"),
+    (410, 1371, "no stud, 376"),
+    (422, 1009, "stud, 20"),
+    (422, 1391, "stud, 402"),
+  )
+
+  plan = framed_wall([rossi_on_cleat(1200, 500, length)])
+  expect_listed(plan, "{across} mm across 1515 mm up {rest} mm along", false)
+}
+
+test "a cleat isn't screwed into the seam of a doubled stud" with scenarios {
+  with_file(json.encode(studded_wall(doubled_stud, [rossi_on_cleat(1225, 100, 100)])), () => {
+    printed = run_command("wall.json --list")
+    expect printed.exit_code == 3 and printed.stdout.contains("1 picture, 0 holes.")
+    expect printed.stdout.contains("DO NOT DRILL: the cleat's left side is all on studs' edges.")
+  })
 }
 
 // Expects the first picture's screws to be these, and returns the whole list.
@@ -216,7 +262,11 @@ fn edit_file(keys: Str) {
 }
 
 test "a caption's screws follow its picture" with scenarios {
-  (center, first, second) = each((1060, (1000, "stud"), 1120), (1075, (1015, "stud edge"), 1135))
+  (center, first, second) = each(
+    (1060, (1000, "stud"), 1120),
+    (1075, (1015, "stud edge"), 1135),
+    (1088, (1028, "stud edge"), 1148),
+  )
   with_file(json.encode(framed_wall([plaqued_at(1200)])), () => {
     edit_file("m{center}\r")
     expect_caption_screws([first, (second, "no stud")], 1150)
