@@ -47,6 +47,11 @@ pub fn hanging(plan: Plan, picture: Picture) -> Hanging {
       }
   }
 
+  // Each of a cleat's screws is well into a stud, or well clear of them all.
+  claim if picture.bar() is not none {
+    every hole in result.holes { is_in_wood(plan, hole) or is_hollow_at(plan, hole.x) }
+  }
+
   // A heavy frame is flagged unless its hooks or screws meet studs, and no other frame is.
   claim result.needs_studs
     == (picture.frame.weight > plan.wall.weight_limit and not is_borne_by_studs(plan, picture))
@@ -210,8 +215,19 @@ pub spec fn is_in_stud(units: Units, stud: Stud, x: Int) -> Bool {
   2 * (x - wood) >= 2 * stud.center - stud.width and 2 * (x + wood) <= 2 * stud.center + stud.width
 }
 
-pub spec fn is_between_edges_at(plan: Plan, x: Int) -> Bool {
+// Says that it's less than 10 mm, or 3/8 in, from an edge of a stud, inside or outside it.
+pub spec fn is_near_edge_at(plan: Plan, x: Int) -> Bool {
+  near = if plan.units is :metric { 10 } else { 6 }
   any stud in plan.studs {
-    2 * stud.center - stud.width < 2 * x < 2 * stud.center + stud.width
+    (2 * x - (2 * stud.center - stud.width)).abs() < 2 * near
+      or (2 * x - (2 * stud.center + stud.width)).abs() < 2 * near
+  }
+}
+
+// Says that an anchor would have 10 mm, or 3/8 in, with no wood on each side.
+pub spec fn is_hollow_at(plan: Plan, x: Int) -> Bool {
+  room = if plan.units is :metric { 10 } else { 6 }
+  every stud in plan.studs {
+    2 * (x + room) <= 2 * stud.center - stud.width or 2 * (x - room) >= 2 * stud.center + stud.width
   }
 }

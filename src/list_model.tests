@@ -317,7 +317,7 @@ fn material(plan: Plan, x: Int) -> Str {
   depths = plan.studs.map(stud => F64(stud.width) / 2.0 - F64(x - stud.center).abs())
   enough = if plan.units is :metric { 10.0 } else { 16.0 * 3.0 / 8.0 }
   if depths.any(depth => depth >= enough) { return "stud" }
-  if depths.any(depth => depth > 0.0) { "stud edge" } else { "no stud" }
+  if depths.any(depth => depth > -enough) { "stud edge" } else { "no stud" }
 }
 
 fn reason_not_to_drill(plan: Plan, x: Int, y: Int) -> Text? {

@@ -1,7 +1,8 @@
 // The drilling list, as it's printed.
 import printf
 import ./drilling {
-  can_be_drilled, can_drill_for_caption, is_between_edges_at, is_borne_by_studs, is_in_wood,
+  can_be_drilled, can_drill_for_caption, is_borne_by_studs, is_hollow_at, is_in_wood,
+  is_near_edge_at,
 }
 import ./frame { Bar, Frame }
 import ./geometry { Point }
@@ -154,10 +155,15 @@ fn hole_line(plan: Plan, bar: Bar?, hole: Point) -> Text {
 fn drill_line(plan: Plan, hole: Point) -> Text {
   claim if is_in_wood(plan, hole) {
     result == "  [ ] Drill        {place(plan.units, hole)}   stud"
-  } else if is_between_edges_at(plan, hole.x) {
+  } else if is_near_edge_at(plan, hole.x) {
     result == "  [ ] Drill        {place(plan.units, hole)}   stud edge"
   } else {
     result == "  [ ] Drill        {place(plan.units, hole)}   no stud"
+  }
+
+  // An anchor that goes where the list says "no stud" meets no wood.
+  claim if result == "  [ ] Drill        {place(plan.units, hole)}   no stud" {
+    is_hollow_at(plan, hole.x)
   }
 
   material = if drilling.meets_stud(plan, hole) {

@@ -23,7 +23,7 @@ spec fn is_further_out(side: Side, x: Int, than: Int) -> Bool {
 
 // Says that it may be drilled, and wouldn't be listed as "stud edge".
 spec fn is_open(plan: Plan, x: Int, y: Int) -> Bool {
-  is_safe_at(plan, x, y) and (is_wood_at(plan, x) or not is_between_edges_at(plan, x))
+  is_safe_at(plan, x, y) and (is_wood_at(plan, x) or not is_near_edge_at(plan, x))
 }
 
 spec fn is_usable(plan: Plan, bar: Bar, x: Int) -> Bool {

@@ -1,7 +1,7 @@
 // Places the screws that hold a cleat's bar to the wall.
 part screw_terms, proofs/screws
 
-import ./drilling { is_between_edges_at, is_clear_of, is_in_stud, is_safe_at, is_wood_at }
+import ./drilling { is_clear_of, is_in_stud, is_near_edge_at, is_safe_at, is_wood_at }
 import ./frame { Bar, Cleat }
 import ./geometry { Point }
 import ./plan { Area, Picture, Plan, Stud }
