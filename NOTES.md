@@ -16,6 +16,7 @@ None.
 10. A caption that's screwed on as the list says is level, and just where it's drawn.
 11. An open form closes only by Enter, Esc or the program's end, and nothing that's typed in it runs as a command.
 12. Correcting only a frame's height in a row, or its width in a column, moves no other picture.
+13. No hole that's listed as "no stud" is in a stud, or less than 10 mm (3/8 in) from one.
 
 ## Other rules
 - Everything is measured from the left corner, as you face the wall, and from the floor, which is taken to be level.
@@ -36,7 +37,7 @@ None.
 - A no-drill area includes its edge and its clearance, even over a stud. It's the hole that has to be outside it, and not the body of the hook.
 - A picture may be drawn over a no-drill area, and has no holes while a hook is in it. A cleat's bar may cross one.
 - If one of a frame's holes is blocked, neither is listed. A heavy frame that misses the studs keeps its holes, under its flag.
-- One stud has to give a hook its margin on both sides, so two that touch don't count as a wider one, and one under 20 mm (3/4 in) wide takes no hook.
+- One stud has to give a hook its margin on both sides, so two that touch don't count as a wider one, and their seam is "stud edge". One under 20 mm (3/4 in) wide takes no hook.
 - The weight limit is for the whole frame, however many hooks it has. A frame that's exactly at the limit isn't flagged.
 - Overlaps, a covered switch, a hook that will show and a caption that's off the wall are warnings. They don't hold back holes or change the exit code, though a caption's screw that's off the wall does.
 - A stud may be entered twice.

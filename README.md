@@ -7,7 +7,7 @@ Build it with `stet release`, which writes out/main.
     out/main foyer.json --inches    # start one in inches and pounds
     out/main hall.json --list       # print the drilling list
 
-The plan is saved as you work. `--list` exits with 3 if a picture or its caption can't be drilled for, or a picture is heavy and misses the studs. A hook or a screw meets a stud only if it's at least 10 mm (3/8 in) inside both of its edges. A hole that's nearer to an edge is listed as "stud edge".
+The plan is saved as you work. `--list` exits with 3 if a picture or its caption can't be drilled for, or a picture is heavy and misses the studs. A hook or a screw meets a stud only if it's at least 10 mm (3/8 in) inside both of its edges. A hole that meets no stud, but is less than that from a stud's edge, inside or outside it, is listed as "stud edge".
 
 If a save fails, the screen says NOT SAVED, and the whole plan goes to a rescue file in `~/.picture-wall`. The screen and the exit message name it, and it opens as any plan does. Each run has its own, and the program never removes one. If the rescue file can't be written either, as on a full disk, the screen says so. Then the only copy is the JSON that's printed on the way out, so **closing the terminal loses the unsaved work**.
 
@@ -61,7 +61,7 @@ A heavy frame's hooks seldom meet studs where it's drawn. A cleat is a level bar
    │   ├─ cleat length ┤   │                     from 100 mm (4 in) to the frame's width
    └───────────────────────┘
 ```
-Each stud gets a screw, and a backing board gets two. They stay 20 mm (3/4 in) from the bar's ends, out of no-drill areas and off the edges of studs. A side of the bar that has no stud gets a screw as far out as it can, and if it has no spot for one, the list says DO NOT DRILL. There's no least distance between screws, so odd studs or no-drill areas can put two as little as 1 mm (1/16 in) apart. NOTES.md has the exact rules.
+Each stud gets a screw, and a backing board gets two. They stay 20 mm (3/4 in) from the bar's ends, out of no-drill areas and off every "stud edge" spot. A side of the bar that has no stud gets a screw as far out as it can, and if it has no spot for one, the list says DO NOT DRILL. There's no least distance between screws, so odd studs or no-drill areas can put two as little as 1 mm (1/16 in) apart. NOTES.md has the exact rules.
 
 ```
 #1 Rossi family: 700 x 500 mm, 25 kg, cleat 600 mm
@@ -101,7 +101,7 @@ These rules rely on the measurements in the plan, and assume that a wire doesn't
 
 **Cleats**
 - The bar is centered on its frame, to half a millimetre (or 1/32 in), and at the height that puts the frame's top edge where it's drawn. Its screws are level, and the entered distance below its top.
-- It gets just the screws that the rules in NOTES.md give, from left to right. There's one on each side, and none within 20 mm (3/4 in) of its ends, at a stud's edge, in a no-drill area or off the wall.
+- It gets just the screws that the rules in NOTES.md give, from left to right. There's one on each side, and none within 20 mm (3/4 in) of its ends, in a no-drill area or off the wall. Each is at least 10 mm (3/8 in) inside a stud, or that far clear of them all.
 - It gets no holes only if one side has no spot where a screw may go. The reason gives that side, the left if both, and names an area that's over it if there is one.
 - A frame is flagged as heavy exactly when it's above the limit, and has no screws or one that isn't at least 10 mm (3/8 in) inside a stud.
 - The search for a longer cleat finds the shortest that fits the frame and would clear the flag, whenever there is one. That the flag's next line reports it is only tested.
@@ -109,7 +109,7 @@ These rules rely on the measurements in the plan, and assume that a wire doesn't
 
 **The list**
 - Each picture's entry is headed by its number and name, and gives the corners of its cleat, frame and caption. It has a line for any heavy flag, and for any reason that the frame or its caption can't be drilled for.
-- The entry has one line for each hole, correctly marked "stud", "stud edge" or "no stud". A cleat's screws give their distance along the bar. A caption's follow its corner, and say "caption".
+- The entry has one line for each hole, correctly marked "stud", "stud edge" or "no stud". One that's marked "no stud" is at least 10 mm (3/8 in) clear of every stud. A cleat's screws give their distance along the bar. A caption's follow its corner, and say "caption".
 - Each of an entry's lines is somewhere in the printout, which has nothing else but the heading and blank lines. That each is printed just once, in order and under its own picture, is only tested. So are the heading, the wording of flags, and how a place is written, including which number is across and which is up.
 - Printing the list gives the code 0 if every frame and every caption with screws has its holes and no picture is flagged as heavy, and 3 if not. That the program exits with it is only tested.
 - A list is only printed for the plan that the file held when it was last read. That `p` reads it again first is only tested.
@@ -136,4 +136,4 @@ These rules rely on the measurements in the plan, and assume that a wire doesn't
 When a file is opened, and at every change, the plan is checked: frames, areas and the centers of studs are on the wall, no cleat is under 100 mm (4 in), no two pictures have the same number, and every group is evenly spaced and in line. A file or a change that fails is refused. It's proved that this check refuses just those plans, and that every plan that's shown, brought back by undo or saved would pass it. A cleat's other limits are checked whenever its frame is made or read, and the limits on a caption's screws whenever that caption is.
 
 ## What's only tested
-Reading what's typed, which key does what, the drawing, the other warnings, that undo brings back the right plan, and the rest of saving: reading back what was written, crashes, a full disk, two runs at once, the rescue file's name, rescuing a plan whose file was lost after its last save, and the warning that the file has changed. The whole printed list and its exit code are compared with a slow model, on random crowded walls in both units, with hooks, cleats and both kinds of caption.
+Reading what's typed, which key does what, that only Enter or Esc closes a form, that each choice of hardware has its own measurements, the drawing, the other warnings, that undo brings back the right plan, and the rest of saving: reading back what was written, crashes, a full disk, two runs at once, the rescue file's name, rescuing a plan whose file was lost after its last save, and the warning that the file has changed. The whole printed list and its exit code are compared with a slow model, on random crowded walls in both units, with hooks, cleats and both kinds of caption.

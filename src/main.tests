@@ -197,8 +197,8 @@ test "a cleat on one stud has the same holes, flagged or not" with scenarios {
 test "the cleat that's advised clears the flag, and one that's 1 mm shorter doesn't"
     with scenarios {
   (length, first, along, exit_code) = each(
-    (600, (1020, "no stud, 20"), 400, 3),
-    (620, (1019, "no stud, 29"), 410, 3),
+    (600, (1029, "no stud, 29"), 400, 3),
+    (620, (1029, "no stud, 39"), 410, 3),
     (621, (1009, "stud, 20"), 411, 0),
   )
 

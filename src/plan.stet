@@ -75,7 +75,8 @@ pub fn Plan.new(units: Units) -> Plan {
 
 pub fn Wall.outline(self) -> Rect { Rect { left: 0, bottom: 0, right: @width, top: @height } }
 
-// A screw that's any nearer to a stud's edge would break out.
+// Any nearer to a stud's edge, a screw inside it would break out, and a plaster anchor outside it
+// would meet wood.
 table stud_margin(units: Units) -> Length {
   :metric   => 10
   :imperial => 6
@@ -88,8 +89,12 @@ pub fn Stud.meets(self, units: Units, hole: Point) -> Bool {
   (hole.x - @center).abs() <= @reach(units)
 }
 
-// Whether the hole is strictly between its edges, however near to one.
-pub fn Stud.spans(self, hole: Point) -> Bool { 2 * (hole.x - @center).abs() < @width }
+// How far from its center a hole is still in it, or too near it for a plaster anchor.
+pub fn Stud.outer_reach(self, units: Units) -> Int { (@width - 1) / 2 + stud_margin(units) }
+
+pub fn Stud.is_near(self, units: Units, hole: Point) -> Bool {
+  (hole.x - @center).abs() <= @outer_reach(units)
+}
 
 pub fn Area.outline(self) -> Rect {
   Rect { left: @left, bottom: @bottom, right: @left + @width, top: @bottom + @height }

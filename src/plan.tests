@@ -21,10 +21,10 @@ test "a stud meets a hook only if there's room for its margins" {
   expect not Stud { center: 1000, width: 19 }.meets(:metric, middle)
 }
 
-test "a stud spans the holes between its edges" {
+test "a stud is near the holes that are in it, or less than 10 mm from it" {
   stud = Stud { center: 1000, width: 38 }
-  expect stud.spans(Point { x: each(982, 1000, 1018), y: 0 })
-  expect not stud.spans(Point { x: each(981, 1019), y: 0 })
+  expect stud.is_near(:metric, Point { x: each(972, 982, 1000, 1018, 1028), y: 0 })
+  expect not stud.is_near(:metric, Point { x: each(971, 1029), y: 0 })
 }
 
 test "two pictures can't have the same number" {

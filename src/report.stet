@@ -168,7 +168,7 @@ fn drill_line(plan: Plan, hole: Point) -> Text {
 
   material = if drilling.meets_stud(plan, hole) {
     "stud"
-  } else if plan.studs.any(stud => stud.spans(hole)) {
+  } else if plan.studs.any(stud => stud.is_near(plan.units, hole)) {
     "stud edge"
   } else {
     "no stud"

@@ -1,7 +1,7 @@
 // Places the screws that hold a cleat's bar to the wall.
 part screw_terms, proofs/screws
 
-import ./drilling { is_clear_of, is_in_stud, is_near_edge_at, is_safe_at, is_wood_at }
+import ./drilling { is_clear_of, is_hollow_at, is_in_stud, is_near_edge_at, is_safe_at, is_wood_at }
 import ./frame { Bar, Cleat }
 import ./geometry { Point }
 import ./plan { Area, Picture, Plan, Stud }
@@ -146,11 +146,13 @@ fn Strip.new(plan: Plan, y: Int, within: Run) -> Strip {
   }
 
   studs = plan.studs.filter(stud => {
-    stud.center - stud.width <= within.last and within.first <= stud.center + stud.width
+    near = around(stud, stud.outer_reach(plan.units))
+    near.first <= within.last and within.first <= near.last
   })
 
   reaches = studs.map(stud => around(stud, stud.reach(plan.units)))
-  plaster = uncovered(within, studs.map(stud => around(stud, (stud.width - 1) / 2)))
+  plaster = uncovered(within, studs.map(stud => around(stud, stud.outer_reach(plan.units))))
+  prove every x in within.first..=within.last { is_in(plaster, x) == is_hollow_at(plan, x) }
   edges = uncovered(within, plaster + reaches)
   forbidden = forbidden_runs(plan, y, within)
   Strip {

@@ -16,9 +16,13 @@ test "each stud that the bar crosses gets a screw, in the middle of what's usabl
 
 test "a side with no screw gets one as far out as it can, but not at a stud's edge" {
   expect fixing(framed_wall(), bar_at(1400)) == screws_at([1120, 1400, 1680])
-  expect fixing(framed_wall(), bar_at(1300)) == screws_at([1020, 1400])
-  expect fixing(framed_wall(), bar_at(1300, 620)) == screws_at([1019, 1400])
+  expect fixing(framed_wall(), bar_at(1300)) == screws_at([1029, 1400])
+  expect fixing(framed_wall(), bar_at(1300, 620)) == screws_at([1029, 1400])
   expect fixing(framed_wall(), bar_at(1300, 621)) == screws_at([1009, 1400])
+}
+
+test "a screw keeps away from a narrow stud that's beyond the bar's spots" {
+  expect fixing(studded_wall([(912, 4), (1488, 3)], []), bar_at(1200)) == screws_at([924, 1476])
 }
 
 test "a side begins 20 mm from the center" {

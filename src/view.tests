@@ -835,7 +835,7 @@ test "a cleat in inches is placed, advised on and slid" {
   expect run.lists("[ ] Drill 48 in across 64 1/2 in up stud, 20 in along")
 
   run.press("m44\r")
-  expect run.lists("[ ] Drill 32 3/4 in across 64 1/2 in up no stud, 3/4 in along")
+  expect run.lists("[ ] Drill 33 1/8 in across 64 1/2 in up no stud, 1 1/8 in along")
   expect run.lists("[ ] Drill 48 in across 64 1/2 in up stud, 16 in along")
   expect run.screen.contains("would clear that here is 24 11/16 in.")
 

@@ -69,6 +69,7 @@ for picture, entry in zip(pictures, entries):
     for x, y, along in screws:
         assert (x - along, y + cleat["screws_below"]) == (left, top), entry
         assert 20 <= along <= cleat["length"] - 20, entry
+        assert not 19 - 10 < abs(x % 400 - 200) < 19 + 10, entry
         assert not any(pipe["left"] - 50 <= x <= pipe["left"] + 250 for pipe in pipes), entry
 
 assert 800 < hung < 1000, hung
