@@ -104,6 +104,7 @@ fn replace_on_typing(edit editor: Editor, field: Field) {
     encode_to<Typing>,
     (edit typing) => {
       ui.intercept_keys(event => {
+        // An Alt key that isn't for the text does nothing, and doesn't even clear a refusal.
         action = action_in(field, event)
         if action is :other and event is :key(_, mods) and mods.has_alt { return true }
 

@@ -154,7 +154,10 @@ fn Strip.new(plan: Plan, y: Int, within: Run) -> Strip {
   plaster = uncovered(within, studs.map(stud => around(stud, stud.outer_reach(plan.units))))
   prove every x in within.first..=within.last { is_in(reaches, x) == is_wood_at(plan, x) }
   prove every x in within.first..=within.last { is_in(plaster, x) == is_hollow_at(plan, x) }
-  prove every x: Int { is_wood_at(plan, x) or is_near_edge_at(plan, x) != is_hollow_at(plan, x) }
+  prove every x: Int {
+    is_wood_at(plan, x) or is_near_edge_at(plan, x) != is_hollow_at(plan, x)
+  }
+
   edges = uncovered(within, plaster + reaches)
   forbidden = forbidden_runs(plan, y, within)
   Strip {
