@@ -10,7 +10,7 @@ None.
 4. A caption and its screws go wherever its picture goes.
 5. A group's gaps are equal and its frames are in line, and moving, editing or removing a member keeps them so.
 6. The list accounts for every picture. One that can't be hung says why.
-7. However the program is closed, my plan is in its file or a rescue file, unless neither can be written. Neither is ever half written.
+7. However the program is closed, my plan is in its file or a rescue file, unless neither can be written. Neither is ever half written. There are three exceptions. `kill -9` can lose the last quarter of a second of work. A change that's made just before Ctrl-Z is unsaved until the program goes on. And a run that changed nothing keeps no copy if its file is replaced by another valid plan, which is taken for a newer version.
 8. While pictures are marked, no arrow key moves a stud or a no-drill area.
 9. A cleat that has holes has a screw on each side, and none within 20 mm (3/4 in) of its ends or in a no-drill area.
 10. A caption that's screwed on as the list says is level, and just where it's drawn.
@@ -46,6 +46,7 @@ None.
 - A caption's two screws are the same distance in from its left and right edges, which is more than 0 and less than half its width. Anything else is refused, in a form or a file. They're half its height below its top edge, with that half rounded down.
 - A caption's screws play no part in the heavy flag, the place that `t` picks or the warning that a hook will show. So `t` may take one into a no-drill area, which is then flagged.
 - A caption's screw in a no-drill area or off the wall holds back both of its screws, with exit code 3. The frame keeps its holes. The reason is the left screw's if both are blocked, and the heading counts such captions apart from pictures.
+- A screwed caption that's partly off the wall, over a switch or behind another frame keeps its holes, with a warning, if its screws may be drilled. A hook and a caption's screw can share a hole, which is then listed and counted twice.
 - A caption's screws aren't listed while its frame can't be drilled for.
 - A frame that's resized keeps its center. In a group it only does so along the line, and the others move to keep the gap. The group keeps its line, and the edit is refused if that would put the frame off the wall.
 - If "Center up" is changed in a row, or "Center across" in a column, the frame goes where it's typed and its group follows. Typing the value that was there already isn't a change.
@@ -53,15 +54,18 @@ None.
 - Removing a member of a group closes the gap. Grouping a member of a group takes in all of that group.
 - Sliding to studs looks only at the selected frame's hooks or screws. If its hooks all meet studs already, and can be drilled for, it moves nothing and says so. Otherwise it goes to the nearest place that has them as near the middles of their studs as they can be. It may take a neighbor off its stud, which is then flagged.
 - A picture on a cleat slides the least distance at which it has screws and they all meet studs, to the left on a tie. It too says so if that's true already, or if there's no such place.
-- While pictures are marked, the arrows and `g` apply to them and their groups, whatever is selected. So does `m`, but it needs a picture to be selected.
+- While pictures are marked, the arrows and `g` apply to them and their groups, whatever is selected. So do `m` and `G`, but they need a picture to be selected. `x` removes what's selected, whatever is marked, and clears the marks.
 - If the header is too long for the terminal, its parts close up. Then they're left out from the left, starting with the wall's size.
 - The details under the drawing have six rows, and end in … if there's more, which may be a hole. At 80 columns a screw's line in inches can lose its last word. The list has it all.
 - A caption's screws are drawn as hooks are, even if they aren't listed. If one is drawn on its frame's bottom edge, the frame's label is just its number, in the corner.
-- A picture keeps its number. A new one takes the lowest that's free.
+- A frame's label can hide its hook or its caption's screws in the drawing.
+- A picture keeps its number. A new one takes the lowest that's free. The list is in order of entry, so its numbers can be out of order.
+- `/` needs a name's exact accents, and finds only the first match.
+- A direction mark in a name, such as U+200F, is printed as U+FFFD. The file keeps the name whole.
 - Undo goes back to the start of the session. A run of arrow keys on the same selection is one step.
 - A file is refused as damaged if it has anything off the wall, two pictures with the same number, or a group that's unevenly spaced or out of line. It isn't repaired.
 - A file that's damaged, or that another program has changed meanwhile, is never overwritten. If the plan can't be saved it's rescued, and also printed as JSON on the way out, with exit code 1 unless a signal ended the run.
-- If the file is removed or overwritten after the last save, the plan is rescued on the way out and that file is named, with the usual exit code and no JSON. The exception is a run that changed nothing, if the file holds another valid plan. That's taken for a newer version.
+- If the file is removed or overwritten after the last save, the plan is rescued on the way out and that file is named, with the usual exit code and no JSON.
 - A rescue file is named for the time that its run started, in UTC, and a random number. It holds the plan as of the last save that failed, so it's left behind if a later one succeeds. If something else changes it meanwhile, the run leaves it alone and starts another.
 - The screen warns for as long as the file is missing, can't be read or holds a plan that this run didn't read or write. The same plan laid out differently is no change. The next change that's made on the screen saves a missing file again.
 - In a terminal of under 24 rows, an open form can cover the warnings about the file.
