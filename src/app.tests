@@ -3,7 +3,7 @@ import random
 import ./form { Field }
 import ./frame { Frame }
 import ./plan { Alignment, Direction, Group, Picture, Spacing, Wall }
-import ./samples { rossi_at }
+import ./samples { sawtooth_centered }
 
 // A frame's place and size, as if its group were a row.
 type Member { start: Int, length: Int, side: Int, size: Int }
@@ -17,7 +17,13 @@ fn Member.picture(self, number: Size, spacing: Spacing) -> Picture {
   }
 
   frame = Frame { width, height, weight: 2, hardware: :sawtooth, drop: 0, hook_offset: 0 }
-  Picture { ..rossi_at(1200, u32(number)), frame, left, bottom, group: Group { id: 1, spacing } }
+  Picture {
+    ..sawtooth_centered(1200, number: u32(number)),
+    frame,
+    left,
+    bottom,
+    group: Group { id: 1, spacing },
+  }
 }
 
 fn plan_of(members: [Member], spacing: Spacing) -> Plan {

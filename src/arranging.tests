@@ -1,23 +1,27 @@
-import ./samples { picture_at, wall_with }
+import ./samples { picture_from_corner, wall_with_switch }
 
 fn corners(plan: Plan) -> List<(Int, Int)> {
   plan.pictures.map(picture => (Int(picture.left), Int(picture.bottom)))
 }
 
 test "pictures stop together when the first reaches an edge" {
-  var plan = wall_with([picture_at(30, 100), picture_at(1000, 1990), picture_at(2000, 0)])
+  var plan = wall_with_switch([
+    picture_from_corner(30, 100),
+    picture_from_corner(1000, 1990),
+    picture_from_corner(2000, 0),
+  ])
   nudge_pictures(edit plan, [0, 1], Point { x: -50, y: 50 })
   expect corners(plan) == [(0, 110), (970, 2000), (2000, 0)]
 }
 
 test "a stud moves only sideways" {
-  var plan = wall_with([])
+  var plan = wall_with_switch()
   nudge(edit plan, :stud(1), Point { x: 6, y: 50 })
   expect plan.studs.map(stud => stud.center) == [1000, 1406]
 }
 
 test "no nudge takes anything off the wall" (x: i16, y: i16) {
-  var plan = wall_with([picture_at(2000, 1200)])
+  var plan = wall_with_switch([picture_from_corner(2000, 1200)])
   for item in plan.items() { nudge(edit plan, item, Point { x: Int(x), y: Int(y) }) }
   expect plan.check() succeeds
 }

@@ -1,10 +1,14 @@
-import ./samples { picture_at, wall_with }
+import ./samples { picture_from_corner, wall_with_switch }
 
 const row = Spacing { direction: :row, gap: 100, alignment: :centers }
 
 // From left to right these are the second, the third and the first.
 fn three_sizes() -> Plan {
-  var plan = wall_with([picture_at(3000, 1000), picture_at(500, 1400), picture_at(1500, 1200)])
+  var plan = wall_with_switch([
+    picture_from_corner(3000, 1000),
+    picture_from_corner(500, 1400),
+    picture_from_corner(1500, 1200),
+  ])
   (plan.pictures[0].frame.width, plan.pictures[0].frame.height) = (700, 600)
   plan.pictures[2].frame.width = 400
   plan
@@ -56,14 +60,14 @@ test "a group closes up when a picture leaves, and ends when one is left" {
 }
 
 test "two groups with the same spacing stay apart" {
-  var plan = wall_with(List.filled_by(4, at => picture_at(at * 1000, 1000)))
+  var plan = wall_with_switch(List.filled_by(4, at => picture_from_corner(at * 1000, 1000)))
   make_group(edit plan, [0, 1], row)
   make_group(edit plan, [2, 3], row)
   expect with_their_groups(plan, [3]) == [2, 3]
 }
 
 test "grouping one member of a group takes in the rest" {
-  var plan = wall_with(List.filled_by(3, at => picture_at(at * 1000, 1000)))
+  var plan = wall_with_switch(List.filled_by(3, at => picture_from_corner(at * 1000, 1000)))
   make_group(edit plan, [0, 1], row)
   make_group(edit plan, [1, 2], row)
   expect with_their_groups(plan, [2]) == [0, 1, 2]

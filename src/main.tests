@@ -8,8 +8,8 @@ import ./frame { Cleat }
 import ./plan { Group, Picture, Spacing, Stud }
 import ./list_model { crowded_wall, expected_printout, unpadded }
 import ./samples {
-  cleated_at, framed_wall, hooked_at, picture_at, plaque, plaqued_at, rossi_at, row_of_three,
-  studded_wall, upright, wall_with,
+  cleat_centered, picture_from_corner, plaque, plaque_centered, row_of_three, sawtooth_centered,
+  upright, wall_with_studs, wall_with_switch, wall_with_ten_studs,
 }
 
 const up = "\x1b[A"
@@ -22,7 +22,9 @@ fn with_file(contents: Str, scene: fn()) {
   scenarios.run(main, autostart: false, settings: ["HOME=/home/ana"], files: files, scene)
 }
 
-fn one_picture() -> Text { json.encode(wall_with([picture_at(2000, 1200)])) }
+fn one_picture() -> Text {
+  json.encode(wall_with_switch([picture_from_corner(2000, 1200)]))
+}
 
 fn screen(process: HostProcess, columns: Int = 80) -> Text {
   var pane = tui.Pane.new(columns, 24, 0)
@@ -61,7 +63,7 @@ test "--list prints the holes" with scenarios {
 }
 
 test "--list exits with 3 if a picture isn't safe to hang" with scenarios {
-  with_file(json.encode(wall_with([picture_at(0, 800)])), () => {
+  with_file(json.encode(wall_with_switch([picture_from_corner(0, 800)])), () => {
     printed = run_command("wall.json --list")
     expect printed.exit_code == 3 and printed.stdout.contains("DO NOT DRILL")
   })
@@ -92,8 +94,8 @@ test "a hook meets a stud only 10 mm or more inside it, and is clear of it 10 mm
   )
 
   is_heavy = each(true, false)
-  plan = studded_wall([(1000, 38)], [hooked_at(across, if is_heavy { 40 } else { 2 })])
-  expect_listed(plan, "{across} mm across 1480 mm up {material}", is_heavy and material != "stud")
+  plan = wall_with_studs([(1000, 38)], [sawtooth_centered(across, if is_heavy { 40 } else { 2 })])
+  expect_listed(plan, "{across} mm across 1530 mm up {material}", is_heavy and material != "stud")
 }
 
 test "in inches, a stud's edge reaches 3/8 inside and outside it" with scenarios {
@@ -104,20 +106,24 @@ test "in inches, a stud's edge reaches 3/8 inside and outside it" with scenarios
     (273, "17 1/16", "stud edge"),
     (274, "17 1/8", "no stud"),
   )
-  plan = Plan { ..studded_wall([(256, 24)], [hooked_at(sixteenths, 40)]), units: :imperial }
-  expect_listed(plan, "{across} in across 92 1/2 in up {material}", material != "stud")
+  plan = Plan {
+    ..wall_with_studs([(256, 24)], [sawtooth_centered(sixteenths, 40)]),
+    units: :imperial,
+  }
+
+  expect_listed(plan, "{across} in across 95 5/8 in up {material}", material != "stud")
 }
 
 const doubled_stud: List<(Int, Int)> = [(1181, 38), (1219, 38)]
 
 test "the seam of a doubled stud is a stud's edge" with scenarios {
-  plan = studded_wall(doubled_stud, [rossi_at(1200)])
+  plan = wall_with_studs(doubled_stud, [sawtooth_centered(1200)])
   expect_listed(plan, "1200 mm across 1530 mm up stud edge", false)
 }
 
-// The ticket's light frame on a cleat, whose screws are 1515 up.
-fn rossi_on_cleat(center: Int, width: Int, length: Int) -> Picture {
-  var picture = rossi_at(center)
+// A light frame on a cleat, whose screws are 1515 up.
+fn light_cleat_centered(center: Int, width: Int, length: Int) -> Picture {
+  var picture = sawtooth_centered(center)
   (picture.left, picture.frame.width) = (center - width / 2, width)
   picture.frame.hardware = :cleat(Cleat { length, screws_below: 15 })
   picture
@@ -131,16 +137,19 @@ test "a cleat's screws keep 10 mm from a stud, unless they meet it" with scenari
     (422, 1391, "stud, 402"),
   )
 
-  plan = framed_wall([rossi_on_cleat(1200, 500, length)])
+  plan = wall_with_ten_studs([light_cleat_centered(1200, 500, length)])
   expect_listed(plan, "{across} mm across 1515 mm up {rest} mm along", false)
 }
 
 test "a cleat isn't screwed into the seam of a doubled stud" with scenarios {
-  with_file(json.encode(studded_wall(doubled_stud, [rossi_on_cleat(1225, 100, 100)])), () => {
-    printed = run_command("wall.json --list")
-    expect printed.exit_code == 3 and printed.stdout.contains("1 picture, 0 holes.")
-    expect printed.stdout.contains("DO NOT DRILL: the cleat's left side is all on studs' edges.")
-  })
+  with_file(
+    json.encode(wall_with_studs(doubled_stud, [light_cleat_centered(1225, 100, 100)])),
+    () => {
+      printed = run_command("wall.json --list")
+      expect printed.exit_code == 3 and printed.stdout.contains("1 picture, 0 holes.")
+      expect printed.stdout.contains("DO NOT DRILL: the cleat's left side is all on studs' edges.")
+    },
+  )
 }
 
 // Expects the first picture's screws to be these, and returns the whole list.
@@ -163,24 +172,28 @@ fn expect_screws(plan: Plan, screws: [(Int, Str)], exit_code: Int) {
 }
 
 test "a cleat is screwed to the studs that it crosses" with scenarios {
-  expect_screws(framed_wall([cleated_at(1200)]), [(1000, "stud, 100"), (1400, "stud, 500")], 0)
+  expect_screws(
+    wall_with_ten_studs([cleat_centered(1200)]),
+    [(1000, "stud, 100"), (1400, "stud, 500")],
+    0,
+  )
 }
 
 test "a cleat's screws follow its picture" with scenarios {
   (center, first, along, second_along) = each((1250, 1000, 50, 450), (1285, 1007, 22, 415))
   expect_screws(
-    framed_wall([cleated_at(center)]),
+    wall_with_ten_studs([cleat_centered(center)]),
     [(first, "stud, {along}"), (1400, "stud, {second_along}")],
     0,
   )
 }
 
 test "a long cleat crosses three studs" with scenarios {
-  var wide = cleated_at(1400)
+  var wide = cleat_centered(1400)
   (wide.frame.width, wide.left) = (1000, 900)
   wide.frame.hardware = :cleat(Cleat { length: 900, screws_below: 15 })
   expect_screws(
-    framed_wall([wide]),
+    wall_with_ten_studs([wide]),
     [(1000, "stud, 50"), (1400, "stud, 450"), (1800, "stud, 850")],
     0,
   )
@@ -188,7 +201,7 @@ test "a long cleat crosses three studs" with scenarios {
 
 test "a cleat on one stud has the same holes, flagged or not" with scenarios {
   is_heavy = each(true, false)
-  plan = framed_wall([cleated_at(1400, weight: if is_heavy { 25 } else { 5 })])
+  plan = wall_with_ten_studs([cleat_centered(1400, weight: if is_heavy { 25 } else { 5 })])
   screws = [(1120, "no stud, 20"), (1400, "stud, 300"), (1680, "no stud, 580")]
   expect listed_cleat(plan, screws, if is_heavy { 3 } else { 0 }).contains("No longer cleat")
     == is_heavy
@@ -203,7 +216,7 @@ test "the cleat that's advised clears the flag, and one that's 1 mm shorter does
   )
 
   list = listed_cleat(
-    framed_wall([cleated_at(1300, length)]),
+    wall_with_ten_studs([cleat_centered(1300, length)]),
     [first, (1400, "stud, {along}")],
     exit_code,
   )
@@ -212,19 +225,27 @@ test "the cleat that's advised clears the flag, and one that's 1 mm shorter does
 
 test "a pipe moves a cleat's screw" with scenarios {
   (center, first, exit_code) = each((940, (1005, "stud, 105"), 0), (1000, (920, "no stud, 20"), 3))
-  plan = Plan { ..framed_wall([cleated_at(1200)]), areas: [upright("Pipe", center, 20)] }
+  plan = Plan {
+    ..wall_with_ten_studs([cleat_centered(1200)]),
+    areas: [upright("Pipe", center, 20)],
+  }
+
   expect_screws(plan, [first, (1400, "stud, 500")], exit_code)
 }
 
 test "a panel over one side of a cleat takes away all of its holes" with scenarios {
-  plan = Plan { ..framed_wall([cleated_at(1200)]), areas: [upright("Panel", 1050, 300)] }
+  plan = Plan {
+    ..wall_with_ten_studs([cleat_centered(1200)]),
+    areas: [upright("Panel", 1050, 300)],
+  }
+
   expect listed_cleat(plan, [], 3)
     .contains("DO NOT DRILL: no screw fits the cleat's left side (Panel")
 }
 
 test "a cleat is screwed at its ends to a backing board, or to a wall with no studs"
     with scenarios {
-  var plan = framed_wall([cleated_at(1200)])
+  var plan = wall_with_ten_studs([cleat_centered(1200)])
   plan.studs.push(Stud { center: 1200, width: 800 })
   (material, exit_code) = each(("stud", 0), ("no stud", 3))
   if material == "no stud" { plan.studs.clear() }
@@ -246,7 +267,7 @@ fn expect_caption_screws(screws: [(Int, Str)], height: Int) {
 
 test "a caption's screws are half its height below its top, rounded down" with scenarios {
   caption = Caption { ..plaque(), height: each(100, 101) }
-  with_file(json.encode(framed_wall([plaqued_at(1200, caption: caption)])), () => {
+  with_file(json.encode(wall_with_ten_studs([plaque_centered(1200, caption: caption)])), () => {
     expect_caption_screws([(1140, "no stud"), (1260, "no stud")], 1150)
     lines = unpadded(run_command("wall.json --list").stdout.lines())
     expect lines.has("[ ] Drill 1200 mm across 1530 mm up no stud")
@@ -267,7 +288,7 @@ test "a caption's screws follow its picture" with scenarios {
     (1075, (1015, "stud edge"), 1135),
     (1088, (1028, "stud edge"), 1148),
   )
-  with_file(json.encode(framed_wall([plaqued_at(1200)])), () => {
+  with_file(json.encode(wall_with_ten_studs([plaque_centered(1200)])), () => {
     edit_file("m{center}\r")
     expect_caption_screws([first, (second, "no stud")], 1150)
   })
@@ -276,20 +297,23 @@ test "a caption's screws follow its picture" with scenarios {
 test "a caption's screws follow its side, and aren't hooks that show" with scenarios {
   (side, first, second, height) =
     each((Side.right, 1465, 1585, 1400), (Side.above, 1140, 1260, 1650))
-  with_file(json.encode(framed_wall([plaqued_at(1200, caption: plaque(side))])), () => {
-    expect_caption_screws([(first, "no stud"), (second, "no stud")], height)
-  })
+  with_file(
+    json.encode(wall_with_ten_studs([plaque_centered(1200, caption: plaque(side))])),
+    () => {
+      expect_caption_screws([(first, "no stud"), (second, "no stud")], height)
+    },
+  )
 }
 
 test "a heavy frame's caption needs no studs" with scenarios {
-  with_file(json.encode(framed_wall([plaqued_at(1400, 25)])), () => {
+  with_file(json.encode(wall_with_ten_studs([plaque_centered(1400, 25)])), () => {
     expect_caption_screws([(1340, "no stud"), (1460, "no stud")], 1150)
     press(open_screen("wall.json"), "t", "already on studs")
   })
 }
 
 test "a caption's screw in a stud doesn't clear the heavy flag, or stop t" with scenarios {
-  with_file(json.encode(framed_wall([plaqued_at(1060, 25)])), () => {
+  with_file(json.encode(wall_with_ten_studs([plaque_centered(1060, 25)])), () => {
     printed = run_command("wall.json --list")
     expect printed.exit_code == 3 and printed.stdout.contains("HEAVY")
     edit_file("t")
@@ -299,7 +323,11 @@ test "a caption's screw in a stud doesn't clear the heavy flag, or stop t" with 
 }
 
 test "t takes no account of a pipe behind a caption's screw, but the list does" with scenarios {
-  plan = Plan { ..framed_wall([plaqued_at(1060, 25)]), areas: [upright("Pipe", 880, 20)] }
+  plan = Plan {
+    ..wall_with_ten_studs([plaque_centered(1060, 25)]),
+    areas: [upright("Pipe", 880, 20)],
+  }
+
   with_file(json.encode(plan), () => {
     edit_file("t")
     printed = run_command("wall.json --list")
@@ -310,7 +338,7 @@ test "t takes no account of a pipe behind a caption's screw, but the list does" 
 }
 
 test "a caption's screws are the same after quitting and opening the plan again" with scenarios {
-  var plan = framed_wall([plaqued_at(1200)])
+  var plan = wall_with_ten_studs([plaque_centered(1200)])
   plan.pictures[0].caption = none
   with_file(json.encode(plan), () => {
     process = open_screen("wall.json")
@@ -338,12 +366,12 @@ const saved_cleat: [u8] = embed "golden/cleat.json"
 const saved_plaque: [u8] = embed "golden/plaque.json"
 
 test "a caption with screws that was really saved is read back" {
-  expect json.decode_saved<Plan>(saved_plaque) == studded_wall([], [plaqued_at(1200)])
+  expect json.decode_saved<Plan>(saved_plaque) == wall_with_studs([], [plaque_centered(1200)])
 }
 
 test "a cleat that was really saved is read back" {
   expect json.decode_saved<Plan>(saved_cleat)
-    == studded_wall([(1000, 38), (1400, 38)], [cleated_at(1200)])
+    == wall_with_studs([(1000, 38), (1400, 38)], [cleat_centered(1200)])
 }
 
 test "a plan that was really saved is listed" with scenarios {
@@ -390,7 +418,7 @@ test "a file with an impossible cleat is refused" with scenarios {
     (`"hook_offset":0`, `"hook_offset":1`, "it has no hook offset"),
   )
 
-  with_file(json.encode(framed_wall([cleated_at(1200)])).replace(good, bad), () => {
+  with_file(json.encode(wall_with_ten_studs([cleat_centered(1200)])).replace(good, bad), () => {
     refused = run_command(each("wall.json", "wall.json --list"))
     expect refused.exit_code == 1 and refused.stdout == "" and refused.stderr.contains(message)
   })
@@ -404,7 +432,7 @@ test "a file with impossible screws in a caption is refused" with scenarios {
     (`"width":150`, `"width":30`, "less than half its width"),
   )
 
-  with_file(json.encode(framed_wall([plaqued_at(1200)])).replace(good, bad), () => {
+  with_file(json.encode(wall_with_ten_studs([plaque_centered(1200)])).replace(good, bad), () => {
     refused = run_command(each("wall.json", "wall.json --list"))
     expect refused.exit_code == 1 and refused.stdout == "" and refused.stderr.contains(message)
   })
@@ -422,7 +450,7 @@ fn expect_refused(plan: Plan, reason: Str) {
 }
 
 test "a file with two pictures of the same number is refused" with scenarios {
-  plan = wall_with([picture_at(2000, 1200), picture_at(3000, 1200)])
+  plan = wall_with_switch([picture_from_corner(2000, 1200), picture_from_corner(3000, 1200)])
   expect_refused(plan, "Two pictures have the number 1.")
 }
 
@@ -447,10 +475,10 @@ test "q is a success, and Ctrl-C isn't" with scenarios {
 
 const escape = "\x1b"
 
-fn rossi_alone() -> Text { json.encode(framed_wall([rossi_at(1200)])) }
+fn one_sawtooth() -> Text { json.encode(wall_with_ten_studs([sawtooth_centered(1200)])) }
 
 test "Alt-Backspace in a name doesn't lose the picture" with scenarios {
-  with_file(rossi_alone(), () => {
+  with_file(one_sawtooth(), () => {
     process = open_screen("wall.json")
     press(process, "\r{escape}\x7fMax Marquez\r", "#1 Rossi Max Marquez: 400 x 300 mm")
     expect process.wait_for_exit(1s) is none and saved_corner() == (1000, 1250)
@@ -458,21 +486,21 @@ test "Alt-Backspace in a name doesn't lose the picture" with scenarios {
 }
 
 test "Alt-B and Alt-Left leave a form open, and Esc by itself cancels it" with scenarios {
-  with_file(rossi_alone(), () => {
+  with_file(one_sawtooth(), () => {
     process = open_screen("wall.json")
     press(process, "\rMarquez{escape}{each("b", "{escape}[D")}Max ", "Max Marquez")
     expect screen(process).contains("Esc cancel")
     process.type_text(escape)
     expect process.wait_for_exit(1s) is none and not screen(process).contains("Esc cancel")
-    expect read_file("wall.json") == rossi_alone()
+    expect read_file("wall.json") == one_sawtooth()
   })
 }
 
 test "on the wall, Alt-X and Alt-Q do nothing" with scenarios {
-  with_file(rossi_alone(), () => {
+  with_file(one_sawtooth(), () => {
     process = open_screen("wall.json")
     process.type_text("{escape}{each("x", "q")}")
-    expect process.wait_for_exit(1s) is none and read_file("wall.json") == rossi_alone()
+    expect process.wait_for_exit(1s) is none and read_file("wall.json") == one_sawtooth()
   })
 }
 
@@ -496,7 +524,11 @@ fn tap(process: HostProcess, code: Str) {
 }
 
 test "outside a field's text, no Alt key does anything" with scenarios {
-  plan = json.encode(wall_with(List.filled_by(7, at => rossi_at(500 + 500 * at, u32(at + 1)))))
+  plan = json.encode(
+    wall_with_switch(
+      List.filled_by(7, at => sawtooth_centered(500 + 500 * at, number: u32(at + 1)))
+    )
+  )
   with_file(plan, () => {
     process = open_screen("wall.json")
     tap(process, each(" ", "l\x1b[B", "?", "\r\t\t\t\t"))
@@ -630,7 +662,7 @@ test "p on the list prints it after the screen has closed" with scenarios {
 }
 
 test "p on the list exits with 3 if a picture is heavy and misses the studs" with scenarios {
-  with_file(json.encode(wall_with([picture_at(2000, 1200, weight: 20)])), () => {
+  with_file(json.encode(wall_with_switch([picture_from_corner(2000, 1200, weight: 20)])), () => {
     process = open_screen("wall.json")
     process.type_text("lp")
     expect process.wait_for_exit(1s) == 3
@@ -742,7 +774,9 @@ fn is_kept(plan: Plan) -> Bool {
   paths.any(path => read_file(path) is some(text) and json.try_decode<Plan>(text) == plan)
 }
 
-fn moved_up(steps: Moves) -> Plan { wall_with([picture_at(2000, 1200 + 50 * steps)]) }
+fn moved_up(steps: Moves) -> Plan {
+  wall_with_switch([picture_from_corner(2000, 1200 + 50 * steps)])
+}
 
 type Moves = Int where 1 <= it <= 3
 type PauseMs = Int where 0 <= it <= 600
@@ -977,7 +1011,7 @@ test "a rescue file that's been removed or changed isn't trusted, or overwritten
 }
 
 test "a row of heavy frames goes onto cleats without moving, and is saved that way" with scenarios {
-  var plan = framed_wall(List.filled_by(3, at => cleated_at(1200 + 780 * at)))
+  var plan = wall_with_ten_studs(List.filled_by(3, at => cleat_centered(1200 + 780 * at)))
   for at in 0..3 {
     edit picture = plan.pictures[at]
     (picture.number, picture.frame.hardware) = (u32(at + 1), :sawtooth)

@@ -1,5 +1,5 @@
 import ./form { Invalid }
-import ./samples { picture_at, wall_with }
+import ./samples { picture_from_corner, wall_with_switch }
 import ./units { Units }
 
 test "a form that's left alone gives back the same picture" (units: Units, drawn: Picture) {
@@ -15,7 +15,7 @@ test "a form that's left alone gives back the same picture" (units: Units, drawn
     expect read(form, picture.number) fails Invalid { .. }
   } else {
     expect read(form, picture.number) == picture
-    expect read_edited(form, wall_with([picture]), 0) == picture
+    expect read_edited(form, wall_with_switch([picture]), 0) == picture
   }
 }
 
@@ -33,7 +33,7 @@ test "an impossible measurement is refused, by its field" {
   )
 
   var form = Form(:metric)
-  fill(edit form, picture_at(2000, 1200))
+  fill(edit form, picture_from_corner(2000, 1200))
   form.set(field, typed)
   refused: Field? = {
     _ = read(form, 1)

@@ -1,14 +1,13 @@
-import ./samples { bare_wall, picture_at, wall_with }
+import ./samples { picture_from_corner, wall_with_switch }
 
 test "a frame may touch the edges of the wall, but not pass them" {
-  wall_with([picture_at(0, 0), picture_at(3500, 2000, number: 2)]).check()
-  expect wall_with([each(picture_at(3501, 0), picture_at(0, 2001))]).check() fails Refusal {
-    message: "#1 Rossi family would be off the wall.",
-  }
+  wall_with_switch([picture_from_corner(0, 0), picture_from_corner(3500, 2000, number: 2)]).check()
+  expect wall_with_switch([each(picture_from_corner(3501, 0), picture_from_corner(0, 2001))])
+    .check() fails Refusal { message: "#1 Rossi family would be off the wall." }
 }
 
 test "a wall can't be too small for its studs or switches" {
-  var plan = bare_wall()
+  var plan = wall_with_switch()
   plan.wall.width = 1399
   expect plan.check() fails Refusal { message: "The stud at 1400 mm would be off the wall." }
   plan.wall.height = 1199
@@ -28,6 +27,7 @@ test "a stud is near the holes that are in it, or less than 10 mm from it" {
 }
 
 test "two pictures can't have the same number" {
-  plan = wall_with([7, 2, 7].map(number => picture_at(2000, 1200, number: u32(number))))
+  plan =
+    wall_with_switch([7, 2, 7].map(number => picture_from_corner(2000, 1200, number: u32(number))))
   expect plan.check() fails Refusal { message: "Two pictures have the number 7." }
 }

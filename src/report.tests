@@ -1,12 +1,15 @@
 import ./list_model { cleated_wall, crowded_wall, expected_printout, unpadded }
 import ./plan { Picture }
-import ./samples { cleated_at, framed_wall, picture_at, plaqued_at, upright, wall_with }
+import ./samples {
+  cleat_centered, picture_from_corner, plaque_centered, upright, wall_with_switch,
+  wall_with_ten_studs,
+}
 
 test "the list has every picture, with its holes or the reason that it has none" {
-  plan = wall_with([
-    picture_at(2000, 1200),
-    picture_at(550, 1500, :d_rings(400), 20, number: 2),
-    picture_at(0, 800, :sawtooth, number: 3),
+  plan = wall_with_switch([
+    picture_from_corner(2000, 1200),
+    picture_from_corner(550, 1500, :d_rings(400), 20, number: 2),
+    picture_from_corner(0, 800, :sawtooth, number: 3),
   ])
 
   expect drilling_list(plan).join("\n") == """
@@ -34,7 +37,7 @@ test "the list has every picture, with its holes or the reason that it has none"
 }
 
 test "a cleat's screws are listed with their places along the bar, and then its corner" {
-  expect drilling_list(framed_wall([cleated_at(1200)]))[2..].join("\n") == """
+  expect drilling_list(wall_with_ten_studs([cleat_centered(1200)]))[2..].join("\n") == """
     1 picture, 2 holes.
 
     #1 Rossi family: 700 x 500 mm, 25 kg, cleat 600 mm
@@ -46,7 +49,7 @@ test "a cleat's screws are listed with their places along the bar, and then its 
 }
 
 test "a caption's screws are listed after its corner, and count as holes" {
-  expect drilling_list(framed_wall([plaqued_at(1060)]))[2..].join("\n") == """
+  expect drilling_list(wall_with_ten_studs([plaque_centered(1060)]))[2..].join("\n") == """
     1 picture, 3 holes.
 
     #1 Rossi family: 400 x 300 mm, 2 kg, sawtooth
@@ -59,7 +62,11 @@ test "a caption's screws are listed after its corner, and count as holes" {
 }
 
 test "a pipe behind either of a caption's screws takes away both, but not the frame's hole" {
-  plan = Plan { ..framed_wall([plaqued_at(1200)]), areas: [upright("Pipe", each(1080, 1320), 20)] }
+  plan = Plan {
+    ..wall_with_ten_studs([plaque_centered(1200)]),
+    areas: [upright("Pipe", each(1080, 1320), 20)],
+  }
+
   expect not is_ready(plan) and drilling_list(plan)[2..].join("\n") == """
     1 picture, 1 hole.
     ! Captions that can't be drilled for: 1
@@ -73,13 +80,17 @@ test "a pipe behind either of a caption's screws takes away both, but not the fr
 }
 
 test "a caption may cross a no-drill area, if its screws miss it" {
-  plan = Plan { ..framed_wall([plaqued_at(1200)]), areas: [upright("Pipe", each(1079, 1321), 20)] }
+  plan = Plan {
+    ..wall_with_ten_studs([plaque_centered(1200)]),
+    areas: [upright("Pipe", each(1079, 1321), 20)],
+  }
+
   expect is_ready(plan) and drilling_list(plan)[2] == "1 picture, 3 holes."
 }
 
 test "a caption that's partly off the wall keeps its holes, until a screw is off it too" {
   (bottom, holes, is_blocked) = each((101, "3 holes", false), (100, "1 hole", true))
-  plan = framed_wall([Picture { ..plaqued_at(1200), bottom }])
+  plan = wall_with_ten_studs([Picture { ..plaque_centered(1200), bottom }])
   list = drilling_list(plan)
   expect list[2] == "1 picture, {holes}." and list.has("  ! Its caption is off the wall.")
   expect list.has("  ! DO NOT DRILL for the caption: a screw is off the wall.") == is_blocked
@@ -87,26 +98,30 @@ test "a caption that's partly off the wall keeps its holes, until a screw is off
 }
 
 test "a frame that can't be drilled for gets no holes for its caption either" {
-  plan = Plan { ..framed_wall([plaqued_at(1200)]), areas: [upright("Cable", 1200, 2)] }
+  plan = Plan { ..wall_with_ten_studs([plaque_centered(1200)]), areas: [upright("Cable", 1200, 2)] }
   expect drilling_list(plan)[2..5]
     == ["1 picture, 0 holes.", "! Pictures that can't be drilled for: 1", ""]
   expect not drilling_list(plan).any(line => line.contains("[ ] Drill"))
 }
 
 test "a plan in inches is listed in inches" {
-  plan = Plan { ..wall_with([picture_at(2001, 1200)]), units: :imperial }
+  plan = Plan { ..wall_with_switch([picture_from_corner(2001, 1200)]), units: :imperial }
   expect entry(plan, 0)[1] == "  [ ] Drill        140 11/16 in across    98 1/8 in up   no stud"
 }
 
 test "a plan is ready unless a picture is blocked or needs studs" {
-  expect is_ready(wall_with([])) and is_ready(wall_with([picture_at(750, 1200, weight: 20)]))
-  expect not is_ready(wall_with([each(picture_at(0, 800), picture_at(2000, 1200, weight: 20))]))
+  expect is_ready(wall_with_switch())
+    and is_ready(wall_with_switch([picture_from_corner(750, 1200, weight: 20)]))
+  expect not is_ready(wall_with_switch([
+    each(picture_from_corner(0, 800), picture_from_corner(2000, 1200, weight: 20)),
+  ]))
 }
 
 test "a name can't add a line to the list" {
-  var picture = picture_at(2000, 1200)
+  var picture = picture_from_corner(2000, 1200)
   picture.name = "a\n  [ ] Drill\x1b[2J"
-  expect not drilling_list(wall_with([picture])).any(line => line.has('\n') or line.has('\x1b'))
+  expect not drilling_list(wall_with_switch([picture]))
+    .any(line => line.has('\n') or line.has('\x1b'))
 }
 
 test "each picture is listed with the holes that were decided on" (drawn: Plan) {

@@ -1,20 +1,29 @@
 import ./frame { Hardware }
 import ./list_model { cleated_wall, is_screwed_to_studs }
 import ./plan { Picture }
-import ./samples { picture_at, wall_with }
+import ./samples { picture_from_corner, wall_with_switch }
 
 test "one hook goes to the center of the nearest stud" {
-  expect nearest_shift(wall_with([picture_at(900, 1200)]), 0, [0]) == -150
-  expect nearest_shift(wall_with([picture_at(2000, 1200)]), 0, [0]) == -850
+  expect nearest_shift(wall_with_switch([picture_from_corner(900, 1200)]), 0, [0]) == -150
+  expect nearest_shift(wall_with_switch([picture_from_corner(2000, 1200)]), 0, [0]) == -850
 }
 
 test "two hooks share the difference between their spread and the studs'" {
-  expect nearest_shift(wall_with([picture_at(0, 1500, :d_rings(410))]), 0, [0]) == 950
-  expect nearest_shift(wall_with([picture_at(0, 1500, :d_rings(each(420, 440)))]), 0, [0]) is none
+  expect nearest_shift(wall_with_switch([picture_from_corner(0, 1500, :d_rings(410))]), 0, [0])
+    == 950
+  expect nearest_shift(
+    wall_with_switch([picture_from_corner(0, 1500, :d_rings(each(420, 440)))]),
+    0,
+    [0],
+  ) is none
 }
 
 test "a stud is passed over if the rest of the group would leave the wall" {
-  expect nearest_shift(wall_with([picture_at(900, 1200), picture_at(0, 0)]), 0, [0, 1]) == 250
+  expect nearest_shift(
+    wall_with_switch([picture_from_corner(900, 1200), picture_from_corner(0, 0)]),
+    0,
+    [0, 1],
+  ) == 250
 }
 
 type Place = Int where 0 <= it <= 700
@@ -26,11 +35,11 @@ test "it finds studs whenever trying every place would" (
   centers: (Place, Place, Place),
 ) {
   hardware: Hardware = if spread == 0 { :sawtooth } else { :d_rings(spread) }
-  var plan = wall_with([picture_at(left, 900, hardware, 20)])
+  var plan = wall_with_switch([picture_from_corner(left, 900, hardware, 20)])
   plan.wall.width = 1200
   plan.studs = [centers.0, centers.1, centers.2].map(center => Stud { center, width: 38 })
   good = List.filled_by(701, place => place).filter(place => {
-    hanging = drilling.hanging(plan, picture_at(place, 900, hardware, 20))
+    hanging = drilling.hanging(plan, picture_from_corner(place, 900, hardware, 20))
     hanging.obstacle is none and not hanging.needs_studs
   })
 

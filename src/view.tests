@@ -7,8 +7,8 @@ import ./frame { Cleat, Hardware, Wire }
 import ./list_model { unpadded }
 import ./plan { Alignment, Group, Picture, Spacing }
 import ./samples {
-  cleated_at, framed_wall, hooked_at, picture_at, plaque, plaqued_at, rossi_at, row_of_three,
-  studded_wall, upright, wall_with,
+  cleat_centered, picture_from_corner, plaque, plaque_centered, row_of_three, sawtooth_centered,
+  upright, wall_with_studs, wall_with_switch, wall_with_ten_studs,
 }
 import ./units { Length, Weight }
 
@@ -35,7 +35,7 @@ fn after(keys: Str, plan: Plan = two_pictures()) -> Run {
 }
 
 fn two_pictures() -> Plan {
-  wall_with([picture_at(2000, 1200), picture_at(3000, 1000, number: 2)])
+  wall_with_switch([picture_from_corner(2000, 1200), picture_from_corner(3000, 1000, number: 2)])
 }
 
 fn Run.corners(self) -> List<(Int, Int)> {
@@ -62,8 +62,8 @@ test "zoom stops at both ends" {
 fn header_of(plan: Plan, keys: Str) -> Text { after(keys, plan).screen.lines()[0] }
 
 test "at 80 columns the header shows the zoom, and cuts nothing short" {
-  var plan = wall_with(List.filled_by(12, at => {
-    picture_at(at * 500, 1200, weight: 20, number: u32(at + 1))
+  var plan = wall_with_switch(List.filled_by(12, at => {
+    picture_from_corner(at * 500, 1200, weight: 20, number: u32(at + 1))
   }))
 
   (plan.wall.width, plan.studs) = (12_000, [])
@@ -111,13 +111,14 @@ test "a marked picture takes its group along, whatever is selected" {
 }
 
 test "the arrows move the marked pictures after Tab has gone on to a stud" {
-  plan = studded_wall([(1000, 38)], [hooked_at(500), hooked_at(1500, 40, number: 2)])
+  plan =
+    wall_with_studs([(1000, 38)], [sawtooth_centered(500), sawtooth_centered(1500, 40, number: 2)])
   var run = after(" \t \t{right.repeat(10)}", plan)
   expect run.app.plan.studs[0].center == 1000
   list = report.drilling_list(run.app.plan).join("\n")
-  expect list.contains("1000 mm across      1480 mm up   stud\n")
+  expect list.contains("1000 mm across      1530 mm up   stud\n")
   expect list.contains(
-    "meets a stud.\n  [ ] Drill             2000 mm across      1480 mm up   no stud"
+    "meets a stud.\n  [ ] Drill             2000 mm across      1530 mm up   no stud"
   )
 
   run.press(escape)
@@ -257,24 +258,24 @@ test "after any refusal the first thing typed replaces the field's text, unless 
   expect run.app.editor is some(editor) and editor.form.text(field) == expected
 }
 
-fn rossi_alone() -> Plan { framed_wall([rossi_at(1200)]) }
+fn one_sawtooth() -> Plan { wall_with_ten_studs([sawtooth_centered(1200)]) }
 
 // Ctrl-S, Ctrl-L, Insert and F2.
 const stray_keys: List<Str> = ["\x13", "\x0c", "\x1b[2~", "\x1bOQ"]
 
 test "after a stray key, typing still replaces a drop" {
-  run = after("\r\t\t\t\t\t{each(stray_keys)}5\r", rossi_alone())
+  run = after("\r\t\t\t\t\t{each(stray_keys)}5\r", one_sawtooth())
   expect run.app.plan.pictures[0].frame.drop == 5
   expect run.lists("[ ] Drill 1200 mm across 1545 mm up no stud")
 }
 
 test "after Backspace or End, typing corrects a drop" {
   (key, drop) = each(("\x7f", 25), ("\x1b[F", 205))
-  expect after("\r\t\t\t\t\t{key}5\r", rossi_alone()).app.plan.pictures[0].frame.drop == drop
+  expect after("\r\t\t\t\t\t{key}5\r", one_sawtooth()).app.plan.pictures[0].frame.drop == drop
 }
 
 test "after a stray key, typing still replaces a width that was refused" {
-  run = after("c\tX\r{each(stray_keys)}200\r", rossi_alone())
+  run = after("c\tX\r{each(stray_keys)}200\r", one_sawtooth())
   expect run.app.plan.pictures[0].caption?.width == 200
 }
 
@@ -388,7 +389,7 @@ test "choosing D-rings drops the questions about wire" {
 fn after_cleat(length: Str, screws_below: Str) -> Run {
   keys =
     "pRossi family\t700\t500\t25\t{right.repeat(3)}\t60\t{length}\t{screws_below}\t1200\t1400\r"
-  after(keys, framed_wall())
+  after(keys, wall_with_ten_studs())
 }
 
 test "a cleat is the last choice, and asks for its own measurements" {
@@ -397,7 +398,7 @@ test "a cleat is the last choice, and asks for its own measurements" {
     "sawtooth cleat Drop from top (mm) Cleat length (mm) Screws below top (mm) Center"
   )
   expect form.contains("the top of a cleat's wall bar.") and not form.contains("Hook offset")
-  expect after_cleat("600", "15").app.plan == framed_wall([cleated_at(1200)])
+  expect after_cleat("600", "15").app.plan == wall_with_ten_studs([cleat_centered(1200)])
 }
 
 test "a cleat at the ends of its limits is taken" {
@@ -414,13 +415,14 @@ test "a cleat past its limits is refused with the reason, and the form stays ope
   )
 
   run = after_cleat(length, screws_below)
-  expect run.dialog_text().contains(reason) and run.app.plan == framed_wall()
+  expect run.dialog_text().contains(reason) and run.app.plan == wall_with_ten_studs()
 }
 
 test "a frame can't be made too narrow or too short for its cleat" {
   (keys, reason) = each(("\r\t599\r", "the frame's width"), ("\r\t\t75\r", "the frame's height"))
-  run = after(keys, framed_wall([cleated_at(1200)]))
-  expect run.dialog_text().contains(reason) and run.app.plan == framed_wall([cleated_at(1200)])
+  run = after(keys, wall_with_ten_studs([cleat_centered(1200)]))
+  expect run.dialog_text().contains(reason)
+    and run.app.plan == wall_with_ten_studs([cleat_centered(1200)])
 }
 
 test "in inches, the shortest cleat is 4" {
@@ -431,40 +433,40 @@ test "in inches, the shortest cleat is 4" {
 }
 
 test "a frame that leaves its cleat has to be given a hook offset" {
-  run = after("\r\t\t\t\t{left}\t20\r", framed_wall([cleated_at(1200)]))
+  run = after("\r\t\t\t\t{left}\t20\r", wall_with_ten_studs([cleat_centered(1200)]))
   expect run.dialog_text().contains("Hook offset: type whole millimetres")
 }
 
-// The ticket's 700 by 500 frame on a wire, whose hook is 1621 up.
-fn wired_rossi() -> Plan {
-  var picture = cleated_at(1200, weight: 2)
+// A 700 by 500 frame on a wire, whose hook is 1621 up.
+fn one_wire() -> Plan {
+  var picture = cleat_centered(1200, weight: 2)
   picture.frame.hardware = :wire(Wire { span: 600, length: 630 })
   (picture.frame.drop, picture.frame.hook_offset) = (150, 25)
-  framed_wall([picture])
+  wall_with_ten_studs([picture])
 }
 
 const to_hangs_by = "\r\t\t\t\t"
 
 test "a wire's drop isn't taken for a cleat's" {
-  var run = after("{to_hangs_by}{right.repeat(3)}", wired_rossi())
+  var run = after("{to_hangs_by}{right.repeat(3)}", one_wire())
   expect run.dialog_text().contains("Drop from top (mm) Cleat length")
   run.press("\t\t600\t15\r")
-  expect run.dialog_text().contains("Drop from top: type") and run.app.plan == wired_rossi()
+  expect run.dialog_text().contains("Drop from top: type") and run.app.plan == one_wire()
   run.press("60\r")
-  expect run.app.plan == framed_wall([cleated_at(1200, weight: 2)])
+  expect run.app.plan == wall_with_ten_studs([cleat_centered(1200, weight: 2)])
   expect run.lists("[ ] Drill 1000 mm across 1575 mm up stud, 100 mm along")
   expect run.lists("[ ] Drill 1400 mm across 1575 mm up stud, 500 mm along")
 }
 
 test "D-rings start with none of a wire's measurements" {
-  expect after("{to_hangs_by}{right}", wired_rossi())
+  expect after("{to_hangs_by}{right}", one_wire())
     .dialog_text()
     .contains("Drop from top (mm) Span (mm) Hook offset (mm) Center across (mm) 1200")
 }
 
 test "going back to a wire brings back its own drop" {
-  run = after("{to_hangs_by}{right.repeat(3)}\t60{back_tab}{left.repeat(3)}\r", wired_rossi())
-  expect run.app.editor is none and run.app.plan == wired_rossi()
+  run = after("{to_hangs_by}{right.repeat(3)}\t60{back_tab}{left.repeat(3)}\r", one_wire())
+  expect run.app.editor is none and run.app.plan == one_wire()
   expect run.lists("[ ] Drill 1200 mm across 1621 mm up no stud")
 }
 
@@ -494,7 +496,7 @@ test "a measurement is only shown for the hardware that it was entered for" (
   is_new: Bool,
   steps: List<(u8, u8)>,
 ) {
-  plan = wall_with([picture_at(2000, 1200, each_hardware[start % 4])])
+  plan = wall_with_switch([picture_from_corner(2000, 1200, each_hardware[start % 4])])
   var run = after(if is_new { "p" } else { "\r" }, plan)
   var chosen = if is_new { 0 } else { Int(start % 4) }
   var own = List.filled(4, Map.of_pairs([(Field.spread, Text("0"))]))
@@ -542,7 +544,7 @@ test "studs are added singly, or in a run to the right corner" {
 }
 
 test "a stud that's corrected can take a heavy frame's flag away" {
-  var run = after("", wall_with([picture_at(1200, 1200, weight: 20)]))
+  var run = after("", wall_with_switch([picture_from_corner(1200, 1200, weight: 20)]))
   expect run.screen.contains("HEAVY")
   run.press("{back_tab}\r1450\r\t")
   expect run.screen.contains("1570 mm up   stud") and not run.screen.contains("HEAVY")
@@ -591,8 +593,8 @@ test "a caption can change sides, and a blank one is removed" {
 }
 
 fn after_screws(from_ends: Str) -> Run {
-  after("c1911{back_tab}{right}\t{from_ends}\r", framed_wall([
-    Picture { ..plaqued_at(1200), caption: none },
+  after("c1911{back_tab}{right}\t{from_ends}\r", wall_with_ten_studs([
+    Picture { ..plaque_centered(1200), caption: none },
   ]))
 }
 
@@ -610,7 +612,7 @@ test "a caption's screws are taken up to the ends of their limits" {
   run = after_screws("{screws_from_ends}")
   expect run.app.editor is none
   expect run.app.plan.pictures
-    == [plaqued_at(1200, caption: Caption { ..plaque(), screws_from_ends })]
+    == [plaque_centered(1200, caption: Caption { ..plaque(), screws_from_ends })]
 }
 
 const past_the_middle = "Screws from ends: it must be less than half the caption's width."
@@ -628,7 +630,7 @@ test "a caption's screws past their limits are refused with the reason, and the 
 }
 
 test "a caption can't be made too narrow for its screws, unless it's stuck on instead" {
-  plan = framed_wall([plaqued_at(1200)])
+  plan = wall_with_ten_studs([plaque_centered(1200)])
   expect after("c\t31\r", plan).app.plan.pictures[0].caption == Caption { ..plaque(), width: 31 }
   var run = after("c\t30\r", plan)
   expect run.dialog_text().contains(past_the_middle) and run.app.plan == plan
@@ -638,7 +640,7 @@ test "a caption can't be made too narrow for its screws, unless it's stuck on in
 }
 
 test "adhesive takes a caption's holes away, and u brings them back" {
-  var run = after("c{back_tab}{back_tab}{left}\r", framed_wall([plaqued_at(1200)]))
+  var run = after("c{back_tab}{back_tab}{left}\r", wall_with_ten_studs([plaque_centered(1200)]))
   expect run.lists("1 picture, 1 hole.") and not run.screen.contains(", caption")
   run.press("u")
   expect run.lists("1 picture, 3 holes.") and run.screen.count("1150 mm up   no stud, caption") == 2
@@ -682,21 +684,21 @@ test "a group stays even when a frame in it is resized" {
   expect after(" \t g60\r\r\t700\r").corners() == [(2120, 1100), (2680, 1100)]
 }
 
-// The ticket's row, whose frames are centered 700, 1200 and 1700 across.
-fn rossi_row(alignment: Alignment, bottom: Length = 1250) -> Plan {
+// Its frames are centered 700, 1200 and 1700 across.
+fn sawtooth_row(alignment: Alignment, bottom: Length = 1250) -> Plan {
   group = Group { id: 1, spacing: Spacing { direction: :row, gap: 100, alignment } }
-  framed_wall(List.filled_by(3, at => Picture {
-    ..rossi_at(700 + 500 * at, u32(at + 1)),
+  wall_with_ten_studs(List.filled_by(3, at => Picture {
+    ..sawtooth_centered(700 + 500 * at, number: u32(at + 1)),
     bottom,
     group,
   }))
 }
 
 // Its left edges are 1000 across.
-fn rossi_column() -> Plan {
+fn sawtooth_column() -> Plan {
   group = Group { id: 1, spacing: Spacing { direction: :column, gap: 100, alignment: :low_edges } }
-  framed_wall(List.filled_by(2, at => Picture {
-    ..rossi_at(1200, u32(at + 1)),
+  wall_with_ten_studs(List.filled_by(2, at => Picture {
+    ..sawtooth_centered(1200, number: u32(at + 1)),
     bottom: 1250 - 400 * at,
     group,
   }))
@@ -711,13 +713,13 @@ const make_400_high = "\r\t\t400\r"
 test "correcting a height in a row leaves the other hooks where they were" {
   (alignment, first) =
     each((Alignment.low_edges, 1630), (Alignment.high_edges, 1530), (Alignment.centers, 1580))
-  run = after(make_400_high, rossi_row(alignment))
+  run = after(make_400_high, sawtooth_row(alignment))
   expect run.hooks() == [(700, first), (1200, 1530), (1700, 1530)]
   expect run.app.editor is none and not run.screen.contains("moved")
 }
 
 test "a frame that's in no group keeps its center when its height is corrected" {
-  expect after(make_400_high, rossi_alone()).hooks() == [(1200, 1580)]
+  expect after(make_400_high, one_sawtooth()).hooks() == [(1200, 1580)]
 }
 
 test "an edit that moves other pictures says how many, and is undone whole" {
@@ -726,56 +728,58 @@ test "an edit that moves other pictures says how many, and is undone whole" {
     ("\r\t500\r", [(700, 1530), (1250, 1530), (1750, 1530)]),
   )
 
-  var run = after(keys, rossi_row(:low_edges))
+  var run = after(keys, sawtooth_row(:low_edges))
   expect run.hooks() == hooks and run.screen.contains("2 other pictures moved.")
   run.press("u")
-  expect run.app.plan == rossi_row(:low_edges) and not run.screen.contains("moved")
+  expect run.app.plan == sawtooth_row(:low_edges) and not run.screen.contains("moved")
 }
 
 test "a frame grows from its row's line, even next to the floor" {
-  expect after(make_400_high, rossi_row(:low_edges, 20)).hooks()
+  expect after(make_400_high, sawtooth_row(:low_edges, 20)).hooks()
     == [(700, 400), (1200, 300), (1700, 300)]
 }
 
 test "a frame that would grow off the wall from its row's line is refused" {
-  plan = each(rossi_row(:low_edges, 2050), rossi_row(:high_edges, 99), rossi_row(:centers, 49))
+  plan =
+    each(sawtooth_row(:low_edges, 2050), sawtooth_row(:high_edges, 99), sawtooth_row(:centers, 49))
   run = after(make_400_high, plan)
   expect run.app.plan == plan
     and run.dialog_text().contains("#1 Rossi family would be off the wall.")
 }
 
 test "correcting a width in a column leaves the other hook where it was" {
-  expect after("\r\t500\r", rossi_column()).hooks() == [(1250, 1530), (1200, 1130)]
+  expect after("\r\t500\r", sawtooth_column()).hooks() == [(1250, 1530), (1200, 1130)]
 }
 
 test "a column follows a center that's typed" {
-  run = after("\r\t500{back_tab.repeat(3)}1300\r", rossi_column())
+  run = after("\r\t500{back_tab.repeat(3)}1300\r", sawtooth_column())
   expect run.hooks() == [(1300, 1530), (1250, 1130)]
     and run.screen.contains("1 other picture moved.")
 }
 
 test "t slides a heavy picture onto studs, or says that it can't" {
-  screen = after("t", wall_with([picture_at(2000, 1200, weight: 20)])).screen
+  screen = after("t", wall_with_switch([picture_from_corner(2000, 1200, weight: 20)])).screen
   expect screen.contains("1400 mm across      1570 mm up   stud") and not screen.contains("HEAVY")
-  expect after("t", wall_with([picture_at(2000, 1200, :d_rings(300))])).screen.contains("No place")
+  expect after("t", wall_with_switch([picture_from_corner(2000, 1200, :d_rings(300))])).screen
+    .contains("No place")
   expect after(" \tt").screen.contains("Select one of the marked pictures")
 }
 
 test "t keeps both hooks 10 mm inside their studs, or is refused" {
-  plan = wall_with([picture_at(1000, 1200, :d_rings(418), 15)])
+  plan = wall_with_switch([picture_from_corner(1000, 1200, :d_rings(418), 15)])
   run = after("t", plan)
   expect run.corners() == [(950, 1200)] and not run.screen.contains("HEAVY")
   for across in [991, 1409] {
     expect run.screen.contains(" {across} mm across      1450 mm up   stud\n")
   }
 
-  too_wide = wall_with([picture_at(1000, 1200, :d_rings(419), 15)])
+  too_wide = wall_with_switch([picture_from_corner(1000, 1200, :d_rings(419), 15)])
   refused = after("t", too_wide)
   expect refused.screen.contains("No place") and refused.app.plan == too_wide
 }
 
 fn on_backing_board(across: Length) -> Plan {
-  studded_wall([(1300, 600), (1800, 38)], [hooked_at(across, 40)])
+  wall_with_studs([(1300, 600), (1800, 38)], [sawtooth_centered(across, 40)])
 }
 
 test "t leaves a hook on a good backing board, with nothing to undo" {
@@ -786,10 +790,10 @@ test "t leaves a hook on a good backing board, with nothing to undo" {
 }
 
 test "t still moves a hook that's in a stud, but in a no-drill area" {
-  run = after("t", studded_wall([(1000, 38), (1400, 38)], [hooked_at(1000)]))
+  run = after("t", wall_with_studs([(1000, 38), (1400, 38)], [sawtooth_centered(1000)]))
   expect run.screen.contains("already on studs")
   piped = after("nPipe\t20\t2400\t1000\t1200\r/1\rt", run.app.plan)
-  expect piped.app.plan.pictures == [hooked_at(1400)]
+  expect piped.app.plan.pictures == [sawtooth_centered(1400)]
 }
 
 test "t takes a hook off a backing board's edge" {
@@ -800,26 +804,31 @@ test "t takes a hook off a backing board's edge" {
 }
 
 test "t leaves a cleat whose screws all meet studs, with nothing to undo" {
-  var run = after("t", framed_wall([cleated_at(1200)]))
-  expect run.app.plan == framed_wall([cleated_at(1200)]) and run.screen.contains("already on studs")
+  var run = after("t", wall_with_ten_studs([cleat_centered(1200)]))
+  expect run.app.plan == wall_with_ten_studs([cleat_centered(1200)])
+    and run.screen.contains("already on studs")
   run.press("u")
   expect run.screen.contains("nothing to undo")
 }
 
 test "t slides a cleat the least distance, to the left on a tie, however light it is" {
   weight: Weight = each(25, 5)
-  run = after("t", framed_wall([cleated_at(1400, weight: weight)]))
-  expect run.app.plan == framed_wall([cleated_at(1289, weight: weight)])
+  run = after("t", wall_with_ten_studs([cleat_centered(1400, weight: weight)]))
+  expect run.app.plan == wall_with_ten_studs([cleat_centered(1289, weight: weight)])
   expect run.screen.contains("1009 mm across") and run.screen.contains("1400 mm across")
 }
 
 test "t slides a cleat clear of a no-drill area" {
-  plan = Plan { ..framed_wall([cleated_at(1200)]), areas: [upright("Panel", 1050, 300)] }
-  expect after("t", plan).app.plan.pictures == [cleated_at(1511)]
+  plan = Plan {
+    ..wall_with_ten_studs([cleat_centered(1200)]),
+    areas: [upright("Panel", 1050, 300)],
+  }
+
+  expect after("t", plan).app.plan.pictures == [cleat_centered(1511)]
 }
 
 test "t takes the marked pictures along with a cleat, and keeps them on the wall" {
-  plan = framed_wall([cleated_at(1400), picture_at(110, 0, number: 2)])
+  plan = wall_with_ten_studs([cleat_centered(1400), picture_from_corner(110, 0, number: 2)])
   expect after("\t {back_tab} t", plan).corners() == [(1161, 1150), (221, 0)]
 }
 
@@ -847,18 +856,20 @@ test "a cleat in inches is placed, advised on and slid" {
 }
 
 test "t is refused for a cleat on a wall with no studs" {
-  plan = studded_wall([], [cleated_at(1200)])
+  plan = wall_with_studs([], [cleat_centered(1200)])
   run = after("t", plan)
   expect run.app.plan == plan and run.screen.contains("puts each of its screws on a stud")
 }
 
 test "a hook at a stud's edge isn't drawn as one in a stud" {
   (across, mark) = each((1009, "●"), (1010, "○"))
-  expect after("", studded_wall([(1000, 38)], [hooked_at(across)])).screen.contains(mark)
+  expect after("", wall_with_studs([(1000, 38)], [sawtooth_centered(across)])).screen.contains(mark)
 }
 
 test "the drilling list can be read on the screen, to its end" {
-  plan = wall_with(List.filled_by(7, at => picture_at(at * 500, 1500, number: u32(at + 1))))
+  plan = wall_with_switch(
+    List.filled_by(7, at => picture_from_corner(at * 500, 1500, number: u32(at + 1)))
+  )
   var run = after("l", plan)
   expect run.screen.contains("DRILLING LIST") and not run.screen.contains("#7")
   run.press("\x1b[F")
@@ -881,7 +892,11 @@ test "a picture is found by its number, or by part of its name" {
 }
 
 test "the flagged pictures are counted, and ! goes round them" {
-  plan = wall_with([picture_at(0, 800), picture_at(2000, 1200), picture_at(3000, 0, weight: 20)])
+  plan = wall_with_switch([
+    picture_from_corner(0, 800),
+    picture_from_corner(2000, 1200),
+    picture_from_corner(3000, 0, weight: 20),
+  ])
   expect after("", plan).screen.contains("2 flagged")
   expect after("!", plan).app.selected == :picture(2)
   expect after("!!", plan).app.selected == :picture(0)
@@ -976,8 +991,9 @@ fn expect_captions_to_travel(before: Plan, now: Plan) {
 }
 
 fn edit_at_random(choices: [u8]) {
-  start =
-    wall_with(List.filled_by(4, at => picture_at(at * 900, 900 + at * 70, number: u32(at + 1))))
+  start = wall_with_switch(
+    List.filled_by(4, at => picture_from_corner(at * 900, 900 + at * 70, number: u32(at + 1)))
+  )
   var run = after("c{back_tab}{right}\t15\r \tc\r g\r", start)
   expect run.app.plan.pictures.map(picture => picture.caption_screws().size) == [2, 0, 0, 0]
   for choice in choices {
