@@ -3,7 +3,7 @@ import random
 import ./form { Field }
 import ./frame { Frame }
 import ./plan { Alignment, Direction, Group, Picture, Spacing, Wall }
-import ./samples { sawtooth_centered }
+import ./test_helpers/samples { sawtooth_centered }
 
 // A frame's place and size, as if its group were a row.
 type Member { start: Int, length: Int, side: Int, size: Int }

@@ -1,8 +1,4 @@
-import ./samples { picture_from_corner, wall_with_switch }
-
-fn corners(plan: Plan) -> List<(Int, Int)> {
-  plan.pictures.map(picture => (Int(picture.left), Int(picture.bottom)))
-}
+import ./test_helpers/samples { corners, picture_from_corner, wall_with_switch }
 
 test "pictures stop together when the first reaches an edge" {
   var plan = wall_with_switch([

@@ -1,4 +1,4 @@
-import ./samples { picture_from_corner }
+import ./test_helpers/samples { picture_from_corner }
 import ./units { Units }
 
 test "a form that's left alone gives back the same caption" (units: Units, drawn: Caption) {

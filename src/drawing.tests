@@ -1,4 +1,4 @@
-import ./samples {
+import ./test_helpers/samples {
   cleat_centered, picture_from_corner, plaque_centered, upright, wall_with_switch,
   wall_with_ten_studs,
 }

@@ -1,5 +1,5 @@
 import ./frame { Wire }
-import ./samples {
+import ./test_helpers/samples {
   cleat_centered, picture_from_corner, upright, wall_with_switch, wall_with_ten_studs,
 }
 

@@ -1,5 +1,5 @@
 import ./plan { Group }
-import ./samples { row_of_three }
+import ./test_helpers/samples { row_of_three }
 
 test "an even row may be listed in any order" {
   row = row_of_three().pictures

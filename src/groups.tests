@@ -1,4 +1,4 @@
-import ./samples { picture_from_corner, wall_with_switch }
+import ./test_helpers/samples { corners, picture_from_corner, wall_with_switch }
 
 const row = Spacing { direction: :row, gap: 100, alignment: :centers }
 
@@ -18,10 +18,6 @@ fn grouped(spacing: Spacing) -> Plan {
   var plan = three_sizes()
   make_group(edit plan, [0, 1, 2], spacing)
   plan
-}
-
-fn corners(plan: Plan) -> List<(Int, Int)> {
-  plan.pictures.map(picture => (Int(picture.left), Int(picture.bottom)))
 }
 
 test "a row keeps its order and its middle" {

@@ -1,76 +1,38 @@
 // These tests run the real main on a simulated machine.
-import extra/tui
 import server/scenarios {
   CommandResult, HostProcess, becomes_true, read_file, run_command, start_command,
 }
 import ./caption { Caption, Side }
 import ./frame { Cleat }
 import ./plan { Group, Picture, Spacing, Stud }
-import ./list_model { crowded_wall, expected_printout, unpadded }
-import ./samples {
-  cleat_centered, picture_from_corner, plaque, plaque_centered, row_of_three, sawtooth_centered,
-  upright, wall_with_studs, wall_with_switch, wall_with_ten_studs,
+import ./test_helpers/keys { escape, right, up }
+import ./test_helpers/list_model { crowded_wall, expected_printout, unpadded }
+import ./test_helpers/machine {
+  edit_file, open_screen, press, printout, saved_corner, screen, with_file, with_plan,
 }
-
-const up = "\x1b[A"
-const right = "\x1b[C"
+import ./test_helpers/samples {
+  cleat_centered, one_picture, one_sawtooth, picture_from_corner, plaque, plaque_centered,
+  row_of_three, sawtooth_centered, upright, wall_with_studs, wall_with_switch, wall_with_ten_studs,
+}
 
 const rescue_folder = "/home/ana/.picture-wall"
 
-fn with_file(contents: Str, scene: fn()) {
-  files: List<(Str, [u8])> = [("wall.json", contents), ("/home/ana/.profile", "")]
-  scenarios.run(main, autostart: false, settings: ["HOME=/home/ana"], files: files, scene)
-}
-
-fn one_picture() -> Text {
-  json.encode(wall_with_switch([picture_from_corner(2000, 1200)]))
-}
-
-fn screen(process: HostProcess, columns: Int = 80) -> Text {
-  var pane = tui.Pane.new(columns, 24, 0)
-  _ = pane.push(process.terminal_output().bytes)
-  pane.frame(0).text()
-}
-
-// Types the keys, and waits for the screen to show the text.
-fn press(process: HostProcess, keys: Str, expected: Str) {
-  process.type_text(keys)
-  expect becomes_true(2s, () => screen(process).contains(expected))
-}
-
-fn open_screen(arguments: Str) -> HostProcess {
-  process = start_command(arguments, has_terminal: true)
-  press(process, "", "quit")
-  process
-}
-
-// What it printed after the screen had closed.
-fn printout(process: HostProcess) -> Text {
-  (_, printed) = process.terminal_output().cut_text("\x1b[?1049l")
-  printed else panic("the screen is still open")
-}
-
-fn saved_corner() -> (Int, Int) {
-  picture = json.decode<Plan>(read_file("wall.json") else panic("it's gone")).pictures[0]
-  (picture.left, picture.bottom)
-}
-
 test "--list prints the holes" with scenarios {
-  with_file(one_picture(), () => {
+  with_plan(one_picture(), () => {
     printed = run_command("wall.json --list")
     expect printed.exit_code == 0 and printed.stdout.contains("2250 mm across      1570 mm up")
   })
 }
 
 test "--list exits with 3 if a picture isn't safe to hang" with scenarios {
-  with_file(json.encode(wall_with_switch([picture_from_corner(0, 800)])), () => {
+  with_plan(wall_with_switch([picture_from_corner(0, 800)]), () => {
     printed = run_command("wall.json --list")
     expect printed.exit_code == 3 and printed.stdout.contains("DO NOT DRILL")
   })
 }
 
 fn expect_listed(plan: Plan, hole: Str, is_flagged: Bool) {
-  with_file(json.encode(plan), () => {
+  with_plan(plan, () => {
     printed = run_command("wall.json --list")
     expect unpadded(printed.stdout.lines()).has("[ ] Drill {hole}")
     expect printed.stdout.contains("HEAVY") == is_flagged
@@ -155,7 +117,7 @@ test "a cleat isn't screwed into the seam of a doubled stud" with scenarios {
 // Expects the first picture's screws to be these, and returns the whole list.
 fn listed_cleat(plan: Plan, screws: [(Int, Str)], exit_code: Int) -> Text {
   var list = ""
-  with_file(json.encode(plan), () => {
+  with_plan(plan, () => {
     printed = run_command("wall.json --list")
     expect unpadded(printed.stdout.lines()).filter(line => line.starts_with("[ ] Drill"))
       == screws.map(((across, rest)) => "[ ] Drill {across} mm across 1575 mm up {rest} mm along")
@@ -267,19 +229,12 @@ fn expect_caption_screws(screws: [(Int, Str)], height: Int) {
 
 test "a caption's screws are half its height below its top, rounded down" with scenarios {
   caption = Caption { ..plaque(), height: each(100, 101) }
-  with_file(json.encode(wall_with_ten_studs([plaque_centered(1200, caption: caption)])), () => {
+  with_plan(wall_with_ten_studs([plaque_centered(1200, caption: caption)]), () => {
     expect_caption_screws([(1140, "no stud"), (1260, "no stud")], 1150)
     lines = unpadded(run_command("wall.json --list").stdout.lines())
     expect lines.has("[ ] Drill 1200 mm across 1530 mm up no stud")
     expect lines.has("Caption top left 1125 mm across 1200 mm up 1911")
   })
-}
-
-// Opens the file, types the keys and quits.
-fn edit_file(keys: Str) {
-  process = open_screen("wall.json")
-  process.type_text("{keys}q")
-  expect process.wait_for_exit(1s) == 0
 }
 
 test "a caption's screws follow its picture" with scenarios {
@@ -288,7 +243,7 @@ test "a caption's screws follow its picture" with scenarios {
     (1075, (1015, "stud edge"), 1135),
     (1088, (1028, "stud edge"), 1148),
   )
-  with_file(json.encode(wall_with_ten_studs([plaque_centered(1200)])), () => {
+  with_plan(wall_with_ten_studs([plaque_centered(1200)]), () => {
     edit_file("m{center}\r")
     expect_caption_screws([first, (second, "no stud")], 1150)
   })
@@ -306,14 +261,14 @@ test "a caption's screws follow its side, and aren't hooks that show" with scena
 }
 
 test "a heavy frame's caption needs no studs" with scenarios {
-  with_file(json.encode(wall_with_ten_studs([plaque_centered(1400, 25)])), () => {
+  with_plan(wall_with_ten_studs([plaque_centered(1400, 25)]), () => {
     expect_caption_screws([(1340, "no stud"), (1460, "no stud")], 1150)
     press(open_screen("wall.json"), "t", "already on studs")
   })
 }
 
 test "a caption's screw in a stud doesn't clear the heavy flag, or stop t" with scenarios {
-  with_file(json.encode(wall_with_ten_studs([plaque_centered(1060, 25)])), () => {
+  with_plan(wall_with_ten_studs([plaque_centered(1060, 25)]), () => {
     printed = run_command("wall.json --list")
     expect printed.exit_code == 3 and printed.stdout.contains("HEAVY")
     edit_file("t")
@@ -328,7 +283,7 @@ test "t takes no account of a pipe behind a caption's screw, but the list does" 
     areas: [upright("Pipe", 880, 20)],
   }
 
-  with_file(json.encode(plan), () => {
+  with_plan(plan, () => {
     edit_file("t")
     printed = run_command("wall.json --list")
     expect saved_corner() == (800, 1250) and printed.exit_code == 3
@@ -340,7 +295,7 @@ test "t takes no account of a pipe behind a caption's screw, but the list does" 
 test "a caption's screws are the same after quitting and opening the plan again" with scenarios {
   var plan = wall_with_ten_studs([plaque_centered(1200)])
   plan.pictures[0].caption = none
-  with_file(json.encode(plan), () => {
+  with_plan(plan, () => {
     process = open_screen("wall.json")
     process.type_text("c1911\t150\t100\t\t50\t0\t{right}\t15\rlp")
     expect process.wait_for_exit(1s) == 0
@@ -352,7 +307,7 @@ test "a caption's screws are the same after quitting and opening the plan again"
 
 test "--list prints what a slow model does, with its exit code" (seed: u64) with scenarios {
   plan = crowded_wall(seed)
-  with_file(json.encode(plan), () => {
+  with_plan(plan, () => {
     (printed, expected) = (run_command("wall.json --list"), expected_printout(plan))
     expect unpadded(printed.stdout.lines()) == expected.lines
     expect printed.exit_code == expected.exit_code and printed.stderr == ""
@@ -403,7 +358,7 @@ test "a file that's damaged or impossible is refused" with scenarios {
     (`"drop"`, `"tilt":1,"drop"`, "a newer one may have saved it"),
   )
 
-  with_file(one_picture().replace(good, bad), () => {
+  with_file(json.encode(one_picture()).replace(good, bad), () => {
     refused = run_command(each("wall.json", "wall.json --list"))
     expect refused.exit_code == 1 and refused.stdout == "" and refused.stderr.contains(message)
   })
@@ -461,24 +416,20 @@ test "a file with an uneven group is refused" with scenarios {
 }
 
 test "a file with an even group opens" with scenarios {
-  with_file(json.encode(row_of_three()), () => press(open_screen("wall.json"), "", "group of 3"))
+  with_plan(row_of_three(), () => press(open_screen("wall.json"), "", "group of 3"))
 }
 
 test "q is a success, and Ctrl-C isn't" with scenarios {
   (key, exit_code) = each(("q", 0), ("\x03", 130))
-  with_file(one_picture(), () => {
+  with_plan(one_picture(), () => {
     process = open_screen("wall.json")
     process.type_text(key)
     expect process.wait_for_exit(1s) == exit_code
   })
 }
 
-const escape = "\x1b"
-
-fn one_sawtooth() -> Text { json.encode(wall_with_ten_studs([sawtooth_centered(1200)])) }
-
 test "Alt-Backspace in a name doesn't lose the picture" with scenarios {
-  with_file(one_sawtooth(), () => {
+  with_plan(one_sawtooth(), () => {
     process = open_screen("wall.json")
     press(process, "\r{escape}\x7fMax Marquez\r", "#1 Rossi Max Marquez: 400 x 300 mm")
     expect process.wait_for_exit(1s) is none and saved_corner() == (1000, 1250)
@@ -486,21 +437,22 @@ test "Alt-Backspace in a name doesn't lose the picture" with scenarios {
 }
 
 test "Alt-B and Alt-Left leave a form open, and Esc by itself cancels it" with scenarios {
-  with_file(one_sawtooth(), () => {
+  with_plan(one_sawtooth(), () => {
     process = open_screen("wall.json")
     press(process, "\rMarquez{escape}{each("b", "{escape}[D")}Max ", "Max Marquez")
     expect screen(process).contains("Esc cancel")
     process.type_text(escape)
     expect process.wait_for_exit(1s) is none and not screen(process).contains("Esc cancel")
-    expect read_file("wall.json") == one_sawtooth()
+    expect read_file("wall.json") == json.encode(one_sawtooth())
   })
 }
 
 test "on the wall, Alt-X and Alt-Q do nothing" with scenarios {
-  with_file(one_sawtooth(), () => {
+  with_plan(one_sawtooth(), () => {
     process = open_screen("wall.json")
     process.type_text("{escape}{each("x", "q")}")
-    expect process.wait_for_exit(1s) is none and read_file("wall.json") == one_sawtooth()
+    expect process.wait_for_exit(1s) is none
+      and read_file("wall.json") == json.encode(one_sawtooth())
   })
 }
 
@@ -565,7 +517,7 @@ test "without Enter or Esc a form stays open, and nothing that's typed runs as a
 }
 
 test "the terminal is put back after SIGTERM" with scenarios {
-  with_file(one_picture(), () => {
+  with_plan(one_picture(), () => {
     process = open_screen("wall.json")
     process.signal(:term)
     expect process.wait_for_exit(1s) == 143 and process.terminal_output().contains("\x1b[?1049l")
@@ -573,14 +525,14 @@ test "the terminal is put back after SIGTERM" with scenarios {
 }
 
 test "it says so if there's no terminal" with scenarios {
-  with_file(one_picture(), () => {
+  with_plan(one_picture(), () => {
     refused = run_command("wall.json")
     expect refused.exit_code == 1 and refused.stderr.contains("can't use the terminal")
   })
 }
 
 test "--inches starts a plan in inches, but can't convert one" with scenarios {
-  with_file(one_picture(), () => {
+  with_plan(one_picture(), () => {
     expect screen(open_screen("new.json --inches")).contains("Wall 160 x 96 in")
     expect run_command(each("wall.json --inches", "wall.json --inches --list")).stderr
       .contains("is in millimetres")
@@ -588,7 +540,7 @@ test "--inches starts a plan in inches, but can't convert one" with scenarios {
 }
 
 test "the last move is saved however the program ends" with scenarios {
-  with_file(one_picture(), () => {
+  with_plan(one_picture(), () => {
     process = open_screen("wall.json")
     press(process, up, "1620 mm up")
     match each(0..4) {
@@ -603,14 +555,14 @@ test "the last move is saved however the program ends" with scenarios {
 }
 
 test "a move is saved within a moment, without quitting" with scenarios {
-  with_file(one_picture(), () => {
+  with_plan(one_picture(), () => {
     press(open_screen("wall.json"), up, "1620 mm up")
     expect becomes_true(500ms, () => saved_corner() == (2000, 1250))
   })
 }
 
 test "of two runs that change a plan at once, one saves and the other prints" with scenarios {
-  with_file(one_picture(), () => {
+  with_plan(one_picture(), () => {
     (first, second) = (open_screen("wall.json"), open_screen("wall.json"))
     first.type_text("{up}q")
     second.type_text("{right}q")
@@ -628,7 +580,7 @@ test "of two runs that change a plan at once, one saves and the other prints" wi
 }
 
 test "a full disk is shown, and the save is made when there's room" with scenarios {
-  with_file(one_picture(), () => {
+  with_plan(one_picture(), () => {
     process = open_screen("wall.json")
     scenarios.main_host().edit_disk(disk => disk.free_bytes = 0)
     press(process, up, "NOT SAVED")
@@ -640,7 +592,7 @@ test "a full disk is shown, and the save is made when there's room" with scenari
 }
 
 test "whatever fails, the file holds the old plan or the new one" with scenarios {
-  with_file(one_picture(), () => {
+  with_plan(one_picture(), () => {
     var exit_code: Int? = none
     simulate(() => {
       process = start_command("wall.json", has_terminal: true)
@@ -653,7 +605,7 @@ test "whatever fails, the file holds the old plan or the new one" with scenarios
 }
 
 test "p on the list prints it after the screen has closed" with scenarios {
-  with_file(one_picture(), () => {
+  with_plan(one_picture(), () => {
     process = open_screen("wall.json")
     process.type_text("{up}lp")
     expect process.wait_for_exit(1s) == 0 and saved_corner() == (2000, 1250)
@@ -662,7 +614,7 @@ test "p on the list prints it after the screen has closed" with scenarios {
 }
 
 test "p on the list exits with 3 if a picture is heavy and misses the studs" with scenarios {
-  with_file(json.encode(wall_with_switch([picture_from_corner(2000, 1200, weight: 20)])), () => {
+  with_plan(wall_with_switch([picture_from_corner(2000, 1200, weight: 20)]), () => {
     process = open_screen("wall.json")
     process.type_text("lp")
     expect process.wait_for_exit(1s) == 3
@@ -670,7 +622,7 @@ test "p on the list exits with 3 if a picture is heavy and misses the studs" wit
 }
 
 test "p doesn't print a hole over a pipe that another run has entered meanwhile" with scenarios {
-  with_file(one_picture(), () => {
+  with_plan(one_picture(), () => {
     (stale, other) = (open_screen("wall.json"), open_screen("wall.json"))
     other.type_text("nWater pipe\t20\t2400\t2250\t1200\rq")
     expect other.wait_for_exit(1s) == 0
@@ -684,7 +636,7 @@ test "p doesn't print a hole over a pipe that another run has entered meanwhile"
 }
 
 test "p prints nothing if the file has been damaged or removed meanwhile" with scenarios {
-  with_file(one_picture(), () => {
+  with_plan(one_picture(), () => {
     process = open_screen("wall.json")
     if each(true, false) {
       scenarios.write_file("wall.json", "shopping list")
@@ -710,9 +662,9 @@ const add_okafor = "pOkafor\t400\t300\t2\t{right}{right}\t20\t0\t3000\t1350\r"
 // Adds a picture after another program has changed the file, and then closes the terminal. Returns
 // the name of the new rescue file.
 fn lose_a_save() -> Text {
-  scenarios.write_file("wall.json", one_picture())
+  scenarios.write_file("wall.json", json.encode(one_picture()))
   (process, earlier) = (open_screen("wall.json"), rescue_files())
-  renamed = one_picture().replace("Rossi", "Bianchi")
+  renamed = json.encode(one_picture()).replace("Rossi", "Bianchi")
   scenarios.write_file("wall.json", renamed)
   press(process, add_okafor, "NOT SAVED")
   scenarios.wait(2s)
@@ -745,7 +697,8 @@ type Blockage = Mishap where it != :removed
 
 fn spoil_file(mishap: Mishap) {
   match mishap {
-    :changed => scenarios.write_file("wall.json", one_picture().replace("Rossi", "Bianchi"))
+    :changed =>
+      scenarios.write_file("wall.json", json.encode(one_picture()).replace("Rossi", "Bianchi"))
     :damaged => scenarios.write_file("wall.json", "shopping list")
     :denied => scenarios.main_host().edit_disk(disk => disk.denied = ["wall.json"])
     :removed => scenarios.remove_file("wall.json")
@@ -787,7 +740,7 @@ test "whatever stops a save, and however and whenever it's closed, the last plan
   moves: Moves,
   pause: PauseMs,
 ) with scenarios {
-  with_file(one_picture(), () => {
+  with_plan(one_picture(), () => {
     process = open_screen("wall.json")
     spoil_file(mishap)
     for step in 1..=moves {
@@ -810,7 +763,7 @@ test "whatever stops a save, and however and whenever it's closed, the last plan
 
 test "each change that can't be saved is kept within two seconds" (mishap: Blockage)
     with scenarios {
-  with_file(one_picture(), () => {
+  with_plan(one_picture(), () => {
     process = open_screen("wall.json")
     spoil_file(mishap)
     for step in 1..=3 {
@@ -821,7 +774,7 @@ test "each change that can't be saved is kept within two seconds" (mishap: Block
 }
 
 test "a run whose saves all succeed makes no rescue folder" (closing: Closing) with scenarios {
-  with_file(one_picture(), () => {
+  with_plan(one_picture(), () => {
     (file, keys) = each(("wall.json", up), ("new.json", "\r"))
     process = open_screen(file)
     process.type_text(keys)
@@ -832,7 +785,7 @@ test "a run whose saves all succeed makes no rescue folder" (closing: Closing) w
 }
 
 test "a rescue that fails is shown and tried again, and its file stays" with scenarios {
-  with_file(one_picture(), () => {
+  with_plan(one_picture(), () => {
     process = open_screen("wall.json")
     scenarios.main_host().edit_disk(disk => disk.denied = ["wall.json", rescue_folder])
     press(process, up, "The rescue file can't be written either")
@@ -846,7 +799,7 @@ test "a rescue that fails is shown and tried again, and its file stays" with sce
 }
 
 test "with no home folder, a plan that can't be saved is still printed" with scenarios {
-  scenarios.run(main, autostart: false, files: [("wall.json", one_picture())], () => {
+  scenarios.run(main, autostart: false, files: [("wall.json", json.encode(one_picture()))], () => {
     process = open_screen("wall.json")
     spoil_file(:damaged)
     press(process, up, "The rescue file can't be written either: HOME isn't set")
@@ -857,7 +810,7 @@ test "with no home folder, a plan that can't be saved is still printed" with sce
 }
 
 test "two runs that can't save at the same time each have a rescue file" with scenarios {
-  with_file(one_picture(), () => {
+  with_plan(one_picture(), () => {
     (first, second) = (open_screen("wall.json"), open_screen("wall.json"))
     spoil_file(:damaged)
     first.type_text("{up}q")
@@ -868,7 +821,7 @@ test "two runs that can't save at the same time each have a rescue file" with sc
 }
 
 test "whatever fails, a rescue file that's named holds the plan" with scenarios {
-  with_file(one_picture(), () => {
+  with_plan(one_picture(), () => {
     process = open_screen("wall.json")
     spoil_file(:damaged)
 
@@ -888,10 +841,10 @@ test "whatever fails, a rescue file that's named holds the plan" with scenarios 
 const stale_warning = "Another program has changed or removed the file. Holes may be out of date."
 
 test "the screen warns by itself when another run enters a pipe" with scenarios {
-  with_file(one_picture(), () => {
+  with_plan(one_picture(), () => {
     (first, second) = (open_screen("wall.json"), open_screen("wall.json"))
     second.type_text("nPipe\t20\t2400\t2000\t1200\r")
-    expect becomes_true(1s, () => read_file("wall.json") != one_picture())
+    expect becomes_true(1s, () => read_file("wall.json") != json.encode(one_picture()))
     expect json.decode<Plan>(read_file("wall.json") else "").areas[1].clearance == 50
     expect becomes_true(2s, () => screen(first).contains(stale_warning))
     scenarios.wait(2s)
@@ -905,7 +858,7 @@ test "whatever happens to the file, every page warns in time, until it's put bac
 ) with scenarios {
   set_time_limit(120s)
   keys = each("", up, "l", "?", "p")
-  with_file(one_picture(), () => {
+  with_plan(one_picture(), () => {
     process = open_screen("wall.json")
     process.type_text(keys)
     scenarios.wait(1s + Duration.from_ms(pause))
@@ -925,7 +878,7 @@ test "whatever happens to the file, every page warns in time, until it's put bac
 }
 
 test "the warning shows beside a failed save's, even under the tallest form" with scenarios {
-  with_file(one_picture(), () => {
+  with_plan(one_picture(), () => {
     process = open_screen("wall.json")
     spoil_file(:changed)
     press(process, "{up}p", "NOT SAVED")
@@ -936,7 +889,7 @@ test "the warning shows beside a failed save's, even under the tallest form" wit
 }
 
 test "a narrow terminal shows the whole warning, and the rescue file's name" with scenarios {
-  with_file(one_picture(), () => {
+  with_plan(one_picture(), () => {
     process = open_screen("wall.json")
     process.resize(50, 24)
     spoil_file(:changed)
@@ -960,7 +913,7 @@ test "a new plan's file is only missed once it has been saved" with scenarios {
 
 test "a saved plan isn't lost when its file is removed before the program is closed"
     with scenarios {
-  with_file(one_picture(), () => {
+  with_plan(one_picture(), () => {
     process = open_screen("wall.json")
     process.type_text(up)
     expect becomes_true(1s, () => saved_corner() == (2000, 1250))
@@ -975,7 +928,7 @@ test "whatever happens to the file after the last save, closing keeps the plan" 
   closing: Closing,
   has_moved: Bool,
 ) with scenarios {
-  with_file(one_picture(), () => {
+  with_plan(one_picture(), () => {
     process = open_screen("wall.json")
     if has_moved { process.type_text(up) }
     scenarios.wait(1s)
@@ -997,16 +950,25 @@ test "whatever happens to the file after the last save, closing keeps the plan" 
 
 test "a rescue file that's been removed or changed isn't trusted, or overwritten" (closing: Closing)
     with scenarios {
-  with_file(one_picture(), () => {
+  with_plan(one_picture(), () => {
     process = open_screen("wall.json")
     spoil_file(:damaged)
     press(process, up, "Rescue file")
     path = "{rescue_folder}/{rescue_files()[0]}"
     is_changed = each(true, false)
-    if is_changed { scenarios.write_file(path, one_picture()) } else { scenarios.remove_file(path) }
+    if is_changed {
+      scenarios.write_file(path, json.encode(one_picture()))
+    } else {
+      scenarios.remove_file(path)
+    }
+
     close(process, closing)
     expect is_kept(moved_up(1))
-    expect if is_changed { read_file(path) == one_picture() } else { read_file(path) is not none }
+    expect if is_changed {
+      read_file(path) == json.encode(one_picture())
+    } else {
+      read_file(path) is not none
+    }
   })
 }
 
@@ -1030,7 +992,7 @@ test "a row of heavy frames goes onto cleats without moving, and is saved that w
     }
   }
 
-  with_file(json.encode(plan), () => {
+  with_plan(plan, () => {
     before = run_command("wall.json --list").stdout
     expect before.count("HEAVY") == 3
     process = open_screen("wall.json")

@@ -1,5 +1,5 @@
 import ./form { Invalid }
-import ./samples { picture_from_corner, wall_with_switch }
+import ./test_helpers/samples { picture_from_corner, wall_with_switch }
 import ./units { Units }
 
 test "a form that's left alone gives back the same picture" (units: Units, drawn: Picture) {

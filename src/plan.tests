@@ -1,4 +1,4 @@
-import ./samples { picture_from_corner, wall_with_switch }
+import ./test_helpers/samples { picture_from_corner, wall_with_switch }
 
 test "a frame may touch the edges of the wall, but not pass them" {
   wall_with_switch([picture_from_corner(0, 0), picture_from_corner(3500, 2000, number: 2)]).check()

@@ -1,6 +1,6 @@
-import ./list_model { cleated_wall, crowded_wall, expected_printout, unpadded }
+import ./test_helpers/list_model { cleated_wall, crowded_wall, expected_printout, unpadded }
 import ./plan { Picture }
-import ./samples {
+import ./test_helpers/samples {
   cleat_centered, picture_from_corner, plaque_centered, upright, wall_with_switch,
   wall_with_ten_studs,
 }

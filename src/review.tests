@@ -1,6 +1,6 @@
 import ./caption { Caption }
 import ./frame { Wire }
-import ./samples {
+import ./test_helpers/samples {
   cleat_centered, picture_from_corner, upright, wall_with_studs, wall_with_switch,
   wall_with_ten_studs,
 }

@@ -1,4 +1,4 @@
-import ./samples { upright, wall_with_studs, wall_with_ten_studs }
+import ./test_helpers/samples { upright, wall_with_studs, wall_with_ten_studs }
 
 fn bar_at(center: Int, length: Int = 600) -> Bar {
   left = center - length.ceil_div(2)

@@ -1,7 +1,7 @@
 import ./frame { Hardware }
-import ./list_model { cleated_wall, is_screwed_to_studs }
+import ./test_helpers/list_model { cleated_wall, is_screwed_to_studs }
 import ./plan { Picture }
-import ./samples { picture_from_corner, wall_with_switch }
+import ./test_helpers/samples { picture_from_corner, wall_with_switch }
 
 test "one hook goes to the center of the nearest stud" {
   expect nearest_shift(wall_with_switch([picture_from_corner(900, 1200)]), 0, [0]) == -150

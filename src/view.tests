@@ -4,43 +4,14 @@ import extra/tui { Event, Key, Mods }
 import ./caption { Caption }
 import ./form { Field }
 import ./frame { Cleat, Hardware, Wire }
-import ./list_model { unpadded }
 import ./plan { Alignment, Group, Picture, Spacing }
-import ./samples {
-  cleat_centered, picture_from_corner, plaque, plaque_centered, row_of_three, sawtooth_centered,
-  upright, wall_with_studs, wall_with_switch, wall_with_ten_studs,
+import ./test_helpers/keys { back_tab, down, escape, left, right, shift_down, up }
+import ./test_helpers/samples {
+  cleat_centered, one_sawtooth, picture_from_corner, plaque, plaque_centered, row_of_three,
+  sawtooth_centered, two_pictures, upright, wall_with_studs, wall_with_switch, wall_with_ten_studs,
 }
+import ./test_helpers/session { Run, after }
 import ./units { Length, Weight }
-
-const back_tab = "\x1b[Z"
-const up = "\x1b[A"
-const down = "\x1b[B"
-const right = "\x1b[C"
-const left = "\x1b[D"
-const shift_down = "\x1b[1;2B"
-const escape = "\x1b"
-
-type Run { app: App, session: ui.Session, screen: Text = "" }
-
-fn Run.press(edit self, keys: Str) {
-  @session.send_keys(keys)
-  @screen =
-    @session.render((edit provider) => with ui.View = edit provider { show(edit @app) }).text()
-}
-
-fn after(keys: Str, plan: Plan = two_pictures()) -> Run {
-  var run = Run { app: App.new(plan), session: ui.Session.new((80, 24)) }
-  run.press(keys)
-  run
-}
-
-fn two_pictures() -> Plan {
-  wall_with_switch([picture_from_corner(2000, 1200), picture_from_corner(3000, 1000, number: 2)])
-}
-
-fn Run.corners(self) -> List<(Int, Int)> {
-  @app.plan.pictures.map(picture => (Int(picture.left), Int(picture.bottom)))
-}
 
 test "the screen shows the wall, and the holes of the selected picture" {
   screen = after("").screen
@@ -196,21 +167,6 @@ type Columns = Int where 40 <= it <= 200
 type Rows = Int where 12 <= it <= 60
 type NameWords = Int where 1 <= it <= 20
 
-// What's inside the dialog's border, as one line, so that it doesn't matter where text was wrapped.
-fn Run.dialog_text(self) -> Text {
-  rows = @screen.lines().map(line => line.char_list())
-  top = rows.find_where(row => row.has('╭')) else panic("there's no dialog")
-  first = rows[top].find('╭') else panic("it has a left corner")
-  last = rows[top].find('╮') else panic("it has a right corner")
-  var text = ""
-  for row in rows[top + 1..] {
-    if row.has('╰') { break }
-    for char in row[first + 1..last] { text.push_char(char) }
-  }
-
-  text.words().list().join(" ")
-}
-
 // Keys that get each form refused, and the label of the field that then has the focus.
 const refusals: List<(Str, Str)> = [
   ("p\r", "Name"),
@@ -258,8 +214,6 @@ test "after any refusal the first thing typed replaces the field's text, unless 
   expect run.app.editor is some(editor) and editor.form.text(field) == expected
 }
 
-fn one_sawtooth() -> Plan { wall_with_ten_studs([sawtooth_centered(1200)]) }
-
 // Ctrl-S, Ctrl-L, Insert and F2.
 const stray_keys: List<Str> = ["\x13", "\x0c", "\x1b[2~", "\x1bOQ"]
 
@@ -277,11 +231,6 @@ test "after Backspace or End, typing corrects a drop" {
 test "after a stray key, typing still replaces a width that was refused" {
   run = after("c\tX\r{each(stray_keys)}200\r", one_sawtooth())
   expect run.app.plan.pictures[0].caption?.width == 200
-}
-
-fn Run.send(edit self, event: Event) {
-  @session.send_event(event)
-  @press("")
 }
 
 // Each key, by itself and with every mix of Shift, Alt and Ctrl.
@@ -830,10 +779,6 @@ test "t slides a cleat clear of a no-drill area" {
 test "t takes the marked pictures along with a cleat, and keeps them on the wall" {
   plan = wall_with_ten_studs([cleat_centered(1400), picture_from_corner(110, 0, number: 2)])
   expect after("\t {back_tab} t", plan).corners() == [(1161, 1150), (221, 0)]
-}
-
-fn Run.lists(self, line: Str) -> Bool {
-  unpadded(report.drilling_list(@app.plan).join("\n").lines()).has(line)
 }
 
 test "a cleat in inches is placed, advised on and slid" {

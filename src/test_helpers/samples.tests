@@ -1,9 +1,9 @@
 // Plans and pictures that several modules' tests share. Every wall is 4000 by 2400 mm with a limit
 // of 10 kg, and every picture is called Rossi family.
-import ./caption { Caption, Side }
-import ./frame { Cleat, Frame, Hardware, Wire }
-import ./plan { Area, Group, Picture, Plan, Spacing, Stud, Wall }
-import ./units { Length, PositiveLength, Weight }
+import ../caption { Caption, Side }
+import ../frame { Cleat, Frame, Hardware, Wire }
+import ../plan { Area, Group, Picture, Plan, Spacing, Stud, Wall }
+import ../units { Length, PositiveLength, Weight }
 
 // Its studs have these centers and widths.
 pub fn wall_with_studs(studs: [(Int, Int)], pictures: [Picture] = []) -> Plan {
@@ -90,4 +90,18 @@ pub fn row_of_three() -> Plan {
   wall_with_switch(List.filled_by(3, at => {
     Picture { ..picture_from_corner(1000 + at * 600, 1200, number: u32(at + 1)), group }
   }))
+}
+
+pub fn one_sawtooth() -> Plan { wall_with_ten_studs([sawtooth_centered(1200)]) }
+
+// Its hook is 2250 across and 1570 up.
+pub fn one_picture() -> Plan { wall_with_switch([picture_from_corner(2000, 1200)]) }
+
+pub fn two_pictures() -> Plan {
+  wall_with_switch([picture_from_corner(2000, 1200), picture_from_corner(3000, 1000, number: 2)])
+}
+
+// Each frame's left and bottom edges.
+pub fn corners(plan: Plan) -> List<(Int, Int)> {
+  plan.pictures.map(picture => (Int(picture.left), Int(picture.bottom)))
 }

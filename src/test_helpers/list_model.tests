@@ -1,10 +1,10 @@
 // Random walls, and a slow model of their drilling lists. The model is written from the rules, and
 // calls none of the program's code.
 import random
-import ./caption { Caption, Side }
-import ./frame { Cleat, Frame, Hardware, Wire }
-import ./plan { Area, Picture, Plan, Stud, Wall }
-import ./units { Units, Weight }
+import ../caption { Caption, Side }
+import ../frame { Cleat, Frame, Hardware, Wire }
+import ../plan { Area, Picture, Plan, Stud, Wall }
+import ../units { Units, Weight }
 
 const weights: List<Weight> = [0.5, 9.99, 10, 10.01, 25]
 

@@ -1,0 +1,9 @@
+// What a terminal sends for the keys that aren't characters.
+
+pub const up = "\x1b[A"
+pub const down = "\x1b[B"
+pub const right = "\x1b[C"
+pub const left = "\x1b[D"
+pub const shift_down = "\x1b[1;2B"
+pub const back_tab = "\x1b[Z"
+pub const escape = "\x1b"
