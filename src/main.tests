@@ -7,6 +7,7 @@ import ./frame { Cleat }
 import ./plan { Group, Picture, Spacing, Stud }
 import ./test_helpers/keys { escape, right, up }
 import ./test_helpers/list_model { crowded_wall, expected_printout, unpadded }
+import ./test_helpers/listing { Listing, hole, listing_of, listing_of_file }
 import ./test_helpers/machine {
   edit_file, open_screen, press, printout, saved_corner, screen, with_file, with_plan,
 }
@@ -31,14 +32,7 @@ test "--list exits with 3 if a picture isn't safe to hang" with scenarios {
   })
 }
 
-fn expect_listed(plan: Plan, hole: Str, is_flagged: Bool) {
-  with_plan(plan, () => {
-    printed = run_command("wall.json --list")
-    expect unpadded(printed.stdout.lines()).has("[ ] Drill {hole}")
-    expect printed.stdout.contains("HEAVY") == is_flagged
-    expect printed.exit_code == if is_flagged { 3 } else { 0 }
-  })
-}
+const heavy_hook = "HEAVY: over 10 kg, and not every hook meets a stud."
 
 test "a hook meets a stud only 10 mm or more inside it, and is clear of it 10 mm outside"
     with scenarios {
@@ -57,7 +51,13 @@ test "a hook meets a stud only 10 mm or more inside it, and is clear of it 10 mm
 
   is_heavy = each(true, false)
   plan = wall_with_studs([(1000, 38)], [sawtooth_centered(across, if is_heavy { 40 } else { 2 })])
-  expect_listed(plan, "{across} mm across 1530 mm up {material}", is_heavy and material != "stud")
+  holes: List<Text> = [hole(across, 1530, material)]
+  expect listing_of(plan)
+    == if is_heavy and material != "stud" {
+      Listing { flags: [heavy_hook], holes, exit_code: 3 }
+    } else {
+      Listing { holes }
+    }
 }
 
 test "in inches, a stud's edge reaches 3/8 inside and outside it" with scenarios {
@@ -73,14 +73,20 @@ test "in inches, a stud's edge reaches 3/8 inside and outside it" with scenarios
     units: :imperial,
   }
 
-  expect_listed(plan, "{across} in across 95 5/8 in up {material}", material != "stud")
+  holes: List<Text> = ["{across} in across 95 5/8 in up {material}"]
+  expect listing_of(plan)
+    == if material != "stud" {
+      Listing { flags: [heavy_hook.replace("kg", "lb")], holes, exit_code: 3 }
+    } else {
+      Listing { holes }
+    }
 }
 
 const doubled_stud: List<(Int, Int)> = [(1181, 38), (1219, 38)]
 
 test "the seam of a doubled stud is a stud's edge" with scenarios {
   plan = wall_with_studs(doubled_stud, [sawtooth_centered(1200)])
-  expect_listed(plan, "1200 mm across 1530 mm up stud edge", false)
+  expect listing_of(plan) == Listing { holes: [hole(1200, 1530, "stud edge")] }
 }
 
 // A light frame on a cleat, whose screws are 1515 up.
@@ -92,107 +98,81 @@ fn light_cleat_centered(center: Int, width: Int, length: Int) -> Picture {
 }
 
 test "a cleat's screws keep 10 mm from a stud, unless they meet it" with scenarios {
-  (length, across, rest) = each(
-    (410, 1029, "no stud, 34"),
-    (410, 1371, "no stud, 376"),
-    (422, 1009, "stud, 20"),
-    (422, 1391, "stud, 402"),
+  (length, first, second) = each(
+    (410, screw(1029, "no stud", 34, 1515), screw(1371, "no stud", 376, 1515)),
+    (422, screw(1009, "stud", 20, 1515), screw(1391, "stud", 402, 1515)),
   )
 
   plan = wall_with_ten_studs([light_cleat_centered(1200, 500, length)])
-  expect_listed(plan, "{across} mm across 1515 mm up {rest} mm along", false)
+  expect listing_of(plan) == Listing { holes: [first, second] }
 }
 
 test "a cleat isn't screwed into the seam of a doubled stud" with scenarios {
-  with_file(
-    json.encode(wall_with_studs(doubled_stud, [light_cleat_centered(1225, 100, 100)])),
-    () => {
-      printed = run_command("wall.json --list")
-      expect printed.exit_code == 3 and printed.stdout.contains("1 picture, 0 holes.")
-      expect printed.stdout.contains("DO NOT DRILL: the cleat's left side is all on studs' edges.")
-    },
-  )
+  plan = wall_with_studs(doubled_stud, [light_cleat_centered(1225, 100, 100)])
+  reason = "DO NOT DRILL: the cleat's left side is all on studs' edges."
+  expect listing_of(plan) == Listing { flags: [reason], holes: [], exit_code: 3 }
 }
 
-// Expects the first picture's screws to be these, and returns the whole list.
-fn listed_cleat(plan: Plan, screws: [(Int, Str)], exit_code: Int) -> Text {
-  var list = ""
-  with_plan(plan, () => {
-    printed = run_command("wall.json --list")
-    expect unpadded(printed.stdout.lines()).filter(line => line.starts_with("[ ] Drill"))
-      == screws.map(((across, rest)) => "[ ] Drill {across} mm across 1575 mm up {rest} mm along")
-    expect printed.stdout.contains("1 picture, {screws.size} holes.")
-    expect printed.exit_code == exit_code and printed.stdout.contains("HEAVY") == (exit_code == 3)
-    list = printed.stdout
-  })
-
-  list
+fn screw(across: Int, material: Str, along: Int, height: Int = 1575) -> Text {
+  hole(across, height, "{material}, {along} mm along")
 }
 
-fn expect_screws(plan: Plan, screws: [(Int, Str)], exit_code: Int) {
-  _ = listed_cleat(plan, screws, exit_code)
+const heavy_screw = "HEAVY: over 10 kg, and not every screw meets a stud."
+const no_longer_cleat = "No longer cleat that fits the frame would clear that here."
+
+fn flagged_heavy(holes: [Text], advice: Str = no_longer_cleat) -> Listing {
+  Listing { flags: [heavy_screw, advice], holes, exit_code: 3 }
 }
 
 test "a cleat is screwed to the studs that it crosses" with scenarios {
-  expect_screws(
-    wall_with_ten_studs([cleat_centered(1200)]),
-    [(1000, "stud, 100"), (1400, "stud, 500")],
-    0,
-  )
+  expect listing_of(wall_with_ten_studs([cleat_centered(1200)]))
+    == Listing { holes: [screw(1000, "stud", 100), screw(1400, "stud", 500)] }
 }
 
 test "a cleat's screws follow its picture" with scenarios {
   (center, first, along, second_along) = each((1250, 1000, 50, 450), (1285, 1007, 22, 415))
-  expect_screws(
-    wall_with_ten_studs([cleat_centered(center)]),
-    [(first, "stud, {along}"), (1400, "stud, {second_along}")],
-    0,
-  )
+  expect listing_of(wall_with_ten_studs([cleat_centered(center)]))
+    == Listing { holes: [screw(first, "stud", along), screw(1400, "stud", second_along)] }
 }
 
 test "a long cleat crosses three studs" with scenarios {
   var wide = cleat_centered(1400)
   (wide.frame.width, wide.left) = (1000, 900)
   wide.frame.hardware = :cleat(Cleat { length: 900, screws_below: 15 })
-  expect_screws(
-    wall_with_ten_studs([wide]),
-    [(1000, "stud, 50"), (1400, "stud, 450"), (1800, "stud, 850")],
-    0,
-  )
+  holes = [screw(1000, "stud", 50), screw(1400, "stud", 450), screw(1800, "stud", 850)]
+  expect listing_of(wall_with_ten_studs([wide])) == Listing { holes }
 }
 
 test "a cleat on one stud has the same holes, flagged or not" with scenarios {
-  is_heavy = each(true, false)
-  plan = wall_with_ten_studs([cleat_centered(1400, weight: if is_heavy { 25 } else { 5 })])
-  screws = [(1120, "no stud, 20"), (1400, "stud, 300"), (1680, "no stud, 580")]
-  expect listed_cleat(plan, screws, if is_heavy { 3 } else { 0 }).contains("No longer cleat")
-    == is_heavy
+  holes = [screw(1120, "no stud", 20), screw(1400, "stud", 300), screw(1680, "no stud", 580)]
+  expect listing_of(wall_with_ten_studs([cleat_centered(1400)])) == flagged_heavy(holes)
+  expect listing_of(wall_with_ten_studs([cleat_centered(1400, weight: 5)])) == Listing { holes }
 }
 
 test "the cleat that's advised clears the flag, and one that's 1 mm shorter doesn't"
     with scenarios {
-  (length, first, along, exit_code) = each(
-    (600, (1029, "no stud, 29"), 400, 3),
-    (620, (1029, "no stud, 39"), 410, 3),
-    (621, (1009, "stud, 20"), 411, 0),
+  advice = "The shortest cleat that would clear that here is 621 mm."
+  (length, expected) = each(
+    (600, flagged_heavy([screw(1029, "no stud", 29), screw(1400, "stud", 400)], advice)),
+    (620, flagged_heavy([screw(1029, "no stud", 39), screw(1400, "stud", 410)], advice)),
+    (621, Listing { holes: [screw(1009, "stud", 20), screw(1400, "stud", 411)] }),
   )
 
-  list = listed_cleat(
-    wall_with_ten_studs([cleat_centered(1300, length)]),
-    [first, (1400, "stud, {along}")],
-    exit_code,
-  )
-  expect list.contains("would clear that here is 621 mm.") == (length < 621)
+  expect listing_of(wall_with_ten_studs([cleat_centered(1300, length)])) == expected
 }
 
 test "a pipe moves a cleat's screw" with scenarios {
-  (center, first, exit_code) = each((940, (1005, "stud, 105"), 0), (1000, (920, "no stud, 20"), 3))
+  (center, expected) = each(
+    (940, Listing { holes: [screw(1005, "stud", 105), screw(1400, "stud", 500)] }),
+    (1000, flagged_heavy([screw(920, "no stud", 20), screw(1400, "stud", 500)])),
+  )
+
   plan = Plan {
     ..wall_with_ten_studs([cleat_centered(1200)]),
     areas: [upright("Pipe", center, 20)],
   }
 
-  expect_screws(plan, [first, (1400, "stud, 500")], exit_code)
+  expect listing_of(plan) == expected
 }
 
 test "a panel over one side of a cleat takes away all of its holes" with scenarios {
@@ -201,79 +181,74 @@ test "a panel over one side of a cleat takes away all of its holes" with scenari
     areas: [upright("Panel", 1050, 300)],
   }
 
-  expect listed_cleat(plan, [], 3)
-    .contains("DO NOT DRILL: no screw fits the cleat's left side (Panel")
+  reason = "DO NOT DRILL: no screw fits the cleat's left side (Panel is in the way)."
+  expect listing_of(plan)
+    == Listing { flags: [reason, heavy_screw, no_longer_cleat], holes: [], exit_code: 3 }
 }
 
 test "a cleat is screwed at its ends to a backing board, or to a wall with no studs"
     with scenarios {
   var plan = wall_with_ten_studs([cleat_centered(1200)])
   plan.studs.push(Stud { center: 1200, width: 800 })
-  (material, exit_code) = each(("stud", 0), ("no stud", 3))
-  if material == "no stud" { plan.studs.clear() }
-  expect_screws(plan, [(920, "{material}, 20"), (1480, "{material}, 580")], exit_code)
+  expect listing_of(plan) == Listing { holes: [screw(920, "stud", 20), screw(1480, "stud", 580)] }
+  plan.studs.clear()
+  expect listing_of(plan) == flagged_heavy([screw(920, "no stud", 20), screw(1480, "no stud", 580)])
 }
 
-// Expects the file to be listed with one hook, and with these screws for its caption.
-fn expect_caption_screws(screws: [(Int, Str)], height: Int) {
-  printed = run_command("wall.json --list")
-  lines = unpadded(printed.stdout.lines())
-  expect lines[lines.size - 3].starts_with("Caption top left")
-  expect lines.last_items(2) == screws.map(((across, material)) => {
-    "[ ] Drill {across} mm across {height} mm up {material}, caption"
-  })
+fn screw_in_plaque(across: Int, material: Str = "no stud", height: Int = 1150) -> Text {
+  hole(across, height, "{material}, caption")
+}
 
-  expect lines.has("1 picture, 3 holes.") and printed.exit_code == 0
-  expect not printed.stdout.contains("!")
+// The list for the frame that's centered 1200 across, with its plaque below it.
+fn usual_listing() -> Listing {
+  Listing { holes: [hole(1200, 1530, "no stud"), screw_in_plaque(1140), screw_in_plaque(1260)] }
 }
 
 test "a caption's screws are half its height below its top, rounded down" with scenarios {
   caption = Caption { ..plaque(), height: each(100, 101) }
   with_plan(wall_with_ten_studs([plaque_centered(1200, caption: caption)]), () => {
-    expect_caption_screws([(1140, "no stud"), (1260, "no stud")], 1150)
+    expect listing_of_file() == usual_listing()
     lines = unpadded(run_command("wall.json --list").stdout.lines())
-    expect lines.has("[ ] Drill 1200 mm across 1530 mm up no stud")
     expect lines.has("Caption top left 1125 mm across 1200 mm up 1911")
   })
 }
 
 test "a caption's screws follow its picture" with scenarios {
   (center, first, second) = each(
-    (1060, (1000, "stud"), 1120),
-    (1075, (1015, "stud edge"), 1135),
-    (1088, (1028, "stud edge"), 1148),
+    (1060, screw_in_plaque(1000, "stud"), screw_in_plaque(1120)),
+    (1075, screw_in_plaque(1015, "stud edge"), screw_in_plaque(1135)),
+    (1088, screw_in_plaque(1028, "stud edge"), screw_in_plaque(1148)),
   )
   with_plan(wall_with_ten_studs([plaque_centered(1200)]), () => {
     edit_file("m{center}\r")
-    expect_caption_screws([first, (second, "no stud")], 1150)
+    expect listing_of_file() == Listing { holes: [hole(center, 1530, "no stud"), first, second] }
   })
 }
 
 test "a caption's screws follow its side, and aren't hooks that show" with scenarios {
   (side, first, second, height) =
     each((Side.right, 1465, 1585, 1400), (Side.above, 1140, 1260, 1650))
-  with_file(
-    json.encode(wall_with_ten_studs([plaque_centered(1200, caption: plaque(side))])),
-    () => {
-      expect_caption_screws([(first, "no stud"), (second, "no stud")], height)
-    },
-  )
+  screws = [first, second].map(across => screw_in_plaque(across, height: height))
+  expect listing_of(wall_with_ten_studs([plaque_centered(1200, caption: plaque(side))]))
+    == Listing { holes: [hole(1200, 1530, "no stud")] + screws }
 }
 
 test "a heavy frame's caption needs no studs" with scenarios {
   with_plan(wall_with_ten_studs([plaque_centered(1400, 25)]), () => {
-    expect_caption_screws([(1340, "no stud"), (1460, "no stud")], 1150)
+    expect listing_of_file()
+      == Listing { holes: [hole(1400, 1530, "stud"), screw_in_plaque(1340), screw_in_plaque(1460)] }
     press(open_screen("wall.json"), "t", "already on studs")
   })
 }
 
 test "a caption's screw in a stud doesn't clear the heavy flag, or stop t" with scenarios {
   with_plan(wall_with_ten_studs([plaque_centered(1060, 25)]), () => {
-    printed = run_command("wall.json --list")
-    expect printed.exit_code == 3 and printed.stdout.contains("HEAVY")
+    before = listing_of_file()
+    expect before.exit_code == 3 and before.flags.any(flag => flag.starts_with("HEAVY"))
     edit_file("t")
     expect saved_corner() == (800, 1250)
-    expect_caption_screws([(940, "no stud"), (1060, "no stud")], 1150)
+    expect listing_of_file()
+      == Listing { holes: [hole(1000, 1530, "stud"), screw_in_plaque(940), screw_in_plaque(1060)] }
   })
 }
 
@@ -285,10 +260,10 @@ test "t takes no account of a pipe behind a caption's screw, but the list does" 
 
   with_plan(plan, () => {
     edit_file("t")
-    printed = run_command("wall.json --list")
-    expect saved_corner() == (800, 1250) and printed.exit_code == 3
-    expect printed.stdout.contains("DO NOT DRILL for the caption")
-    expect printed.stdout.count("[ ] Drill") == 1
+    expect saved_corner() == (800, 1250)
+    reason = "DO NOT DRILL for the caption: a screw is in a no-drill area (Pipe)."
+    expect listing_of_file()
+      == Listing { flags: [reason], holes: [hole(1000, 1530, "stud")], exit_code: 3 }
   })
 }
 
@@ -300,7 +275,7 @@ test "a caption's screws are the same after quitting and opening the plan again"
     process.type_text("c1911\t150\t100\t\t50\t0\t{right}\t15\rlp")
     expect process.wait_for_exit(1s) == 0
     expect printout(process).replace("\r", "").ends_with(run_command("wall.json --list").stdout)
-    expect_caption_screws([(1140, "no stud"), (1260, "no stud")], 1150)
+    expect listing_of_file() == usual_listing()
     press(open_screen("wall.json"), "", "1260 mm across      1150 mm up   no stud, caption")
   })
 }
