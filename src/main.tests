@@ -324,19 +324,30 @@ test "--list needs a plan" with scenarios {
   })
 }
 
+// Expects the file to be refused, with or without --list, and to be left as it was. Returns why.
+fn refusal_of(contents: Str) -> Text {
+  var stderr = ""
+  with_file(contents, () => {
+    refused = run_command(each("wall.json", "wall.json --list"))
+    expect refused.exit_code == 1 and refused.stdout == "" and read_file("wall.json") == contents
+    stderr = refused.stderr
+  })
+
+  lead = "picture-wall: that file doesn't hold a valid plan: "
+  expect stderr.starts_with(lead) and stderr.ends_with("\n")
+  stderr.trim_prefix(lead).trim_suffix("\n")
+}
+
 test "a file that's damaged or impossible is refused" with scenarios {
   (good, bad, message) = each(
-    ("\{", "", "valid plan"),
+    ("\{", "", "must be JSON"),
     (`"length":400`, `"length":320`, "a wire must be longer than its span"),
     (`"drop":150`, `"drop":401`, "the hardware must be on the frame"),
     (`"left":2000`, `"left":3999`, "#1 Rossi family would be off the wall"),
     (`"drop"`, `"tilt":1,"drop"`, "a newer one may have saved it"),
   )
 
-  with_file(json.encode(one_picture()).replace(good, bad), () => {
-    refused = run_command(each("wall.json", "wall.json --list"))
-    expect refused.exit_code == 1 and refused.stdout == "" and refused.stderr.contains(message)
-  })
+  expect refusal_of(json.encode(one_picture()).replace(good, bad)).contains(message)
 }
 
 test "a file with an impossible cleat is refused" with scenarios {
@@ -348,10 +359,8 @@ test "a file with an impossible cleat is refused" with scenarios {
     (`"hook_offset":0`, `"hook_offset":1`, "it has no hook offset"),
   )
 
-  with_file(json.encode(wall_with_ten_studs([cleat_centered(1200)])).replace(good, bad), () => {
-    refused = run_command(each("wall.json", "wall.json --list"))
-    expect refused.exit_code == 1 and refused.stdout == "" and refused.stderr.contains(message)
-  })
+  expect refusal_of(json.encode(wall_with_ten_studs([cleat_centered(1200)])).replace(good, bad))
+    .contains(message)
 }
 
 test "a file with impossible screws in a caption is refused" with scenarios {
@@ -362,32 +371,19 @@ test "a file with impossible screws in a caption is refused" with scenarios {
     (`"width":150`, `"width":30`, "less than half its width"),
   )
 
-  with_file(json.encode(wall_with_ten_studs([plaque_centered(1200)])).replace(good, bad), () => {
-    refused = run_command(each("wall.json", "wall.json --list"))
-    expect refused.exit_code == 1 and refused.stdout == "" and refused.stderr.contains(message)
-  })
-}
-
-// Expects the file to be refused for this reason, with or without --list, and to be left as it was.
-fn expect_refused(plan: Plan, reason: Str) {
-  contents = json.encode(plan)
-  with_file(contents, () => {
-    stderr = "picture-wall: that file doesn't hold a valid plan: {reason}\n"
-    expect run_command(each("wall.json", "wall.json --list"))
-      == CommandResult { exit_code: 1, stderr }
-    expect read_file("wall.json") == contents
-  })
+  expect refusal_of(json.encode(wall_with_ten_studs([plaque_centered(1200)])).replace(good, bad))
+    .contains(message)
 }
 
 test "a file with two pictures of the same number is refused" with scenarios {
   plan = wall_with_switch([picture_from_corner(2000, 1200), picture_from_corner(3000, 1200)])
-  expect_refused(plan, "Two pictures have the number 1.")
+  expect refusal_of(json.encode(plan)) == "Two pictures have the number 1."
 }
 
 test "a file with an uneven group is refused" with scenarios {
   var plan = row_of_three()
   if each(true, false) { plan.pictures[1].left += 1 } else { plan.pictures[1].bottom += 1 }
-  expect_refused(plan, "The group that has #1 Rossi family isn't evenly spaced.")
+  expect refusal_of(json.encode(plan)) == "The group that has #1 Rossi family isn't evenly spaced."
 }
 
 test "a file with an even group opens" with scenarios {
