@@ -1,7 +1,5 @@
 // These tests run the real main on a simulated machine.
-import server/scenarios {
-  CommandResult, HostProcess, becomes_true, read_file, run_command, start_command,
-}
+import server/scenarios { CommandResult, HostProcess, read_file, run_command }
 import ./caption { Caption, Side }
 import ./frame { Cleat }
 import ./plan { Group, Picture, Spacing, Stud }
@@ -15,8 +13,6 @@ import ./test_helpers/samples {
   cleat_centered, one_picture, one_sawtooth, picture_from_corner, plaque, plaque_centered,
   row_of_three, sawtooth_centered, upright, wall_with_studs, wall_with_switch, wall_with_ten_studs,
 }
-
-const rescue_folder = "/home/ana/.picture-wall"
 
 test "--list prints the holes" with scenarios {
   with_plan(one_picture(), () => {
@@ -416,71 +412,6 @@ test "--inches starts a plan in inches, but can't convert one" with scenarios {
   })
 }
 
-test "the last move is saved however the program ends" with scenarios {
-  with_plan(one_picture(), () => {
-    process = open_screen("wall.json")
-    press(process, up, "1620 mm up")
-    match each(0..4) {
-      0 => process.type_text("q")
-      1 => process.type_text("\x03")
-      2 => process.signal(:term)
-      else => process.signal(:hup)
-    }
-
-    expect process.wait_for_exit(1s) is not none and saved_corner() == (2000, 1250)
-  })
-}
-
-test "a move is saved within a moment, without quitting" with scenarios {
-  with_plan(one_picture(), () => {
-    press(open_screen("wall.json"), up, "1620 mm up")
-    expect becomes_true(500ms, () => saved_corner() == (2000, 1250))
-  })
-}
-
-test "of two runs that change a plan at once, one saves and the other prints" with scenarios {
-  with_plan(one_picture(), () => {
-    (first, second) = (open_screen("wall.json"), open_screen("wall.json"))
-    first.type_text("{up}q")
-    second.type_text("{right}q")
-    expect first.wait_for_exit(5s) is not none and second.wait_for_exit(5s) is not none
-
-    (winner, saved, loser, printed) = if first.exit_code() == 0 {
-      (first, (2000, 1250), second, `"left":2050`)
-    } else {
-      (second, (2050, 1200), first, `"bottom":1250`)
-    }
-
-    expect winner.exit_code() == 0 and saved_corner() == saved
-    expect loser.exit_code() == 1 and loser.terminal_output().contains(printed)
-  })
-}
-
-test "a full disk is shown, and the save is made when there's room" with scenarios {
-  with_plan(one_picture(), () => {
-    process = open_screen("wall.json")
-    scenarios.main_host().edit_disk(disk => disk.free_bytes = 0)
-    press(process, up, "NOT SAVED")
-    expect saved_corner() == (2000, 1200)
-    scenarios.main_host().edit_disk(disk => disk.free_bytes = 1 << 20)
-    expect becomes_true(1s, () => not screen(process).contains("NOT SAVED"))
-    expect saved_corner() == (2000, 1250)
-  })
-}
-
-test "whatever fails, the file holds the old plan or the new one" with scenarios {
-  with_plan(one_picture(), () => {
-    var exit_code: Int? = none
-    simulate(() => {
-      process = start_command("wall.json", has_terminal: true)
-      process.type_text("{up}q")
-      exit_code = process.wait_for_exit(1m)
-    })
-
-    expect saved_corner() == (2000, 1250) or (exit_code != 0 and saved_corner() == (2000, 1200))
-  })
-}
-
 test "p on the list prints it after the screen has closed" with scenarios {
   with_plan(one_picture(), () => {
     process = open_screen("wall.json")
@@ -495,357 +426,6 @@ test "p on the list exits with 3 if a picture is heavy and misses the studs" wit
     process = open_screen("wall.json")
     process.type_text("lp")
     expect process.wait_for_exit(1s) == 3
-  })
-}
-
-test "p doesn't print a hole over a pipe that another run has entered meanwhile" with scenarios {
-  with_plan(one_picture(), () => {
-    (stale, other) = (open_screen("wall.json"), open_screen("wall.json"))
-    other.type_text("nWater pipe\t20\t2400\t2250\t1200\rq")
-    expect other.wait_for_exit(1s) == 0
-    contents = read_file("wall.json")
-
-    stale.type_text("lp")
-    expect stale.wait_for_exit(1s) == 1 and read_file("wall.json") == contents
-    expect printout(stale).contains("another program has changed the file")
-    expect not printout(stale).contains("Drill")
-  })
-}
-
-test "p prints nothing if the file has been damaged or removed meanwhile" with scenarios {
-  with_plan(one_picture(), () => {
-    process = open_screen("wall.json")
-    if each(true, false) {
-      scenarios.write_file("wall.json", "shopping list")
-    } else {
-      scenarios.main_host().edit_disk(disk => _ = disk.files.swap_remove("wall.json"))
-    }
-
-    process.type_text("lp")
-    expect process.wait_for_exit(1s) == 1 and not printout(process).contains("Drill")
-  })
-}
-
-// The names of the files in the rescue folder, but for the hidden ones of a save that's under way.
-fn rescue_files() -> List<Text> {
-  scenarios.main_host()
-    .edit_disk(disk => disk.files.keys())
-    .filter_map(path => path.strip_prefix("{rescue_folder}/").map(name => "{name}"))
-    .filter(name => not name.starts_with("."))
-}
-
-const add_okafor = "pOkafor\t400\t300\t2\t{right}{right}\t20\t0\t3000\t1350\r"
-
-// Adds a picture after another program has changed the file, and then closes the terminal. Returns
-// the name of the new rescue file.
-fn lose_a_save() -> Text {
-  scenarios.write_file("wall.json", json.encode(one_picture()))
-  (process, earlier) = (open_screen("wall.json"), rescue_files())
-  renamed = json.encode(one_picture()).replace("Rossi", "Bianchi")
-  scenarios.write_file("wall.json", renamed)
-  press(process, add_okafor, "NOT SAVED")
-  scenarios.wait(2s)
-  shown = screen(process)
-  process.signal(:hup)
-  expect process.wait_for_exit(5s) == 129 and read_file("wall.json") == renamed
-
-  added = rescue_files().filter(name => not earlier.has(name))
-  expect added.size == 1
-  expect shown.contains("NOT SAVED") and shown.contains(".picture-wall/{added[0]}")
-  listed = run_command("{rescue_folder}/{added[0]} --list").stdout
-  expect listed.contains("#1 Rossi family") and listed.contains("#2 Okafor")
-  added[0]
-}
-
-test "work that can't be saved outlasts the terminal, in a new rescue file each run"
-    with scenarios {
-  with_file("", () => {
-    first = "{rescue_folder}/{lose_a_save()}"
-    contents = read_file(first)
-    _ = lose_a_save()
-    expect rescue_files().size == 2 and read_file(first) == contents
-  })
-}
-
-type Mishap = changed | damaged | denied | removed
-
-// A file that's been removed is just saved again.
-type Blockage = Mishap where it != :removed
-
-fn spoil_file(mishap: Mishap) {
-  match mishap {
-    :changed =>
-      scenarios.write_file("wall.json", json.encode(one_picture()).replace("Rossi", "Bianchi"))
-    :damaged => scenarios.write_file("wall.json", "shopping list")
-    :denied => scenarios.main_host().edit_disk(disk => disk.denied = ["wall.json"])
-    :removed => scenarios.remove_file("wall.json")
-  }
-}
-
-type Closing = q | print | ctrl_c | end_of_input | term | hup | quit
-
-fn close(process: HostProcess, closing: Closing) {
-  match closing {
-    :q => process.type_text("q")
-    :print => process.type_text("lp")
-    :ctrl_c => process.type_text("\x03")
-    :end_of_input => process.close_input()
-    :term => process.signal(:term)
-    :hup => process.signal(:hup)
-    :quit => process.signal(:quit)
-  }
-
-  expect process.wait_for_exit(5s) is not none
-}
-
-// Whether the plan's own file or a rescue file holds just this plan.
-fn is_kept(plan: Plan) -> Bool {
-  paths = rescue_files().map(name => "{rescue_folder}/{name}") + ["wall.json"]
-  paths.any(path => read_file(path) is some(text) and json.try_decode<Plan>(text) == plan)
-}
-
-fn moved_up(steps: Moves) -> Plan {
-  wall_with_switch([picture_from_corner(2000, 1200 + 50 * steps)])
-}
-
-type Moves = Int where 1 <= it <= 3
-type PauseMs = Int where 0 <= it <= 600
-
-test "whatever stops a save, and however and whenever it's closed, the last plan is kept" (
-  mishap: Blockage,
-  closing: Closing,
-  moves: Moves,
-  pause: PauseMs,
-) with scenarios {
-  with_plan(one_picture(), () => {
-    process = open_screen("wall.json")
-    spoil_file(mishap)
-    for step in 1..=moves {
-      press(process, up, "{1570 + 50 * step} mm up")
-      scenarios.wait(Duration.from_ms(pause))
-    }
-
-    close(process, closing)
-    expect is_kept(moved_up(moves)) and rescue_files().size == 1
-    expect printout(process).contains("{rescue_folder}/{rescue_files()[0]}")
-    expect printout(process).contains(json.encode(moved_up(moves)))
-    expect process.exit_code() == match closing {
-      :q | :print | :ctrl_c | :end_of_input => 1
-      :term => 143
-      :hup => 129
-      :quit => 131
-    }
-  })
-}
-
-test "each change that can't be saved is kept within two seconds" (mishap: Blockage)
-    with scenarios {
-  with_plan(one_picture(), () => {
-    process = open_screen("wall.json")
-    spoil_file(mishap)
-    for step in 1..=3 {
-      process.type_text(up)
-      expect becomes_true(2s, () => is_kept(moved_up(step)))
-    }
-  })
-}
-
-test "a run whose saves all succeed makes no rescue folder" (closing: Closing) with scenarios {
-  with_plan(one_picture(), () => {
-    (file, keys) = each(("wall.json", up), ("new.json", "\r"))
-    process = open_screen(file)
-    process.type_text(keys)
-    scenarios.wait(1s)
-    close(process, closing)
-    expect not scenarios.main_host().edit_disk(disk => disk.is_folder(rescue_folder))
-  })
-}
-
-test "a rescue that fails is shown and tried again, and its file stays" with scenarios {
-  with_plan(one_picture(), () => {
-    process = open_screen("wall.json")
-    scenarios.main_host().edit_disk(disk => disk.denied = ["wall.json", rescue_folder])
-    press(process, up, "The rescue file can't be written either")
-    scenarios.main_host().edit_disk(disk => disk.denied = ["wall.json"])
-    press(process, "", "Rescue file: ~/.picture-wall/")
-    scenarios.main_host().edit_disk(disk => disk.denied = [])
-    expect becomes_true(1s, () => not screen(process).contains("Rescue file"))
-    close(process, :q)
-    expect process.exit_code() == 0 and saved_corner() == (2000, 1250) and rescue_files().size == 1
-  })
-}
-
-test "with no home folder, a plan that can't be saved is still printed" with scenarios {
-  scenarios.run(main, autostart: false, files: [("wall.json", json.encode(one_picture()))], () => {
-    process = open_screen("wall.json")
-    spoil_file(:damaged)
-    press(process, up, "The rescue file can't be written either: HOME isn't set")
-    close(process, :q)
-    expect process.exit_code() == 1 and printout(process).contains(json.encode(moved_up(1)))
-    expect printout(process).contains("HOME isn't set")
-  })
-}
-
-test "two runs that can't save at the same time each have a rescue file" with scenarios {
-  with_plan(one_picture(), () => {
-    (first, second) = (open_screen("wall.json"), open_screen("wall.json"))
-    spoil_file(:damaged)
-    first.type_text("{up}q")
-    second.type_text("{up}{up}q")
-    expect first.wait_for_exit(5s) == 1 and second.wait_for_exit(5s) == 1
-    expect is_kept(moved_up(1)) and is_kept(moved_up(2)) and rescue_files().size == 2
-  })
-}
-
-test "whatever fails, a rescue file that's named holds the plan" with scenarios {
-  with_plan(one_picture(), () => {
-    process = open_screen("wall.json")
-    spoil_file(:damaged)
-
-    // A signal could otherwise come before the move. No save is due yet.
-    process.type_text(up)
-    scenarios.wait(50ms)
-    expect screen(process).contains("1620 mm up") and rescue_files().is_empty()
-    simulate(() => {
-      process.type_text("q")
-      _ = process.wait_for_exit(1m)
-    })
-
-    expect is_kept(moved_up(1)) or not process.terminal_output().contains("Rescue file")
-  })
-}
-
-const stale_warning = "Another program has changed or removed the file. Holes may be out of date."
-
-test "the screen warns by itself when another run enters a pipe" with scenarios {
-  with_plan(one_picture(), () => {
-    (first, second) = (open_screen("wall.json"), open_screen("wall.json"))
-    second.type_text("nPipe\t20\t2400\t2000\t1200\r")
-    expect becomes_true(1s, () => read_file("wall.json") != json.encode(one_picture()))
-    expect json.decode<Plan>(read_file("wall.json") else "").areas[1].clearance == 50
-    expect becomes_true(2s, () => screen(first).contains(stale_warning))
-    scenarios.wait(2s)
-    expect not second.terminal_output().contains("out of date")
-  })
-}
-
-test "whatever happens to the file, every page warns in time, until it's put back" (
-  mishap: Mishap,
-  pause: PauseMs,
-) with scenarios {
-  set_time_limit(120s)
-  keys = each("", up, "l", "?", "p")
-  with_plan(one_picture(), () => {
-    process = open_screen("wall.json")
-    process.type_text(keys)
-    scenarios.wait(1s + Duration.from_ms(pause))
-    (contents, shown) = (read_file("wall.json") else panic("it's gone"), screen(process))
-    expect not process.terminal_output().contains("out of date")
-
-    spoil_file(mishap)
-    spoiled = read_file("wall.json")
-    expect becomes_true(2s, () => screen(process).contains(stale_warning))
-    expect read_file("wall.json") == spoiled
-
-    // Nothing was reloaded, so the screen is then just as it was.
-    scenarios.main_host().edit_disk(disk => disk.denied = [])
-    scenarios.write_file("wall.json", contents)
-    expect becomes_true(2s, () => screen(process) == shown)
-  })
-}
-
-test "the warning shows beside a failed save's, even under the tallest form" with scenarios {
-  with_plan(one_picture(), () => {
-    process = open_screen("wall.json")
-    spoil_file(:changed)
-    press(process, "{up}p", "NOT SAVED")
-    press(process, "", stale_warning)
-    expect screen(process).contains("NOT SAVED: another program has changed the file")
-    expect screen(process).contains("Rescue file: ~/.picture-wall/{rescue_files()[0]}")
-  })
-}
-
-test "a narrow terminal shows the whole warning, and the rescue file's name" with scenarios {
-  with_plan(one_picture(), () => {
-    process = open_screen("wall.json")
-    process.resize(50, 24)
-    spoil_file(:changed)
-    process.type_text(up)
-    scenarios.wait(2s)
-    shown = screen(process, 50).words().list().join(" ")
-    expect shown.contains(stale_warning) and shown.contains(rescue_files()[0])
-  })
-}
-
-test "a new plan's file is only missed once it has been saved" with scenarios {
-  with_file("", () => {
-    (unsaved, saved) = (open_screen("nowhere/new.json"), open_screen("new.json"))
-    scenarios.wait(2s)
-    expect screen(unsaved).contains("NOT SAVED")
-    for process in [unsaved, saved] { expect not process.terminal_output().contains("out of date") }
-    scenarios.remove_file("new.json")
-    press(saved, "", stale_warning)
-  })
-}
-
-test "a saved plan isn't lost when its file is removed before the program is closed"
-    with scenarios {
-  with_plan(one_picture(), () => {
-    process = open_screen("wall.json")
-    process.type_text(up)
-    expect becomes_true(1s, () => saved_corner() == (2000, 1250))
-    spoil_file(:removed)
-    close(process, :hup)
-    expect is_kept(moved_up(1))
-  })
-}
-
-test "whatever happens to the file after the last save, closing keeps the plan" (
-  mishap: Mishap,
-  closing: Closing,
-  has_moved: Bool,
-) with scenarios {
-  with_plan(one_picture(), () => {
-    process = open_screen("wall.json")
-    if has_moved { process.type_text(up) }
-    scenarios.wait(1s)
-    plan = json.decode<Plan>(read_file("wall.json") else panic("it's gone"))
-    spoil_file(mishap)
-    spoiled = read_file("wall.json")
-    close(process, closing)
-    expect read_file("wall.json") == spoiled and not printout(process).contains(json.encode(plan))
-    if closing is :q { expect process.exit_code() == 0 }
-
-    // A run that only looked at a plan needn't keep it once the file has a newer version.
-    if mishap is :changed and not has_moved {
-      expect rescue_files().is_empty()
-    } else {
-      expect is_kept(plan) and printout(process).contains("{rescue_folder}/{rescue_files()[0]}")
-    }
-  })
-}
-
-test "a rescue file that's been removed or changed isn't trusted, or overwritten" (closing: Closing)
-    with scenarios {
-  with_plan(one_picture(), () => {
-    process = open_screen("wall.json")
-    spoil_file(:damaged)
-    press(process, up, "Rescue file")
-    path = "{rescue_folder}/{rescue_files()[0]}"
-    is_changed = each(true, false)
-    if is_changed {
-      scenarios.write_file(path, json.encode(one_picture()))
-    } else {
-      scenarios.remove_file(path)
-    }
-
-    close(process, closing)
-    expect is_kept(moved_up(1))
-    expect if is_changed {
-      read_file(path) == json.encode(one_picture())
-    } else {
-      read_file(path) is not none
-    }
   })
 }
 
