@@ -1,8 +1,6 @@
 // These tests run the real main on a simulated machine.
 import server/scenarios { CommandResult, HostProcess, read_file, run_command }
 import ./caption { Caption, Side }
-import ./frame { Cleat }
-import ./plan { Group, Picture, Spacing, Stud }
 import ./test_helpers/keys { escape, right, up }
 import ./test_helpers/list_model { crowded_wall, expected_printout, unpadded }
 import ./test_helpers/listing { Listing, hole, listing_of, listing_of_file }
@@ -10,8 +8,8 @@ import ./test_helpers/machine {
   edit_file, open_screen, press, printout, saved_corner, screen, with_file, with_plan,
 }
 import ./test_helpers/samples {
-  cleat_centered, one_picture, one_sawtooth, picture_from_corner, plaque, plaque_centered,
-  row_of_three, sawtooth_centered, upright, wall_with_studs, wall_with_switch, wall_with_ten_studs,
+  one_picture, one_sawtooth, picture_from_corner, plaque, plaque_centered, row_of_three,
+  sawtooth_centered, upright, wall_with_switch, wall_with_ten_studs,
 }
 
 test "--list prints the holes" with scenarios {
@@ -26,169 +24,6 @@ test "--list exits with 3 if a picture isn't safe to hang" with scenarios {
     printed = run_command("wall.json --list")
     expect printed.exit_code == 3 and printed.stdout.contains("DO NOT DRILL")
   })
-}
-
-const heavy_hook = "HEAVY: over 10 kg, and not every hook meets a stud."
-
-test "a hook meets a stud only 10 mm or more inside it, and is clear of it 10 mm outside"
-    with scenarios {
-  (across, material) = each(
-    (991, "stud"),
-    (1009, "stud"),
-    (990, "stud edge"),
-    (1010, "stud edge"),
-    (1018, "stud edge"),
-    (1019, "stud edge"),
-    (972, "stud edge"),
-    (1028, "stud edge"),
-    (971, "no stud"),
-    (1029, "no stud"),
-  )
-
-  is_heavy = each(true, false)
-  plan = wall_with_studs([(1000, 38)], [sawtooth_centered(across, if is_heavy { 40 } else { 2 })])
-  holes: List<Text> = [hole(across, 1530, material)]
-  expect listing_of(plan)
-    == if is_heavy and material != "stud" {
-      Listing { flags: [heavy_hook], holes, exit_code: 3 }
-    } else {
-      Listing { holes }
-    }
-}
-
-test "in inches, a stud's edge reaches 3/8 inside and outside it" with scenarios {
-  (sixteenths, across, material) = each(
-    (262, "16 3/8", "stud"),
-    (263, "16 7/16", "stud edge"),
-    (268, "16 3/4", "stud edge"),
-    (273, "17 1/16", "stud edge"),
-    (274, "17 1/8", "no stud"),
-  )
-  plan = Plan {
-    ..wall_with_studs([(256, 24)], [sawtooth_centered(sixteenths, 40)]),
-    units: :imperial,
-  }
-
-  holes: List<Text> = ["{across} in across 95 5/8 in up {material}"]
-  expect listing_of(plan)
-    == if material != "stud" {
-      Listing { flags: [heavy_hook.replace("kg", "lb")], holes, exit_code: 3 }
-    } else {
-      Listing { holes }
-    }
-}
-
-const doubled_stud: List<(Int, Int)> = [(1181, 38), (1219, 38)]
-
-test "the seam of a doubled stud is a stud's edge" with scenarios {
-  plan = wall_with_studs(doubled_stud, [sawtooth_centered(1200)])
-  expect listing_of(plan) == Listing { holes: [hole(1200, 1530, "stud edge")] }
-}
-
-// A light frame on a cleat, whose screws are 1515 up.
-fn light_cleat_centered(center: Int, width: Int, length: Int) -> Picture {
-  var picture = sawtooth_centered(center)
-  (picture.left, picture.frame.width) = (center - width / 2, width)
-  picture.frame.hardware = :cleat(Cleat { length, screws_below: 15 })
-  picture
-}
-
-test "a cleat's screws keep 10 mm from a stud, unless they meet it" with scenarios {
-  (length, first, second) = each(
-    (410, screw(1029, "no stud", 34, 1515), screw(1371, "no stud", 376, 1515)),
-    (422, screw(1009, "stud", 20, 1515), screw(1391, "stud", 402, 1515)),
-  )
-
-  plan = wall_with_ten_studs([light_cleat_centered(1200, 500, length)])
-  expect listing_of(plan) == Listing { holes: [first, second] }
-}
-
-test "a cleat isn't screwed into the seam of a doubled stud" with scenarios {
-  plan = wall_with_studs(doubled_stud, [light_cleat_centered(1225, 100, 100)])
-  reason = "DO NOT DRILL: the cleat's left side is all on studs' edges."
-  expect listing_of(plan) == Listing { flags: [reason], holes: [], exit_code: 3 }
-}
-
-fn screw(across: Int, material: Str, along: Int, height: Int = 1575) -> Text {
-  hole(across, height, "{material}, {along} mm along")
-}
-
-const heavy_screw = "HEAVY: over 10 kg, and not every screw meets a stud."
-const no_longer_cleat = "No longer cleat that fits the frame would clear that here."
-
-fn flagged_heavy(holes: [Text], advice: Str = no_longer_cleat) -> Listing {
-  Listing { flags: [heavy_screw, advice], holes, exit_code: 3 }
-}
-
-test "a cleat is screwed to the studs that it crosses" with scenarios {
-  expect listing_of(wall_with_ten_studs([cleat_centered(1200)]))
-    == Listing { holes: [screw(1000, "stud", 100), screw(1400, "stud", 500)] }
-}
-
-test "a cleat's screws follow its picture" with scenarios {
-  (center, first, along, second_along) = each((1250, 1000, 50, 450), (1285, 1007, 22, 415))
-  expect listing_of(wall_with_ten_studs([cleat_centered(center)]))
-    == Listing { holes: [screw(first, "stud", along), screw(1400, "stud", second_along)] }
-}
-
-test "a long cleat crosses three studs" with scenarios {
-  var wide = cleat_centered(1400)
-  (wide.frame.width, wide.left) = (1000, 900)
-  wide.frame.hardware = :cleat(Cleat { length: 900, screws_below: 15 })
-  holes = [screw(1000, "stud", 50), screw(1400, "stud", 450), screw(1800, "stud", 850)]
-  expect listing_of(wall_with_ten_studs([wide])) == Listing { holes }
-}
-
-test "a cleat on one stud has the same holes, flagged or not" with scenarios {
-  holes = [screw(1120, "no stud", 20), screw(1400, "stud", 300), screw(1680, "no stud", 580)]
-  expect listing_of(wall_with_ten_studs([cleat_centered(1400)])) == flagged_heavy(holes)
-  expect listing_of(wall_with_ten_studs([cleat_centered(1400, weight: 5)])) == Listing { holes }
-}
-
-test "the cleat that's advised clears the flag, and one that's 1 mm shorter doesn't"
-    with scenarios {
-  advice = "The shortest cleat that would clear that here is 621 mm."
-  (length, expected) = each(
-    (600, flagged_heavy([screw(1029, "no stud", 29), screw(1400, "stud", 400)], advice)),
-    (620, flagged_heavy([screw(1029, "no stud", 39), screw(1400, "stud", 410)], advice)),
-    (621, Listing { holes: [screw(1009, "stud", 20), screw(1400, "stud", 411)] }),
-  )
-
-  expect listing_of(wall_with_ten_studs([cleat_centered(1300, length)])) == expected
-}
-
-test "a pipe moves a cleat's screw" with scenarios {
-  (center, expected) = each(
-    (940, Listing { holes: [screw(1005, "stud", 105), screw(1400, "stud", 500)] }),
-    (1000, flagged_heavy([screw(920, "no stud", 20), screw(1400, "stud", 500)])),
-  )
-
-  plan = Plan {
-    ..wall_with_ten_studs([cleat_centered(1200)]),
-    areas: [upright("Pipe", center, 20)],
-  }
-
-  expect listing_of(plan) == expected
-}
-
-test "a panel over one side of a cleat takes away all of its holes" with scenarios {
-  plan = Plan {
-    ..wall_with_ten_studs([cleat_centered(1200)]),
-    areas: [upright("Panel", 1050, 300)],
-  }
-
-  reason = "DO NOT DRILL: no screw fits the cleat's left side (Panel is in the way)."
-  expect listing_of(plan)
-    == Listing { flags: [reason, heavy_screw, no_longer_cleat], holes: [], exit_code: 3 }
-}
-
-test "a cleat is screwed at its ends to a backing board, or to a wall with no studs"
-    with scenarios {
-  var plan = wall_with_ten_studs([cleat_centered(1200)])
-  plan.studs.push(Stud { center: 1200, width: 800 })
-  expect listing_of(plan) == Listing { holes: [screw(920, "stud", 20), screw(1480, "stud", 580)] }
-  plan.studs.clear()
-  expect listing_of(plan) == flagged_heavy([screw(920, "no stud", 20), screw(1480, "no stud", 580)])
 }
 
 fn screw_in_plaque(across: Int, material: Str = "no stud", height: Int = 1150) -> Text {
@@ -427,45 +262,4 @@ test "p on the list exits with 3 if a picture is heavy and misses the studs" wit
     process.type_text("lp")
     expect process.wait_for_exit(1s) == 3
   })
-}
-
-test "a row of heavy frames goes onto cleats without moving, and is saved that way" with scenarios {
-  var plan = wall_with_ten_studs(List.filled_by(3, at => cleat_centered(1200 + 780 * at)))
-  for at in 0..3 {
-    edit picture = plan.pictures[at]
-    (picture.number, picture.frame.hardware) = (u32(at + 1), :sawtooth)
-    picture.caption = Caption {
-      text: "1911",
-      width: 150,
-      height: 100,
-      side: :below,
-      gap: 50,
-      slide: 0,
-    }
-
-    picture.group = Group {
-      id: 1,
-      spacing: Spacing { direction: :row, gap: 80, alignment: :centers },
-    }
-  }
-
-  with_plan(plan, () => {
-    before = run_command("wall.json --list").stdout
-    expect before.count("HEAVY") == 3
-    process = open_screen("wall.json")
-    process.type_text("{"\r\t\t\t\t{right}\t60\t600\t15\r\t".repeat(3)}lp")
-    expect process.wait_for_exit(1s) == 0
-
-    list = run_command("wall.json --list").stdout
-    expect not list.contains("!") and printout(process).replace("\r", "").ends_with(list)
-    expect lines_with(list, "[ ] Drill").map(line => line.words().get(3) else "")
-      == ["1000", "1400", "1800", "2200", "2600", "3000"]
-    for corner in ["Frame's top left", "Caption top left"] {
-      expect lines_with(list, corner) == lines_with(before, corner)
-    }
-  })
-}
-
-fn lines_with(list: Str, part: Str) -> List<Str> {
-  list.lines().filter(line => line.contains(part))
 }

@@ -8,10 +8,10 @@ import ./plan { Alignment, Group, Picture, Spacing }
 import ./test_helpers/keys { back_tab, down, escape, left, right, shift_down, up }
 import ./test_helpers/samples {
   cleat_centered, one_sawtooth, picture_from_corner, plaque, plaque_centered, row_of_three,
-  sawtooth_centered, two_pictures, upright, wall_with_studs, wall_with_switch, wall_with_ten_studs,
+  sawtooth_centered, two_pictures, wall_with_studs, wall_with_switch, wall_with_ten_studs,
 }
 import ./test_helpers/session { Run, after }
-import ./units { Length, Weight }
+import ./units { Length }
 
 test "the screen shows the wall, and the holes of the selected picture" {
   screen = after("").screen
@@ -335,57 +335,6 @@ test "choosing D-rings drops the questions about wire" {
     == [Point { x: 1700, y: 1600 }, Point { x: 2300, y: 1600 }]
 }
 
-fn after_cleat(length: Str, screws_below: Str) -> Run {
-  keys =
-    "pRossi family\t700\t500\t25\t{right.repeat(3)}\t60\t{length}\t{screws_below}\t1200\t1400\r"
-  after(keys, wall_with_ten_studs())
-}
-
-test "a cleat is the last choice, and asks for its own measurements" {
-  form = after("p\t\t\t\t{right.repeat(3)}\t").dialog_text()
-  expect form.contains(
-    "sawtooth cleat Drop from top (mm) Cleat length (mm) Screws below top (mm) Center"
-  )
-  expect form.contains("the top of a cleat's wall bar.") and not form.contains("Hook offset")
-  expect after_cleat("600", "15").app.plan == wall_with_ten_studs([cleat_centered(1200)])
-}
-
-test "a cleat at the ends of its limits is taken" {
-  (length, screws_below) = each(("100", "15"), ("700", "15"), ("600", "1"), ("600", "439"))
-  expect after_cleat(length, screws_below).app.plan.pictures.size == 1
-}
-
-test "a cleat past its limits is refused with the reason, and the form stays open" {
-  (length, screws_below, reason) = each(
-    ("99", "15", "Cleat length: it must be at least 100 mm."),
-    ("701", "15", "Cleat length: it can't be more than the frame's width."),
-    ("600", "0", "Screws below top: it must be more than 0."),
-    ("600", "440", "Screws below top: added to the drop, it must be less than the frame's height."),
-  )
-
-  run = after_cleat(length, screws_below)
-  expect run.dialog_text().contains(reason) and run.app.plan == wall_with_ten_studs()
-}
-
-test "a frame can't be made too narrow or too short for its cleat" {
-  (keys, reason) = each(("\r\t599\r", "the frame's width"), ("\r\t\t75\r", "the frame's height"))
-  run = after(keys, wall_with_ten_studs([cleat_centered(1200)]))
-  expect run.dialog_text().contains(reason)
-    and run.app.plan == wall_with_ten_studs([cleat_centered(1200)])
-}
-
-test "in inches, the shortest cleat is 4" {
-  run = after("pRossi\t30\t20\t50\t{right.repeat(3)}\t2\t3 15/16\t1/2\r", Plan.new(:imperial))
-  expect run.dialog_text().contains("Cleat length: it must be at least 4 in.")
-  expect after("pRossi\t30\t20\t50\t{right.repeat(3)}\t2\t4\t1/2\r", Plan.new(:imperial)).screen
-    .contains("cleat 4 in")
-}
-
-test "a frame that leaves its cleat has to be given a hook offset" {
-  run = after("\r\t\t\t\t{left}\t20\r", wall_with_ten_studs([cleat_centered(1200)]))
-  expect run.dialog_text().contains("Hook offset: type whole millimetres")
-}
-
 // A 700 by 500 frame on a wire, whose hook is 1621 up.
 fn one_wire() -> Plan {
   var picture = cleat_centered(1200, weight: 2)
@@ -704,111 +653,6 @@ test "a column follows a center that's typed" {
   run = after("\r\t500{back_tab.repeat(3)}1300\r", sawtooth_column())
   expect run.hooks() == [(1300, 1530), (1250, 1130)]
     and run.screen.contains("1 other picture moved.")
-}
-
-test "t slides a heavy picture onto studs, or says that it can't" {
-  screen = after("t", wall_with_switch([picture_from_corner(2000, 1200, weight: 20)])).screen
-  expect screen.contains("1400 mm across      1570 mm up   stud") and not screen.contains("HEAVY")
-  expect after("t", wall_with_switch([picture_from_corner(2000, 1200, :d_rings(300))])).screen
-    .contains("No place")
-  expect after(" \tt").screen.contains("Select one of the marked pictures")
-}
-
-test "t keeps both hooks 10 mm inside their studs, or is refused" {
-  plan = wall_with_switch([picture_from_corner(1000, 1200, :d_rings(418), 15)])
-  run = after("t", plan)
-  expect run.corners() == [(950, 1200)] and not run.screen.contains("HEAVY")
-  for across in [991, 1409] {
-    expect run.screen.contains(" {across} mm across      1450 mm up   stud\n")
-  }
-
-  too_wide = wall_with_switch([picture_from_corner(1000, 1200, :d_rings(419), 15)])
-  refused = after("t", too_wide)
-  expect refused.screen.contains("No place") and refused.app.plan == too_wide
-}
-
-fn on_backing_board(across: Length) -> Plan {
-  wall_with_studs([(1300, 600), (1800, 38)], [sawtooth_centered(across, 40)])
-}
-
-test "t leaves a hook on a good backing board, with nothing to undo" {
-  var run = after("t", on_backing_board(1580))
-  expect run.app.plan == on_backing_board(1580) and run.screen.contains("already on studs")
-  run.press("u")
-  expect run.screen.contains("nothing to undo")
-}
-
-test "t still moves a hook that's in a stud, but in a no-drill area" {
-  run = after("t", wall_with_studs([(1000, 38), (1400, 38)], [sawtooth_centered(1000)]))
-  expect run.screen.contains("already on studs")
-  piped = after("nPipe\t20\t2400\t1000\t1200\r/1\rt", run.app.plan)
-  expect piped.app.plan.pictures == [sawtooth_centered(1400)]
-}
-
-test "t takes a hook off a backing board's edge" {
-  var run = after("", on_backing_board(1595))
-  expect run.screen.contains("stud edge")
-  run.press("t")
-  expect run.app.plan == on_backing_board(1800)
-}
-
-test "t leaves a cleat whose screws all meet studs, with nothing to undo" {
-  var run = after("t", wall_with_ten_studs([cleat_centered(1200)]))
-  expect run.app.plan == wall_with_ten_studs([cleat_centered(1200)])
-    and run.screen.contains("already on studs")
-  run.press("u")
-  expect run.screen.contains("nothing to undo")
-}
-
-test "t slides a cleat the least distance, to the left on a tie, however light it is" {
-  weight: Weight = each(25, 5)
-  run = after("t", wall_with_ten_studs([cleat_centered(1400, weight: weight)]))
-  expect run.app.plan == wall_with_ten_studs([cleat_centered(1289, weight: weight)])
-  expect run.screen.contains("1009 mm across") and run.screen.contains("1400 mm across")
-}
-
-test "t slides a cleat clear of a no-drill area" {
-  plan = Plan {
-    ..wall_with_ten_studs([cleat_centered(1200)]),
-    areas: [upright("Panel", 1050, 300)],
-  }
-
-  expect after("t", plan).app.plan.pictures == [cleat_centered(1511)]
-}
-
-test "t takes the marked pictures along with a cleat, and keeps them on the wall" {
-  plan = wall_with_ten_studs([cleat_centered(1400), picture_from_corner(110, 0, number: 2)])
-  expect after("\t {back_tab} t", plan).corners() == [(1161, 1150), (221, 0)]
-}
-
-test "a cleat in inches is placed, advised on and slid" {
-  var run = after("W144\t96\t20\rs16\t\t16\r", Plan.new(:imperial))
-  run.press("pRossi\t30\t20\t50\t{right.repeat(3)}\t2\t24\t1/2\t40\t57\r")
-  expect run.lists("Cleat's top left 28 in across 65 in up")
-  expect run.lists("[ ] Drill 32 in across 64 1/2 in up stud, 4 in along")
-  expect run.lists("[ ] Drill 48 in across 64 1/2 in up stud, 20 in along")
-
-  run.press("m44\r")
-  expect run.lists("[ ] Drill 33 1/8 in across 64 1/2 in up no stud, 1 1/8 in along")
-  expect run.lists("[ ] Drill 48 in across 64 1/2 in up stud, 16 in along")
-  expect run.screen.contains("would clear that here is 24 11/16 in.")
-
-  run.press("t")
-  expect run.app.plan.pictures[0].outline().center().x == 43 * 16 + 10
-  expect run.lists("[ ] Drill 32 3/8 in across 64 1/2 in up stud, 3/4 in along")
-  expect run.lists("[ ] Drill 48 in across 64 1/2 in up stud, 16 3/8 in along")
-  expect run.lists("1 picture, 2 holes.") and not run.screen.contains("HEAVY")
-}
-
-test "t is refused for a cleat on a wall with no studs" {
-  plan = wall_with_studs([], [cleat_centered(1200)])
-  run = after("t", plan)
-  expect run.app.plan == plan and run.screen.contains("puts each of its screws on a stud")
-}
-
-test "a hook at a stud's edge isn't drawn as one in a stud" {
-  (across, mark) = each((1009, "●"), (1010, "○"))
-  expect after("", wall_with_studs([(1000, 38)], [sawtooth_centered(across)])).screen.contains(mark)
 }
 
 test "the drilling list can be read on the screen, to its end" {

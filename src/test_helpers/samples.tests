@@ -15,6 +15,9 @@ pub fn wall_with_studs(studs: [(Int, Int)], pictures: [Picture] = []) -> Plan {
   }
 }
 
+// Their seam is 1200 across.
+pub const doubled_stud: List<(Int, Int)> = [(1181, 38), (1219, 38)]
+
 // Its studs are at 200 and every 400 after it.
 pub fn wall_with_ten_studs(pictures: [Picture] = []) -> Plan {
   wall_with_studs(List.filled_by(10, at => (200 + 400 * at, 38)), pictures)
