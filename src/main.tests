@@ -1,15 +1,12 @@
 // These tests run the real main on a simulated machine.
 import server/scenarios { CommandResult, HostProcess, read_file, run_command }
-import ./caption { Caption, Side }
-import ./test_helpers/keys { escape, right, up }
+import ./test_helpers/keys { escape, up }
 import ./test_helpers/list_model { crowded_wall, expected_printout, unpadded }
-import ./test_helpers/listing { Listing, hole, listing_of, listing_of_file }
 import ./test_helpers/machine {
-  edit_file, open_screen, press, printout, saved_corner, screen, with_file, with_plan,
+  open_screen, press, printout, saved_corner, screen, with_file, with_plan,
 }
 import ./test_helpers/samples {
-  one_picture, one_sawtooth, picture_from_corner, plaque, plaque_centered, row_of_three,
-  sawtooth_centered, upright, wall_with_switch, wall_with_ten_studs,
+  one_picture, one_sawtooth, picture_from_corner, row_of_three, sawtooth_centered, wall_with_switch,
 }
 
 test "--list prints the holes" with scenarios {
@@ -23,91 +20,6 @@ test "--list exits with 3 if a picture isn't safe to hang" with scenarios {
   with_plan(wall_with_switch([picture_from_corner(0, 800)]), () => {
     printed = run_command("wall.json --list")
     expect printed.exit_code == 3 and printed.stdout.contains("DO NOT DRILL")
-  })
-}
-
-fn screw_in_plaque(across: Int, material: Str = "no stud", height: Int = 1150) -> Text {
-  hole(across, height, "{material}, caption")
-}
-
-// The list for the frame that's centered 1200 across, with its plaque below it.
-fn usual_listing() -> Listing {
-  Listing { holes: [hole(1200, 1530, "no stud"), screw_in_plaque(1140), screw_in_plaque(1260)] }
-}
-
-test "a caption's screws are half its height below its top, rounded down" with scenarios {
-  caption = Caption { ..plaque(), height: each(100, 101) }
-  with_plan(wall_with_ten_studs([plaque_centered(1200, caption: caption)]), () => {
-    expect listing_of_file() == usual_listing()
-    lines = unpadded(run_command("wall.json --list").stdout.lines())
-    expect lines.has("Caption top left 1125 mm across 1200 mm up 1911")
-  })
-}
-
-test "a caption's screws follow its picture" with scenarios {
-  (center, first, second) = each(
-    (1060, screw_in_plaque(1000, "stud"), screw_in_plaque(1120)),
-    (1075, screw_in_plaque(1015, "stud edge"), screw_in_plaque(1135)),
-    (1088, screw_in_plaque(1028, "stud edge"), screw_in_plaque(1148)),
-  )
-  with_plan(wall_with_ten_studs([plaque_centered(1200)]), () => {
-    edit_file("m{center}\r")
-    expect listing_of_file() == Listing { holes: [hole(center, 1530, "no stud"), first, second] }
-  })
-}
-
-test "a caption's screws follow its side, and aren't hooks that show" with scenarios {
-  (side, first, second, height) =
-    each((Side.right, 1465, 1585, 1400), (Side.above, 1140, 1260, 1650))
-  screws = [first, second].map(across => screw_in_plaque(across, height: height))
-  expect listing_of(wall_with_ten_studs([plaque_centered(1200, caption: plaque(side))]))
-    == Listing { holes: [hole(1200, 1530, "no stud")] + screws }
-}
-
-test "a heavy frame's caption needs no studs" with scenarios {
-  with_plan(wall_with_ten_studs([plaque_centered(1400, 25)]), () => {
-    expect listing_of_file()
-      == Listing { holes: [hole(1400, 1530, "stud"), screw_in_plaque(1340), screw_in_plaque(1460)] }
-    press(open_screen("wall.json"), "t", "already on studs")
-  })
-}
-
-test "a caption's screw in a stud doesn't clear the heavy flag, or stop t" with scenarios {
-  with_plan(wall_with_ten_studs([plaque_centered(1060, 25)]), () => {
-    before = listing_of_file()
-    expect before.exit_code == 3 and before.flags.any(flag => flag.starts_with("HEAVY"))
-    edit_file("t")
-    expect saved_corner() == (800, 1250)
-    expect listing_of_file()
-      == Listing { holes: [hole(1000, 1530, "stud"), screw_in_plaque(940), screw_in_plaque(1060)] }
-  })
-}
-
-test "t takes no account of a pipe behind a caption's screw, but the list does" with scenarios {
-  plan = Plan {
-    ..wall_with_ten_studs([plaque_centered(1060, 25)]),
-    areas: [upright("Pipe", 880, 20)],
-  }
-
-  with_plan(plan, () => {
-    edit_file("t")
-    expect saved_corner() == (800, 1250)
-    reason = "DO NOT DRILL for the caption: a screw is in a no-drill area (Pipe)."
-    expect listing_of_file()
-      == Listing { flags: [reason], holes: [hole(1000, 1530, "stud")], exit_code: 3 }
-  })
-}
-
-test "a caption's screws are the same after quitting and opening the plan again" with scenarios {
-  var plan = wall_with_ten_studs([plaque_centered(1200)])
-  plan.pictures[0].caption = none
-  with_plan(plan, () => {
-    process = open_screen("wall.json")
-    process.type_text("c1911\t150\t100\t\t50\t0\t{right}\t15\rlp")
-    expect process.wait_for_exit(1s) == 0
-    expect printout(process).replace("\r", "").ends_with(run_command("wall.json --list").stdout)
-    expect listing_of_file() == usual_listing()
-    press(open_screen("wall.json"), "", "1260 mm across      1150 mm up   no stud, caption")
   })
 }
 

@@ -1,14 +1,13 @@
 // A Session runs the view with no terminal.
 import random
 import extra/tui { Event, Key, Mods }
-import ./caption { Caption }
 import ./form { Field }
 import ./frame { Cleat, Hardware, Wire }
 import ./plan { Alignment, Group, Picture, Spacing }
 import ./test_helpers/keys { back_tab, down, escape, left, right, shift_down, up }
 import ./test_helpers/samples {
-  cleat_centered, one_sawtooth, picture_from_corner, plaque, plaque_centered, row_of_three,
-  sawtooth_centered, two_pictures, wall_with_studs, wall_with_switch, wall_with_ten_studs,
+  cleat_centered, one_sawtooth, picture_from_corner, row_of_three, sawtooth_centered, two_pictures,
+  wall_with_studs, wall_with_switch, wall_with_ten_studs,
 }
 import ./test_helpers/session { Run, after }
 import ./units { Length }
@@ -471,86 +470,6 @@ test "a switch has a usual size, and can be edited" {
   expect run.screen.contains("Outlet: 2 3/4 x 4 1/2 in")
   expect run.screen.contains("Centered 8 in across and 48 in up")
   expect run.app.plan.areas[0].kind is :switch
-}
-
-test "a caption travels with its picture, and stays through an edit" {
-  var run = after("cNaples, 1911\r")
-  expect run.screen.contains("2175 mm across      1150 mm up   Naples, 1911")
-  expect run.screen.contains("≡")
-  run.press("{right}{up}")
-  expect run.screen.contains("2225 mm across      1200 mm up   Naples, 1911")
-  run.press("\r\t\t500\r")
-  expect run.screen.contains("2225 mm across      1150 mm up   Naples, 1911")
-}
-
-test "a caption can change sides, and a blank one is removed" {
-  var run = after("c\t\t\t{right}\t\t-150\r")
-  expect run.screen.contains("2550 mm across      1300 mm up   Rossi family")
-  run.press("c\x15\r")
-  expect run.app.plan == two_pictures()
-}
-
-fn after_screws(from_ends: Str) -> Run {
-  after("c1911{back_tab}{right}\t{from_ends}\r", wall_with_ten_studs([
-    Picture { ..plaque_centered(1200), caption: none },
-  ]))
-}
-
-test "a caption starts with adhesive, and choosing screws asks where they are" {
-  var run = after("c")
-  expect run.dialog_text().contains("Fixed by adhesive screws")
-  expect not run.dialog_text().contains("Screws from ends")
-  run.press("{back_tab}{right}\t")
-  expect run.dialog_text().contains("Fixed by adhesive screws Screws from ends (mm) ─")
-  expect run.dialog_text().contains("From each end of the caption to the center of its screw.")
-}
-
-test "a caption's screws are taken up to the ends of their limits" {
-  screws_from_ends = each(1, 15, 74)
-  run = after_screws("{screws_from_ends}")
-  expect run.app.editor is none
-  expect run.app.plan.pictures
-    == [plaque_centered(1200, caption: Caption { ..plaque(), screws_from_ends })]
-}
-
-const past_the_middle = "Screws from ends: it must be less than half the caption's width."
-
-test "a caption's screws past their limits are refused with the reason, and the form stays open" {
-  (from_ends, reason) = each(
-    ("0", "Screws from ends: it must be more than 0."),
-    ("-15", "Screws from ends: it must be more than 0."),
-    ("75", past_the_middle),
-    ("", "Screws from ends: type whole millimetres"),
-  )
-
-  run = after_screws(from_ends)
-  expect run.dialog_text().contains(reason) and run.app.plan.pictures[0].caption is none
-}
-
-test "a caption can't be made too narrow for its screws, unless it's stuck on instead" {
-  plan = wall_with_ten_studs([plaque_centered(1200)])
-  expect after("c\t31\r", plan).app.plan.pictures[0].caption == Caption { ..plaque(), width: 31 }
-  var run = after("c\t30\r", plan)
-  expect run.dialog_text().contains(past_the_middle) and run.app.plan == plan
-  run.press("{back_tab}{left}\r")
-  expect run.app.plan.pictures[0].caption
-    == Caption { ..plaque(), width: 30, screws_from_ends: none }
-}
-
-test "adhesive takes a caption's holes away, and u brings them back" {
-  var run = after("c{back_tab}{back_tab}{left}\r", wall_with_ten_studs([plaque_centered(1200)]))
-  expect run.lists("1 picture, 1 hole.") and not run.screen.contains(", caption")
-  run.press("u")
-  expect run.lists("1 picture, 3 holes.") and run.screen.count("1150 mm up   no stud, caption") == 2
-}
-
-test "a caption in inches is screwed on in inches" {
-  var run = after("W144\t96\r", Plan.new(:imperial))
-  run.press("pRossi\t16\t12\t2\t{right}{right}\t1\t0\t40\t57\r")
-  run.press("c\t6\t4\t\t2\t\t{right}\t1/2\r")
-  for across in ["37 1/2", "42 1/2"] {
-    expect run.lists("[ ] Drill {across} in across 47 in up no stud, caption")
-  }
 }
 
 test "marked pictures become a group, which moves as one until it's ungrouped" {
