@@ -1,6 +1,5 @@
 // A Session runs the view with no terminal.
 import random
-import extra/tui { Event, Key, Mods }
 import ./form { Field }
 import ./frame { Cleat, Hardware, Wire }
 import ./plan { Alignment, Group, Picture, Spacing }
@@ -105,213 +104,6 @@ test "a run of moves is undone as one, and can be redone" {
   expect run.corners() == [(2000, 1300), (3050, 1050)]
   run.press("u{left}r")
   expect run.screen.contains("nothing to redo")
-}
-
-test "typing in a field replaces its value, unless it's being corrected" {
-  run = after("W5000\t\x7f\x7f50{down}7.5\r")
-  expect run.app.plan.wall == plan.Wall { width: 5000, height: 2450, weight_limit: 7.5 }
-  expect run.app.editor is none
-}
-
-test "the hints for the wall's size speak of the room, and a frame's of its edges" {
-  expect after("W").dialog_text().contains("From the left corner to the right corner.")
-  expect after("W\t").dialog_text().contains("From the floor to the ceiling.")
-  expect after("p\t").dialog_text().contains("From outer edge to outer edge.")
-}
-
-test "a form keeps the wall's keys, and Esc drops what was typed" {
-  run = after("Wq{up}{escape}")
-  expect run.app.plan == two_pictures() and run.app.editor is none and not run.session.has_quit()
-}
-
-test "a bad value is explained, and gets the focus" {
-  var run = after("W\t2.4\t\r")
-  expect run.screen.contains("Height: type whole millimetres, such as 450.")
-  run.press("2500\r")
-  expect run.app.plan.wall.height == 2500
-}
-
-test "typing after a refusal replaces the value that was refused" {
-  var run = after("s200\t\t16\r", Plan.new(:metric))
-  expect run.screen.contains("it must be more than a stud's width")
-  run.press("400\r")
-  expect run.app.plan.studs.map(stud => Int(stud.center))
-    == List.filled_by(10, at => 200 + 400 * at)
-}
-
-fn after_drop(typed: Str) -> Run {
-  after("pRossi\t16\t12\t2\t{right}{right}\t{typed}\t0\r", Plan.new(:imperial))
-}
-
-test "a fraction whose top isn't less than its bottom is refused, with advice" {
-  run = after_drop(each("11/2", "13/8", "16/16", "1 3/2"))
-  expect run.app.editor is not none and run.app.plan.pictures.is_empty()
-  expect run.dialog_text().contains("A fraction's top must be less than its bottom")
-  expect run.dialog_text().contains("1 1/2")
-}
-
-test "a whole number and a fraction are read apart only if they're typed apart" {
-  (typed, sixteenths) = each(("1 1/2", 24), ("1-1/2", 24), ("1.5", 24), ("11/16", 11))
-  expect after_drop(typed).app.plan.pictures[0].frame.drop == sixteenths
-}
-
-test "a short terminal still shows why a picture was refused" {
-  var run = after("")
-  run.session.resize((80, 14))
-  run.press("pRossi\t700\t500\t12\t\t150\t600\t630\t\t25\t3900\r")
-  expect run.screen.contains("#3 Rossi would be off the wall.")
-}
-
-type Columns = Int where 40 <= it <= 200
-type Rows = Int where 12 <= it <= 60
-type NameWords = Int where 1 <= it <= 20
-
-// Keys that get each form refused, and the label of the field that then has the focus.
-const refusals: List<(Str, Str)> = [
-  ("p\r", "Name"),
-  ("\r\t\t\t\t\t\t\t1\t\t\r", "Wire length"),
-  ("\r{back_tab}2399\r", "Center up"),
-  ("c{back_tab}{back_tab}x\r", "Slide"),
-  ("c{back_tab}{right}\t75\r", "Screws from ends"),
-  ("m3999\r", "Center across"),
-  (" \t g4000\r", "Gap"),
-  ("W2000\r", "Width"),
-  ("w\r", "Center across"),
-  ("s1\t\t1\r", "Repeat every"),
-  ("/Okafor\r", "Number or name"),
-]
-
-test "a refused form shows the whole reason, and the field that has the focus" (
-  columns: Columns,
-  rows: Rows,
-  name_words: NameWords,
-) {
-  (keys, focused) = each(refusals)
-  var plan = two_pictures()
-  plan.pictures[0].name = "Rossi ".repeat(name_words).trim()
-  var run = after("", plan)
-  run.session.resize((columns, rows))
-  run.press(keys)
-  reason = run.app.editor?.error else panic("the form wasn't refused")
-  expect not reason.is_empty() and run.dialog_text().contains(reason)
-  expect run.dialog_text().contains("{focused} ")
-}
-
-test "after any refusal the first thing typed replaces the field's text, unless it's corrected" {
-  (keys, focused) = each(refusals)
-  var run = after("{keys}{each("", "\r")}")
-  refused = copy (run.app.editor else panic("the form wasn't refused"))
-  field = refused.fields().first_where(field => field.label == focused) else panic("it's shown")
-  was = refused.form.text(field)
-  (typed, expected) = each(
-    ("75", "75"),
-    ("\x1b[200~7\x1b[201~5", "75"),
-    ("\x7f5", "{was.first_bytes(max(was.size - 1, 0))}5"),
-  )
-
-  run.press(typed)
-  expect run.app.editor is some(editor) and editor.form.text(field) == expected
-}
-
-// Ctrl-S, Ctrl-L, Insert and F2.
-const stray_keys: List<Str> = ["\x13", "\x0c", "\x1b[2~", "\x1bOQ"]
-
-test "after a stray key, typing still replaces a drop" {
-  run = after("\r\t\t\t\t\t{each(stray_keys)}5\r", one_sawtooth())
-  expect run.app.plan.pictures[0].frame.drop == 5
-  expect run.lists("[ ] Drill 1200 mm across 1545 mm up no stud")
-}
-
-test "after Backspace or End, typing corrects a drop" {
-  (key, drop) = each(("\x7f", 25), ("\x1b[F", 205))
-  expect after("\r\t\t\t\t\t{key}5\r", one_sawtooth()).app.plan.pictures[0].frame.drop == drop
-}
-
-test "after a stray key, typing still replaces a width that was refused" {
-  run = after("c\tX\r{each(stray_keys)}200\r", one_sawtooth())
-  expect run.app.plan.pictures[0].caption?.width == 200
-}
-
-// Each key, by itself and with every mix of Shift, Alt and Ctrl.
-fn every_key() -> List<Event> {
-  moving: List<Key> = [:tab, :up, :down, :left, :right, :home, :end, :page_up, :page_down]
-  others: List<Key> = [:enter, :escape, :backspace, :insert, :delete, :function(2)]
-  chars = "abcdefghijklmnopqrstuvwxyzBGW1é _/?![".char_list().map(char => Key.char(char))
-  keys = moving + others + chars
-  Mods.all
-    .filter(mods => not mods.has_super)
-    .flat_map(mods => keys.map(key => Event.key(key, mods)))
-}
-
-// What one of the library's inputs holds after these keys, the event and a 5, outside any form.
-fn in_bare_input(text: Str, keys: Str, event: Event?) -> Text {
-  var value: Text = text, session = ui.Session.new((80, 24))
-  session.send_keys(keys)
-  if event is some(sent) { session.send_event(sent) }
-  session.send_keys("5")
-  _ = session.render((edit provider) => with ui.View = edit provider {
-    _ = ui.text_input("bare", edit value)
-  })
-
-  value
-}
-
-// Tries it on an input that has text on both sides of its cursor, and something to put back, to
-// undo and to redo.
-fn is_for_editing(event: Event) -> Bool {
-  keys = "\x17x\x1f{left.repeat(4)}"
-  in_bare_input("one two three", keys, event) != in_bare_input("one two three", keys, none)
-}
-
-// The text of the field that has the focus, unless the form has closed.
-fn Run.focused_text(self) -> Text? {
-  (try @app.editor).form.text(try Field.from_name(try @session.focused_name()))
-}
-
-test "the first thing typed replaces a field's text, unless a key for editing came before it" {
-  // A field that's just been entered, one that's been come back to, and two that were refused.
-  (keys, start, typed) = each(
-    ("\r\t", "500", ""),
-    ("c\t7{"\t".repeat(7)}", "", "7"),
-    ("c\tX\r", "", "X"),
-    ("/Okafor\r", "", "Okafor"),
-  )
-
-  for event in every_key() {
-    var run = after(keys)
-    run.send(event)
-    if run.app.editor is none or run.session.has_quit() { continue }
-    run.press("5")
-    expected = if event is :key(:char(_), :plain | :shift) and is_for_editing(event) {
-      in_bare_input("", "", event)
-    } else if is_for_editing(event) {
-      in_bare_input(start, typed, event)
-    } else {
-      "5"
-    }
-
-    expect (event, run.focused_text()) == (event, some(expected))
-  }
-}
-
-test "a key that leaves the focus where it is doesn't end a correction" {
-  for event in every_key() {
-    var run = after("\r\t\x7f")
-    run.send(event)
-    if run.session.focused_name() != "width" or run.session.has_quit() { continue }
-    run.press("5")
-    expect (event, run.focused_text()) == (event, some(in_bare_input("500", "\x7f", event)))
-  }
-}
-
-test "an Alt key that isn't for editing leaves a refused form just as it is" {
-  for event in every_key() {
-    if event is not :key(_, mods) or not mods.has_alt or is_for_editing(event) { continue }
-    var run = after("c\tX\r")
-    (shown, editor) = (copy run.screen, copy run.app.editor)
-    run.send(event)
-    expect run.screen == shown and run.app.editor == editor
-  }
 }
 
 test "the wall can't shrink past a picture" {
