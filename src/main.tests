@@ -1,4 +1,4 @@
-// These tests run the real main on a simulated machine.
+// The command line, the exit codes and the printout. The other subjects are in src/tests.
 import server/scenarios { CommandResult, run_command }
 import ./test_helpers/keys { up }
 import ./test_helpers/list_model { crowded_wall, expected_printout, unpadded }
