@@ -1,13 +1,11 @@
 #!/usr/bin/env python3
 """Lists a wall of 1,000 plaques and the widest one, and screws each on from the printed list."""
-import json
-import os
 import random
 import re
-import subprocess
+
+from kilometre_wall import HEIGHT, WIDTH, drilling_list, is_piped, random_pipes
 
 random.seed(1)
-WIDTH, HEIGHT = 1_000_000, 3000
 
 
 def plaqued(number, left, width):
@@ -32,31 +30,16 @@ def plaqued(number, left, width):
     return {"number": number, "name": "Family", "frame": frame, "caption": caption, **place}
 
 
-def random_pipe():
-    place = {"left": random.randint(0, WIDTH - 200), "bottom": 0, "width": 200, "height": HEIGHT}
-    return {"name": "Pipe", "kind": "hidden", "clearance": 50, **place}
-
-
 def is_safe(x, y):
-    is_piped = any(pipe["left"] - 50 <= x <= pipe["left"] + 250 for pipe in pipes)
-    return 0 < x < WIDTH and 0 < y < HEIGHT and not is_piped
+    return 0 < x < WIDTH and 0 < y < HEIGHT and not is_piped(pipes, x)
 
 
 pictures = [plaqued(at + 1, at * 1000, random.randint(3, 900)) for at in range(1000)]
 pictures.append(plaqued(1001, WIDTH // 2 - 200, WIDTH))
-studs = [{"center": center, "width": 38} for center in range(200, WIDTH, 400)]
-pipes = [random_pipe() for _ in range(200)]
-wall = {"width": WIDTH, "height": HEIGHT, "weight_limit": 10}
-with open("wall.json", "w") as file:
-    plan = {"units": "metric", "wall": wall, "studs": studs, "areas": pipes, "pictures": pictures}
-    json.dump(plan, file)
-
-command = [os.environ["PROGRAM"], "wall.json", "--list"]
-run = subprocess.run(command, capture_output=True, text=True, timeout=60)
-assert run.returncode == 3, run.stderr
-heading, *entries = run.stdout.split("\n\n")
-assert len(entries) == len(pictures)
-assert f"1,001 pictures, {run.stdout.count('[ ] Drill'):,} holes." in heading
+pipes = random_pipes()
+heading, entries = drilling_list(pictures, pipes)
+holes = sum(entry.count("[ ] Drill") for entry in entries)
+assert f"1,001 pictures, {holes:,} holes." in heading
 
 screwed = 0
 for picture, entry in zip(pictures, entries):

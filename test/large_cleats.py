@@ -1,13 +1,11 @@
 #!/usr/bin/env python3
 """Lists a wall of 1,000 cleats and the longest one, and fixes each from the printed list alone."""
-import json
-import os
 import random
 import re
-import subprocess
+
+from kilometre_wall import LIMIT, WIDTH, drilling_list, is_piped, random_pipes
 
 random.seed(1)
-WIDTH, HEIGHT, LIMIT = 1_000_000, 3000, 10
 
 
 def cleated(number, left, width, length):
@@ -29,24 +27,9 @@ def random_picture(number):
     return cleated(number, (number - 1) * 1000, width, random.randint(100, width))
 
 
-def random_pipe():
-    place = {"left": random.randint(0, WIDTH - 200), "bottom": 0, "width": 200, "height": HEIGHT}
-    return {"name": "Pipe", "kind": "hidden", "clearance": 50, **place}
-
-
 pictures = [random_picture(number) for number in range(1, 1001)] + [cleated(1001, 0, WIDTH, WIDTH)]
-studs = [{"center": center, "width": 38} for center in range(200, WIDTH, 400)]
-pipes = [random_pipe() for _ in range(200)]
-wall = {"width": WIDTH, "height": HEIGHT, "weight_limit": LIMIT}
-with open("wall.json", "w") as file:
-    plan = {"units": "metric", "wall": wall, "studs": studs, "areas": pipes, "pictures": pictures}
-    json.dump(plan, file)
-
-command = [os.environ["PROGRAM"], "wall.json", "--list"]
-run = subprocess.run(command, capture_output=True, text=True, timeout=60)
-assert run.returncode == 3, run.stderr
-entries = run.stdout.split("\n\n")[1:]
-assert len(entries) == len(pictures)
+pipes = random_pipes()
+_, entries = drilling_list(pictures, pipes)
 
 hung = 0
 for picture, entry in zip(pictures, entries):
@@ -70,7 +53,7 @@ for picture, entry in zip(pictures, entries):
         assert (x - along, y + cleat["screws_below"]) == (left, top), entry
         assert 20 <= along <= cleat["length"] - 20, entry
         assert not 19 - 10 < abs(x % 400 - 200) < 19 + 10, entry
-        assert not any(pipe["left"] - 50 <= x <= pipe["left"] + 250 for pipe in pipes), entry
+        assert not is_piped(pipes, x), entry
 
 assert 800 < hung < 1000, hung
 assert entries[-1].count("Drill") > 2000

@@ -1,14 +1,12 @@
 #!/usr/bin/env python3
 """Lists a wall of 1,000 pictures, and hangs each one from the printed holes alone."""
-import json
 import math
-import os
 import random
 import re
-import subprocess
+
+from kilometre_wall import LIMIT, STUDS, drilling_list, is_piped, random_pipes
 
 random.seed(1)
-WIDTH, HEIGHT, LIMIT = 1_000_000, 3000, 10
 
 
 def random_picture(number):
@@ -31,11 +29,6 @@ def random_picture(number):
     return {"number": number, "name": "Family", "frame": frame, "left": left, "bottom": bottom}
 
 
-def random_pipe():
-    place = {"left": random.randint(0, WIDTH - 200), "bottom": 0, "width": 200, "height": HEIGHT}
-    return {"name": "Pipe", "kind": "hidden", "clearance": 50, **place}
-
-
 def top_edge(frame, holes):
     """Lets the frame down onto its hooks, until the wire is taut."""
     rest = holes[0][1] - frame["hook_offset"]
@@ -51,18 +44,8 @@ def top_edge(frame, holes):
 
 
 pictures = [random_picture(number) for number in range(1, 1001)]
-studs = [{"center": center, "width": 38} for center in range(200, WIDTH, 400)]
-pipes = [random_pipe() for _ in range(200)]
-wall = {"width": WIDTH, "height": HEIGHT, "weight_limit": LIMIT}
-with open("wall.json", "w") as file:
-    plan = {"units": "metric", "wall": wall, "studs": studs, "areas": pipes, "pictures": pictures}
-    json.dump(plan, file)
-
-command = [os.environ["PROGRAM"], "wall.json", "--list"]
-run = subprocess.run(command, capture_output=True, text=True, timeout=60)
-assert run.returncode == 3, run.stderr
-entries = run.stdout.split("\n\n")[1:]
-assert len(entries) == len(pictures)
+pipes = random_pipes()
+_, entries = drilling_list(pictures, pipes)
 
 hung = 0
 for picture, entry in zip(pictures, entries):
@@ -76,8 +59,8 @@ for picture, entry in zip(pictures, entries):
     hung += 1
     assert abs(top_edge(frame, holes) - picture["bottom"] - frame["height"]) <= 0.5, entry
     for x, _ in holes:
-        assert not any(pipe["left"] - 50 <= x <= pipe["left"] + 250 for pipe in pipes), entry
-    on_studs = all(any(abs(x - stud["center"]) <= 19 - 10 for stud in studs) for x, _ in holes)
+        assert not is_piped(pipes, x), entry
+    on_studs = all(any(abs(x - stud["center"]) <= 19 - 10 for stud in STUDS) for x, _ in holes)
     assert ("HEAVY" in entry) == (frame["weight"] > LIMIT and not on_studs), entry
 
 assert 800 < hung < 1000, hung
