@@ -1,6 +1,6 @@
 // The screen's header and pages, and choosing what it shows. The other subjects are in src/tests.
 import ./test_helpers/keys { back_tab, escape, right }
-import ./test_helpers/samples { picture_from_corner, wall_with_switch }
+import ./test_helpers/samples { one_sawtooth, picture_from_corner, wall_with_switch }
 import ./test_helpers/session { after }
 
 fn header_of(plan: Plan, keys: Str) -> Text { after(keys, plan).screen.lines()[0] }
@@ -20,6 +20,11 @@ test "Tab goes through the pictures, the areas and the studs, and round again" {
 
 test "zoom stops at both ends" {
   expect after("--+").screen.contains("zoom x2") and after("+".repeat(9)).app.zoom == 5
+}
+
+test "= zooms in as + does" {
+  expect header_of(one_sawtooth(), "=").contains("zoom x2")
+  expect after("=", one_sawtooth()).screen == after("+", one_sawtooth()).screen
 }
 
 test "at 80 columns the header shows the zoom, and cuts nothing short" {

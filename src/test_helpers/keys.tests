@@ -6,4 +6,5 @@ pub const right = "\x1b[C"
 pub const left = "\x1b[D"
 pub const shift_down = "\x1b[1;2B"
 pub const back_tab = "\x1b[Z"
+pub const delete = "\x1b[3~"
 pub const escape = "\x1b"

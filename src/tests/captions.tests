@@ -1,6 +1,7 @@
 // Captions: entering one, how it follows its picture, and its screws in the list.
 import server/scenarios { run_command }
 import ../caption { Caption, Side }
+import ../frame { Frame }
 import ../plan { Picture, Plan }
 import ../test_helpers/keys { back_tab, left, right, up }
 import ../test_helpers/list_model { unpadded }
@@ -127,6 +128,25 @@ test "a caption's screws follow its side, and aren't hooks that show" with scena
   screws = [first, second].map(across => screw_in_plaque(across, height: height))
   expect listing_of(wall_with_ten_studs([plaque_centered(1200, caption: plaque(side))]))
     == Listing { holes: [hole(1200, 1530, "no stud")] + screws }
+}
+
+test "a hole that a hook and a caption's screw share is listed twice" with scenarios {
+  var picture = plaque_centered(1200, caption: Caption { ..plaque(:above), gap: 0 })
+  picture.frame = Frame { ..picture.frame, hardware: :d_rings(120), drop: 0, hook_offset: 50 }
+  hooks = [1140, 1260].map(across => hole(across, 1600, "no stud"))
+  screws = [1140, 1260].map(across => screw_in_plaque(across, height: 1600))
+  expect listing_of(wall_with_ten_studs([picture]))
+    == Listing { flags: ["A hook will show above the frame."], holes: hooks + screws }
+}
+
+test "a caption over a switch keeps its holes, with a warning, if its screws are clear"
+    with scenarios {
+  picture = plaque_centered(1200, caption: Caption { ..plaque(), width: 300 })
+  run = after("w\t\t\t1200\t1150\r", wall_with_ten_studs([picture]))
+  expect listing_of(run.app.plan) == Listing {
+    flags: ["It or its caption covers a switch or outlet (Switch)."],
+    holes: [hole(1200, 1530, "no stud"), screw_in_plaque(1065), screw_in_plaque(1335)],
+  }
 }
 
 test "a heavy frame's caption needs no studs" with scenarios {

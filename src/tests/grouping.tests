@@ -1,6 +1,6 @@
 // Rows and columns: making one, moving it, and editing one of its members.
 import ../plan { Alignment, Group, Picture, Plan, Spacing }
-import ../test_helpers/keys { back_tab, left, right, up }
+import ../test_helpers/keys { back_tab, delete, left, right, up }
 import ../test_helpers/samples {
   one_sawtooth, sawtooth_centered, two_pictures, wall_with_ten_studs,
 }
@@ -24,6 +24,16 @@ fn sawtooth_column() -> Plan {
     ..sawtooth_centered(1200, number: u32(at + 1)),
     bottom: 1250 - 400 * at,
     group,
+  }))
+}
+
+// #1 and #2 are one row, and #3 and #4 are another.
+fn two_rows() -> Plan {
+  spacing = Spacing { direction: :row, gap: 100, alignment: :centers }
+  centers = [500, 1000, 2000, 2500]
+  wall_with_ten_studs(List.filled_by(4, at => Picture {
+    ..sawtooth_centered(centers[at], number: u32(at + 1)),
+    group: Group { id: u32(1 + at / 2), spacing },
   }))
 }
 
@@ -56,6 +66,17 @@ test "a group needs two pictures, and can't be placed off the wall" {
   expect after("g").screen.contains("Mark two or more pictures")
   run = after(" \t m3500\r")
   expect run.screen.contains("would be off the wall") and run.app.plan == two_pictures()
+}
+
+test "G ungroups the marked picture's group, and not the selected one's" {
+  run = after(" \t\tG", two_rows())
+  expect run.app.plan.pictures.map(picture => picture.group?.id) == [none, none, 2, 2]
+}
+
+test "x and Delete remove the selected picture, and not the marked one" {
+  run = after(" \t\t{each("x", delete)}", two_rows())
+  expect run.app.plan.pictures.map(picture => picture.number) == [1, 2, 4]
+  expect run.app.marked.is_empty() and run.hooks() == [(500, 1530), (1000, 1530), (2500, 1530)]
 }
 
 test "a group stays even when a frame in it is resized" {

@@ -3,10 +3,12 @@ import ../form { Field }
 import ../frame { Cleat, Hardware, Wire }
 import ../geometry { Point }
 import ../plan { Plan }
+import ../report
 import ../test_helpers/keys { back_tab, left, right, up }
 import ../test_helpers/machine { press }
 import ../test_helpers/samples {
-  cleat_centered, picture_from_corner, two_pictures, wall_with_switch, wall_with_ten_studs,
+  cleat_centered, picture_from_corner, sawtooth_centered, two_pictures, wall_with_switch,
+  wall_with_ten_studs,
 }
 import ../test_helpers/session { Run, after }
 
@@ -16,6 +18,12 @@ fn one_wire() -> Plan {
   picture.frame.hardware = :wire(Wire { span: 600, length: 630 })
   (picture.frame.drop, picture.frame.hook_offset) = (150, 25)
   wall_with_ten_studs([picture])
+}
+
+fn three_sawtooths() -> Plan {
+  wall_with_ten_studs(
+    List.filled_by(3, at => sawtooth_centered(700 + 500 * at, number: u32(at + 1)))
+  )
 }
 
 const to_hangs_by = "\r\t\t\t\t"
@@ -60,12 +68,26 @@ test "removing a picture keeps the others' numbers, and can be undone" {
   expect run.app.plan == two_pictures() and run.app.selected == :picture(0)
 }
 
+test "a new picture takes the lowest free number, and is listed last" {
+  run = after("\txpOkafor\t400\t300\t2\t{right}{right}\t20\t0\t3000\t1400\r", three_sawtooths())
+  titles = report.drilling_list(run.app.plan).filter(line => line.starts_with("#"))
+  expect titles.map(title => title.cut(':').0)
+    == ["#1 Rossi family", "#3 Rossi family", "#2 Okafor"]
+}
+
 test "a picture is found by its number, or by part of its name" {
   var plan = two_pictures()
   (plan.pictures[0].name, plan.pictures[1].name) = ("Rossi, 1921", "Nguyễn family")
   expect after(each("/2\r", "/#2\r", "/NGUYỄN\r"), plan).app.selected == :picture(1)
   expect after("\t/1921\r", plan).app.selected == :picture(0)
   expect after("/Okafor\r", plan).screen.contains("no picture matches")
+}
+
+test "a search finds only the first match, and needs a name's exact accents" {
+  var plan = three_sawtooths()
+  plan.pictures[2].name = "Nguyễn family"
+  expect after(each("\t/Rossi\r", "\t/Rossi\r/Rossi\r"), plan).app.selected == :picture(0)
+  expect after("\t/Nguyen\r", plan).dialog_text().contains("no picture matches")
 }
 
 test "choosing D-rings drops the questions about wire" {

@@ -1,8 +1,10 @@
 // Saving a plan in its own file.
-import server/scenarios { becomes_true, start_command }
+import json
+import server/scenarios { becomes_true, read_file, run_command, start_command }
+import ../plan { Picture, Plan }
 import ../test_helpers/keys { right, up }
-import ../test_helpers/machine { open_screen, press, saved_corner, screen, with_plan }
-import ../test_helpers/samples { one_picture }
+import ../test_helpers/machine { edit_file, open_screen, press, saved_corner, screen, with_plan }
+import ../test_helpers/samples { one_picture, sawtooth_centered, wall_with_ten_studs }
 
 test "the last move is saved however the program ends" with scenarios {
   with_plan(one_picture(), () => {
@@ -23,6 +25,16 @@ test "a move is saved within a moment, without quitting" with scenarios {
   with_plan(one_picture(), () => {
     press(open_screen("wall.json"), up, "1620 mm up")
     expect becomes_true(500ms, () => saved_corner() == (2000, 1250))
+  })
+}
+
+test "a direction mark in a name is printed as U+FFFD, but saved whole" with scenarios {
+  picture = Picture { ..sawtooth_centered(1200), name: "Levi\u{200f}" }
+  with_plan(wall_with_ten_studs([picture]), () => {
+    expect run_command("wall.json --list").stdout.contains("#1 Levi\u{fffd}: 400 x 300 mm")
+    edit_file(up)
+    saved = json.decode<Plan>(read_file("wall.json") else panic("it's gone"))
+    expect saved.pictures == [Picture { ..picture, bottom: 1300 }]
   })
 }
 
