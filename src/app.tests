@@ -6,14 +6,14 @@ import ./plan { Alignment, Direction, Group, Picture, Spacing, Wall }
 import ./test_helpers/samples { sawtooth_centered }
 
 // A frame's place and size, as if its group were a row.
-type Member { start: Int, length: Int, side: Int, size: Int }
+type Member { start: Int, length: Int, low_edge: Int, size: Int }
 
 const room = 40
 
 fn Member.picture(self, number: Size, spacing: Spacing) -> Picture {
   (left, width, bottom, height) = match spacing.direction {
-    :row => (@start, @length, @side, @size)
-    :column => (@side, @size, @start, @length)
+    :row => (@start, @length, @low_edge, @size)
+    :column => (@low_edge, @size, @start, @length)
   }
 
   frame = Frame { width, height, weight: 2, hardware: :sawtooth, drop: 0, hook_offset: 0 }
@@ -55,7 +55,7 @@ test "an edit keeps its group's line unless a center is typed, and counts the ot
   var was = List<Member>(), start = rng.below(5)
   for at in 0..2 + rng.below(3) {
     (length, size) = (1 + rng.below(7), 2 + 2 * rng.below(4) - at % 2)
-    was.push(Member { start, length, side: line - to_line(size, alignment, rounds_up), size })
+    was.push(Member { start, length, low_edge: line - to_line(size, alignment, rounds_up), size })
     start += length + spacing.gap
   }
 
@@ -65,7 +65,7 @@ test "an edit keeps its group's line unless a center is typed, and counts the ot
     (if rng.below(2) == 0 { own.length } else { 1 + rng.below(12) }, 1 + rng.below(24))
   slide = if rng.below(4) == 0 { rng.below(5) - 2 } else { 0 }
   lift = if rng.below(4) == 0 and not rounds_up { rng.below(5) - 2 } else { 0 }
-  (along, across) = (own.start + own.length / 2 + slide, own.side + own.size / 2 + lift)
+  (along, across) = (own.start + own.length / 2 + slide, own.low_edge + own.size / 2 + lift)
 
   var now = copy was
   (now[index].length, now[index].size) = (length, size)
@@ -80,7 +80,7 @@ test "an edit keeps its group's line unless a center is typed, and counts the ot
 
   new_line = if lift == 0 { line } else { across - size / 2 + to_line(size, alignment) }
   for edit member in now {
-    member.side = new_line - to_line(member.size, alignment, rounds_up)
+    member.low_edge = new_line - to_line(member.size, alignment, rounds_up)
   }
 
   before = plan_of(was, spacing)
@@ -97,7 +97,7 @@ test "an edit keeps its group's line unless a center is typed, and counts the ot
   for at, field in [Field.width, :height, :across, :up] { editor.form.set_length(field, typed[at]) }
 
   fits = now.all(member => {
-    0 <= member.start <= room - member.length and 0 <= member.side <= room - member.size
+    0 <= member.start <= room - member.length and 0 <= member.low_edge <= room - member.size
   })
 
   if not fits {

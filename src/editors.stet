@@ -7,6 +7,7 @@ import ./form { Field, Form, invalid }
 import ./geometry { Point }
 import ./group_form
 import ./groups
+import ./picture_edits
 import ./picture_form
 import ./plan { AreaKind, Direction, Item, Picture, Plan, has_distinct_numbers, is_sound }
 import ./wall_forms
@@ -104,7 +105,7 @@ pub fn Editor.apply(self, edit plan: Plan) -> Item? {
   match @subject {
     :wall => plan.wall = wall_forms.read_wall(@form)
     :new_picture => {
-      plan.pictures.push(picture_form.read(@form, plan.unused_number()))
+      picture_edits.add(@form, edit plan)
       return :picture(plan.pictures.size - 1)
     }
     :new_area(kind) => {
@@ -116,10 +117,7 @@ pub fn Editor.apply(self, edit plan: Plan) -> Item? {
       plan.studs.append(wall_forms.read_studs(@form, plan.wall))
       return :stud(first)
     }
-    :existing(:picture(index)) => {
-      picture = picture_form.read_edited(@form, plan, index)
-      groups.replace_picture(edit plan, index, picture)
-    }
+    :existing(:picture(index)) => picture_edits.update(@form, edit plan, index)
     :existing(:area(index)) =>
       plan.areas[index] = wall_forms.read_area(@form, plan.areas[index].kind)
     :existing(:stud(index)) => plan.studs[index] = wall_forms.read_stud(@form)

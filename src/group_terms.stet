@@ -24,7 +24,7 @@ spec fn room_for(pictures: [Picture], i: Int, spacing: Spacing) -> Int {
 }
 
 // Where a picture's low edge is when it's on `line`.
-spec fn side_of(picture: Picture, spacing: Spacing, line: Int) -> Int {
+spec fn low_edge_at(picture: Picture, spacing: Spacing, line: Int) -> Int {
   size = size_of(picture, turned(spacing.direction))
   match spacing.alignment {
     :centers => line - size / 2
@@ -33,17 +33,17 @@ spec fn side_of(picture: Picture, spacing: Spacing, line: Int) -> Int {
   }
 }
 
-// With no new line, it stays where it is.
-spec fn new_side(picture: Picture, spacing: Spacing, line: Int?) -> Int {
-  if line is some(at) {
-    side_of(picture, spacing, at)
+// On a line that's kept, it stays where it is.
+spec fn new_low_edge(picture: Picture, spacing: Spacing, line: Line) -> Int {
+  if line is :at(at) {
+    low_edge_at(picture, spacing, at)
   } else {
     start_of(picture, turned(spacing.direction))
   }
 }
 
-spec fn can_place(picture: Picture, spacing: Spacing, start: Int, line: Int?) -> Bool {
-  0 <= start <= max_length and 0 <= new_side(picture, spacing, line) <= max_length
+spec fn can_place(picture: Picture, spacing: Spacing, start: Int, line: Line) -> Bool {
+  0 <= start <= max_length and 0 <= new_low_edge(picture, spacing, line) <= max_length
 }
 
 spec fn is_placed(
@@ -51,11 +51,11 @@ spec fn is_placed(
   after: Picture,
   spacing: Spacing,
   start: Int,
-  line: Int?,
+  line: Line,
 ) -> Bool {
   after == Picture { ..before, left: after.left, bottom: after.bottom }
     and start_of(after, spacing.direction) == start
-    and start_of(after, turned(spacing.direction)) == new_side(before, spacing, line)
+    and start_of(after, turned(spacing.direction)) == new_low_edge(before, spacing, line)
 }
 
 spec fn middle_of(pictures: [Picture], i: Int, direction: Direction) -> Int {
@@ -175,9 +175,9 @@ spec fn can_respace(plan: Plan, index: Size, edited: Picture) -> Bool {
     if i != index and edited.group is some(group) and was[i].group == group {
       (direction, across) = (group.spacing.direction, turned(group.spacing.direction))
       start = respaced_start(was[i], was[index], edited, direction)
-      side = new_side(was[i], group.spacing, new_line(was, group, edited))
+      low_edge = new_low_edge(was[i], group.spacing, new_line(was, group, edited))
       0 <= start <= length_of(plan.wall, direction) - size_of(was[i], direction)
-        and 0 <= side <= length_of(plan.wall, across) - size_of(was[i], across)
+        and 0 <= low_edge <= length_of(plan.wall, across) - size_of(was[i], across)
     }
   }
 }
@@ -197,7 +197,7 @@ spec fn respaced_start(
 }
 
 spec fn line_of(picture: Picture, spacing: Spacing) -> Int {
-  start_of(picture, turned(spacing.direction)) - side_of(picture, spacing, 0)
+  start_of(picture, turned(spacing.direction)) - low_edge_at(picture, spacing, 0)
 }
 
 // Says that `edited` is on the line that one of the group's members was on, and in line with them
@@ -212,8 +212,8 @@ spec fn keeps_line(was: [Picture], group: Group, edited: Picture) -> Bool {
 }
 
 // The line that an edit takes its group to, unless it keeps the one that it had.
-spec fn new_line(was: [Picture], group: Group, edited: Picture) -> Int? {
-  if keeps_line(was, group, edited) { none } else { line_of(edited, group.spacing) }
+spec fn new_line(was: [Picture], group: Group, edited: Picture) -> Line {
+  if keeps_line(was, group, edited) { :kept } else { :at(line_of(edited, group.spacing)) }
 }
 
 // Says that the picture at `index` is in no group, and that the rest of the one that it was in are

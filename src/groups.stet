@@ -7,13 +7,16 @@ import ./evenness {
   are_even, are_in_line, comes_after, comes_next, gap_between, has_whole_groups, is_in_place,
   size_of, start_of, turned,
 }
-import ./frame { Frame }
 import ./geometry { Rect }
 import ./plan {
   Alignment, Direction, Group, Picture, Plan, Refusal, Spacing, Wall, fits_its_wall,
   has_no_short_cleat, is_on_wall, is_sound, off_wall,
 }
 import ./units { Length, max_length }
+
+// Where a group's edges or centers line up once it's laid out. On a line that's kept, its members
+// only move along.
+pub type Line = kept | at(Int)
 
 // Where something starts and how long it is, in one direction.
 type Extent { low: Int, size: Int }
@@ -36,6 +39,11 @@ fn Extent.line(self, alignment: Alignment) -> Int {
     :low_edges => @low
     :high_edges => @low + @size
   }
+}
+
+// Where the low edge of something of this size is, when it's on the line.
+fn low_edge_for(size: Int, alignment: Alignment, line: Int) -> Int {
+  line - Extent { low: 0, size }.line(alignment)
 }
 
 // Returns these pictures along with the rest of their groups, each once.
@@ -97,7 +105,7 @@ fn space_evenly(edit plan: Plan, chosen: [Size], spacing: Spacing) {
   order = in_order(plan, chosen, spacing.direction)
   prove span_of(was, order, spacing) == span_of(was, chosen, spacing)
   proof spans_grow(was, order, spacing)
-  line_up(edit plan, order, spacing, start, line)
+  line_up(edit plan, order, spacing, start, :at(line))
   prove if fits_its_wall(old plan) { fits_its_wall(plan) }
   set_group(edit plan, chosen, Group { id: plan.unused_group_id(), spacing })
   prove is_run(plan.pictures, order, spacing)
@@ -132,42 +140,76 @@ pub fn ungroup(edit plan: Plan, chosen: [Size]) {
   set_group(edit plan, chosen, none)
 }
 
-// Where the low edge of the group's member at `index` has to be, if it's given this frame, for the
-// group to keep its line.
-pub fn side_on_line(plan: Plan, index: Size, frame: Frame) -> Int {
+// Decides where the member at `index` goes across its group's line once it's `resized`, and what
+// becomes of that line. It stays on the line unless a low edge was typed for it, and if that takes
+// it off the line, the line follows. Returns its low edge and the line.
+pub fn place_across(
+  plan: Plan,
+  index: Size,
+  resized: Picture,
+  typed_edge: Length?,
+) -> (Length, Line) {
   require index < plan.pictures.size
 
-  claim if are_even(plan.pictures) and plan.pictures[index].group is some(group) {
+  claim if succeeds and typed_edge is some(typed) { result.0 == typed }
+  claim if succeeds and typed_edge is none { result.1 is :kept }
+  claim if succeeds and are_even(plan.pictures) and plan.pictures[index].group is some(group) {
     every edited: Picture {
-      if edited.frame == frame {
+      if edited.frame == resized.frame
+          and start_of(edited, turned(group.spacing.direction)) == result.0 {
+        result.1 == new_line(plan.pictures, group, edited)
+      }
+    }
+  }
+
+  group = plan.pictures[index].group else panic("only a group has a line")
+  size = crosswise(resized.outline(), group.spacing.direction).size
+  on_line = low_edge_on_line(plan, index, group, size)
+  low = typed_edge else Length.of(on_line) else fail off_wall(resized.title())
+  (
+    low,
+    if low == on_line { :kept } else { :at(Extent { low, size }.line(group.spacing.alignment)) },
+  )
+}
+
+// Where the low edge of the group's member at `index` has to be, if it's given this size across the
+// line, for the group to keep that line.
+fn low_edge_on_line(plan: Plan, index: Size, group: Group, size: Int) -> Int {
+  require index < plan.pictures.size
+
+  claim if are_even(plan.pictures) and plan.pictures[index].group == group {
+    every edited: Picture {
+      if size_of(edited, turned(group.spacing.direction)) == size {
         keeps_line(plan.pictures, group, edited)
           == (start_of(edited, turned(group.spacing.direction)) == result)
       }
     }
   }
 
-  group = plan.pictures[index].group else panic("only a group has a line")
   Spacing { direction, alignment, .. } = group.spacing
-  size = crosswise(frame.outline(0, 0), direction).size
   line = crosswise(plan.pictures[index].outline(), direction).line(alignment)
-  side = line - Extent { low: 0, size }.line(alignment)
-  if alignment is not :centers { return side }
+  low = low_edge_for(size, alignment, line)
+  if alignment is not :centers { return low }
 
   // Centers need only be within half a tick, so a file's may have been rounded the other way.
   for picture in plan.pictures {
     if picture.group != group { continue }
     other = crosswise(picture.outline(), direction)
-    half_ticks = (2 * side + size) - (2 * other.low + other.size)
-    if half_ticks.abs() > 1 { return side - half_ticks.sign() }
+    half_ticks = (2 * low + size) - (2 * other.low + other.size)
+    if half_ticks.abs() > 1 { return low - half_ticks.sign() }
   }
 
-  side
+  low
 }
 
-// Puts `picture` in place of the one at `index`, and spaces the rest of its group around it. If it
-// has left their line, they follow it.
-pub fn replace_picture(edit plan: Plan, index: Size, picture: Picture) {
+// Puts `picture` in place of the one at `index`, and spaces the rest of its group around it, on the
+// line that `place_across` gave.
+pub fn replace_picture(edit plan: Plan, index: Size, picture: Picture, line: Line) {
   require index < plan.pictures.size
+  proved require if is_sound(plan) and picture.group is some(group) {
+    line == new_line(plan.pictures, group, picture)
+  }
+
   spec was = (old plan).pictures
   spec is_edit =
     is_sound(old plan) and picture.group == was[index].group and picture.number == was[index].number
@@ -194,11 +236,8 @@ pub fn replace_picture(edit plan: Plan, index: Size, picture: Picture) {
   prove if is_edit { is_run(was, order, spacing) } by { even_is_run(was, order, spacing) }
   prove if is_edit { are_at_spans(was, order, spacing) } by { run_is_at_spans(was, order, spacing) }
   outline = picture.outline()
-  across = crosswise(outline, spacing.direction)
-  is_on_line = across.low == side_on_line(plan, index, picture.frame)
   plan.pictures[index] = picture
   start = along(outline, spacing.direction).low - length_with_gaps(plan, order[..at], spacing)
-  line: Int? = if is_on_line { none } else { across.line(spacing.alignment) }
   spec edited = plan.pictures
   prove if is_edit {
     every k in 0..order.size {
@@ -274,9 +313,8 @@ fn length_with_gaps(plan: Plan, members: [Size], spacing: Spacing) -> Int {
   members.sum(index => along(plan.pictures[index].outline(), spacing.direction).size + spacing.gap)
 }
 
-// Places the pictures one after another from `start`, with their edges or centers on `line`. If
-// that's none, they only move along.
-fn line_up(edit plan: Plan, order: [Size], spacing: Spacing, start: Int, line: Int?) {
+// Places the pictures one after another from `start`, with their edges or centers on `line`.
+fn line_up(edit plan: Plan, order: [Size], spacing: Spacing, start: Int, line: Line) {
   proved require has_no_repeats(order)
   proved require every i in order { i < plan.pictures.size }
   spec was = (old plan).pictures
@@ -295,7 +333,7 @@ fn line_up(edit plan: Plan, order: [Size], spacing: Spacing, start: Int, line: I
     }
   }
 
-  claim if succeeds and (line is not none or are_all_in_line(was, order, spacing)) {
+  claim if succeeds and (line is :at(_) or are_all_in_line(was, order, spacing)) {
     is_run(plan.pictures, order, spacing)
   }
 
@@ -314,13 +352,13 @@ fn line_up(edit plan: Plan, order: [Size], spacing: Spacing, start: Int, line: I
   }
 }
 
-fn placed(picture: Picture, spacing: Spacing, start: Int, line: Int?) -> Picture {
+fn placed(picture: Picture, spacing: Spacing, start: Int, line: Line) -> Picture {
   claim succeeds == can_place(picture, spacing, start, line)
   claim if succeeds { is_placed(picture, result, spacing, start, line) }
 
   Extent { low, size } = crosswise(picture.outline(), spacing.direction)
-  side = if line is some(at) { at - Extent { low: 0, size }.line(spacing.alignment) } else { low }
-  (x, y) = if spacing.direction is :row { (start, side) } else { (side, start) }
+  low_edge = if line is :at(at) { low_edge_for(size, spacing.alignment, at) } else { low }
+  (x, y) = if spacing.direction is :row { (start, low_edge) } else { (low_edge, start) }
   left = Length.of(x) else fail off_wall(picture.title())
   bottom = Length.of(y) else fail off_wall(picture.title())
   Picture { ..picture, left, bottom }

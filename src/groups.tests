@@ -42,7 +42,7 @@ test "a row slides to fit the wall, and is refused if it can't" {
 test "a frame that's widened pushes its neighbors apart" {
   var plan = grouped(row), wider = copy plan.pictures[2]
   (wider.left, wider.frame.width) = (1700, 600)
-  replace_picture(edit plan, 2, wider)
+  replace_picture(edit plan, 2, wider, :kept)
   expect corners(plan) == [(2400, 1100), (1100, 1200), (1700, 1200)]
 }
 
@@ -73,7 +73,7 @@ test "grouping one member of a group takes in the rest" {
 test "a frame can be widened until its neighbor reaches the corner" {
   var plan = grouped(row), wider = copy plan.pictures[2]
   (wider.left, wider.frame.width) = (600, 1600)
-  replace_picture(edit plan, 2, wider)
+  replace_picture(edit plan, 2, wider, :kept)
   expect corners(plan) == [(2300, 1100), (0, 1200), (600, 1200)]
-  expect replace_picture(edit plan, 2, Picture { ..wider, left: 599 }) fails Refusal { .. }
+  expect replace_picture(edit plan, 2, Picture { ..wider, left: 599 }, :kept) fails Refusal { .. }
 }

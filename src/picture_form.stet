@@ -2,8 +2,7 @@
 import ./form { Field, Form, HardwareKind, invalid }
 import ./frame { Cleat, Frame, Hardware, Wire, shortest_cleat }
 import ./geometry { Point }
-import ./groups
-import ./plan { Picture, Plan, off_wall }
+import ./plan { Picture, Plan }
 import ./units { Length, PositiveLength, ticks_per_inch }
 
 pub fn fields(form: Form) -> List<Field> {
@@ -70,39 +69,11 @@ table kind_of(hardware: Hardware) -> HardwareKind {
   :cleat(_)   => :cleat
 }
 
-pub fn read(form: Form, number: u32) -> Picture {
-  name = form.words(:name)
-  frame = read_frame(form)
-  (left, bottom) = form.corner(frame.width, frame.height)
-  Picture { number, name, frame, left, bottom }
-}
+// Returns the name and the frame. The center is left for picture_edits.stet, since what it means
+// depends on the picture's group. The fields are read in the order that they're shown, so the first
+// mistake is the one reported.
+pub fn read(form: Form) -> (Text, Frame) { (form.words(:name), read_frame(form)) }
 
-// Reads an edit to the picture at `index`. In a group it stays on the group's line, unless its
-// center across that line has been changed.
-pub fn read_edited(form: Form, plan: Plan, index: Size) -> Picture {
-  was = plan.pictures[index]
-  resized = Picture { ..was, name: form.words(:name), frame: read_frame(form) }
-  (direction, center) = (was.group?.spacing.direction, was.outline().center())
-  left = if direction == :column and form.length(:across) == center.x {
-    edge_on_line(plan, index, resized)
-  } else {
-    form.edge(:across, resized.frame.width)
-  }
-
-  bottom = if direction == :row and form.length(:up) == center.y {
-    edge_on_line(plan, index, resized)
-  } else {
-    form.edge(:up, resized.frame.height)
-  }
-
-  Picture { ..resized, left, bottom }
-}
-
-fn edge_on_line(plan: Plan, index: Size, resized: Picture) -> Length {
-  Length.of(groups.side_on_line(plan, index, resized.frame)) else fail off_wall(resized.title())
-}
-
-// The fields are read in the order that they're shown, so the first mistake is the one reported.
 fn read_frame(form: Form) -> Frame {
   width = form.positive_length(:width)
   height = form.positive_length(:height)

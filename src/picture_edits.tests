@@ -2,20 +2,28 @@ import ./form { Invalid }
 import ./test_helpers/samples { picture_from_corner, wall_with_switch }
 import ./units { Units }
 
+fn added(form: Form) -> List<Picture> {
+  var plan = wall_with_switch()
+  add(form, edit plan)
+  plan.pictures
+}
+
 test "a form that's left alone gives back the same picture" (units: Units, drawn: Picture) {
   // A form refuses a blank name, a center that's past the largest wall and a cleat that's too short
   // for its units. Captions and groups have forms of their own.
   picture = Picture { ..drawn, name: "Rossi", caption: none, group: none }
   center = picture.outline().center()
   var form = Form(units)
-  fill(edit form, picture)
+  picture_form.fill(edit form, picture)
   shortest = if units is :metric { 100 } else { 4 * 16 }
   is_too_short = picture.frame.hardware is :cleat(cleat) and cleat.length < shortest
   if max(center.x, center.y) > 1_000_000 or is_too_short {
-    expect read(form, picture.number) fails Invalid { .. }
+    expect added(form) fails Invalid { .. }
   } else {
-    expect read(form, picture.number) == picture
-    expect read_edited(form, wall_with_switch([picture]), 0) == picture
+    expect added(form) == [Picture { ..picture, number: 1 }]
+    var plan = wall_with_switch([picture])
+    update(form, edit plan, 0)
+    expect plan.pictures == [picture]
   }
 }
 
@@ -33,10 +41,10 @@ test "an impossible measurement is refused, by its field" {
   )
 
   var form = Form(:metric)
-  fill(edit form, picture_from_corner(2000, 1200))
+  picture_form.fill(edit form, picture_from_corner(2000, 1200))
   form.set(field, typed)
   refused: Field? = {
-    _ = read(form, 1)
+    _ = added(form)
     none
   } catch e {
     e.field
