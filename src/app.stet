@@ -3,10 +3,10 @@
 import ./arranging { can_move, have_moved }
 import ./drawing { Zoom }
 import ./drilling { can_be_drilled, is_borne_by_studs }
-import ./editors { Editor, Subject }
+import ./editors { Editor, Outcome, Subject }
 import ./geometry { Point }
 import ./groups
-import ./plan { Item, Picture, Plan, Refusal, is_sound }
+import ./plan { Item, Plan, Refusal, is_sound }
 import ./review
 import ./stud_search
 
@@ -269,30 +269,10 @@ pub fn App.remove_selected(edit self) {
 // Applies the open form and closes it. If this fails, the form stays open.
 pub fn App.submit(edit self) {
   editor = copy (@editor else return)
-  before = copy @plan.pictures
-  var next: Item? = none
-  @change((edit draft) => next = editor.apply(edit draft))
-  if next is not none { @select(next) }
-  if editor.subject is :existing(:picture(index)) { @report_others_moved(before, index) }
-
-  // Marks that were left over would take the arrow keys from what has just been made.
-  if editor.subject is :new_picture | :spacing(_) { @clear_marks() }
-  if editor.subject is :spacing(members)
-      and not members.any(index => @selected == :picture(index)) {
-    @select(:picture(members[0]))
-  }
-
-  @editor = none
-}
-
-// Their holes may have been drilled already.
-fn App.report_others_moved(edit self, before: [Picture], edited: Size) {
-  var moved = 0
-  for index, picture in @plan.pictures {
-    if index != edited and picture.outline() != before[index].outline() { moved += 1 }
-  }
-
-  if moved > 0 {
-    @notice = "{moved.with_noun("other picture", "other pictures")} moved."
-  }
+  var outcome = Outcome {}
+  selected = @selected
+  @change((edit draft) => outcome = editor.apply(edit draft, selected))
+  if outcome.select is some(item) { @select(item) }
+  if outcome.clears_marks { @clear_marks() }
+  (@notice, @editor) = (outcome.notice, none)
 }

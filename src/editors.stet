@@ -77,8 +77,15 @@ pub fn Editor.fields(self) -> List<Field> {
   }
 }
 
-// Returns what to select, if the form has added or found something.
-pub fn Editor.apply(self, edit plan: Plan) -> Item? {
+// What a form that's been applied asks of the screen.
+pub data Outcome {
+  select: Item? = none,
+  // Marks that were left over would take the arrow keys from what has just been made.
+  clears_marks: Bool = false,
+  notice: Text = "",
+}
+
+pub fn Editor.apply(self, edit plan: Plan, selected: Item?) -> Outcome {
   spec was = (old plan).pictures
 
   // No form but a caption's own loses or changes a caption, and none renumbers a picture.
@@ -106,24 +113,32 @@ pub fn Editor.apply(self, edit plan: Plan) -> Item? {
     :wall => plan.wall = wall_forms.read_wall(@form)
     :new_picture => {
       picture_edits.add(@form, edit plan)
-      return :picture(plan.pictures.size - 1)
+      return Outcome { select: :picture(plan.pictures.size - 1), clears_marks: true }
     }
     :new_area(kind) => {
       plan.areas.push(wall_forms.read_area(@form, kind))
-      return :area(plan.areas.size - 1)
+      return Outcome { select: :area(plan.areas.size - 1) }
     }
     :new_studs => {
       first = plan.studs.size
       plan.studs.append(wall_forms.read_studs(@form, plan.wall))
-      return :stud(first)
+      return Outcome { select: :stud(first) }
     }
-    :existing(:picture(index)) => picture_edits.update(@form, edit plan, index)
+    :existing(:picture(index)) => {
+      before = copy plan.pictures
+      picture_edits.update(@form, edit plan, index)
+      return Outcome { notice: others_moved(before, plan.pictures, index) }
+    }
     :existing(:area(index)) =>
       plan.areas[index] = wall_forms.read_area(@form, plan.areas[index].kind)
     :existing(:stud(index)) => plan.studs[index] = wall_forms.read_stud(@form)
     :caption(index) => plan.pictures[index].caption = caption_form.read(@form)
-    :find => return :picture(find_picture(plan, @form.words(:search)))
-    :spacing(chosen) => groups.make_group(edit plan, chosen, group_form.read(@form))
+    :find => return Outcome { select: :picture(find_picture(plan, @form.words(:search))) }
+    :spacing(chosen) => {
+      groups.make_group(edit plan, chosen, group_form.read(@form))
+      member = chosen.first_where(index => selected == :picture(index)) else chosen[0]
+      return Outcome { select: :picture(member), clears_marks: true }
+    }
     :place(chosen) => {
       center = arranging.bounds(plan, chosen).center()
       shift = Point { x: @form.length(:across) - center.x, y: @form.length(:up) - center.y }
@@ -131,7 +146,21 @@ pub fn Editor.apply(self, edit plan: Plan) -> Item? {
     }
   }
 
-  none
+  Outcome {}
+}
+
+// Their holes may have been drilled already.
+fn others_moved(before: [Picture], after: [Picture], edited: Size) -> Text {
+  var moved = 0
+  for index, picture in after {
+    if index != edited and picture.outline() != before[index].outline() { moved += 1 }
+  }
+
+  if moved == 0 {
+    ""
+  } else {
+    "{moved.with_noun("other picture", "other pictures")} moved."
+  }
 }
 
 spec fn moves_whole_groups(subject: Subject, pictures: [Picture]) -> Bool {
