@@ -1,14 +1,12 @@
 // The drilling list, as it's printed.
 import printf
-import ./drilling {
-  can_be_drilled, can_drill_for_caption, is_borne_by_studs, is_hollow_at, is_in_wood,
-  is_near_edge_at,
-}
+import ./drilling { can_be_drilled, can_drill_for_caption, is_borne_by_studs }
 import ./frame { Bar, Frame }
 import ./geometry { Point }
 import ./plan { Plan }
 import ./review
 import ./units { Units }
+import ./wall_terms { is_hollow_at, is_in_wood, is_near_edge_at }
 
 pub fn drilling_list(plan: Plan) -> List<Text> {
   // No line of any picture's entry is left out.

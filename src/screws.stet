@@ -1,12 +1,12 @@
 // Places the screws that hold a cleat's bar to the wall.
 part screw_terms, proofs/screws
 
-import ./drilling { is_clear_of, is_hollow_at, is_in_stud, is_near_edge_at, is_safe_at, is_wood_at }
 import ./frame { Bar, Cleat }
 import ./geometry { Point }
 import ./plan { Area, Picture, Plan, Stud }
 import ./runs { Run, are_apart, first_within, is_in, last_within, uncovered }
 import ./units { Length, Units }
+import ./wall_terms { is_clear_of, is_hollow_at, is_near_edge_at, is_safe_at, is_wood_at }
 
 pub type Side = left | right
 

@@ -1,11 +1,12 @@
 // Finds how far to slide a picture so that its hooks or screws meet studs.
 import ./arranging
-import ./drilling { can_be_drilled, is_borne_by_studs, is_in_stud, is_safe_at }
+import ./drilling { can_be_drilled, is_borne_by_studs }
 import ./geometry { Point }
 import ./plan { Picture, Plan, Stud }
 import ./runs { Run }
 import ./screws { is_held, pictures_dont_matter }
 import ./units { SignedLength, Units, max_length }
+import ./wall_terms { is_in_stud, is_safe_at }
 
 // The sideways shifts from `low` to `high`, which are none if `low` is greater.
 type Shifts { low: Int, high: Int }
