@@ -1,18 +1,25 @@
-// Decides whether each picture may be hung where it's drawn. Every hole that the installer is told
-// to drill comes from `hanging` or `caption_holes`.
+// Decides what each hole meets, and whether each picture may be hung where it's drawn. Every hole
+// that the installer is told to drill comes from `hanging` or `caption_holes`.
 import ./caption { is_screwed_at }
-import ./frame { Bar, hangs_at }
+import ./frame { hangs_at }
 import ./geometry { Point }
 import ./plan { Picture, Plan }
 import ./screws { NoSpot, are_screws_of, has_screws, is_held, is_on_bar, is_on_side, is_true_of }
 import ./wall_terms { is_clear_of, is_hollow_at, is_in_wood, is_safe }
 
-pub type Obstacle = edge_of_wall | area(name: Text) | no_spot(NoSpot)
+// What a hole goes into.
+pub type Material = stud | stud_edge | no_stud
+
+// Why a hole may not be drilled.
+pub type Obstacle = edge_of_wall | area(name: Text)
+
+// Why a frame has no holes.
+pub type Blockage = hook(Obstacle) | no_spot(NoSpot)
 
 pub data Hanging {
   // If one hole is blocked, there are none, since a frame can't hang on half of its hooks.
   holes: List<Point>,
-  obstacle: Obstacle?,
+  blockage: Blockage?,
   needs_studs: Bool,
 }
 
@@ -21,14 +28,15 @@ pub fn hanging(plan: Plan, picture: Picture) -> Hanging {
   claim every hole in result.holes { is_safe(plan, hole) }
 
   // A picture is held back only if it has to be, and then there's a reason to give.
-  claim (result.obstacle is none) == can_be_drilled(plan, picture)
-  claim result.holes.is_empty() == (result.obstacle is not none)
+  claim (result.blockage is none) == can_be_drilled(plan, picture)
+  claim result.holes.is_empty() == (result.blockage is not none)
 
   // The reason is true of one of its hooks, or of that side of its cleat.
-  claim if result.obstacle is some(obstacle) {
+  claim if result.blockage is some(blockage) {
     match picture.bar() {
-      some(bar) => obstacle is :no_spot(reason) and is_true_of(plan, bar, reason)
-      none => any hole in picture.hooks() { is_in_the_way(plan, obstacle, hole) }
+      some(bar) => blockage is :no_spot(reason) and is_true_of(plan, bar, reason)
+      none => blockage is :hook(obstacle)
+        and any hole in picture.hooks() { is_in_the_way(plan, obstacle, hole) }
     }
   }
 
@@ -61,33 +69,37 @@ pub fn hanging(plan: Plan, picture: Picture) -> Hanging {
     every hole in result.holes { is_in_wood(plan, hole) }
   }
 
-  if picture.bar() is some(bar) { on_cleat(plan, picture, bar) } else { on_hooks(plan, picture) }
+  Wanted { holes, blockage } = wanted(plan, picture)
+  needs_studs = is_heavy(plan, picture) and not are_in_studs(plan, holes)
+  Hanging { holes: if blockage is none { holes } else { [] }, blockage, needs_studs }
 }
 
-fn on_cleat(plan: Plan, picture: Picture, bar: Bar) -> Hanging {
-  match screws.fixing(plan, bar) {
-    :screws(holes) => {
-      needs_studs = is_heavy(plan, picture) and not holes.all(hole => meets_stud(plan, hole))
-      Hanging { holes, obstacle: none, needs_studs }
-    }
-    :blocked(no_spot) => Hanging {
-      holes: [],
-      obstacle: :no_spot(no_spot),
-      needs_studs: is_heavy(plan, picture),
+// The holes that a frame's hardware calls for, and any reason that they may not be drilled. A cleat
+// that has no spot for a screw calls for none.
+type Wanted { holes: List<Point>, blockage: Blockage? }
+
+fn wanted(plan: Plan, picture: Picture) -> Wanted {
+  claim (result.blockage is none) == can_be_drilled(plan, picture)
+  claim is_borne_by_studs(plan, picture)
+    == (result.holes.size > 0 and every hole in result.holes { is_in_wood(plan, hole) })
+
+  if picture.bar() is some(bar) {
+    return match screws.fixing(plan, bar) {
+      :screws(holes) => Wanted { holes, blockage: none }
+      :blocked(no_spot) => Wanted { holes: [], blockage: :no_spot(no_spot) }
     }
   }
-}
 
-fn on_hooks(plan: Plan, picture: Picture) -> Hanging {
   holes = picture.hooks()
-  needs_studs = is_heavy(plan, picture) and not holes.all(hole => meets_stud(plan, hole))
-  for hole in holes {
-    if obstacle_at(plan, hole) is some(obstacle) {
-      return Hanging { holes: [], obstacle, needs_studs }
-    }
-  }
+  obstacle = first_obstacle(plan, holes) else return Wanted { holes, blockage: none }
+  Wanted { holes, blockage: :hook(obstacle) }
+}
 
-  Hanging { holes, obstacle: none, needs_studs }
+// Whether there are holes, and each of them meets a stud.
+fn are_in_studs(plan: Plan, holes: [Point]) -> Bool {
+  claim result == (holes.size > 0 and every hole in holes { is_in_wood(plan, hole) })
+
+  not holes.is_empty() and holes.all(hole => meets_stud(plan, hole))
 }
 
 // Where to drill for the picture's caption. These screws bear none of the frame's weight, so they
@@ -112,7 +124,7 @@ pub fn caption_holes(plan: Plan, picture: Picture) -> List<Point> {
   if holes.is_empty() or caption_obstacle(plan, picture) is not none { return [] }
 
   // A frame that's blocked has to move, and would leave its caption's holes behind.
-  if hanging(plan, picture).obstacle is none { holes } else { [] }
+  if hanging(plan, picture).blockage is none { holes } else { [] }
 }
 
 pub fn caption_obstacle(plan: Plan, picture: Picture) -> Obstacle? {
@@ -121,7 +133,11 @@ pub fn caption_obstacle(plan: Plan, picture: Picture) -> Obstacle? {
     any hole in picture.caption_screws() { is_in_the_way(plan, obstacle, hole) }
   }
 
-  for hole in picture.caption_screws() {
+  first_obstacle(plan, picture.caption_screws())
+}
+
+fn first_obstacle(plan: Plan, holes: [Point]) -> Obstacle? {
+  for hole in holes {
     if obstacle_at(plan, hole) is some(obstacle) { return obstacle }
   }
 
@@ -136,11 +152,16 @@ pub fn is_heavy(plan: Plan, picture: Picture) -> Bool {
 pub fn is_on_studs(plan: Plan, picture: Picture) -> Bool {
   claim result == (can_be_drilled(plan, picture) and is_borne_by_studs(plan, picture))
 
-  if picture.bar() is some(bar) {
-    return screws.fixing(plan, bar) is :screws(holes) and holes.all(hole => meets_stud(plan, hole))
-  }
+  Wanted { holes, blockage } = wanted(plan, picture)
+  blockage is none and are_in_studs(plan, holes)
+}
 
-  picture.hooks().all(hole => meets_stud(plan, hole) and obstacle_at(plan, hole) is none)
+pub fn material_at(plan: Plan, hole: Point) -> Material {
+  claim (result is :stud) == is_in_wood(plan, hole)
+  claim (result is :no_stud) == is_hollow_at(plan, hole.x)
+
+  if meets_stud(plan, hole) { return :stud }
+  if plan.studs.any(stud => stud.is_near(plan.units, hole)) { :stud_edge } else { :no_stud }
 }
 
 pub fn meets_stud(plan: Plan, hole: Point) -> Bool {
@@ -184,6 +205,5 @@ spec fn is_in_the_way(plan: Plan, obstacle: Obstacle, hole: Point) -> Bool {
     :area(name) => any area in plan.areas {
       area.name == name and not is_clear_of(area, hole.x, hole.y)
     }
-    :no_spot(_) => false
   }
 }

@@ -43,7 +43,7 @@ pub fn is_ready(plan: Plan) -> Bool {
 
   plan.pictures.all(picture => {
     hanging = drilling.hanging(plan, picture)
-    hanging.obstacle is none
+    hanging.blockage is none
       and not hanging.needs_studs
       and drilling.caption_obstacle(plan, picture) is none
   })
@@ -53,7 +53,7 @@ fn heading(plan: Plan) -> List<Text> {
   hangings = plan.pictures.map(picture => drilling.hanging(plan, picture))
   holes = hangings.sum(hanging => hanging.holes.size)
     + plan.pictures.sum(picture => drilling.caption_holes(plan, picture).size)
-  blocked = hangings.count(hanging => hanging.obstacle is not none)
+  blocked = hangings.count(hanging => hanging.blockage is not none)
   captions = plan.pictures.count(picture => drilling.caption_obstacle(plan, picture) is not none)
   heavy = hangings.count(hanging => hanging.needs_studs)
   var lines: List<Text> = [
@@ -164,12 +164,10 @@ fn drill_line(plan: Plan, hole: Point) -> Text {
     is_hollow_at(plan, hole.x)
   }
 
-  material = if drilling.meets_stud(plan, hole) {
-    "stud"
-  } else if plan.studs.any(stud => stud.is_near(plan.units, hole)) {
-    "stud edge"
-  } else {
-    "no stud"
+  material = match drilling.material_at(plan, hole) {
+    :stud => "stud"
+    :stud_edge => "stud edge"
+    :no_stud => "no stud"
   }
 
   "  [ ] Drill        {place(plan.units, hole)}   {material}"

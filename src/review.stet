@@ -1,12 +1,12 @@
 // What the installer should be told about each picture, on the screen and in the drilling list.
-import ./drilling { Obstacle }
+import ./drilling { Blockage, Obstacle }
 import ./frame { Cleat }
 import ./geometry { Rect }
 import ./plan { Picture, Plan }
 import ./screws { NoSpot }
 
 pub type Problem =
-  | blocked(Obstacle)
+  | blocked(Blockage)
   | caption_blocked(Obstacle)
   | needs_studs
   // Says what length would do. That takes a search, so it's left until the message is wanted.
@@ -22,8 +22,8 @@ pub fn problems(plan: Plan, index: Size) -> List<Problem> {
   spec decided = drilling.hanging(plan, plan.pictures[index])
 
   // It passes on the reason for having no holes and the heavy flag, and invents neither.
-  claim every obstacle: Obstacle {
-    result.has(:blocked(obstacle)) == (decided.obstacle == obstacle)
+  claim every blockage: Blockage {
+    result.has(:blocked(blockage)) == (decided.blockage == blockage)
   }
 
   claim result.has(:needs_studs) == decided.needs_studs
@@ -43,7 +43,7 @@ pub fn problems(plan: Plan, index: Size) -> List<Problem> {
   picture = plan.pictures[index]
   hanging = drilling.hanging(plan, picture)
   var found = List<Problem>()
-  if hanging.obstacle is some(obstacle) { found.push(:blocked(obstacle)) }
+  if hanging.blockage is some(blockage) { found.push(:blocked(blockage)) }
   if drilling.caption_obstacle(plan, picture) is some(obstacle) {
     found.push(:caption_blocked(obstacle))
   }
@@ -102,8 +102,8 @@ fn Footprint.overlaps(self, other: Footprint) -> Bool {
 
 pub fn Problem.message(self, plan: Plan, picture: Picture) -> Text {
   match self {
-    :blocked(:edge_of_wall) => "DO NOT DRILL: a hook would be off the wall."
-    :blocked(:area(name)) => "DO NOT DRILL: a hook would be in a no-drill area ({name})."
+    :blocked(:hook(:edge_of_wall)) => "DO NOT DRILL: a hook would be off the wall."
+    :blocked(:hook(:area(name))) => "DO NOT DRILL: a hook would be in a no-drill area ({name})."
     :blocked(:no_spot(NoSpot { side, area: some(name) })) =>
       "DO NOT DRILL: no screw fits the cleat's {side.name} side ({name} is in the way)."
     :blocked(:no_spot(NoSpot { side, area: none })) =>
@@ -111,7 +111,6 @@ pub fn Problem.message(self, plan: Plan, picture: Picture) -> Text {
     :caption_blocked(:edge_of_wall) => "DO NOT DRILL for the caption: a screw is off the wall."
     :caption_blocked(:area(name)) =>
       "DO NOT DRILL for the caption: a screw is in a no-drill area ({name})."
-    :caption_blocked(:no_spot(_)) => panic("only a cleat looks for a spot")
     :needs_studs => {
       limit = plan.units.weight(plan.wall.weight_limit)
       "HEAVY: over {limit}, and not every {picture.frame.hardware.fastener()} meets a stud."

@@ -40,7 +40,7 @@ test "it finds studs whenever trying every place would" (
   plan.studs = [centers.0, centers.1, centers.2].map(center => Stud { center, width: 38 })
   good = List.filled_by(701, place => place).filter(place => {
     hanging = drilling.hanging(plan, picture_from_corner(place, 900, hardware, 20))
-    hanging.obstacle is none and not hanging.needs_studs
+    hanging.blockage is none and not hanging.needs_studs
   })
 
   found = nearest_shift(plan, 0, [0])
