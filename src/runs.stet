@@ -6,7 +6,7 @@ pub data Run { first: Int, last: Int }
 
 pub fn Run.has(self, x: Int) -> Bool { @first <= x <= @last }
 
-fn Run.shared_with(self, other: Run) -> Run {
+pub fn Run.shared_with(self, other: Run) -> Run {
   Run { first: max(@first, other.first), last: min(@last, other.last) }
 }
 

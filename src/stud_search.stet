@@ -8,25 +8,16 @@ import ./screws { is_held, pictures_dont_matter }
 import ./units { SignedLength, Units, max_length }
 import ./wall_terms { is_in_stud, is_safe_at }
 
-// The sideways shifts from `low` to `high`, which are none if `low` is greater.
-type Shifts { low: Int, high: Int }
-
-fn Shifts.shared_with(self, other: Shifts) -> Shifts {
-  Shifts { low: max(@low, other.low), high: min(@high, other.high) }
-}
-
-fn shifts_onto(units: Units, stud: Stud, hole: Point) -> Shifts {
-  claim every x: SignedLength {
-    (result.low <= x <= result.high) == is_in_stud(units, stud, hole.x + x)
-  }
+// The sideways shifts that put the hole in the stud.
+fn shifts_onto(units: Units, stud: Stud, hole: Point) -> Run {
+  claim every x: Int { result.has(x) == is_in_stud(units, stud, hole.x + x) }
 
   reach = stud.reach(units)
-  Shifts { low: stud.center - reach - hole.x, high: stud.center + reach - hole.x }
+  Run { first: stud.center - reach - hole.x, last: stud.center + reach - hole.x }
 }
 
-// Returns the shift to the nearest studs that can take every hook of the picture at `index`, with
-// the hooks as far from the studs' edges as they can be. For a cleat it's the least shift that will
-// do. All of `moving` has to stay on the wall.
+// Returns the shift that puts each hook or screw of the picture at `index` in a stud. All of
+// `moving` has to stay on the wall.
 pub fn nearest_shift(plan: Plan, index: Size, moving: [Size]) -> Int? {
   require index < plan.pictures.size
   spec slid = plan.pictures[index]
@@ -51,24 +42,32 @@ pub fn nearest_shift(plan: Plan, index: Size, moving: [Size]) -> Int? {
     }
   }
 
-  holes = plan.pictures[index].hooks()
   around = arranging.bounds(plan, moving)
-  on_wall = Shifts { low: -around.left, high: plan.wall.width - around.right }
+  on_wall = Run { first: -around.left, last: plan.wall.width - around.right }
 
   // The frames are on the wall just when the rectangle around them is.
-  prove every x: SignedLength {
-    (on_wall.low <= x <= on_wall.high) == stay_on_wall(plan, moving, x)
-  }
+  prove every x: SignedLength { on_wall.has(x) == stay_on_wall(plan, moving, x) }
 
-  if plan.pictures[index].bar() is some(bar) {
-    return screws.least_shift(plan, bar, Run { first: on_wall.low, last: on_wall.high })
+  picture = plan.pictures[index]
+  match picture.bar() {
+    some(bar) => screws.least_shift(plan, bar, on_wall)
+    none => shift_for_hooks(plan, picture.hooks(), on_wall)
+  }
+}
+
+// The shift to the nearest studs that can take both hooks, or the only one, with the hooks as far
+// from the studs' edges as they can be.
+fn shift_for_hooks(plan: Plan, holes: [Point], on_wall: Run) -> Int? {
+  proved require 1 <= holes.size <= 2
+
+  claim if result is some(x) { on_wall.has(x) and takes_hooks(plan, holes, x) }
+  claim if result is none {
+    every x in on_wall.first..=on_wall.last { not takes_hooks(plan, holes, x) }
   }
 
   var candidates = List<Int>()
   for i, first in plan.studs {
-    invariant every x in candidates {
-      on_wall.low <= x <= on_wall.high and takes_hooks(plan, holes, x)
-    }
+    invariant every x in candidates { on_wall.has(x) and takes_hooks(plan, holes, x) }
 
     invariant if candidates.is_empty() {
       every a in 0..i {
@@ -93,18 +92,18 @@ pub fn nearest_shift(plan: Plan, index: Size, moving: [Size]) -> Int? {
 }
 
 // The shift nearest the middle of `on_studs` that's on the wall and clear of no-drill areas.
-fn best_of(plan: Plan, holes: [Point], on_studs: Shifts, on_wall: Shifts) -> Int? {
-  spec low = max(on_studs.low, on_wall.low)
-  spec high = min(on_studs.high, on_wall.high)
+fn best_of(plan: Plan, holes: [Point], on_studs: Run, on_wall: Run) -> Int? {
+  spec low = max(on_studs.first, on_wall.first)
+  spec high = min(on_studs.last, on_wall.last)
   claim if result is some(x) { low <= x <= high and are_clear(plan, holes, x) }
   claim if result is none {
     every x in low..=high { not are_clear(plan, holes, x) }
   }
 
   allowed = on_studs.shared_with(on_wall)
-  middle = (on_studs.low + on_studs.high).floor_div(2)
+  middle = (on_studs.first + on_studs.last).floor_div(2)
   var best: Int? = none
-  for shift in allowed.low..=allowed.high {
+  for shift in allowed.first..=allowed.last {
     if best is some(found) and (found - middle).abs() <= (shift - middle).abs() { break }
     if holes.all(hole => drilling.obstacle_at(plan, Point { ..hole, x: hole.x + shift }) is none) {
       best = shift
@@ -160,8 +159,8 @@ spec fn stay_on_wall(plan: Plan, moving: [Size], x: Int) -> Bool {
 }
 
 // Says that no shift puts the first and last hooks in these two studs, clear of no-drill areas.
-spec fn is_ruled_out(plan: Plan, holes: [Point], first: Stud, last: Stud, shifts: Shifts) -> Bool {
-  holes.size > 0 and every x in shifts.low..=shifts.high {
+spec fn is_ruled_out(plan: Plan, holes: [Point], first: Stud, last: Stud, shifts: Run) -> Bool {
+  holes.size > 0 and every x in shifts.first..=shifts.last {
     not (is_in_stud(plan.units, first, holes[0].x + x)
       and is_in_stud(plan.units, last, holes[holes.size - 1].x + x)
       and are_clear(plan, holes, x))
