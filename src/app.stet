@@ -149,8 +149,10 @@ pub fn App.nudge(edit self, shift: Point) {
   chosen = @chosen()
   if not chosen.is_empty() {
     @change(is_nudge: true, (edit draft) => arranging.nudge_pictures(edit draft, chosen, shift))
-  } else if @marked.is_empty() and @selected is some(item) {
-    @change(is_nudge: true, (edit draft) => arranging.nudge(edit draft, item, shift))
+  } else if @marked.is_empty() and @selected is some(:area(index)) {
+    @change(is_nudge: true, (edit draft) => arranging.nudge_area(edit draft, index, shift))
+  } else if @marked.is_empty() and @selected is some(:stud(index)) {
+    @change(is_nudge: true, (edit draft) => arranging.nudge_stud(edit draft, index, shift))
   }
 }
 

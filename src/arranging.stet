@@ -2,7 +2,7 @@
 // work on a copy of the plan.
 import ./evenness { are_even, has_whole_groups }
 import ./geometry { Point, Rect }
-import ./plan { Item, Picture, Plan, Wall, is_sound, off_wall }
+import ./plan { Picture, Plan, Wall, is_sound, off_wall }
 import ./units { Length }
 
 // Moves the pictures at the `chosen` positions in the plan.
@@ -110,19 +110,20 @@ pub fn nudge_pictures(edit plan: Plan, chosen: [Size], shift: Point) {
   move_pictures(edit plan, chosen, within_wall(plan, bounds(plan, chosen), shift))
 }
 
-// Moves one thing, as far as the edge of the wall.
-pub fn nudge(edit plan: Plan, item: Item, shift: Point) {
-  claim if is_sound(old plan) and item is not :picture(_) { succeeds and is_sound(plan) }
+// Moves a no-drill area, as far as the edge of the wall.
+pub fn nudge_area(edit plan: Plan, index: Size, shift: Point) {
+  claim if is_sound(old plan) { is_sound(plan) }
 
-  allowed = within_wall(plan, plan.outline(item), shift)
-  match item {
-    :picture(index) => move_pictures(edit plan, [index], allowed)
-    :area(index) => {
-      plan.areas[index].left += allowed.x
-      plan.areas[index].bottom += allowed.y
-    }
-    :stud(index) => plan.studs[index].center += allowed.x
-  }
+  allowed = within_wall(plan, plan.outline(:area(index)), shift)
+  plan.areas[index].left += allowed.x
+  plan.areas[index].bottom += allowed.y
+}
+
+// Moves a stud sideways, as far as the corner.
+pub fn nudge_stud(edit plan: Plan, index: Size, shift: Point) {
+  claim if is_sound(old plan) { is_sound(plan) }
+
+  plan.studs[index].center += within_wall(plan, plan.outline(:stud(index)), shift).x
 }
 
 // The shift that's nearest to this one and leaves `outline` on the wall.

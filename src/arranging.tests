@@ -12,12 +12,15 @@ test "pictures stop together when the first reaches an edge" {
 
 test "a stud moves only sideways" {
   var plan = wall_with_switch()
-  nudge(edit plan, :stud(1), Point { x: 6, y: 50 })
+  nudge_stud(edit plan, 1, Point { x: 6, y: 50 })
   expect plan.studs.map(stud => stud.center) == [1000, 1406]
 }
 
 test "no nudge takes anything off the wall" (x: i16, y: i16) {
   var plan = wall_with_switch([picture_from_corner(2000, 1200)])
-  for item in plan.items() { nudge(edit plan, item, Point { x: Int(x), y: Int(y) }) }
+  shift = Point { x: Int(x), y: Int(y) }
+  nudge_pictures(edit plan, [0], shift)
+  nudge_area(edit plan, 0, shift)
+  for index in 0..plan.studs.size { nudge_stud(edit plan, index, shift) }
   expect plan.check() succeeds
 }
