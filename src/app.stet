@@ -9,13 +9,14 @@ import ./groups
 import ./plan { Item, Plan, Refusal, is_sound }
 import ./review
 import ./stud_search
+import ./units { ticks_per_inch }
 
 // How far an arrow key moves something, in ticks.
 table Step | metric: Int | imperial: Int {
-  fine     | 1           | 1
-  small    | 10          | 8
-  medium   | 50          | 32
-  large    | 250         | 192
+  fine     | 1           | ticks_per_inch / 16
+  small    | 10          | ticks_per_inch / 2
+  medium   | 50          | 2 * ticks_per_inch
+  large    | 250         | 12 * ticks_per_inch
 }
 
 // What an undo brings back. The selection and the marks are positions in the plan's lists, so they

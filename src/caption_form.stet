@@ -2,7 +2,7 @@
 import ./caption { Caption, Side }
 import ./form { Field, FixedBy, Form, invalid }
 import ./plan { Picture }
-import ./units { PositiveLength }
+import ./units { PositiveLength, ticks_per_inch }
 
 fn has_screws(form: Form) -> Bool { FixedBy.all[form.choice(:fixed_by)] is :screws }
 
@@ -14,7 +14,7 @@ pub fn fields(form: Form) -> List<Field> {
 pub fn fill(edit form: Form, picture: Picture) {
   (width, height, gap) = match form.units {
     :metric => (150, 100, 50)
-    :imperial => (96, 64, 32)
+    :imperial => (6 * ticks_per_inch, 4 * ticks_per_inch, 2 * ticks_per_inch)
   }
 
   caption = picture.caption

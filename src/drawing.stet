@@ -1,4 +1,5 @@
 // Draws the wall to scale, in a terminal's cells.
+import arrays
 import unicode
 import extra/tui { Frame, Style }
 import ./drilling
@@ -7,7 +8,7 @@ import ./geometry { Point, Rect }
 import ./plan { Item, Picture, Plan }
 import ./review
 import ./screws { NoSpot }
-import ./units { Units }
+import ./units { Units, ticks_per_inch }
 
 // Each level doubles the size of the drawing. At 0 the whole wall is in view.
 pub type Zoom = Int where 0 <= it <= 5
@@ -123,7 +124,7 @@ fn draw_picture(edit canvas: Frame, view: Viewport, plan: Plan, index: Size, foc
 
   cells = view.cells(picture.outline())
   fill(edit canvas, cells, if focus.shaded.has(index) { "·" } else { " " }, highlight)
-  draw_box(edit canvas, cells, style, is_heavy: is_selected)
+  draw_box(edit canvas, cells, style, is_thick: is_selected)
 
   // A caption's screws often share a row with the frame's bottom edge, where its label goes.
   caption_screws = picture.caption_screws()
@@ -175,9 +176,9 @@ fn fill(edit canvas: Frame, cells: Cells, glyph: Str, style: Style) {
   }
 }
 
-fn draw_box(edit canvas: Frame, cells: Cells, style: Style, is_heavy: Bool = false) {
-  (across, down) = if is_heavy { ("━", "┃") } else { ("─", "│") }
-  corners = if is_heavy { ["┏", "┓", "┗", "┛"] } else { ["┌", "┐", "└", "┘"] }
+fn draw_box(edit canvas: Frame, cells: Cells, style: Style, is_thick: Bool = false) {
+  (across, down) = if is_thick { ("━", "┃") } else { ("─", "│") }
+  corners = if is_thick { ["┏", "┓", "┗", "┛"] } else { ["┌", "┐", "└", "┘"] }
   for left in [cells.left, cells.right] {
     fill(edit canvas, Cells { ..cells, left, right: left }, down, style)
   }
@@ -218,7 +219,7 @@ fn draw_rulers(edit screen: Frame, view: Viewport, plan: Plan) {
 fn ruler_step(units: Units, at_least: Int) -> Int {
   steps = match units {
     :metric => [10, 20, 50, 100, 200, 500]
-    :imperial => [16, 32, 48, 64, 96, 192]
+    :imperial => arrays.map([1, 2, 3, 4, 6, 12], inches => inches * ticks_per_inch)
   }
 
   steps.first_where(step => step >= at_least) else at_least.round_up(steps[5])

@@ -123,7 +123,7 @@ pub fn Form.signed_length(self, field: Field) -> SignedLength {
 }
 
 const fraction_advice =
-  ". A fraction's top must be less than its bottom, so write one and a half " + "as 1 1/2"
+  ". A fraction's top must be less than its bottom, so write one and a half as 1 1/2"
 
 pub fn Form.length(self, field: Field) -> Length {
   Length.of(@signed_length(field)) else fail invalid(field, "it can't be negative")

@@ -1,7 +1,7 @@
 // A frame, its hanging hardware, and where that puts its holes.
 import json { Json }
 import ./geometry { Point, Rect }
-import ./units { Length, PositiveLength, Units, Weight }
+import ./units { Length, PositiveLength, Units, Weight, ticks_per_inch }
 
 // A wire between two anchors on the back of the frame, over one hook or two.
 pub data Wire {
@@ -18,7 +18,7 @@ pub data Cleat {
 
 pub table shortest_cleat(units: Units) -> Length {
   :metric   => 100
-  :imperial => 64
+  :imperial => 4 * ticks_per_inch
 }
 
 // All hardware is centered on the frame.

@@ -1,6 +1,7 @@
 // The form for spacing pictures evenly.
 import ./form { Field, Form }
 import ./plan { Alignment, Direction, Plan, Spacing }
+import ./units { ticks_per_inch }
 
 fn direction(form: Form) -> Direction { Direction.all[form.choice(:direction)] }
 
@@ -17,7 +18,7 @@ pub fn fields(form: Form) -> List<Field> { [:gap, :direction, alignment_field(di
 pub fn fill(edit form: Form, plan: Plan, chosen: [Size]) {
   gap = match plan.units {
     :metric => 100
-    :imperial => 64
+    :imperial => 4 * ticks_per_inch
   }
 
   spacing = chosen.filter_map(index => plan.pictures[index].group?.spacing).first()

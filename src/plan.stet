@@ -79,7 +79,7 @@ pub fn Wall.outline(self) -> Rect { Rect { left: 0, bottom: 0, right: @width, to
 // would meet wood.
 table stud_margin(units: Units) -> Length {
   :metric   => 10
-  :imperial => 6
+  :imperial => ticks_per_inch * 3 / 8
 }
 
 // How far from its center a hook may be. It's negative if the stud is too narrow for one.
@@ -260,6 +260,7 @@ pub spec fn is_sound(plan: Plan) -> Bool {
     and are_even(plan.pictures)
 }
 
+// Says that any cleat is at least 100 mm, or 64 sixteenths (4 in), long.
 pub spec fn has_no_short_cleat(picture: Picture, units: Units) -> Bool {
   shortest = if units is :metric { 100 } else { 64 }
   picture.frame.hardware is not :cleat(cleat) or cleat.length >= shortest

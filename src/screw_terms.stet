@@ -2,6 +2,7 @@
 // and share no helper with the code.
 part of screws
 
+// It's 20 mm, or 12 sixteenths (3/4 in).
 spec fn inset(units: Units) -> Int {
   if units is :metric { 20 } else { 12 }
 }
@@ -41,6 +42,7 @@ spec fn is_run_of_wood(plan: Plan, bar: Bar, first: Int, last: Int) -> Bool {
     and not is_usable_wood(plan, bar, last + 1)
 }
 
+// A run whose ends are 100 mm, or 64 sixteenths (4 in), apart takes a screw at each.
 spec fn is_screw_of_run(units: Units, first: Int, last: Int, x: Int) -> Bool {
   wide = if units is :metric { 100 } else { 64 }
   if last - first >= wide { x == first or x == last } else { 0 <= first + last - 2 * x <= 1 }

@@ -5,7 +5,7 @@ import ./frame { Bar, Cleat }
 import ./geometry { Point }
 import ./plan { Area, Picture, Plan, Stud }
 import ./runs { Run, are_apart, first_within, is_in, last_within, uncovered }
-import ./units { Length, Units }
+import ./units { Length, Units, ticks_per_inch }
 import ./wall_terms { is_clear_of, is_hollow_at, is_near_edge_at, is_safe_at, is_wood_at }
 
 pub type Side = left | right
@@ -19,13 +19,13 @@ pub type Fixing = screws(List<Point>) | blocked(NoSpot)
 // How far a screw stays from the bar's ends, and how far from the center each side begins.
 table margin(units: Units) -> Length {
   :metric   => 20
-  :imperial => 12
+  :imperial => ticks_per_inch * 3 / 4
 }
 
 // A run of wood whose ends are this far apart takes a screw at each of them.
 table wide_run(units: Units) -> Length {
   :metric   => 100
-  :imperial => 64
+  :imperial => 4 * ticks_per_inch
 }
 
 pub fn fixing(plan: Plan, bar: Bar) -> Fixing {

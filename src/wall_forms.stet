@@ -1,7 +1,7 @@
 // The forms for the wall itself, its studs and its no-drill areas.
 import ./form { Form, invalid }
 import ./plan { Area, AreaKind, Plan, Stud, Wall }
-import ./units { Length, Units }
+import ./units { Length, Units, ticks_per_inch }
 
 pub fn fill_wall(edit form: Form, wall: Wall) {
   form.set_length(:wall_width, wall.width)
@@ -20,7 +20,7 @@ pub fn read_wall(form: Form) -> Wall {
 // The width of a two-by-four's edge.
 pub table usual_stud_width(units: Units) -> Length {
   :metric   => 38
-  :imperial => 24
+  :imperial => ticks_per_inch * 3 / 2
 }
 
 pub fn fill_stud(edit form: Form, stud: Stud) {
@@ -51,7 +51,7 @@ pub fn read_studs(form: Form, wall: Wall) -> List<Stud> {
 
 table usual_clearance(units: Units) -> Length {
   :metric   => 50
-  :imperial => 32
+  :imperial => 2 * ticks_per_inch
 }
 
 // A switch starts with the size of an ordinary plate.
@@ -60,7 +60,7 @@ pub fn fill_new_area(edit form: Form, plan: Plan, kind: AreaKind) {
   if kind is :switch {
     (width, height) = match plan.units {
       :metric => (86, 86)
-      :imperial => (44, 72)
+      :imperial => (ticks_per_inch * 11 / 4, ticks_per_inch * 9 / 2)  // 2 3/4 by 4 1/2 in
     }
 
     form.set(:name, "Switch")

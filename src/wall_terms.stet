@@ -1,5 +1,5 @@
 // The claims' terms for what's at a spot on the wall. They're written from the measurements, and
-// share no helper with the code.
+// share no helper with the code. A plan in inches counts sixteenths, so 3/8 in is 6.
 import ./geometry { Point }
 import ./plan { Area, Plan, Stud }
 import ./units { Units }
