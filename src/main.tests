@@ -2,8 +2,29 @@
 import server/scenarios { CommandResult, run_command }
 import ./test_helpers/keys { up }
 import ./test_helpers/list_model { crowded_wall, expected_printout, unpadded }
-import ./test_helpers/machine { open_screen, printout, saved_corner, screen, with_file, with_plan }
+import ./test_helpers/machine {
+  open_screen, press, printout, saved_corner, screen, with_file, with_plan,
+}
 import ./test_helpers/samples { one_picture, picture_from_corner, wall_with_switch }
+
+test "the first wall in README.md is printed as shown there" with scenarios {
+  with_file("", () => {
+    process = open_screen("hall.json")
+    press(process, "\rs200\t\t400\rpRossi family\t700\t500\t12\t\t150\t600\t630\t0\t25\r", "HEAVY")
+    process.type_text("tc\rlp")
+    expect process.wait_for_exit(1s) == 0
+    expect printout(process).replace("\r", "").trim().ends_with("""
+      DRILLING LIST for a wall of 4000 x 2400 mm
+      Face the wall. Measure across from its left corner, and up from the floor.
+      1 picture, 1 hole.
+
+      #1 Rossi family: 700 x 500 mm, 12 kg, wire rises 96 mm
+        [ ] Drill             1800 mm across      1671 mm up   stud
+        Frame's top left      1450 mm across      1700 mm up
+        Caption top left      1725 mm across      1150 mm up   Rossi family
+      """)
+  })
+}
 
 test "--list prints the holes" with scenarios {
   with_plan(one_picture(), () => {
