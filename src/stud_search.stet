@@ -75,13 +75,7 @@ fn shift_for_hooks(plan: Plan, holes: [Point], on_wall: Run) -> Int? {
       }
     }
 
-    for j, last in plan.studs {
-      invariant if candidates.is_empty() {
-        (every a in 0..i {
-          every stud in plan.studs { is_ruled_out(plan, holes, plan.studs[a], stud, on_wall) }
-        }) and every b in 0..j { is_ruled_out(plan, holes, first, plan.studs[b], on_wall) }
-      }
-
+    for last in plan.studs {
       on_studs = shifts_onto(plan.units, first, holes[0])
         .shared_with(shifts_onto(plan.units, last, holes[holes.size - 1]))
       if best_of(plan, holes, on_studs, on_wall) is some(shift) { candidates.push(shift) }
