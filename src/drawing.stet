@@ -1,5 +1,4 @@
 // Draws the wall to scale, in a terminal's cells.
-import arrays
 import unicode
 import extra/tui { Frame, Style }
 import ./drilling
@@ -217,9 +216,10 @@ fn draw_rulers(edit screen: Frame, view: Viewport, plan: Plan) {
 
 // The smallest round length that's at least this many ticks.
 fn ruler_step(units: Units, at_least: Int) -> Int {
+  inch = ticks_per_inch
   steps = match units {
     :metric => [10, 20, 50, 100, 200, 500]
-    :imperial => arrays.map([1, 2, 3, 4, 6, 12], inches => inches * ticks_per_inch)
+    :imperial => [inch, 2 * inch, 3 * inch, 4 * inch, 6 * inch, 12 * inch]
   }
 
   steps.first_where(step => step >= at_least) else at_least.round_up(steps[5])
