@@ -63,13 +63,20 @@ pub fn problems(plan: Plan, index: Size) -> List<Problem> {
     if area.kind is :switch and own.covers(area.outline()) { found.push(:covers_switch(area.name)) }
   }
 
-  var overlapped = List<Size>()
-  for at, other in plan.pictures {
-    if at != index and own.overlaps(footprint(other)) { overlapped.push(at) }
-  }
-
+  overlapped = overlapped_by(plan.pictures, index)
   if overlapped.first() is some(first) {
     found.push(:overlaps(plan.pictures[first].title(), overlapped.size - 1))
+  }
+
+  found
+}
+
+// The other pictures that this one or its caption overlaps.
+fn overlapped_by(pictures: [Picture], index: Size) -> List<Size> {
+  own = footprint(pictures[index])
+  var found = List<Size>()
+  for at, other in pictures {
+    if own.overlaps(footprint(other)) and at != index { found.push(at) }
   }
 
   found

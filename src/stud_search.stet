@@ -75,9 +75,9 @@ fn shift_for_hooks(plan: Plan, holes: [Point], on_wall: Run) -> Int? {
       }
     }
 
+    on_first = shifts_onto(plan.units, first, holes[0])
     for last in plan.studs {
-      on_studs = shifts_onto(plan.units, first, holes[0])
-        .shared_with(shifts_onto(plan.units, last, holes[holes.size - 1]))
+      on_studs = on_first.shared_with(shifts_onto(plan.units, last, holes[holes.size - 1]))
       if best_of(plan, holes, on_studs, on_wall) is some(shift) { candidates.push(shift) }
     }
   }
